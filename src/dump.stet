@@ -1,0 +1,97 @@
+// Reads a snapshot from its text, which has three kinds of line:
+//
+//   roots WORD...           what the registers, the stack and the globals held
+//   ADDRESS TYPE: WORD...   a block
+//   end                     the last line
+//
+// Numbers are decimal, or hexadecimal after 0x. A comment runs from # to the end of its line.
+
+must not panic
+
+import ./snapshot { Block, Snapshot }
+
+const max_words = snapshot.address_count / snapshot.word_bytes
+
+pub table Mistake | message: Str {
+  unknown_line    | "expected `ADDRESS TYPE: WORD...`, `roots WORD...` or `end`"
+  bad_number      | "expected a 32-bit number, in decimal or after 0x"
+  too_many_words  | "there are more words than 32-bit addresses can reach"
+  after_end       | "there's more after `end`"
+}
+
+pub type BadDump = line(Size, Mistake) | no_end
+
+BadDump is Shown {
+  fn text(self) -> Text {
+    match self {
+      :line(number, mistake) => "line {number}: {mistake.message}"
+      :no_end => "there's no `end` line, so the snapshot may have been cut off"
+    }
+  }
+}
+
+pub fn parse(text: [u8]) -> Snapshot {
+  var blocks = List<Block>(), words = List<u32>(), roots = List<u32>(), has_ended = false
+  for index, whole_line in text.lines() {
+    invariant every block in blocks { block.first + block.size <= words.size }
+
+    line = whole_line.cut('#').0.trim()
+    if line.is_empty() { continue }
+    if has_ended { fail BadDump.line(index + 1, :after_end) }
+
+    {
+      (keyword, rest) = cut_word(line)
+      if line == "end" {
+        has_ended = true
+      } else if keyword == "roots" {
+        append_words(rest, edit roots)
+      } else {
+        blocks.push(parse_block(line, edit words))
+      }
+    } catch mistake {
+      fail BadDump.line(index + 1, mistake)
+    }
+  }
+
+  // If blocks were missing, the links to them would look like data.
+  if not has_ended { fail BadDump.no_end }
+  Snapshot.of(blocks, words, roots)
+}
+
+fn parse_block(line: [u8], edit words: List<u32>) -> Block {
+  claim words.size >= old words.size
+  claim if succeeds { result.first + result.size == words.size }
+
+  (header, some(contents)) = line.cut(':') else fail Mistake.unknown_line
+  (address_text, type_text) = cut_word(header)
+  address = parse_word(address_text) else fail Mistake.bad_number
+  type_number = parse_word(type_text.trim()) else fail Mistake.bad_number
+
+  first = words.size
+  append_words(contents, edit words)
+  if words.size > max_words { fail Mistake.too_many_words }
+  Block { address, type_number, first: u32(first), size: u32(words.size - first) }
+}
+
+fn append_words(text: [u8], edit words: List<u32>) {
+  claim words.size >= old words.size
+
+  for number in text.words() { words.push(parse_word(number) else fail Mistake.bad_number) }
+}
+
+pub fn parse_word(text: [u8]) -> u32? {
+  number = if text.strip_prefix("0x") is some(digits) {
+    digits.parse_digits(16)
+  } else {
+    text.parse_digits(10)
+  }
+
+  u32.of(try number)
+}
+
+const blanks = ascii_set(" \t")
+
+fn cut_word(text: [u8]) -> ([u8], [u8]) {
+  end = text.find_in_or_end(blanks)
+  (text[..end], text[end..])
+}

@@ -1,0 +1,34 @@
+// These tests run the real main on a simulated machine.
+import server/scenarios { CommandResult, run_command, write_file }
+
+fn with_tool(scene: fn()) {
+  scenarios.run(main, autostart: false, files: [("good", "roots 8\n8 1: 0\nend\n")], scene)
+}
+
+fn refusal(message: Str) -> CommandResult {
+  CommandResult { exit_code: 1, stderr: "heapsift: {message}\n" }
+}
+
+test "each snapshot is read" with scenarios {
+  with_tool(() => {
+    expect run_command("good") == CommandResult { stdout: "good: 1 block\n" }
+  })
+}
+
+test "one bad snapshot stops the run before anything is printed" with scenarios {
+  with_tool(() => {
+    expect run_command("good bad") == refusal("bad: no such file or folder")
+    write_file("bad", "8 1: 0\n12 1: zero\nend\n")
+    expect run_command("good bad")
+      == refusal("bad: line 2: expected a 32-bit number, in decimal or after 0x")
+    write_file("bad", "8 1: 0 0\n12 1: 0\nend\n")
+    expect run_command("good bad") == refusal("bad: the blocks at 0x8 and 0xc overlap")
+    write_file("bad", "8 1: 0 0\n")
+    expect run_command("good bad")
+      == refusal("bad: there's no `end` line, so the snapshot may have been cut off")
+  })
+}
+
+test "a snapshot has to be named" with scenarios {
+  with_tool(() => { expect run_command("").exit_code == 2 })
+}
