@@ -6,8 +6,10 @@ import printf
 import system
 import ./dump
 import ./heap { Heap }
+import ./report
+import ./tracing
 
-// Reads heap snapshots, and prints the size of each.
+// Reads heap snapshots, and traces each from its roots.
 data Options { snapshots: Files }
 
 Options is cli.Cli { snapshots as "SNAPSHOT" }
@@ -30,10 +32,12 @@ fn main() -> u8 {
     return io.report(1, "heapsift: {system.unquoted_line(e.message)}")
   }
 
-  for i, loaded in heaps {
-    Console.print(
-      "{name_of(options.snapshots[i])}: {loaded.blocks.size.with_noun("block", "blocks")}"
-    )
+  io.with_stdout(add => {
+    for i, heap in heaps {
+      add(report.trace_summary(name_of(options.snapshots[i]), heap, tracing.mark(heap)))
+    }
+  }) catch e {
+    return io.report(3, "heapsift: the report is incomplete: {e}")
   }
 
   0

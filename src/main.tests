@@ -9,9 +9,13 @@ fn refusal(message: Str) -> CommandResult {
   CommandResult { exit_code: 1, stderr: "heapsift: {message}\n" }
 }
 
-test "each snapshot is read" with scenarios {
+test "each snapshot is traced" with scenarios {
   with_tool(() => {
-    expect run_command("good") == CommandResult { stdout: "good: 1 block\n" }
+    expect run_command("good").stdout == """
+      Snapshot good: 1 block (1 word), 1 root
+        cautious trace: keeps 1 block (1 word), frees 0 blocks (0 words)
+
+      """
   })
 }
 
