@@ -11,6 +11,13 @@ pub data Block { address: u32, type_number: u32, first: u32, size: u32 }
 // The address just after the block.
 pub fn Block.end(self) -> Int { Int(@address) + word_bytes * Int(@size) }
 
+// Where the block's word at this offset is, among its snapshot's words.
+pub fn Block.position_of(self, offset: Size) -> Int {
+  require offset < @size
+
+  @first + offset
+}
+
 pub type Snapshot {
   pub readonly blocks: List<Block>,
   pub readonly words: List<u32>,

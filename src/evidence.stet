@@ -1,0 +1,55 @@
+// Decides what a set of observed values says about the field that held them.
+
+import ./heap { Aim }
+
+// It takes this many values to tell a pattern from a coincidence.
+const convincing_count = 8
+
+// How many of the values had each aim.
+pub type Tally { counts: [Int; Aim.all.size] = [0; Aim.all.size] }
+
+pub fn Tally.new() -> Tally { Tally {} }
+pub fn Tally.add(edit self, aim: Aim) { @counts[Int(aim)] += 1 }
+pub fn Tally.total(self) -> Int { @counts.sum() }
+pub fn Tally.nulls(self) -> Int { @counts[Int(Aim.null)] }
+pub fn Tally.starts(self) -> Int { @counts[Int(Aim.start)] }
+pub fn Tally.middles(self) -> Int { @counts[Int(Aim.middle)] }
+pub fn Tally.invalid(self) -> Int { @counts[Int(Aim.nowhere)] }
+
+// The values that would keep a block alive.
+pub fn Tally.plausible(self) -> Int { @starts() + @middles() }
+
+// Real links mostly point at a block's first byte, and a number that lands in the heap by accident
+// seldom does.
+fn Tally.hits_starts(self) -> Bool { @starts() > @middles() }
+
+// A value that can't be a valid link, and the block that held it.
+pub data Witness { snapshot: u32, block: u32, value: u32 }
+
+pub type Verdict = link | doubtful(Doubt) | data(Witness)
+
+pub type Doubt =
+  | only_null
+  | few_starts            // Every value is valid, but that could be an accident.
+  | few_invalid(Witness)  // The invalid values could be stale links.
+  | many_starts(Witness)  // It could be a union whose tag wasn't found.
+
+// `witness` is one of the invalid values, if there were any.
+pub fn judge(tally: Tally, witness: Witness?) -> Verdict {
+  claim if result is :data(shown) { witness == shown }
+
+  // A field isn't dismissed while at least half of its values, nulls aside, lead to a block.
+  claim if result is :data(_) { tally.invalid() > tally.plausible() }
+
+  invalid = witness else {
+    if tally.plausible() == 0 { return :doubtful(:only_null) }
+    return if tally.hits_starts() { :link } else { :doubtful(:few_starts) }
+  }
+
+  if tally.invalid() <= tally.plausible() { return :doubtful(:few_invalid(invalid)) }
+  if tally.starts() >= convincing_count and tally.hits_starts() {
+    return :doubtful(:many_starts(invalid))
+  }
+
+  :data(invalid)
+}

@@ -1,0 +1,122 @@
+// Learns each type's layout, by comparing the same word in all of its instances.
+
+import parallel
+import ./evidence { Tally, Verdict, Witness }
+import ./heap { Aim, Heap }
+import ./snapshot { Block }
+
+pub data Field { tally: Tally, verdict: Verdict }
+
+// There's a field for each word of the type's longest instance.
+pub data Layout { type_number: u32, instance_count: Size, fields: List<Field> }
+
+// The keys are type numbers, in order.
+pub type Layouts = Map<u32, Layout>
+
+type Instance { snapshot: u32, block: u32 }
+
+pub fn learn(heaps: [Heap]) -> Layouts {
+  // Whatever is called data comes with a value that was seen there, and can't be a valid link.
+  claim every type_number, layout in result { is_justified(heaps, type_number, layout.fields) }
+
+  groups = instances_by_type(heaps)
+  type_numbers = groups.keys().sorted()
+  learned = parallel.map(type_numbers, number => learn_layout(heaps, number, groups[number]))
+
+  var layouts = Layouts()
+  for layout in take learned { layouts[layout.type_number] = layout }
+  layouts
+}
+
+fn instances_by_type(heaps: [Heap]) -> Map<u32, List<Instance>> {
+  claim every type_number, instances in result { are_of_type(heaps, instances, type_number) }
+
+  var groups = Map<u32, List<Instance>>()
+  for snapshot, heap in heaps {
+    for position, block in heap.blocks {
+      instance = Instance { snapshot: u32(snapshot), block: u32(position) }
+      groups.get_or_insert(block.type_number, []).push(instance)
+    }
+  }
+
+  groups
+}
+
+fn learn_layout(heaps: [Heap], type_number: u32, instances: [Instance]) -> Layout {
+  proved require are_of_type(heaps, instances, type_number)
+  claim result.type_number == type_number and is_justified(heaps, type_number, result.fields)
+
+  var fields = List<Field>(), long_enough = copy instances
+  for offset, tally in tally_fields(heaps, instances) {
+    invariant are_of_type(heaps, long_enough, type_number)
+    invariant fields.size == offset and is_justified(heaps, type_number, fields)
+
+    // Dropping the instances that have ended keeps the work in proportion to the words, even if one
+    // array is far longer than the rest.
+    if tally.total() < long_enough.size {
+      long_enough.retain(instance => offset < instance.block_in(heaps).size)
+    }
+
+    fields.push(learn_field(heaps, long_enough, offset, tally))
+  }
+
+  Layout { type_number, instance_count: instances.size, fields }
+}
+
+// This goes a block at a time, and not a field at a time, to read memory in order.
+fn tally_fields(heaps: [Heap], instances: [Instance]) -> List<Tally> {
+  var tallies = List<Tally>()
+  for instance in instances {
+    block = instance.block_in(heaps)
+    tallies.grow_to(block.size, Tally.new())
+    aims = heaps[instance.snapshot].aims[block.first..Int(block.first) + block.size]
+    for offset, aim in aims { tallies[offset].add(aim) }
+  }
+
+  tallies
+}
+
+fn learn_field(heaps: [Heap], instances: [Instance], offset: Size, tally: Tally) -> Field {
+  witness = if tally.invalid() > 0 { find_witness(heaps, instances, offset) } else { none }
+  Field { tally, verdict: evidence.judge(tally, witness) }
+}
+
+fn find_witness(heaps: [Heap], instances: [Instance], offset: Size) -> Witness? {
+  holder = try instances.first_where(instance => instance.aim(heaps, offset).is_invalid)
+  Witness { snapshot: holder.snapshot, block: holder.block, value: holder.word(heaps, offset) }
+}
+
+fn Instance.block_in(self, heaps: [Heap]) -> Block { heaps[@snapshot].blocks[@block] }
+
+fn Instance.word(self, heaps: [Heap], offset: Size) -> u32 {
+  heaps[@snapshot].words[@block_in(heaps).position_of(offset)]
+}
+
+fn Instance.aim(self, heaps: [Heap], offset: Size) -> Aim {
+  heaps[@snapshot].aims[@block_in(heaps).position_of(offset)]
+}
+
+spec fn are_of_type(heaps: [Heap], instances: [Instance], type_number: u32) -> Bool {
+  every instance in instances {
+    heaps.get(instance.snapshot) is some(heap)
+      and heap.blocks.get(instance.block) is some(block)
+      and block.type_number == type_number
+  }
+}
+
+spec fn is_justified(heaps: [Heap], type_number: u32, fields: [Field]) -> Bool {
+  every offset, field in fields {
+    if field.verdict is :data(witness) { was_seen(heaps, type_number, offset, witness) }
+  }
+}
+
+// Whether a block of this type has the witness's value at this offset, and it isn't a valid link.
+spec fn was_seen(heaps: [Heap], type_number: u32, offset: Int, witness: Witness) -> Bool {
+  heaps.get(witness.snapshot) is some(heap)
+    and heap.blocks.get(witness.block) is some(block)
+    and block.type_number == type_number
+    and 0 <= offset < block.size
+    and heap.words.get(block.first + offset) == witness.value
+    and heap.aims.get(block.first + offset) is some(aim)
+    and aim.is_invalid
+}

@@ -1,0 +1,33 @@
+import ./dump
+
+fn learn_from(texts: [Str]) -> Layouts {
+  learn(texts.map(text => Heap.of(dump.parse("{text}\nend"))))
+}
+
+fn verdicts(layout: Layout) -> List<Verdict> { layout.fields.map(field => field.verdict) }
+
+test "one snapshot can show that a field of another is data" {
+  lucky = "0x100 1: 0x100 0x100 0"
+  expect verdicts(learn_from([lucky])[1]) == [:link, :link, :doubtful(:only_null)]
+
+  layouts = learn_from([lucky, "0x200 1: 0x300 41 0\n0x300 1: 0 42 0"])
+  expect layouts[1].instance_count == 3
+  expect verdicts(layouts[1])
+    == [:link, :data(Witness { snapshot: 1, block: 0, value: 41 }), :doubtful(:only_null)]
+}
+
+test "an address is only valid in the snapshot that has a block there" {
+  layouts = learn_from(["0x100 1: 0", "0x200 2: 0x100"])
+  expect verdicts(layouts[2]) == [:data(Witness { snapshot: 1, block: 0, value: 0x100 })]
+}
+
+test "types don't share their evidence, and come out in order" {
+  layouts = learn_from(["0x100 9: 5\n0x104 9: 6\n0x108 3: 0x100"])
+  expect layouts.keys() == [3, 9] and verdicts(layouts[3]) == [:link]
+}
+
+test "a field is judged by the instances that are long enough to have it" {
+  layouts = learn_from(["0x100 1: 0x100\n0x104 2: 5 5\n0x110 1: 0 0x100 6\n0x120 1: 0 0"])
+  expect verdicts(layouts[1]) == [:link, :link, :data(Witness { snapshot: 0, block: 2, value: 6 })]
+  expect layouts[1].fields.map(field => field.tally.total()) == [3, 2, 1]
+}
