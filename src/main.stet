@@ -6,10 +6,11 @@ import printf
 import system
 import ./dump
 import ./heap { Heap }
+import ./layouts
 import ./report
 import ./tracing
 
-// Reads heap snapshots, and traces each from its roots.
+// Learns which words of a heap are links, by comparing snapshots of it.
 data Options { snapshots: Files }
 
 Options is cli.Cli { snapshots as "SNAPSHOT" }
@@ -32,9 +33,16 @@ fn main() -> u8 {
     return io.report(1, "heapsift: {system.unquoted_line(e.message)}")
   }
 
+  names = options.snapshots.map(name_of)
+  learned = layouts.learn(heaps)
   io.with_stdout(add => {
+    for _, layout in learned {
+      report.write_layout(report.Sources { names, heaps }, layout, add)
+      add("\n")
+    }
+
     for i, heap in heaps {
-      add(report.trace_summary(name_of(options.snapshots[i]), heap, tracing.mark(heap)))
+      add(report.trace_summary(names[i], heap, tracing.mark(heap)))
     }
   }) catch e {
     return io.report(3, "heapsift: the report is incomplete: {e}")

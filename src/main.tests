@@ -9,9 +9,13 @@ fn refusal(message: Str) -> CommandResult {
   CommandResult { exit_code: 1, stderr: "heapsift: {message}\n" }
 }
 
-test "each snapshot is traced" with scenarios {
+test "each type's layout is printed, and each snapshot is traced" with scenarios {
   with_tool(() => {
     expect run_command("good").stdout == """
+      Type 1: 1 instance of 1 word
+          word    null   start  middle invalid  finding
+             0       1       0       0       0  doubtful: always null
+
       Snapshot good: 1 block (1 word), 1 root
         cautious trace: keeps 1 block (1 word), frees 0 blocks (0 words)
 
