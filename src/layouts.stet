@@ -28,6 +28,15 @@ pub fn learn(heaps: [Heap]) -> Layouts {
   layouts
 }
 
+// Whether a trace may ignore the block's word at this offset.
+pub fn is_data(layouts: Layouts, block: Block, offset: Size) -> Bool {
+  claim result == is_called_data(layouts, block, offset)
+
+  layout = layouts.get(block.type_number) else return false
+  field = layout.fields.get(offset) else return false
+  field.verdict is :data(_)
+}
+
 fn instances_by_type(heaps: [Heap]) -> Map<u32, List<Instance>> {
   claim every type_number, instances in result { are_of_type(heaps, instances, type_number) }
 
@@ -94,6 +103,13 @@ fn Instance.word(self, heaps: [Heap], offset: Size) -> u32 {
 
 fn Instance.aim(self, heaps: [Heap], offset: Size) -> Aim {
   heaps[@snapshot].aims[@block_in(heaps).position_of(offset)]
+}
+
+// Doubtful fields aren't data, and nor is anything that the layouts don't mention.
+pub spec fn is_called_data(layouts: Layouts, block: Block, offset: Int) -> Bool {
+  layouts.get(block.type_number) is some(layout)
+    and layout.fields.get(offset) is some(field)
+    and field.verdict is :data(_)
 }
 
 spec fn are_of_type(heaps: [Heap], instances: [Instance], type_number: u32) -> Bool {

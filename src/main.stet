@@ -2,6 +2,7 @@
 import cli
 import cores
 import io
+import parallel
 import printf
 import system
 import ./dump
@@ -35,15 +36,14 @@ fn main() -> u8 {
 
   names = options.snapshots.map(name_of)
   learned = layouts.learn(heaps)
+  traces = parallel.map(heaps, heap => tracing.trace_twice(heap, learned))
   io.with_stdout(add => {
     for _, layout in learned {
       report.write_layout(report.Sources { names, heaps }, layout, add)
       add("\n")
     }
 
-    for i, heap in heaps {
-      add(report.trace_summary(names[i], heap, tracing.mark(heap)))
-    }
+    for i, heap in heaps { add(report.trace_summary(names[i], heap, traces[i])) }
   }) catch e {
     return io.report(3, "heapsift: the report is incomplete: {e}")
   }

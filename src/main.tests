@@ -18,6 +18,7 @@ test "each type's layout is printed, and each snapshot is traced" with scenarios
 
       Snapshot good: 1 block (1 word), 1 root
         cautious trace: keeps 1 block (1 word), frees 0 blocks (0 words)
+        refined trace:  keeps 1 block (1 word), frees 0 blocks (0 words)
 
       """
   })

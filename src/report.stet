@@ -4,6 +4,7 @@ import ./evidence { Tally, Verdict, Witness }
 import ./heap { Heap }
 import ./layouts { Layout }
 import ./snapshot { hex }
+import ./tracing { Traces }
 
 // The snapshots, and the name of each.
 pub data Sources { names: [Text], heaps: [Heap] }
@@ -12,8 +13,9 @@ pub data Sources { names: [Text], heaps: [Heap] }
 pub fn write_layout<E>(sources: Sources, layout: Layout, add: fn([u8]) fails E) {
   longest = layout.fields.size
   shortest = layout.fields.count(field => field.tally.total() == layout.instance_count)
-  sizes = "{if shortest < longest { "{shortest.with_commas()} to " } else { "" }}{counted(longest, "word")}"
-  add("Type {layout.type_number}: {counted(layout.instance_count, "instance")} of {sizes}\n")
+  sizes = if shortest < longest { "{shortest.with_commas()} to " } else { "" }
+  instances = counted(layout.instance_count, "instance")
+  add("Type {layout.type_number}: {instances} of {sizes}{counted(longest, "word")}\n")
 
   width = max("invalid".size, "{max(longest, layout.instance_count)}".size) + 1
   add(row(width, ["word", "null", "start", "middle", "invalid"], "finding"))
@@ -76,10 +78,15 @@ fn amount_where(heap: Heap, is_included: fn(Int) -> Bool) -> Amount {
   amount
 }
 
-pub fn trace_summary(name: Str, heap: Heap, kept: [Bool]) -> Text {
+pub fn trace_summary(name: Str, heap: Heap, traces: Traces) -> Text {
   """
     Snapshot {name}: {amount_where(heap, _ => true)}, {counted(heap.root_targets.size, "root")}
-      cautious trace: keeps {amount_where(heap, i => kept[i])}, frees {amount_where(heap, i => not kept[i])}
+      cautious trace: {outcome(heap, traces.cautious)}
+      refined trace:  {outcome(heap, traces.refined)}
 
     """
+}
+
+fn outcome(heap: Heap, kept: [Bool]) -> Text {
+  "keeps {amount_where(heap, i => kept[i])}, frees {amount_where(heap, i => not kept[i])}"
 }

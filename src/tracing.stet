@@ -1,64 +1,94 @@
 // Marks the blocks that the roots lead to.
 
 import ./heap { Heap }
+import ./layouts { Layouts, is_called_data }
 import ./snapshot { Block }
 
 // How many places ahead in the queue a block's words are fetched into the cache.
 const lookahead = 8
 
-// Returns whether each block is kept.
-pub fn mark(heap: Heap) -> List<Bool> {
-  claim is_closed(heap, result)
+// Whether each block is kept, by each trace.
+pub type Traces { pub readonly cautious: List<Bool>, pub readonly refined: List<Bool> }
+  // The refined trace never keeps a block that the cautious trace frees.
+  claim is_within(@refined, @cautious)
 
-  // Nothing is kept that could have been left out.
-  claim every other: List<Bool> {
-    if is_closed(heap, other) { is_within(result, other) }
-  }
+pub fn trace_twice(heap: Heap, learned: Layouts) -> Traces {
+  claim is_closed(heap, Layouts(), result.cautious) and is_least(heap, Layouts(), result.cautious)
+  claim is_closed(heap, learned, result.refined) and is_least(heap, learned, result.refined)
+
+  // With no findings, no word is data.
+  cautious = mark(heap, Layouts())
+  refined = mark(heap, learned)
+  prove is_closed(heap, learned, cautious)
+  Traces { cautious, refined }
+}
+
+// Returns whether each block is kept.
+fn mark(heap: Heap, learned: Layouts) -> List<Bool> {
+  claim is_closed(heap, learned, result) and is_least(heap, learned, result)
 
   var kept = List.filled(heap.blocks.size, false), queue = List<u32>()
   for i, target in heap.root_targets {
-    invariant are_queued(kept, queue)
+    invariant are_queued(kept, queue) and is_least(heap, learned, kept)
     invariant every earlier in heap.root_targets[..i] { is_safe(kept, earlier) }
 
-    keep(target, edit kept, edit queue)
+    if is_new(target, kept) { keep(target, edit kept, edit queue) }
   }
 
   // With a queue, unlike a stack, the next few blocks are known early enough to prefetch them.
   var next = 0
   while next < queue.size {
-    invariant are_queued(kept, queue) and are_roots_safe(heap, kept)
-    invariant every i in 0..next { is_scanned(heap, heap.blocks[queue[i]], kept) }
+    invariant are_queued(kept, queue) and is_least(heap, learned, kept)
+    invariant are_roots_safe(heap, kept)
+    invariant every i in 0..next { is_scanned(heap, learned, heap.blocks[queue[i]], kept) }
 
     if queue.get(next + 2 * lookahead) is some(later) { heap.blocks.prefetch(later) }
     if queue.get(next + lookahead) is some(soon) { heap.targets.prefetch(heap.blocks[soon].first) }
-    scan(heap, heap.blocks[queue[next]], edit kept, edit queue)
+    scan(heap, learned, heap.blocks[queue[next]], edit kept, edit queue)
     next += 1
   }
 
   kept
 }
 
-inline fn scan(heap: Heap, block: Block, edit kept: [Bool], edit queue: List<u32>) {
+inline fn scan(
+  heap: Heap,
+  learned: Layouts,
+  block: Block,
+  edit kept: [Bool],
+  edit queue: List<u32>,
+) {
   proved require are_queued(kept, queue)
   claim are_queued(kept, queue) and is_within(old kept, kept) and queue.starts_with(old queue)
-  claim is_scanned(heap, block, kept)
+  claim is_scanned(heap, learned, block, kept)
 
   for offset in 0..Int(block.size) {
-    keep(heap.targets[block.first + offset], edit kept, edit queue)
+    target = heap.targets[block.position_of(offset)]
+    if is_new(target, kept) and not layouts.is_data(learned, block, offset) {
+      keep(target, edit kept, edit queue)
+    }
   }
 }
 
-inline fn keep(target: u32, edit kept: [Bool], edit queue: List<u32>) {
-  if target < kept.size and not kept[target] {
-    kept[target] = true
-    queue.push(target)
+fn is_new(target: u32, kept: [Bool]) -> Bool { target < kept.size and not kept[target] }
+
+fn keep(target: u32, edit kept: [Bool], edit queue: List<u32>) {
+  kept[target] = true
+  queue.push(target)
+}
+
+// Whether nothing is kept that could have been left out.
+spec fn is_least(heap: Heap, learned: Layouts, kept: [Bool]) -> Bool {
+  every other: List<Bool> {
+    if is_closed(heap, learned, other) { is_within(kept, other) }
   }
 }
 
-// Whether the kept blocks include the target of every root, and of every word in a kept block.
-pub spec fn is_closed(heap: Heap, kept: [Bool]) -> Bool {
+// Whether the kept blocks include the target of every root, and of every word in a kept block that
+// wasn't called data.
+spec fn is_closed(heap: Heap, learned: Layouts, kept: [Bool]) -> Bool {
   kept.size == heap.blocks.size and are_roots_safe(heap, kept) and every i, block in heap.blocks {
-    if kept[i] { is_scanned(heap, block, kept) }
+    if kept[i] { is_scanned(heap, learned, block, kept) }
   }
 }
 
@@ -66,9 +96,10 @@ spec fn are_roots_safe(heap: Heap, kept: [Bool]) -> Bool {
   every target in heap.root_targets { is_safe(kept, target) }
 }
 
-spec fn is_scanned(heap: Heap, block: Block, kept: [Bool]) -> Bool {
+spec fn is_scanned(heap: Heap, learned: Layouts, block: Block, kept: [Bool]) -> Bool {
   every offset in 0..Int(block.size) {
-    heap.targets.get(block.first + offset) is some(target) and is_safe(kept, target)
+    is_called_data(learned, block, offset)
+      or (heap.targets.get(block.first + offset) is some(target) and is_safe(kept, target))
   }
 }
 
@@ -84,7 +115,7 @@ spec fn are_queued(kept: [Bool], queue: [u32]) -> Bool {
 // Whether the target is kept, or isn't a block at all.
 spec fn is_safe(kept: [Bool], target: u32) -> Bool { target >= kept.size or kept[target] }
 
-pub spec fn is_within(inner: [Bool], outer: [Bool]) -> Bool {
+spec fn is_within(inner: [Bool], outer: [Bool]) -> Bool {
   inner.size == outer.size and every i in 0..inner.size {
     if inner[i] { outer[i] }
   }
