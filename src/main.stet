@@ -1,4 +1,4 @@
-// heapsift SNAPSHOT...
+// heapsift [OPTIONS] SNAPSHOT...
 import cli
 import cores
 import io
@@ -11,8 +11,13 @@ import ./layouts
 import ./report
 import ./tracing
 
+const usually_listed = 10
+
 // Learns which words of a heap are links, by comparing snapshots of it.
-data Options { snapshots: Files }
+data Options {
+  snapshots: Files,
+  all: Bool,  // list every block of extra garbage, and not just the first 10 in each snapshot
+}
 
 Options is cli.Cli { snapshots as "SNAPSHOT" }
 
@@ -36,14 +41,18 @@ fn main() -> u8 {
 
   names = options.snapshots.map(name_of)
   learned = layouts.learn(heaps)
-  traces = parallel.map(heaps, heap => tracing.trace_twice(heap, learned))
+  summaries = parallel.filled_by(heaps.size, i => {
+    most_listed = if options.all { heaps[i].blocks.size } else { usually_listed }
+    report.snapshot_text(names[i], heaps[i], tracing.trace_twice(heaps[i], learned), most_listed)
+  })
+
   io.with_stdout(add => {
     for _, layout in learned {
       report.write_layout(report.Sources { names, heaps }, layout, add)
       add("\n")
     }
 
-    for i, heap in heaps { add(report.trace_summary(names[i], heap, traces[i])) }
+    add(summaries.join("\n"))
   }) catch e {
     return io.report(3, "heapsift: the report is incomplete: {e}")
   }

@@ -19,8 +19,32 @@ test "each type's layout is printed, and each snapshot is traced" with scenarios
       Snapshot good: 1 block (1 word), 1 root
         cautious trace: keeps 1 block (1 word), frees 0 blocks (0 words)
         refined trace:  keeps 1 block (1 word), frees 0 blocks (0 words)
+        extra garbage:  0 blocks (0 words)
 
       """
+  })
+}
+
+test "ten blocks of extra garbage are listed, or all of them" with scenarios {
+  chain = List.filled_by(11, i => "{0x100 + 4 * i} 2: {0x100 + 4 * min(i + 1, 10)}").join("\n")
+  with_tool(() => {
+    write_file("long", "roots 8\n8 1: 0x102\n12 1: 1\n16 1: 2\n{chain}\nend")
+    usual = run_command("long").stdout
+    expect usual.contains("""
+        extra garbage:  11 blocks (11 words)
+          type 2: 11 blocks (11 words)
+          block 0x100 (type 2) was held by 0x102, in word 0 of block 0x8 (type 1)
+
+      """)
+    expect usual.ends_with("""
+          block 0x124 (type 2) was held by other extra garbage
+          and 1 more, which --all lists
+
+      """)
+    expect run_command("--all long").stdout == usual.replace(
+      "and 1 more, which --all lists",
+      "block 0x128 (type 2) was held by other extra garbage",
+    )
   })
 }
 

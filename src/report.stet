@@ -1,9 +1,10 @@
 // Words the findings for a person to read.
 
 import ./evidence { Tally, Verdict, Witness }
+import ./garbage { Extra }
 import ./heap { Heap }
 import ./layouts { Layout }
-import ./snapshot { hex }
+import ./snapshot { Block, hex }
 import ./tracing { Traces }
 
 // The snapshots, and the name of each.
@@ -63,6 +64,11 @@ Amount is Shown {
   fn text(self) -> Text { "{counted(@blocks, "block")} ({counted(@words, "word")})" }
 }
 
+fn Amount.add(edit self, block: Block) {
+  @blocks += 1
+  @words += block.size
+}
+
 fn counted(count: Int, noun: Str) -> Text {
   "{count.with_commas()} {noun}{if count == 1 { "" } else { "s" }}"
 }
@@ -70,21 +76,48 @@ fn counted(count: Int, noun: Str) -> Text {
 fn amount_where(heap: Heap, is_included: fn(Int) -> Bool) -> Amount {
   var amount = Amount {}
   for position, block in heap.blocks {
-    weight = Int(is_included(position))
-    amount.blocks += weight
-    amount.words += weight * block.size
+    if is_included(position) { amount.add(block) }
   }
 
   amount
 }
 
-pub fn trace_summary(name: Str, heap: Heap, traces: Traces) -> Text {
-  """
+// Says what each trace kept, and lists at most `most_listed` blocks of the extra garbage.
+pub fn snapshot_text(name: Str, heap: Heap, traces: Traces, most_listed: Size) -> Text {
+  extras = garbage.find_extra(heap, traces)
+  var total = Amount {}, by_type = Map<u32, Amount>()
+  for extra in extras {
+    block = heap.blocks[extra.block]
+    total.add(block)
+    by_type.get_or_insert(block.type_number, Amount {}).add(block)
+  }
+
+  var text = """
     Snapshot {name}: {amount_where(heap, _ => true)}, {counted(heap.root_targets.size, "root")}
       cautious trace: {outcome(heap, traces.cautious)}
       refined trace:  {outcome(heap, traces.refined)}
+      extra garbage:  {total}
 
     """
+  for type_number in by_type.keys().sorted() {
+    text.add("    type {type_number}: {by_type[type_number]}\n")
+  }
+
+  for extra in extras.first_items(most_listed) { text.add("    {extra_text(heap, extra)}\n") }
+  if extras.size > most_listed {
+    text.add("    and {(extras.size - most_listed).with_commas()} more, which --all lists\n")
+  }
+
+  text
+}
+
+fn extra_text(heap: Heap, extra: Extra) -> Text {
+  block = heap.blocks[extra.block]
+  subject = "block {hex(block.address)} (type {block.type_number})"
+  holder = extra.holder else return "{subject} was held by other extra garbage"
+  owner = heap.blocks[holder.block]
+  value = heap.words[owner.position_of(holder.offset)]
+  "{subject} was held by {hex(value)}, in word {holder.offset} of block {hex(owner.address)} (type {owner.type_number})"
 }
 
 fn outcome(heap: Heap, kept: [Bool]) -> Text {
