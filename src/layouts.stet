@@ -2,7 +2,8 @@
 
 import parallel
 import ./evidence { Tally, Verdict, Witness }
-import ./heap { Aim, Heap }
+import ./heap { Heap }
+import ./instance { Instance, are_of_type, was_seen }
 import ./snapshot { Block }
 
 pub data Field { tally: Tally, verdict: Verdict }
@@ -12,8 +13,6 @@ pub data Layout { type_number: u32, instance_count: Size, fields: List<Field> }
 
 // The keys are type numbers, in order.
 pub type Layouts = Map<u32, Layout>
-
-type Instance { snapshot: u32, block: u32 }
 
 pub fn learn(heaps: [Heap]) -> Layouts {
   // Whatever is called data comes with a value that was seen there, and can't be a valid link.
@@ -91,18 +90,11 @@ fn learn_field(heaps: [Heap], instances: [Instance], offset: Size, tally: Tally)
 }
 
 fn find_witness(heaps: [Heap], instances: [Instance], offset: Size) -> Witness? {
-  holder = try instances.first_where(instance => instance.aim(heaps, offset).is_invalid)
-  Witness { snapshot: holder.snapshot, block: holder.block, value: holder.word(heaps, offset) }
-}
+  for instance in instances {
+    if instance.witness(heaps, offset) is some(witness) { return witness }
+  }
 
-fn Instance.block_in(self, heaps: [Heap]) -> Block { heaps[@snapshot].blocks[@block] }
-
-fn Instance.word(self, heaps: [Heap], offset: Size) -> u32 {
-  heaps[@snapshot].words[@block_in(heaps).position_of(offset)]
-}
-
-fn Instance.aim(self, heaps: [Heap], offset: Size) -> Aim {
-  heaps[@snapshot].aims[@block_in(heaps).position_of(offset)]
+  none
 }
 
 // Doubtful fields aren't data, and nor is anything that the layouts don't mention.
@@ -112,27 +104,8 @@ pub spec fn is_called_data(layouts: Layouts, block: Block, offset: Int) -> Bool 
     and field.verdict is :data(_)
 }
 
-spec fn are_of_type(heaps: [Heap], instances: [Instance], type_number: u32) -> Bool {
-  every instance in instances {
-    heaps.get(instance.snapshot) is some(heap)
-      and heap.blocks.get(instance.block) is some(block)
-      and block.type_number == type_number
-  }
-}
-
 spec fn is_justified(heaps: [Heap], type_number: u32, fields: [Field]) -> Bool {
   every offset, field in fields {
     if field.verdict is :data(witness) { was_seen(heaps, type_number, offset, witness) }
   }
-}
-
-// Whether a block of this type has the witness's value at this offset, and it isn't a valid link.
-spec fn was_seen(heaps: [Heap], type_number: u32, offset: Int, witness: Witness) -> Bool {
-  heaps.get(witness.snapshot) is some(heap)
-    and heap.blocks.get(witness.block) is some(block)
-    and block.type_number == type_number
-    and 0 <= offset < block.size
-    and heap.words.get(block.first + offset) == witness.value
-    and heap.aims.get(block.first + offset) is some(aim)
-    and aim.is_invalid
 }
