@@ -23,6 +23,11 @@ pub fn Tally.plausible(self) -> Int { @starts() + @middles() }
 // seldom does.
 fn Tally.hits_starts(self) -> Bool { @starts() > @middles() }
 
+// Whether the values look like links in their own right, and not like numbers that got lucky.
+pub fn Tally.shows_links(self) -> Bool {
+  @starts() > @middles() + @invalid() or (@invalid() == 0 and @plausible() >= convincing_count)
+}
+
 // A value that can't be a valid link, and the block that held it.
 pub data Witness { snapshot: u32, block: u32, value: u32 }
 

@@ -9,7 +9,7 @@ test "each extra block is listed once, with its first holder" {
     0x20 1: 1 1 1
     0x30 2: 0x8
     0x40 2: 0x10
-    0x50 1: 1 1 1
+    0x50 1: 2 2 2
     0x60 2: 0x30
     end
     """))

@@ -41,3 +41,11 @@ pub spec fn was_seen(heaps: [Heap], type_number: u32, offset: Int, witness: Witn
     and heap.aims.get(block.first + offset) is some(aim)
     and aim.is_invalid
 }
+
+// Whether the witness's block has this word at this offset.
+pub spec fn has_word(heaps: [Heap], witness: Witness, offset: Int, word: u32) -> Bool {
+  heaps.get(witness.snapshot) is some(heap)
+    and heap.blocks.get(witness.block) is some(block)
+    and 0 <= offset < block.size
+    and heap.words.get(block.first + offset) == word
+}

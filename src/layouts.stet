@@ -5,8 +5,10 @@ import ./evidence { Tally, Verdict, Witness }
 import ./heap { Heap }
 import ./instance { Instance, are_of_type, was_seen }
 import ./snapshot { Block }
+import ./tags { Split }
 
-pub data Field { tally: Tally, verdict: Verdict }
+pub type Class = untagged(Verdict) | tagged(Split)
+pub data Field { tally: Tally, class: Class }
 
 // There's a field for each word of the type's longest instance.
 pub data Layout { type_number: u32, instance_count: Size, fields: List<Field> }
@@ -28,12 +30,19 @@ pub fn learn(heaps: [Heap]) -> Layouts {
 }
 
 // Whether a trace may ignore the block's word at this offset.
-pub fn is_data(layouts: Layouts, block: Block, offset: Size) -> Bool {
-  claim result == is_called_data(layouts, block, offset)
+pub fn is_data(layouts: Layouts, heap: Heap, block: Block, offset: Size) -> Bool {
+  claim result == is_called_data(layouts, heap, block, offset)
 
   layout = layouts.get(block.type_number) else return false
   field = layout.fields.get(offset) else return false
-  field.verdict is :data(_)
+  match field.class {
+    :untagged(verdict) => verdict is :data(_)
+    :tagged(split) => {
+      if split.tag_offset >= block.size { return false }
+      tag = heap.words[block.position_of(split.tag_offset)]
+      split.cases.any(case => case.tag == tag and case.verdict is :data(_))
+    }
+  }
 }
 
 fn instances_by_type(heaps: [Heap]) -> Map<u32, List<Instance>> {
@@ -65,7 +74,7 @@ fn learn_layout(heaps: [Heap], type_number: u32, instances: [Instance]) -> Layou
       long_enough.retain(instance => offset < instance.block_in(heaps).size)
     }
 
-    fields.push(learn_field(heaps, long_enough, offset, tally))
+    fields.push(Field { tally, class: classify(heaps, type_number, long_enough, offset, tally) })
   }
 
   Layout { type_number, instance_count: instances.size, fields }
@@ -84,9 +93,22 @@ fn tally_fields(heaps: [Heap], instances: [Instance]) -> List<Tally> {
   tallies
 }
 
-fn learn_field(heaps: [Heap], instances: [Instance], offset: Size, tally: Tally) -> Field {
-  witness = if tally.invalid() > 0 { find_witness(heaps, instances, offset) } else { none }
-  Field { tally, verdict: evidence.judge(tally, witness) }
+fn classify(
+  heaps: [Heap],
+  type_number: u32,
+  instances: [Instance],
+  offset: Size,
+  tally: Tally,
+) -> Class {
+  proved require are_of_type(heaps, instances, type_number)
+  claim is_class_justified(heaps, type_number, offset, result)
+
+  if tally.invalid() == 0 { return :untagged(evidence.judge(tally, none)) }
+  if tally.plausible() > 0 and tags.find(heaps, type_number, instances, offset) is some(split) {
+    return :tagged(split)
+  }
+
+  :untagged(evidence.judge(tally, find_witness(heaps, instances, offset)))
 }
 
 fn find_witness(heaps: [Heap], instances: [Instance], offset: Size) -> Witness? {
@@ -97,15 +119,27 @@ fn find_witness(heaps: [Heap], instances: [Instance], offset: Size) -> Witness? 
   none
 }
 
-// Doubtful fields aren't data, and nor is anything that the layouts don't mention.
-pub spec fn is_called_data(layouts: Layouts, block: Block, offset: Int) -> Bool {
-  layouts.get(block.type_number) is some(layout)
-    and layout.fields.get(offset) is some(field)
-    and field.verdict is :data(_)
+// Doubtful fields aren't data. Nor is a tagged field without its tag, or anything that the layouts
+// don't mention.
+pub spec fn is_called_data(layouts: Layouts, heap: Heap, block: Block, offset: Int) -> Bool {
+  layout = layouts.get(block.type_number) else return false
+  field = layout.fields.get(offset) else return false
+  field.class is :untagged(:data(_))
+    or (field.class is :tagged(split)
+      and split.tag_offset < block.size
+      and any case in split.cases {
+        case.verdict is :data(_) and heap.words.get(block.first + split.tag_offset) == case.tag
+      })
 }
 
 spec fn is_justified(heaps: [Heap], type_number: u32, fields: [Field]) -> Bool {
-  every offset, field in fields {
-    if field.verdict is :data(witness) { was_seen(heaps, type_number, offset, witness) }
+  every offset, field in fields { is_class_justified(heaps, type_number, offset, field.class) }
+}
+
+spec fn is_class_justified(heaps: [Heap], type_number: u32, offset: Int, class: Class) -> Bool {
+  match class {
+    :untagged(:data(witness)) => was_seen(heaps, type_number, offset, witness)
+    :untagged(_) => true
+    :tagged(split) => tags.is_justified(heaps, type_number, offset, split)
   }
 }

@@ -4,7 +4,12 @@ fn learn_from(texts: [Str]) -> Layouts {
   learn(texts.map(text => Heap.of(dump.parse("{text}\nend"))))
 }
 
-fn verdicts(layout: Layout) -> List<Verdict> { layout.fields.map(field => field.verdict) }
+fn verdicts(layout: Layout) -> List<Verdict> {
+  layout.fields.map(field => {
+    :untagged(verdict) = field.class else panic("no field here has a tag")
+    verdict
+  })
+}
 
 test "one snapshot can show that a field of another is data" {
   lucky = "0x100 1: 0x100 0x100 0"

@@ -21,7 +21,17 @@ pub fn write_layout<E>(sources: Sources, layout: Layout, add: fn([u8]) fails E) 
   width = max("invalid".size, "{max(longest, layout.instance_count)}".size) + 1
   add(row(width, ["word", "null", "start", "middle", "invalid"], "finding"))
   for offset, field in layout.fields {
-    add(tally_row(width, "{offset}", field.tally, verdict_text(sources, field.verdict)))
+    match field.class {
+      :untagged(verdict) =>
+        add(tally_row(width, "{offset}", field.tally, verdict_text(sources, verdict)))
+      :tagged(split) => {
+        add(tally_row(width, "{offset}", field.tally, "tagged: depends on word {split.tag_offset}"))
+        for case in split.cases {
+          finding = "  if {hex(case.tag)}, {verdict_text(sources, case.verdict)}"
+          add(tally_row(width, "", case.tally, finding))
+        }
+      }
+    }
   }
 }
 

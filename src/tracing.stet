@@ -64,7 +64,7 @@ inline fn scan(
 
   for offset in 0..Int(block.size) {
     target = heap.targets[block.position_of(offset)]
-    if is_new(target, kept) and not layouts.is_data(learned, block, offset) {
+    if is_new(target, kept) and not layouts.is_data(learned, heap, block, offset) {
       keep(target, edit kept, edit queue)
     }
   }
@@ -98,7 +98,7 @@ spec fn are_roots_safe(heap: Heap, kept: [Bool]) -> Bool {
 
 spec fn is_scanned(heap: Heap, learned: Layouts, block: Block, kept: [Bool]) -> Bool {
   every offset in 0..Int(block.size) {
-    is_called_data(learned, block, offset)
+    is_called_data(learned, heap, block, offset)
       or (heap.targets.get(block.first + offset) is some(target) and is_safe(kept, target))
   }
 }

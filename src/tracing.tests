@@ -26,3 +26,22 @@ test "a doubtful field keeps its target" {
   traces = traces_of("roots 16 24\n16 1: 32\n20 1: 4000\n24 2: 50\n32 3: 0\n48 3: 0\nend")
   expect traces.refined == [true, false, true, true, true]
 }
+
+test "a tagged field is followed under a link's tag, or with no tag" {
+  // The block at 0x50 ends before the tag, and is followed by a word that would be data's tag.
+  traces = traces_of("""
+    roots 0x10 0x30 0x50
+    0x10 1: 0x100 1
+    0x20 1: 5 2
+    0x30 1: 0x104 2
+    0x40 1: 6 2
+    0x50 1: 0x108
+    0x54 2: 2
+    0x100 3: 0
+    0x104 3: 0
+    0x108 3: 0
+    end
+    """)
+  expect traces.cautious[6..] == [true, true, true]
+  expect traces.refined[6..] == [true, false, true]
+}
