@@ -14,14 +14,15 @@ pub fn Tally.total(self) -> Int { @counts.sum() }
 pub fn Tally.nulls(self) -> Int { @counts[Int(Aim.null)] }
 pub fn Tally.starts(self) -> Int { @counts[Int(Aim.start)] }
 pub fn Tally.middles(self) -> Int { @counts[Int(Aim.middle)] }
-pub fn Tally.invalid(self) -> Int { @counts[Int(Aim.nowhere)] }
+pub fn Tally.invalid(self) -> Int { @strays() + @counts[Int(Aim.nowhere)] }
+fn Tally.strays(self) -> Int { @counts[Int(Aim.stray)] }
 
 // The values that would keep a block alive.
 pub fn Tally.plausible(self) -> Int { @starts() + @middles() }
 
 // Real links mostly point at a block's first byte, and a number that lands in the heap by accident
 // seldom does.
-fn Tally.hits_starts(self) -> Bool { @starts() > @middles() }
+fn Tally.hits_starts(self) -> Bool { @starts() > @middles() + @strays() }
 
 // Whether the values look like links in their own right, and not like numbers that got lucky.
 pub fn Tally.shows_links(self) -> Bool {

@@ -1,6 +1,7 @@
 // A snapshot in which every word has been tried as an address.
 
 import ./block_index { BlockIndex }
+import ./machine { Machine }
 import ./snapshot { Block, Snapshot }
 
 // What a word would point at, if it were a link.
@@ -8,6 +9,7 @@ pub table Aim | is_invalid: Bool {
   null        | false
   start       | false  // a block's first byte
   middle      | false  // any other byte of a block
+  stray       | true   // the same, on a machine whose links only point at starts
   nowhere     | true
 }
 
@@ -25,17 +27,21 @@ pub type Heap {
   claim @aims.size == @words.size and @targets.size == @words.size
   claim every block in @blocks { block.first + block.size <= @words.size }
 
-pub fn Heap.of(take snapshot: Snapshot) -> Heap {
+pub fn Heap.of(take snapshot: Snapshot, machine: Machine = Machine {}) -> Heap {
   index = BlockIndex.of(snapshot)
   var aims = List.filled(snapshot.words.size, Aim.null)
   var targets = List.filled(snapshot.words.size, no_block)
-  for i, word in snapshot.words { (aims[i], targets[i]) = resolve(index, word) }
+  for i, word in snapshot.words { (aims[i], targets[i]) = resolve(index, machine, word) }
 
-  root_targets = snapshot.roots.map(root => resolve(index, root).1)
+  // Even if stored links only point at starts, a register may be partway through a block.
+  root_targets = snapshot.roots.map(root => index.find(root)?.block else no_block)
   Heap { blocks: snapshot.blocks, words: snapshot.words, aims, targets, root_targets }
 }
 
-inline fn resolve(index: BlockIndex, word: u32) -> (Aim, u32) {
-  hit = index.find(word) else return (if word == 0 { :null } else { :nowhere }, no_block)
-  (if hit.is_start { :start } else { :middle }, hit.block)
+inline fn resolve(index: BlockIndex, machine: Machine, word: u32) -> (Aim, u32) {
+  hit = index.find(word)
+    else return (if machine.is_null(word) { :null } else { :nowhere }, no_block)
+  if hit.is_start { return (:start, hit.block) }
+  if not machine.starts_only { return (:middle, hit.block) }
+  (if machine.is_null(word) { :null } else { :stray }, no_block)
 }

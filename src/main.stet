@@ -8,6 +8,7 @@ import system
 import ./dump
 import ./heap { Heap }
 import ./layouts
+import ./machine { Machine, Span }
 import ./report
 import ./tracing
 
@@ -16,10 +17,12 @@ const usually_listed = 10
 // Learns which words of a heap are links, by comparing snapshots of it.
 data Options {
   snapshots: Files,
+  starts_only: Bool,  // links only ever point at a block's first byte
+  null: List<Span>,  // a link may also hold this value, or any in LOW-HIGH, such as ROM's addresses
   all: Bool,  // list every block of extra garbage, and not just the first 10 in each snapshot
 }
 
-Options is cli.Cli { snapshots as "SNAPSHOT" }
+Options is cli.Cli { snapshots as "SNAPSHOT", null as "--null VALUE" }
 
 type Files = List<cli.File> where it.size > 0
 
@@ -27,15 +30,16 @@ type Refused { message: Text }
 
 fn name_of(file: cli.File) -> Text { printf.replace_control_chars(file.text()) }
 
-fn load(file: cli.File) -> Heap {
+fn load(file: cli.File, machine: Machine) -> Heap {
   text = io.read(file.path()) catch e { fail Refused { message: e.unquoted() } }
   snapshot = dump.parse(text) catch e { fail Refused { message: "{name_of(file)}: {e}" } }
-  Heap.of(snapshot)
+  Heap.of(snapshot, machine)
 }
 
 fn main() -> u8 {
   options = cli.read<Options>("heapsift") catch e { return cli.report(e) }
-  heaps = cores.map(options.snapshots, file => load(file)) catch e {
+  machine = Machine { starts_only: options.starts_only, nulls: options.null }
+  heaps = cores.map(options.snapshots, file => load(file, machine)) catch e {
     return io.report(1, "heapsift: {system.unquoted_line(e.message)}")
   }
 

@@ -5,6 +5,12 @@ fn with_tool(scene: fn()) {
   scenarios.run(main, autostart: false, files: [("good", "roots 8\n8 1: 0\nend\n")], scene)
 }
 
+fn data_count(arguments: Str) -> Int {
+  run = run_command(arguments)
+  expect run.exit_code == 0
+  run.stdout.count("data: ")
+}
+
 fn refusal(message: Str) -> CommandResult {
   CommandResult { exit_code: 1, stderr: "heapsift: {message}\n" }
 }
@@ -45,6 +51,17 @@ test "ten blocks of extra garbage are listed, or all of them" with scenarios {
       "and 1 more, which --all lists",
       "block 0x128 (type 2) was held by other extra garbage",
     )
+  })
+}
+
+test "the options say what a valid link is" with scenarios {
+  with_tool(() => {
+    write_file("odd", "8 1: 9\n12 2: 0xffffffff\n16 3: 0x8000\nend")
+    expect data_count("odd") == 2
+    expect data_count("--starts-only odd") == 3
+    expect data_count("--null 0xffffffff odd") == 1
+    expect data_count("--null 0xffffffff --null 0x8000-0x9000 odd") == 0
+    expect run_command("--null 9-8 odd").exit_code == 2
   })
 }
 
