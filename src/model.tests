@@ -1,0 +1,253 @@
+// Compares the program with a slow, plain version of the rules in README.md, on random heaps.
+
+import random { Rng }
+import ./dump
+import ./evidence { Verdict }
+import ./garbage
+import ./heap { Heap }
+import ./layouts { Class }
+import ./machine { Machine }
+import ./tracing
+
+type Object { address: Int, kind: Int, words: List<Int> }
+type World { objects: List<Object>, roots: List<Int>, starts_only: Bool }
+
+// The position of the object that has this address.
+fn World.owner(self, value: Int) -> Int? {
+  @objects.find_where(object => object.address <= value < object.address + 4 * object.words.size)
+}
+
+fn World.is_start(self, value: Int) -> Bool { @objects.any(object => object.address == value) }
+
+fn World.is_plausible(self, value: Int) -> Bool {
+  if @starts_only { @is_start(value) } else { @owner(value) is not none }
+}
+
+// One value of a field, and the words beside it.
+type Sample {
+  value: Int,
+  is_start: Bool,
+  is_in_heap: Bool,
+  is_plausible: Bool,
+  neighbors: [Int?; 2],
+}
+
+fn samples_of(worlds: [World], kind: Int, offset: Int) -> List<Sample> {
+  worlds.flat_map(world => world.objects.filter_map(object => {
+    value = try object.words.get(offset)
+    if object.kind != kind { return none }
+    Sample {
+      value,
+      is_start: world.is_start(value),
+      is_in_heap: world.owner(value) is not none,
+      is_plausible: world.is_plausible(value),
+      neighbors: [object.words.get(offset - 1), object.words.get(offset + 1)],
+    }
+  }))
+}
+
+fn starts(samples: [Sample]) -> Int { samples.count(sample => sample.is_start) }
+fn plausible(samples: [Sample]) -> Int { samples.count(sample => sample.is_plausible) }
+
+fn invalid(samples: [Sample]) -> List<Int> {
+  samples
+    .filter(sample => sample.value != 0 and not sample.is_plausible)
+    .map(sample => sample.value)
+}
+
+// Data has its first invalid value.
+type Plain = link | doubtful | data(Int)
+
+fn plain_verdict(samples: [Sample]) -> Plain {
+  mostly_starts = 2 * starts(samples) > samples.count(sample => sample.is_in_heap)
+  bad = invalid(samples)
+  if bad.is_empty() {
+    return if mostly_starts { :link } else { :doubtful }
+  }
+
+  if bad.size <= plausible(samples) or (mostly_starts and starts(samples) >= 8) { return :doubtful }
+  :data(bad[0])
+}
+
+// An untagged field has one case, with no tag.
+type Finding { tag_offset: Int?, cases: List<(Int?, Plain)> }
+
+fn plain_finding(samples: [Sample], offset: Int) -> Finding {
+  var candidates = List<((Int, Int), Finding)>()
+  for side in 0..2 {
+    tags = Set.of(samples.filter_map(sample => sample.neighbors[side])).keys().sorted()
+    groups = tags.map(tag => samples.filter(sample => sample.neighbors[side] == tag))
+    has_links = groups.any(group => {
+      2 * starts(group) > group.count(sample => sample.value != 0)
+        or (invalid(group).is_empty() and plausible(group) >= 8)
+    })
+
+    has_data = groups.any(group => plain_verdict(group) is :data(_))
+    if has_links
+        and has_data
+        and tags.size <= min(64, groups.sum(group => group.size).ceil_div(2)) {
+      misfits = groups.sum(group => if plain_verdict(group) is :data(_) {
+        starts(group)
+      } else {
+        invalid(group).size
+      })
+
+      cases = List.filled_by(tags.size, i => (some(tags[i]), plain_verdict(groups[i])))
+      candidates.push(((misfits, tags.size), Finding { tag_offset: offset + 2 * side - 1, cases }))
+    }
+  }
+
+  best = candidates.min_by(candidate => candidate.0)
+    else return Finding { tag_offset: none, cases: [(none, plain_verdict(samples))] }
+  best.1
+}
+
+// The keys are a type and an offset.
+type Findings = Map<(Int, Int), Finding>
+
+fn plain_findings(worlds: [World]) -> Findings {
+  var findings = Findings()
+  for kind in 0..kind_count {
+    for offset in 0..max_size {
+      samples = samples_of(worlds, kind, offset)
+      if not samples.is_empty() { findings[(kind, offset)] = plain_finding(samples, offset) }
+    }
+  }
+
+  findings
+}
+
+fn is_ignored(findings: Findings, object: Object, offset: Int) -> Bool {
+  finding = findings.get((object.kind, offset)) else return false
+  tag = if finding.tag_offset is some(at) { object.words.get(at) } else { none }
+  finding.cases.any(case => case.0 == tag and case.1 is :data(_))
+}
+
+fn plain_trace(world: World, findings: Findings) -> List<Bool> {
+  var kept = Set.of(world.roots.filter_map(root => world.owner(root))), previous_size = 0
+  while kept.size > previous_size {
+    previous_size = kept.size
+    for position in kept.keys() {
+      object = world.objects[position]
+      for offset, value in object.words {
+        if world.is_plausible(value) and not is_ignored(findings, object, offset) {
+          kept.add(world.owner(value) else panic("a plausible value has an owner"))
+        }
+      }
+    }
+  }
+
+  List.filled_by(world.objects.size, i => kept.has(i))
+}
+
+const kind_count = 3
+const max_size = 4
+
+// How a field's values are chosen.
+type Style = link | stale_link | inner_link | number | union | tag | by_previous | by_next
+
+fn random_worlds(seed: Int) -> List<World> {
+  var rng = random.new(seed)
+  styles = List.filled_by(kind_count * max_size, _ => Style.all[rng.below(Style.all.size)])
+  starts_only = rng.chance(0.3)
+  List.filled_by(1 + rng.below(3), _ => random_world(edit rng, styles, starts_only))
+}
+
+fn random_world(edit rng: Rng, styles: [Style], starts_only: Bool) -> World {
+  var objects = List<Object>(), address = 4000
+  for _ in 0..1 + rng.below(30) {
+    size = if rng.chance(0.8) { max_size } else { 1 + rng.below(max_size) }
+    objects.push(Object {
+      address,
+      kind: rng.below(kind_count),
+      words: List.filled_by(size, _ => rng.below(3)),
+    })
+
+    address += 4 * (size + rng.below(2))
+  }
+
+  addresses = objects.map(object => object.address)
+  for edit object in objects {
+    for offset in 0..object.words.size {
+      link = addresses[rng.below(addresses.size)]
+      number = 3000 + rng.below(2000)
+      object.words[offset] = match styles[object.kind * max_size + offset] {
+        :link => if rng.chance(0.5) { link } else { 0 }
+        :stale_link => if rng.chance(0.8) { link } else { number }
+        :inner_link => link + rng.below(4)
+        :number => number
+        :union => if rng.chance(0.3) { link } else { number }
+        :tag => object.words[offset]
+        :by_previous => if object.words.get(offset - 1) == 1 { link } else { number }
+        :by_next => if object.words.get(offset + 1) == 1 { link } else { number }
+      }
+    }
+  }
+
+  roots = List.filled_by(rng.below(5), _ => 4000 + rng.below(address - 4000))
+  World { objects, roots, starts_only }
+}
+
+fn heap_of(world: World) -> Heap {
+  var text = "roots {world.roots.map(root => "{root}").join(" ")}\n"
+  for object in world.objects {
+    text.add("{object.address} {object.kind}: {object.words.map(word => "{word}").join(" ")}\n")
+  }
+
+  Heap.of(dump.parse("{text}end"), Machine { starts_only: world.starts_only })
+}
+
+fn as_plain(verdict: Verdict) -> Plain {
+  match verdict {
+    :link => :link
+    :doubtful(_) => :doubtful
+    :data(witness) => :data(witness.value)
+  }
+}
+
+fn as_finding(class: Class) -> Finding {
+  match class {
+    :untagged(verdict) => Finding { tag_offset: none, cases: [(none, as_plain(verdict))] }
+    :tagged(split) => Finding {
+      tag_offset: split.tag_offset,
+      cases: split.cases.map(case => (some(Int(case.tag)), as_plain(case.verdict))),
+    }
+  }
+}
+
+test "the findings, both traces and the extra garbage match the plain version" (seed: u32) {
+  worlds = random_worlds(seed)
+  heaps = worlds.map(heap_of)
+  learned = layouts.learn(heaps)
+
+  var findings = Findings()
+  for kind, layout in learned {
+    for offset, field in layout.fields { findings[(Int(kind), offset)] = as_finding(field.class) }
+  }
+
+  expect findings == plain_findings(worlds)
+
+  for i, world in worlds {
+    cautious = plain_trace(world, Findings())
+    refined = plain_trace(world, findings)
+    traces = tracing.trace_twice(heaps[i], learned)
+    expect traces.cautious == cautious and traces.refined == refined
+    expect garbage.find_extra(heaps[i], traces).map(extra => Int(extra.block)).sorted()
+      == List.filled_by(cautious.size, at => at).filter(at => cautious[at] and not refined[at])
+  }
+}
+
+test "the random heaps have tags on both sides, and extra garbage" {
+  var before = 0, after = 0, with_garbage = 0
+  for seed in 0..40 {
+    worlds = random_worlds(seed)
+    findings = plain_findings(worlds)
+    before += findings.count((key, finding) => finding.tag_offset == key.1 - 1)
+    after += findings.count((key, finding) => finding.tag_offset == key.1 + 1)
+    with_garbage += worlds.count(
+      world => plain_trace(world, findings) != plain_trace(world, Findings())
+    )
+  }
+
+  expect before >= 5 and after >= 5 and with_garbage >= 5
+}
