@@ -11,6 +11,7 @@ must not panic
 import ./snapshot { Block, Snapshot }
 
 const max_words = snapshot.address_count / snapshot.word_bytes
+const byte_order_mark: [u8; 3] = [0xef, 0xbb, 0xbf]
 
 pub table Mistake | message: Str {
   unknown_line    | "expected `ADDRESS TYPE: WORD...`, `roots WORD...` or `end`"
@@ -32,7 +33,7 @@ BadDump is Shown {
 
 pub fn parse(text: [u8]) -> Snapshot {
   var blocks = List<Block>(), words = List<u32>(), roots = List<u32>(), has_ended = false
-  for index, whole_line in text.lines() {
+  for index, whole_line in (text.strip_prefix(byte_order_mark) else text).lines() {
     invariant every block in blocks { block.first + block.size <= words.size }
 
     line = whole_line.cut('#').0.trim()

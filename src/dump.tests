@@ -12,6 +12,8 @@ test "a snapshot with every part of the format" {
   ]
 }
 
+test "an editor's byte-order mark is skipped" { expect parse("\u{feff}roots 7\nend").roots == [7] }
+
 test "any words are read back, in either base" (words: List<u32>, type_number: u32, is_hex: Bool) {
   text = words.map(word => if is_hex { snapshot.hex(word) } else { "{word}" }).join(" ")
   read = parse("roots {text}\n4 {type_number}: {text} 0\nend\n")
