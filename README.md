@@ -1,4 +1,84 @@
 # heapsift
 
-Learns which words of an untyped heap are links, by comparing snapshots of it. So far it reads the
-snapshots, whose format is at the top of src/dump.stet.
+Learns which words of an untyped heap are links, by comparing every instance of each type across
+several snapshots. It then traces each snapshot twice: cautiously, following every plausible address,
+and again without the words that it found to be data. It reports the evidence, and the extra garbage
+that ordinary numbers were keeping alive. Four snapshots of five million words each take about half a
+second on four cores, and 450 MB.
+
+    stet build -o tmp/heapsift
+    tmp/heapsift examples/dawn.heap examples/dusk.heap
+
+Here is part of [what that prints](examples/report.txt):
+
+    Type 2: 5 instances of 2 words
+        word    null   start  middle invalid  finding
+           0       0       0       0       5  data: 0x1 can't be a link (block 0x1020 of examples/dawn.heap)
+           1       0       2       1       2  tagged: depends on word 0
+                   0       0       1       2    if 0x1, data: 0xc can't be a link (block 0x1020 of examples/dawn.heap)
+                   0       2       0       0    if 0x2, link
+
+    Snapshot examples/dusk.heap: 6 blocks (14 words), 1 root
+      cautious trace: keeps 5 blocks (13 words), frees 1 block (1 word)
+      refined trace:  keeps 4 blocks (12 words), frees 2 blocks (2 words)
+      extra garbage:  1 block (1 word)
+        type 3: 1 block (1 word)
+        block 0x2030 (type 3) was held by 0x2032, in word 1 of block 0x2020 (type 2)
+
+| Option | Meaning |
+|-|-|
+| `--starts-only` | Links only point at a block's first byte, so any other address in it is invalid. |
+| `--null VALUE` | A link may also hold this value, or any in `LOW-HIGH`, without pointing into the heap. Use it for a marker such as `0xffffffff`, or for ROM, or those links will look like data. It can be repeated. |
+| `--all` | List all the extra garbage, and not just ten blocks for each snapshot. |
+
+It exits with 1 for a snapshot that's unreadable or malformed, 2 for a wrong command line, and 3 if
+the report couldn't be written.
+
+## Snapshots
+
+    roots 0x1000 7       # what the registers, the stack and the globals held
+    0x1000 1: 0x1010 250 # a block: its address, its type number, and then its words
+    0x1010 2: 0
+    end
+
+Words have 32 bits, and addresses count bytes. Numbers are decimal, or hexadecimal after `0x`. A block
+has at least one word, starts at a multiple of 4 other than 0, and overlaps no other. Blocks and any
+number of `roots` lines may come in any order. `end` is required, to show that nothing was cut off.
+
+## How a field is classed
+
+A field is one word of a type, at the same offset in every instance that's long enough. Each of its
+values is counted as *null*, the *start* of a block in its own snapshot, the *middle* of one, or else
+*invalid*. The first of these that fits is the finding.
+
+| Finding | When | The refined trace |
+|-|-|-|
+| tagged | The word before or after splits the values into cases, one of which is data while another shows links: its values are mostly starts, nulls aside, or at least 8 point into blocks and none is invalid. A tag has at most 64 values, and no more than half as many as its instances, rounded up. | goes by the case, which is classed as below |
+| link | No value is invalid, and there are more starts than middles. | follows it |
+| doubtful | No value is invalid. Or starts and middles are at least as many as the invalid values, which may be stale links. Or there are 8 starts or more, and fewer addresses inside blocks than that, as in a union with no tag. | follows it |
+| data | Otherwise. One of the invalid values is shown. | ignores it |
+
+These are inferences. A word that's nearly always a number, and rarely a link, can be taken for data if
+no tag gives it away. More snapshots make that less likely.
+
+## What's proved
+
+These hold for any snapshots, once each word has been looked up as an address.
+
+- Every field that's called data, or case of a tagged field, comes with a value that the lookup found
+  invalid, and that a block of that type held in that word, with that tag.
+- Each trace keeps its roots' targets, and the target of every word of a kept block that wasn't called
+  data, so doubtful fields keep theirs. It keeps nothing else.
+- The refined trace never keeps a block that the cautious trace frees.
+
+It's also proved that no text can crash the snapshot parser, and that it never accepts blocks that
+overlap, are empty or unaligned, or run past the end of memory.
+
+## What's only tested
+
+- The lookup of addresses, against a plain search.
+- The counts, the choice of findings and tags, and which blocks are listed as extra garbage, against a
+  slow model on random heaps (src/model.tests).
+- That numbers are read correctly, that a cut-off snapshot is refused, and all that's printed.
+- That the true layouts and live blocks of a simulated game are recovered from five million words
+  (test/large.py).

@@ -31,6 +31,19 @@ test "each type's layout is printed, and each snapshot is traced" with scenarios
   })
 }
 
+const dawn: [u8] = embed "../examples/dawn.heap"
+const dusk: [u8] = embed "../examples/dusk.heap"
+const example_report: [u8] = embed "../examples/report.txt"
+
+test "the README's example" with scenarios {
+  with_tool(() => {
+    write_file("examples/dawn.heap", dawn)
+    write_file("examples/dusk.heap", dusk)
+    expect run_command("examples/dawn.heap examples/dusk.heap")
+      == CommandResult { stdout: example_report.utf8_lossy() }
+  })
+}
+
 test "ten blocks of extra garbage are listed, or all of them" with scenarios {
   chain = List.filled_by(11, i => "{0x100 + 4 * i} 2: {0x100 + 4 * min(i + 1, 10)}").join("\n")
   with_tool(() => {

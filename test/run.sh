@@ -25,5 +25,11 @@ expect_text out 'in: 1 block'
 expect_exit 1 "$PROGRAM" missing
 expect_text err 'no such file or folder'
 
+expect_exit 2 "$PROGRAM" --null nothing in
+expect_text err 'must be a 32-bit number'
+
+expect_exit 3 sh -c '"$PROGRAM" in > /dev/full'
+expect_text err 'the report is incomplete'
+
 expect_exit 0 "$PROGRAM" --help
 expect_text out usage
