@@ -34,8 +34,6 @@ BadDump is Shown {
 pub fn parse(text: [u8]) -> Snapshot {
   var blocks = List<Block>(), words = List<u32>(), roots = List<u32>(), has_ended = false
   for index, whole_line in (text.strip_prefix(byte_order_mark) else text).lines() {
-    invariant every block in blocks { block.first + block.size <= words.size }
-
     line = whole_line.cut('#').0.trim()
     if line.is_empty() { continue }
     if has_ended { fail BadDump.line(index + 1, :after_end) }

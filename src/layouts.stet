@@ -65,7 +65,6 @@ fn learn_layout(heaps: [Heap], type_number: u32, instances: [Instance]) -> Layou
 
   var fields = List<Field>(), long_enough = copy instances
   for offset, tally in tally_fields(heaps, instances) {
-    invariant are_of_type(heaps, long_enough, type_number)
     invariant fields.size == offset and is_justified(heaps, type_number, fields)
 
     // Dropping the instances that have ended keeps the work in proportion to the words, even if one

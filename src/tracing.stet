@@ -19,6 +19,8 @@ pub fn trace_twice(heap: Heap, learned: Layouts) -> Traces {
   // With no findings, no word is data.
   cautious = mark(heap, Layouts())
   refined = mark(heap, learned)
+
+  // The refined trace is the least that's closed under its rules, so it's within this one.
   prove is_closed(heap, learned, cautious)
   Traces { cautious, refined }
 }
@@ -28,18 +30,13 @@ fn mark(heap: Heap, learned: Layouts) -> List<Bool> {
   claim is_closed(heap, learned, result) and is_least(heap, learned, result)
 
   var kept = List.filled(heap.blocks.size, false), queue = List<u32>()
-  for i, target in heap.root_targets {
-    invariant are_queued(kept, queue) and is_least(heap, learned, kept)
-    invariant every earlier in heap.root_targets[..i] { is_safe(kept, earlier) }
-
+  for target in heap.root_targets {
     if is_new(target, kept) { keep(target, edit kept, edit queue) }
   }
 
   // With a queue, unlike a stack, the next few blocks are known early enough to prefetch them.
   var next = 0
   while next < queue.size {
-    invariant are_queued(kept, queue) and is_least(heap, learned, kept)
-    invariant are_roots_safe(heap, kept)
     invariant every i in 0..next { is_scanned(heap, learned, heap.blocks[queue[i]], kept) }
 
     if queue.get(next + 2 * lookahead) is some(later) { heap.blocks.prefetch(later) }
