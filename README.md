@@ -55,7 +55,7 @@ values is counted as *null*, the *start* of a block in its own snapshot, the *mi
 |-|-|-|
 | tagged | The word before or after splits the values into cases, one of which is data while another shows links: its values are mostly starts, nulls aside, or at least 8 point into blocks and none is invalid. A tag has at most 64 values, and no more than half as many as its instances, rounded up. | goes by the case, which is classed as below |
 | link | No value is invalid, and there are more starts than middles. | follows it |
-| doubtful | No value is invalid. Or starts and middles are at least as many as the invalid values, which may be stale links. Or there are 8 starts or more, and fewer addresses inside blocks than that, as in a union with no tag. | follows it |
+| doubtful | No value is invalid. Or starts and middles are at least as many as the invalid values, which may be stale links. Or there are 8 starts or more, and they outnumber the other addresses inside blocks, as in a union with no tag. | follows it |
 | data | Otherwise. One of the invalid values is shown. | ignores it |
 
 These are inferences. A word that's nearly always a number, and rarely a link, can be taken for data if

@@ -39,7 +39,7 @@ pub spec fn was_seen(heaps: [Heap], type_number: u32, offset: Int, witness: Witn
     and 0 <= offset < block.size
     and heap.words.get(block.first + offset) == witness.value
     and heap.aims.get(block.first + offset) is some(aim)
-    and aim.is_invalid
+    and aim is :stray | :nowhere
 }
 
 // Whether the witness's block has this word at this offset.

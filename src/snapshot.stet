@@ -25,10 +25,12 @@ pub type Snapshot {
 }
   claim every block in @blocks { is_placed(block) and block.first + block.size <= @words.size }
   // The blocks are in order of address, and none overlaps the next.
-  claim every i in 1..@blocks.size { @blocks[i - 1].end() <= @blocks[i].address }
+  claim every i in 1..@blocks.size { plain_end(@blocks[i - 1]) <= @blocks[i].address }
+
+spec fn plain_end(block: Block) -> Int { block.address + 4 * block.size }
 
 spec fn is_placed(block: Block) -> Bool {
-  block.address > 0 and block.address % 4 == 0 and block.size > 0 and block.end() <= 1 << 32
+  block.address > 0 and block.address % 4 == 0 and block.size > 0 and plain_end(block) <= 1 << 32
 }
 
 // Each case has the address of the block at fault.
