@@ -1,0 +1,40 @@
+// Bitmaps, in which bit i is bit i % 8 of byte i / 8.
+
+// The most bytes that `positions` takes, so that each position fits in 16 bits.
+pub const most_bytes = 8192
+
+pub inline fn has(bitmap: [u8], at: Int) -> Bool { (bitmap[at >> 3] >> (at & 7)) & 1 == 1 }
+pub inline fn set(edit bitmap: [u8], at: Int) { bitmap[at >> 3] |= u8(1) << (at & 7) }
+
+const positions_by_byte: List<[u16; 8]> = List.filled_by(256, positions_in)
+
+fn positions_in(byte: Int) -> [u16; 8] {
+  var found = [u16(0); 8], count = 0
+  for bit in 0..8 {
+    if (byte >> bit) & 1 == 0 { continue }
+    found[count] = u16(bit)
+    count += 1
+  }
+
+  found
+}
+
+// Lists the bits that are set at the start of `found`, and returns how many there are. No branch
+// depends on the bits, so a loop over the list is much faster than one that tests each of them.
+pub simd fn positions(bitmap: [u8], edit found: [u16]) -> Size {
+  require bitmap.size <= most_bytes, found.size >= 8 * bitmap.size
+  claim result <= 8 * bitmap.size
+
+  var count: Size = 0, base = [u16(0); 8]
+  for i in 0..bitmap.size {
+    invariant count <= 8 * i
+
+    byte = bitmap[i]
+    row = positions_by_byte[Int(byte)]
+    for k in 0..8 { found[count + k] = row[k] +% base[k] }
+    for k in 0..8 { base[k] = base[k] +% 8 }
+    count += byte.count_ones()
+  }
+
+  count
+}
