@@ -10,8 +10,8 @@ must not panic
 
 import ./snapshot { Block, Snapshot }
 
-const max_words = snapshot.address_count / snapshot.word_bytes
-const byte_order_mark: [u8; 3] = [0xef, 0xbb, 0xbf]
+pub const max_words = snapshot.address_count / snapshot.word_bytes
+pub const byte_order_mark: [u8; 3] = [0xef, 0xbb, 0xbf]
 
 pub table Mistake | message: Str {
   unknown_line    | "expected `ADDRESS TYPE: WORD...`, `roots WORD...` or `end`"
@@ -57,7 +57,7 @@ pub fn parse(text: [u8]) -> Snapshot {
   Snapshot.of(blocks, words, roots)
 }
 
-fn parse_block(line: [u8], edit words: List<u32>) -> Block {
+pub fn parse_block(line: [u8], edit words: List<u32>) -> Block {
   claim words.size >= old words.size
   claim if succeeds { result.first + result.size == words.size }
 
@@ -72,7 +72,7 @@ fn parse_block(line: [u8], edit words: List<u32>) -> Block {
   Block { address, type_number, first: u32(first), size: u32(words.size - first) }
 }
 
-fn append_words(text: [u8], edit words: List<u32>) {
+pub fn append_words(text: [u8], edit words: List<u32>) {
   claim words.size >= old words.size
 
   for number in text.words() { words.push(parse_word(number) else fail Mistake.bad_number) }
@@ -90,7 +90,7 @@ pub fn parse_word(text: [u8]) -> u32? {
 
 const blanks = ascii_set(" \t")
 
-fn cut_word(text: [u8]) -> ([u8], [u8]) {
+pub fn cut_word(text: [u8]) -> ([u8], [u8]) {
   end = text.find_in_or_end(blanks)
   (text[..end], text[end..])
 }

@@ -1,0 +1,197 @@
+// Parses a piece of a snapshot's text, apart from the other pieces.
+//
+// A window that has nothing but blocks, in the usual spelling, is read with vectors. Any other is
+// read a line at a time, by the plain parser's functions.
+
+import masks
+import cpu/simd512
+import ./bits
+import ./dump
+import ./numbers { Gap, Numbers, capacity, line_feed, space, window_bytes }
+import ./segment { Segment }
+
+// A piece is blank if it has only comments and empty lines.
+pub data Piece { segment: Segment, roots: List<u32>, has_end: Bool, is_blank: Bool }
+
+// This holds the piece so far, and scratch space that's worth keeping for the next.
+pub type Parser {
+  segment: Segment = Segment {},
+  roots: List<u32> = [],
+  has_end: Bool = false,
+  is_blank: Bool = true,
+  numbers: Numbers,
+  line_marks: List<u8>,
+  line_starts: List<u16>,
+  words: List<u32>,
+}
+
+pub fn Parser.new() -> Parser {
+  Parser {
+    numbers: Numbers.new(),
+    line_marks: List.filled(capacity / 8, u8(0)),
+    line_starts: List.filled(capacity, u16(0)),
+    words: List.filled(capacity, u32(0)),
+  }
+}
+
+// The text has whole lines. Returns none if it's malformed, and leaves the plain parser to say how.
+pub fn Parser.parse(edit self, text: [u8]) -> Piece? {
+  @keep_blocks(0)
+  (@has_end, @is_blank) = (false, true)
+  @roots.clear()
+
+  var rest = text
+  while not rest.is_empty() {
+    size =
+      (rest.first_items(window_bytes).find_last('\n') else rest.find('\n') else rest.size - 1) + 1
+    block_count = @segment.block_count()
+    if @has_end or not @add_usual_lines(rest[..size]) {
+      @keep_blocks(block_count)
+      if not @add_any_lines(rest[..size]) { return none }
+    }
+
+    rest = rest[size..]
+  }
+
+  Piece { segment: @segment, roots: @roots, has_end: @has_end, is_blank: @is_blank }
+}
+
+fn Parser.keep_blocks(edit self, count: Size) {
+  @segment.addresses.truncate(count)
+  @segment.type_numbers.truncate(count)
+  @segment.firsts.truncate(count + 1)
+  @segment.words.truncate(@segment.firsts[count])
+}
+
+fn Parser.add_any_lines(edit self, text: [u8]) -> Bool {
+  for whole_line in text.split('\n') {
+    line = whole_line.cut('#').0.trim()
+    if line.is_empty() { continue }
+    if @has_end { return false }
+
+    @is_blank = false
+    (keyword, rest) = dump.cut_word(line)
+    if line == "end" {
+      @has_end = true
+    } else if keyword == "roots" {
+      dump.append_words(rest, edit @roots) catch _ { return false }
+    } else {
+      block = dump.parse_block(line, edit @segment.words) catch _ { return false }
+      @segment.addresses.push(block.address)
+      @segment.type_numbers.push(block.type_number)
+      @segment.firsts.push(block.first + block.size)
+    }
+  }
+
+  true
+}
+
+// The text fits in a window, or else is one long line. If this returns false, it may have added a
+// part.
+fn Parser.add_usual_lines(edit self, text: [u8]) -> Bool {
+  if text.last() != '\n' { return false }
+
+  var rest = text, before: u8 = '\n'
+  while rest.size > window_bytes {
+    size = (rest[..window_bytes].find_last(' ') else return false) + 1
+    if not @add_window(before, rest[..size]) { return false }
+    (rest, before) = (rest[size..], ' ')
+  }
+
+  if not @add_window(before, rest) { return false }
+  @is_blank = false
+  true
+}
+
+fn Parser.add_window(edit self, before: u8, window: [u8]) -> Bool {
+  if not @numbers.read(before, window) { return false }
+
+  // The gap after the last number counts too, so a window that ends a line has one start more.
+  count = @numbers.count
+  edit marks = @line_marks[..8 * (count + 1).ceil_div(64)]
+  if not mark_lines(@numbers.gaps, count + 1, edit marks) { return false }
+  if @segment.words.size + count > dump.max_words { return false }
+
+  start_count = bits.positions(marks, edit @line_starts)
+  ends_line = window.last() == '\n'
+  values = @numbers.values
+  if before != '\n' {
+    @segment.words.extend(values[..count])
+    @segment.firsts[@segment.block_count()] = u32(@segment.words.size)
+    return true
+  }
+
+  if not ends_line {
+    if count < 3 { return false }
+    @segment.add(values[0], values[1], values[2..count])
+    return true
+  }
+
+  add_blocks(values, @line_starts[..start_count], edit @words, edit @segment)
+  true
+}
+
+const after_type: Gap = 0x203a       // ": "
+const carriage_return: Gap = 0x0a0d  // "\r\n"
+const trailing_space: Gap = 0x0a20   // " \n"
+
+// Marks the gaps that end a line. Returns whether each line begins with an address, a space, a type
+// and a colon, and has only spaces after that.
+simd fn mark_lines(gaps: [Gap], count: Size, edit marks: [u8]) -> Bool {
+  require gaps.size == capacity, count <= capacity - 64, marks.size == 8 * count.ceil_div(64)
+
+  simd512.enable()
+  var faults: u64 = 0, earlier: u64 = 0
+  for i in 0..marks.size / 8 {
+    row = gaps[64 * i..64 * i + 64]
+    used = u64.max_value() >> max(64 * (i + 1) - count, 0)
+    spaces = masks.bitmask_x64(k => row[k] == space)
+    colons = masks.bitmask_x64(k => row[k] == after_type)
+    lines = masks.bitmask_x64(k => {
+      (row[k] == line_feed) | (row[k] == carriage_return) | (row[k] == trailing_space)
+    })
+
+    addresses = (lines <<% 1) | (earlier >> 63)
+    types = (lines <<% 2) | (earlier >> 62)
+    faults |= used & (~(spaces | colons | lines) | (addresses & ~spaces) | (types ^ colons))
+    marks.store_le64(8 * i, lines & used)
+    earlier = lines
+  }
+
+  faults == 0
+}
+
+// Each line has the values from its start up to the next start, and at least three of them.
+simd fn add_blocks(values: [u32], starts: [u16], edit scratch: [u32], edit segment: Segment) {
+  require values.size == capacity, scratch.size == capacity, starts.size > 0
+
+  simd512.enable()
+  count = starts.size - 1
+  (old_blocks, old_words) = (segment.block_count(), segment.words.size)
+  segment.addresses.grow_by(count, 0)
+  segment.type_numbers.grow_by(count, 0)
+  segment.firsts.grow_by(count, 0)
+  edit addresses = segment.addresses[old_blocks..old_blocks + count]
+  edit type_numbers = segment.type_numbers[old_blocks..old_blocks + count]
+  edit ends = segment.firsts[old_blocks + 1..old_blocks + 1 + count]
+
+  var word_count = 0
+  for i in 0..count {
+    start = Int(starts[i])
+    size = Int(starts[i + 1]) - start - 2
+    line = values[start..start + 34]
+    (addresses[i], type_numbers[i]) = (line[0], line[1])
+
+    // Copying a fixed number of words saves a branch, and the next block overwrites the surplus.
+    edit words = scratch[word_count..word_count + 32]
+    for k in 0..32 { words[k] = line[2 + k] }
+    if size > 32 {
+      scratch[word_count..word_count + size].copy_from(values[start + 2..start + 2 + size])
+    }
+
+    word_count += size
+    ends[i] = u32(old_words + word_count)
+  }
+
+  segment.words.extend(scratch[..word_count])
+}
