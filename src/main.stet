@@ -1,13 +1,12 @@
 // heapsift [OPTIONS] SNAPSHOT...
 import cli
-import cores
 import io
 import parallel
 import printf
 import system
-import ./dump
 import ./heap { Heap }
 import ./layouts
+import ./loading { Loaded }
 import ./machine { Machine, Span }
 import ./report
 import ./tracing
@@ -30,19 +29,25 @@ type Refused { message: Text }
 
 fn name_of(file: cli.File) -> Text { printf.replace_control_chars(file.text()) }
 
-fn load(file: cli.File, machine: Machine) -> Heap {
-  text = io.read(file.path()) catch e { fail Refused { message: e.unquoted() } }
-  snapshot = dump.parse(text) catch e { fail Refused { message: "{name_of(file)}: {e}" } }
-  Heap.of(snapshot, machine)
+fn load(file: cli.File) -> Loaded {
+  loading.load(file.path()) catch e {
+    message = match e {
+      io.Error(reason) => reason.unquoted()
+      else => "{name_of(file)}: {e}"
+    }
+
+    fail Refused { message }
+  }
 }
 
 fn main() -> u8 {
   options = cli.read<Options>("heapsift") catch e { return cli.report(e) }
   machine = Machine { starts_only: options.starts_only, nulls: options.null }
-  heaps = cores.map(options.snapshots, file => load(file, machine)) catch e {
+  snapshots = options.snapshots.map(load) catch e {
     return io.report(1, "heapsift: {system.unquoted_line(e.message)}")
   }
 
+  heaps = parallel.map(snapshots, loaded => Heap.of(loading.as_snapshot(loaded), machine))
   names = options.snapshots.map(name_of)
   learned = layouts.learn(heaps)
   summaries = parallel.filled_by(heaps.size, i => {

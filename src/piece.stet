@@ -10,8 +10,13 @@ import ./dump
 import ./numbers { Gap, Numbers, capacity, line_feed, space, window_bytes }
 import ./segment { Segment }
 
-// A piece is blank if it has only comments and empty lines.
-pub data Piece { segment: Segment, roots: List<u32>, has_end: Bool, is_blank: Bool }
+pub data Piece {
+  segment: Segment,
+  roots: List<u32>,
+  has_end: Bool,
+  is_blank: Bool,  // whether it has only comments and empty lines
+  is_sound: Bool,  // what the segment said while it was in the cache
+}
 
 // This holds the piece so far, and scratch space that's worth keeping for the next.
 pub type Parser {
@@ -53,7 +58,8 @@ pub fn Parser.parse(edit self, text: [u8]) -> Piece? {
     rest = rest[size..]
   }
 
-  Piece { segment: @segment, roots: @roots, has_end: @has_end, is_blank: @is_blank }
+  is_sound = @segment.block_count() == 0 or @segment.is_sound()
+  Piece { segment: @segment, roots: @roots, has_end: @has_end, is_blank: @is_blank, is_sound }
 }
 
 fn Parser.keep_blocks(edit self, count: Size) {

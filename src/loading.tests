@@ -1,0 +1,78 @@
+import random { Rng }
+import ./snapshot { hex }
+
+// Each block's address, type and words, and then the roots. Or else the reason for a refusal.
+fn contents(snapshot: Snapshot) -> Text {
+  blocks = snapshot.blocks.map(block => {
+    (block.address, block.type_number, copy snapshot.words[block.first..block.first + block.size])
+  })
+
+  "{blocks} {snapshot.roots}"
+}
+
+fn expect_plain_answer(text: [u8], sizes: Sizes) {
+  plain = contents(dump.parse(text)) catch e { "{e}" }
+  fast = {
+    loaded = parse(text, sizes)
+    expect loaded.segments.all(segment => segment.is_sound())
+    expect loaded.segments.flat_map(segment => segment.addresses).is_sorted()
+    contents(as_snapshot(loaded))
+  } catch e {
+    "{e}"
+  }
+
+  expect fast == plain
+}
+
+const odd_lines: List<Text> = [
+  "",
+  "# note",
+  "roots 8 0x10",
+  "end",
+  "8 1: 0",
+  "0 1: 0",
+  "0x7002 1: 0",
+  "0x7000 1:",
+  "4 1: x",
+  "0xfffffffc 1: 0",
+  "0xfffffffc 1: 0 0",
+  "\u{feff}roots 1",
+  "  0x8000\t2 :1  2 # spaced",
+]
+
+fn random_text(edit rng: Rng) -> Text {
+  var lines = List.filled_by(rng.below(12), i => {
+    words = List.filled_by(1 + rng.below(if rng.chance(0.2) { 40 } else { 3 }), _ => rng.below(999))
+    "{hex(u32(4 + 160 * i))} {rng.below(3)}: {words.map(word => "{word}").join(" ")}"
+  })
+
+  if rng.chance(0.2) { rng.shuffle(edit lines) }
+  if rng.chance(0.9) { lines.push("end") }
+  for _ in 0..rng.below(3) {
+    lines.insert(rng.below(lines.size + 1), odd_lines[rng.below(odd_lines.size)])
+  }
+
+  lines.join("\n") + ["", "\n"][rng.below(2)]
+}
+
+test "wherever the text is cut, the answer is the plain parser's" (seed: u32) {
+  var rng = random.new(seed)
+  sizes = Sizes { part_bytes: 8 + rng.below(200), piece_bytes: 1 + rng.below(100) }
+  expect_plain_answer(random_text(edit rng), sizes)
+}
+
+test "a good snapshot doesn't need the plain parser, wherever it's cut" {
+  text = "\u{feff}roots 4\n4 1: 0\n8 1:{" 77".repeat(900)}\n\n0x9000 2: 1\nend\n# saved".bytes
+  sizes = Sizes { part_bytes: each(12, 17, 18, 19, 1500, 9000), piece_bytes: each(1, 16, 9000) }
+  parts = List.filled_by(text.size.ceil_div(sizes.part_bytes), part => {
+    read_part(part, text.size, sizes, (at, edit into) => into.copy_from(text[at..at + into.size]))
+  })
+
+  loaded = join(flattened(parts) else panic("a piece was refused")) else panic("it was refused")
+  expect contents(as_snapshot(loaded)) == contents(dump.parse(text))
+}
+
+test "a snapshot that's cut off anywhere is refused" {
+  text = "roots 0x10\n0x10 1: 0x20 55\n0x20 1: 0 66\nend"
+  expect parse(text[..each(0..text.size)], Sizes { part_bytes: 16 }) fails dump.BadDump
+}
