@@ -13,7 +13,7 @@ pub fn Machine.is_null(self, word: u32) -> Bool {
 }
 
 // Both ends are included.
-pub type Span { low: u32, high: u32 } where low <= high
+pub type Span { pub readonly low: u32, pub readonly high: u32 } where low <= high
 
 Span is Shown {
   fn text(self) -> Text { "{hex(@low)}-{hex(@high)}" }

@@ -1,0 +1,131 @@
+// Tries every word of a segment as an address.
+
+import masks
+import cpu/simd as vectors
+import cpu/simd512
+import ./bits
+import ./heap { Aim }
+import ./index { Index, Target, inside, no_target }
+import ./machine { Machine }
+
+// Words are looked up this many at a time, so that the lists between the steps stay in the cache.
+const batch_words = 2048
+
+// `aims` has this many spare items on each side, so that a fixed number can be read at any word.
+pub const margin = 64
+
+// The answers for one segment, and scratch space that's worth keeping for the next.
+pub type Lookup {
+  pub readonly aims: List<Aim> = [],
+  // a bit for each word that has a target, then 8 spare bytes
+  pub readonly pointers: List<u8> = [],
+  pub readonly targets: List<Target> = [],  // one for each of those words
+  pub readonly middles: List<u32> = [],     // the words whose targets have `inside`
+  in_range: List<u16>,
+  addresses: List<u32>,
+  found: List<Target>,
+}
+
+pub fn Lookup.new() -> Lookup {
+  Lookup {
+    in_range: List.filled(batch_words, u16(0)),
+    addresses: List.filled(batch_words, u32(0)),
+    found: List.filled(batch_words, no_target),
+  }
+}
+
+pub fn Lookup.resolve(edit self, index: Index, machine: Machine, words: [u32]) {
+  padded = words.size.round_up(64)
+  @aims.grow_to(padded + 2 * margin, Aim.null)
+  @pointers.clear()
+  @pointers.grow_to(padded / 8 + 8, 0)
+  @targets.clear()
+  @middles.clear()
+
+  // The last few words are padded with zeros, to fill a row.
+  whole = words.size - words.size % 64
+  for at in 0..whole by batch_words {
+    @resolve_batch(index, machine, at, words[at..min(at + batch_words, whole)])
+  }
+
+  var row = [u32(0); 64]
+  row[..words.size - whole].copy_from(words[whole..])
+  if whole < padded { @resolve_batch(index, machine, whole, row) }
+}
+
+fn Lookup.resolve_batch(edit self, index: Index, machine: Machine, at: Int, words: [u32]) {
+  edit aims = @aims[margin + at..margin + at + words.size]
+  edit marks = @pointers[at / 8..(at + words.size) / 8]
+  sift(words, index.low, index.high, edit aims, edit marks)
+  count = bits.positions(marks, edit @in_range)
+  padded = count.round_up(16)
+  pick(words, @in_range[..count], edit @addresses)
+  @addresses[count..padded].fill(index.low)
+  index.find_all(@addresses[..padded], edit @found[..padded])
+
+  // Most of the words in range are starts, as `sift` assumed. The rest are few enough to go by
+  // hand.
+  var odd_marks = [u8(0); batch_words / 8], odd = [u16(0); batch_words], kept = 0
+  mark_odd(@found[..padded], edit odd_marks)
+  odd_count = bits.positions(odd_marks[..padded / 8], edit odd)
+  for i in odd[..odd_count] {
+    is_middle = @found[i] != no_target and not machine.starts_only
+    position = @in_range[i]
+    if is_middle {
+      aims[position] = :middle
+      @middles.push(@addresses[i])
+    } else {
+      aims[position] = if @found[i] == no_target { :nowhere } else { :stray }
+      marks[position >> 3] &= ~(u8(1) << Int(position & 7))
+      @targets.extend(@found[kept..i])
+      kept = i + 1
+    }
+  }
+
+  @targets.extend(@found[kept..count])
+  for span in machine.nulls { mark_nulls(words, span.low, span.high, edit aims) }
+}
+
+// Marks the words from `low` to `high`, and calls them starts. No other word can be in a block.
+simd fn sift(words: [u32], low: u32, high: u32, edit aims: [Aim], edit marks: [u8]) {
+  require aims.size == words.size, 8 * marks.size == words.size
+
+  simd512.enable()
+  for row in 0..words.size / 64 {
+    at = 64 * row
+    in_range = masks.bitmask_x64(k => words[at + k] -% low <= high -% low)
+    zeros = masks.bitmask_x64(k => words[at + k] == 0)
+    marks.store_le64(8 * row, in_range & ~zeros)
+    for k in 0..64 {
+      aim: Aim = if (in_range >> k) & 1 == 1 { :start } else { :nowhere }
+      aims[at + k] = if (zeros >> k) & 1 == 1 { :null } else { aim }
+    }
+  }
+}
+
+simd fn pick(words: [u32], positions: [u16], edit picked: [u32]) {
+  require picked.size >= positions.size
+
+  simd512.enable()
+  vectors.enable_gathers()
+  for i, position in positions { picked[i] = words[Int(position)] }
+}
+
+simd fn mark_odd(found: [Target], edit marks: [u8]) {
+  require found.size <= 8 * marks.size
+
+  simd512.enable()
+  for row in 0..found.size / 16 {
+    marks.store_le16(2 * row, masks.bitmask_x16(k => found[16 * row + k] >= inside))
+  }
+}
+
+// A span of nulls never hides a word that validly points at a block.
+simd fn mark_nulls(words: [u32], low: u32, high: u32, edit aims: [Aim]) {
+  require aims.size == words.size
+
+  for i, word in words {
+    is_null = (word -% low <= high -% low) & ((aims[i] == :stray) | (aims[i] == :nowhere))
+    aims[i] = if is_null { :null } else { aims[i] }
+  }
+}
