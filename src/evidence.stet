@@ -1,6 +1,13 @@
 // Decides what a set of observed values says about the field that held them.
 
-import ./heap { Aim }
+// What a word would point at, if it were a link.
+pub table Aim | is_invalid: Bool {
+  null        | false
+  start       | false  // a block's first byte
+  middle      | false  // any other byte of a block
+  stray       | true   // the same, on a machine whose links only point at starts
+  nowhere     | true
+}
 
 // It takes this many values to tell a pattern from a coincidence.
 const convincing_count = 8

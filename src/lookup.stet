@@ -4,7 +4,7 @@ import masks
 import cpu/simd as vectors
 import cpu/simd512
 import ./bits
-import ./heap { Aim }
+import ./evidence { Aim }
 import ./index { Index, Target, inside, no_target }
 import ./machine { Machine }
 

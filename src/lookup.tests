@@ -1,5 +1,5 @@
 import random
-import ./heap { Heap, no_block }
+import ./plain/heap { Heap, no_block }
 import ./loading
 import ./machine { Span }
 

@@ -4,12 +4,12 @@ import io
 import parallel
 import printf
 import system
-import ./heap { Heap }
-import ./layouts
+import ./plain/heap { Heap }
+import ./plain/layouts
 import ./loading { Loaded }
 import ./machine { Machine, Span }
-import ./report
-import ./tracing
+import ./plain/report
+import ./plain/tracing
 
 const usually_listed = 10
 

@@ -3,11 +3,12 @@
 import random { Rng }
 import ./dump
 import ./evidence { Verdict }
-import ./garbage
-import ./heap { Heap }
-import ./layouts { Class }
+import ./plain/garbage
+import ./plain/heap { Heap }
+import ./findings { Class }
+import ./plain/layouts
 import ./machine { Machine }
-import ./tracing
+import ./plain/tracing
 
 type Object { address: Int, kind: Int, words: List<Int> }
 type World { objects: List<Object>, roots: List<Int>, starts_only: Bool }

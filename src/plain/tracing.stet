@@ -1,8 +1,9 @@
 // Marks the blocks that the roots lead to.
 
 import ./heap { Heap }
-import ./layouts { Layouts, is_called_data }
-import ./snapshot { Block }
+import ../findings { Layouts }
+import ./layouts { is_called_data }
+import ../snapshot { Block }
 
 // How many places ahead in the queue a block's words are fetched into the cache.
 const lookahead = 8

@@ -1,5 +1,5 @@
-import ./dump
-import ./machine { Span }
+import ../dump
+import ../machine { Span }
 
 test "a word can point at any byte of a block, but not just past it" {
   heap = Heap.of(dump.parse("roots 35 0 99\n32 1: 0 16 17\n16 1: 27 28 15\nend"))

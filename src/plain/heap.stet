@@ -1,17 +1,9 @@
 // A snapshot in which every word has been tried as an address.
 
 import ./block_index { BlockIndex }
-import ./machine { Machine }
-import ./snapshot { Block, Snapshot }
-
-// What a word would point at, if it were a link.
-pub table Aim | is_invalid: Bool {
-  null        | false
-  start       | false  // a block's first byte
-  middle      | false  // any other byte of a block
-  stray       | true   // the same, on a machine whose links only point at starts
-  nowhere     | true
-}
+import ../evidence { Aim }
+import ../machine { Machine }
+import ../snapshot { Block, Snapshot }
 
 // The target of a word that doesn't lead to a block.
 pub const no_block: u32 = 0xffff_ffff

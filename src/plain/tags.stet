@@ -1,17 +1,9 @@
 // Looks for a neighboring word that says when a field is a link.
 
-import ./evidence { Tally, Verdict, Witness }
+import ../evidence { Tally, Witness }
+import ../findings { Case, Split, max_tag_values }
 import ./heap { Heap }
 import ./instance { Instance, are_of_type, has_word, was_seen }
-
-// A word with more values than this is taken for a number, and not a tag.
-const max_tag_values = 64
-
-// What the field held in the instances that had this tag.
-pub data Case { tag: u32, tally: Tally, verdict: Verdict }
-
-// The cases are in order of their tags.
-pub data Split { tag_offset: Size, cases: List<Case> }
 
 // The instances are all those of a type that have a word at this offset.
 pub fn find(heaps: [Heap], type_number: u32, instances: [Instance], offset: Size) -> Split? {
@@ -28,25 +20,6 @@ pub fn find(heaps: [Heap], type_number: u32, instances: [Instance], offset: Size
   }
 
   best
-}
-
-// A tag has to separate links from data. Its values also have to repeat, about twice each, since a
-// serial number would separate anything.
-fn Split.explains_field(self) -> Bool {
-  @cases.any(case => case.tally.shows_links())
-    and @cases.any(case => case.verdict is :data(_))
-    and 2 * @cases.size <= @cases.sum(case => case.tally.total()) + 1
-}
-
-// Of two tags, the better has fewer values that go against their case, or else fewer cases.
-fn Split.cost(self) -> (Int, Int) {
-  misfits = @cases.sum(case => if case.verdict is :data(_) {
-    case.tally.starts()
-  } else {
-    case.tally.invalid()
-  })
-
-  (misfits, @cases.size)
 }
 
 type Group { tally: Tally, witness: Witness? = none }

@@ -1,8 +1,8 @@
 // A block in one of several snapshots.
 
-import ./evidence { Witness }
-import ./heap { Aim, Heap }
-import ./snapshot { Block }
+import ../evidence { Aim, Witness }
+import ./heap { Heap }
+import ../snapshot { Block }
 
 // These are positions, in the list of heaps and in that heap's blocks.
 pub data Instance { snapshot: u32, block: u32 }

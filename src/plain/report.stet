@@ -1,10 +1,10 @@
 // Words the findings for a person to read.
 
-import ./evidence { Tally, Verdict, Witness }
+import ../evidence { Tally, Verdict, Witness }
 import ./garbage { Extra }
 import ./heap { Heap }
-import ./layouts { Layout }
-import ./snapshot { Block, hex }
+import ../findings { Layout }
+import ../snapshot { Block, hex }
 import ./tracing { Traces }
 
 // The snapshots, and the name of each.

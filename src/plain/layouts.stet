@@ -1,20 +1,12 @@
 // Learns each type's layout, by comparing the same word in all of its instances.
 
 import parallel
-import ./evidence { Tally, Verdict, Witness }
+import ../evidence { Tally, Witness }
+import ../findings { Class, Field, Layout, Layouts }
 import ./heap { Heap }
 import ./instance { Instance, are_of_type, was_seen }
-import ./snapshot { Block }
-import ./tags { Split }
-
-pub type Class = untagged(Verdict) | tagged(Split)
-pub data Field { tally: Tally, class: Class }
-
-// There's a field for each word of the type's longest instance.
-pub data Layout { type_number: u32, instance_count: Size, fields: List<Field> }
-
-// The keys are type numbers, in order.
-pub type Layouts = Map<u32, Layout>
+import ../snapshot { Block }
+import ./tags
 
 pub fn learn(heaps: [Heap]) -> Layouts {
   // Whatever is called data comes with a value that was seen there, and can't be a valid link.

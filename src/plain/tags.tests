@@ -1,4 +1,4 @@
-import ./dump
+import ../dump
 
 const start = 0x1000
 const middle = 0x1001

@@ -1,4 +1,4 @@
-import ./snapshot { Block }
+import ../snapshot { Block }
 
 fn plain_find(blocks: [Block], address: u32) -> Hit? {
   position = try blocks.find_where(block => {

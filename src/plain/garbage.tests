@@ -1,4 +1,4 @@
-import ./dump
+import ../dump
 import ./layouts
 
 test "each extra block is listed once, with its first holder" {

@@ -1,4 +1,5 @@
-import ./dump
+import ../dump
+import ../evidence { Verdict }
 
 fn learn_from(texts: [Str]) -> Layouts {
   learn(texts.map(text => Heap.of(dump.parse("{text}\nend"))))

@@ -1,4 +1,5 @@
-import ./dump
+import ../dump
+import ./layouts
 
 // Each snapshot is named by a letter.
 fn layout_text(texts: [Str], type_number: u32) -> Text {

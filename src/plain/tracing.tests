@@ -1,4 +1,4 @@
-import ./dump
+import ../dump
 
 fn traces_of(text: Str) -> Traces {
   heap = Heap.of(dump.parse(text))

@@ -5,7 +5,7 @@
 // word, the index stays in the cache long after the heap has outgrown it. Memory is split into
 // pages, and all the pages that have no block share one empty set of cells.
 
-import ./snapshot { Snapshot, word_bytes }
+import ../snapshot { Snapshot, word_bytes }
 
 const cell_words = 32
 const page_cells = 32

@@ -1,0 +1,40 @@
+// What was learned about each type, and the rules for choosing a field's tag.
+
+import ./evidence { Tally, Verdict }
+
+pub type Class = untagged(Verdict) | tagged(Split)
+pub data Field { tally: Tally, class: Class }
+
+// There's a field for each word of the type's longest instance.
+pub data Layout { type_number: u32, instance_count: Size, fields: List<Field> }
+
+// The keys are type numbers, in order.
+pub type Layouts = Map<u32, Layout>
+
+// A word with more values than this is taken for a number, and not a tag.
+pub const max_tag_values = 64
+
+// What the field held in the instances that had this tag.
+pub data Case { tag: u32, tally: Tally, verdict: Verdict }
+
+// The cases are in order of their tags.
+pub data Split { tag_offset: Size, cases: List<Case> }
+
+// A tag has to separate links from data. Its values also have to repeat, about twice each, since a
+// serial number would separate anything.
+pub fn Split.explains_field(self) -> Bool {
+  @cases.any(case => case.tally.shows_links())
+    and @cases.any(case => case.verdict is :data(_))
+    and 2 * @cases.size <= @cases.sum(case => case.tally.total()) + 1
+}
+
+// Of two tags, the better has fewer values that go against their case, or else fewer cases.
+pub fn Split.cost(self) -> (Int, Int) {
+  misfits = @cases.sum(case => if case.verdict is :data(_) {
+    case.tally.starts()
+  } else {
+    case.tally.invalid()
+  })
+
+  (misfits, @cases.size)
+}
