@@ -17,6 +17,7 @@ pub type Tally { counts: [Int; Aim.all.size] = [0; Aim.all.size] }
 
 pub fn Tally.new() -> Tally { Tally {} }
 pub fn Tally.add(edit self, aim: Aim) { @counts[Int(aim)] += 1 }
+pub fn Tally.count(self, aim: Aim) -> Int { @counts[Int(aim)] }
 pub fn Tally.total(self) -> Int { @counts.sum() }
 pub fn Tally.nulls(self) -> Int { @counts[Int(Aim.null)] }
 pub fn Tally.starts(self) -> Int { @counts[Int(Aim.start)] }
@@ -36,8 +37,25 @@ pub fn Tally.shows_links(self) -> Bool {
   @starts() > @middles() + @invalid() or (@invalid() == 0 and @plausible() >= convincing_count)
 }
 
+// Whether some of the values, taken by themselves, could show links.
+pub fn Tally.could_show_links(self) -> Bool { @starts() > 0 or @plausible() >= convincing_count }
+
 // A value that can't be a valid link, and the block that held it.
 pub data Witness { snapshot: u32, block: u32, value: u32 }
+
+// Some of a field's values, and the first of them that can't be a link.
+pub data Evidence { tally: Tally = Tally.new(), witness: Witness? = none }
+
+// The first is the one that's kept, in whatever order they come.
+pub fn Evidence.offer(edit self, witness: Witness) {
+  if @witness is some(kept) and (kept.snapshot, kept.block) < (witness.snapshot, witness.block) {
+    return
+  }
+
+  @witness = witness
+}
+
+pub fn Evidence.verdict(self) -> Verdict { judge(@tally, @witness) }
 
 pub type Verdict = link | doubtful(Doubt) | data(Witness)
 

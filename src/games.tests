@@ -1,0 +1,102 @@
+// Random snapshots that are large enough to take every path of the fast code, for comparing it with
+// the plain version.
+
+import random { Rng }
+import ./digest { Digester }
+import ./dump
+import ./loading
+import ./machine { Machine, Span }
+import ./plain/heap { Heap }
+import ./snapshot { hex }
+
+pub data Game { texts: List<Text>, machine: Machine, worker_count: Int, piece_bytes: Size }
+
+pub fn Game.heaps(self) -> List<Heap> { @texts.map(text => Heap.of(dump.parse(text), @machine)) }
+
+pub fn Game.digested(self) -> Digester {
+  var digester = Digester.new(@machine, @worker_count)
+  for text in @texts {
+    digester.add(loading.parse(text, loading.Sizes { piece_bytes: @piece_bytes }))
+  }
+
+  digester
+}
+
+// How a field's values are chosen. A `wide_tag` has about as many values as a tag may.
+type Style =
+  | link
+  | stale_link
+  | inner_link
+  | null
+  | number
+  | tag
+  | odd_tag
+  | wide_tag
+  | by_previous
+  | by_next
+
+type Kind { number: u32, styles: List<Style>, sizes: List<Int> }
+
+const odd_tags: [u32; 5] = [0, 1, 64, 0x4000, 0xffff_ffff]
+
+pub fn random_game(seed: Int) -> Game {
+  var rng = random.new(seed)
+  kinds = List.filled_by(1 + rng.below(4), _ => Kind {
+    number: u32(rng.below(1 << rng.below(33))),
+    styles: List.filled_by(2 + rng.below(5), _ => Style.all[rng.below(Style.all.size)]),
+    sizes: List.filled_by(1 + rng.below(3), _ => [1, 2, 3, 3, 4, 4, 5, 6, 32, 33][rng.below(10)]),
+  })
+
+  span = Span.read("3900-4100") else panic("it's a span")
+  Game {
+    texts: List.filled_by(1 + rng.below(3), _ => random_snapshot(edit rng, kinds)),
+    machine: Machine {
+      starts_only: rng.chance(0.3),
+      nulls: if rng.chance(0.3) { [span] } else { [] },
+    },
+    worker_count: 1 + rng.below(4),
+    piece_bytes: 1 << (6 + rng.below(10)),
+  }
+}
+
+fn random_snapshot(edit rng: Rng, kinds: [Kind]) -> Text {
+  var blocks = List<(Int, Int, Int)>(), end = 4000
+  for _ in 0..1 + rng.below(if rng.chance(0.3) { 20 } else { 400 }) {
+    kind = rng.below(kinds.size)
+    sizes = kinds[kind].sizes
+    size = if rng.chance(0.01) { 1 + rng.below(80) } else { sizes[rng.below(sizes.size)] }
+    blocks.push((end, kind, size))
+    end += 4 * (size + if rng.chance(0.003) { 70_000 } else { rng.below(2) })
+  }
+
+  var text = "roots"
+  for _ in 0..rng.below(8) {
+    text.add(" {blocks[rng.below(blocks.size)].0 + rng.below(6)}")
+  }
+
+  for (address, kind, size) in blocks {
+    text.add("\n{address} {kinds[kind].number}:")
+    styles = kinds[kind].styles
+    tags = List.filled_by(size + 2, _ => rng.below(3))
+    for offset in 0..size {
+      link = blocks[rng.below(blocks.size)].0
+      number = if rng.chance(0.2) { link + rng.below(9) } else { 1 + rng.below(3999) }
+      word = match styles[offset % styles.size] {
+        :link => if rng.chance(0.5) { link } else { 0 }
+        :stale_link => if rng.chance(0.8) { link } else { number }
+        :inner_link => link + rng.below(4)
+        :null => if rng.chance(0.01) { number } else { 0 }
+        :number => number
+        :tag => tags[offset + 1]
+        :odd_tag => odd_tags[if tags[offset + 1] == 1 { 1 } else { 2 + rng.below(3) }]
+        :wide_tag => if tags[offset + 1] == 1 { 1 } else { 100 * (1 + rng.below(63 + kind)) }
+        :by_previous => if tags[offset] == 1 { link } else { number }
+        :by_next => if tags[offset + 2] == 1 { link } else { number }
+      }
+
+      text.add(" {hex(u32(word))}")
+    }
+  }
+
+  "{text}\nend\n"
+}

@@ -1,0 +1,135 @@
+// Learns each type's layout, by comparing the same word in all of its instances.
+
+import parallel
+import ./digest { Digest }
+import ./evidence { Aim, Evidence, Witness }
+import ./findings { Case, Class, Field, Layout, Layouts, Split, max_tag_values }
+
+// A block that was kept whole. It has a position in its snapshot.
+type Instance { snapshot: u32, block: u32, words: [u32], aims: [Aim] }
+
+fn Instance.witness(self, offset: Int) -> Witness {
+  Witness { snapshot: @snapshot, block: @block, value: @words[offset] }
+}
+
+pub fn learn(digests: [Digest]) -> Layouts {
+  groups = parallel.filled_by(digests.size, i => instances_by_type(u32(i), digests[i]))
+  var type_numbers = groups.flat_map(group => group.keys()).sorted()
+  type_numbers.dedup()
+
+  learned = parallel.map(type_numbers, number => {
+    var instances = List<Instance>()
+    for group in groups {
+      if group.get(number) is some(found) { instances.extend(found) }
+    }
+
+    learn_layout(number, instances)
+  })
+
+  var layouts = Layouts()
+  for layout in take learned { layouts[layout.type_number] = layout }
+  layouts
+}
+
+fn instances_by_type(snapshot: u32, digest: Digest) -> Map<u32, List<Instance>> {
+  var groups = Map<u32, List<Instance>>()
+  for holder in digest.parts {
+    whole = holder.whole
+    for at, position in whole.positions {
+      block = whole.blocks.block(at)
+      end = Int(block.first) + block.size
+      groups.get_or_insert(block.type_number, []).push(Instance {
+        snapshot,
+        block: position,
+        words: whole.blocks.words[block.first..end],
+        aims: whole.aims[block.first..end],
+      })
+    }
+  }
+
+  groups
+}
+
+// The instances are in order of snapshot, and then of address.
+fn learn_layout(type_number: u32, take instances: List<Instance>) -> Layout {
+  seen = tally_fields(instances)
+
+  // With the longest first, the instances that have a given word are a prefix.
+  instances.sort_by_int(instance => -instance.words.size)
+  var fields = List<Field>(), count = instances.size
+  for offset, evidence in seen {
+    while instances[count - 1].words.size <= offset { count -= 1 }
+    class = classify(instances[..count], offset, evidence)
+    fields.push(Field { tally: evidence.tally, class })
+  }
+
+  Layout { type_number, instance_count: instances.size, fields }
+}
+
+// This goes a block at a time, and not a field at a time, to read memory in order.
+fn tally_fields(instances: [Instance]) -> List<Evidence> {
+  var seen = List<Evidence>()
+  for i, instance in instances {
+    if instances.get(i + 8) is some(later) { later.aims.prefetch(0) }
+    seen.grow_to(instance.aims.size, Evidence {})
+    for offset, aim in instance.aims {
+      edit evidence = seen[offset]
+      if evidence.tally.count(aim) == 0 and aim.is_invalid {
+        evidence.offer(instance.witness(offset))
+      }
+
+      evidence.tally.add(aim)
+    }
+  }
+
+  seen
+}
+
+fn classify(instances: [Instance], offset: Int, evidence: Evidence) -> Class {
+  untagged = Class.untagged(evidence.verdict())
+  if evidence.tally.invalid() == 0 or not evidence.tally.could_show_links() { return untagged }
+
+  var best: Split? = none
+  for side in [-1, 1] {
+    tag_offset = Size.of(offset + side) else continue
+    split = split_by(instances, offset, tag_offset, evidence.tally.total()) else continue
+    if not split.explains_field() { continue }
+    if best is some(earlier) and earlier.cost() <= split.cost() { continue }
+    best = split
+  }
+
+  if best is some(split) { :tagged(split) } else { untagged }
+}
+
+// Returns none if the neighbor has too many values to be the tag of a field that has `total`. An
+// instance that ends before it is left out.
+fn split_by(instances: [Instance], offset: Int, tag_offset: Size, total: Int) -> Split? {
+  tagged = instances[..instances.partition_point(instance => tag_offset < instance.words.size)]
+  if surely_exceeds(tagged, tag_offset, min(max_tag_values, total.ceil_div(2))) { return none }
+
+  var groups = Map<u32, Evidence>()
+  for instance in tagged {
+    edit group = groups.get_or_insert(instance.words[tag_offset], Evidence {})
+    aim = instance.aims[offset]
+    group.tally.add(aim)
+    if aim.is_invalid { group.offer(instance.witness(offset)) }
+    if groups.size > max_tag_values { return none }
+  }
+
+  var cases = groups.map((tag, it) => Case { tag, tally: it.tally, verdict: it.verdict() })
+  cases.sort_by(case => case.tag)
+  Split { tag_offset, cases }
+}
+
+// A quick test of whether a word has more than `limit` values, as its hashes show.
+fn surely_exceeds(instances: [Instance], offset: Int, limit: Int) -> Bool {
+  var is_seen = [false; 1024], count = 0
+  for instance in instances.first_items(4 * max_tag_values) {
+    hash = Int((instance.words[offset] *% 0x9e37_79b1) >> 22)
+    count += Int(not is_seen[hash])
+    is_seen[hash] = true
+    if count > limit { return true }
+  }
+
+  false
+}
