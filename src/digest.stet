@@ -26,7 +26,8 @@ pub data Part {
 // The blocks whose words are kept. Each has a position in its snapshot, and each word has an aim.
 pub data Whole { blocks: Segment = Segment {}, positions: List<u32> = [], aims: List<Aim> = [] }
 
-pub fn Part.end_block(self) -> Int { @first_block + @addresses.size() }
+pub fn Part.block_count(self) -> Size { @addresses.size() }
+pub fn Part.end_block(self) -> Int { @first_block + @block_count() }
 pub fn Digest.block_count(self) -> Int { @parts.last()?.end_block() else 0 }
 
 // Returns the position of the part that has this block.

@@ -18,6 +18,8 @@ pub inline fn Segment.block(self, at: Int) -> Block {
   Block { address: @addresses[at], type_number: @type_numbers[at], first, size }
 }
 
+pub inline fn Segment.words_of(self, at: Int) -> [u32] { @words[@firsts[at]..@firsts[at + 1]] }
+
 pub fn Segment.last_block(self) -> Block { @block(@block_count() - 1) }
 
 pub fn Segment.add(edit self, address: u32, type_number: u32, words: [u32]) {
