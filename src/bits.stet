@@ -1,5 +1,7 @@
 // Bitmaps, in which bit i is bit i % 8 of byte i / 8.
 
+import masks
+
 // The most bytes that `positions` takes, so that each position fits in 16 bits.
 pub const most_bytes = 8192
 
@@ -37,4 +39,26 @@ pub simd fn positions(bitmap: [u8], edit found: [u16]) -> Size {
   }
 
   count
+}
+
+// The bitmap's size is a multiple of 8.
+pub simd fn count_set(bitmap: [u8]) -> Int {
+  var total = 0
+  for i in 0..bitmap.size / 8 { total += bitmap.load_le64(8 * i).count_ones() }
+  total
+}
+
+// Lists the first `most` bits that are set. The bitmap's size is a multiple of 8.
+pub simd fn first_positions(bitmap: [u8], most: Int) -> List<u32> {
+  var found = List<u32>()
+  for i in 0..bitmap.size / 8 {
+    var rest = bitmap.load_le64(8 * i)
+    while rest != 0 {
+      if found.size == most { return found }
+      found.push(u32(64 * i + masks.first_set_bit(rest)))
+      rest = masks.clear_first_set_bit(rest)
+    }
+  }
+
+  found
 }

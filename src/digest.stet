@@ -28,6 +28,7 @@ pub data Whole { blocks: Segment = Segment {}, positions: List<u32> = [], aims: 
 
 pub fn Part.block_count(self) -> Size { @addresses.size() }
 pub fn Part.end_block(self) -> Int { @first_block + @block_count() }
+pub fn Part.has_block(self, block: Int) -> Bool { @first_block <= block < @end_block() }
 pub fn Digest.block_count(self) -> Int { @parts.last()?.end_block() else 0 }
 
 // Returns the position of the part that has this block.

@@ -17,6 +17,8 @@ pub data Edges {
   lowest_held: u32,  // the lowest block that a data word points at
 }
 
+pub inline fn Edges.of_block(self, at: Int) -> [Target] { @edges[@firsts[at]..@firsts[at + 1]] }
+
 // Which words of a type are data. `always` has a bit for each.
 type Rule { always: List<u32>, tagged: List<Tagged> }
 type Tagged { offset: Size, tag_offset: Size, data_tags: List<u32> }

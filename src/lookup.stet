@@ -14,6 +14,9 @@ const batch_words = 2048
 // `aims` has this many spare items on each side, so that a fixed number can be read at any word.
 pub const margin = 64
 
+// `targets` ends with this many spare items, for the same reason.
+pub const spare_targets = 8
+
 // The answers for one segment, and scratch space that's worth keeping for the next.
 pub type Lookup {
   pub readonly aims: List<Aim> = [],
@@ -51,6 +54,7 @@ pub fn Lookup.resolve(edit self, index: Index, machine: Machine, words: [u32]) {
   var row = [u32(0); 64]
   row[..words.size - whole].copy_from(words[whole..])
   if whole < padded { @resolve_batch(index, machine, whole, row) }
+  @targets.grow_by(spare_targets, 0)
 }
 
 fn Lookup.resolve_batch(edit self, index: Index, machine: Machine, at: Int, words: [u32]) {

@@ -37,7 +37,7 @@ test "each word has the aim and the target that the plain version gives it" (
       }
     }
 
-    expect lookup.targets == targets and lookup.middles == middles
+    expect lookup.targets == targets + [0; spare_targets] and lookup.middles == middles
     first += segment.words.size
   }
 }
