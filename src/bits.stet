@@ -7,6 +7,14 @@ pub const most_bytes = 8192
 
 pub inline fn has(bitmap: [u8], at: Int) -> Bool { (bitmap[at >> 3] >> (at & 7)) & 1 == 1 }
 pub inline fn set(edit bitmap: [u8], at: Int) { bitmap[at >> 3] |= u8(1) << (at & 7) }
+pub inline fn clear(edit bitmap: [u8], at: Int) { bitmap[at >> 3] &= ~(u8(1) << (at & 7)) }
+
+// There has to be a set bit at `from` or after it.
+pub fn next_set(bitmap: [u8], from: Int) -> Int {
+  var at = from
+  while bitmap[at >> 3] >> (at & 7) == 0 { at = (at | 7) + 1 }
+  at + (bitmap[at >> 3] >> (at & 7)).trailing_zeros()
+}
 
 const positions_by_byte: List<[u16; 8]> = List.filled_by(256, positions_in)
 

@@ -41,6 +41,20 @@ pub fn Digest.address_of(self, block: Int) -> u32 {
   holder.addresses.at(block - holder.first_block)
 }
 
+pub data Shape { type_number: u32, size: u32 }
+
+// The block is at this position in its part.
+pub fn Digest.shape_in(self, holder: Part, at: Int) -> Shape {
+  whole = holder.whole
+  block = whole.blocks.block(whole.positions.partition_point(it => it < holder.first_block + at))
+  Shape { type_number: block.type_number, size: block.size }
+}
+
+pub fn Digest.type_of(self, block: Int) -> u32 {
+  holder = @parts[@part_of(block)]
+  @shape_in(holder, block - holder.first_block).type_number
+}
+
 // Takes in snapshots one at a time, each on several cores.
 pub type Digester { machine: Machine, workers: List<Worker>, pub readonly digests: List<Digest> }
 

@@ -80,7 +80,7 @@ fn Lookup.resolve_batch(edit self, index: Index, machine: Machine, at: Int, word
       @middles.push(@addresses[i])
     } else {
       aims[position] = if @found[i] == no_target { :nowhere } else { :stray }
-      marks[position >> 3] &= ~(u8(1) << Int(position & 7))
+      bits.clear(edit marks, position)
       @targets.extend(@found[kept..i])
       kept = i + 1
     }
