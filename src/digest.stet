@@ -56,7 +56,7 @@ pub fn Digest.type_of(self, block: Int) -> u32 {
 }
 
 // Takes in snapshots one at a time, each on several cores.
-pub type Digester { machine: Machine, workers: List<Worker>, pub readonly digests: List<Digest> }
+pub type Digester { machine: Machine, workers: List<Worker>, digests: List<Digest> }
 
 type Worker { lookup: Lookup }
 
@@ -67,6 +67,9 @@ pub fn Digester.new(machine: Machine, worker_count: Int) -> Digester {
   workers = List.filled_by(worker_count, _ => Worker { lookup: Lookup.new() })
   Digester { machine, workers, digests: [] }
 }
+
+pub fn Digester.worker_count(self) -> Int { @workers.size }
+pub fn Digester.finish(take self) -> List<Digest> { @digests }
 
 pub fn Digester.add(edit self, take loaded: Loaded) {
   var segments = take loaded.segments, first_blocks: List<Int> = [0]

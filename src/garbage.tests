@@ -7,7 +7,7 @@ import ./tracing
 
 test "the extra garbage and its holders are the plain version's" (seed: u32, most: u8) {
   game = games.random_game(seed)
-  var digests = game.digested().digests
+  var digests = game.digested().finish()
   learned = layouts.learn(digests)
   for i, heap in game.heaps() {
     graph = Graph.of(edit digests[i], Rules.of(learned))

@@ -5,7 +5,7 @@ import ./plain/layouts as plain
 
 test "each block has an edge for each target, marked if the plain version ignores it" (seed: u32) {
   game = games.random_game(seed)
-  var digests = game.digested().digests
+  var digests = game.digested().finish()
   learned = layouts.learn(digests)
   heap = game.heaps()[0]
   graph = Graph.of(edit digests[0], Rules.of(learned))

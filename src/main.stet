@@ -1,15 +1,14 @@
 // heapsift [OPTIONS] SNAPSHOT...
 import cli
+import cores
 import io
-import parallel
 import printf
 import system
-import ./plain/heap { Heap }
-import ./plain/layouts
+import ./analysis
+import ./digest { Digester }
+import ./dump
 import ./loading { Loaded }
 import ./machine { Machine, Span }
-import ./plain/report
-import ./plain/tracing
 
 const usually_listed = 10
 
@@ -43,26 +42,18 @@ fn load(file: cli.File) -> Loaded {
 fn main() -> u8 {
   options = cli.read<Options>("heapsift") catch e { return cli.report(e) }
   machine = Machine { starts_only: options.starts_only, nulls: options.null }
-  snapshots = options.snapshots.map(load) catch e {
-    return io.report(1, "heapsift: {system.unquoted_line(e.message)}")
-  }
-
-  heaps = parallel.map(snapshots, loaded => Heap.of(loading.as_snapshot(loaded), machine))
-  names = options.snapshots.map(name_of)
-  learned = layouts.learn(heaps)
-  summaries = parallel.filled_by(heaps.size, i => {
-    most_listed = if options.all { heaps[i].blocks.size } else { usually_listed }
-    report.snapshot_text(names[i], heaps[i], tracing.trace_twice(heaps[i], learned), most_listed)
-  })
-
-  io.with_stdout(add => {
-    for _, layout in learned {
-      report.write_layout(report.Sources { names, heaps }, layout, add)
-      add("\n")
+  var digester = Digester.new(machine, cores.count())
+  for file in options.snapshots {
+    loaded = load(file) catch e {
+      return io.report(1, "heapsift: {system.unquoted_line(e.message)}")
     }
 
-    add(summaries.join("\n"))
-  }) catch e {
+    digester.add(loaded)
+  }
+
+  names = options.snapshots.map(name_of)
+  most_listed = if options.all { dump.max_words } else { usually_listed }
+  io.with_stdout(add => analysis.write_report(digester, names, most_listed, add)) catch e {
     return io.report(3, "heapsift: the report is incomplete: {e}")
   }
 

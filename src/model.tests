@@ -1,14 +1,18 @@
 // Compares the program with a slow, plain version of the rules in README.md, on random heaps.
 
 import random { Rng }
-import ./dump
+import ./bits
 import ./evidence { Verdict }
-import ./plain/garbage
-import ./plain/heap { Heap }
-import ./findings { Class }
-import ./plain/layouts
+import ./findings { Class, Layouts }
+import ./games { Game }
+import ./garbage
+import ./graph { Graph, Rules }
+import ./layouts
 import ./machine { Machine }
-import ./plain/tracing
+import ./plain/garbage as plain_garbage
+import ./plain/layouts as plain_layouts
+import ./plain/tracing as plain_tracing
+import ./tracing
 
 type Object { address: Int, kind: Int, words: List<Int> }
 type World { objects: List<Object>, roots: List<Int>, starts_only: Bool }
@@ -189,13 +193,18 @@ fn random_world(edit rng: Rng, styles: [Style], starts_only: Bool) -> World {
   World { objects, roots, starts_only }
 }
 
-fn heap_of(world: World) -> Heap {
+fn text_of(world: World) -> Text {
   var text = "roots {world.roots.map(root => "{root}").join(" ")}\n"
   for object in world.objects {
     text.add("{object.address} {object.kind}: {object.words.map(word => "{word}").join(" ")}\n")
   }
 
-  Heap.of(dump.parse("{text}end"), Machine { starts_only: world.starts_only })
+  "{text}end"
+}
+
+fn game_of(worlds: [World]) -> Game {
+  machine = Machine { starts_only: worlds[0].starts_only }
+  Game { texts: worlds.map(text_of), machine, worker_count: 2, piece_bytes: 100 }
 }
 
 fn as_plain(verdict: Verdict) -> Plain {
@@ -216,24 +225,49 @@ fn as_finding(class: Class) -> Finding {
   }
 }
 
-test "the findings, both traces and the extra garbage match the plain version" (seed: u32) {
-  worlds = random_worlds(seed)
-  heaps = worlds.map(heap_of)
-  learned = layouts.learn(heaps)
-
+fn as_findings(learned: Layouts) -> Findings {
   var findings = Findings()
   for kind, layout in learned {
     for offset, field in layout.fields { findings[(Int(kind), offset)] = as_finding(field.class) }
   }
 
+  findings
+}
+
+test "the findings, both traces and the extra garbage match the model" (seed: u32) {
+  worlds = random_worlds(seed)
+  var digests = game_of(worlds).digested().finish()
+  learned = layouts.learn(digests)
+  findings = as_findings(learned)
   expect findings == plain_findings(worlds)
 
   for i, world in worlds {
     cautious = plain_trace(world, Findings())
     refined = plain_trace(world, findings)
-    traces = tracing.trace_twice(heaps[i], learned)
+    graph = Graph.of(edit digests[i], Rules.of(learned))
+    traces = tracing.trace_twice(digests[i], graph, 2)
+    blocks = List.filled_by(cautious.size, at => at)
+    expect blocks.map(at => bits.has(traces.refined, at)) == refined
+    expect blocks.map(at => refined[at] or bits.has(traces.extra, at)) == cautious
+    extras = garbage.list_extra(digests[i], graph, traces, blocks.size)
+    expect extras.map(extra => Int(extra.block)).sorted()
+      == blocks.filter(at => cautious[at] and not refined[at])
+  }
+}
+
+test "so do those of the version in src/plain" (seed: u32) {
+  worlds = random_worlds(seed)
+  heaps = game_of(worlds).heaps()
+  learned = plain_layouts.learn(heaps)
+  findings = as_findings(learned)
+  expect findings == plain_findings(worlds)
+
+  for i, world in worlds {
+    cautious = plain_trace(world, Findings())
+    refined = plain_trace(world, findings)
+    traces = plain_tracing.trace_twice(heaps[i], learned)
     expect traces.cautious == cautious and traces.refined == refined
-    expect garbage.find_extra(heaps[i], traces).map(extra => Int(extra.block)).sorted()
+    expect plain_garbage.find_extra(heaps[i], traces).map(extra => Int(extra.block)).sorted()
       == List.filled_by(cautious.size, at => at).filter(at => cautious[at] and not refined[at])
   }
 }

@@ -5,7 +5,7 @@ import ./machine { Machine }
 import ./plain/tracing as plain
 
 fn expect_plain_traces(game: Game, ratio: Int) {
-  var digests = game.digested().digests
+  var digests = game.digested().finish()
   learned = layouts.learn(digests)
   for i, heap in game.heaps() {
     graph = Graph.of(edit digests[i], Rules.of(learned))

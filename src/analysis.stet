@@ -1,0 +1,40 @@
+// All that follows once the snapshots have been read.
+
+import parallel
+import ./digest { Digester }
+import ./garbage
+import ./graph { Graph, Rules }
+import ./layouts
+import ./report
+import ./tracing
+
+// Writes the layouts, and then what each snapshot's traces found, with at most `most_listed` blocks
+// of its extra garbage.
+pub fn write_report<E>(
+  take digester: Digester,
+  names: [Text],
+  most_listed: Int,
+  add: fn([u8]) fails E,
+) {
+  worker_count = digester.worker_count()
+  var digests = digester.finish()
+  learned = layouts.learn(digests)
+  report.write_layouts(report.Sources { names, digests }, learned, add)
+
+  // A trace gains less from more cores than separate traces do, so it only gets the spare ones.
+  tracer_count = worker_count.ceil_div(max(digests.size, 1))
+  rules = Rules.of(learned)
+  var summaries = List<Text>.filled(digests.size, "")
+  parallel.each_index(digests.size, i => {
+    edit digest = digests[i]
+    graph = Graph.of(edit digest, rules)
+    traces = tracing.trace_twice(digest, graph, tracer_count)
+    listed = garbage.list_extra(digest, graph, traces, most_listed)
+    summaries[i] = report.snapshot_text(names[i], digest, garbage.add_up(digest, traces), listed)
+  })
+
+  for i, summary in summaries {
+    if i > 0 { add("\n") }
+    add(summary)
+  }
+}

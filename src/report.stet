@@ -1,0 +1,168 @@
+// Words the findings for a person to read.
+
+import parallel
+import ./digest { Digest }
+import ./evidence { Tally, Verdict, Witness }
+import ./findings { Layout, Layouts }
+import ./garbage { Amount, Extra, Totals }
+import ./snapshot { hex }
+
+// The snapshots, and the name of each.
+pub data Sources { names: [Text], digests: [Digest] }
+
+// A long array has a line for each of its words, so the lines are written on all cores, and passed
+// on a batch at a time.
+const run_fields = 256
+const batch_fields = 8192
+
+// A layout's fields from `first` on, up to `run_fields` of them.
+type Run { layout: read Layout, first: Int }
+
+pub fn write_layouts<E>(sources: Sources, layouts: Layouts, add: fn([u8]) fails E) {
+  var runs = List<Run>(), field_count = 0
+  for _, layout in layouts {
+    for first in 0..layout.fields.size by run_fields {
+      runs.push(Run { layout, first })
+      field_count += min(layout.fields.size - first, run_fields)
+      if field_count < batch_fields { continue }
+
+      for text in parallel.map(runs, run => run_text(sources, run)) { add(text) }
+      runs.clear()
+      field_count = 0
+    }
+  }
+
+  for run in runs { add(run_text(sources, run)) }
+}
+
+fn run_text(sources: Sources, run: Run) -> List<u8> {
+  layout = run.layout
+  longest = layout.fields.size
+  end = min(run.first + run_fields, longest)
+  width = max("invalid".size, digit_count(max(longest, layout.instance_count))) + 1
+  var out = List<u8>()
+  out.reserve(128 * (end - run.first + 2))
+  if run.first == 0 { write_heading(layout, width, edit out) }
+
+  for offset in run.first..end {
+    field = layout.fields[offset]
+    write_cell(offset, width, edit out)
+    write_tally(field.tally, width, edit out)
+    match field.class {
+      :untagged(verdict) => write_verdict(sources, verdict, edit out)
+      :tagged(split) => {
+        out.extend("tagged: depends on word {split.tag_offset}\n")
+        for case in split.cases {
+          out.grow_by(width, ' ')
+          write_tally(case.tally, width, edit out)
+          out.extend("  if {hex(case.tag)}, ")
+          write_verdict(sources, case.verdict, edit out)
+        }
+      }
+    }
+  }
+
+  if end == longest { out.push('\n') }
+  out
+}
+
+fn write_heading(layout: Layout, width: Size, edit out: List<u8>) {
+  longest = layout.fields.size
+  shortest = layout.fields.count(field => field.tally.total() == layout.instance_count)
+  sizes = if shortest < longest { "{shortest.with_commas()} to " } else { "" }
+  instances = counted(layout.instance_count, "instance")
+  out.extend("Type {layout.type_number}: {instances} of {sizes}{counted(longest, "word")}\n")
+  for title in ["word", "null", "start", "middle", "invalid"] {
+    out.grow_by(width - title.size, ' ')
+    out.extend(title)
+  }
+
+  out.extend("  finding\n")
+}
+
+fn digit_count(number: Int) -> Int { u64(max(number, 1)).ilog10() + 1 }
+
+fn write_cell(number: Int, width: Size, edit out: List<u8>) {
+  out.grow_by(width - digit_count(number), ' ')
+  out.extend_number(number, 10)
+}
+
+fn write_tally(tally: Tally, width: Size, edit out: List<u8>) {
+  for count in [tally.nulls(), tally.starts(), tally.middles(), tally.invalid()] {
+    write_cell(count, width, edit out)
+  }
+
+  out.extend("  ")
+}
+
+fn write_verdict(sources: Sources, verdict: Verdict, edit out: List<u8>) {
+  match verdict {
+    :link => out.extend("link")
+    :data(witness) => write_witness(sources, "data: ", witness, edit out)
+    :doubtful(:only_null) => out.extend("doubtful: always null")
+    :doubtful(:few_starts) => out.extend("doubtful: always valid, but often not a block's start")
+    :doubtful(:few_invalid(witness)) =>
+      write_witness(sources, "doubtful: often valid, but ", witness, edit out)
+    :doubtful(:many_starts(witness)) =>
+      write_witness(sources, "doubtful: often a block's start, but ", witness, edit out)
+  }
+
+  out.push('\n')
+}
+
+fn write_witness(sources: Sources, opening: Str, witness: Witness, edit out: List<u8>) {
+  out.extend(opening)
+  out.extend("0x")
+  out.extend_number(witness.value, 16)
+  out.extend(" can't be a link (block 0x")
+  out.extend_number(sources.digests[witness.snapshot].address_of(witness.block), 16)
+  out.extend(" of ")
+  out.extend(sources.names[witness.snapshot])
+  out.push(')')
+}
+
+fn counted(count: Int, noun: Str) -> Text {
+  "{count.with_commas()} {noun}{if count == 1 { "" } else { "s" }}"
+}
+
+fn amount_text(amount: Amount) -> Text {
+  "{counted(amount.blocks, "block")} ({counted(amount.words, "word")})"
+}
+
+fn outcome(all: Amount, kept: Amount) -> Text {
+  "keeps {amount_text(kept)}, frees {amount_text(all.minus(kept))}"
+}
+
+// Says what each trace kept, and lists some of the extra garbage.
+pub fn snapshot_text(name: Str, digest: Digest, totals: Totals, listed: [Extra]) -> Text {
+  extra = totals.extra()
+  var text = """
+    Snapshot {name}: {amount_text(totals.all)}, {counted(digest.root_count, "root")}
+      cautious trace: {outcome(totals.all, totals.refined.plus(extra))}
+      refined trace:  {outcome(totals.all, totals.refined)}
+      extra garbage:  {amount_text(extra)}
+
+    """
+  for type_number in totals.extra_by_type.keys().sorted() {
+    text.add("    type {type_number}: {amount_text(totals.extra_by_type[type_number])}\n")
+  }
+
+  for item in listed {
+    text.add("    {block_text(digest, item.block)} was held by ")
+    if item.holder is some(it) {
+      text.add("{hex(it.value)}, in word {it.offset} of {block_text(digest, it.block)}\n")
+    } else {
+      text.add("other extra garbage\n")
+    }
+  }
+
+  if extra.blocks > listed.size {
+    text.add("    and {(extra.blocks - listed.size).with_commas()} more, which --all lists\n")
+  }
+
+  text
+}
+
+fn block_text(digest: Digest, block: Int) -> Text {
+  "block {hex(digest.address_of(block))} (type {digest.type_of(block)})"
+}
