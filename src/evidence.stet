@@ -17,6 +17,7 @@ pub type Tally { counts: [Int; Aim.all.size] = [0; Aim.all.size] }
 
 pub fn Tally.new() -> Tally { Tally {} }
 pub fn Tally.add(edit self, aim: Aim) { @counts[Int(aim)] += 1 }
+pub fn Tally.add_many(edit self, aim: Aim, count: Int) { @counts[Int(aim)] += count }
 pub fn Tally.count(self, aim: Aim) -> Int { @counts[Int(aim)] }
 pub fn Tally.total(self) -> Int { @counts.sum() }
 pub fn Tally.nulls(self) -> Int { @counts[Int(Aim.null)] }
@@ -53,6 +54,11 @@ pub fn Evidence.offer(edit self, witness: Witness) {
   }
 
   @witness = witness
+}
+
+pub fn Evidence.merge(edit self, other: Evidence) {
+  for aim in Aim.all { @tally.add_many(aim, other.tally.count(aim)) }
+  if other.witness is some(witness) { @offer(witness) }
 }
 
 pub fn Evidence.verdict(self) -> Verdict { judge(@tally, @witness) }
