@@ -16,21 +16,21 @@ pub fn write_report<E>(
   most_listed: Int,
   add: fn([u8]) fails E,
 ) {
-  worker_count = digester.worker_count()
-  var digests = digester.finish()
-  learned = layouts.learn(digests)
+  var (digests, counts) = digester.finish()
+  learned = layouts.learn(digests, counts)
   report.write_layouts(report.Sources { names, digests }, learned, add)
 
   // A trace gains less from more cores than separate traces do, so it only gets the spare ones.
-  tracer_count = worker_count.ceil_div(max(digests.size, 1))
-  rules = Rules.of(learned)
+  tracer_count = counts.censuses.size.ceil_div(max(digests.size, 1))
+  rules = Rules.of(learned, counts)
   var summaries = List<Text>.filled(digests.size, "")
   parallel.each_index(digests.size, i => {
     edit digest = digests[i]
     graph = Graph.of(edit digest, rules)
     traces = tracing.trace_twice(digest, graph, tracer_count)
-    listed = garbage.list_extra(digest, graph, traces, most_listed)
-    summaries[i] = report.snapshot_text(names[i], digest, garbage.add_up(digest, traces), listed)
+    listed = garbage.list_extra(digest, counts.shapes, graph, traces, most_listed)
+    totals = garbage.add_up(digest, counts.shapes, traces)
+    summaries[i] = report.snapshot_text(names[i], digest, counts.shapes, totals, listed)
   })
 
   for i, summary in summaries {

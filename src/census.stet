@@ -204,12 +204,11 @@ fn note(edit evidence: Evidence, observed: Observed, at: Int) {
   evidence.offer(Witness { snapshot: observed.snapshot, block: u32(block), value })
 }
 
-// Adds what's known of a shape's fields to `seen`, and returns how many blocks it had.
-pub fn Census.add_fields(self, shape: Int, edit seen: [Evidence]) -> Int {
-  var fields = copy (@fields.get(shape) else return 0)
+// Adds what's known of a shape's fields to `seen`.
+pub fn Census.add_fields(self, shape: Int, edit seen: [Evidence]) {
+  var fields = copy (@fields.get(shape) else return)
   @recent[shape].add_to(edit fields)
   for offset, field in fields { seen[offset].merge(field) }
-  fields[0].tally.total()
 }
 
 // Adds what's known of a field to the groups of its neighbor's values. Returns false if the

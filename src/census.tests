@@ -19,7 +19,8 @@ test "a field's counts go past what a byte holds, and its witness is the first" 
   count = each(254, 255, 256, 600)
   (census, _, _) = census_of(List.filled_by(count, i => (0, if i < 250 { 0x1000 } else { i })))
   var seen = [Evidence {}; 2]
-  expect census.add_fields(1, edit seen) == count and seen[0].tally.nulls() == count
+  census.add_fields(1, edit seen)
+  expect seen[0].tally.nulls() == count
   expect seen[1].tally.starts() == 250 and seen[1].tally.invalid() == count - 250
   expect seen[1].witness == Witness { snapshot: 0, block: 250, value: 250 }
 }

@@ -9,12 +9,18 @@ import ./machine { Machine, Span }
 import ./plain/heap { Heap }
 import ./snapshot { hex }
 
-pub data Game { texts: List<Text>, machine: Machine, worker_count: Int, piece_bytes: Size }
+pub data Game {
+  texts: List<Text>,
+  machine: Machine,
+  worker_count: Int,
+  piece_bytes: Size,
+  enough: Int = 1,
+}
 
 pub fn Game.heaps(self) -> List<Heap> { @texts.map(text => Heap.of(dump.parse(text), @machine)) }
 
 pub fn Game.digested(self) -> Digester {
-  var digester = Digester.new(@machine, @worker_count)
+  var digester = Digester.new(@machine, @worker_count, @enough)
   for text in @texts {
     digester.add(loading.parse(text, loading.Sizes { piece_bytes: @piece_bytes }))
   }
@@ -56,6 +62,7 @@ pub fn random_game(seed: Int) -> Game {
     },
     worker_count: 1 + rng.below(4),
     piece_bytes: 1 << (6 + rng.below(10)),
+    enough: [1, 1, 4, 16, 64][rng.below(5)],
   }
 }
 

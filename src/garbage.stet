@@ -5,6 +5,7 @@ import ./bits
 import ./digest { Digest, Part }
 import ./graph { Edges, Graph }
 import ./index { inside }
+import ./shapes { Shape }
 import ./tracing { Traces }
 
 pub data Amount { blocks: Int = 0, words: Int = 0 }
@@ -41,36 +42,75 @@ fn Totals.add_extra(edit self, type_number: u32, amount: Amount) {
   sum = sum.plus(amount)
 }
 
-pub fn add_up(digest: Digest, traces: Traces) -> Totals {
-  parallel.fold(
-    digest.parts.size,
-    8,
-    Totals {},
-    (edit totals, i) => totals.add_part(digest.parts[i], traces),
-    (edit totals, take later) => {
-      totals.all = totals.all.plus(later.all)
-      totals.refined = totals.refined.plus(later.refined)
-      for number, amount in later.extra_by_type { totals.add_extra(number, amount) }
-    },
-  )
+pub fn add_up(digest: Digest, all_shapes: [Shape], traces: Traces) -> Totals {
+  groups = digest.parts.chunks(max(digest.parts.size.ceil_div(8), 16)).list()
+  var totals = Totals {}
+  for group in parallel.map(groups, parts => totals_of(parts, all_shapes, traces)) {
+    totals.all = totals.all.plus(group.all)
+    totals.refined = totals.refined.plus(group.refined)
+    for number, amount in group.extra_by_type { totals.add_extra(number, amount) }
+  }
+
+  totals
 }
 
-fn Totals.add_part(edit self, source: Part, traces: Traces) {
-  @all = @all.plus(Amount { blocks: source.block_count(), words: source.word_count })
-  for at, position in source.whole.positions {
-    block = source.whole.blocks.block(at)
-    amount = Amount { blocks: 1, words: block.size }
-    if bits.has(traces.refined, position) { @refined = @refined.plus(amount) }
-    if bits.has(traces.extra, position) { @add_extra(block.type_number, amount) }
+fn totals_of(parts: [Part], all_shapes: [Shape], traces: Traces) -> Totals {
+  var totals = Totals {}
+  var refined = List.filled(all_shapes.size, 0), extra = List.filled(all_shapes.size, 0)
+  for source in parts {
+    totals.all = totals.all.plus(Amount { blocks: source.block_count(), words: source.word_count })
+    count_shapes(source, traces.refined, edit refined)
+    count_shapes(source, traces.extra, edit extra)
+    for at, position in source.whole.positions {
+      block = source.whole.blocks.block(at)
+      amount = Amount { blocks: 1, words: block.size }
+      if bits.has(traces.refined, position) { totals.refined = totals.refined.plus(amount) }
+      if bits.has(traces.extra, position) { totals.add_extra(block.type_number, amount) }
+    }
+  }
+
+  for i, shape in all_shapes {
+    if i == shapes.whole { continue }
+    totals.refined = totals.refined.plus(amount_of(shape, refined[i]))
+    if extra[i] > 0 {
+      totals.add_extra(shape.type_number, amount_of(shape, extra[i]))
+    }
+  }
+
+  totals
+}
+
+fn amount_of(shape: Shape, blocks: Int) -> Amount { Amount { blocks, words: blocks * shape.size } }
+
+const batch_bytes = 256
+
+// Counts the part's blocks that are in the bitmap, by their shapes.
+fn count_shapes(source: Part, bitmap: [u8], edit counts: [Int]) {
+  var found = [u16(0); 8 * batch_bytes]
+  end = source.end_block().ceil_div(8)
+  for from in source.first_block / 8..end by batch_bytes {
+    count = bits.positions(bitmap[from..min(from + batch_bytes, end)], edit found)
+    for position in found[..count] {
+      // The first and last bytes may have bits of other parts.
+      if source.shapes.get(8 * from + position - source.first_block) is some(shape) {
+        counts[shape] += 1
+      }
+    }
   }
 }
 
 // Lists at most `most` blocks. Those that have a holder come first, and then the rest, each in
 // order of address.
-pub fn list_extra(digest: Digest, graph: Graph, traces: Traces, most: Int) -> List<Extra> {
+pub fn list_extra(
+  digest: Digest,
+  all_shapes: [Shape],
+  graph: Graph,
+  traces: Traces,
+  most: Int,
+) -> List<Extra> {
   held = bits.first_positions(traces.held, most)
   var extras = held.map(block => Extra { block, holder: none })
-  var search = Search { digest, held, is_wanted: copy traces.held, left: held.size }
+  var search = Search { digest, all_shapes, held, is_wanted: copy traces.held, left: held.size }
   for i, edges in graph.parts {
     if search.left == 0 { break }
     search.try_part(digest.parts[i], edges, graph.span, traces.refined, edit extras)
@@ -87,7 +127,13 @@ pub fn list_extra(digest: Digest, graph: Graph, traces: Traces, most: Int) -> Li
 }
 
 // Looks for the first holder of each block in `held`, which is in order.
-type Search { digest: read Digest, held: [u32], is_wanted: List<u8>, left: Int }
+type Search {
+  digest: read Digest,
+  all_shapes: [Shape],
+  held: [u32],
+  is_wanted: List<u8>,
+  left: Int,
+}
 
 fn Search.try_part(
   edit self,
@@ -100,7 +146,7 @@ fn Search.try_part(
   highest = @held[@held.size - 1]
   if edges.lowest_held > highest { return }
 
-  var cursor = Cursor { digest: @digest, source, edges }
+  var cursor = Cursor { digest: @digest, all_shapes: @all_shapes, source, edges }
   for i, edge in edges.edges[..edges.firsts[source.block_count()]] {
     target = Int(edge & ~inside) - span
     if not (0 <= target <= highest and bits.has(@is_wanted, target)) { continue }
@@ -116,6 +162,7 @@ fn Search.try_part(
 // Goes through a part's edges in order, and keeps track of the word that each came from.
 type Cursor {
   digest: read Digest,
+  all_shapes: [Shape],
   source: read Part,
   edges: read Edges,
   edge: Int = -1,
@@ -136,7 +183,7 @@ fn Cursor.advance_to(edit self, edge: Int, target: Int) -> Holder {
   while @block_end <= @word {
     @block += 1
     @block_start = @block_end
-    @block_end += @digest.shape_in(@source, @block).size
+    @block_end += @source.type_and_size(@all_shapes, @block).1
   }
 
   is_middle = @edges.edges[edge] >= inside

@@ -7,10 +7,10 @@ import ./tracing
 
 test "the extra garbage and its holders are the plain version's" (seed: u32, most: u8) {
   game = games.random_game(seed)
-  var digests = game.digested().finish()
-  learned = layouts.learn(digests)
+  var (digests, counts) = game.digested().finish()
+  learned = layouts.learn(digests, counts)
   for i, heap in game.heaps() {
-    graph = Graph.of(edit digests[i], Rules.of(learned))
+    graph = Graph.of(edit digests[i], Rules.of(learned, counts))
     traces = tracing.trace_twice(digests[i], graph, game.worker_count)
     wanted = plain.find_extra(heap, plain_tracing.trace_twice(heap, learned)).map(extra => Extra {
       block: extra.block,
@@ -20,10 +20,12 @@ test "the extra garbage and its holders are the plain version's" (seed: u32, mos
       }),
     })
 
-    expect list_extra(digests[i], graph, traces, heap.blocks.size) == wanted
-    expect list_extra(digests[i], graph, traces, most % 12) == wanted.first_items(most % 12)
+    expect list_extra(digests[i], counts.shapes, graph, traces, heap.blocks.size) == wanted
+    expect list_extra(digests[i], counts.shapes, graph, traces, most % 12)
+      == wanted.first_items(most % 12)
 
     words = wanted.sum(extra => Int(heap.blocks[extra.block].size))
-    expect add_up(digests[i], traces).extra() == Amount { blocks: wanted.size, words }
+    expect add_up(digests[i], counts.shapes, traces).extra()
+      == Amount { blocks: wanted.size, words }
   }
 }

@@ -2,9 +2,11 @@
 
 import masks
 import parallel
-import ./digest { Digest, Part }
+import ./census { Census }
+import ./digest { Counts, Digest, Part }
 import ./findings { Layout, Layouts }
 import ./index { Target, inside }
+import ./shapes { Shape, row_words }
 
 // An edge is a target, plus the graph's `span` if its word was called data. The span is the number
 // of blocks, rounded up so that a bitmap of them has whole words.
@@ -23,12 +25,40 @@ pub inline fn Edges.of_block(self, at: Int) -> [Target] { @edges[@firsts[at]..@f
 type Rule { always: List<u32>, tagged: List<Tagged> }
 type Tagged { offset: Size, tag_offset: Size, data_tags: List<u32> }
 
-pub type Rules { by_type: Map<u32, Rule> }
+// The same for a shape, as one worker counted it. Only a field that has its tag is in `tagged`.
+type ShapeRule { size: Size, tag_count: Size, words: u32, always: u32, tagged: List<TaggedSlot> }
 
-pub fn Rules.of(layouts: Layouts) -> Rules {
+// The tag is this one of the block's tags, and `data_slots` has a bit for each that means data.
+type TaggedSlot { offset: Size, tag: Size, data_slots: u64 }
+
+pub type Rules { by_type: Map<u32, Rule>, by_worker: List<List<ShapeRule>> }
+
+pub fn Rules.of(layouts: Layouts, counts: Counts) -> Rules {
   var by_type = Map<u32, Rule>()
   for number, layout in layouts { by_type[number] = rule_of(layout) }
-  Rules { by_type }
+  by_worker = counts.censuses.map(census => {
+    counts.shapes.map(shape => shape_rule(shape, by_type.get(shape.type_number), census))
+  })
+
+  Rules { by_type, by_worker }
+}
+
+fn shape_rule(shape: Shape, of_type: read Rule?, census: Census) -> ShapeRule {
+  words = low_bits(shape.size)
+  tag_count = shape.columns_before(row_words)
+  var made = ShapeRule { size: shape.size, tag_count, words, always: 0, tagged: [] }
+  rule = of_type else return made
+  made.always = rule.always[0] & words
+  for field in rule.tagged {
+    if max(field.offset, field.tag_offset) >= shape.size { continue }
+    made.tagged.push(TaggedSlot {
+      offset: field.offset,
+      tag: shape.columns_before(field.tag_offset),
+      data_slots: census.slots_with(shape.columns[field.tag_offset], field.data_tags),
+    })
+  }
+
+  made
 }
 
 fn rule_of(layout: Layout) -> Rule {
@@ -59,15 +89,35 @@ pub fn Graph.of(edit digest: Digest, rules: Rules) -> Graph {
 simd fn edges_of(edit source: Part, rules: Rules, span: u32) -> Edges {
   var firsts = List.filled(source.block_count() + 1, u32(0))
   var data_words = List.filled(source.word_count / 64 + 2, u64(0))
-  var at = 0, edge_count = 0
-  for block in 0..source.block_count() {
-    words = source.whole.blocks.words_of(block)
-    mark_whole(rules.by_type[source.whole.blocks.type_numbers[block]], words, at, edit data_words)
-    for done in 0..words.size by 32 {
-      edge_count += bits_at(source.pointers, at + done, min(words.size - done, 32)).count_ones()
+  var at = 0, edge_count = 0, tags_at = 0, whole_at = 0
+  by_shape = rules.by_worker[source.worker][..]
+  pointers = source.pointers[..]
+  for block, shape in source.shapes {
+    if shape == shapes.whole {
+      words = source.whole.blocks.words_of(whole_at)
+      rule = rules.by_type[source.whole.blocks.type_numbers[whole_at]]
+      mark_whole(rule, words, at, edit data_words)
+      for done in 0..words.size by 32 {
+        edge_count += (bits_at(pointers, at + done)
+          & low_bits(min(words.size - done, 32))).count_ones()
+      }
+
+      at += words.size
+      whole_at += 1
+    } else {
+      rule = by_shape[shape]
+      var mask = rule.always
+      for field in rule.tagged {
+        slot = source.tags[tags_at + field.tag]
+        mask |= u32((field.data_slots >> Int(slot)) & 1) << field.offset
+      }
+
+      add_bits(edit data_words, at, mask)
+      edge_count += (bits_at(pointers, at) & rule.words).count_ones()
+      at += rule.size
+      tags_at += rule.tag_count
     }
 
-    at += words.size
     firsts[block + 1] = u32(edge_count)
   }
 
@@ -113,9 +163,7 @@ inline fn mark_edges(pointers: [u8], data_words: [u64], span: u32, edit edges: [
 
 inline fn low_bits(count: Int) -> u32 { u32((u64(1) << count) - 1) }
 
-inline fn bits_at(bitmap: [u8], at: Int, count: Int) -> u32 {
-  u32.wrap(bitmap.load_le64(at >> 3) >> (at & 7)) & low_bits(count)
-}
+inline fn bits_at(bitmap: [u8], at: Int) -> u32 { u32.wrap(bitmap.load_le64(at >> 3) >> (at & 7)) }
 
 inline fn add_bits(edit bitmap: [u64], at: Int, mask: u32) {
   bitmap[at >> 6] |= u64(mask) <<% (at & 63)

@@ -5,10 +5,10 @@ import ./plain/layouts as plain
 
 test "each block has an edge for each target, marked if the plain version ignores it" (seed: u32) {
   game = games.random_game(seed)
-  var digests = game.digested().finish()
-  learned = layouts.learn(digests)
+  var (digests, counts) = game.digested().finish()
+  learned = layouts.learn(digests, counts)
   heap = game.heaps()[0]
-  graph = Graph.of(edit digests[0], Rules.of(learned))
+  graph = Graph.of(edit digests[0], Rules.of(learned, counts))
 
   found = graph.parts.flat_map(it => List.filled_by(it.firsts.size - 1, block => {
     it.edges[it.firsts[block]..it.firsts[block + 1]].map(edge => Int(edge & ~inside))

@@ -1,9 +1,13 @@
 // Learns each type's layout, by comparing the same word in all of its instances.
 
 import parallel
-import ./digest { Digest }
+import ./digest { Counts, Digest }
 import ./evidence { Aim, Evidence, Witness }
 import ./findings { Case, Class, Field, Layout, Layouts, Split, max_tag_values }
+import ./shapes
+
+// All that's known of a type: the shapes that were counted, and the blocks that were kept whole.
+type Population { counts: read Counts, shapes: [Int], instances: [Instance] }
 
 // A block that was kept whole. It has a position in its snapshot.
 type Instance { snapshot: u32, block: u32, words: [u32], aims: [Aim] }
@@ -12,18 +16,24 @@ fn Instance.witness(self, offset: Int) -> Witness {
   Witness { snapshot: @snapshot, block: @block, value: @words[offset] }
 }
 
-pub fn learn(digests: [Digest]) -> Layouts {
+pub fn learn(digests: [Digest], counts: Counts) -> Layouts {
   groups = parallel.filled_by(digests.size, i => instances_by_type(u32(i), digests[i]))
-  var type_numbers = groups.flat_map(group => group.keys()).sorted()
-  type_numbers.dedup()
+  var shapes_by_type = Map<u32, List<Int>>()
+  for number, shape in counts.shapes {
+    if number != shapes.whole {
+      shapes_by_type.get_or_insert(shape.type_number, []).push(number)
+    }
+  }
 
+  var type_numbers = (groups.flat_map(group => group.keys()) + shapes_by_type.keys()).sorted()
+  type_numbers.dedup()
   learned = parallel.map(type_numbers, number => {
     var instances = List<Instance>()
     for group in groups {
       if group.get(number) is some(found) { instances.extend(found) }
     }
 
-    learn_layout(number, instances)
+    learn_layout(number, counts, shapes_by_type.get(number) else [], instances)
   })
 
   var layouts = Layouts()
@@ -51,19 +61,26 @@ fn instances_by_type(snapshot: u32, digest: Digest) -> Map<u32, List<Instance>> 
 }
 
 // The instances are in order of snapshot, and then of address.
-fn learn_layout(type_number: u32, take instances: List<Instance>) -> Layout {
-  seen = tally_fields(instances)
+fn learn_layout(
+  type_number: u32,
+  counts: Counts,
+  counted: [Int],
+  take instances: List<Instance>,
+) -> Layout {
+  var seen = tally_fields(instances)
+  for shape in counted {
+    seen.grow_to(counts.shapes[shape].size, Evidence {})
+    for census in counts.censuses { census.add_fields(shape, edit seen) }
+  }
 
   // With the longest first, the instances that have a given word are a prefix.
   instances.sort_by_int(instance => -instance.words.size)
-  var fields = List<Field>(), count = instances.size
-  for offset, evidence in seen {
-    while instances[count - 1].words.size <= offset { count -= 1 }
-    class = classify(instances[..count], offset, evidence)
-    fields.push(Field { tally: evidence.tally, class })
-  }
+  population = Population { counts, shapes: counted, instances }
+  fields = List.filled_by(seen.size, offset => {
+    Field { tally: seen[offset].tally, class: population.classify(offset, seen[offset]) }
+  })
 
-  Layout { type_number, instance_count: instances.size, fields }
+  Layout { type_number, instance_count: seen[0].tally.total(), fields }
 }
 
 // This goes a block at a time, and not a field at a time, to read memory in order.
@@ -85,14 +102,14 @@ fn tally_fields(instances: [Instance]) -> List<Evidence> {
   seen
 }
 
-fn classify(instances: [Instance], offset: Int, evidence: Evidence) -> Class {
+fn Population.classify(self, offset: Int, evidence: Evidence) -> Class {
   untagged = Class.untagged(evidence.verdict())
   if evidence.tally.invalid() == 0 or not evidence.tally.could_show_links() { return untagged }
 
   var best: Split? = none
   for side in [-1, 1] {
     tag_offset = Size.of(offset + side) else continue
-    split = split_by(instances, offset, tag_offset, evidence.tally.total()) else continue
+    split = @split_by(offset, tag_offset, evidence.tally.total()) else continue
     if not split.explains_field() { continue }
     if best is some(earlier) and earlier.cost() <= split.cost() { continue }
     best = split
@@ -103,11 +120,22 @@ fn classify(instances: [Instance], offset: Int, evidence: Evidence) -> Class {
 
 // Returns none if the neighbor has too many values to be the tag of a field that has `total`. An
 // instance that ends before it is left out.
-fn split_by(instances: [Instance], offset: Int, tag_offset: Size, total: Int) -> Split? {
-  tagged = instances[..instances.partition_point(instance => tag_offset < instance.words.size)]
+fn Population.split_by(self, offset: Int, tag_offset: Size, total: Int) -> Split? {
+  last = max(offset, tag_offset)
+  tagged = @instances[..@instances.partition_point(instance => last < instance.words.size)]
   if surely_exceeds(tagged, tag_offset, min(max_tag_values, total.ceil_div(2))) { return none }
 
   var groups = Map<u32, Evidence>()
+  for number in @shapes {
+    shape = @counts.shapes[number]
+    if shape.size <= last { continue }
+    for census in @counts.censuses {
+      if not census.add_cases(shape, offset, tag_offset, edit groups) { return none }
+    }
+
+    if groups.size > max_tag_values { return none }
+  }
+
   for instance in tagged {
     edit group = groups.get_or_insert(instance.words[tag_offset], Evidence {})
     aim = instance.aims[offset]

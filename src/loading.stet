@@ -151,7 +151,7 @@ pub fn as_snapshot(take loaded: Loaded) -> Snapshot {
 fn in_segments(snapshot: Snapshot) -> Loaded {
   segments = parallel.map(snapshot.blocks.chunks(blocks_per_segment).list(), blocks => {
     var segment = Segment {}
-    segment.words.reserve_exact(blocks.sum(block => Int(block.size)))
+    segment.reserve(blocks.size, blocks.sum(block => Int(block.size)))
     for block in blocks {
       words = snapshot.words[block.first..Int(block.first) + block.size]
       segment.add(block.address, block.type_number, words)

@@ -236,20 +236,20 @@ fn as_findings(learned: Layouts) -> Findings {
 
 test "the findings, both traces and the extra garbage match the model" (seed: u32) {
   worlds = random_worlds(seed)
-  var digests = game_of(worlds).digested().finish()
-  learned = layouts.learn(digests)
+  var (digests, counts) = game_of(worlds).digested().finish()
+  learned = layouts.learn(digests, counts)
   findings = as_findings(learned)
   expect findings == plain_findings(worlds)
 
   for i, world in worlds {
     cautious = plain_trace(world, Findings())
     refined = plain_trace(world, findings)
-    graph = Graph.of(edit digests[i], Rules.of(learned))
+    graph = Graph.of(edit digests[i], Rules.of(learned, counts))
     traces = tracing.trace_twice(digests[i], graph, 2)
     blocks = List.filled_by(cautious.size, at => at)
     expect blocks.map(at => bits.has(traces.refined, at)) == refined
     expect blocks.map(at => refined[at] or bits.has(traces.extra, at)) == cautious
-    extras = garbage.list_extra(digests[i], graph, traces, blocks.size)
+    extras = garbage.list_extra(digests[i], counts.shapes, graph, traces, blocks.size)
     expect extras.map(extra => Int(extra.block)).sorted()
       == blocks.filter(at => cautious[at] and not refined[at])
   }

@@ -5,6 +5,7 @@ import ./digest { Digest }
 import ./evidence { Tally, Verdict, Witness }
 import ./findings { Layout, Layouts }
 import ./garbage { Amount, Extra, Totals }
+import ./shapes { Shape }
 import ./snapshot { hex }
 
 // The snapshots, and the name of each.
@@ -134,7 +135,13 @@ fn outcome(all: Amount, kept: Amount) -> Text {
 }
 
 // Says what each trace kept, and lists some of the extra garbage.
-pub fn snapshot_text(name: Str, digest: Digest, totals: Totals, listed: [Extra]) -> Text {
+pub fn snapshot_text(
+  name: Str,
+  digest: Digest,
+  shapes: [Shape],
+  totals: Totals,
+  listed: [Extra],
+) -> Text {
   extra = totals.extra()
   var text = """
     Snapshot {name}: {amount_text(totals.all)}, {counted(digest.root_count, "root")}
@@ -148,9 +155,9 @@ pub fn snapshot_text(name: Str, digest: Digest, totals: Totals, listed: [Extra])
   }
 
   for item in listed {
-    text.add("    {block_text(digest, item.block)} was held by ")
+    text.add("    {block_text(digest, shapes, item.block)} was held by ")
     if item.holder is some(it) {
-      text.add("{hex(it.value)}, in word {it.offset} of {block_text(digest, it.block)}\n")
+      text.add("{hex(it.value)}, in word {it.offset} of {block_text(digest, shapes, it.block)}\n")
     } else {
       text.add("other extra garbage\n")
     }
@@ -163,6 +170,6 @@ pub fn snapshot_text(name: Str, digest: Digest, totals: Totals, listed: [Extra])
   text
 }
 
-fn block_text(digest: Digest, block: Int) -> Text {
-  "block {hex(digest.address_of(block))} (type {digest.type_of(block)})"
+fn block_text(digest: Digest, shapes: [Shape], block: Int) -> Text {
+  "block {hex(digest.address_of(block))} (type {digest.type_of(shapes, block)})"
 }

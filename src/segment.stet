@@ -22,6 +22,13 @@ pub inline fn Segment.words_of(self, at: Int) -> [u32] { @words[@firsts[at]..@fi
 
 pub fn Segment.last_block(self) -> Block { @block(@block_count() - 1) }
 
+pub fn Segment.reserve(edit self, block_count: Int, word_count: Int) {
+  @addresses.reserve_exact(block_count)
+  @type_numbers.reserve_exact(block_count)
+  @firsts.reserve_exact(block_count)
+  @words.reserve_exact(word_count)
+}
+
 pub fn Segment.add(edit self, address: u32, type_number: u32, words: [u32]) {
   @addresses.push(address)
   @type_numbers.push(type_number)

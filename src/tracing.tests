@@ -5,10 +5,10 @@ import ./machine { Machine }
 import ./plain/tracing as plain
 
 fn expect_plain_traces(game: Game, ratio: Int) {
-  var digests = game.digested().finish()
-  learned = layouts.learn(digests)
+  var (digests, counts) = game.digested().finish()
+  learned = layouts.learn(digests, counts)
   for i, heap in game.heaps() {
-    graph = Graph.of(edit digests[i], Rules.of(learned))
+    graph = Graph.of(edit digests[i], Rules.of(learned, counts))
     traces = trace_twice(digests[i], graph, game.worker_count, ratio)
     wanted = plain.trace_twice(heap, learned)
     for block, is_refined in wanted.refined {
