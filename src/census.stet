@@ -18,27 +18,44 @@ import ./shapes { Shape, Shapes, no_column, row_words, whole }
 pub type TagSlot = u8
 
 pub type Census {
-  recent: List<Recent> = [],  // for each shape
+  recent: List<Recent> = [],          // for each shape
   fields: List<List<Evidence>> = [],  // for each shape, all that isn't in `recent`
-  slots: List<Slot> = [],  // for each column, a hash table of max_tag_values slots
-  is_overfull: List<Bool> = [],  // for each column, whether it has too many values after all
-  cases: List<[Evidence; 2]> = [[Evidence {}; 2]],  // about the words before and after a tag
+  slots: List<Slot> = [],             // for each column, a hash table of max_tag_values slots
+  is_overfull: List<Bool> = [],       // for each column, whether it has too many values after all
+  case_of_slot: List<u32> = [],       // 0 for an empty slot
+  cases: List<Case> = [[Evidence {}; 2]],
   columns: List<u16> = [],  // scratch space, for each word of a segment
 }
+
+// This is about the word before a tag, and the word after it. At a block's edge, one of those is
+// another block's word, and that side is never read.
+type Case = [Evidence; 2]
 
 // Small counts can be added a row at a time. They're passed on before they overflow. Lanes past the
 // shape's size count the next block's words, and are never read.
 type Recent {
-  counts: [[u8; row_words]; 4] = [[0; row_words]; 4],
-  blocks: u8 = 0,
+  counts: [u8; 4 * row_words] = [0; 4 * row_words],
+  columns: [u16; row_words],  // the shape's own
+  room: Int = most_recent,
   unwitnessed: u32,  // a bit for each field that hasn't had an invalid value
 }
 
-// The rest of the values are nulls.
-const counted_aims: [Aim; 4] = [:start, :middle, :stray, :nowhere]
+const most_recent = 255
 
-// An empty slot has case 0, and a tag that belongs in another slot. Case 0 is never read.
-type Slot { tag: u32, case: u32 = 0 }
+// There's a row of counts for each aim but null, which is the first.
+const counted_aims: List<u8> = List.filled_by(4 * row_words, i => u8(1 + i / row_words))
+
+// A case's tallies are raised by `credit` at a time, in advance. For each pair of aims beside the
+// tag, its slot counts down how much of that is unused, so that most words touch one cache line. An
+// empty slot has a tag that belongs elsewhere.
+type Slot { tag: u32, unused: [u8; 28] = [0; 28] }
+
+const credit = 256
+
+// Two slots of padding keep the columns' first slots from all competing for one place in the cache.
+const column_slots = max_tag_values + 2
+
+inline fn pair_of(before: Aim, after: Aim) -> Int { Aim.all.size * Int(before) + Int(after) }
 
 // A segment's words and their aims, which have a Lookup's margins.
 pub data Observed { snapshot: u32, first_block: Int, segment: read Segment, aims: [Aim] }
@@ -50,13 +67,14 @@ pub fn Census.new() -> Census { Census {} }
 
 pub fn Census.count(edit self, shapes: Shapes, observed: Observed) -> Counted {
   for shape in shapes.list[@recent.size..] {
-    @recent.push(Recent { unwitnessed: u32((1 << Int(shape.size)) - 1) })
+    @recent.push(Recent { columns: shape.columns, unwitnessed: u32((1 << Int(shape.size)) - 1) })
     @fields.push(List.filled(shape.size, Evidence {}))
   }
 
   while @is_overfull.size < shapes.column_count {
     @is_overfull.push(false)
-    for slot in 0..max_tag_values { @slots.push(Slot { tag: u32(slot ^ 1) }) }
+    @case_of_slot.grow_by(column_slots, 0)
+    for slot in 0..column_slots { @slots.push(Slot { tag: u32(slot ^ 1) }) }
   }
 
   @columns.grow_to(observed.segment.words.size + 64, no_column)
@@ -64,68 +82,92 @@ pub fn Census.count(edit self, shapes: Shapes, observed: Observed) -> Counted {
 }
 
 simd fn Census.count_fields(edit self, shapes: Shapes, observed: Observed) -> List<u16> {
-  simd512.enable()
   segment = observed.segment
-  var found = List.filled(segment.block_count(), whole)
-  firsts = segment.firsts[..found.size + 1]
-  type_numbers = segment.type_numbers[..found.size]
-  for at in 0..found.size {
-    found[at] = shapes.find(type_numbers[at], firsts[at + 1] - firsts[at])
+  found = shapes.find_all(segment)
+  end = segment.words.size + 64
+  aims = observed.aims[margin..margin + end]
+  var at = 0
+  loop {
+    at = add_rows(found, segment.firsts, at, aims, edit @columns[..end], edit @recent)
+    if at == found.size { break }
+    if found[at] == whole {
+      @columns[segment.firsts[at]..segment.firsts[at + 1]].fill(no_column)
+    } else {
+      @catch_up(found[at], observed, at)
+    }
+
+    at += 1
   }
 
-  for at, shape in found {
-    first = Int(firsts[at])
-    if shape == whole {
-      @columns[first..firsts[at + 1]].fill(no_column)
-      continue
-    }
-
-    edit columns = @columns[first..first + row_words]
-    for k in 0..row_words { columns[k] = shapes.list[shape].columns[k] }
-
-    aims = observed.aims[margin + first..margin + first + row_words]
-    edit recent = @recent[shape]
-    for i in 0..4 {
-      for k in 0..row_words {
-        recent.counts[i][k] =
-          recent.counts[i][k] +% (if aims[k] == counted_aims[i] { u8(1) } else { 0 })
-      }
-    }
-
-    recent.blocks += 1
-    invalid = masks.bitmask_x32(k => (aims[k] == :stray) | (aims[k] == :nowhere))
-    if (recent.blocks == 255) | (invalid & recent.unwitnessed != 0) {
-      @catch_up(shape, observed, at, invalid)
-    }
-  }
-
-  @columns[segment.words.size..segment.words.size + 64].fill(no_column)
+  @columns[segment.words.size..end].fill(no_column)
   found
 }
 
-// Notes the new witnesses in this block, and passes on the shape's counts if they're full.
-fn Census.catch_up(edit self, shape: Int, observed: Observed, at: Int, invalid: u32) {
+// Counts blocks, and says which column each of their words has, until one needs more care. Returns
+// that block's position, or else the number of blocks.
+simd fn add_rows(
+  shapes: [u16],
+  firsts: [u32],
+  from: Size,
+  aims: [Aim],
+  edit columns: [u16],
+  edit all_recent: [Recent],
+) -> Size {
+  require firsts.size > shapes.size, aims.size == columns.size
+
   hint.no_inline()
-  edit recent = @recent[shape]
-  block = u32(observed.first_block + at)
-  for offset, value in observed.segment.words_of(at) {
-    if ((invalid & recent.unwitnessed) >> offset) & 1 == 0 { continue }
-    @fields[shape][offset].offer(Witness { snapshot: observed.snapshot, block, value })
+  simd512.enable()
+  for at in from..shapes.size {
+    if shapes[at] == whole { return at }
+    first = Int(firsts[at])
+    edit recent = all_recent[shapes[at]]
+    edit row = columns[first..first + row_words]
+    for k in 0..row_words { row[k] = recent.columns[k] }
+
+    var twice = [u8(0); 2 * row_words]
+    for k in 0..row_words { twice[k] = u8(Int(aims[first + k])) }
+    for k in 0..row_words { twice[row_words + k] = twice[k] }
+    for half in 0..2 {
+      for k in 0..2 * row_words {
+        count = recent.counts[2 * row_words * half + k]
+        is_counted = twice[k] == counted_aims[2 * row_words * half + k]
+        recent.counts[2 * row_words * half + k] = if is_counted { count +% 1 } else { count }
+      }
+    }
+
+    recent.room -= 1
+    invalid = masks.bitmask_x32(k => twice[k] >= u8(Int(Aim.stray)))
+    if recent.room == 0 or invalid & recent.unwitnessed != 0 { return at }
   }
 
-  recent.unwitnessed &= ~invalid
-  if recent.blocks == 255 {
+  shapes.size
+}
+
+// Notes the new witnesses in this block, and passes on the shape's counts if they're full.
+fn Census.catch_up(edit self, shape: Int, observed: Observed, at: Int) {
+  edit recent = @recent[shape]
+  block = observed.segment.block(at)
+  for offset in 0..Int(block.size) {
+    position = block.position_of(offset)
+    if (recent.unwitnessed >> offset) & 1 == 1 and observed.aims[margin + position].is_invalid {
+      note(edit @fields[shape][offset], observed, position)
+      recent.unwitnessed &= ~(u32(1) << offset)
+    }
+  }
+
+  if recent.room == 0 {
     recent.add_to(edit @fields[shape])
-    recent = Recent { unwitnessed: recent.unwitnessed }
+    recent = Recent { columns: recent.columns, unwitnessed: recent.unwitnessed }
   }
 }
 
 fn Recent.add_to(self, edit fields: [Evidence]) {
   for offset, edit field in fields {
-    var nulls = Int(@blocks)
-    for i in 0..4 {
-      field.tally.add_many(counted_aims[i], @counts[i][offset])
-      nulls -= @counts[i][offset]
+    var nulls = most_recent - @room
+    for row in 0..4 {
+      count = @counts[row_words * row + offset]
+      field.tally.add_many(Aim.all[row + 1], count)
+      nulls -= count
     }
 
     field.tally.add_many(:null, nulls)
@@ -137,67 +179,109 @@ const batch_words = 2048
 simd fn Census.count_cases(edit self, observed: Observed) -> List<TagSlot> {
   simd512.enable()
   var tags = List<TagSlot>(), marks = [u8(0); batch_words / 8]
-  var positions = [u16(0); batch_words], slots = [TagSlot(0); batch_words]
-  words = observed.segment.words[..]
-  for from in 0..words.size by batch_words {
-    rows = min(words.size - from, batch_words).ceil_div(64)
+  var positions = [u16(0); batch_words], found = [TagSlot(0); batch_words]
+  for from in 0..observed.segment.words.size by batch_words {
+    words = observed.segment.words[from..].first_items(batch_words)
+    rows = words.size.ceil_div(64)
     for row in 0..rows {
       columns = @columns[from + 64 * row..from + 64 * row + 64]
       marks.store_le64(8 * row, masks.bitmask_x64(k => columns[k] != no_column))
     }
 
     count = bits.positions(marks[..8 * rows], edit positions)
-    for i in 0..count {
-      at = from + positions[i]
-      (column, tag) = (Int(@columns[at]), words[at])
-      var slot = home_of(tag)
-      if @slots[max_tag_values * column + slot].tag != tag { slot = @find_slot(column, tag) }
-      found = @slots[max_tag_values * column + slot]
-      slots[i] = u8(slot)
-
-      // At a block's edge, one side is another block's word. That side is never read.
-      edit case = @cases[found.case]
-      for side in 0..2 {
-        aim = observed.aims[margin + at + 2 * side - 1]
-        if case[side].tally.count(aim) == 0 { note(edit case[side], observed, at + 2 * side - 1) }
-        case[side].tally.add(aim)
-      }
+    aims = observed.aims[margin + from - 1..margin + from + words.size + 1]
+    var done = 0
+    while done < count {
+      columns = @columns[from..from + words.size]
+      done += use_credit(
+        positions[done..count],
+        words,
+        columns,
+        aims,
+        edit @slots,
+        edit found[done..count],
+      )
+      if done == count { break }
+      found[done] = @count_slowly(observed, from + positions[done])
+      done += 1
     }
 
-    tags.extend(slots[..count])
+    tags.extend(found[..count])
   }
 
   tags.shrink_to_fit()
   tags
 }
 
-// The usual tags, which are small numbers, never collide.
-inline fn home_of(tag: u32) -> Int {
-  Int((tag +% (((tag >> 6) *% 0x9e37_79b1) >> 26)) % max_tag_values)
+// Counts the words at these positions until one needs more care, and returns how many it did.
+// `aims` starts a word early.
+fn use_credit(
+  positions: [u16],
+  words: [u32],
+  columns: [u16],
+  aims: [Aim],
+  edit slots: [Slot],
+  edit found: [TagSlot],
+) -> Int {
+  require columns.size == words.size, aims.size == words.size + 2, found.size == positions.size
+
+  hint.no_inline()
+  for i, at in positions {
+    tag = words[at]
+    home = home_of(tag)
+    edit slot = slots[column_slots * Int(columns[at]) + home]
+    edit unused = slot.unused[pair_of(aims[at], aims[Int(at) + 2])]
+    if slot.tag != tag or unused == 0 { return i }
+    unused -= 1
+    found[i] = u8(home)
+  }
+
+  positions.size
 }
 
-// Adds the tag if it's new. If there's no room, the column is given up, and any slot will do.
-fn Census.find_slot(edit self, column: Int, tag: u32) -> Int {
-  hint.no_inline()
-  if @is_overfull[column] { return 0 }
+// A number below 64, as most tags are, is its own hash.
+inline fn home_of(tag: u32) -> Int { Int((tag *% 0x0409_e377) >> 26) }
+
+// Counts the word at this position in the segment. If its column is overfull, any slot will do.
+fn Census.count_slowly(edit self, observed: Observed, at: Int) -> TagSlot {
+  column = Int(@columns[at])
+  slot = @find_slot(column, observed.segment.words[at]) else return 0
+  aims = [observed.aims[margin + at - 1], observed.aims[margin + at + 1]]
+  edit unused = @slots[column_slots * column + slot].unused[pair_of(aims[0], aims[1])]
+  if unused > 0 {
+    unused -= 1
+    return u8(slot)
+  }
+
+  unused = credit - 1
+  for side, edit evidence in @cases[@case_of_slot[column_slots * column + slot]] {
+    if evidence.witness is none { note(edit evidence, observed, at + 2 * side - 1) }
+    evidence.tally.add_many(aims[side], credit)
+  }
+
+  u8(slot)
+}
+
+// Adds the tag if it's new. If there's no room, the column is given up.
+fn Census.find_slot(edit self, column: Int, tag: u32) -> Int? {
+  if @is_overfull[column] { return none }
   for step in 0..max_tag_values {
-    at = (home_of(tag) + step) % max_tag_values
-    edit slot = @slots[max_tag_values * column + at]
-    if slot.case == 0 {
-      slot = Slot { tag, case: u32(@cases.size) }
+    slot = (home_of(tag) + step) % max_tag_values
+    at = column_slots * column + slot
+    if @case_of_slot[at] == 0 {
+      (@slots[at].tag, @case_of_slot[at]) = (tag, u32(@cases.size))
       @cases.push([Evidence {}; 2])
     }
 
-    if slot.tag == tag { return at }
+    if @slots[at].tag == tag { return slot }
   }
 
   @is_overfull[column] = true
-  0
+  none
 }
 
 // Offers this word of the segment as a witness, if it is one.
 fn note(edit evidence: Evidence, observed: Observed, at: Int) {
-  hint.no_inline()
   value = observed.segment.words.get(at) else return
   if not observed.aims[margin + at].is_invalid { return }
   block = observed.first_block + observed.segment.firsts.partition_point(first => first <= at) - 1
@@ -222,9 +306,16 @@ pub fn Census.add_cases(
 ) -> Bool {
   column = shape.columns[tag_offset]
   if column == no_column or @is_overfull.get(column) == true { return false }
-  for slot in @slots_of(column) {
-    if slot.case == 0 { continue }
-    groups.get_or_insert(slot.tag, Evidence {}).merge(@cases[slot.case][Int(offset > tag_offset)])
+  side = Int(offset > tag_offset)
+  for at in @filled_slots(column) {
+    edit group = groups.get_or_insert(@slots[at].tag, Evidence {})
+    group.merge(@cases[@case_of_slot[at]][side])
+    for before in Aim.all {
+      for after in Aim.all {
+        unused = @slots[at].unused[pair_of(before, after)]
+        group.tally.add_many([before, after][side], -Int(unused))
+      }
+    }
   }
 
   true
@@ -233,14 +324,16 @@ pub fn Census.add_cases(
 // Returns a bit for each slot of the column that has one of these tags.
 pub fn Census.slots_with(self, column: Int, tags: [u32]) -> u64 {
   var found: u64 = 0
-  for at, slot in @slots_of(column) {
-    if slot.case != 0 and tags.has(slot.tag) { found |= u64(1) << at }
+  for at in @filled_slots(column) {
+    if tags.has(@slots[at].tag) { found |= u64(1) << (at % column_slots) }
   }
 
   found
 }
 
-// A worker that has had no work since a column was added has no slots for it.
-fn Census.slots_of(self, column: Int) -> [Slot] {
-  @slots.slice(max_tag_values * column, max_tag_values * (column + 1)) else []
+fn Census.filled_slots(self, column: Int) -> List<Int> {
+  // A worker that has had no work since the column was added has no slots for it.
+  if column >= @is_overfull.size { return [] }
+  all = List.filled_by(max_tag_values, slot => column_slots * column + slot)
+  all.filter(at => @case_of_slot[at] != 0)
 }

@@ -1,6 +1,6 @@
 // Decides what a set of observed values says about the field that held them.
 
-// What a word would point at, if it were a link.
+// What a word would point at, if it were a link. The census relies on this order.
 pub table Aim | is_invalid: Bool {
   null        | false
   start       | false  // a block's first byte

@@ -1,8 +1,9 @@
 // Turns a digest's targets into the edges of a graph, and marks those that were called data.
 
+import hint
 import masks
 import parallel
-import ./census { Census }
+import ./census { Census, TagSlot }
 import ./digest { Counts, Digest, Part }
 import ./findings { Layout, Layouts }
 import ./index { Target, inside }
@@ -26,7 +27,14 @@ type Rule { always: List<u32>, tagged: List<Tagged> }
 type Tagged { offset: Size, tag_offset: Size, data_tags: List<u32> }
 
 // The same for a shape, as one worker counted it. Only a field that has its tag is in `tagged`.
-type ShapeRule { size: Size, tag_count: Size, words: u32, always: u32, tagged: List<TaggedSlot> }
+type ShapeRule {
+  size: Size,
+  tag_count: Size,
+  words: u32,  // a bit for each
+  always: u32 = 0,
+  tagged: List<TaggedSlot> = [],
+  is_simple: Bool = false,  // whether it's counted, and has no tagged field
+}
 
 // The tag is this one of the block's tags, and `data_slots` has a bit for each that means data.
 type TaggedSlot { offset: Size, tag: Size, data_slots: u64 }
@@ -46,7 +54,7 @@ pub fn Rules.of(layouts: Layouts, counts: Counts) -> Rules {
 fn shape_rule(shape: Shape, of_type: read Rule?, census: Census) -> ShapeRule {
   words = low_bits(shape.size)
   tag_count = shape.columns_before(row_words)
-  var made = ShapeRule { size: shape.size, tag_count, words, always: 0, tagged: [] }
+  var made = ShapeRule { size: shape.size, tag_count, words }
   rule = of_type else return made
   made.always = rule.always[0] & words
   for field in rule.tagged {
@@ -58,6 +66,7 @@ fn shape_rule(shape: Shape, of_type: read Rule?, census: Census) -> ShapeRule {
     })
   }
 
+  made.is_simple = shape.size > 0 and made.tagged.is_empty()
   made
 }
 
@@ -86,44 +95,75 @@ pub fn Graph.of(edit digest: Digest, rules: Rules) -> Graph {
   Graph { span, parts }
 }
 
+// How far a pass over a part's blocks has got.
+type Progress { block: Size = 0, word: Size = 0, tag: Size = 0 }
+
 simd fn edges_of(edit source: Part, rules: Rules, span: u32) -> Edges {
   var firsts = List.filled(source.block_count() + 1, u32(0))
   var data_words = List.filled(source.word_count / 64 + 2, u64(0))
-  var at = 0, edge_count = 0, tags_at = 0, whole_at = 0
+  var at = Progress {}, whole_count = 0
   by_shape = rules.by_worker[source.worker][..]
-  pointers = source.pointers[..]
-  for block, shape in source.shapes {
+  loop {
+    at = add_simple(source.shapes, by_shape, source.pointers, at, edit firsts, edit data_words)
+    shape = source.shapes.get(at.block) else break
+    var size = by_shape[shape].size
     if shape == shapes.whole {
-      words = source.whole.blocks.words_of(whole_at)
-      rule = rules.by_type[source.whole.blocks.type_numbers[whole_at]]
-      mark_whole(rule, words, at, edit data_words)
-      for done in 0..words.size by 32 {
-        edge_count += (bits_at(pointers, at + done)
-          & low_bits(min(words.size - done, 32))).count_ones()
-      }
-
-      at += words.size
-      whole_at += 1
+      words = source.whole.blocks.words_of(whole_count)
+      rule = rules.by_type[source.whole.blocks.type_numbers[whole_count]]
+      mark_whole(rule, words, at.word, edit data_words)
+      size = words.size
+      whole_count += 1
     } else {
-      rule = by_shape[shape]
-      var mask = rule.always
-      for field in rule.tagged {
-        slot = source.tags[tags_at + field.tag]
-        mask |= u32((field.data_slots >> Int(slot)) & 1) << field.offset
-      }
-
-      add_bits(edit data_words, at, mask)
-      edge_count += (bits_at(pointers, at) & rule.words).count_ones()
-      at += rule.size
-      tags_at += rule.tag_count
+      add_bits(edit data_words, at.word, by_shape[shape].data_in(source.tags[at.tag..]))
     }
 
-    firsts[block + 1] = u32(edge_count)
+    firsts[at.block + 1] = firsts[at.block] + count_bits(source.pointers, at.word, size)
+    at = Progress {
+      block: at.block + 1,
+      word: at.word + size,
+      tag: at.tag + by_shape[shape].tag_count,
+    }
   }
 
   var edges = source.targets.take()
   lowest_held = mark_edges(source.pointers, data_words, span, edit edges)
   Edges { firsts, edges, lowest_held }
+}
+
+// Counts the edges and marks the data words of each block, up to one that isn't simple.
+simd fn add_simple(
+  block_shapes: [u16],
+  rules: [ShapeRule],
+  pointers: [u8],
+  from: Progress,
+  edit firsts: [u32],
+  edit data_words: [u64],
+) -> Progress {
+  require firsts.size > block_shapes.size
+
+  hint.no_inline()
+  var word: Int = from.word, tag: Int = from.tag, edge_count = firsts[from.block]
+  for block in from.block..block_shapes.size {
+    rule = rules[block_shapes[block]]
+    if not rule.is_simple { return Progress { block, word, tag } }
+    add_bits(edit data_words, word, rule.always)
+    edge_count += u32((bits_at(pointers, word) & rule.words).count_ones())
+    firsts[block + 1] = edge_count
+    word += rule.size
+    tag += rule.tag_count
+  }
+
+  Progress { block: block_shapes.size, word, tag }
+}
+
+// Returns a bit for each data word of the block whose tags these begin with.
+fn ShapeRule.data_in(self, tags: [TagSlot]) -> u32 {
+  var mask = @always
+  for field in @tagged {
+    mask |= u32((field.data_slots >> Int(tags[field.tag])) & 1) << field.offset
+  }
+
+  mask
 }
 
 // Marks the data words of a block whose first word is `at`. A tagged field without its tag isn't
@@ -164,6 +204,15 @@ inline fn mark_edges(pointers: [u8], data_words: [u64], span: u32, edit edges: [
 inline fn low_bits(count: Int) -> u32 { u32((u64(1) << count) - 1) }
 
 inline fn bits_at(bitmap: [u8], at: Int) -> u32 { u32.wrap(bitmap.load_le64(at >> 3) >> (at & 7)) }
+
+inline fn count_bits(bitmap: [u8], at: Int, size: Int) -> u32 {
+  var count = 0
+  for done in 0..size by 32 {
+    count += (bits_at(bitmap, at + done) & low_bits(min(size - done, 32))).count_ones()
+  }
+
+  u32(count)
+}
 
 inline fn add_bits(edit bitmap: [u64], at: Int, mask: u32) {
   bitmap[at >> 6] |= u64(mask) <<% (at & 63)

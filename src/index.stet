@@ -5,7 +5,6 @@
 // into pages, and all the pages that have no block share one empty set of cells.
 
 import parallel
-import cpu/simd as vectors
 import cpu/simd512
 import ./segment { Segment }
 import ./snapshot { word_bytes }
@@ -25,8 +24,8 @@ pub type Target = u32
 pub const inside: Target = 1 << 31
 pub const no_target: Target = 0xffff_ffff
 
-// The blocks all lie from `low` to `high`. Each page in that range has the position of its first
-// cell, which is 0 for the empty cells.
+// The blocks all lie from `low`, which isn't 0, to `high`. Each page in that range has the position
+// of its first cell, which is 0 for the empty cells.
 pub type Index {
   pub readonly low: u32,
   pub readonly high: u32,
@@ -36,13 +35,14 @@ pub type Index {
 
 // The segments are those of a loaded snapshot.
 pub fn Index.of(segments: [Segment]) -> Index {
-  low = segments.first()?.addresses[0] else 0
-  high = u32((segments.last()?.last_block().end() else 1) - 1)
+  low = segments.first()?.addresses[0] else word_bytes
+  high = u32((segments.last()?.last_block().end() else (2 * word_bytes)) - 1)
   first_page = Int(low) / page_bytes
   var pages = List.filled(Int(high) / page_bytes - first_page + 1, u32(0)), cell_count = page_cells
-  for runs in parallel.map(segments, page_runs) {
-    for (first, last) in runs {
-      for edit page in pages[first - first_page..last - first_page + 1] {
+  runs = parallel.map(segments, runs_of)
+  for of_segment in runs {
+    for run in of_segment {
+      for edit page in pages[run.first_page - first_page..run.last_page - first_page + 1] {
         if page != 0 { continue }
         page = u32(cell_count)
         cell_count += page_cells
@@ -61,7 +61,7 @@ pub fn Index.of(segments: [Segment]) -> Index {
   bounds.push(cell_count)
   var cells = List.filled(cell_count, Cell(0))
   last_cells = parallel.map_parts(edit cells, bounds, (k, edit part) => {
-    fill_cells(segments[k], first_blocks[k], pages, low, edit part)
+    fill_cells(segments[k], runs[k], first_blocks[k], pages, low, edit part)
   })
 
   for k, (offset, cell) in reverse last_cells {
@@ -72,18 +72,34 @@ pub fn Index.of(segments: [Segment]) -> Index {
   Index { low, high, pages, cells }
 }
 
-// Returns the first and last page of each run of pages that have the segment's blocks.
-simd fn page_runs(segment: Segment) -> List<(Int, Int)> {
-  var runs = List<(Int, Int)>(), first = Int(segment.addresses[0]) / page_bytes
-  for at in 1..segment.block_count() {
-    // Blocks that start this close together can't skip a page.
-    if segment.addresses[at] - segment.addresses[at - 1] <= page_bytes { continue }
-    runs.push((first, (segment.block(at - 1).end() - 1) / page_bytes))
-    first = Int(segment.addresses[at]) / page_bytes
+// A segment's blocks from `first` up to `end`, which skip no page, so their cells are consecutive.
+type Run { first: Int, end: Int, first_page: Int, last_page: Int }
+
+simd fn runs_of(segment: Segment) -> List<Run> {
+  var runs = List<Run>(), first = 0
+  while first < segment.block_count() {
+    end = first + close_count(segment.addresses[first..])
+    first_page = Int(segment.addresses[first]) / page_bytes
+    runs.push(Run {
+      first,
+      end,
+      first_page,
+      last_page: (segment.block(end - 1).end() - 1) / page_bytes,
+    })
+
+    first = end
   }
 
-  runs.push((first, (segment.last_block().end() - 1) / page_bytes))
   runs
+}
+
+// Counts the addresses before the first step that's long enough to skip a page.
+inline fn close_count(addresses: [u32]) -> Int {
+  for i in 1..addresses.size {
+    if addresses[i] -% addresses[i - 1] > page_bytes { return i }
+  }
+
+  addresses.size
 }
 
 inline fn cell_of(pages: [u32], low: u32, address: Int) -> Int {
@@ -93,6 +109,7 @@ inline fn cell_of(pages: [u32], low: u32, address: Int) -> Int {
 // Writes all but the last of the segment's cells, and returns that one and its offset.
 simd fn fill_cells(
   segment: Segment,
+  runs: [Run],
   first_block: Int,
   pages: [u32],
   low: u32,
@@ -103,26 +120,44 @@ simd fn fill_cells(
 
   // These mark each block's first word in their low halves, and its last word in their high ones.
   var marks = List.filled(last + 1, u32(0))
-  for at in 0..segment.block_count() {
-    block = segment.block(at)
-    start = Int(block.address)
-    end = block.end() - word_bytes
-    marks[cell_of(pages, low, start) - first] |= u32(1) << (start / word_bytes % cell_words)
-    marks[cell_of(pages, low, end) - first] |= u32(1 << 16) << (end / word_bytes % cell_words)
+  for run in runs {
+    address = segment.addresses[run.first]
+    mark_blocks(
+      segment.addresses[run.first..run.end],
+      segment.firsts[run.first..run.end + 1],
+      address - address % cell_bytes,
+      edit marks[cell_of(pages, low, address) - first..],
+    )
   }
 
   // Taking a block's first bit from the bit after its last leaves just the bits that it covers.
-  var earlier = u64(first_block), borrow = 0, cell = Cell(0)
-  for offset, mark in marks {
-    starts = mark & 0xffff
-    covered = 2 * Int(mark >> 16) - Int(starts) + borrow
-    cell = (earlier <<% 32) | (u64(covered & 0xffff) << 16) | u64(starts)
-    if offset < last { cells[offset] = cell }
+  var earlier = u32(first_block), borrow: i32 = 0
+  for offset in 0..last {
+    mark = marks[offset]
+    covered = 2 * i32(mark >> 16) - i32(mark & 0xffff) + borrow
+    cells[offset] = cell_with(earlier, covered, mark)
     borrow = covered >> 16
-    earlier += u64(starts.count_ones())
+    earlier += u32((mark & 0xffff).count_ones())
   }
 
-  (last, cell)
+  mark = marks[last]
+  (last, cell_with(earlier, 2 * i32(mark >> 16) - i32(mark & 0xffff) + borrow, mark))
+}
+
+inline fn cell_with(earlier: u32, covered: i32, mark: u32) -> Cell {
+  (u64(earlier) <<% 32) | u64((u32.wrap(covered) <<% 16) | (mark & 0xffff))
+}
+
+// The first mark is for the cell at `base`. The blocks are sound, so no step here wraps.
+simd fn mark_blocks(addresses: [u32], firsts: [u32], base: u32, edit marks: [u32]) {
+  require firsts.size == addresses.size + 1
+
+  for i, address in addresses {
+    start = (address -% base) / word_bytes
+    last = start +% firsts[i + 1] -% firsts[i] -% 1
+    marks[start / cell_words] |= u32(1) << Int(start % cell_words)
+    marks[last / cell_words] |= u32(1 << 16) << Int(last % cell_words)
+  }
 }
 
 pub fn Index.find(self, address: u32) -> Target {
@@ -143,28 +178,28 @@ inline fn target_in(marks: u32, earlier: u32, address: u32) -> Target {
   if (marks >> (16 + bit)) & 1 == 0 { no_target } else if is_start { block } else { block | inside }
 }
 
-// Looks up many addresses, which are all from `low` to `high`, so that their reads overlap.
-pub simd fn Index.find_all(self, addresses: [u32], edit targets: [Target]) {
-  require addresses.size % 16 == 0, targets.size == addresses.size
+// The most addresses that `find_all` takes.
+pub const most_addresses = 2048
+
+// Looks up the words at these positions, which are all from `low` to `high`. The cells are fetched
+// well before they're read, so that the waits for them overlap.
+pub simd fn Index.find_all(self, words: [u32], positions: [u16], edit targets: [Target]) {
+  require positions.size <= most_addresses, targets.size == most_addresses
 
   simd512.enable()
-  vectors.enable_gathers()
-  pages = @pages[..]
-  cells = @cells[..]
-  first_page = @low / page_bytes
-  for row in 0..addresses.size / 16 {
-    at = 16 * row
-    var places = [u32(0); 16]
-    for k in 0..16 {
-      places[k] = pages[Int(addresses[at + k] / page_bytes -% first_page)]
-    }
-
-    for k in 0..16 {
-      targets[at + k] = places[k] +% addresses[at + k] / cell_bytes % page_cells
-    }
+  (pages, cells, low) = (@pages[..], @cells[..], @low)
+  var addresses = [u32(0); most_addresses]
+  for i, position in positions {
+    address = words[position]
+    place = cell_of(pages, low, address)
+    cells.prefetch(place)
+    (addresses[i], targets[i]) = (address, u32(place))
   }
 
-  for row in 0..addresses.size / 16 {
+  // The last row's spare lanes read the empty cells.
+  rows = positions.size.ceil_div(16)
+  targets[positions.size..16 * rows].fill(0)
+  for row in 0..rows {
     at = 16 * row
     var found = [Cell(0); 16], marks = [u32(0); 16], earlier = [u32(0); 16]
     for k in 0..16 { found[k] = cells[Int(targets[at + k])] }

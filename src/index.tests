@@ -35,10 +35,11 @@ fn expect_plain_answers(blocks: [Block], per_segment: Int, numbers: [Int]) {
   for address in addresses { expect index.find(address) == plain_find(blocks, address) }
 
   addresses.retain(address => index.low <= address <= index.high)
-  addresses.grow_to(addresses.size.round_up(16), index.low)
-  var targets = List.filled(addresses.size, no_target)
-  index.find_all(addresses, edit targets)
-  expect targets == addresses.map(address => plain_find(blocks, address))
+  var targets = List.filled(most_addresses, no_target)
+  for batch in addresses.chunks(most_addresses) {
+    index.find_all(batch, List.filled_by(batch.size, i => u16(i)), edit targets)
+    expect targets[..batch.size] == batch.map(address => plain_find(blocks, address))
+  }
 }
 
 // These are on each side of a cell's size and of a page's.

@@ -1,7 +1,6 @@
 // Tries every word of a segment as an address.
 
 import masks
-import cpu/simd as vectors
 import cpu/simd512
 import ./bits
 import ./evidence { Aim }
@@ -9,7 +8,7 @@ import ./index { Index, Target, inside, no_target }
 import ./machine { Machine }
 
 // Words are looked up this many at a time, so that the lists between the steps stay in the cache.
-const batch_words = 2048
+const batch_words = index.most_addresses
 
 // `aims` has this many spare items on each side, so that a fixed number can be read at any word.
 pub const margin = 64
@@ -25,16 +24,11 @@ pub type Lookup {
   pub readonly targets: List<Target> = [],  // one for each of those words
   pub readonly middles: List<u32> = [],     // the words whose targets have `inside`
   in_range: List<u16>,
-  addresses: List<u32>,
   found: List<Target>,
 }
 
 pub fn Lookup.new() -> Lookup {
-  Lookup {
-    in_range: List.filled(batch_words, u16(0)),
-    addresses: List.filled(batch_words, u32(0)),
-    found: List.filled(batch_words, no_target),
-  }
+  Lookup { in_range: List.filled(batch_words, u16(0)), found: List.filled(batch_words, no_target) }
 }
 
 pub fn Lookup.resolve(edit self, index: Index, machine: Machine, words: [u32]) {
@@ -63,9 +57,8 @@ fn Lookup.resolve_batch(edit self, index: Index, machine: Machine, at: Int, word
   sift(words, index.low, index.high, edit aims, edit marks)
   count = bits.positions(marks, edit @in_range)
   padded = count.round_up(16)
-  pick(words, @in_range[..count], edit @addresses)
-  @addresses[count..padded].fill(index.low)
-  index.find_all(@addresses[..padded], edit @found[..padded])
+  index.find_all(words, @in_range[..count], edit @found)
+  @found[count..padded].fill(0)
 
   // Most of the words in range are starts, as `sift` assumed. The rest are few enough to go by
   // hand.
@@ -77,7 +70,7 @@ fn Lookup.resolve_batch(edit self, index: Index, machine: Machine, at: Int, word
     position = @in_range[i]
     if is_middle {
       aims[position] = :middle
-      @middles.push(@addresses[i])
+      @middles.push(words[position])
     } else {
       aims[position] = if @found[i] == no_target { :nowhere } else { :stray }
       bits.clear(edit marks, position)
@@ -97,22 +90,17 @@ simd fn sift(words: [u32], low: u32, high: u32, edit aims: [Aim], edit marks: [u
   simd512.enable()
   for row in 0..words.size / 64 {
     at = 64 * row
-    in_range = masks.bitmask_x64(k => words[at + k] -% low <= high -% low)
-    zeros = masks.bitmask_x64(k => words[at + k] == 0)
-    marks.store_le64(8 * row, in_range & ~zeros)
+    var codes = [u8(0); 64]
     for k in 0..64 {
-      aim: Aim = if (in_range >> k) & 1 == 1 { :start } else { :nowhere }
-      aims[at + k] = if (zeros >> k) & 1 == 1 { :null } else { aim }
+      other = if words[at + k] == 0 { u32(0) } else { 2 }
+      codes[k] = u8(if words[at + k] -% low <= high -% low { 1 } else { other })
+    }
+
+    marks.store_le64(8 * row, masks.bitmask_x64(k => codes[k] == 1))
+    for k in 0..64 {
+      aims[at + k] = if codes[k] == 0 { :null } else if codes[k] == 1 { :start } else { :nowhere }
     }
   }
-}
-
-simd fn pick(words: [u32], positions: [u16], edit picked: [u32]) {
-  require picked.size >= positions.size
-
-  simd512.enable()
-  vectors.enable_gathers()
-  for i, position in positions { picked[i] = words[Int(position)] }
 }
 
 simd fn mark_odd(found: [Target], edit marks: [u8]) {

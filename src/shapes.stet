@@ -57,6 +57,16 @@ pub inline fn Shapes.find(self, type_number: u32, size: u32) -> u16 {
   @slots[@slot_of(type_number, size)].shape
 }
 
+pub simd fn Shapes.find_all(self, segment: Segment) -> List<u16> {
+  var found = List.filled(segment.block_count(), whole)
+  (type_numbers, firsts) = (segment.type_numbers[..found.size], segment.firsts[..found.size + 1])
+  for at in 0..found.size {
+    found[at] = @find(type_numbers[at], firsts[at + 1] - firsts[at])
+  }
+
+  found
+}
+
 // The words of some blocks of each type and size, one block after another.
 type Samples = Map<(u32, u32), List<u32>>
 

@@ -4,6 +4,7 @@
 // it passed over, so no block is scanned twice. While many blocks are waiting, they're swept in
 // order of address, which reads memory in order and lets each worker have a range of its own.
 
+import hint
 import parallel
 import ./bits
 import ./digest { Digest }
@@ -168,12 +169,16 @@ simd fn scan(
   edit scratch: [Target],
   edit marks: [u8],
 ) {
+  hint.no_inline()
   (firsts, edges) = (source.firsts[..], source.edges[..])
-  for block in blocks { edges.prefetch(firsts[block + shift]) }
+  for block in blocks.first_items(32) { firsts.prefetch(block + shift) }
+  for block in blocks.first_items(16) { edges.prefetch(firsts[block + shift]) }
 
   // Copying a fixed number of edges saves a branch, and the next block overwrites the surplus.
   var count = 0
-  for block in blocks {
+  for i, block in blocks {
+    if blocks.get(i + 32) is some(later) { firsts.prefetch(later + shift) }
+    if blocks.get(i + 16) is some(soon) { edges.prefetch(firsts[soon + shift]) }
     (first, end) = (Int(firsts[block + shift]), Int(firsts[block + shift + 1]))
     if end - first > spare_targets {
       for edge in edges[first..end] { bits.set(edit marks, mark_of(edge, data_offset)) }
