@@ -68,7 +68,7 @@ pub type Digester {
   machine: Machine,
   enough: Int,
   shapes: Shapes,
-  workers: List<Worker>,
+  workers: Deque<Worker>,
   digests: List<Digest> = [],
 }
 
@@ -79,27 +79,54 @@ type Worker { number: Size, lookup: Lookup, census: Census }
 pub fn Digester.new(machine: Machine, worker_count: Int, enough: Int = 64) -> Digester {
   require worker_count > 0, enough > 0
 
-  workers = List.filled_by(worker_count, number => Worker {
-    number,
-    lookup: Lookup.new(),
-    census: Census.new(),
-  })
+  var workers = Deque<Worker>()
+  for number in 0..worker_count {
+    workers.push_back(Worker { number, lookup: Lookup.new(), census: Census.new() })
+  }
 
   Digester { machine, enough, shapes: Shapes.new(), workers }
 }
 
 pub fn Digester.finish(take self) -> (List<Digest>, Counts) {
-  var censuses = List<Census>()
-  for worker in take @workers { censuses.push(take worker.census) }
+  var censuses = List.filled(@workers.size, Census.new())
+  while @workers.pop_front() is some(worker) { censuses[worker.number] = take worker.census }
   (take @digests, Counts { shapes: @shapes.list, censuses })
 }
 
 // What's the same for all of a snapshot's segments.
 type Setting { snapshot: u32, index: Index, machine: read Machine, shapes: read Shapes }
 
-pub fn Digester.add(edit self, take loaded: Loaded) {
-  var segments = take loaded.segments, first_blocks: List<Int> = [0]
-  for i, segment in segments { first_blocks.push(first_blocks[i] + segment.block_count()) }
+// A worker takes this many segments at a time.
+const job_segments = 2
+
+// The segments are handed out in order, so the first witness that a worker sees is its earliest.
+type Agenda { idle: Deque<Worker>, waiting: Deque<Job>, done: List<Job> = [] }
+
+type Job { first_block: Int, segments: List<Segment> = [], parts: List<Part> = [] }
+
+fn Agenda.next(edit self) -> (Worker, Job)? {
+  if @idle.is_empty() or @waiting.is_empty() { return none }
+  (try @idle.pop_front(), try @waiting.pop_front())
+}
+
+fn jobs_of(take segments: List<Segment>) -> Deque<Job> {
+  var jobs = Deque<Job>(), job = Job { first_block: 0 }, block_count = 0
+  for segment in take segments {
+    block_count += segment.block_count()
+    job.segments.push(segment)
+    if job.segments.size == job_segments {
+      jobs.push_back(replace(edit job, Job { first_block: block_count }))
+    }
+  }
+
+  if not job.segments.is_empty() { jobs.push_back(job) }
+  jobs
+}
+
+// Returns the segments, for their memory to be used again, unless `is_last`. Then they're freed as
+// it goes.
+pub fn Digester.add(edit self, take loaded: Loaded, is_last: Bool) -> List<Segment> {
+  segments = take loaded.segments
   @shapes.survey(segments, @enough)
   index = Index.of(segments)
 
@@ -109,21 +136,40 @@ pub fn Digester.add(edit self, take loaded: Loaded) {
     if target == no_target { none } else { target & ~inside }
   })
 
-  // Each worker meets its blocks in order, so the first witness that it sees is its earliest.
   setting = Setting { snapshot: u32(@digests.size), index, machine: @machine, shapes: @shapes }
-  share = max(segments.size.ceil_div(@workers.size), 1)
-  var shares = List.filled(segments.size.ceil_div(share), List<Part>())
-  edit workers = @workers[..]
-  parallel.each_index(shares.size, k => {
-    for i, edit segment in segments.chunk_up_to(k, share) {
-      shares[k].push(workers[k].digest(setting, first_blocks[k * share + i], segment))
-      segment = Segment {}  // Its memory can go to the next part.
-    }
-  })
+  at_once = @workers.size
+  var agenda = parallel.work_through(
+    Agenda { idle: replace(edit @workers, Deque()), waiting: jobs_of(segments) },
+    at_once,
+    (edit plan) => plan.next(),
+    (take pair) => {
+      var (worker, job) = take pair
+      var first_block = job.first_block
+      for segment in job.segments {
+        job.parts.push(worker.digest(setting, first_block, segment))
+        first_block += segment.block_count()
+      }
 
-  var parts = List<Part>()
-  for some_parts in take shares { parts.append(some_parts) }
+      if is_last { job.segments.clear() }
+      (worker, job)
+    },
+    (edit plan, take pair) => {
+      (worker, job) = take pair
+      plan.idle.push_back(worker)
+      plan.done.push(job)
+    },
+  )
+
+  @workers = take agenda.idle
+  agenda.done.sort_by_int(job => job.first_block)
+  var parts = List<Part>(), spare = List<Segment>()
+  for job in take agenda.done {
+    parts.append(take job.parts)
+    spare.append(take job.segments)
+  }
+
   @digests.push(Digest { parts, root_count: loaded.roots.size, root_targets })
+  spare
 }
 
 fn Worker.digest(edit self, setting: Setting, first_block: Int, segment: Segment) -> Part {

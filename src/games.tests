@@ -22,7 +22,10 @@ pub fn Game.heaps(self) -> List<Heap> { @texts.map(text => Heap.of(dump.parse(te
 pub fn Game.digested(self) -> Digester {
   var digester = Digester.new(@machine, @worker_count, @enough)
   for text in @texts {
-    digester.add(loading.parse(text, loading.Sizes { piece_bytes: @piece_bytes }))
+    _ = digester.add(
+      loading.parse(text, loading.Sizes { piece_bytes: @piece_bytes }),
+      is_last: false,
+    )
   }
 
   digester

@@ -15,23 +15,30 @@ import ./snapshot { Block, Snapshot }
 pub data Loaded { segments: List<Segment>, roots: List<u32> }
 
 // A core takes a part of the text at a time, and reads it in pieces that fit in its cache.
-pub data Sizes { part_bytes: Size = 1 << 20, piece_bytes: Size = 1 << 17 }
+pub data Sizes { part_bytes: Size = 1 << 20, piece_bytes: Size = 1 << 18 }
 
 // How far past the end of a part its last line is expected to run.
 const slack = 1024
 
 const blocks_per_segment = 2048
 
-pub fn load(path: Path, sizes: Sizes = Sizes {}) -> Loaded {
+// The spare segments are an earlier snapshot's. Using their memory is quicker than asking for more.
+pub fn load(path: Path, take spare: List<Segment>, sizes: Sizes = Sizes {}) -> Loaded {
   // If reading it in parts fails, reading it whole either works or reports why not.
-  pieces = read_large_file(path, sizes) catch io.Error(_) { none }
+  pieces = read_large_file(path, spare, sizes) catch io.Error(_) { none }
   if pieces is some(found) and join(found) is some(loaded) { return loaded }
   parse(io.read(path), sizes)
 }
 
 pub fn parse(text: [u8], sizes: Sizes = Sizes {}) -> Loaded {
   parts = parallel.filled_by(text.size.ceil_div(sizes.part_bytes), part => {
-    read_part(part, text.size, sizes, (at, edit into) => into.copy_from(text[at..at + into.size]))
+    read_part(
+      part,
+      text.size,
+      sizes,
+      [],
+      (at, edit into) => into.copy_from(text[at..at + into.size]),
+    )
   })
 
   if flattened(parts) is some(pieces) and join(pieces) is some(loaded) { return loaded }
@@ -39,20 +46,41 @@ pub fn parse(text: [u8], sizes: Sizes = Sizes {}) -> Loaded {
 }
 
 // Returns none if the file is small or malformed, or is something like a pipe.
-fn read_large_file(path: Path, sizes: Sizes) -> List<Piece>? {
+fn read_large_file(path: Path, take spare: List<Segment>, sizes: Sizes) -> List<Piece>? {
   stat = try io.stat(path)
   if stat.kind is not :file or stat.size <= sizes.part_bytes { return none }
 
   file = io.open(path)
   before = file.stat()
-  parts = cores.map(List.filled_by(before.size.ceil_div(sizes.part_bytes), part => part), part => {
-    read_part(part, before.size, sizes, (at, edit into) => {
-      if file.read_at(at, edit into) < into.size { fail file.error(:changed) }
-    })
-  })
+  (parts, _) = cores.fold_stream(
+    Supply { part_count: before.size.ceil_div(sizes.part_bytes), spare, sizes },
+    Supply.next,
+    :any_order,
+    List<List<Piece>?>.filled(before.size.ceil_div(sizes.part_bytes), none),
+    (take job) => {
+      (
+        job.number,
+        read_part(job.number, before.size, sizes, take job.spare, (at, edit into) => {
+          if file.read_at(at, edit into) < into.size { fail file.error(:changed) }
+        }),
+      )
+    },
+    (edit found, take done) => { found[done.0] = take done.1 },
+  )
 
   if file.stat() != before { fail file.error(:changed) }
   flattened(parts)
+}
+
+// Hands out the parts of a file, each with some of the spare segments.
+type Supply { part_count: Int, spare: List<Segment>, sizes: Sizes, given: Int = 0 }
+type Job { number: Int, spare: List<Segment> }
+
+fn Supply.next(edit self) -> Job? {
+  if @given == @part_count { return none }
+  @given += 1
+  wanted = @sizes.part_bytes.ceil_div(@sizes.piece_bytes)
+  Job { number: @given - 1, spare: @spare.split_off(max(@spare.size - wanted, 0)) }
 }
 
 // Parses the lines that start in this part of a text of `size` bytes. `read` fills its buffer.
@@ -60,6 +88,7 @@ fn read_part<E>(
   part: Int,
   size: Int,
   sizes: Sizes,
+  take spare: List<Segment>,
   read: fn(Int, edit [u8]) fails E,
 ) -> List<Piece>? {
   from = part * sizes.part_bytes
@@ -68,7 +97,7 @@ fn read_part<E>(
   var parser = Parser.new(), pieces = List<Piece>(), buffer = List<u8>(), is_long_line = false
   var wanted = 0
   while at < end {
-    wanted = if is_long_line { 2 * wanted } else { min(sizes.piece_bytes, end - at + slack) }
+    wanted = if is_long_line { 2 * wanted } else { piece_size(end - at, sizes) }
     wanted = min(wanted, size - at)
     buffer.grow_to(wanted, 0)
     read(at, edit buffer[..wanted])
@@ -77,11 +106,17 @@ fn read_part<E>(
     is_long_line = lines.is_empty()
     if is_long_line { continue }
     text = if at == 0 { lines.strip_prefix(dump.byte_order_mark) else lines } else { lines }
-    pieces.push(try parser.parse(text))
+    pieces.push(try parser.parse(text, spare.pop() else Segment {}))
     at += lines.size
   }
 
   pieces
+}
+
+// Shares out what's left of a part evenly, so that one snapshot's segments suit the next.
+fn piece_size(left: Int, sizes: Sizes) -> Int {
+  count = left.ceil_div(sizes.piece_bytes)
+  if count == 1 { left + slack } else { left.ceil_div(count) + sizes.piece_bytes / 64 }
 }
 
 // Returns where the first line starts in this range, or else `end`.

@@ -9,6 +9,7 @@ import ./digest { Digester }
 import ./dump
 import ./loading { Loaded }
 import ./machine { Machine, Span }
+import ./segment { Segment }
 
 const usually_listed = 10
 
@@ -28,8 +29,8 @@ type Refused { message: Text }
 
 fn name_of(file: cli.File) -> Text { printf.replace_control_chars(file.text()) }
 
-fn load(file: cli.File) -> Loaded {
-  loading.load(file.path()) catch e {
+fn load(file: cli.File, take spare: List<Segment>) -> Loaded {
+  loading.load(file.path(), spare) catch e {
     message = match e {
       io.Error(reason) => reason.unquoted()
       else => "{name_of(file)}: {e}"
@@ -42,13 +43,13 @@ fn load(file: cli.File) -> Loaded {
 fn main() -> u8 {
   options = cli.read<Options>("heapsift") catch e { return cli.report(e) }
   machine = Machine { starts_only: options.starts_only, nulls: options.null }
-  var digester = Digester.new(machine, cores.count())
-  for file in options.snapshots {
-    loaded = load(file) catch e {
+  var digester = Digester.new(machine, cores.count()), spare = List<Segment>()
+  for i, file in options.snapshots {
+    loaded = load(file, spare) catch e {
       return io.report(1, "heapsift: {system.unquoted_line(e.message)}")
     }
 
-    digester.add(loaded)
+    spare = digester.add(loaded, is_last: i == options.snapshots.size - 1)
   }
 
   names = options.snapshots.map(name_of)

@@ -39,8 +39,9 @@ pub fn Parser.new() -> Parser {
   }
 }
 
-// The text has whole lines. Returns none if it's malformed, and leaves the plain parser to say how.
-pub fn Parser.parse(edit self, text: [u8]) -> Piece? {
+// The text has whole lines, and the piece takes over the memory of `spare`. Returns none if it's
+// malformed, and leaves the plain parser to say how.
+pub fn Parser.parse(edit self, text: [u8], take spare: Segment = Segment {}) -> Piece? {
   @keep_blocks(0)
   (@has_end, @is_blank) = (false, true)
   @roots.clear()
@@ -59,7 +60,8 @@ pub fn Parser.parse(edit self, text: [u8]) -> Piece? {
   }
 
   is_sound = @segment.block_count() == 0 or @segment.is_sound()
-  Piece { segment: @segment, roots: @roots, has_end: @has_end, is_blank: @is_blank, is_sound }
+  spare.refill(@segment)
+  Piece { segment: spare, roots: @roots, has_end: @has_end, is_blank: @is_blank, is_sound }
 }
 
 fn Parser.keep_blocks(edit self, count: Size) {
