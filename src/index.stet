@@ -181,14 +181,20 @@ inline fn target_in(marks: u32, earlier: u32, address: u32) -> Target {
 // The most addresses that `find_all` takes.
 pub const most_addresses = 2048
 
+pub data Batch {
+  addresses: [u32; most_addresses] = [0; most_addresses],
+  targets: [Target; most_addresses] = [0; most_addresses],
+}
+
 // Looks up the words at these positions, which are all from `low` to `high`. The cells are fetched
 // well before they're read, so that the waits for them overlap.
-pub simd fn Index.find_all(self, words: [u32], positions: [u16], edit targets: [Target]) {
-  require positions.size <= most_addresses, targets.size == most_addresses
+pub simd fn Index.find_all(self, words: [u32], positions: [u16], edit batch: Batch) {
+  require positions.size <= most_addresses
 
   simd512.enable()
   (pages, cells, low) = (@pages[..], @cells[..], @low)
-  var addresses = [u32(0); most_addresses]
+  edit addresses = batch.addresses
+  edit targets = batch.targets
   for i, position in positions {
     address = words[position]
     place = cell_of(pages, low, address)

@@ -35,10 +35,10 @@ fn expect_plain_answers(blocks: [Block], per_segment: Int, numbers: [Int]) {
   for address in addresses { expect index.find(address) == plain_find(blocks, address) }
 
   addresses.retain(address => index.low <= address <= index.high)
-  var targets = List.filled(most_addresses, no_target)
+  var found = Batch {}
   for batch in addresses.chunks(most_addresses) {
-    index.find_all(batch, List.filled_by(batch.size, i => u16(i)), edit targets)
-    expect targets[..batch.size] == batch.map(address => plain_find(blocks, address))
+    index.find_all(batch, List.filled_by(batch.size, i => u16(i)), edit found)
+    expect found.targets[..batch.size] == batch.map(address => plain_find(blocks, address))
   }
 }
 

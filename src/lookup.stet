@@ -4,7 +4,7 @@ import masks
 import cpu/simd512
 import ./bits
 import ./evidence { Aim }
-import ./index { Index, Target, inside, no_target }
+import ./index { Batch, Index, Target, inside, no_target }
 import ./machine { Machine }
 
 // Words are looked up this many at a time, so that the lists between the steps stay in the cache.
@@ -24,11 +24,16 @@ pub type Lookup {
   pub readonly targets: List<Target> = [],  // one for each of those words
   pub readonly middles: List<u32> = [],     // the words whose targets have `inside`
   in_range: List<u16>,
-  found: List<Target>,
+  batch: Box<Batch>,
+  odd: List<u16>,
 }
 
 pub fn Lookup.new() -> Lookup {
-  Lookup { in_range: List.filled(batch_words, u16(0)), found: List.filled(batch_words, no_target) }
+  Lookup {
+    in_range: List.filled(batch_words, u16(0)),
+    batch: Box.of(Batch {}),
+    odd: List.filled(batch_words, u16(0)),
+  }
 }
 
 pub fn Lookup.resolve(edit self, index: Index, machine: Machine, words: [u32]) {
@@ -57,29 +62,30 @@ fn Lookup.resolve_batch(edit self, index: Index, machine: Machine, at: Int, word
   sift(words, index.low, index.high, edit aims, edit marks)
   count = bits.positions(marks, edit @in_range)
   padded = count.round_up(16)
-  index.find_all(words, @in_range[..count], edit @found)
-  @found[count..padded].fill(0)
+  index.find_all(words, @in_range[..count], edit @batch)
+  edit found = @batch.targets[..padded]
+  found[count..].fill(0)
 
   // Most of the words in range are starts, as `sift` assumed. The rest are few enough to go by
   // hand.
-  var odd_marks = [u8(0); batch_words / 8], odd = [u16(0); batch_words], kept = 0
-  mark_odd(@found[..padded], edit odd_marks)
-  odd_count = bits.positions(odd_marks[..padded / 8], edit odd)
-  for i in odd[..odd_count] {
-    is_middle = @found[i] != no_target and not machine.starts_only
+  var odd_marks = [u8(0); batch_words / 8], kept = 0
+  mark_odd(found, edit odd_marks)
+  odd_count = bits.positions(odd_marks[..padded / 8], edit @odd)
+  for i in @odd[..odd_count] {
+    is_middle = found[i] != no_target and not machine.starts_only
     position = @in_range[i]
     if is_middle {
       aims[position] = :middle
       @middles.push(words[position])
     } else {
-      aims[position] = if @found[i] == no_target { :nowhere } else { :stray }
+      aims[position] = if found[i] == no_target { :nowhere } else { :stray }
       bits.clear(edit marks, position)
-      @targets.extend(@found[kept..i])
+      @targets.extend(found[kept..i])
       kept = i + 1
     }
   }
 
-  @targets.extend(@found[kept..count])
+  @targets.extend(found[kept..count])
   for span in machine.nulls { mark_nulls(words, span.low, span.high, edit aims) }
 }
 

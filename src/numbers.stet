@@ -54,32 +54,50 @@ pub fn Numbers.read(edit self, before: u8, window: [u8]) -> Bool {
   require window.size <= window_bytes
 
   if not (window.last() is some(last) and last <= ' ') { return false }
+  size = window.size
   @text[margin - 1] = before
-  @text[margin..margin + window.size].copy_from(window)
-  @text[margin + window.size..margin + window.size + filler.size].copy_from(filler)
+  @text[margin + size..margin + size + filler.size].copy_from(filler)
 
-  // Positions count from `before`, which is taken for the end of an earlier number.
-  edit marks = @end_marks[..8 * (window.size + 34).ceil_div(64)]
-  mark_ends(@text, edit marks)
-  marks[0] |= 1
+  // Positions count from 8 bytes before the window, so that `before` has the first mark, as if an
+  // earlier number ended there.
+  edit marks = @end_marks[..1 + 8 * (size + 34).ceil_div(64)]
+  marks[0] = 0x80
+  copy_and_mark(window, edit @text[margin..], edit marks[1..])
   end_count = bits.positions(marks, edit @ends)
-  @count = @ends[..end_count].partition_point(end => end <= window.size) - 1
+  @count = @ends[..end_count].partition_point(end => end < size + 8) - 1
   convert(@text, @ends, @count + 1, edit @values, edit @gaps)
 }
 
 inline fn is_gap(byte: u8) -> Bool { (byte <= ' ') | (byte == ':') }
 
-// Marks the first byte of each gap.
-simd fn mark_ends(text: [u8], edit marks: [u8]) {
-  require text.size == text_bytes, marks.size <= window_bytes
+// Copies the window to `text`, and marks the first byte of each gap there.
+simd fn copy_and_mark(window: [u8], edit text: [u8], edit marks: [u8]) {
+  require marks.size <= window_bytes, window.size <= 8 * marks.size, text.size > 8 * window_bytes
 
   simd512.enable()
-  var carry: u64 = 0
-  for i in 0..marks.size / 8 {
-    in_gaps = masks.bitmask_x64(k => is_gap(text[margin - 1 + 64 * i + k]))
-    marks.store_le64(8 * i, in_gaps & ~((in_gaps <<% 1) | carry))
-    carry = in_gaps >> 63
+  rows = window.size / 64
+  var carry: u64 = 1
+  for i in 0..rows {
+    var row = [u8(0); 64]
+    for k in 0..64 { row[k] = window[64 * i + k] }
+    for k in 0..64 { text[64 * i + k] = row[k] }
+    marks.store_le64(8 * i, gap_starts(row, edit carry))
   }
+
+  text[64 * rows..window.size].copy_from(window[64 * rows..])
+  for i in rows..marks.size / 8 {
+    var row = [u8(0); 64]
+    for k in 0..64 { row[k] = text[64 * i + k] }
+    marks.store_le64(8 * i, gap_starts(row, edit carry))
+  }
+}
+
+// `carry` says whether the last byte so far was in a gap.
+inline fn gap_starts(row: [u8; 64], edit carry: u64) -> u64 {
+  in_gaps = masks.bitmask_x64(k => is_gap(row[k]))
+  starts = in_gaps & ~((in_gaps <<% 1) | carry)
+  carry = in_gaps >> 63
+  starts
 }
 
 // A lane holds a number, or four bytes of its text with the first of them lowest.
@@ -99,9 +117,9 @@ simd fn convert(
 
   simd512.enable()
   vectors.enable_gathers()
-  from_end = text[margin - 1..]
-  from_4_back = text[margin - 5..]
-  from_8_back = text[margin - 9..]
+  from_end = text[margin - 8..]
+  from_4_back = text[margin - 12..]
+  from_8_back = text[margin - 16..]
   var faults = [u8(0); 64], misfits = [u32(0); 16]
   for row in 0..count.ceil_div(16) {
     at = 16 * row

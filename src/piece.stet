@@ -42,7 +42,9 @@ pub fn Parser.new() -> Parser {
 // The text has whole lines, and the piece takes over the memory of `spare`. Returns none if it's
 // malformed, and leaves the plain parser to say how.
 pub fn Parser.parse(edit self, text: [u8], take spare: Segment = Segment {}) -> Piece? {
+  @segment = spare
   @keep_blocks(0)
+  reserve_for(text, edit @segment)
   (@has_end, @is_blank) = (false, true)
   @roots.clear()
 
@@ -60,8 +62,24 @@ pub fn Parser.parse(edit self, text: [u8], take spare: Segment = Segment {}) -> 
   }
 
   is_sound = @segment.block_count() == 0 or @segment.is_sound()
-  spare.refill(@segment)
-  Piece { segment: spare, roots: @roots, has_end: @has_end, is_blank: @is_blank, is_sound }
+  Piece {
+    segment: replace(edit @segment, Segment {}),
+    roots: @roots,
+    has_end: @has_end,
+    is_blank: @is_blank,
+    is_sound,
+  }
+}
+
+// A list that doubles as it grows would waste memory, so this guesses from an eighth of the text.
+simd fn reserve_for(text: [u8], edit segment: Segment) {
+  var lines = 0, spaces = 0
+  for i in 0..text.size / 512 {
+    lines += masks.bitmask_x64(k => text[512 * i + k] == '\n').count_ones()
+    spaces += masks.bitmask_x64(k => text[512 * i + k] == ' ').count_ones()
+  }
+
+  segment.reserve(9 * lines, 17 * max(spaces - lines, 0) / 2)
 }
 
 fn Parser.keep_blocks(edit self, count: Size) {

@@ -29,20 +29,6 @@ pub fn Segment.reserve(edit self, block_count: Int, word_count: Int) {
   @words.reserve_exact(word_count)
 }
 
-// Makes this a copy of the other, in the memory that it has if that's enough.
-pub fn Segment.refill(edit self, other: Segment) {
-  refill_list(edit @addresses, other.addresses)
-  refill_list(edit @type_numbers, other.type_numbers)
-  refill_list(edit @firsts, other.firsts)
-  refill_list(edit @words, other.words)
-}
-
-fn refill_list(edit list: List<u32>, items: [u32]) {
-  list.clear()
-  list.reserve_exact(items.size)
-  list.extend(items)
-}
-
 pub fn Segment.add(edit self, address: u32, type_number: u32, words: [u32]) {
   @addresses.push(address)
   @type_numbers.push(type_number)

@@ -3,6 +3,7 @@
 // They're chosen from a sample. A poor choice costs time or memory, but can't change a finding: a
 // word is only ruled out as a tag once it has really been seen with too many values.
 
+import hint
 import parallel
 import ./findings { max_tag_values }
 import ./segment { Segment }
@@ -24,40 +25,45 @@ pub fn Shape.columns_before(self, offset: Int) -> Int {
   @columns[..offset].count(column => column != no_column)
 }
 
-// `slots` is a hash table of the shapes, in which an empty slot has size 0.
+// `slots` is a hash table of the shapes, in which an empty slot is 0.
 pub type Shapes {
   pub readonly list: List<Shape>,
   pub readonly column_count: Size = 1,
   slots: List<Slot>,
-}
+} where slots.size == 1 << slot_bits
 
-type Slot { type_number: u32 = 0, size: u16 = 0, shape: u16 = whole }
+// From the high end, a slot has a type number, and then 16 bits each for a size and its shape.
+type Slot = u64
 
 const slot_bits = 12
 
 pub fn Shapes.new() -> Shapes {
   Shapes {
     list: [Shape { type_number: 0, size: 0, columns: [no_column; row_words] }],
-    slots: List.filled(1 << slot_bits, Slot {}),
+    slots: List.filled(1 << slot_bits, Slot(0)),
   }
 }
 
-inline fn Shapes.slot_of(self, type_number: u32, size: u32) -> Int {
-  slots = @slots[..1 << slot_bits]
-  var at = Int(((type_number *% 32 +% size) *% 0x9e37_79b1) >> (32 - slot_bits))
-  while (slots[at].type_number != type_number) | (slots[at].size != size) {
-    if slots[at].size == 0 { break }
-    at = (at + 1) % (1 << slot_bits)
-  }
+// All the sizes that are too long for a row have the same key, which is never added.
+inline fn key_of(type_number: u32, size: u32) -> Slot {
+  (u64(type_number) <<% 32) | (u64(min(size, row_words + 1)) << 16)
+}
 
+// Returns the slot that has this key, or else an empty one.
+inline fn slot_of(slots: [Slot], key: Slot) -> Int {
+  require slots.size == 1 << slot_bits
+
+  var at = Int((key *% 0x9e37_79b9_7f4a_7c15) >> (64 - slot_bits))
+  while slots[at] ^ key >= 1 << 16 and slots[at] != 0 { at = (at + 1) % (1 << slot_bits) }
   at
 }
 
 pub inline fn Shapes.find(self, type_number: u32, size: u32) -> u16 {
-  @slots[@slot_of(type_number, size)].shape
+  u16.wrap(@slots[slot_of(@slots, key_of(type_number, size))])
 }
 
 pub simd fn Shapes.find_all(self, segment: Segment) -> List<u16> {
+  hint.no_inline()
   var found = List.filled(segment.block_count(), whole)
   (type_numbers, firsts) = (segment.type_numbers[..found.size], segment.firsts[..found.size + 1])
   for at in 0..found.size {
@@ -72,22 +78,35 @@ type Samples = Map<(u32, u32), List<u32>>
 
 const most_samples = 8 * max_tag_values
 
-// Adds the shapes that are seen `enough` times. The first look finds the commonest cheaply.
+// Adds the shapes that are seen `enough` times. A quick look finds the commonest, and a closer one
+// is only worthwhile if that found any that are new.
 pub fn Shapes.survey(edit self, segments: [Segment], enough: Int) {
-  for one_in in [32, 4] {
-    samples = @sample(segments, one_in).entry_list()
-    chosen = parallel.map(samples, entry => possible_tags(entry.value, entry.key.1, enough))
-    for i, entry in samples {
-      if chosen[i] is some(offsets) and @list.size < max_shapes {
-        @add(entry.key.0, entry.key.1, offsets)
-      }
-    }
+  known = @list.size
+  @add_common(@sample(segments, 32), enough)
+  if @list.size > known or known == 1 { @add_common(@sample(segments, 4), enough) }
+}
+
+fn Shapes.add_common(edit self, groups: [Samples], enough: Int) {
+  var seen = Set<(u32, u32)>()
+  for group in groups {
+    for key, _ in group { seen.add(key) }
+  }
+
+  keys = seen.keys()
+  chosen = parallel.map(keys, key => {
+    var words = List<u32>()
+    for group in groups { words.extend(group.get(key) else []) }
+    possible_tags(words, key.1, enough)
+  })
+
+  for i, (type_number, size) in keys {
+    if chosen[i] is some(offsets) and @list.size < max_shapes { @add(type_number, size, offsets) }
   }
 }
 
 // Takes the unknown shapes from the start of each segment.
-fn Shapes.sample(self, segments: [Segment], one_in: Int) -> Samples {
-  groups = parallel.map(segments.chunks(max(segments.size.ceil_div(4), 16)).list(), group => {
+fn Shapes.sample(self, segments: [Segment], one_in: Int) -> List<Samples> {
+  parallel.map(segments.chunks(max(segments.size.ceil_div(4), 16)).list(), group => {
     var samples = Samples()
     for segment in group {
       for at in 0..segment.block_count().ceil_div(one_in) {
@@ -100,13 +119,6 @@ fn Shapes.sample(self, segments: [Segment], one_in: Int) -> Samples {
 
     samples
   })
-
-  var samples = Samples()
-  for group in groups {
-    for key, found in group { samples.get_or_insert(key, []).extend(found) }
-  }
-
-  samples
 }
 
 // Returns the words that have few enough values to be tags, or none if it's too early to say.
@@ -137,11 +149,7 @@ fn Shapes.add(edit self, type_number: u32, size: u32, tag_offsets: [Int]) {
     @column_count += 1
   }
 
-  @slots[@slot_of(type_number, size)] = Slot {
-    type_number,
-    size: u16(size),
-    shape: u16(@list.size),
-  }
-
+  key = key_of(type_number, size)
+  @slots[slot_of(@slots, key)] = key | u64(@list.size)
   @list.push(shape)
 }

@@ -136,7 +136,7 @@ type Range { digest: read Digest, graph: read Graph, first_byte: Int, data_offse
 // Scans the waiting blocks, and any further on in the range that it marks on the way.
 simd fn Range.sweep(self, waiting: [u8], edit marks: [u8], edit scanned: [u8]) {
   var fresh = [u8(0); batch_blocks / 8], blocks = [u16(0); batch_blocks]
-  var edges = List.filled((batch_blocks + 1) * spare_targets, Target(0))
+  var scratch = Box.of(Scratch {})
   for from in 0..scanned.size by batch_blocks / 8 {
     size = min(scanned.size - from, batch_blocks / 8)
     edit known = scanned[from..from + size]
@@ -153,43 +153,60 @@ simd fn Range.sweep(self, waiting: [u8], edit marks: [u8], edit scanned: [u8]) {
       at = @digest.part_of(base + first)
       holder = @digest.parts[at]
       count = rest.partition_point(block => base + block < holder.end_block())
-      shift = base - holder.first_block
-      scan(@graph.parts[at], rest[..count], shift, @data_offset, edit edges, edit marks)
+      shift = i32(base - holder.first_block)
+      scan(@graph.parts[at], rest[..count], shift, @data_offset, edit scratch, edit marks)
       rest = rest[count..]
     }
   }
+}
+
+// How many places ahead a block's edges are fetched into the cache.
+const lookahead = 24
+
+type Scratch {
+  blocks: [u32; batch_blocks + lookahead] = [0; batch_blocks + lookahead],
+  marks: [u32; (batch_blocks + 1) * spare_targets] = [0; (batch_blocks + 1) * spare_targets],
 }
 
 // Marks the edges of a part's blocks, whose positions there are `shift` more than those given.
 simd fn scan(
   source: Edges,
   blocks: [u16],
-  shift: Int,
+  shift: i32,
   data_offset: u32,
-  edit scratch: [Target],
+  edit scratch: Scratch,
   edit marks: [u8],
 ) {
+  require blocks.size <= batch_blocks
+
   hint.no_inline()
   (firsts, edges) = (source.firsts[..], source.edges[..])
-  for block in blocks.first_items(32) { firsts.prefetch(block + shift) }
-  for block in blocks.first_items(16) { edges.prefetch(firsts[block + shift]) }
+  for i, block in blocks {
+    scratch.blocks[i] = u32(Int(block) + shift)
+    firsts.prefetch(scratch.blocks[i])
+  }
+
+  scratch.blocks[blocks.size..blocks.size + lookahead].fill(0)
+  for block in scratch.blocks[..lookahead] { edges.prefetch(firsts[block]) }
 
   // Copying a fixed number of edges saves a branch, and the next block overwrites the surplus.
-  var count = 0
-  for i, block in blocks {
-    if blocks.get(i + 32) is some(later) { firsts.prefetch(later + shift) }
-    if blocks.get(i + 16) is some(soon) { edges.prefetch(firsts[soon + shift]) }
-    (first, end) = (Int(firsts[block + shift]), Int(firsts[block + shift + 1]))
-    if end - first > spare_targets {
+  var count: Size = 0
+  for i in 0..blocks.size {
+    invariant count <= spare_targets * i
+
+    edges.prefetch(firsts[scratch.blocks[i + lookahead]])
+    block = Int(scratch.blocks[i])
+    (end, first) = (firsts[block + 1], firsts[block])
+    size = Int(end - first)
+    if size > spare_targets {
       for edge in edges[first..end] { bits.set(edit marks, mark_of(edge, data_offset)) }
       continue
     }
 
-    row = edges[first..first + spare_targets]
-    edit copied = scratch[count..count + spare_targets]
-    for k in 0..spare_targets { copied[k] = mark_of(row[k], data_offset) }
-    count += end - first
+    row = edges[first..Int(first) + spare_targets]
+    for k in 0..spare_targets { scratch.marks[count + k] = mark_of(row[k], data_offset) }
+    count += size
   }
 
-  for mark in scratch[..count] { bits.set(edit marks, mark) }
+  for mark in scratch.marks[..count] { bits.set(edit marks, mark) }
 }
