@@ -1,13 +1,13 @@
 // What's kept of a snapshot while the others are read: enough to learn from, and to trace it later.
 
 import parallel
-import ./addresses { Addresses }
 import ./census { Census, Observed, TagSlot }
 import ./evidence { Aim }
 import ./index { Index, Target, inside, no_target }
 import ./loading { Loaded }
 import ./lookup { Lookup, margin }
 import ./machine { Machine }
+import ./roster { Roster, shape_in }
 import ./segment { Segment }
 import ./shapes { Shape, Shapes }
 
@@ -22,8 +22,7 @@ pub data Counts { shapes: List<Shape>, censuses: List<Census> }
 pub data Part {
   first_block: Size,
   word_count: Size,
-  addresses: Addresses,
-  shapes: List<u16>,
+  roster: Roster,
   tags: List<TagSlot>,  // one for each word that has a column
   worker: Size,         // whose census the tags' slots are in
   pointers: List<u8>,
@@ -35,7 +34,7 @@ pub data Part {
 // The blocks whose words are kept. Each has a position in its snapshot, and each word has an aim.
 pub data Whole { blocks: Segment = Segment {}, positions: List<u32> = [], aims: List<Aim> = [] }
 
-pub fn Part.block_count(self) -> Size { @addresses.size() }
+pub fn Part.block_count(self) -> Size { @roster.entries.size }
 pub fn Part.end_block(self) -> Int { @first_block + @block_count() }
 pub fn Part.has_block(self, block: Int) -> Bool { @first_block <= block < @end_block() }
 pub fn Digest.block_count(self) -> Int { @parts.last()?.end_block() else 0 }
@@ -47,13 +46,16 @@ pub fn Digest.part_of(self, block: Int) -> Int {
 
 pub fn Digest.address_of(self, block: Int) -> u32 {
   holder = @parts[@part_of(block)]
-  holder.addresses.at(block - holder.first_block)
+  holder.roster.address_at(block - holder.first_block)
 }
 
 // Returns the type number and size of the block at this position in the part.
 pub fn Part.type_and_size(self, all_shapes: [Shape], at: Int) -> (u32, u32) {
-  shape = all_shapes[@shapes[at]]
-  if @shapes[at] != shapes.whole { return (shape.type_number, shape.size) }
+  shape = shape_in(@roster.entries[at])
+  if shape != shapes.whole {
+    return (all_shapes[shape].type_number, all_shapes[shape].size)
+  }
+
   block = @whole.blocks.block(@whole.positions.partition_point(it => it < @first_block + at))
   (block.type_number, block.size)
 }
@@ -180,8 +182,7 @@ fn Worker.digest(edit self, setting: Setting, first_block: Int, segment: Segment
   Part {
     first_block,
     word_count: segment.words.size,
-    addresses: Addresses.of(segment.addresses),
-    shapes: take counted.shapes,
+    roster: Roster.of(take counted.shapes, segment.addresses),
     tags: take counted.tags,
     worker: @number,
     pointers: @lookup.pointers,

@@ -5,6 +5,7 @@ import ./bits
 import ./digest { Digest, Part }
 import ./graph { Edges, Graph }
 import ./index { inside }
+import ./roster { shape_in }
 import ./shapes { Shape }
 import ./tracing { Traces }
 
@@ -92,8 +93,8 @@ fn count_shapes(source: Part, bitmap: [u8], edit counts: [Int]) {
     count = bits.positions(bitmap[from..min(from + batch_bytes, end)], edit found)
     for position in found[..count] {
       // The first and last bytes may have bits of other parts.
-      if source.shapes.get(8 * from + position - source.first_block) is some(shape) {
-        counts[shape] += 1
+      if source.roster.entries.get(8 * from + position - source.first_block) is some(entry) {
+        counts[shape_in(entry)] += 1
       }
     }
   }

@@ -7,6 +7,7 @@ import ./census { Census, TagSlot }
 import ./digest { Counts, Digest, Part }
 import ./findings { Layout, Layouts }
 import ./index { Target, inside }
+import ./roster { Entry, shape_in }
 import ./shapes { Shape, row_words }
 
 // An edge is a target, plus the graph's `span` if its word was called data. The span is the number
@@ -104,8 +105,15 @@ simd fn edges_of(edit source: Part, rules: Rules, span: u32) -> Edges {
   var at = Progress {}, whole_count = 0
   by_shape = rules.by_worker[source.worker][..]
   loop {
-    at = add_simple(source.shapes, by_shape, source.pointers, at, edit firsts, edit data_words)
-    shape = source.shapes.get(at.block) else break
+    at = add_simple(
+      source.roster.entries,
+      by_shape,
+      source.pointers,
+      at,
+      edit firsts,
+      edit data_words,
+    )
+    shape = shape_in(source.roster.entries.get(at.block) else break)
     var size = by_shape[shape].size
     if shape == shapes.whole {
       words = source.whole.blocks.words_of(whole_count)
@@ -132,19 +140,19 @@ simd fn edges_of(edit source: Part, rules: Rules, span: u32) -> Edges {
 
 // Counts the edges and marks the data words of each block, up to one that isn't simple.
 simd fn add_simple(
-  block_shapes: [u16],
+  entries: [Entry],
   rules: [ShapeRule],
   pointers: [u8],
   from: Progress,
   edit firsts: [u32],
   edit data_words: [u64],
 ) -> Progress {
-  require firsts.size > block_shapes.size
+  require firsts.size > entries.size
 
   hint.no_inline()
   var word: Int = from.word, tag: Int = from.tag, edge_count = firsts[from.block]
-  for block in from.block..block_shapes.size {
-    rule = rules[block_shapes[block]]
+  for block in from.block..entries.size {
+    rule = rules[shape_in(entries[block])]
     if not rule.is_simple { return Progress { block, word, tag } }
     add_bits(edit data_words, word, rule.always)
     edge_count += u32((bits_at(pointers, word) & rule.words).count_ones())
@@ -153,7 +161,7 @@ simd fn add_simple(
     tag += rule.tag_count
   }
 
-  Progress { block: block_shapes.size, word, tag }
+  Progress { block: entries.size, word, tag }
 }
 
 // Returns a bit for each data word of the block whose tags these begin with.

@@ -13,7 +13,7 @@ pub const row_words = 32
 
 // Shape 0 stands for all the blocks that are kept whole.
 pub const whole: u16 = 0
-const max_shapes = 1024
+pub const max_shapes = 1024
 
 // A word that could be a tag has a column, numbered from 1, in which its values are counted.
 pub const no_column: u16 = 0
