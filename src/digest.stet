@@ -3,10 +3,11 @@
 import parallel
 import ./census { Census, Observed, TagSlot }
 import ./evidence { Aim }
-import ./index { Index, Target, inside, no_target }
+import ./index { Index, block_of, no_target }
 import ./loading { Loaded }
 import ./lookup { Lookup, margin }
 import ./machine { Machine }
+import ./packed { Packed, Width }
 import ./roster { Roster, shape_in }
 import ./segment { Segment }
 import ./shapes { Shape, Shapes }
@@ -26,7 +27,7 @@ pub data Part {
   tags: List<TagSlot>,  // one for each word that has a column
   worker: Size,         // whose census the tags' slots are in
   pointers: List<u8>,
-  targets: List<Target>,
+  targets: Packed,
   middles: List<u32>,
   whole: Whole,
 }
@@ -38,6 +39,9 @@ pub fn Part.block_count(self) -> Size { @roster.entries.size }
 pub fn Part.end_block(self) -> Int { @first_block + @block_count() }
 pub fn Part.has_block(self, block: Int) -> Bool { @first_block <= block < @end_block() }
 pub fn Digest.block_count(self) -> Int { @parts.last()?.end_block() else 0 }
+
+// Rounds a number of blocks up, so that a bitmap of them has whole words.
+pub fn span_for(block_count: Int) -> Size { block_count.round_up(64) }
 
 // Returns the position of the part that has this block.
 pub fn Digest.part_of(self, block: Int) -> Int {
@@ -96,7 +100,13 @@ pub fn Digester.finish(take self) -> (List<Digest>, Counts) {
 }
 
 // What's the same for all of a snapshot's segments.
-type Setting { snapshot: u32, index: Index, machine: read Machine, shapes: read Shapes }
+type Setting {
+  snapshot: u32,
+  index: Index,
+  width: Width,
+  machine: read Machine,
+  shapes: read Shapes,
+}
 
 // A worker takes this many segments at a time.
 const job_segments = 2
@@ -135,10 +145,19 @@ pub fn Digester.add(edit self, take loaded: Loaded, is_last: Bool) -> List<Segme
   // Even if stored links only point at starts, a register may be partway through a block.
   root_targets = loaded.roots.filter_map(root => {
     target = index.find(root)
-    if target == no_target { none } else { target & ~inside }
+    if target == no_target { none } else { block_of(target) }
   })
 
-  setting = Setting { snapshot: u32(@digests.size), index, machine: @machine, shapes: @shapes }
+  // A graph will add twice its span to some of the targets.
+  width = packed.width_for(u32(max(4 * span_for(segments.sum(it => it.block_count())) - 1, 0)))
+  setting = Setting {
+    snapshot: u32(@digests.size),
+    index,
+    width,
+    machine: @machine,
+    shapes: @shapes,
+  }
+
   at_once = @workers.size
   var agenda = parallel.work_through(
     Agenda { idle: replace(edit @workers, Deque()), waiting: jobs_of(segments) },
@@ -186,7 +205,7 @@ fn Worker.digest(edit self, setting: Setting, first_block: Int, segment: Segment
     tags: take counted.tags,
     worker: @number,
     pointers: @lookup.pointers,
-    targets: @lookup.targets,
+    targets: Packed.of(@lookup.targets, setting.width),
     middles: @lookup.middles,
     whole,
   }

@@ -4,7 +4,7 @@ import parallel
 import ./bits
 import ./digest { Digest, Part }
 import ./graph { Edges, Graph }
-import ./index { inside }
+import ./index { block_of, is_start }
 import ./roster { shape_in }
 import ./shapes { Shape }
 import ./tracing { Traces }
@@ -148,8 +148,8 @@ fn Search.try_part(
   if edges.lowest_held > highest { return }
 
   var cursor = Cursor { digest: @digest, all_shapes: @all_shapes, source, edges }
-  for i, edge in edges.edges[..edges.firsts[source.block_count()]] {
-    target = Int(edge & ~inside) - span
+  for i in 0..Int(edges.firsts[source.block_count()]) {
+    target = Int(block_of(edges.edges.at(i))) - span
     if not (0 <= target <= highest and bits.has(@is_wanted, target)) { continue }
     holder = cursor.advance_to(i, target)
     if not bits.has(refined, holder.block) { continue }
@@ -178,7 +178,7 @@ fn Cursor.advance_to(edit self, edge: Int, target: Int) -> Holder {
   while @edge < edge {
     @edge += 1
     @word = bits.next_set(@source.pointers, @word + 1)
-    @middle_count += Int(@edges.edges[@edge] >= inside)
+    @middle_count += Int(not is_start(@edges.edges.at(@edge)))
   }
 
   while @block_end <= @word {
@@ -187,7 +187,7 @@ fn Cursor.advance_to(edit self, edge: Int, target: Int) -> Holder {
     @block_end += @source.type_and_size(@all_shapes, @block).1
   }
 
-  is_middle = @edges.edges[edge] >= inside
+  is_middle = not is_start(@edges.edges.at(edge))
   Holder {
     block: u32(@source.first_block + @block),
     offset: u32(@word - @block_start),

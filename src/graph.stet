@@ -4,24 +4,22 @@ import hint
 import masks
 import parallel
 import ./census { Census, TagSlot }
-import ./digest { Counts, Digest, Part }
+import ./digest { Counts, Digest, Part, span_for }
 import ./findings { Layout, Layouts }
-import ./index { Target, inside }
+import ./index { block_of }
+import ./packed { Packed }
 import ./roster { Entry, shape_in }
 import ./shapes { Shape, row_words }
 
-// An edge is a target, plus the graph's `span` if its word was called data. The span is the number
-// of blocks, rounded up so that a bitmap of them has whole words.
+// An edge is a target, whose block is raised by the graph's `span` if its word was called data.
 pub type Graph { pub readonly span: Size, pub readonly parts: List<Edges> }
 
 // A part's block i has the edges from `firsts[i]` up to `firsts[i + 1]`.
 pub data Edges {
   firsts: List<u32>,
-  edges: List<Target>,
+  edges: Packed,
   lowest_held: u32,  // the lowest block that a data word points at
 }
-
-pub inline fn Edges.of_block(self, at: Int) -> [Target] { @edges[@firsts[at]..@firsts[at + 1]] }
 
 // Which words of a type are data. `always` has a bit for each.
 type Rule { always: List<u32>, tagged: List<Tagged> }
@@ -89,12 +87,15 @@ fn rule_of(layout: Layout) -> Rule {
 
 // The targets move from the digest to the graph.
 pub fn Graph.of(edit digest: Digest, rules: Rules) -> Graph {
-  span = digest.block_count().round_up(64)
-  var parts = List.filled(digest.parts.size, Edges { firsts: [], edges: [], lowest_held: 0 })
+  span = span_for(digest.block_count())
+  var parts =
+    List.filled(digest.parts.size, Edges { firsts: [], edges: no_edges(), lowest_held: 0 })
   edit sources = digest.parts[..]
   parallel.each_index(parts.size, k => { parts[k] = edges_of(edit sources[k], rules, u32(span)) })
   Graph { span, parts }
 }
+
+fn no_edges() -> Packed { Packed.of([], 1) }
 
 // How far a pass over a part's blocks has got.
 type Progress { block: Size = 0, word: Size = 0, tag: Size = 0 }
@@ -133,7 +134,7 @@ simd fn edges_of(edit source: Part, rules: Rules, span: u32) -> Edges {
     }
   }
 
-  var edges = source.targets.take()
+  var edges = replace(edit source.targets, no_edges())
   lowest_held = mark_edges(source.pointers, data_words, span, edit edges)
   Edges { firsts, edges, lowest_held }
 }
@@ -190,16 +191,16 @@ inline fn mark_whole(rule: Rule, words: [u32], at: Int, edit data_words: [u64]) 
   }
 }
 
-// Adds the span to the edges of the data words, and returns the lowest of their targets.
-inline fn mark_edges(pointers: [u8], data_words: [u64], span: u32, edit edges: [Target]) -> u32 {
+// Raises the edges of the data words, and returns the lowest block that they point at.
+inline fn mark_edges(pointers: [u8], data_words: [u64], span: u32, edit edges: Packed) -> u32 {
   var earlier = 0, lowest = span
   for i in 0..pointers.size / 8 {
     row = pointers.load_le64(8 * i)
     var marked = row & data_words[i]
     while marked != 0 {
-      edit edge = edges[earlier + (row & (marked ^ (marked - 1))).count_ones() - 1]
-      lowest = min(lowest, edge & ~inside)
-      edge += span
+      at = earlier + (row & (marked ^ (marked - 1))).count_ones() - 1
+      lowest = min(lowest, block_of(edges.at(at)))
+      edges.add_to(at, 2 * span)
       marked = masks.clear_first_set_bit(marked)
     }
 

@@ -11,7 +11,8 @@ test "each block has an edge for each target, marked if the plain version ignore
   graph = Graph.of(edit digests[0], Rules.of(learned, counts))
 
   found = graph.parts.flat_map(it => List.filled_by(it.firsts.size - 1, block => {
-    it.edges[it.firsts[block]..it.firsts[block + 1]].map(edge => Int(edge & ~inside))
+    first = Int(it.firsts[block])
+    List.filled_by(it.firsts[block + 1] - first, i => Int(block_of(it.edges.at(first + i))))
   }))
 
   expect found == heap.blocks.map(block => {

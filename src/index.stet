@@ -18,11 +18,13 @@ const page_bytes = page_cells * cell_bytes
 // for the number of blocks that start before it.
 type Cell = u64
 
-// A target is a block's position, plus `inside` unless the address is that of its first byte.
+// A target is twice a block's position, plus 1 unless the address is that of its first byte.
 pub type Target = u32
 
-pub const inside: Target = 1 << 31
 pub const no_target: Target = 0xffff_ffff
+
+pub inline fn block_of(target: Target) -> u32 { target >> 1 }
+pub inline fn is_start(target: Target) -> Bool { target & 1 == 0 }
 
 // The blocks all lie from `low`, which isn't 0, to `high`. Each page in that range has the position
 // of its first cell, which is 0 for the empty cells.
@@ -171,11 +173,11 @@ inline fn target_in(marks: u32, earlier: u32, address: u32) -> Target {
 
   // This word's bit becomes the highest, and the later words' bits are shifted out.
   starts = marks <<% (31 - bit)
-  is_start = (starts >= 1 << 31) & (address % word_bytes == 0)
+  at_start = (starts >= 1 << 31) & (address % word_bytes == 0)
 
   // This only wraps for an address that's before every block, and then it isn't used.
-  block = earlier +% u32(starts.count_ones()) -% 1
-  if (marks >> (16 + bit)) & 1 == 0 { no_target } else if is_start { block } else { block | inside }
+  target = (earlier +% u32(starts.count_ones()) -% 1) <<% 1
+  if (marks >> (16 + bit)) & 1 == 0 { no_target } else if at_start { target } else { target | 1 }
 }
 
 // The most addresses that `find_all` takes.

@@ -5,7 +5,7 @@ fn plain_find(blocks: [Block], address: u32) -> Target {
     block.address <= address < Int(block.address) + 4 * Int(block.size)
   }) else return no_target
 
-  if blocks[position].address == address { u32(position) } else { u32(position) + inside }
+  u32(2 * position + Int(blocks[position].address != address))
 }
 
 // Lays out a block after each gap, for as long as they fit in memory.

@@ -4,7 +4,7 @@ import masks
 import cpu/simd512
 import ./bits
 import ./evidence { Aim }
-import ./index { Batch, Index, Target, inside, no_target }
+import ./index { Batch, Index, Target, is_start, no_target }
 import ./machine { Machine }
 
 // Words are looked up this many at a time, so that the lists between the steps stay in the cache.
@@ -13,16 +13,13 @@ const batch_words = index.most_addresses
 // `aims` has this many spare items on each side, so that a fixed number can be read at any word.
 pub const margin = 64
 
-// `targets` ends with this many spare items, for the same reason.
-pub const spare_targets = 8
-
 // The answers for one segment, and scratch space that's worth keeping for the next.
 pub type Lookup {
   pub readonly aims: List<Aim> = [],
   // a bit for each word that has a target, then 8 spare bytes
   pub readonly pointers: List<u8> = [],
   pub readonly targets: List<Target> = [],  // one for each of those words
-  pub readonly middles: List<u32> = [],     // the words whose targets have `inside`
+  pub readonly middles: List<u32> = [],     // the words whose targets aren't starts
   in_range: List<u16>,
   batch: Box<Batch>,
   odd: List<u16>,
@@ -53,7 +50,6 @@ pub fn Lookup.resolve(edit self, index: Index, machine: Machine, words: [u32]) {
   var row = [u32(0); 64]
   row[..words.size - whole].copy_from(words[whole..])
   if whole < padded { @resolve_batch(index, machine, whole, row) }
-  @targets.grow_by(spare_targets, 0)
 }
 
 fn Lookup.resolve_batch(edit self, index: Index, machine: Machine, at: Int, words: [u32]) {
@@ -114,7 +110,7 @@ simd fn mark_odd(found: [Target], edit marks: [u8]) {
 
   simd512.enable()
   for row in 0..found.size / 16 {
-    marks.store_le16(2 * row, masks.bitmask_x16(k => found[16 * row + k] >= inside))
+    marks.store_le16(2 * row, masks.bitmask_x16(k => not is_start(found[16 * row + k])))
   }
 }
 

@@ -30,14 +30,14 @@ test "each word has the aim and the target that the plain version gives it" (
       (aim, target) = (plain.aims[first + i], plain.targets[first + i])
       expect lookup.aims[margin + i] == aim
       expect bits.has(lookup.pointers, i) == (target != no_block)
-      if aim is :start { targets.push(target) }
+      if aim is :start { targets.push(2 * target) }
       if aim is :middle {
-        targets.push(target + inside)
+        targets.push(2 * target + 1)
         middles.push(word)
       }
     }
 
-    expect lookup.targets == targets + [0; spare_targets] and lookup.middles == middles
+    expect lookup.targets == targets and lookup.middles == middles
     first += segment.words.size
   }
 }

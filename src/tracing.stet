@@ -9,8 +9,8 @@ import parallel
 import ./bits
 import ./digest { Digest }
 import ./graph { Edges, Graph }
-import ./index { Target, inside }
-import ./lookup { spare_targets }
+import ./index { Target, block_of }
+import ./packed { Width, spare_bytes }
 
 // A sweep reads whole bitmaps, so it only pays if about one block in this many is waiting.
 const sweep_ratio = 1024
@@ -112,7 +112,7 @@ simd fn add_new(marks: [u8], known: [u8], edit found: [u8]) {
 
 // Returns the bit that an edge sets. Taking the offset from an edge that isn't data wraps around.
 inline fn mark_of(edge: Target, data_offset: u32) -> u32 {
-  min(edge & ~inside, (edge & ~inside) -% data_offset)
+  min(block_of(edge), block_of(edge) -% data_offset)
 }
 
 // Follows one edge at a time, as a long chain needs, until there are enough for a sweep.
@@ -122,8 +122,10 @@ fn Tracer.walk(edit self, data_offset: u32) {
     if bits.has(@scanned, block) { continue }
     bits.set(edit @scanned, block)
     if not @digest.parts[at].has_block(block) { at = @digest.part_of(block) }
-    for edge in @graph.parts[at].of_block(block - @digest.parts[at].first_block) {
-      mark = mark_of(edge, data_offset)
+    source = @graph.parts[at]
+    position = block - @digest.parts[at].first_block
+    for i in source.firsts[position]..source.firsts[position + 1] {
+      mark = mark_of(source.edges.at(i), data_offset)
       bits.set(edit @marks[0], mark)
       if mark < @graph.span and not bits.has(@scanned, mark) { stack.push(mark) }
     }
@@ -165,7 +167,7 @@ const lookahead = 24
 
 type Scratch {
   blocks: [u32; batch_blocks + lookahead] = [0; batch_blocks + lookahead],
-  marks: [u32; (batch_blocks + 1) * spare_targets] = [0; (batch_blocks + 1) * spare_targets],
+  edges: [u8; (batch_blocks + 1) * spare_bytes] = [0; (batch_blocks + 1) * spare_bytes],
 }
 
 // Marks the edges of a part's blocks, whose positions there are `shift` more than those given.
@@ -180,33 +182,45 @@ simd fn scan(
   require blocks.size <= batch_blocks
 
   hint.no_inline()
-  (firsts, edges) = (source.firsts[..], source.edges[..])
+  (firsts, edges, width) = (source.firsts[..], source.edges.bytes[..], source.edges.width)
   for i, block in blocks {
     scratch.blocks[i] = u32(Int(block) + shift)
     firsts.prefetch(scratch.blocks[i])
   }
 
   scratch.blocks[blocks.size..blocks.size + lookahead].fill(0)
-  for block in scratch.blocks[..lookahead] { edges.prefetch(firsts[block]) }
+  for block in scratch.blocks[..lookahead] { edges.prefetch(width * firsts[block]) }
 
-  // Copying a fixed number of edges saves a branch, and the next block overwrites the surplus.
-  var count: Size = 0
+  // Copying a fixed number of bytes saves a branch, and the next block overwrites the surplus.
+  var copied: Size = 0
   for i in 0..blocks.size {
-    invariant count <= spare_targets * i
+    invariant copied <= spare_bytes * i
 
-    edges.prefetch(firsts[scratch.blocks[i + lookahead]])
+    edges.prefetch(width * firsts[scratch.blocks[i + lookahead]])
     block = Int(scratch.blocks[i])
     (end, first) = (firsts[block + 1], firsts[block])
-    size = Int(end - first)
-    if size > spare_targets {
-      for edge in edges[first..end] { bits.set(edit marks, mark_of(edge, data_offset)) }
+    (from, size) = (width * first, width * Int(end - first))
+    if size > spare_bytes {
+      mark_all(edges[from..], size, width, data_offset, edit marks)
       continue
     }
 
-    row = edges[first..Int(first) + spare_targets]
-    for k in 0..spare_targets { scratch.marks[count + k] = mark_of(row[k], data_offset) }
-    count += size
+    row = edges[from..from + spare_bytes]
+    for k in 0..spare_bytes { scratch.edges[copied + k] = row[k] }
+    copied += size
   }
 
-  for mark in scratch.marks[..count] { bits.set(edit marks, mark) }
+  mark_all(scratch.edges, copied, width, data_offset, edit marks)
+}
+
+// Marks the edges in the first `size` bytes.
+simd fn mark_all(edges: [u8], size: Size, width: Width, data_offset: u32, edit marks: [u8]) {
+  require size + 4 <= edges.size
+
+  hint.no_inline()
+  var at: Size = 0
+  while at < size {
+    bits.set(edit marks, mark_of(packed.item(edges, width, at), data_offset))
+    at += width
+  }
 }
