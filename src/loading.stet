@@ -20,6 +20,9 @@ pub data Sizes { part_bytes: Size = 1 << 20, piece_bytes: Size = 1 << 18 }
 // How far past the end of a part its last line is expected to run.
 const slack = 1024
 
+// For a smaller file, huge pages would only cost memory.
+const huge_file_bytes = 32 << 20
+
 const blocks_per_segment = 2048
 
 // The spare segments are an earlier snapshot's. Using their memory is quicker than asking for more.
@@ -50,6 +53,7 @@ fn read_large_file(path: Path, take spare: List<Segment>, sizes: Sizes) -> List<
   stat = try io.stat(path)
   if stat.kind is not :file or stat.size <= sizes.part_bytes { return none }
 
+  if stat.size > huge_file_bytes { cores.use_huge_pages() }
   file = io.open(path)
   before = file.stat()
   (parts, _) = cores.fold_stream(

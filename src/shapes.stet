@@ -73,8 +73,9 @@ pub simd fn Shapes.find_all(self, segment: Segment) -> List<u16> {
   found
 }
 
-// The words of some blocks of each type and size, one block after another.
-type Samples = Map<(u32, u32), List<u32>>
+// Where some blocks of each type and size are.
+type Samples = Map<(u32, u32), List<Place>>
+type Place { segment: u32, first_word: u32 }
 
 const most_samples = 8 * max_tag_values
 
@@ -82,11 +83,11 @@ const most_samples = 8 * max_tag_values
 // is only worthwhile if that found any that are new.
 pub fn Shapes.survey(edit self, segments: [Segment], enough: Int) {
   known = @list.size
-  @add_common(@sample(segments, 32), enough)
-  if @list.size > known or known == 1 { @add_common(@sample(segments, 4), enough) }
+  @add_common(segments, @sample(segments, 32), enough)
+  if @list.size > known or known == 1 { @add_common(segments, @sample(segments, 4), enough) }
 }
 
-fn Shapes.add_common(edit self, groups: [Samples], enough: Int) {
+fn Shapes.add_common(edit self, segments: [Segment], groups: [Samples], enough: Int) {
   var seen = Set<(u32, u32)>()
   for group in groups {
     for key, _ in group { seen.add(key) }
@@ -95,7 +96,10 @@ fn Shapes.add_common(edit self, groups: [Samples], enough: Int) {
   keys = seen.keys()
   chosen = parallel.map(keys, key => {
     var words = List<u32>()
-    for group in groups { words.extend(group.get(key) else []) }
+    for place in groups.flat_map(group => copy (group.get(key) else [])).first_items(most_samples) {
+      words.extend(segments[place.segment].words[place.first_word..][..key.1])
+    }
+
     possible_tags(words, key.1, enough)
   })
 
@@ -106,14 +110,16 @@ fn Shapes.add_common(edit self, groups: [Samples], enough: Int) {
 
 // Takes the unknown shapes from the start of each segment.
 fn Shapes.sample(self, segments: [Segment], one_in: Int) -> List<Samples> {
-  parallel.map(segments.chunks(max(segments.size.ceil_div(4), 16)).list(), group => {
+  share = max(segments.size.ceil_div(4), 16)
+  parallel.filled_by(segments.size.ceil_div(share), k => {
     var samples = Samples()
-    for segment in group {
+    for i, segment in segments.chunk_up_to(k, share) {
       for at in 0..segment.block_count().ceil_div(one_in) {
         block = segment.block(at)
         if block.size > row_words or @find(block.type_number, block.size) != whole { continue }
         edit found = samples.get_or_insert((block.type_number, block.size), [])
-        if found.size < most_samples * Int(block.size) { found.extend(segment.words_of(at)) }
+        if found.size == most_samples { continue }
+        found.push(Place { segment: u32(k * share + i), first_word: block.first })
       }
     }
 
@@ -121,9 +127,10 @@ fn Shapes.sample(self, segments: [Segment], one_in: Int) -> List<Samples> {
   })
 }
 
-// Returns the words that have few enough values to be tags, or none if it's too early to say.
+// Returns the offsets that have few enough values to be tags, or none if it's too early to say.
+// `words` has one sampled block after another.
 fn possible_tags(words: [u32], size: Int, enough: Int) -> List<Int>? {
-  count = min(words.size / size, most_samples)
+  count = words.size / size
   if count < enough { return none }
 
   var offsets = List<Int>(), values = Set<u32>()
