@@ -8,21 +8,20 @@ import hint
 import masks
 import cpu/simd512
 import ./bits
-import ./evidence { Aim, Evidence, Witness }
+import ./evidence { Aim, Evidence }
 import ./findings { max_tag_values }
 import ./lookup { margin }
-import ./segment { Segment }
+import ./rows { Observed, Row }
 import ./shapes { Shape, Shapes, no_column, row_words, whole }
 
 // A tag is kept as the slot that it has in its column.
 pub type TagSlot = u8
 
 pub type Census {
-  recent: List<Recent> = [],          // for each shape
-  fields: List<List<Evidence>> = [],  // for each shape, all that isn't in `recent`
-  slots: List<Slot> = [],             // for each column, a hash table of max_tag_values slots
-  is_overfull: List<Bool> = [],       // for each column, whether it has too many values after all
-  case_of_slot: List<u32> = [],       // 0 for an empty slot
+  rows: List<ShapeRow> = [],
+  slots: List<Slot> = [],        // for each column, a hash table of max_tag_values slots
+  is_overfull: List<Bool> = [],  // for each column, whether it has too many values after all
+  case_of_slot: List<u32> = [],  // 0 for an empty slot
   cases: List<Case> = [[Evidence {}; 2]],
   columns: List<u16> = [],  // scratch space, for each word of a segment
 }
@@ -31,19 +30,8 @@ pub type Census {
 // another block's word, and that side is never read.
 type Case = [Evidence; 2]
 
-// Small counts can be added a row at a time. They're passed on before they overflow. Lanes past the
-// shape's size count the next block's words, and are never read.
-type Recent {
-  counts: [u8; 4 * row_words] = [0; 4 * row_words],
-  columns: [u16; row_words],  // the shape's own
-  room: Int = most_recent,
-  unwitnessed: u32,  // a bit for each field that hasn't had an invalid value
-}
-
-const most_recent = 255
-
-// There's a row of counts for each aim but null, which is the first.
-const counted_aims: List<u8> = List.filled_by(4 * row_words, i => u8(1 + i / row_words))
+// The columns are a copy of the shape's, to save the hot loop a lookup.
+type ShapeRow { row: Row, columns: [u16; row_words] }
 
 // A case's tallies are raised by `credit` at a time, in advance. For each pair of aims beside the
 // tag, its slot counts down how much of that is unused, so that most words touch one cache line. An
@@ -57,18 +45,14 @@ const column_slots = max_tag_values + 2
 
 inline fn pair_of(before: Aim, after: Aim) -> Int { Aim.all.size * Int(before) + Int(after) }
 
-// A segment's words and their aims, which have a Lookup's margins.
-pub data Observed { snapshot: u32, first_block: Int, segment: read Segment, aims: [Aim] }
-
 // Each block's shape, and a slot for each word that has a column.
 pub data Counted { shapes: List<u16>, tags: List<TagSlot> }
 
 pub fn Census.new() -> Census { Census {} }
 
 pub fn Census.count(edit self, shapes: Shapes, observed: Observed) -> Counted {
-  for shape in shapes.list[@recent.size..] {
-    @recent.push(Recent { columns: shape.columns, unwitnessed: u32((1 << Int(shape.size)) - 1) })
-    @fields.push(List.filled(shape.size, Evidence {}))
+  for shape in shapes.list[@rows.size..] {
+    @rows.push(ShapeRow { row: Row.new(shape.size), columns: shape.columns })
   }
 
   while @is_overfull.size < shapes.column_count {
@@ -88,12 +72,12 @@ simd fn Census.count_fields(edit self, shapes: Shapes, observed: Observed) -> Li
   aims = observed.aims[margin..margin + end]
   var at = 0
   loop {
-    at = add_rows(found, segment.firsts, at, aims, edit @columns[..end], edit @recent)
+    at = add_rows(found, segment.firsts, at, aims, edit @columns[..end], edit @rows)
     if at == found.size { break }
     if found[at] == whole {
       @columns[segment.firsts[at]..segment.firsts[at + 1]].fill(no_column)
     } else {
-      @catch_up(found[at], observed, at)
+      @rows[found[at]].row.catch_up(observed, segment.firsts[at])
     }
 
     at += 1
@@ -111,7 +95,7 @@ simd fn add_rows(
   from: Size,
   aims: [Aim],
   edit columns: [u16],
-  edit all_recent: [Recent],
+  edit rows: [ShapeRow],
 ) -> Size {
   require firsts.size > shapes.size, aims.size == columns.size
 
@@ -120,58 +104,13 @@ simd fn add_rows(
   for at in from..shapes.size {
     if shapes[at] == whole { return at }
     first = Int(firsts[at])
-    edit recent = all_recent[shapes[at]]
-    edit row = columns[first..first + row_words]
-    for k in 0..row_words { row[k] = recent.columns[k] }
-
-    var twice = [u8(0); 2 * row_words]
-    for k in 0..row_words { twice[k] = u8(Int(aims[first + k])) }
-    for k in 0..row_words { twice[row_words + k] = twice[k] }
-    for half in 0..2 {
-      for k in 0..2 * row_words {
-        count = recent.counts[2 * row_words * half + k]
-        is_counted = twice[k] == counted_aims[2 * row_words * half + k]
-        recent.counts[2 * row_words * half + k] = if is_counted { count +% 1 } else { count }
-      }
-    }
-
-    recent.room -= 1
-    invalid = masks.bitmask_x32(k => twice[k] >= u8(Int(Aim.stray)))
-    if recent.room == 0 or invalid & recent.unwitnessed != 0 { return at }
+    edit counter = rows[shapes[at]]
+    edit of_block = columns[first..first + row_words]
+    for k in 0..row_words { of_block[k] = counter.columns[k] }
+    if counter.row.add(aims[first..first + row_words]) { return at }
   }
 
   shapes.size
-}
-
-// Notes the new witnesses in this block, and passes on the shape's counts if they're full.
-fn Census.catch_up(edit self, shape: Int, observed: Observed, at: Int) {
-  edit recent = @recent[shape]
-  block = observed.segment.block(at)
-  for offset in 0..Int(block.size) {
-    position = block.position_of(offset)
-    if (recent.unwitnessed >> offset) & 1 == 1 and observed.aims[margin + position].is_invalid {
-      note(edit @fields[shape][offset], observed, position)
-      recent.unwitnessed &= ~(u32(1) << offset)
-    }
-  }
-
-  if recent.room == 0 {
-    recent.add_to(edit @fields[shape])
-    recent = Recent { columns: recent.columns, unwitnessed: recent.unwitnessed }
-  }
-}
-
-fn Recent.add_to(self, edit fields: [Evidence]) {
-  for offset, edit field in fields {
-    var nulls = most_recent - @room
-    for row in 0..4 {
-      count = @counts[row_words * row + offset]
-      field.tally.add_many(Aim.all[row + 1], count)
-      nulls -= count
-    }
-
-    field.tally.add_many(:null, nulls)
-  }
 }
 
 const batch_words = 2048
@@ -255,7 +194,7 @@ fn Census.count_slowly(edit self, observed: Observed, at: Int) -> TagSlot {
 
   unused = credit - 1
   for side, edit evidence in @cases[@case_of_slot[column_slots * column + slot]] {
-    if evidence.witness is none { note(edit evidence, observed, at + 2 * side - 1) }
+    if evidence.witness is none { observed.offer(at + 2 * side - 1, edit evidence) }
     evidence.tally.add_many(aims[side], credit)
   }
 
@@ -280,19 +219,9 @@ fn Census.find_slot(edit self, column: Int, tag: u32) -> Int? {
   none
 }
 
-// Offers this word of the segment as a witness, if it is one.
-fn note(edit evidence: Evidence, observed: Observed, at: Int) {
-  value = observed.segment.words.get(at) else return
-  if not observed.aims[margin + at].is_invalid { return }
-  block = observed.first_block + observed.segment.firsts.partition_point(first => first <= at) - 1
-  evidence.offer(Witness { snapshot: observed.snapshot, block: u32(block), value })
-}
-
 // Adds what's known of a shape's fields to `seen`.
 pub fn Census.add_fields(self, shape: Int, edit seen: [Evidence]) {
-  var fields = copy (@fields.get(shape) else return)
-  @recent[shape].add_to(edit fields)
-  for offset, field in fields { seen[offset].merge(field) }
+  if @rows.get(shape) is some(counter) { counter.row.add_to(edit seen) }
 }
 
 // Adds what's known of a field to the groups of its neighbor's values. Returns false if the

@@ -1,3 +1,4 @@
+import ./evidence { Witness }
 import ./index { Index }
 import ./loading
 import ./lookup { Lookup }

@@ -1,16 +1,17 @@
 // What's kept of a snapshot while the others are read: enough to learn from, and to trace it later.
 
 import parallel
-import ./census { Census, Observed, TagSlot }
-import ./evidence { Aim }
+import ./census { Census, TagSlot }
 import ./index { Index, block_of, no_target }
 import ./loading { Loaded }
-import ./lookup { Lookup, margin }
+import ./lookup { Lookup }
 import ./machine { Machine }
 import ./packed { Packed, Width }
 import ./roster { Roster, shape_in }
+import ./rows { Observed }
 import ./segment { Segment }
 import ./shapes { Shape, Shapes }
+import ./whole { Instance, Whole }
 
 // A root that isn't in a block has no target.
 pub data Digest { parts: List<Part>, root_count: Size, root_targets: List<u32> }
@@ -31,9 +32,6 @@ pub data Part {
   middles: List<u32>,
   whole: Whole,
 }
-
-// The blocks whose words are kept. Each has a position in its snapshot, and each word has an aim.
-pub data Whole { blocks: Segment = Segment {}, positions: List<u32> = [], aims: List<Aim> = [] }
 
 pub fn Part.block_count(self) -> Size { @roster.entries.size }
 pub fn Part.end_block(self) -> Int { @first_block + @block_count() }
@@ -60,13 +58,26 @@ pub fn Part.type_and_size(self, all_shapes: [Shape], at: Int) -> (u32, u32) {
     return (all_shapes[shape].type_number, all_shapes[shape].size)
   }
 
-  block = @whole.blocks.block(@whole.positions.partition_point(it => it < @first_block + at))
+  block = @whole.block_at(@first_block + at)
   (block.type_number, block.size)
 }
 
 pub fn Digest.type_of(self, all_shapes: [Shape], block: Int) -> u32 {
   holder = @parts[@part_of(block)]
   holder.type_and_size(all_shapes, block - holder.first_block).0
+}
+
+// Groups the kept blocks that have at least `shortest` words by their types.
+pub fn Digest.instances_by_type(self, snapshot: u32, shortest: Int) -> Map<u32, List<Instance>> {
+  var groups = Map<u32, List<Instance>>()
+  for holder in @parts {
+    for block in holder.whole.blocks {
+      if block.size < shortest { continue }
+      groups.get_or_insert(block.type_number, []).push(holder.whole.instance(snapshot, block))
+    }
+  }
+
+  groups
 }
 
 // Takes in snapshots one at a time, each on several cores.
@@ -197,7 +208,7 @@ fn Worker.digest(edit self, setting: Setting, first_block: Int, segment: Segment
   @lookup.resolve(setting.index, setting.machine, segment.words)
   observed = Observed { snapshot: setting.snapshot, first_block, segment, aims: @lookup.aims }
   counted = @census.count(setting.shapes, observed)
-  whole = keep_whole(observed, counted.shapes)
+  kept = Whole.of(observed, uncounted(counted.shapes))
   Part {
     first_block,
     word_count: segment.words.size,
@@ -207,26 +218,16 @@ fn Worker.digest(edit self, setting: Setting, first_block: Int, segment: Segment
     pointers: @lookup.pointers,
     targets: Packed.of(@lookup.targets, setting.width),
     middles: @lookup.middles,
-    whole,
+    whole: kept,
   }
 }
 
-fn keep_whole(observed: Observed, block_shapes: [u16]) -> Whole {
-  segment = observed.segment
-  var chosen = List<Int>(), from = 0
+fn uncounted(block_shapes: [u16]) -> List<Int> {
+  var found = List<Int>(), from = 0
   while block_shapes[from..].find_unit(shapes.whole) is some(step) {
-    chosen.push(from + step)
+    found.push(from + step)
     from += step + 1
   }
 
-  word_count = chosen.sum(at => segment.words_of(at).size)
-  var whole = Whole { positions: chosen.map(at => u32(observed.first_block + at)) }
-  whole.blocks.reserve(chosen.size, word_count)
-  whole.aims.reserve_exact(word_count)
-  for at in chosen {
-    whole.blocks.add(segment.addresses[at], segment.type_numbers[at], segment.words_of(at))
-    whole.aims.extend(observed.aims[margin + segment.firsts[at]..margin + segment.firsts[at + 1]])
-  }
-
-  whole
+  found
 }

@@ -62,11 +62,10 @@ fn totals_of(parts: [Part], all_shapes: [Shape], traces: Traces) -> Totals {
     totals.all = totals.all.plus(Amount { blocks: source.block_count(), words: source.word_count })
     count_shapes(source, traces.refined, edit refined)
     count_shapes(source, traces.extra, edit extra)
-    for at, position in source.whole.positions {
-      block = source.whole.blocks.block(at)
+    for block in source.whole.blocks {
       amount = Amount { blocks: 1, words: block.size }
-      if bits.has(traces.refined, position) { totals.refined = totals.refined.plus(amount) }
-      if bits.has(traces.extra, position) { totals.add_extra(block.type_number, amount) }
+      if bits.has(traces.refined, block.position) { totals.refined = totals.refined.plus(amount) }
+      if bits.has(traces.extra, block.position) { totals.add_extra(block.type_number, amount) }
     }
   }
 

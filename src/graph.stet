@@ -10,6 +10,7 @@ import ./index { block_of }
 import ./packed { Packed }
 import ./roster { Entry, shape_in }
 import ./shapes { Shape, row_words }
+import ./whole { Kept, Whole }
 
 // An edge is a target, whose block is raised by the graph's `span` if its word was called data.
 pub type Graph { pub readonly span: Size, pub readonly parts: List<Edges> }
@@ -117,10 +118,9 @@ simd fn edges_of(edit source: Part, rules: Rules, span: u32) -> Edges {
     shape = shape_in(source.roster.entries.get(at.block) else break)
     var size = by_shape[shape].size
     if shape == shapes.whole {
-      words = source.whole.blocks.words_of(whole_count)
-      rule = rules.by_type[source.whole.blocks.type_numbers[whole_count]]
-      mark_whole(rule, words, at.word, edit data_words)
-      size = words.size
+      block = source.whole.blocks[whole_count]
+      mark_whole(rules.by_type[block.type_number], source.whole, block, at.word, edit data_words)
+      size = block.size
       whole_count += 1
     } else {
       add_bits(edit data_words, at.word, by_shape[shape].data_in(source.tags[at.tag..]))
@@ -177,15 +177,16 @@ fn ShapeRule.data_in(self, tags: [TagSlot]) -> u32 {
 
 // Marks the data words of a block whose first word is `at`. A tagged field without its tag isn't
 // data.
-inline fn mark_whole(rule: Rule, words: [u32], at: Int, edit data_words: [u64]) {
-  for done in 0..words.size by 32 {
-    mask = rule.always[done / 32] & low_bits(min(words.size - done, 32))
+inline fn mark_whole(rule: Rule, kept: Whole, block: Kept, at: Int, edit data_words: [u64]) {
+  size = Int(block.size)
+  for done in 0..size by 32 {
+    mask = rule.always[done / 32] & low_bits(min(size - done, 32))
     add_bits(edit data_words, at + done, mask)
   }
 
   for field in rule.tagged {
-    if field.offset >= words.size { break }
-    if words.get(field.tag_offset) is some(tag) and field.data_tags.has(tag) {
+    if field.offset >= size { break }
+    if field.tag_offset < size and field.data_tags.has(kept.word(block, field.tag_offset)) {
       add_bits(edit data_words, at + field.offset, 1)
     }
   }

@@ -2,22 +2,16 @@
 
 import parallel
 import ./digest { Counts, Digest }
-import ./evidence { Aim, Evidence, Witness }
+import ./evidence { Evidence }
 import ./findings { Case, Class, Field, Layout, Layouts, Split, max_tag_values }
 import ./shapes
+import ./whole { Instance }
 
 // All that's known of a type: the shapes that were counted, and the blocks that were kept whole.
 type Population { counts: read Counts, shapes: [Int], instances: [Instance] }
 
-// A block that was kept whole. It has a position in its snapshot.
-type Instance { snapshot: u32, block: u32, words: [u32], aims: [Aim] }
-
-fn Instance.witness(self, offset: Int) -> Witness {
-  Witness { snapshot: @snapshot, block: @block, value: @words[offset] }
-}
-
 pub fn learn(digests: [Digest], counts: Counts) -> Layouts {
-  groups = parallel.filled_by(digests.size, i => instances_by_type(u32(i), digests[i]))
+  groups = parallel.filled_by(digests.size, i => digests[i].instances_by_type(u32(i), shortest: 1))
   var shapes_by_type = Map<u32, List<Int>>()
   for number, shape in counts.shapes {
     if number != shapes.whole {
@@ -41,25 +35,6 @@ pub fn learn(digests: [Digest], counts: Counts) -> Layouts {
   layouts
 }
 
-fn instances_by_type(snapshot: u32, digest: Digest) -> Map<u32, List<Instance>> {
-  var groups = Map<u32, List<Instance>>()
-  for holder in digest.parts {
-    whole = holder.whole
-    for at, position in whole.positions {
-      block = whole.blocks.block(at)
-      end = Int(block.first) + block.size
-      groups.get_or_insert(block.type_number, []).push(Instance {
-        snapshot,
-        block: position,
-        words: whole.blocks.words[block.first..end],
-        aims: whole.aims[block.first..end],
-      })
-    }
-  }
-
-  groups
-}
-
 // The instances are in order of snapshot, and then of address.
 fn learn_layout(
   type_number: u32,
@@ -74,7 +49,7 @@ fn learn_layout(
   }
 
   // With the longest first, the instances that have a given word are a prefix.
-  instances.sort_by_int(instance => -instance.words.size)
+  instances.sort_by_int(instance => -instance.size())
   population = Population { counts, shapes: counted, instances }
   fields = List.filled_by(seen.size, offset => {
     Field { tally: seen[offset].tally, class: population.classify(offset, seen[offset]) }
@@ -122,8 +97,10 @@ fn Population.classify(self, offset: Int, evidence: Evidence) -> Class {
 // instance that ends before it is left out.
 fn Population.split_by(self, offset: Int, tag_offset: Size, total: Int) -> Split? {
   last = max(offset, tag_offset)
-  tagged = @instances[..@instances.partition_point(instance => last < instance.words.size)]
-  if surely_exceeds(tagged, tag_offset, min(max_tag_values, total.ceil_div(2))) { return none }
+  tagged = whole.having(@instances, last)
+  if whole.surely_exceeds(tagged, tag_offset, min(max_tag_values, total.ceil_div(2))) {
+    return none
+  }
 
   var groups = Map<u32, Evidence>()
   for number in @shapes {
@@ -137,8 +114,8 @@ fn Population.split_by(self, offset: Int, tag_offset: Size, total: Int) -> Split
   }
 
   for instance in tagged {
-    edit group = groups.get_or_insert(instance.words[tag_offset], Evidence {})
-    aim = instance.aims[offset]
+    edit group = groups.get_or_insert(instance.word(tag_offset), Evidence {})
+    aim = instance.aim(offset)
     group.tally.add(aim)
     if aim.is_invalid { group.offer(instance.witness(offset)) }
     if groups.size > max_tag_values { return none }
@@ -147,17 +124,4 @@ fn Population.split_by(self, offset: Int, tag_offset: Size, total: Int) -> Split
   var cases = groups.map((tag, it) => Case { tag, tally: it.tally, verdict: it.verdict() })
   cases.sort_by(case => case.tag)
   Split { tag_offset, cases }
-}
-
-// A quick test of whether a word has more than `limit` values, as its hashes show.
-fn surely_exceeds(instances: [Instance], offset: Int, limit: Int) -> Bool {
-  var is_seen = [false; 1024], count = 0
-  for instance in instances.first_items(4 * max_tag_values) {
-    hash = Int((instance.words[offset] *% 0x9e37_79b1) >> 22)
-    count += Int(not is_seen[hash])
-    is_seen[hash] = true
-    if count > limit { return true }
-  }
-
-  false
 }
