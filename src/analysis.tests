@@ -33,7 +33,24 @@ test "the report is the plain version's" (seed: u32, lists_all: Bool) {
   expect_plain_report(games.random_game(seed), if lists_all { 1 << 30 } else { 10 })
 }
 
-test "so is that of an empty heap, and of an array with many lines" {
+test "the report is the same when arrays' heads are dropped" (seed: u32) {
+  expect_plain_report(games.game_with_arrays(seed), 1 << 30)
+}
+
+test "those games do have heads, and tags after them" {
+  set_time_limit(120s)
+  var with_heads = 0, with_tags = 0
+  for seed in 0..6 {
+    (digests, counts) = games.game_with_arrays(seed).digested().finish()
+    with_heads += Int(digests[1].parts[0].whole.blocks.any(block => block.head > 0))
+    fields = layouts.learn(digests, counts)[7].fields
+    with_tags += Int(fields.any(field => field.class is :tagged(_)))
+  }
+
+  expect with_heads >= 2 and with_tags >= 2
+}
+
+test "the report is the same for an empty heap, and for an array with many lines" {
   text = each("roots 0 8\nend", "4 1: 0\n8 2:{" 5 9 0".repeat(3000)}\n0x10000 3: 1\nend")
   expect_plain_report(
     Game { texts: [text], machine: Machine {}, worker_count: 2, piece_bytes: 99 },

@@ -19,7 +19,8 @@ pub type TagSlot = u8
 
 pub type Census {
   rows: List<ShapeRow> = [],
-  slots: List<Slot> = [],        // for each column, a hash table of max_tag_values slots
+  head_rows: Map<u32, List<Row>> = Map(),  // for each type
+  slots: List<Slot> = [],  // for each column, a hash table of max_tag_values slots
   is_overfull: List<Bool> = [],  // for each column, whether it has too many values after all
   case_of_slot: List<u32> = [],  // 0 for an empty slot
   cases: List<Case> = [[Evidence {}; 2]],
@@ -111,6 +112,19 @@ simd fn add_rows(
   }
 
   shapes.size
+}
+
+// Counts the first `size` words of the segment's block at this position.
+pub simd fn Census.count_head(edit self, observed: Observed, at: Int, size: Size) {
+  simd512.enable()
+  block = observed.segment.block(at)
+  edit rows = @head_rows.get_or_insert(block.type_number, [])
+  while rows.size < size / row_words { rows.push(Row.new(row_words)) }
+  for i, edit row in rows[..size / row_words] {
+    first = block.first + row_words * i
+    aims = observed.aims[margin + first..margin + first + row_words]
+    if row.add(aims) { row.catch_up(observed, first) }
+  }
 }
 
 const batch_words = 2048
@@ -222,6 +236,12 @@ fn Census.find_slot(edit self, column: Int, tag: u32) -> Int? {
 // Adds what's known of a shape's fields to `seen`.
 pub fn Census.add_fields(self, shape: Int, edit seen: [Evidence]) {
   if @rows.get(shape) is some(counter) { counter.row.add_to(edit seen) }
+}
+
+// The same for the heads of a type's long blocks.
+pub fn Census.add_heads(self, type_number: u32, edit seen: [Evidence]) {
+  rows = @head_rows.get(type_number) else return
+  for i, row in rows { row.add_to(edit seen[row_words * i..]) }
 }
 
 // Adds what's known of a field to the groups of its neighbor's values. Returns false if the

@@ -2,6 +2,7 @@
 
 import parallel
 import ./census { Census, TagSlot }
+import ./heads { Heads }
 import ./index { Index, block_of, no_target }
 import ./loading { Loaded }
 import ./lookup { Lookup }
@@ -10,15 +11,15 @@ import ./packed { Packed, Width }
 import ./roster { Roster, shape_in }
 import ./rows { Observed }
 import ./segment { Segment }
-import ./shapes { Shape, Shapes }
-import ./whole { Instance, Whole }
+import ./shapes { Shape, Shapes, row_words }
+import ./whole { Chosen, Instance, Whole }
 
 // A root that isn't in a block has no target.
 pub data Digest { parts: List<Part>, root_count: Size, root_targets: List<u32> }
 
 // What the digests leave out of the blocks that aren't kept whole. There's a census for each
 // worker.
-pub data Counts { shapes: List<Shape>, censuses: List<Census> }
+pub data Counts { shapes: List<Shape>, heads: Heads, censuses: List<Census> }
 
 // There's a part for each segment. `pointers`, `targets` and `middles` are as in a Lookup.
 pub data Part {
@@ -85,6 +86,7 @@ pub type Digester {
   machine: Machine,
   enough: Int,
   shapes: Shapes,
+  heads: Heads,
   workers: Deque<Worker>,
   digests: List<Digest> = [],
 }
@@ -101,13 +103,13 @@ pub fn Digester.new(machine: Machine, worker_count: Int, enough: Int = 64) -> Di
     workers.push_back(Worker { number, lookup: Lookup.new(), census: Census.new() })
   }
 
-  Digester { machine, enough, shapes: Shapes.new(), workers }
+  Digester { machine, enough, shapes: Shapes.new(), heads: Heads.new(), workers }
 }
 
 pub fn Digester.finish(take self) -> (List<Digest>, Counts) {
   var censuses = List.filled(@workers.size, Census.new())
   while @workers.pop_front() is some(worker) { censuses[worker.number] = take worker.census }
-  (take @digests, Counts { shapes: @shapes.list, censuses })
+  (take @digests, Counts { shapes: @shapes.list, heads: take @heads, censuses })
 }
 
 // What's the same for all of a snapshot's segments.
@@ -117,6 +119,7 @@ type Setting {
   width: Width,
   machine: read Machine,
   shapes: read Shapes,
+  heads: read Heads,
 }
 
 // A worker takes this many segments at a time.
@@ -167,6 +170,7 @@ pub fn Digester.add(edit self, take loaded: Loaded, is_last: Bool) -> List<Segme
     width,
     machine: @machine,
     shapes: @shapes,
+    heads: @heads,
   }
 
   at_once = @workers.size
@@ -200,7 +204,12 @@ pub fn Digester.add(edit self, take loaded: Loaded, is_last: Bool) -> List<Segme
     spare.append(take job.segments)
   }
 
-  @digests.push(Digest { parts, root_count: loaded.roots.size, root_targets })
+  made = Digest { parts, root_count: loaded.roots.size, root_targets }
+  if not is_last {
+    @heads.extend(made.instances_by_type(u32(@digests.size), row_words + 1))
+  }
+
+  @digests.push(made)
   spare
 }
 
@@ -208,7 +217,15 @@ fn Worker.digest(edit self, setting: Setting, first_block: Int, segment: Segment
   @lookup.resolve(setting.index, setting.machine, segment.words)
   observed = Observed { snapshot: setting.snapshot, first_block, segment, aims: @lookup.aims }
   counted = @census.count(setting.shapes, observed)
-  kept = Whole.of(observed, uncounted(counted.shapes))
+  chosen = uncounted(counted.shapes).map(at => {
+    block = segment.block(at)
+    Chosen { at, head: setting.heads.size_in(block.type_number, block.size) }
+  })
+
+  for it in chosen {
+    if it.head > 0 { @census.count_head(observed, it.at, it.head) }
+  }
+
   Part {
     first_block,
     word_count: segment.words.size,
@@ -218,7 +235,7 @@ fn Worker.digest(edit self, setting: Setting, first_block: Int, segment: Segment
     pointers: @lookup.pointers,
     targets: Packed.of(@lookup.targets, setting.width),
     middles: @lookup.middles,
-    whole: kept,
+    whole: Whole.of(observed, chosen),
   }
 }
 

@@ -58,7 +58,10 @@ pub fn random_game(seed: Int) -> Game {
 
   span = Span.read("3900-4100") else panic("it's a span")
   Game {
-    texts: List.filled_by(1 + rng.below(3), _ => random_snapshot(edit rng, kinds)),
+    texts: List.filled_by(1 + rng.below(3), _ => {
+      count = 1 + rng.below(if rng.chance(0.3) { 20 } else { 400 })
+      random_snapshot(edit rng, kinds, count)
+    }),
     machine: Machine {
       starts_only: rng.chance(0.3),
       nulls: if rng.chance(0.3) { [span] } else { [] },
@@ -69,9 +72,25 @@ pub fn random_game(seed: Int) -> Game {
   }
 }
 
-fn random_snapshot(edit rng: Rng, kinds: [Kind]) -> Text {
+// Arrays whose first words have many values, and are followed by a tag or by a field that has one.
+pub fn game_with_arrays(seed: Int) -> Game {
+  var rng = random.new(seed)
+  wide = [31, 32, 33, 34, 64, 65][rng.below(6)]
+  var styles = List.filled_by(wide, _ => if rng.chance(0.7) { Style.number } else { :stale_link })
+  styles.extend(if rng.chance(0.5) { [Style.by_next, :tag] } else { [Style.tag, :by_previous] })
+  kind = Kind { number: 7, styles, sizes: [32, wide, wide + 1, wide + 2, wide + 2, wide + 9] }
+  Game {
+    texts: [300, 60].map(count => random_snapshot(edit rng, [kind], count)),
+    machine: Machine { starts_only: rng.chance(0.3) },
+    worker_count: 1 + rng.below(3),
+    piece_bytes: 5000,
+    enough: 64,
+  }
+}
+
+fn random_snapshot(edit rng: Rng, kinds: [Kind], count: Int) -> Text {
   var blocks = List<(Int, Int, Int)>(), end = 4000
-  for _ in 0..1 + rng.below(if rng.chance(0.3) { 20 } else { 400 }) {
+  for _ in 0..count {
     kind = rng.below(kinds.size)
     sizes = kinds[kind].sizes
     size = if rng.chance(0.01) { 1 + rng.below(80) } else { sizes[rng.below(sizes.size)] }

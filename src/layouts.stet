@@ -8,7 +8,7 @@ import ./shapes
 import ./whole { Instance }
 
 // All that's known of a type: the shapes that were counted, and the blocks that were kept whole.
-type Population { counts: read Counts, shapes: [Int], instances: [Instance] }
+type Population { type_number: u32, counts: read Counts, shapes: [Int], instances: [Instance] }
 
 pub fn learn(digests: [Digest], counts: Counts) -> Layouts {
   groups = parallel.filled_by(digests.size, i => digests[i].instances_by_type(u32(i), shortest: 1))
@@ -43,6 +43,7 @@ fn learn_layout(
   take instances: List<Instance>,
 ) -> Layout {
   var seen = tally_fields(instances)
+  for census in counts.censuses { census.add_heads(type_number, edit seen) }
   for shape in counted {
     seen.grow_to(counts.shapes[shape].size, Evidence {})
     for census in counts.censuses { census.add_fields(shape, edit seen) }
@@ -50,7 +51,7 @@ fn learn_layout(
 
   // With the longest first, the instances that have a given word are a prefix.
   instances.sort_by_int(instance => -instance.size())
-  population = Population { counts, shapes: counted, instances }
+  population = Population { type_number, counts, shapes: counted, instances }
   fields = List.filled_by(seen.size, offset => {
     Field { tally: seen[offset].tally, class: population.classify(offset, seen[offset]) }
   })
@@ -63,8 +64,9 @@ fn tally_fields(instances: [Instance]) -> List<Evidence> {
   var seen = List<Evidence>()
   for i, instance in instances {
     if instances.get(i + 8) is some(later) { later.aims.prefetch(0) }
-    seen.grow_to(instance.aims.size, Evidence {})
-    for offset, aim in instance.aims {
+    seen.grow_to(instance.size(), Evidence {})
+    for at, aim in instance.aims {
+      offset = instance.head + at
       edit evidence = seen[offset]
       if evidence.tally.count(aim) == 0 and aim.is_invalid {
         evidence.offer(instance.witness(offset))
@@ -96,6 +98,8 @@ fn Population.classify(self, offset: Int, evidence: Evidence) -> Class {
 // Returns none if the neighbor has too many values to be the tag of a field that has `total`. An
 // instance that ends before it is left out.
 fn Population.split_by(self, offset: Int, tag_offset: Size, total: Int) -> Split? {
+  if tag_offset < @counts.heads.ruled_out_in(@type_number) { return none }
+
   last = max(offset, tag_offset)
   tagged = whole.having(@instances, last)
   if whole.surely_exceeds(tagged, tag_offset, min(max_tag_values, total.ceil_div(2))) {

@@ -1,0 +1,43 @@
+// Finds how many of a long block's first words can be counted and then dropped.
+//
+// A word only has to be kept if it could be a tag, or is next to one that could. In most arrays and
+// strings, one snapshot shows that all but the far end have too many values for that.
+
+import parallel
+import ./findings { max_tag_values }
+import ./shapes { row_words }
+import ./whole { Instance }
+
+// For each type, how many of its first words can't be tags.
+pub type Heads { ruled_out: Map<u32, Size> }
+
+pub fn Heads.new() -> Heads { Heads { ruled_out: Map() } }
+
+pub fn Heads.ruled_out_in(self, type_number: u32) -> Size { @ruled_out.get(type_number) else 0 }
+
+// A head is a whole number of rows. It leaves out the last word that was ruled out, whose neighbor
+// could be a tag.
+pub fn Heads.size_in(self, type_number: u32, block_size: Int) -> Size {
+  if block_size < row_words { return 0 }
+  min(block_size, max(@ruled_out_in(type_number) - 1, 0)) / row_words * row_words
+}
+
+// Rules out more words, going by some kept blocks of each type.
+pub fn Heads.extend(edit self, groups: Map<u32, List<Instance>>) {
+  type_numbers = groups.keys()
+  counts = parallel.map(type_numbers, number => {
+    instances = groups[number].sorted_by(instance => -instance.size())
+    var offset = @ruled_out_in(number)
+
+    // The values have to be too many for the word after it as well as for the word before.
+    while whole.surely_exceeds(whole.having(instances, offset + 1), offset, max_tag_values) {
+      offset += 1
+    }
+
+    offset
+  })
+
+  for i, number in type_numbers {
+    if counts[i] > 0 { @ruled_out[number] = counts[i] }
+  }
+}
