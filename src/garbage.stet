@@ -146,10 +146,13 @@ fn Search.try_part(
   highest = @held[@held.size - 1]
   if edges.lowest_held > highest { return }
 
-  var cursor = Cursor { digest: @digest, all_shapes: @all_shapes, source, edges }
-  for i in 0..Int(edges.firsts[source.block_count()]) {
+  // These are the edges of the data words that point at any block up to the highest.
+  (low, high) = (u32(2 * span), u32(2 * (span + highest) + 1))
+  var cursor = Cursor { digest: @digest, all_shapes: @all_shapes, source, edges }, from = 0
+  while edges.edges.find_between(from, edges.firsts[source.block_count()], low, high) is some(i) {
+    from = i + 1
     target = Int(block_of(edges.edges.at(i))) - span
-    if not (0 <= target <= highest and bits.has(@is_wanted, target)) { continue }
+    if not bits.has(@is_wanted, target) { continue }
     holder = cursor.advance_to(i, target)
     if not bits.has(refined, holder.block) { continue }
 

@@ -17,6 +17,11 @@ pub data Loaded { segments: List<Segment>, roots: List<u32> }
 // A core takes a part of the text at a time, and reads it in pieces that fit in its cache.
 pub data Sizes { part_bytes: Size = 1 << 20, piece_bytes: Size = 1 << 18 }
 
+// A text of middling size has smaller parts, so that every core gets some.
+fn Sizes.for_text(self, size: Int) -> Sizes {
+  Sizes { ..self, part_bytes: min(@part_bytes, max(size / 8, 1 << 16)) }
+}
+
 // How far past the end of a part its last line is expected to run.
 const slack = 1024
 
@@ -33,7 +38,8 @@ pub fn load(path: Path, take spare: List<Segment>, sizes: Sizes = Sizes {}) -> L
   parse(io.read(path), sizes)
 }
 
-pub fn parse(text: [u8], sizes: Sizes = Sizes {}) -> Loaded {
+pub fn parse(text: [u8], most: Sizes = Sizes {}) -> Loaded {
+  sizes = most.for_text(text.size)
   parts = parallel.filled_by(text.size.ceil_div(sizes.part_bytes), part => {
     read_part(
       part,
@@ -49,13 +55,14 @@ pub fn parse(text: [u8], sizes: Sizes = Sizes {}) -> Loaded {
 }
 
 // Returns none if the file is small or malformed, or is something like a pipe.
-fn read_large_file(path: Path, take spare: List<Segment>, sizes: Sizes) -> List<Piece>? {
+fn read_large_file(path: Path, take spare: List<Segment>, most: Sizes) -> List<Piece>? {
   stat = try io.stat(path)
-  if stat.kind is not :file or stat.size <= sizes.part_bytes { return none }
+  if stat.kind is not :file or stat.size <= most.piece_bytes { return none }
 
   if stat.size > huge_file_bytes { cores.use_huge_pages() }
   file = io.open(path)
   before = file.stat()
+  sizes = most.for_text(before.size)
   (parts, _) = cores.fold_stream(
     Supply { part_count: before.size.ceil_div(sizes.part_bytes), spare, sizes },
     Supply.next,

@@ -1,5 +1,6 @@
 // Tries every word of a segment as an address.
 
+import hint
 import masks
 import cpu/simd512
 import ./bits
@@ -62,27 +63,51 @@ fn Lookup.resolve_batch(edit self, index: Index, machine: Machine, at: Int, word
   edit found = @batch.targets[..padded]
   found[count..].fill(0)
 
-  // Most of the words in range are starts, as `sift` assumed. The rest are few enough to go by
-  // hand.
+  // Most of the words in range are starts, as `sift` assumed. Only the rest are gone through.
   var odd_marks = [u8(0); batch_words / 8], kept = 0
   mark_odd(found, edit odd_marks)
-  odd_count = bits.positions(odd_marks[..padded / 8], edit @odd)
-  for i in @odd[..odd_count] {
-    is_middle = found[i] != no_target and not machine.starts_only
-    position = @in_range[i]
-    if is_middle {
-      aims[position] = :middle
-      @middles.push(words[position])
-    } else {
-      aims[position] = if found[i] == no_target { :nowhere } else { :stray }
-      bits.clear(edit marks, position)
-      @targets.extend(found[kept..i])
-      kept = i + 1
-    }
+  var odd_count = bits.positions(odd_marks[..padded / 8], edit @odd)
+  if not machine.starts_only {
+    odd_count = take_middles(@batch, @in_range, edit @odd[..odd_count], edit aims, edit @middles)
   }
 
-  @targets.extend(found[kept..count])
+  for i in @odd[..odd_count] {
+    position = @in_range[i]
+    aims[position] = if @batch.targets[i] == no_target { :nowhere } else { :stray }
+    bits.clear(edit marks, position)
+    @targets.extend(@batch.targets[kept..i])
+    kept = i + 1
+  }
+
+  @targets.extend(@batch.targets[kept..count])
   for span in machine.nulls { mark_nulls(words, span.low, span.high, edit aims) }
+}
+
+// Calls all the odd words middles, and adds those that are to `middles`. Moves the rest to the
+// start of `odd`, and returns how many they are. It takes no branch on which is which.
+fn take_middles(
+  batch: Batch,
+  positions: [u16],
+  edit odd: [u16],
+  edit aims: [Aim],
+  edit middles: List<u32>,
+) -> Size {
+  hint.no_inline()
+  earlier = middles.size
+  middles.grow_by(odd.size, 0)
+  edit added = middles[earlier..earlier + odd.size]
+  var left: Size = 0
+  for done in 0..odd.size {
+    invariant left <= done
+
+    i = odd[done]
+    aims[positions[i]] = :middle
+    (added[done - left], odd[left]) = (batch.addresses[i], i)
+    left += Int(batch.targets[i] == no_target)
+  }
+
+  middles.truncate(middles.size - left)
+  left
 }
 
 // Marks the words from `low` to `high`, and calls them starts. No other word can be in a block.

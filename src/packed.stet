@@ -1,5 +1,7 @@
 // A list of numbers, each in as few bytes as the largest might need.
 
+import hint
+
 // The bytes end with this many spare ones, so that a fixed number can be read at any item.
 pub const spare_bytes = 32
 
@@ -24,6 +26,21 @@ pub inline fn item(bytes: [u8], width: Width, at: Int) -> u32 {
 }
 
 pub inline fn Packed.at(self, position: Int) -> u32 { item(@bytes, @width, @width * position) }
+
+// Returns the first position from `from` up to `end` whose number is from `low` to `high`.
+pub fn Packed.find_between(self, from: Size, end: Size, low: u32, high: u32) -> Int? {
+  require low <= high
+
+  hint.no_inline()
+  (bytes, width) = (@bytes[..@width * end + 4], @width)
+  var at = width * from
+  while at + 4 < bytes.size {
+    if item(bytes, width, at) -% low <= high - low { return at / width }
+    at += width
+  }
+
+  none
+}
 
 // The sum has to fit in the width.
 pub inline fn Packed.add_to(edit self, position: Int, more: u32) {
