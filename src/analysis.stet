@@ -1,7 +1,7 @@
 // All that follows once the snapshots have been read.
 
 import parallel
-import ./digest { Digester }
+import ./digest { Counts, Digest }
 import ./garbage
 import ./graph { Graph, Rules }
 import ./layouts
@@ -11,12 +11,12 @@ import ./tracing
 // Writes the layouts, and then what each snapshot's traces found, with at most `most_listed` blocks
 // of its extra garbage.
 pub fn write_report<E>(
-  take digester: Digester,
+  edit digests: [Digest],
+  counts: Counts,
   names: [Text],
   most_listed: Int,
   add: fn([u8]) fails E,
 ) {
-  var (digests, counts) = digester.finish()
   learned = layouts.learn(digests, counts)
   report.write_layouts(report.Sources { names, digests }, learned, add)
 

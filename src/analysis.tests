@@ -7,7 +7,8 @@ import ./plain/tracing as plain_tracing
 fn expect_plain_report(game: Game, most_listed: Size) {
   names = List.filled_by(game.texts.size, i => "{i}.heap")
   var written = List<u8>(), wanted = List<u8>()
-  write_report(game.digested(), names, most_listed, piece => written.extend(piece))
+  var (digests, counts) = game.digested().finish()
+  write_report(edit digests, counts, names, most_listed, piece => written.extend(piece))
 
   heaps = game.heaps()
   learned = plain_layouts.learn(heaps)

@@ -4,6 +4,7 @@ import cores
 import io
 import printf
 import system
+import tasks
 import ./analysis
 import ./digest { Digester }
 import ./dump
@@ -54,9 +55,13 @@ fn main() -> u8 {
 
   names = options.snapshots.map(name_of)
   most_listed = if options.all { dump.max_words } else { usually_listed }
-  io.with_stdout(add => analysis.write_report(digester, names, most_listed, add)) catch e {
+  var (digests, counts) = digester.finish()
+  io.with_stdout(
+    add => analysis.write_report(edit digests, counts, names, most_listed, add)
+  ) catch e {
     return io.report(3, "heapsift: the report is incomplete: {e}")
   }
 
-  0
+  // Freeing the digests a list at a time would only delay the exit.
+  tasks.quit(0)
 }
