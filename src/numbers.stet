@@ -13,11 +13,12 @@ pub const window_bytes = 4096
 // Each number takes two bytes or more, and a vector may run past the last of them.
 pub const capacity = window_bytes / 2 + 128
 
-// What comes before a number. The first byte is the low one.
+// What comes before a number. The first byte is the low one, and the other is 0xff if there's just
+// one.
 pub type Gap = u16
 
-pub const space: Gap = 0x20
-pub const line_feed: Gap = 0x0a
+pub const space: Gap = 0xff20
+pub const line_feed: Gap = 0xff0a
 
 // The window is copied to `text`, after a margin that makes it safe to read back from any number.
 const margin = 64
@@ -132,7 +133,7 @@ simd fn convert(
     var digit_weights = [u32(0); 16], pair_weights = [u32(0); 16]
     for k in 0..16 {
       is_wide = head[k] & 0xffff < 0x2100
-      gap[k] = if is_wide { head[k] } else { head[k] & 0xff }
+      gap[k] = if is_wide { head[k] } else { head[k] | 0xff00 }
       lead = ((if is_wide { head[k] >> 16 } else { head[k] >> 8 }) ^ 0x3030) & 0xffff
       is_hex = lead == 0x7830 ^ 0x3030
       length = u32(ends[at + k + 1]) -% u32(ends[at + k]) -% (if is_wide { u32(2) } else { 1 })

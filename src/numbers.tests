@@ -40,7 +40,7 @@ test "what's too large, too long or oddly spaced isn't read" {
 test "the gaps are kept, for the caller to judge" {
   var numbers = Numbers.new()
   expect numbers.read(' ', "1 2: 3\r\n4\t5\n")
-  expect numbers.gaps[..numbers.count + 1] == [space, space, 0x203a, 0x0a0d, 0x09, line_feed]
+  expect numbers.gaps[..numbers.count + 1] == [space, space, 0x203a, 0x0a0d, 0xff09, line_feed]
 }
 
 test "a window can be full of the shortest numbers" {

@@ -70,3 +70,27 @@ test "a piece has what the plain parser finds, or both refuse it" (seed: u32) {
     expect blocks.is_empty() or segment.is_sound() == (blocks == plain.blocks)
   }
 }
+
+test "a zero byte after a gap isn't taken for part of it" {
+  var parser = Parser.new()
+  expect parser.parse(each("4 1: 5 \u{0}6\n", "4 1: 5\n\u{0}8 1: 6\n")) is none
+}
+
+test "whatever bytes are between its numbers, a usual line means what the plain parser says" {
+  set_time_limit(120s)
+  (before, after) =
+    each(("", "4 1: 5"), ("4", "1: 5"), ("4 1", "5"), ("4 1: 5", "6"), ("4 1: 5", "16 1: 6"))
+  gap_bytes = List.filled_by(33, byte => u8(byte)) + [':']
+  var parser = Parser.new()
+  for first in gap_bytes {
+    for gap in gap_bytes.map(second => concat([[first, second]])) + [concat([[first]])] {
+      text = concat([before, gap, after, "\n"])
+      parser.keep_blocks(0)
+      if not parser.add_usual_lines(text) { continue }
+      plain = dump.parse(concat([text, "end"]))
+      expect parser.segment.words == plain.words
+      expect List.filled_by(parser.segment.block_count(), at => parser.segment.block(at))
+        == plain.blocks
+    }
+  }
+}
