@@ -70,10 +70,11 @@ def reachable(roots, edges):
     return seen
 
 
-def run(*arguments):
+def run(*arguments, **options):
     start = time.monotonic()
     report = subprocess.run(
-        [os.environ["PROGRAM"], *arguments], stdout=subprocess.PIPE, check=True, text=True, timeout=60
+        [os.environ["PROGRAM"], *arguments],
+        stdout=subprocess.PIPE, check=True, text=True, timeout=60, **options
     ).stdout
     print(*arguments, f"took {time.monotonic() - start:.2f} s")
     return report
@@ -96,6 +97,47 @@ def check_game():
         assert f"refined trace:  keeps {live_count:,} blocks" in section
 
 
+def check_same_report():
+    """The report doesn't depend on the number of cores, or on how a snapshot is written or read."""
+    wanted = run("--all", "a.heap", "b.heap")
+    for cores in ["1", "3"]:
+        assert run("--all", "a.heap", "b.heap", env={**os.environ, "STET_CORES": cores}) == wanted
+
+    with open("b.heap") as file:
+        text = file.read()
+    assert run("--all", "a.heap", "/dev/stdin", input=text) == wanted.replace("b.heap", "/dev/stdin")
+
+    lines = text.splitlines()[:-1]
+    for odd_text in [
+        "\r\n".join(lines),
+        " # a comment\n".join(lines).replace(" ", "\t"),
+        "\n".join(random.Random(0).sample(lines, len(lines))),
+    ]:
+        with open("odd.heap", "w", newline="") as out:
+            out.write(odd_text + "\nend")
+        assert run("--all", "a.heap", "odd.heap") == wanted.replace("b.heap", "odd.heap")
+
+
+def check_refusals():
+    """A mistake far into a large file is still found, and named."""
+    with open("b.heap") as file:
+        lines = file.read().splitlines()
+    half = len(lines) // 2
+    address = lines[half].split()[0]
+    for middle, ending, reason in [
+        (["4 1: 0xg"], ["end"], f"line {half + 1}: expected a 32-bit number"),
+        (["end"], ["end"], f"line {half + 2}: there's more after `end`"),
+        ([lines[half]], ["end"], f"the blocks at {address} and {address} overlap"),
+        ([], [], "there's no `end` line"),
+    ]:
+        with open("bad.heap", "w") as out:
+            print(*lines[:half], *middle, *lines[half:-1], *ending, sep="\n", file=out)
+        refused = subprocess.run(
+            [os.environ["PROGRAM"], "a.heap", "bad.heap"], capture_output=True, text=True, timeout=60
+        )
+        assert (refused.returncode, refused.stdout) == (1, "") and reason in refused.stderr, refused
+
+
 def check_lopsided():
     """A very long chain, and one very long array of the same type as its cells."""
     array = BASE + 4 * BLOCKS
@@ -109,4 +151,6 @@ def check_lopsided():
 
 
 check_game()
+check_same_report()
+check_refusals()
 check_lopsided()
