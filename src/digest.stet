@@ -173,33 +173,8 @@ pub fn Digester.add(edit self, take loaded: Loaded, is_last: Bool) -> List<Segme
     heads: @heads,
   }
 
-  at_once = @workers.size
-  var agenda = parallel.work_through(
-    Agenda { idle: replace(edit @workers, Deque()), waiting: jobs_of(segments) },
-    at_once,
-    (edit plan) => plan.next(),
-    (take pair) => {
-      var (worker, job) = take pair
-      var first_block = job.first_block
-      for segment in job.segments {
-        job.parts.push(worker.digest(setting, first_block, segment))
-        first_block += segment.block_count()
-      }
-
-      if is_last { job.segments.clear() }
-      (worker, job)
-    },
-    (edit plan, take pair) => {
-      (worker, job) = take pair
-      plan.idle.push_back(worker)
-      plan.done.push(job)
-    },
-  )
-
-  @workers = take agenda.idle
-  agenda.done.sort_by_int(job => job.first_block)
   var parts = List<Part>(), spare = List<Segment>()
-  for job in take agenda.done {
+  for job in take do_jobs(edit @workers, jobs_of(segments), setting, frees_segments: is_last) {
     parts.append(take job.parts)
     spare.append(take job.segments)
   }
@@ -211,6 +186,41 @@ pub fn Digester.add(edit self, take loaded: Loaded, is_last: Bool) -> List<Segme
 
   @digests.push(made)
   spare
+}
+
+// Returns the jobs in order, with their parts.
+fn do_jobs(
+  edit workers: Deque<Worker>,
+  take jobs: Deque<Job>,
+  setting: Setting,
+  frees_segments: Bool,
+) -> List<Job> {
+  at_once = workers.size
+  var agenda = parallel.work_through(
+    Agenda { idle: replace(edit workers, Deque()), waiting: jobs },
+    at_once,
+    (edit plan) => plan.next(),
+    (take pair) => {
+      var (worker, job) = take pair
+      var first_block = job.first_block
+      for segment in job.segments {
+        job.parts.push(worker.digest(setting, first_block, segment))
+        first_block += segment.block_count()
+      }
+
+      if frees_segments { job.segments.clear() }
+      (worker, job)
+    },
+    (edit plan, take pair) => {
+      (worker, job) = take pair
+      plan.idle.push_back(worker)
+      plan.done.push(job)
+    },
+  )
+
+  workers = take agenda.idle
+  agenda.done.sort_by_int(job => job.first_block)
+  take agenda.done
 }
 
 fn Worker.digest(edit self, setting: Setting, first_block: Int, segment: Segment) -> Part {

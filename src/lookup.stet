@@ -117,6 +117,8 @@ simd fn sift(words: [u32], low: u32, high: u32, edit aims: [Aim], edit marks: [u
   simd512.enable()
   for row in 0..words.size / 64 {
     at = 64 * row
+
+    // The words are narrowed to bytes first, which lets the aims be chosen with vectors.
     var codes = [u8(0); 64]
     for k in 0..64 {
       other = if words[at + k] == 0 { u32(0) } else { 2 }
