@@ -36,3 +36,5 @@
 - An instance that ends before its tag is in none of the tag's cases, and keeps its target alive.
 - Extra garbage that a data word held directly is listed first, with its holder of lowest address.
   Within each group, the order is by address.
+- Snapshots are read one after another, in the order of the command line. That matters if they're named
+  pipes with one writer.

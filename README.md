@@ -3,8 +3,8 @@
 Learns which words of an untyped heap are links, by comparing every instance of each type across
 several snapshots. It then traces each snapshot twice: cautiously, following every plausible address,
 and again without the words that it found to be data. It reports the evidence, and the extra garbage
-that ordinary numbers were keeping alive. Four snapshots of five million words each take about half a
-second on four cores, and 450 MB.
+that ordinary numbers were keeping alive. On four cores, eight snapshots of fifteen million words each
+take about half a second and 360 MB, and one of them takes a tenth of a second and 130 MB.
 
     stet build -o tmp/heapsift
     tmp/heapsift examples/dawn.heap examples/dusk.heap
@@ -61,9 +61,36 @@ values is counted as *null*, the *start* of a block in its own snapshot, the *mi
 These are inferences. A word that's nearly always a number, and rarely a link, can be taken for data if
 no tag gives it away. More snapshots make that less likely.
 
+## How it's fast
+
+Snapshots are taken one at a time, each on all cores, and only a digest of each is kept.
+
+| Step | Modules | How |
+|-|-|-|
+| Read | loading, piece, numbers | A file is read in pieces, and its numbers are converted sixteen at a time. Lines near a comment or odd spacing go to the plain parser, at about a third of the speed. |
+| Look up | index, lookup | One read of a table gives an address's block. |
+| Count | shapes, census, rows, heads | The fields and possible tags of common blocks are counted at once, and their words are dropped. Rare blocks and the far ends of arrays are kept (whole). |
+| Learn | layouts | The counts and the kept blocks are added up. |
+| Trace | graph, tracing, garbage | The cautious trace carries on from the refined one, and both sweep the heap in order of address. |
+
+src/plain has the simple version of the analysis, which only the tests run. To change a rule, change it
+there too. To time a change:
+
+    mkdir tmp/load && bench/game.py tmp/load 8 2000000
+    time tmp/heapsift tmp/load/*.heap > /dev/null
+
 ## What's proved
 
-These hold for any snapshots, once each word has been looked up as an address.
+Of the code that the command runs:
+
+- Given a field's counts and one of its invalid values, the field is only called data with that value
+  to show, and only if its invalid values outnumber those that point into blocks. Counting, and finding
+  the value, are only tested.
+- No text can crash the plain parser, and it never accepts blocks that overlap, are empty or unaligned,
+  or run past the end of memory. It says what's wrong with a malformed snapshot. But the fast reader
+  decides whether a snapshot is malformed, and that's only tested.
+
+Of the simple version in src/plain, for any snapshots, once each word has been looked up as an address:
 
 - Every field that's called data, or case of a tagged field, comes with a value that the lookup found
   invalid, and that a block of that type held in that word, with that tag.
@@ -71,14 +98,14 @@ These hold for any snapshots, once each word has been looked up as an address.
   data, so doubtful fields keep theirs. It keeps nothing else.
 - The refined trace never keeps a block that the cautious trace frees.
 
-It's also proved that no text can crash the snapshot parser, and that it never accepts blocks that
-overlap, are empty or unaligned, or run past the end of memory.
-
 ## What's only tested
 
+- That the command gives the simple version's findings, traces and report, and so keeps those three
+  rules. They're compared on random heaps (src/games.tests).
+- That the fast reader accepts just what the plain parser does, reads the same blocks, and doesn't crash.
 - The lookup of addresses, against a plain search.
-- The counts, the choice of findings and tags, and which blocks are listed as extra garbage, against a
-  slow model on random heaps (src/model.tests).
+- The choice of findings and tags, and which blocks are listed as extra garbage, in both versions,
+  against a slow model on random heaps (src/model.tests).
 - That numbers are read correctly, that a cut-off snapshot is refused, and all that's printed.
-- That the true layouts and live blocks of a simulated game are recovered from five million words
-  (test/large.py).
+- That the true layouts and live blocks of a simulated game are recovered from five million words, and
+  that the report is the same on one core or several (test/large.py).
