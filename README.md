@@ -84,7 +84,7 @@ there too. To time a change:
 Of the code that the command runs:
 
 - Given a field's counts and one of its invalid values, the field is only called data with that value
-  to show, and only if its invalid values outnumber those that point into blocks. Counting, and finding
+  to show, and only if its invalid values outnumber those that lead to a block. Counting, and finding
   the value, are only tested.
 - No text can crash the plain parser, and it never accepts blocks that overlap, are empty or unaligned,
   or run past the end of memory. It says what's wrong with a malformed snapshot. But the fast reader

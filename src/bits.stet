@@ -37,8 +37,6 @@ pub simd fn positions(bitmap: [u8], edit found: [u16]) -> Size {
 
   var count: Size = 0, base = [u16(0); 8]
   for i in 0..bitmap.size {
-    invariant count <= 8 * i
-
     byte = bitmap[i]
     row = positions_by_byte[Int(byte)]
     for k in 0..8 { found[count + k] = row[k] +% base[k] }

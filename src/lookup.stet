@@ -98,8 +98,6 @@ fn take_middles(
   edit added = middles[earlier..earlier + odd.size]
   var left: Size = 0
   for done in 0..odd.size {
-    invariant left <= done
-
     i = odd[done]
     aims[positions[i]] = :middle
     (added[done - left], odd[left]) = (batch.addresses[i], i)

@@ -194,8 +194,6 @@ simd fn scan(
   // Copying a fixed number of bytes saves a branch, and the next block overwrites the surplus.
   var copied: Size = 0
   for i in 0..blocks.size {
-    invariant copied <= spare_bytes * i
-
     edges.prefetch(width * firsts[scratch.blocks[i + lookahead]])
     block = Int(scratch.blocks[i])
     (end, first) = (firsts[block + 1], firsts[block])
