@@ -4,7 +4,6 @@
 // are also counted under its value. Each worker has a census of its own, and they're added up
 // later.
 
-import hint
 import masks
 import cpu/simd512
 import ./bits
@@ -100,7 +99,6 @@ simd fn add_rows(
 ) -> Size {
   require firsts.size > shapes.size, aims.size == columns.size
 
-  hint.no_inline()
   simd512.enable()
   for at in from..shapes.size {
     if shapes[at] == whole { return at }
@@ -178,7 +176,6 @@ fn use_credit(
 ) -> Int {
   require columns.size == words.size, aims.size == words.size + 2, found.size == positions.size
 
-  hint.no_inline()
   for i, at in positions {
     tag = words[at]
     home = home_of(tag)

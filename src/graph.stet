@@ -1,6 +1,5 @@
 // Turns a digest's targets into the edges of a graph, and marks those that were called data.
 
-import hint
 import masks
 import parallel
 import ./census { Census, TagSlot }
@@ -150,7 +149,6 @@ simd fn add_simple(
 ) -> Progress {
   require firsts.size > entries.size
 
-  hint.no_inline()
   var word: Int = from.word, tag: Int = from.tag, edge_count = firsts[from.block]
   for block in from.block..entries.size {
     rule = rules[shape_in(entries[block])]

@@ -1,6 +1,5 @@
 // Tries every word of a segment as an address.
 
-import hint
 import masks
 import cpu/simd512
 import ./bits
@@ -92,7 +91,6 @@ fn take_middles(
   edit aims: [Aim],
   edit middles: List<u32>,
 ) -> Size {
-  hint.no_inline()
   earlier = middles.size
   middles.grow_by(odd.size, 0)
   edit added = middles[earlier..earlier + odd.size]

@@ -1,7 +1,5 @@
 // A list of numbers, each in as few bytes as the largest might need.
 
-import hint
-
 // The bytes end with this many spare ones, so that a fixed number can be read at any item.
 pub const spare_bytes = 32
 
@@ -31,7 +29,6 @@ pub inline fn Packed.at(self, position: Int) -> u32 { item(@bytes, @width, @widt
 pub fn Packed.find_between(self, from: Size, end: Size, low: u32, high: u32) -> Int? {
   require low <= high
 
-  hint.no_inline()
   (bytes, width) = (@bytes[..@width * end + 4], @width)
   var at = width * from
   while at + 4 < bytes.size {

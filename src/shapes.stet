@@ -3,7 +3,6 @@
 // They're chosen from a sample. A poor choice costs time or memory, but can't change a finding: a
 // word is only ruled out as a tag once it has really been seen with too many values.
 
-import hint
 import parallel
 import ./findings { max_tag_values }
 import ./segment { Segment }
@@ -63,7 +62,6 @@ pub inline fn Shapes.find(self, type_number: u32, size: u32) -> u16 {
 }
 
 pub simd fn Shapes.find_all(self, segment: Segment) -> List<u16> {
-  hint.no_inline()
   var found = List.filled(segment.block_count(), whole)
   (type_numbers, firsts) = (segment.type_numbers[..found.size], segment.firsts[..found.size + 1])
   for at in 0..found.size {

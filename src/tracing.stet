@@ -4,7 +4,6 @@
 // it passed over, so no block is scanned twice. While many blocks are waiting, they're swept in
 // order of address, which reads memory in order and lets each worker have a range of its own.
 
-import hint
 import parallel
 import ./bits
 import ./digest { Digest }
@@ -181,7 +180,6 @@ simd fn scan(
 ) {
   require blocks.size <= batch_blocks
 
-  hint.no_inline()
   (firsts, edges, width) = (source.firsts[..], source.edges.bytes[..], source.edges.width)
   for i, block in blocks {
     scratch.blocks[i] = u32(Int(block) + shift)
@@ -215,7 +213,6 @@ simd fn scan(
 simd fn mark_all(edges: [u8], size: Size, width: Width, data_offset: u32, edit marks: [u8]) {
   require size + 4 <= edges.size
 
-  hint.no_inline()
   var at: Size = 0
   while at < size {
     bits.set(edit marks, mark_of(packed.item(edges, width, at), data_offset))
