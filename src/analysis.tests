@@ -3,6 +3,8 @@ import ./machine { Machine }
 import ./plain/layouts as plain_layouts
 import ./plain/report as plain_report
 import ./plain/tracing as plain_tracing
+import ./roster
+import ./shapes
 
 fn expect_plain_report(game: Game, most_listed: Size) {
   names = List.filled_by(game.texts.size, i => "{i}.heap")
@@ -57,4 +59,19 @@ test "the report is the same for an empty heap, and for an array with many lines
     Game { texts: [text], machine: Machine {}, worker_count: 2, piece_bytes: 99 },
     10,
   )
+}
+
+test "the report is the same with a full table of shapes, and targets of three bytes" {
+  set_time_limit(120s)
+  game = games.crowded_game(each(0..3))
+  var (digests, counts) = game.digested().finish()
+  expect counts.shapes.size == shapes.max_shapes and digests[0].parts[0].targets.width == 3
+
+  // The last shape to fit is in use, and so are some that didn't fit.
+  expect digests[0].parts.any(it => {
+    it.roster.entries.any(entry => roster.shape_in(entry) == shapes.max_shapes - 1)
+  })
+
+  expect digests[0].parts.any(it => it.whole.blocks.any(block => block.size == 3))
+  expect_plain_report(game, 1 << 30)
 }

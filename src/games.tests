@@ -88,6 +88,23 @@ pub fn game_with_arrays(seed: Int) -> Game {
   }
 }
 
+// More shapes than their table has room for, and so many blocks that a target takes three bytes.
+pub fn crowded_game(seed: Int) -> Game {
+  var rng = random.new(seed)
+  kinds = List.filled_by(1200, i => Kind {
+    number: u32(i << rng.below(21)),
+    styles: [Style.tag, :by_previous, Style.all[rng.below(Style.all.size)]],
+    sizes: [1 + rng.below(4), 3],
+  })
+
+  Game {
+    texts: [17_000, 2000].map(count => random_snapshot(edit rng, kinds, count)),
+    machine: Machine { starts_only: rng.chance(0.3) },
+    worker_count: 1 + rng.below(4),
+    piece_bytes: 1 << (12 + rng.below(7)),
+  }
+}
+
 fn random_snapshot(edit rng: Rng, kinds: [Kind], count: Int) -> Text {
   var blocks = List<(Int, Int, Int)>(), end = 4000
   for _ in 0..count {
@@ -99,7 +116,7 @@ fn random_snapshot(edit rng: Rng, kinds: [Kind], count: Int) -> Text {
   }
 
   var text = "roots"
-  for _ in 0..rng.below(8) {
+  for _ in 0..rng.below(8) + count / 500 * 40 {
     text.add(" {blocks[rng.below(blocks.size)].0 + rng.below(6)}")
   }
 
@@ -118,7 +135,7 @@ fn random_snapshot(edit rng: Rng, kinds: [Kind], count: Int) -> Text {
         :number => number
         :tag => tags[offset + 1]
         :odd_tag => odd_tags[if tags[offset + 1] == 1 { 1 } else { 2 + rng.below(3) }]
-        :wide_tag => if tags[offset + 1] == 1 { 1 } else { 100 * (1 + rng.below(63 + kind)) }
+        :wide_tag => if tags[offset + 1] == 1 { 1 } else { 100 * (1 + rng.below(63 + kind % 4)) }
         :by_previous => if tags[offset] == 1 { link } else { number }
         :by_next => if tags[offset + 2] == 1 { link } else { number }
       }
