@@ -1,0 +1,97 @@
+part of bits
+
+pub proof fn rank_grows(bitmap: [u8], from: Int, to: Int) {
+  require from <= to
+  claim rank(bitmap, from) <= rank(bitmap, to)
+  claim if from < to and is_set(bitmap, from) { rank(bitmap, from) < rank(bitmap, to) }
+}
+
+pub proof fn rank_skips(bitmap: [u8], from: Int, to: Int) {
+  require from <= to, every at in from..to { not is_set(bitmap, at) }
+  claim rank(bitmap, from) == rank(bitmap, to)
+}
+
+pub proof fn word_has_bits(bitmap: [u8], byte: Int) {
+  require 0 <= byte, byte + 8 <= bitmap.size
+  claim every k in 0..64 {
+    has_bit(bitmap.load_le64(byte), k) == is_set(bitmap, 8 * byte + k)
+  }
+}
+
+pub proof fn rank_in_word(bitmap: [u8], byte: Int, count: Int) {
+  require 0 <= byte, byte + 8 <= bitmap.size, 0 <= count <= 64
+  claim rank(bitmap, 8 * byte + count)
+    == rank(bitmap, 8 * byte) + count_ones(bitmap.load_le64(byte), count)
+
+  word_has_bits(bitmap, byte)
+  if count > 0 { rank_in_word(bitmap, byte, count - 1) }
+}
+
+proof fn lowest_from(byte: u8, from: Int) {
+  require 0 <= from < 8, byte >> from != 0
+
+  spec first = from + (byte >> from).trailing_zeros()
+  claim from <= first < 8 and has_bit(byte, first)
+  claim every k in 0..8 {
+    if from <= k < first { not has_bit(byte, k) }
+  }
+}
+
+proof fn rank_in_byte(bitmap: [u8], at: Int, count: Int) {
+  require 0 <= at < bitmap.size, 0 <= count <= 8
+  claim rank(bitmap, 8 * at + count) == rank(bitmap, 8 * at) + ones_below(bitmap[at], count)
+
+  if count > 0 {
+    rank_in_byte(bitmap, at, count - 1)
+    one_more_below(bitmap[at], count - 1)
+  }
+}
+
+proof fn one_more_below(byte: u8, bit: Int) {
+  require 0 <= bit < 8
+  claim ones_below(byte, bit + 1) == ones_below(byte, bit) + Int(has_bit(byte, bit)) by {
+    cases bit
+  }
+
+  claim ones_below(byte, 8) == byte.count_ones()
+}
+
+proof fn row_is_right(byte: u8) {
+  claim every i in 0..8 { is_row_right(byte, positions_by_byte[byte], i) }
+
+  prove table_is_right
+  prove are_rows_right(positions_by_byte)
+}
+
+proof fn byte_is_listed(bitmap: [u8], at: Int, count: Int, found: [u16]) {
+  require 0 <= at < bitmap.size <= most_bytes, 0 <= count, count + 8 <= found.size
+  require lists(bitmap, 8 * at, found[..count])
+  require every j in 0..8 {
+    found[count + j] == positions_by_byte[bitmap[at]][j] +% u16(8 * at)
+  }
+
+  claim lists(bitmap, 8 * at + 8, found[..count + bitmap[at].count_ones()])
+
+  byte = bitmap[at]
+  row = positions_by_byte[byte]
+  row_is_right(byte)
+  one_more_below(byte, 0)
+  rank_in_byte(bitmap, at, 8)
+  prove every i in count..count + byte.count_ones() {
+    found[i] < 8 * at + 8 and is_set(bitmap, found[i]) and rank(bitmap, found[i]) == i
+  } by {
+    prove is_row_right(byte, row, i - count)
+    prove found[i] == 8 * at + row[i - count]
+    rank_in_byte(bitmap, at, row[i - count])
+  }
+
+  prove every i in 8 * at..8 * at + 8 {
+    if is_set(bitmap, i) {
+      rank(bitmap, i) < count + byte.count_ones() and found[rank(bitmap, i)] == i
+    }
+  } by {
+    prove is_row_right(byte, row, i - 8 * at)
+    rank_in_byte(bitmap, at, i - 8 * at)
+    rank_grows(bitmap, i, 8 * at + 8)
+  }
+}
