@@ -59,7 +59,7 @@ pub fn parse(text: [u8]) -> Snapshot {
 
 pub fn parse_block(line: [u8], edit words: List<u32>) -> Block {
   claim words.size >= old words.size
-  claim if succeeds { result.first + result.size == words.size }
+  claim if succeeds { result.first + result.size == words.size <= max_words }
 
   (header, some(contents)) = line.cut(':') else fail Mistake.unknown_line
   (address_text, type_text) = cut_word(header)

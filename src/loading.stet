@@ -168,7 +168,7 @@ fn join(take pieces: List<Piece>) -> Loaded? {
 
     earlier_end = loaded.segments.last()?.last_block().end() else 0
     is_sound = is_sound and piece.is_sound and earlier_end <= piece.segment.addresses[0]
-    loaded.segments.push(take piece.segment)
+    loaded.segments.push(piece.into_segment())
   }
 
   if not has_ended or loaded.segments.sum(it => it.words.size) > dump.max_words { return none }

@@ -35,15 +35,20 @@ pub type Numbers {
   pub readonly gaps: List<Gap>,
   pub readonly count: Size = 0,
 }
+  claim @text.size == text_bytes and @end_marks.size == mark_bytes and @ends.size == most_ends
+  claim @values.size == capacity and @gaps.size == capacity and @count <= window_bytes / 2
 
 // With room for every 16-bit position, the text can be read with no checks.
 const text_bytes = (1 << 16) + margin + 4
 
+const mark_bytes = window_bytes / 8 + 16
+const most_ends = window_bytes + 256
+
 pub fn Numbers.new() -> Numbers {
   Numbers {
     text: List.filled(text_bytes, u8(0)),
-    end_marks: List.filled(window_bytes / 8 + 16, u8(0)),
-    ends: List.filled(window_bytes + 256, u16(0)),
+    end_marks: List.filled(mark_bytes, u8(0)),
+    ends: List.filled(most_ends, u16(0)),
     values: List.filled(capacity, u32(0)),
     gaps: List.filled(capacity, Gap(0)),
   }
@@ -53,6 +58,7 @@ pub fn Numbers.new() -> Numbers {
 // of the gap that it follows.
 pub fn Numbers.read(edit self, before: u8, window: [u8]) -> Bool {
   require window.size <= window_bytes
+  claim never panics
 
   if not (window.last() is some(last) and last <= ' ') { return false }
   size = window.size
@@ -65,7 +71,11 @@ pub fn Numbers.read(edit self, before: u8, window: [u8]) -> Bool {
   marks[0] = 0x80
   copy_and_mark(window, edit @text[margin..], edit marks[1..])
   end_count = bits.positions(marks, edit @ends)
-  @count = @ends[..end_count].partition_point(end => end < size + 8) - 1
+  count = @ends[..end_count].partition_point(end => end < size + 8) - 1
+
+  // This always holds, since no two marks are next to each other, but it's cheaper to test.
+  if not 0 <= count <= window_bytes / 2 { return false }
+  @count = count
   convert(@text, @ends, @count + 1, edit @values, edit @gaps)
 }
 

@@ -3,6 +3,8 @@
 // A window that has nothing but blocks, in the usual spelling, is read with vectors. Any other is
 // read a line at a time, by the plain parser's functions.
 
+part proofs/piece
+
 import masks
 import cpu/simd512
 import ./bits
@@ -10,13 +12,17 @@ import ./dump
 import ./numbers { Gap, Numbers, capacity, line_feed, space, window_bytes }
 import ./segment { Segment }
 
-pub data Piece {
-  segment: Segment,
-  roots: List<u32>,
-  has_end: Bool,
-  is_blank: Bool,  // whether it has only comments and empty lines
-  is_sound: Bool,  // what the segment said while it was in the cache
+pub type Piece {
+  pub readonly segment: Segment,
+  pub readonly roots: List<u32>,
+  pub readonly has_end: Bool,
+  pub readonly is_blank: Bool,  // whether it has only comments and empty lines
+  pub readonly is_sound: Bool,  // what the segment said while it was in the cache
 }
+  claim @segment.is_laid_out()
+  claim @is_sound == (@segment.addresses.is_empty() or @segment.has_sound_blocks())
+
+pub fn Piece.into_segment(take self) -> Segment { take @segment }
 
 // This holds the piece so far, and scratch space that's worth keeping for the next.
 pub type Parser {
@@ -29,6 +35,8 @@ pub type Parser {
   line_starts: List<u16>,
   words: List<u32>,
 }
+  claim @line_marks.size == capacity / 8 and @line_starts.size == capacity
+  claim @words.size == capacity
 
 pub fn Parser.new() -> Parser {
   Parser {
@@ -42,19 +50,23 @@ pub fn Parser.new() -> Parser {
 // The text has whole lines, and the piece takes over the memory of `spare`. Returns none if it's
 // malformed, and leaves the plain parser to say how.
 pub fn Parser.parse(edit self, text: [u8], take spare: Segment = Segment {}) -> Piece? {
+  claim never panics
+
   @segment = spare
-  @keep_blocks(0)
+  @segment.clear()
   reserve_for(text, edit @segment)
   (@has_end, @is_blank) = (false, true)
   @roots.clear()
 
   var rest = text
   while not rest.is_empty() {
+    invariant @segment.is_laid_out()
+
     size =
       (rest.first_items(window_bytes).find_last('\n') else rest.find('\n') else rest.size - 1) + 1
     block_count = @segment.block_count()
     if @has_end or not @add_usual_lines(rest[..size]) {
-      @keep_blocks(block_count)
+      @segment.keep_blocks(block_count)
       if not @add_any_lines(rest[..size]) { return none }
     }
 
@@ -73,8 +85,13 @@ pub fn Parser.parse(edit self, text: [u8], take spare: Segment = Segment {}) -> 
 
 // A list that doubles as it grows would waste memory, so this guesses from an eighth of the text.
 simd fn reserve_for(text: [u8], edit segment: Segment) {
+  claim never panics
+  claim segment == old segment
+
   var lines = 0, spaces = 0
   for i in 0..text.size / 512 {
+    invariant 0 <= lines <= 64 * i and 0 <= spaces <= 64 * i
+
     lines += masks.bitmask_x64(k => text[512 * i + k] == '\n').count_ones()
     spaces += masks.bitmask_x64(k => text[512 * i + k] == ' ').count_ones()
   }
@@ -82,15 +99,14 @@ simd fn reserve_for(text: [u8], edit segment: Segment) {
   segment.reserve(9 * lines, 17 * max(spaces - lines, 0) / 2)
 }
 
-fn Parser.keep_blocks(edit self, count: Size) {
-  @segment.addresses.truncate(count)
-  @segment.type_numbers.truncate(count)
-  @segment.firsts.truncate(count + 1)
-  @segment.words.truncate(@segment.firsts[count])
-}
-
 fn Parser.add_any_lines(edit self, text: [u8]) -> Bool {
+  proved require @segment.is_laid_out()
+  claim never panics
+  claim if result { @segment.is_laid_out() }
+
   for whole_line in text.split('\n') {
+    invariant @segment.is_laid_out()
+
     line = whole_line.cut('#').0.trim()
     if line.is_empty() { continue }
     if @has_end { return false }
@@ -115,10 +131,17 @@ fn Parser.add_any_lines(edit self, text: [u8]) -> Bool {
 // The text fits in a window, or else is one long line. If this returns false, it may have added a
 // part.
 fn Parser.add_usual_lines(edit self, text: [u8]) -> Bool {
+  proved require @segment.is_laid_out()
+  claim never panics
+  claim @segment.is_laid_out() and @segment.addresses.size >= old @segment.addresses.size
+
   if text.last() != '\n' { return false }
 
   var rest = text, before: u8 = '\n'
   while rest.size > window_bytes {
+    invariant @segment.is_laid_out() and @segment.addresses.size >= old @segment.addresses.size
+    invariant before == '\n' or @segment.addresses.size > 0
+
     size = (rest[..window_bytes].find_last(' ') else return false) + 1
     if not @add_window(before, rest[..size]) { return false }
     (rest, before) = (rest[size..], ' ')
@@ -130,6 +153,12 @@ fn Parser.add_usual_lines(edit self, text: [u8]) -> Bool {
 }
 
 fn Parser.add_window(edit self, before: u8, window: [u8]) -> Bool {
+  proved require @segment.is_laid_out() and window.size <= window_bytes
+  proved require before == '\n' or @segment.addresses.size > 0
+  claim never panics
+  claim @segment.is_laid_out() and @segment.addresses.size >= old @segment.addresses.size
+  claim if result and window.last() != '\n' { @segment.addresses.size > 0 }
+
   if not @numbers.read(before, window) { return false }
 
   // The gap after the last number counts too, so a window that ends a line has one start more.
@@ -153,6 +182,8 @@ fn Parser.add_window(edit self, before: u8, window: [u8]) -> Bool {
     return true
   }
 
+  if start_count == 0 { return false }
+  proof lines_are_long(@numbers.gaps, count + 1, marks, @line_starts[..start_count])
   add_blocks(values, @line_starts[..start_count], edit @words, edit @segment)
   true
 }
@@ -165,10 +196,28 @@ const trailing_space: Gap = 0x0a20   // " \n"
 // and a colon, and has only spaces after that.
 simd fn mark_lines(gaps: [Gap], count: Size, edit marks: [u8]) -> Bool {
   require gaps.size == capacity, count <= capacity - 64, marks.size == 8 * count.ceil_div(64)
+  claim never panics
+  claim every at in 0..8 * marks.size {
+    bits.is_set(marks, at) == (at < count and is_line_gap(gaps, at))
+  }
+
+  claim if result {
+    every at in 0..count { is_after_header(gaps, at) }
+  }
 
   simd512.enable()
   var faults: u64 = 0, earlier: u64 = 0
   for i in 0..marks.size / 8 {
+    invariant every at in 0..64 * i {
+      bits.is_set(marks, at) == (at < count and is_line_gap(gaps, at))
+    }
+
+    invariant has_bit(earlier, 63) == is_line_gap(gaps, 64 * i - 1)
+    invariant has_bit(earlier, 62) == is_line_gap(gaps, 64 * i - 2)
+    invariant if faults == 0 {
+      every at in 0..min(64 * i, count) { is_after_header(gaps, at) }
+    }
+
     row = gaps[64 * i..64 * i + 64]
     used = u64.max_value() >> max(64 * (i + 1) - count, 0)
     spaces = masks.bitmask_x64(k => row[k] == space)
@@ -179,8 +228,36 @@ simd fn mark_lines(gaps: [Gap], count: Size, edit marks: [u8]) -> Bool {
 
     addresses = (lines <<% 1) | (earlier >> 63)
     types = (lines <<% 2) | (earlier >> 62)
-    faults |= used & (~(spaces | colons | lines) | (addresses & ~spaces) | (types ^ colons))
+    row_faults = used & (~(spaces | colons | lines) | (addresses & ~spaces) | (types ^ colons))
+    prove every k in 0..64 { has_bit(used, k) == (64 * i + k < count) }
+    prove every k in 0..64 { has_bit(lines, k) == is_line_gap(gaps, 64 * i + k) }
+    prove every k in 0..64 { has_bit(addresses, k) == is_line_gap(gaps, 64 * i + k - 1) } by {
+      prove has_bit(addresses, k)
+        == if k == 0 { has_bit(earlier, 63) } else { has_bit(lines, k - 1) }
+    }
+
+    prove every k in 0..64 { has_bit(types, k) == is_line_gap(gaps, 64 * i + k - 2) } by {
+      prove has_bit(types, k)
+        == if k < 2 { has_bit(earlier, 62 + k) } else { has_bit(lines, k - 2) }
+    }
+
+    prove every at in 64 * i..min(64 * i + 64, count) {
+      if row_faults == 0 { is_after_header(gaps, at) }
+    } by {
+      k = at - 64 * i
+      prove has_bit(used, k)
+      prove if has_bit(addresses, k) { has_bit(spaces, k) }
+      prove if has_bit(types, k) { has_bit(colons, k) }
+    }
+
+    faults |= row_faults
+    spec before = marks
     marks.store_le64(8 * i, lines & used)
+    proof bits.word_is_stored(before, marks, 8 * i, lines & used)
+    prove every k in 0..64 {
+      has_bit(lines & used, k) == (has_bit(lines, k) and has_bit(used, k))
+    }
+
     earlier = lines
   }
 
@@ -190,6 +267,15 @@ simd fn mark_lines(gaps: [Gap], count: Size, edit marks: [u8]) -> Bool {
 // Each line has the values from its start up to the next start, and at least three of them.
 simd fn add_blocks(values: [u32], starts: [u16], edit scratch: [u32], edit segment: Segment) {
   require values.size == capacity, scratch.size == capacity, starts.size > 0
+  proved require segment.is_laid_out()
+    and segment.words.size + starts[starts.size - 1] <= dump.max_words
+  proved require every start in starts {
+    start <= window_bytes / 2 and start <= starts[starts.size - 1]
+  }
+
+  proved require every i in 1..starts.size { starts[i - 1] + 3 <= starts[i] }
+  claim never panics
+  claim segment.is_laid_out() and segment.addresses.size >= old segment.addresses.size
 
   simd512.enable()
   count = starts.size - 1
@@ -203,6 +289,12 @@ simd fn add_blocks(values: [u32], starts: [u16], edit scratch: [u32], edit segme
 
   var word_count = 0
   for i in 0..count {
+    invariant 0 <= word_count <= starts[i]
+    invariant old_words + word_count == if i == 0 { old_words } else { Int(ends[i - 1]) }
+    invariant every k in 0..i {
+      (if k == 0 { old_words } else { Int(ends[k - 1]) }) <= ends[k]
+    }
+
     start = Int(starts[i])
     size = Int(starts[i + 1]) - start - 2
     line = values[start..start + 34]

@@ -85,7 +85,7 @@ test "whatever bytes are between its numbers, a usual line means what the plain 
   for first in gap_bytes {
     for gap in gap_bytes.map(second => concat([[first, second]])) + [concat([[first]])] {
       text = concat([before, gap, after, "\n"])
-      parser.keep_blocks(0)
+      parser.segment.clear()
       if not parser.add_usual_lines(text) { continue }
       plain = dump.parse(concat([text, "end"]))
       expect parser.segment.words == plain.words

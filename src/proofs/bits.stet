@@ -95,3 +95,17 @@ proof fn byte_is_listed(bitmap: [u8], at: Int, count: Int, found: [u16]) {
     rank_grows(bitmap, i, 8 * at + 8)
   }
 }
+
+pub proof fn word_is_stored(before: [u8], after: [u8], byte: Int, word: u64) {
+  require 0 <= byte,
+    byte + 8 <= after.size,
+    before.size == after.size,
+    after.load_le64(byte) == word
+  require every i in 0..after.size { byte <= i < byte + 8 or after[i] == before[i] }
+  claim every at in 0..8 * after.size {
+    is_set(after, at)
+      == if 0 <= at - 8 * byte < 64 { has_bit(word, at - 8 * byte) } else { is_set(before, at) }
+  }
+
+  word_has_bits(after, byte)
+}
