@@ -152,12 +152,12 @@ fn jobs_of(take segments: List<Segment>) -> Deque<Job> {
 // Returns the segments, for their memory to be used again, unless `is_last`. Then they're freed as
 // it goes.
 pub fn Digester.add(edit self, take loaded: Loaded, is_last: Bool) -> List<Segment> {
-  segments = take loaded.segments
+  (segments, roots) = loaded.into_parts()
   @shapes.survey(segments, @enough)
   index = Index.of(segments)
 
   // Even if stored links only point at starts, a register may be partway through a block.
-  root_targets = loaded.roots.filter_map(root => {
+  root_targets = roots.filter_map(root => {
     target = index.find(root)
     if target == no_target { none } else { block_of(target) }
   })
@@ -179,7 +179,7 @@ pub fn Digester.add(edit self, take loaded: Loaded, is_last: Bool) -> List<Segme
     spare.append(take job.segments)
   }
 
-  made = Digest { parts, root_count: loaded.roots.size, root_targets }
+  made = Digest { parts, root_count: roots.size, root_targets }
   if not is_last {
     @heads.extend(made.instances_by_type(u32(@digests.size), row_words + 1))
   }

@@ -13,7 +13,7 @@ pub data Game {
   texts: List<Text>,
   machine: Machine,
   worker_count: Int,
-  piece_bytes: Size,
+  piece_bytes: loading.Share,
   enough: Int = 1,
 }
 

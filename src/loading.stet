@@ -8,17 +8,21 @@ import io
 import parallel
 import ./dump
 import ./piece { Parser, Piece }
-import ./segment { Segment }
+import ./segment { Segment, are_sound, firsts_rise }
 import ./snapshot { Block, Snapshot }
 
-// No segment is empty, and all their blocks are in order of address, as a Snapshot's are.
-pub data Loaded { segments: List<Segment>, roots: List<u32> }
+pub type Loaded { pub readonly segments: List<Segment>, pub readonly roots: List<u32> }
+  // The blocks are aligned, not empty, within memory, in order of address and apart.
+  claim are_sound(@segments)
+
+pub fn Loaded.into_parts(take self) -> (List<Segment>, List<u32>) { (take @segments, take @roots) }
 
 // A core takes a part of the text at a time, and reads it in pieces that fit in its cache.
-pub data Sizes { part_bytes: Size = 1 << 20, piece_bytes: Size = 1 << 18 }
+pub data Sizes { part_bytes: Share = 1 << 20, piece_bytes: Share = 1 << 18 }
+pub type Share = Int where 1 <= it <= 1 << 20
 
 // A text of middling size has smaller parts, so that every core gets some.
-fn Sizes.for_text(self, size: Int) -> Sizes {
+fn Sizes.for_text(self, size: Size) -> Sizes {
   Sizes { ..self, part_bytes: min(@part_bytes, max(size / 8, 1 << 16)) }
 }
 
@@ -32,6 +36,8 @@ const blocks_per_segment = 2048
 
 // The spare segments are an earlier snapshot's. Using their memory is quicker than asking for more.
 pub fn load(path: Path, take spare: List<Segment>, sizes: Sizes = Sizes {}) -> Loaded {
+  claim never panics
+
   // If reading it in parts fails, reading it whole either works or reports why not.
   pieces = read_large_file(path, spare, sizes) catch io.Error(_) { none }
   if pieces is some(found) and join(found) is some(loaded) { return loaded }
@@ -39,10 +45,13 @@ pub fn load(path: Path, take spare: List<Segment>, sizes: Sizes = Sizes {}) -> L
 }
 
 pub fn parse(text: [u8], most: Sizes = Sizes {}) -> Loaded {
+  claim never panics
+  claim terminates
+
   sizes = most.for_text(text.size)
   parts = parallel.filled_by(text.size.ceil_div(sizes.part_bytes), part => {
     read_part(
-      part,
+      part * sizes.part_bytes,
       text.size,
       sizes,
       [],
@@ -62,52 +71,60 @@ fn read_large_file(path: Path, take spare: List<Segment>, most: Sizes) -> List<P
   if stat.size > huge_file_bytes { cores.use_huge_pages() }
   file = io.open(path)
   before = file.stat()
-  sizes = most.for_text(before.size)
-  (parts, _) = cores.fold_stream(
-    Supply { part_count: before.size.ceil_div(sizes.part_bytes), spare, sizes },
+  size = try Size.of(before.size)
+  sizes = most.for_text(size)
+  var (parts, _) = cores.fold_stream(
+    Supply { size, spare, sizes },
     Supply.next,
     :any_order,
-    List<List<Piece>?>.filled(before.size.ceil_div(sizes.part_bytes), none),
+    List<(Size, List<Piece>?)>(),
     (take job) => {
       (
-        job.number,
-        read_part(job.number, before.size, sizes, take job.spare, (at, edit into) => {
+        job.from,
+        read_part(job.from, size, sizes, take job.spare, (at, edit into) => {
           if file.read_at(at, edit into) < into.size { fail file.error(:changed) }
         }),
       )
     },
-    (edit found, take done) => { found[done.0] = take done.1 },
+    (edit found, take done) => found.push(done),
   )
 
   if file.stat() != before { fail file.error(:changed) }
-  flattened(parts)
+  parts.sort_by_int(part => part.0)
+  var in_order = List<List<Piece>?>()
+  for (_, pieces) in take parts { in_order.push(pieces) }
+  flattened(in_order)
 }
 
 // Hands out the parts of a file, each with some of the spare segments.
-type Supply { part_count: Int, spare: List<Segment>, sizes: Sizes, given: Int = 0 }
-type Job { number: Int, spare: List<Segment> }
+type Supply { size: Size, spare: List<Segment>, sizes: Sizes, given: Size = 0 }
+type Job { from: Size, spare: List<Segment> }
 
 fn Supply.next(edit self) -> Job? {
-  if @given == @part_count { return none }
-  @given += 1
+  from = @given
+  if from >= @size { return none }
+  @given = min(from + @sizes.part_bytes, @size)
   wanted = @sizes.part_bytes.ceil_div(@sizes.piece_bytes)
-  Job { number: @given - 1, spare: @spare.split_off(max(@spare.size - wanted, 0)) }
+  Job { from, spare: @spare.split_off(max(@spare.size - wanted, 0)) }
 }
 
-// Parses the lines that start in this part of a text of `size` bytes. `read` fills its buffer.
-fn read_part<E>(
-  part: Int,
-  size: Int,
+// Parses the lines that start in the part at `from` of a text of `size` bytes. `read` fills its
+// buffer.
+inline fn read_part<E>(
+  from: Size,
+  size: Size,
   sizes: Sizes,
   take spare: List<Segment>,
-  read: fn(Int, edit [u8]) fails E,
+  read: fn(Size, edit [u8]) fails E,
 ) -> List<Piece>? {
-  from = part * sizes.part_bytes
   end = min(from + sizes.part_bytes, size)
   var at = if from == 0 { 0 } else { line_start(from, end, read) }
   var parser = Parser.new(), pieces = List<Piece>(), buffer = List<u8>(), is_long_line = false
-  var wanted = 0
+  var wanted: Int = 0
   while at < end {
+    invariant 0 <= wanted <= size and at <= size and (not is_long_line or 0 < wanted < size - at)
+    decreases (size - at, if is_long_line { size - wanted } else { size + 1 })
+
     wanted = if is_long_line { 2 * wanted } else { piece_size(end - at, sizes) }
     wanted = min(wanted, size - at)
     buffer.grow_to(wanted, 0)
@@ -125,13 +142,19 @@ fn read_part<E>(
 }
 
 // Shares out what's left of a part evenly, so that one snapshot's segments suit the next.
-fn piece_size(left: Int, sizes: Sizes) -> Int {
+fn piece_size(left: Size, sizes: Sizes) -> Int {
+  require left > 0
+  claim 0 < result <= left + (1 << 20)
+
   count = left.ceil_div(sizes.piece_bytes)
   if count == 1 { left + slack } else { left.ceil_div(count) + sizes.piece_bytes / 64 }
 }
 
 // Returns where the first line starts in this range, or else `end`.
-fn line_start<E>(from: Int, end: Int, read: fn(Int, edit [u8]) fails E) -> Int {
+inline fn line_start<E>(from: Size, end: Size, read: fn(Size, edit [u8]) fails E) -> Size {
+  require from > 0
+  claim if succeeds { result <= end }
+
   var buffer = [u8(0); slack]
   for at in from - 1..end by slack {
     edit bytes = buffer[..min(slack, end - at)]
@@ -144,6 +167,9 @@ fn line_start<E>(from: Int, end: Int, read: fn(Int, edit [u8]) fails E) -> Int {
 
 // Returns the lines that start within `limit` bytes, apart from one that's cut off.
 fn whole_lines(text: [u8], limit: Int, is_last: Bool) -> [u8] {
+  require limit > 0
+  claim result.size <= text.size and (result.size > 0 or text.size == 0 or not is_last)
+
   if limit <= text.size and text[limit - 1..].find('\n') is some(found) {
     return text[..limit + found]
   }
@@ -159,52 +185,99 @@ fn flattened(take parts: List<List<Piece>?>) -> List<Piece>? {
 
 // Returns none if the pieces don't add up to a snapshot.
 fn join(take pieces: List<Piece>) -> Loaded? {
-  var loaded = Loaded { segments: [], roots: [] }, has_ended = false, is_sound = true
+  claim never panics
+
+  var segments = List<Segment>(), roots = List<u32>(), has_ended = false, is_sound = true
+  var word_count = 0
   for piece in take pieces {
+    invariant every segment in segments { segment.is_laid_out() and segment.addresses.size > 0 }
+    invariant word_count == segments.sum(it => it.words.size) and 0 <= word_count <= dump.max_words
+    invariant if is_sound { are_sound(segments) }
+
     if has_ended and not piece.is_blank { return none }
     has_ended = has_ended or piece.has_end
-    loaded.roots.extend(piece.roots)
+    roots.extend(piece.roots)
     if piece.segment.block_count() == 0 { continue }
 
-    earlier_end = loaded.segments.last()?.last_block().end() else 0
+    word_count += piece.segment.words.size
+    if word_count > dump.max_words { return none }
+    earlier_end = segments.last()?.last_block().end() else 0
     is_sound = is_sound and piece.is_sound and earlier_end <= piece.segment.addresses[0]
-    loaded.segments.push(piece.into_segment())
+    segments.push(piece.into_segment())
   }
 
-  if not has_ended or loaded.segments.sum(it => it.words.size) > dump.max_words { return none }
-  if is_sound { loaded } else { in_segments(as_snapshot(loaded)) }
+  if not has_ended { return none }
+  if is_sound { Loaded { segments, roots } } else { in_segments(as_snapshot(segments, roots)) }
 }
 
 // This sorts the blocks, and fails if they can't all be in one heap.
-pub fn as_snapshot(take loaded: Loaded) -> Snapshot {
+pub fn as_snapshot(take segments: List<Segment>, take roots: List<u32>) -> Snapshot {
+  proved require every segment in segments { segment.is_laid_out() }
+  proved require segments.sum(it => it.words.size) <= dump.max_words
+  claim never panics
+
   var blocks = List<Block>(), words = List<u32>()
-  blocks.reserve(loaded.segments.sum(segment => segment.block_count()))
-  words.reserve(loaded.segments.sum(segment => segment.words.size))
-  for segment in take loaded.segments {
+  blocks.reserve(room_for(segments, segment => segment.block_count()))
+  words.reserve(room_for(segments, segment => segment.words.size))
+  spec all = segments
+  for k, segment in take segments {
+    invariant words.size == all[..k].sum(it => it.words.size)
+    invariant every block in blocks { block.first + block.size <= words.size }
+
+    prove all[..k + 1].sum(it => it.words.size) <= all.sum(it => it.words.size)
     base = u32(words.size)
     words.extend(segment.words)
     for at in 0..segment.block_count() {
+      invariant every block in blocks { block.first + block.size <= words.size }
+
+      proof firsts_rise(segment, at + 1, segment.addresses.size)
       block = segment.block(at)
-      first = base + block.first
-      if Int(first) + block.size > words.size { panic("a block's words are in its segment") }
-      blocks.push(Block { ..block, first })
+      blocks.push(Block { ..block, first: base + block.first })
     }
   }
 
-  Snapshot.of(blocks, words, loaded.roots)
+  Snapshot.of(blocks, words, roots)
+}
+
+// Adds up a size, as far as the most blocks or words that a heap could have.
+inline fn room_for(segments: [Segment], size_of: fn(Segment) -> Size) -> Size {
+  var total: Size = 0
+  for segment in segments { total = min(total + size_of(segment), dump.max_words) }
+  total
 }
 
 fn in_segments(snapshot: Snapshot) -> Loaded {
-  segments = parallel.map(snapshot.blocks.chunks(blocks_per_segment).list(), blocks => {
-    var segment = Segment {}
-    segment.reserve(blocks.size, blocks.sum(block => Int(block.size)))
-    for block in blocks {
-      words = snapshot.words[block.first..Int(block.first) + block.size]
-      segment.add(block.address, block.type_number, words)
-    }
+  claim never panics
 
-    segment
+  count = snapshot.blocks.size
+  segments = parallel.filled_by(count.ceil_div(blocks_per_segment), k => {
+    segment_of(snapshot, k * blocks_per_segment, min((k + 1) * blocks_per_segment, count))
   })
 
   Loaded { segments, roots: snapshot.roots }
+}
+
+fn segment_of(snapshot: Snapshot, from: Size, to: Size) -> Segment {
+  require from < to <= snapshot.blocks.size, to - from <= blocks_per_segment
+  claim never panics
+  claim result.has_sound_blocks() and result.addresses[0] == snapshot.blocks[from].address
+  claim result.end_of(result.addresses.size - 1) == snapshot.blocks[to - 1].end()
+
+  var segment = Segment {}
+  segment.reserve(to - from, snapshot.blocks[from..to].sum(block => Int(block.size)))
+  for at in from..to {
+    invariant segment.is_laid_out() and segment.addresses.size == at - from
+    invariant every i in 0..at - from {
+      segment.addresses[i] == snapshot.blocks[from + i].address
+        and segment.end_of(i) == snapshot.blocks[from + i].end()
+    }
+
+    invariant 4 * segment.words.size <= if at == from { 0 } else { snapshot.blocks[at - 1].end() }
+
+    block = snapshot.blocks[at]
+    words = snapshot.words[block.first..Int(block.first) + block.size]
+    segment.add(block.address, block.type_number, words)
+  }
+
+  segment
 }

@@ -16,7 +16,7 @@ fn expect_plain_answer(text: [u8], sizes: Sizes) {
     loaded = parse(text, sizes)
     expect loaded.segments.all(segment => segment.is_sound())
     expect loaded.segments.flat_map(segment => segment.addresses).is_sorted()
-    contents(as_snapshot(loaded))
+    contents(as_snapshot(loaded.segments, loaded.roots))
   } catch e {
     "{e}"
   }
@@ -66,7 +66,7 @@ test "a good snapshot doesn't need the plain parser, wherever it's cut" {
   sizes = Sizes { part_bytes: each(12, 17, 18, 19, 1500, 9000), piece_bytes: each(1, 16, 9000) }
   parts = List.filled_by(text.size.ceil_div(sizes.part_bytes), part => {
     read_part(
-      part,
+      part * sizes.part_bytes,
       text.size,
       sizes,
       [],
@@ -75,7 +75,7 @@ test "a good snapshot doesn't need the plain parser, wherever it's cut" {
   })
 
   loaded = join(flattened(parts) else panic("a piece was refused")) else panic("it was refused")
-  expect contents(as_snapshot(loaded)) == contents(dump.parse(text))
+  expect contents(as_snapshot(loaded.segments, loaded.roots)) == contents(dump.parse(text))
 }
 
 test "a snapshot that's cut off anywhere is refused" {

@@ -37,6 +37,13 @@ pub spec fn Segment.has_sound_blocks(self) -> Bool {
     and every i in 1..@addresses.size { @end_of(i - 1) <= @addresses[i] }
 }
 
+// Whether each segment's blocks are sound, and come after those of the segment before.
+pub spec fn are_sound(segments: [Segment]) -> Bool {
+  (every segment in segments { segment.has_sound_blocks() }) and every k in 1..segments.size {
+    segments[k - 1].end_of(segments[k - 1].addresses.size - 1) <= segments[k].addresses[0]
+  }
+}
+
 pub inline fn Segment.block_count(self) -> Size { @addresses.size }
 
 pub inline fn Segment.block(self, at: Int) -> Block {
@@ -50,6 +57,8 @@ pub inline fn Segment.words_of(self, at: Int) -> [u32] { @words[@firsts[at]..@fi
 pub fn Segment.last_block(self) -> Block { @block(@block_count() - 1) }
 
 pub fn Segment.reserve(edit self, block_count: Int, word_count: Int) {
+  claim self == old self
+
   @addresses.reserve_exact(block_count)
   @type_numbers.reserve_exact(block_count)
   @firsts.reserve_exact(block_count)
