@@ -1,9 +1,10 @@
 // What's kept of a snapshot while the others are read: enough to learn from, and to trace it later.
 
 import parallel
+import ./cells { block_of, no_target }
 import ./census { Census, TagSlot }
 import ./heads { Heads }
-import ./index { Index, block_of, no_target }
+import ./index { Index }
 import ./loading { Loaded }
 import ./lookup { Lookup }
 import ./machine { Machine }

@@ -4,7 +4,7 @@ import parallel
 import ./bits
 import ./digest { Digest, Part }
 import ./graph { Edges, Graph }
-import ./index { block_of, is_start }
+import ./cells { block_of, is_start }
 import ./roster { shape_in }
 import ./shapes { Shape }
 import ./tracing { Traces }

@@ -5,7 +5,7 @@ import parallel
 import ./census { Census, TagSlot }
 import ./digest { Counts, Digest, Part, span_for }
 import ./findings { Layout, Layouts }
-import ./index { block_of }
+import ./cells { block_of }
 import ./packed { Packed }
 import ./roster { Entry, shape_in }
 import ./shapes { Shape, row_words }

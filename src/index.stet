@@ -1,59 +1,149 @@
 // Finds the block that has an address, with one read of a table that's too large for the cache.
 //
-// Each word of memory has two bits: whether a block covers it, and whether one starts there. With a
-// running count of the starts, those give the block's position in the snapshot. Memory is split
-// into pages, and all the pages that have no block share one empty set of cells.
+// Memory is split into pages, and all the pages that have no block share one empty set of cells.
+
+part proofs/index
 
 import parallel
 import cpu/simd512
-import ./segment { Segment }
+import ./cells { Blocks, Cell, Extent, Target, are_in_order, cell_words, no_target, target_in }
+import ./memory {
+  Object, are_apart, are_split_into, first_block_of, is_run_of, objects_of, owner_of,
+}
+import ./segment { Segment, are_sound }
 import ./snapshot { word_bytes }
 
-const cell_words = 16
 const page_cells = 64
 const cell_bytes = cell_words * word_bytes
 const page_bytes = page_cells * cell_bytes
 
-// From the low end, a cell has 16 bits for its starts, 16 for the words that are covered, and 32
-// for the number of blocks that start before it.
-type Cell = u64
+// What a plain search of the blocks finds.
+pub spec fn target_for(objects: [Object], address: Int) -> Int {
+  at = owner_of(objects, address) else return no_target
+  2 * at + Int(objects[at].address != address)
+}
 
-// A target is twice a block's position, plus 1 unless the address is that of its first byte.
-pub type Target = u32
-
-pub const no_target: Target = 0xffff_ffff
-
-pub inline fn block_of(target: Target) -> u32 { target >> 1 }
-pub inline fn is_start(target: Target) -> Bool { target & 1 == 0 }
-
-// The blocks all lie from `low`, which isn't 0, to `high`. Each page in that range has the position
-// of its first cell, which is 0 for the empty cells.
+// Each page from `low` to `high` has the position of its first cell, which is 0 for the empty
+// cells.
 pub type Index {
   pub readonly low: u32,
   pub readonly high: u32,
   pages: List<u32>,
   cells: List<Cell>,
+  pub readonly objects: ProofOnly<List<Object>>,
 }
+  claim 0 < @low <= @high and @objects.size < 1 << 30
+  claim every it in @objects { @low <= it.address and it.end() <= @high + 1 }
+  claim has_targets(@pages, @cells, @low, @objects)
 
-// The segments are those of a loaded snapshot.
 pub fn Index.of(segments: [Segment]) -> Index {
+  proved require are_sound(segments)
+  claim result.objects == objects_of(segments, segments.size)
+
+  spec objects = objects_of(segments, segments.size)
+  proof memory.objects_are_the_blocks(segments)
   low = segments.first()?.addresses[0] else word_bytes
   high = u32((segments.last()?.last_block().end() else (2 * word_bytes)) - 1)
+  proof objects_are_between(objects, segments)
+
+  runs = parallel.map(segments, runs_of)
+  (pages, cell_count) = number_pages(segments, runs, low, high)
+  spec extents = extents_of(objects, pages, low)
+  proof segments_have_extents(objects, segments, runs, pages, low)
+  table = cells_of(segments, runs, pages, low, cell_count, proof_only(extents))
+  proof cells_have_targets(objects, pages, table, low)
+  Index { low, high, pages, cells: table, objects: proof_only(objects) }
+}
+
+// Gives cells to each page that a run is in, and returns the pages and the number of cells.
+fn number_pages(segments: [Segment], runs: [List<Run>], low: u32, high: u32) -> (List<u32>, Int) {
+  proved require are_sound(segments) and runs.size == segments.size
+  proved require every k, segment in segments { are_runs_of(segment, runs[k]) }
+  claim are_numbered(result.0)
+  claim every of_segment in runs { have_cells(result.0, low, of_segment) }
+
   first_page = Int(low) / page_bytes
   var pages = List.filled(Int(high) / page_bytes - first_page + 1, u32(0)), cell_count = page_cells
-  runs = parallel.map(segments, runs_of)
-  for of_segment in runs {
-    for run in of_segment {
-      for edit page in pages[run.first_page - first_page..run.last_page - first_page + 1] {
-        if page != 0 { continue }
-        page = u32(cell_count)
-        cell_count += page_cells
+  spec var top = -first_page
+  proof no_page_is_numbered(pages, top)
+  for k, of_segment in runs {
+    invariant are_numbered_to(pages, cell_count, top)
+    invariant k == runs.size or top + first_page <= segments[k].addresses[0] / page_bytes
+    invariant every j in 0..k { have_cells(pages, low, runs[j]) }
+
+    for i, run in of_segment {
+      invariant are_numbered_to(pages, cell_count, top)
+      invariant top + first_page
+        <= if i == 0 { segments[k].addresses[0] / page_bytes } else { of_segment[i - 1].last_page }
+      invariant every j in 0..k { have_cells(pages, low, runs[j]) }
+      invariant every j in 0..i {
+        has_cells(pages, low, of_segment[j].first_page, of_segment[j].last_page)
       }
+
+      proof run_is_next(segments[k], of_segment, i)
+      proof top_rises(pages, cell_count, top, run.first_page - first_page)
+      number_run(
+        run.first_page - first_page,
+        run.last_page - first_page,
+        edit pages,
+        edit cell_count,
+      )
+      spec top = run.last_page - first_page
     }
   }
 
+  (pages, cell_count)
+}
+
+inline fn number_run(first: Int, last: Int, edit pages: [u32], edit cell_count: Int) {
+  require 0 <= first <= last < pages.size
+  proved require are_numbered_to(pages, cell_count, first)
+  claim are_numbered_to(pages, cell_count, last)
+  claim every at, page in pages {
+    page != 0 or (not first <= at <= last and (old pages)[at] == 0)
+  }
+
+  for at in first..last + 1 {
+    invariant are_numbered_to(pages, cell_count, max(first, at - 1))
+    invariant every i, page in pages { page != 0 or (not first <= i < at and (old pages)[i] == 0) }
+
+    proof top_rises(pages, cell_count, max(first, at - 1), at)
+    if pages[at] != 0 { continue }
+    proof top_is_numbered(pages, cell_count, at)
+    pages[at] = u32(cell_count)
+    cell_count += page_cells
+  }
+}
+
+fn cells_of(
+  segments: [Segment],
+  runs: [List<Run>],
+  pages: [u32],
+  low: u32,
+  cell_count: Int,
+  extents: ProofOnly<List<Extent>>,
+) -> List<Cell> {
+  proved require are_numbered(pages) and runs.size == segments.size and are_in_order(extents)
+  proved require extents.size == first_block_of(segments, segments.size)
+  proved require every k, segment in segments {
+    has_extents(segment, runs[k], pages, low, blocks_of(segments, extents, k))
+  }
+
+  claim every number, cell in result {
+    Blocks { extents, from: 0, to: extents.size }.are_in(number, cell)
+  }
+
   var bounds = List<Int>(), first_blocks = List<Int>(), block_count = 0
-  for segment in segments {
+  for k, segment in segments {
+    invariant bounds.size == k
+      and first_blocks.size == k
+      and block_count == first_block_of(segments, k)
+    invariant every j in 0..k {
+      first_blocks[j] == first_block_of(segments, j)
+        and bounds[j] == first_cell(blocks_of(segments, extents, j))
+    }
+
+    proof segment_has_cells(segment, runs[k], pages, low, blocks_of(segments, extents, k))
     bounds.push(cell_of(pages, low, segment.addresses[0]))
     first_blocks.push(block_count)
     block_count += segment.block_count()
@@ -61,25 +151,92 @@ pub fn Index.of(segments: [Segment]) -> Index {
 
   // A segment may end in the cell where the next one begins, so its last cell is added afterward.
   bounds.push(cell_count)
-  var cells = List.filled(cell_count, Cell(0))
-  last_cells = parallel.map_parts(edit cells, bounds, (k, edit part) => {
-    fill_cells(segments[k], runs[k], first_blocks[k], pages, low, edit part)
+  var table = List.filled(cell_count, Cell(0))
+  last_cells = parallel.map_parts(edit table, bounds, (k, edit part) => {
+    blocks = share_of(segments, extents, k)
+    fill_cells(segments[k], runs[k], first_blocks[k], pages, low, edit part, blocks)
   })
 
-  for k, (offset, cell) in reverse last_cells {
-    edit shared = cells[bounds[k] + offset]
-    shared = cell | (shared & 0xffff_ffff)
+  prove every k in 0..segments.size {
+    is_filled(blocks_of(segments, extents, k), table[bounds[k]..bounds[k + 1]], last_cells[k])
   }
 
-  Index { low, high, pages, cells }
+  prove every k, segment in segments {
+    blocks_of(segments, extents, k).is_valid() and segment.addresses.size > 0
+  } by {
+    segment_has_cells(segment, runs[k], pages, low, blocks_of(segments, extents, k))
+  }
+
+  join_cells(last_cells, bounds, edit table, proof_only(segments), extents)
+  table
+}
+
+fn join_cells(
+  last_cells: [(Int, Cell)],
+  bounds: [Int],
+  edit table: [Cell],
+  segments: ProofOnly<List<Segment>>,
+  extents: ProofOnly<List<Extent>>,
+) {
+  spec count = segments.size
+  proved require last_cells.size == count
+    and bounds.size == count + 1
+    and bounds[count] == table.size
+  proved require extents.size == first_block_of(segments, count) and are_in_order(extents)
+  proved require every k in 0..count {
+    0 <= bounds[k] <= bounds[k + 1] <= table.size
+      and bounds[k] == first_cell(blocks_of(segments, extents, k))
+      and blocks_of(segments, extents, k).is_valid()
+      and segments[k].addresses.size > 0
+      and is_filled(blocks_of(segments, extents, k), table[bounds[k]..bounds[k + 1]], last_cells[k])
+  }
+
+  proved require every number in 0..bounds[0] { table[number] == 0 }
+  claim every number, cell in table {
+    Blocks { extents, from: 0, to: extents.size }.are_in(number, cell)
+  }
+
+  for k, (offset, cell) in reverse last_cells {
+    invariant every number in 0..bounds[k] { table[number] == (old table)[number] }
+    invariant every number in bounds[k]..table.size {
+      blocks_from(segments, extents, k).are_in(number, table[number])
+    }
+
+    spec before = table
+    edit shared = table[bounds[k] + offset]
+    shared = cells.joined(cell, shared)
+    prove every number in bounds[k]..table.size {
+      blocks_from(segments, extents, k).are_in(number, table[number])
+    } by {
+      memory.first_blocks_rise(segments, k + 1, count)
+      filled_part_joins(
+        blocks_of(segments, extents, k),
+        blocks_from(segments, extents, k + 1),
+        (old table)[bounds[k]..bounds[k + 1]],
+        last_cells[k],
+        number,
+        before[number],
+      )
+    }
+  }
+
+  prove every number in 0..bounds[0] { blocks_from(segments, extents, 0).are_in(number, 0) } by {
+    cells.are_elsewhere(blocks_from(segments, extents, 0), number)
+  }
 }
 
 // A segment's blocks from `first` up to `end`, which skip no page, so their cells are consecutive.
 type Run { first: Int, end: Int, first_page: Int, last_page: Int }
 
 simd fn runs_of(segment: Segment) -> List<Run> {
+  proved require segment.has_sound_blocks()
+  claim are_runs_of(segment, result)
+
   var runs = List<Run>(), first = 0
   while first < segment.block_count() {
+    invariant 0 <= first <= segment.addresses.size and are_runs_to(segment, runs, first)
+    decreases segment.addresses.size - first
+
     end = first + close_count(segment.addresses[first..])
     first_page = Int(segment.addresses[first]) / page_bytes
     runs.push(Run {
@@ -115,69 +272,53 @@ simd fn fill_cells(
   first_block: Int,
   pages: [u32],
   low: u32,
-  edit cells: [Cell],
+  edit table: [Cell],
+  blocks: ProofOnly<Blocks>,
 ) -> (Int, Cell) {
+  proved require are_numbered(pages) and has_extents(segment, runs, pages, low, blocks)
+  proved require blocks.from == first_block
+  claim if every cell in old table { cell == 0 } { is_filled(blocks, table, result) }
+
+  proof segment_has_cells(segment, runs, pages, low, blocks)
   first = cell_of(pages, low, segment.addresses[0])
   last = cell_of(pages, low, segment.last_block().end() - 1) - first
-
-  // These mark each block's first word in their low halves, and its last word in their high ones.
   var marks = List.filled(last + 1, u32(0))
-  for run in runs {
+  prove every i in 0..marks.size {
+    Blocks { ..blocks, to: blocks.from }.are_marked(first + i, 0)
+  } by {
+    cells.none_is_marked(Blocks { ..blocks, to: blocks.from }, first + i)
+  }
+
+  for i, run in runs {
+    invariant marks.size == last + 1
+    invariant Blocks {
+      ..blocks,
+      to: blocks.from + if i == 0 { 0 } else { runs[i - 1].end },
+    }.have_marks(first, marks)
+
     address = segment.addresses[run.first]
-    mark_blocks(
+    shift = u32(cell_words * (address / cell_bytes - (cell_of(pages, low, address) - first)))
+    proof run_is_shifted(segment, runs, pages, low, blocks, i)
+    cells.mark_blocks(
       segment.addresses[run.first..run.end],
       segment.firsts[run.first..run.end + 1],
-      address - address % cell_bytes,
-      edit marks[cell_of(pages, low, address) - first..],
+      shift,
+      edit marks,
+      proof_only(Blocks { ..blocks, to: blocks.from + run.first }),
+      proof_only(first),
     )
   }
 
-  // Taking a block's first bit from the bit after its last leaves just the bits that it covers.
-  var earlier = u32(first_block), borrow: i32 = 0
-  for offset in 0..last {
-    mark = marks[offset]
-    covered = 2 * i32(mark >> 16) - i32(mark & 0xffff) + borrow
-    cells[offset] = cell_with(earlier, covered, mark)
-    borrow = covered >> 16
-    earlier += u32((mark & 0xffff).count_ones())
-  }
-
-  mark = marks[last]
-  (last, cell_with(earlier, 2 * i32(mark >> 16) - i32(mark & 0xffff) + borrow, mark))
-}
-
-inline fn cell_with(earlier: u32, covered: i32, mark: u32) -> Cell {
-  (u64(earlier) <<% 32) | u64((u32.wrap(covered) <<% 16) | (mark & 0xffff))
-}
-
-// The first mark is for the cell at `base`. The blocks are sound, so no step here wraps.
-simd fn mark_blocks(addresses: [u32], firsts: [u32], base: u32, edit marks: [u32]) {
-  require firsts.size == addresses.size + 1
-
-  for i, address in addresses {
-    start = (address -% base) / word_bytes
-    last = start +% firsts[i + 1] -% firsts[i] -% 1
-    marks[start / cell_words] |= u32(1) << Int(start % cell_words)
-    marks[last / cell_words] |= u32(1 << 16) << Int(last % cell_words)
-  }
+  (last, cells.fill(marks, u32(first_block), edit table, blocks, proof_only(first)))
 }
 
 pub fn Index.find(self, address: u32) -> Target {
+  claim result == target_for(@objects, address)
+
   if not @low <= address <= @high { return no_target }
   cell = @cells[cell_of(@pages, @low, address)]
+  proof target_is_found(@pages, @cells, @low, @objects, address)
   target_in(u32.wrap(cell), u32(cell >> 32), address)
-}
-
-inline fn target_in(marks: u32, earlier: u32, address: u32) -> Target {
-  bit = Int(address / word_bytes % cell_words)
-
-  // This word's bit becomes the highest, and the later words' bits are shifted out.
-  starts = marks <<% (31 - bit)
-  at_start = (starts >= 1 << 31) & (address % word_bytes == 0)
-
-  // This only wraps for an address that's before every block, and then it isn't used.
-  target = (earlier +% u32(starts.count_ones()) -% 1) <<% 1
-  if (marks >> (16 + bit)) & 1 == 0 { no_target } else if at_start { target } else { target | 1 }
 }
 
 // The most addresses that `find_all` takes.
@@ -192,15 +333,26 @@ pub data Batch {
 // well before they're read, so that the waits for them overlap.
 pub simd fn Index.find_all(self, words: [u32], positions: [u16], edit batch: Batch) {
   require positions.size <= most_addresses
+  claim every i, position in positions {
+    position < words.size
+      and batch.addresses[i] == words[position]
+      and batch.targets[i] == target_for(@objects, words[position])
+  }
 
   simd512.enable()
-  (pages, cells, low) = (@pages[..], @cells[..], @low)
+  (pages, table, low) = (@pages[..], @cells[..], @low)
   edit addresses = batch.addresses
   edit targets = batch.targets
   for i, position in positions {
+    invariant every j in 0..i {
+      positions[j] < words.size
+        and addresses[j] == words[positions[j]]
+        and is_cell_of(pages, low, addresses[j], targets[j])
+    }
+
     address = words[position]
     place = cell_of(pages, low, address)
-    cells.prefetch(place)
+    table.prefetch(place)
     (addresses[i], targets[i]) = (address, u32(place))
   }
 
@@ -208,14 +360,39 @@ pub simd fn Index.find_all(self, words: [u32], positions: [u16], edit batch: Bat
   rows = positions.size.ceil_div(16)
   targets[positions.size..16 * rows].fill(0)
   for row in 0..rows {
+    invariant every j in 0..min(16 * row, positions.size) {
+      targets[j] == target_for(@objects, addresses[j])
+    }
+
+    invariant every j in 16 * row..positions.size {
+      is_cell_of(pages, low, addresses[j], targets[j])
+    }
+
     at = 16 * row
+    spec places = targets
     var found = [Cell(0); 16], marks = [u32(0); 16], earlier = [u32(0); 16]
-    for k in 0..16 { found[k] = cells[Int(targets[at + k])] }
     for k in 0..16 {
+      invariant every j in 0..k { table.get(targets[at + j]) == found[j] }
+
+      found[k] = table[Int(targets[at + k])]
+    }
+
+    for k in 0..16 {
+      invariant every j in 0..k {
+        marks[j] == u32.wrap(found[j]) and earlier[j] == found[j] >> 32
+      }
+
       (marks[k], earlier[k]) = (u32.wrap(found[k]), u32(found[k] >> 32))
     }
 
     for k in 0..16 {
+      invariant every j in 0..min(at + k, positions.size) {
+        targets[j] == target_for(@objects, addresses[j])
+      }
+
+      invariant every j in at + k..most_addresses { targets[j] == places[j] }
+
+      proof target_is_found(pages, table, low, @objects, addresses[at + k])
       targets[at + k] = target_in(marks[k], earlier[k], addresses[at + k])
     }
   }

@@ -1,3 +1,4 @@
+import ./cells { Target, no_target }
 import ./snapshot { Block }
 
 fn plain_find(blocks: [Block], address: u32) -> Target {

@@ -3,8 +3,9 @@
 import masks
 import cpu/simd512
 import ./bits
+import ./cells { Target, is_start, no_target }
 import ./evidence { Aim }
-import ./index { Batch, Index, Target, is_start, no_target }
+import ./index { Batch, Index }
 import ./machine { Machine }
 
 // Words are looked up this many at a time, so that the lists between the steps stay in the cache.

@@ -130,3 +130,11 @@ pub proof fn firsts_rise(segment: Segment, from: Int, to: Int) {
   require segment.is_laid_out(), 0 <= from <= to <= segment.addresses.size
   claim segment.firsts[from] <= segment.firsts[to]
 }
+
+pub proof fn blocks_rise(segment: Segment, from: Int, to: Int) {
+  require segment.has_sound_blocks(), 0 <= from <= to < segment.addresses.size
+  claim segment.addresses[from] <= segment.addresses[to]
+    and segment.end_of(from) <= segment.end_of(to)
+
+  if from < to { blocks_rise(segment, from, to - 1) }
+}

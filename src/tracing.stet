@@ -8,7 +8,7 @@ import parallel
 import ./bits
 import ./digest { Digest }
 import ./graph { Edges, Graph }
-import ./index { Target, block_of }
+import ./cells { Target, block_of }
 import ./packed { Width, spare_bytes }
 
 // A sweep reads whole bitmaps, so it only pays if about one block in this many is waiting.
