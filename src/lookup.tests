@@ -1,7 +1,6 @@
 import random
 import ./plain/heap { Heap, no_block }
 import ./loading
-import ./machine { Span }
 
 test "each word has the aim and the target that the plain version gives it" (
   seed: u32,

@@ -109,3 +109,43 @@ pub proof fn word_is_stored(before: [u8], after: [u8], byte: Int, word: u64) {
 
   word_has_bits(after, byte)
 }
+
+pub proof fn pair_is_stored(before: [u8], after: [u8], byte: Int, pair: u16) {
+  require 0 <= byte,
+    byte + 2 <= after.size,
+    before.size == after.size,
+    after.load_le16(byte) == pair
+  require every i in 0..after.size { byte <= i < byte + 2 or after[i] == before[i] }
+  claim every at in 0..8 * after.size {
+    is_set(after, at)
+      == if 0 <= at - 8 * byte < 16 { has_bit(pair, at - 8 * byte) } else { is_set(before, at) }
+  }
+
+  prove every k in 0..16 { has_bit(pair, k) == is_set(after, 8 * byte + k) }
+}
+
+pub proof fn slice_has_bits(bitmap: [u8], from: Int, to: Int) {
+  require 0 <= from <= to <= bitmap.size
+  claim every at in 8 * from..8 * to {
+    is_set(bitmap, at) == is_set(bitmap[from..to], at - 8 * from)
+  }
+
+  claim every at in 0..8 * (to - from) {
+    is_set(bitmap[from..to], at) == is_set(bitmap, 8 * from + at)
+  }
+}
+
+// Nothing is set between two bits that are listed one after the other.
+pub proof fn none_is_between(bitmap: [u8], end: Int, found: [u16], n: Int) {
+  require lists(bitmap, end, found), 0 <= n <= found.size, end >= 0
+
+  spec from = if n == 0 { 0 } else { found[n - 1] + 1 }
+  spec to = if n == found.size { end } else { Int(found[n]) }
+  claim from <= to
+  claim every at in from..to { not is_set(bitmap, at) } by {
+    rank_grows(bitmap, from, at)
+    rank_grows(bitmap, at, to)
+  }
+
+  if to < from { rank_grows(bitmap, to, from - 1) }
+}
