@@ -88,7 +88,7 @@ pub type Digester {
   enough: Int,
   shapes: Shapes,
   heads: Heads,
-  workers: Deque<Worker>,
+  workers: List<Worker>,
   digests: List<Digest> = [],
 }
 
@@ -99,17 +99,16 @@ type Worker { number: Size, lookup: Lookup, census: Census }
 pub fn Digester.new(machine: Machine, worker_count: Int, enough: Int = 64) -> Digester {
   require worker_count > 0, enough > 0
 
-  var workers = Deque<Worker>()
-  for number in 0..worker_count {
-    workers.push_back(Worker { number, lookup: Lookup.new(), census: Census.new() })
-  }
+  workers = List.filled_by(worker_count, number => {
+    Worker { number, lookup: Lookup.new(), census: Census.new() }
+  })
 
   Digester { machine, enough, shapes: Shapes.new(), heads: Heads.new(), workers }
 }
 
 pub fn Digester.finish(take self) -> (List<Digest>, Counts) {
-  var censuses = List.filled(@workers.size, Census.new())
-  while @workers.pop_front() is some(worker) { censuses[worker.number] = take worker.census }
+  var censuses = List<Census>()
+  for worker in take @workers { censuses.push(take worker.census) }
   (take @digests, Counts { shapes: @shapes.list, heads: take @heads, censuses })
 }
 
@@ -123,31 +122,20 @@ type Setting {
   heads: read Heads,
 }
 
-// A worker takes this many segments at a time.
-const job_segments = 2
+// A segment, and the position of its first block.
+type Job { first_block: Size, segment: Segment }
 
-// The segments are handed out in order, so the first witness that a worker sees is its earliest.
-type Agenda { idle: Deque<Worker>, waiting: Deque<Job>, done: List<Job> = [] }
-
-type Job { first_block: Int, segments: List<Segment> = [], parts: List<Part> = [] }
-
-fn Agenda.next(edit self) -> (Worker, Job)? {
-  if @idle.is_empty() or @waiting.is_empty() { return none }
-  (try @idle.pop_front(), try @waiting.pop_front())
-}
-
-fn jobs_of(take segments: List<Segment>) -> Deque<Job> {
-  var jobs = Deque<Job>(), job = Job { first_block: 0 }, block_count = 0
-  for segment in take segments {
+// The segments are dealt out in turn, which evens out a heap whose regions differ. Each worker gets
+// its own in order, so the first witness that it sees is its earliest.
+fn deal(take segments: List<Segment>, worker_count: Int) -> List<List<Job>> {
+  var hands = List<List<Job>>.filled(worker_count, []), block_count: Size = 0
+  for k, segment in take segments {
+    first_block = block_count
     block_count += segment.block_count()
-    job.segments.push(segment)
-    if job.segments.size == job_segments {
-      jobs.push_back(replace(edit job, Job { first_block: block_count }))
-    }
+    hands[k % worker_count].push(Job { first_block, segment })
   }
 
-  if not job.segments.is_empty() { jobs.push_back(job) }
-  jobs
+  hands
 }
 
 // Returns the segments, for their memory to be used again, unless `is_last`. Then they're freed as
@@ -174,12 +162,8 @@ pub fn Digester.add(edit self, take loaded: Loaded, is_last: Bool) -> List<Segme
     heads: @heads,
   }
 
-  var parts = List<Part>(), spare = List<Segment>()
-  for job in take do_jobs(edit @workers, jobs_of(segments), setting, frees_segments: is_last) {
-    parts.append(take job.parts)
-    spare.append(take job.segments)
-  }
-
+  hands = deal(segments, @workers.size)
+  (parts, spare) = do_jobs(edit @workers, hands, setting, frees_segments: is_last)
   made = Digest { parts, root_count: roots.size, root_targets }
   if not is_last {
     @heads.extend(made.instances_by_type(u32(@digests.size), row_words + 1))
@@ -189,39 +173,43 @@ pub fn Digester.add(edit self, take loaded: Loaded, is_last: Bool) -> List<Segme
   spare
 }
 
-// Returns the jobs in order, with their parts.
+// Returns the parts in order, and the segments unless they're freed.
 fn do_jobs(
-  edit workers: Deque<Worker>,
-  take jobs: Deque<Job>,
+  edit workers: [Worker],
+  take hands: List<List<Job>>,
   setting: Setting,
   frees_segments: Bool,
-) -> List<Job> {
-  at_once = workers.size
-  var agenda = parallel.work_through(
-    Agenda { idle: replace(edit workers, Deque()), waiting: jobs },
-    at_once,
-    (edit plan) => plan.next(),
-    (take pair) => {
-      var (worker, job) = take pair
-      var first_block = job.first_block
-      for segment in job.segments {
-        job.parts.push(worker.digest(setting, first_block, segment))
-        first_block += segment.block_count()
-      }
+) -> (List<Part>, List<Segment>) {
+  var made = List<List<Part>>.filled(workers.size, [])
+  parallel.each_index(workers.size, k => {
+    made[k] = workers[k].digest_all(setting, edit hands[k], frees_segments)
+  })
 
-      if frees_segments { job.segments.clear() }
-      (worker, job)
-    },
-    (edit plan, take pair) => {
-      (worker, job) = take pair
-      plan.idle.push_back(worker)
-      plan.done.push(job)
-    },
-  )
+  var parts = List<Part>(), spare = List<Segment>()
+  for some_parts in take made { parts.append(some_parts) }
+  parts.sort_by_int(part => part.first_block)
+  if not frees_segments {
+    for hand in take hands {
+      for job in take hand { spare.push(take job.segment) }
+    }
+  }
 
-  workers = take agenda.idle
-  agenda.done.sort_by_int(job => job.first_block)
-  take agenda.done
+  (parts, spare)
+}
+
+fn Worker.digest_all(
+  edit self,
+  setting: Setting,
+  edit jobs: [Job],
+  frees_segments: Bool,
+) -> List<Part> {
+  var parts = List<Part>()
+  for edit job in jobs {
+    parts.push(@digest(setting, job.first_block, job.segment))
+    if frees_segments { job.segment = Segment {} }
+  }
+
+  parts
 }
 
 fn Worker.digest(edit self, setting: Setting, first_block: Int, segment: Segment) -> Part {
