@@ -5,41 +5,169 @@ pub const spare_bytes = 32
 
 pub type Width = Int where 1 <= it <= 4
 
-pub type Packed { pub readonly bytes: List<u8>, pub readonly width: Width }
+pub type Packed {
+  pub readonly bytes: List<u8>,
+  pub readonly width: Width,
+  pub readonly numbers: ProofOnly<List<Int>>,
+}
+  claim @bytes.size == @width * @numbers.size + spare_bytes
+  claim holds(@bytes, @width, @numbers)
 
-pub fn width_for(largest: u32) -> Width { max(largest.bit_width().ceil_div(8), 1) }
+// The number that starts at this byte.
+pub spec fn number_at(bytes: [u8], width: Width, at: Int) -> Int {
+  byte_at(bytes, at)
+    + (if width > 1 { 0x100 * byte_at(bytes, at + 1) } else { 0 })
+    + (if width > 2 { 0x1_0000 * byte_at(bytes, at + 2) } else { 0 })
+    + (if width > 3 { 0x100_0000 * byte_at(bytes, at + 3) } else { 0 })
+}
 
-// The numbers fit in the width.
+spec fn byte_at(bytes: [u8], at: Int) -> Int { bytes.get(at) else 0 }
+
+// Whether the bytes begin with these numbers.
+pub spec fn holds(bytes: [u8], width: Width, numbers: [Int]) -> Bool {
+  opaque
+
+  width * numbers.size <= bytes.size
+    and every i, number in numbers { number_at(bytes, width, width * i) == number }
+}
+
+// The least number that doesn't fit.
+pub spec fn limit_of(width: Width) -> Int {
+  if width == 1 {
+    0x100
+  } else if width == 2 {
+    0x1_0000
+  } else if width == 3 {
+    0x100_0000
+  } else {
+    1 << 32
+  }
+}
+
+pub fn width_for(largest: u32) -> Width {
+  claim largest < limit_of(result)
+
+  if largest < 0x100 {
+    1
+  } else if largest < 0x1_0000 {
+    2
+  } else if largest < 0x100_0000 {
+    3
+  } else {
+    4
+  }
+}
+
 pub fn Packed.of(numbers: [u32], width: Width) -> Packed {
+  proved require every number in numbers { number < limit_of(width) }
+  claim result.width == width and result.numbers == numbers
+
   var bytes = List.filled(width * numbers.size + spare_bytes, u8(0))
 
   // Each number overwrites the last one's high bytes, which are zeros.
-  for i, number in numbers { bytes.store_le32(width * i, number) }
-  Packed { bytes, width }
+  for i, number in numbers {
+    invariant every j in 0..i { number_at(bytes, width, width * j) == numbers[j] }
+
+    spec before = bytes
+    bytes.store_le32(width * i, number)
+    prove number_at(bytes, width, width * i) == number by { cases width }
+    prove every j in 0..i {
+      number_at(bytes, width, width * j) == number_at(before, width, width * j)
+    } by {
+      cases width
+    }
+  }
+
+  prove holds(bytes, width, numbers) by { unfold holds(bytes, width, numbers) }
+  Packed { bytes, width, numbers: proof_only(numbers) }
 }
 
 // Returns the number that starts at this byte.
 pub inline fn item(bytes: [u8], width: Width, at: Int) -> u32 {
+  claim result == number_at(bytes, width, at) by { cases width }
+
   bytes.load_le32(at) & (u32.max_value() >> (32 - 8 * width))
 }
 
-pub inline fn Packed.at(self, position: Int) -> u32 { item(@bytes, @width, @width * position) }
+pub inline fn Packed.at(self, position: Int) -> u32 {
+  claim if 0 <= position < @numbers.size { result == @numbers[position] }
+
+  proof unfold holds(@bytes, @width, @numbers)
+  item(@bytes, @width, @width * position)
+}
 
 // Returns the first position from `from` up to `end` whose number is from `low` to `high`.
 pub fn Packed.find_between(self, from: Size, end: Size, low: u32, high: u32) -> Int? {
-  require low <= high
+  require low <= high, @width * end + spare_bytes <= @bytes.size
+  claim if result is some(at) { from <= at < end and low <= @numbers[at] <= high }
+  claim every at in from..(result else end) { not low <= @numbers[at] <= high }
 
+  prove end <= @numbers.size by { cases @width }
   (bytes, width) = (@bytes[..@width * end + 4], @width)
   var at = width * from
+  spec var position = Int(from)
   while at + 4 < bytes.size {
+    invariant from <= position and at == width * position and (position <= end or position == from)
+    invariant every i in from..position { not low <= @numbers[i] <= high }
+
+    prove position < end and at / width == position by { cases width }
+    prove number_at(bytes, width, at) == @numbers[position] by {
+      unfold holds(@bytes, @width, @numbers)
+    }
+
     if item(bytes, width, at) -% low <= high - low { return at / width }
     at += width
+    spec position += 1
   }
 
+  prove position >= end by { cases width }
   none
 }
 
-// The sum has to fit in the width.
 pub inline fn Packed.add_to(edit self, position: Int, more: u32) {
+  proved require 0 <= position < @numbers.size and @numbers[position] + more < limit_of(@width)
+  claim @width == old @width
+  claim @numbers == (old @numbers).with_item_at(position, (old @numbers)[position] + more)
+
+  spec before = @bytes
   @bytes.store_le32(@width * position, @bytes.load_le32(@width * position) + more)
+  proof one_is_raised(before, @bytes, @width, @numbers, position, more)
+  @numbers = proof_only(@numbers.with_item_at(position, @numbers[position] + more))
+}
+
+proof fn one_is_raised(
+  before: [u8],
+  after: [u8],
+  width: Width,
+  numbers: [Int],
+  position: Int,
+  more: u32,
+) {
+  spec at = width * position
+
+  require holds(before, width, numbers),
+    0 <= position < numbers.size,
+    0 <= at,
+    at + 4 <= before.size
+  require numbers[position] + more < limit_of(width), after.size == before.size
+  require after.load_le32(at) == before.load_le32(at) + more
+  require every i in 0..after.size { at <= i < at + 4 or after[i] == before[i] }
+
+  claim 0 <= numbers[position]
+    and holds(after, width, numbers.with_item_at(position, numbers[position] + more))
+
+  unfold holds(before, width, numbers)
+  prove number_at(before, width, at) == numbers[position]
+  prove number_at(after, width, at) == numbers[position] + more by { cases width }
+  prove every i in 0..after.size { at <= i < at + width or after[i] == before[i] } by {
+    cases width
+  }
+
+  prove every j in 0..numbers.size {
+    j == position or number_at(after, width, width * j) == number_at(before, width, width * j)
+  } by {
+    cases width
+  }
+
+  unfold holds(after, width, numbers.with_item_at(position, numbers[position] + more))
 }

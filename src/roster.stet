@@ -15,39 +15,162 @@ const row_blocks = 64
 
 type Anchor { position: u32, address: u32 }
 
-pub type Roster { pub readonly entries: List<Entry>, anchors: List<Anchor> }
+pub type Roster {
+  pub readonly entries: List<Entry>,
+  anchors: List<Anchor>,
+  pub readonly addresses: ProofOnly<List<u32>>,
+}
+  claim @addresses.size == @entries.size
+    and are_anchored(@entries, @anchors, @addresses, @entries.size)
+
+// Whether an entry that has a step has the right one.
+spec fn has_step(entry: Entry, addresses: [u32], at: Int) -> Bool {
+  entry < max_shapes
+    or (0 < at < addresses.size and addresses[at] == addresses[at - 1] + 4 * (entry / max_shapes))
+}
+
+// Whether the anchors are those of just the blocks before `end` that have no step, in order.
+spec fn are_anchored(entries: [Entry], anchors: [Anchor], addresses: [u32], end: Int) -> Bool {
+  0 <= end <= entries.size
+    and (end == 0 or (anchors.size > 0 and anchors[0].position == 0))
+    and (every at in 0..end { has_step(entries[at], addresses, at) })
+    and every n, it in anchors {
+      next = anchors.get(n + 1)?.position else end
+      it.position < next <= end
+        and addresses.get(it.position) == it.address
+        and entries[it.position] < max_shapes
+        and every at in it.position + 1..next { entries[at] >= max_shapes }
+    }
+}
 
 pub inline fn shape_in(entry: Entry) -> Int { Int(entry % max_shapes) }
 
-// The addresses are rising.
 pub simd fn Roster.of(take block_shapes: List<u16>, addresses: [u32]) -> Roster {
   require addresses.size == block_shapes.size
+  proved require every shape in block_shapes { shape < max_shapes }
+  proved require every address in addresses { address % 4 == 0 }
+  proved require every i in 1..addresses.size { addresses[i - 1] < addresses[i] }
+  claim result.addresses == addresses
+  claim every i, entry in result.entries { shape_in(entry) == (old block_shapes)[i] }
 
+  spec given = block_shapes
   var entries = block_shapes, anchors = List<Anchor>()
   for first in 0..entries.size by row_blocks {
-    edit row = entries[first..].first_items(row_blocks)
-    row_addresses = addresses[first..first + row.size]
-    var is_far = [u8(0); row_blocks]
-    for k in 1..row.size {
-      step = (row_addresses[k] -% row_addresses[k - 1]) / word_bytes
-      row[k] |= u16((if step < step_limit { step } else { 0 }) * max_shapes)
-      is_far[k] = if step < step_limit { 0 } else { 1 }
+    invariant entries.size == given.size
+      and are_anchored(entries, anchors, addresses, min(first, entries.size))
+    invariant every i, entry in entries {
+      if i < first { shape_in(entry) == given[i] } else { entry == given[i] }
     }
 
-    var rest = masks.bitmask_x64(k => is_far[k] == 1) | 1
-    while rest != 0 {
-      k = masks.first_set_bit(rest)
-      anchors.push(Anchor { position: u32(first + k), address: row_addresses[k] })
-      rest = masks.clear_first_set_bit(rest)
+    spec before = entries
+    size = min(entries.size - first, row_blocks)
+    var rest = add_steps(edit entries[first..first + size], addresses[first..first + size])
+    prove every i in first..first + size {
+      has_step(entries[i], addresses, i)
+        and has_bit(rest, i - first) == (entries[i] < max_shapes)
+        and shape_in(entries[i]) == given[i]
     }
+
+    prove every i, entry in entries { first <= i < first + size or entry == before[i] }
+    spec var from = first
+    while rest != 0 {
+      invariant first <= from <= first + size and are_anchored(entries, anchors, addresses, from)
+      invariant every k in 0..64 {
+        has_bit(rest, k) == (from <= first + k < first + size and entries[first + k] < max_shapes)
+      }
+
+      at = first + masks.first_set_bit(rest)
+      prove every i in from..at { not has_bit(rest, i - first) and entries[i] >= max_shapes }
+      prove at == from or from > 0
+      proof steps_go_on(entries, anchors, addresses, from, at)
+      proof anchor_is_added(entries, anchors, addresses, at)
+      anchors.push(Anchor { position: u32(at), address: addresses[at] })
+      rest = masks.clear_first_set_bit(rest)
+      spec from = at + 1
+    }
+
+    prove every i in from..first + size {
+      not has_bit(rest, i - first) and entries[i] >= max_shapes
+    }
+
+    proof steps_go_on(entries, anchors, addresses, from, first + size)
   }
 
   anchors.shrink_to_fit()
-  Roster { entries, anchors }
+  Roster { entries, anchors, addresses: proof_only(addresses) }
+}
+
+// Adds each step that fits to its block's shape, and returns a bit for each block that has none.
+inline fn add_steps(edit row: [Entry], addresses: [u32]) -> u64 {
+  require 0 < row.size <= row_blocks, addresses.size == row.size
+  proved require every shape in row { shape < max_shapes }
+  proved require every address in addresses { address % 4 == 0 }
+  proved require every i in 1..addresses.size { addresses[i - 1] < addresses[i] }
+  claim every k, entry in row {
+    shape_in(entry) == (old row)[k] and has_step(entry, addresses, k)
+  }
+
+  claim every k in 0..64 { has_bit(result, k) == (k < row.size and row[k] < max_shapes) }
+
+  var is_far = [u8(0); row_blocks]
+  for k in 1..row.size {
+    invariant every j, entry in row {
+      if 1 <= j < k {
+        shape_in(entry) == (old row)[j] and has_step(entry, addresses, j)
+      } else {
+        entry == (old row)[j]
+      }
+    }
+
+    invariant every j in 0..64 {
+      (is_far[j] == 1) == (1 <= j < k and j < row.size and row[j] < max_shapes)
+    }
+
+    step = (addresses[k] -% addresses[k - 1]) / word_bytes
+    row[k] = row[k] +% u16((if step < step_limit { step } else { 0 }) * max_shapes)
+    is_far[k] = if step < step_limit { 0 } else { 1 }
+  }
+
+  is_far[0] = 1
+  masks.bitmask_x64(k => is_far[k] == 1)
 }
 
 pub fn Roster.address_at(self, position: Int) -> u32 {
+  claim @addresses.get(position) == result
+
   anchor = @anchors[@anchors.partition_point(it => it.position <= position) - 1]
-  steps = @entries[anchor.position..position + 1].sum(entry => Int(entry) / max_shapes)
-  u32(anchor.address + word_bytes * steps)
+  var address = Int(anchor.address)
+  for at in anchor.position + 1..position + 1 {
+    invariant @addresses.get(at - 1) == address
+
+    address += word_bytes * (Int(@entries[at]) / max_shapes)
+  }
+
+  u32(address)
+}
+
+proof fn steps_go_on(entries: [Entry], anchors: [Anchor], addresses: [u32], from: Int, to: Int) {
+  require are_anchored(entries, anchors, addresses, from), from <= to <= entries.size
+  require every at in from..to {
+    has_step(entries[at], addresses, at) and entries[at] >= max_shapes
+  }
+
+  claim are_anchored(entries, anchors, addresses, to)
+
+  if from < to { prove has_step(entries[from], addresses, from) and from > 0 }
+}
+
+proof fn anchor_is_added(entries: [Entry], anchors: [Anchor], addresses: [u32], at: Int) {
+  require are_anchored(entries, anchors, addresses, at),
+    at < entries.size,
+    entries.size == addresses.size
+  require entries[at] < max_shapes
+  claim if at < 1 << 32 {
+    are_anchored(
+      entries,
+      anchors + [Anchor { position: u32(at), address: addresses[at] }],
+      addresses,
+      at + 1,
+    )
+  }
 }
