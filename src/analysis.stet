@@ -28,9 +28,9 @@ pub fn write_report<E>(
     edit digest = digests[i]
     graph = Graph.of(edit digest, rules)
     traces = tracing.trace_twice(digest, graph, tracer_count)
-    listed = garbage.list_extra(digest, counts.shapes, graph, traces, most_listed)
-    totals = garbage.add_up(digest, counts.shapes, traces)
-    summaries[i] = report.snapshot_text(names[i], digest, counts.shapes, totals, listed)
+    listed = garbage.list_extra(digest, counts.shapes.list, graph, traces, most_listed)
+    totals = garbage.add_up(digest, counts.shapes.list, traces)
+    summaries[i] = report.snapshot_text(names[i], digest, counts.shapes.list, totals, listed)
   })
 
   for i, summary in summaries {

@@ -65,7 +65,7 @@ test "the report is the same with a full table of shapes, and targets of three b
   set_time_limit(120s)
   game = games.crowded_game(each(0..3))
   var (digests, counts) = game.digested().finish()
-  expect counts.shapes.size == shapes.max_shapes and digests[0].parts[0].targets.width == 3
+  expect counts.shapes.list.size == shapes.max_shapes and digests[0].parts[0].targets.width == 3
 
   // The last shape to fit is in use, and so are some that didn't fit.
   expect digests[0].parts.any(it => {

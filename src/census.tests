@@ -11,7 +11,14 @@ fn census_of(rows: [(Int, Int)]) -> (Census, Shape, Counted) {
   var shapes = Shapes.new(), lookup = Lookup.new(), census = Census.new()
   shapes.survey(loading.parse("{lines[0]}end").segments, 1)
   lookup.resolve(Index.of(segments), Machine {}, segments[0].words)
-  observed = Observed { snapshot: 0, first_block: 0, segment: segments[0], aims: lookup.aims }
+  observed = Observed {
+    snapshot: 0,
+    first_block: 0,
+    segment: segments[0],
+    aims: lookup.aims,
+    memories: proof_only([]),
+  }
+
   counted = census.count(shapes, observed)
   (census, shapes.list[1], counted)
 }
@@ -20,7 +27,7 @@ test "a field's counts go past what a byte holds, and its witness is the first" 
   count = each(254, 255, 256, 600)
   (census, _, _) = census_of(List.filled_by(count, i => (0, if i < 250 { 0x1000 } else { i })))
   var seen = [Evidence {}; 2]
-  census.add_fields(1, edit seen)
+  census.add_fields(1, edit seen, proof_only([]), proof_only(Shapes.new()))
   expect seen[0].tally.nulls() == count
   expect seen[1].tally.starts() == 250 and seen[1].tally.invalid() == count - 250
   expect seen[1].witness == Witness { snapshot: 0, block: 250, value: 250 }
@@ -30,7 +37,8 @@ test "a column has a case for each of 64 tags, and is given up at the 65th" {
   (values, step) = (each(64, 65), each(1, 64, 1_000_003))
   (census, shape, counted) = census_of(List.filled_by(2 * values, i => (step * (i % values), i)))
   var groups = Map<u32, Evidence>()
-  expect census.add_cases(shape, 1, 0, edit groups) == (values == 64)
+  expect census.add_cases(shape, 1, 0, edit groups, proof_only([]), proof_only(Shapes.new()))
+    == (values == 64)
   if values == 64 {
     expect groups.size == 64 and groups.all((_, group) => group.tally.total() == 2)
     expect groups[u32(5 * step)].witness == Witness { snapshot: 0, block: 5, value: 5 }

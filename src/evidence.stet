@@ -49,6 +49,8 @@ pub data Evidence { tally: Tally = Tally.new(), witness: Witness? = none }
 
 // The first is the one that's kept, in whatever order they come.
 pub fn Evidence.offer(edit self, witness: Witness) {
+  claim @witness == witness or @witness == old @witness
+
   if @witness is some(kept) and (kept.snapshot, kept.block) < (witness.snapshot, witness.block) {
     return
   }
@@ -57,6 +59,8 @@ pub fn Evidence.offer(edit self, witness: Witness) {
 }
 
 pub fn Evidence.merge(edit self, other: Evidence) {
+  claim @witness == other.witness or @witness == old @witness
+
   for aim in Aim.all { @tally.add_many(aim, other.tally.count(aim)) }
   if other.witness is some(witness) { @offer(witness) }
 }

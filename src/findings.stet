@@ -1,6 +1,7 @@
 // What was learned about each type, and the rules for choosing a field's tag.
 
 import ./evidence { Tally, Verdict }
+import ./meaning { Memory, was_seen, was_seen_with }
 
 pub type Class = untagged(Verdict) | tagged(Split)
 pub data Field { tally: Tally, class: Class }
@@ -37,4 +38,32 @@ pub fn Split.cost(self) -> (Int, Int) {
   })
 
   (misfits, @cases.size)
+}
+
+// Whether all that's called data comes with a value that was seen there, and can't be a valid link.
+pub spec fn are_justified(memories: [Memory], layouts: Layouts) -> Bool {
+  every type_number, layout in layouts {
+    layout.type_number == type_number and layout.is_justified(memories)
+  }
+}
+
+pub spec fn Layout.is_justified(self, memories: [Memory]) -> Bool {
+  every offset, field in @fields { field.class.is_justified(memories, @type_number, offset) }
+}
+
+pub spec fn Class.is_justified(self, memories: [Memory], type_number: u32, offset: Int) -> Bool {
+  match self {
+    :untagged(:data(witness)) => was_seen(memories, type_number, offset, witness)
+    :untagged(_) => true
+    :tagged(split) => split.is_justified(memories, type_number, offset)
+  }
+}
+
+// A data case's value was seen with that case's tag, in the word before or the word after.
+pub spec fn Split.is_justified(self, memories: [Memory], type_number: u32, offset: Int) -> Bool {
+  (@tag_offset == offset - 1 or @tag_offset == offset + 1) and every case in @cases {
+    if case.verdict is :data(witness) {
+      was_seen_with(memories, type_number, offset, @tag_offset, case.tag, witness)
+    }
+  }
 }

@@ -20,12 +20,12 @@ test "the extra garbage and its holders are the plain version's" (seed: u32, mos
       }),
     })
 
-    expect list_extra(digests[i], counts.shapes, graph, traces, heap.blocks.size) == wanted
-    expect list_extra(digests[i], counts.shapes, graph, traces, most % 12)
+    expect list_extra(digests[i], counts.shapes.list, graph, traces, heap.blocks.size) == wanted
+    expect list_extra(digests[i], counts.shapes.list, graph, traces, most % 12)
       == wanted.first_items(most % 12)
 
     words = wanted.sum(extra => Int(heap.blocks[extra.block].size))
-    expect add_up(digests[i], counts.shapes, traces).extra()
+    expect add_up(digests[i], counts.shapes.list, traces).extra()
       == Amount { blocks: wanted.size, words }
   }
 }

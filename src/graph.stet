@@ -44,7 +44,7 @@ pub fn Rules.of(layouts: Layouts, counts: Counts) -> Rules {
   var by_type = Map<u32, Rule>()
   for number, layout in layouts { by_type[number] = rule_of(layout) }
   by_worker = counts.censuses.map(census => {
-    counts.shapes.map(shape => shape_rule(shape, by_type.get(shape.type_number), census))
+    counts.shapes.list.map(shape => shape_rule(shape, by_type.get(shape.type_number), census))
   })
 
   Rules { by_type, by_worker }

@@ -7,7 +7,7 @@ part proofs/index
 import parallel
 import cpu/simd512
 import ./cells { Blocks, Cell, Extent, Target, are_in_order, cell_words, no_target, target_in }
-import ./memory {
+import ./meaning {
   Object, are_apart, are_split_into, first_block_of, is_run_of, objects_of, owner_of,
 }
 import ./segment { Segment, are_sound }
@@ -41,7 +41,7 @@ pub fn Index.of(segments: [Segment]) -> Index {
   claim result.objects == objects_of(segments, segments.size)
 
   spec objects = objects_of(segments, segments.size)
-  proof memory.objects_are_the_blocks(segments)
+  proof meaning.objects_are_the_blocks(segments)
   low = segments.first()?.addresses[0] else word_bytes
   high = u32((segments.last()?.last_block().end() else (2 * word_bytes)) - 1)
   proof objects_are_between(objects, segments)
@@ -208,7 +208,7 @@ fn join_cells(
     prove every number in bounds[k]..table.size {
       blocks_from(segments, extents, k).are_in(number, table[number])
     } by {
-      memory.first_blocks_rise(segments, k + 1, count)
+      meaning.first_blocks_rise(segments, k + 1, count)
       filled_part_joins(
         blocks_of(segments, extents, k),
         blocks_from(segments, extents, k + 1),

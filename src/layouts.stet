@@ -1,19 +1,48 @@
 // Learns each type's layout, by comparing the same word in all of its instances.
 
 import parallel
-import ./digest { Counts, Digest }
+import ./digest { Counts, Digest, are_true }
 import ./evidence { Evidence }
-import ./findings { Case, Class, Field, Layout, Layouts, Split, max_tag_values }
+import ./findings { Case, Class, Field, Layout, Layouts, Split, are_justified, max_tag_values }
+import ./meaning { Memory, were_seen, were_seen_with }
 import ./shapes
-import ./whole { Instance }
+import ./whole { Instance, are_grouped, are_of }
 
 // All that's known of a type: the shapes that were counted, and the blocks that were kept whole.
 type Population { type_number: u32, counts: read Counts, shapes: [Int], instances: [Instance] }
 
+spec fn Population.is_true(self) -> Bool {
+  (every census in @counts.censuses { census.is_true(@counts.memories, @counts.shapes) })
+    and are_shapes_of(@counts, @type_number, @shapes)
+    and are_of(@counts.memories, @type_number, @instances)
+}
+
+spec fn are_shapes_of(counts: Counts, type_number: u32, numbers: [Int]) -> Bool {
+  every number in numbers {
+    counts.shapes.list.get(number) is some(shape) and shape.type_number == type_number
+  }
+}
+
 pub fn learn(digests: [Digest], counts: Counts) -> Layouts {
-  groups = parallel.filled_by(digests.size, i => digests[i].instances_by_type(u32(i), shortest: 1))
+  proved require are_true(digests, counts)
+
+  // Whatever is called data comes with a value that was seen there, and can't be a valid link.
+  claim are_justified(counts.memories, result)
+
+  prove every source in digests {
+    every it in source.parts { it.whole.is_true(source.memory) }
+  } by {
+    unfold it.is_true(source.memory, counts.shapes.list)
+  }
+
+  groups =
+    parallel.filled_by(digests.size, i => digests[i].instances_by_type(u32(i), 1, counts.memories))
   var shapes_by_type = Map<u32, List<Int>>()
-  for number, shape in counts.shapes {
+  for number, shape in counts.shapes.list {
+    invariant every type_number, numbers in shapes_by_type {
+      are_shapes_of(counts, type_number, numbers)
+    }
+
     if number != shapes.whole {
       shapes_by_type.get_or_insert(shape.type_number, []).push(number)
     }
@@ -22,17 +51,36 @@ pub fn learn(digests: [Digest], counts: Counts) -> Layouts {
   var type_numbers = (groups.flat_map(group => group.keys()) + shapes_by_type.keys()).sorted()
   type_numbers.dedup()
   learned = parallel.map(type_numbers, number => {
-    var instances = List<Instance>()
-    for group in groups {
-      if group.get(number) is some(found) { instances.extend(found) }
-    }
-
+    instances = instances_of(number, groups, counts.memories)
     learn_layout(number, counts, shapes_by_type.get(number) else [], instances)
   })
 
   var layouts = Layouts()
-  for layout in take learned { layouts[layout.type_number] = layout }
+  for layout in take learned {
+    invariant are_justified(counts.memories, layouts)
+
+    layouts[layout.type_number] = layout
+  }
+
   layouts
+}
+
+fn instances_of(
+  type_number: u32,
+  groups: [Map<u32, List<Instance>>],
+  memories: ProofOnly<List<Memory>>,
+) -> List<Instance> {
+  proved require every group in groups { are_grouped(memories, group) }
+  claim are_of(memories, type_number, result)
+
+  var instances = List<Instance>()
+  for group in groups {
+    invariant are_of(memories, type_number, instances)
+
+    if group.get(type_number) is some(found) { instances.extend(found) }
+  }
+
+  instances
 }
 
 // The instances are in order of snapshot, and then of address.
@@ -42,11 +90,26 @@ fn learn_layout(
   counted: [Int],
   take instances: List<Instance>,
 ) -> Layout {
-  var seen = tally_fields(instances)
-  for census in counts.censuses { census.add_heads(type_number, edit seen) }
+  proved require Population { type_number, counts, shapes: counted, instances }.is_true()
+  claim result.type_number == type_number and result.is_justified(counts.memories)
+
+  memories = counts.memories
+  var seen = tally_fields(instances, type_number, memories)
+  for census in counts.censuses {
+    invariant were_seen(memories, type_number, 0, seen)
+
+    census.add_heads(type_number, edit seen, memories, proof_only(counts.shapes))
+  }
+
   for shape in counted {
-    seen.grow_to(counts.shapes[shape].size, Evidence {})
-    for census in counts.censuses { census.add_fields(shape, edit seen) }
+    invariant were_seen(memories, type_number, 0, seen)
+
+    seen.grow_to(counts.shapes.list[shape].size, Evidence {})
+    for census in counts.censuses {
+      invariant were_seen(memories, type_number, 0, seen)
+
+      census.add_fields(shape, edit seen, memories, proof_only(counts.shapes))
+    }
   }
 
   // With the longest first, the instances that have a given word are a prefix.
@@ -60,16 +123,28 @@ fn learn_layout(
 }
 
 // This goes a block at a time, and not a field at a time, to read memory in order.
-fn tally_fields(instances: [Instance]) -> List<Evidence> {
+fn tally_fields(
+  instances: [Instance],
+  type_number: u32,
+  memories: ProofOnly<List<Memory>>,
+) -> List<Evidence> {
+  proved require are_of(memories, type_number, instances)
+  claim were_seen(memories, type_number, 0, result)
+
   var seen = List<Evidence>()
   for i, instance in instances {
+    invariant were_seen(memories, type_number, 0, seen)
+
     if instances.get(i + 8) is some(later) { later.aims.prefetch(0) }
     seen.grow_to(instance.size(), Evidence {})
     for at, aim in instance.aims {
+      invariant were_seen(memories, type_number, 0, seen)
+
       offset = instance.head + at
       edit evidence = seen[offset]
       if evidence.tally.count(aim) == 0 and aim.is_invalid {
         evidence.offer(instance.witness(offset))
+        proof whole.instance_shows(instance, memories, type_number, offset)
       }
 
       evidence.tally.add(aim)
@@ -80,11 +155,19 @@ fn tally_fields(instances: [Instance]) -> List<Evidence> {
 }
 
 fn Population.classify(self, offset: Int, evidence: Evidence) -> Class {
+  proved require @is_true() and offset >= 0
+  proved require evidence.witness is none
+    or (evidence.witness is some(it)
+      and meaning.was_seen(@counts.memories, @type_number, offset, it))
+  claim result.is_justified(@counts.memories, @type_number, offset)
+
   untagged = Class.untagged(evidence.verdict())
   if evidence.tally.invalid() == 0 or not evidence.tally.could_show_links() { return untagged }
 
   var best: Split? = none
   for side in [-1, 1] {
+    invariant if best is some(split) { split.is_justified(@counts.memories, @type_number, offset) }
+
     tag_offset = Size.of(offset + side) else continue
     split = @split_by(offset, tag_offset, evidence.tally.total()) else continue
     if not split.explains_field() { continue }
@@ -98,6 +181,11 @@ fn Population.classify(self, offset: Int, evidence: Evidence) -> Class {
 // Returns none if the neighbor has too many values to be the tag of a field that has `total`. An
 // instance that ends before it is left out.
 fn Population.split_by(self, offset: Int, tag_offset: Size, total: Int) -> Split? {
+  proved require @is_true()
+    and offset >= 0
+    and (tag_offset == offset - 1 or tag_offset == offset + 1)
+  claim if result is some(split) { split.is_justified(@counts.memories, @type_number, offset) }
+
   if tag_offset < @counts.heads.ruled_out_in(@type_number) { return none }
 
   last = max(offset, tag_offset)
@@ -107,21 +195,42 @@ fn Population.split_by(self, offset: Int, tag_offset: Size, total: Int) -> Split
   }
 
   var groups = Map<u32, Evidence>()
+  memories = @counts.memories
   for number in @shapes {
-    shape = @counts.shapes[number]
+    invariant were_seen_with(memories, @type_number, offset, tag_offset, groups)
+
+    shape = @counts.shapes.list[number]
     if shape.size <= last { continue }
     for census in @counts.censuses {
-      if not census.add_cases(shape, offset, tag_offset, edit groups) { return none }
+      invariant were_seen_with(memories, @type_number, offset, tag_offset, groups)
+
+      if not census.add_cases(
+        shape,
+        offset,
+        tag_offset,
+        edit groups,
+        memories,
+        proof_only(@counts.shapes),
+      ) {
+        return none
+      }
     }
 
     if groups.size > max_tag_values { return none }
   }
 
   for instance in tagged {
+    invariant were_seen_with(memories, @type_number, offset, tag_offset, groups)
+
     edit group = groups.get_or_insert(instance.word(tag_offset), Evidence {})
     aim = instance.aim(offset)
     group.tally.add(aim)
-    if aim.is_invalid { group.offer(instance.witness(offset)) }
+    if aim.is_invalid {
+      group.offer(instance.witness(offset))
+      proof whole.instance_shows(instance, memories, @type_number, offset)
+      proof whole.instance_shows(instance, memories, @type_number, tag_offset)
+    }
+
     if groups.size > max_tag_values { return none }
   }
 

@@ -17,9 +17,9 @@ test "the random games have tags among the counted shapes, and among the kept bl
     for number, layout in learn(digests, counts) {
       if not layout.fields.any(field => field.class is :tagged(_)) { continue }
       counted += Int(
-        counts.shapes[1..].any(shape => shape.type_number == number and shape.size > 1)
+        counts.shapes.list[1..].any(shape => shape.type_number == number and shape.size > 1)
       )
-      kept += Int(digests[0].instances_by_type(0, shortest: 2).has(number))
+      kept += Int(digests[0].instances_by_type(0, 2, counts.memories).has(number))
     }
   }
 

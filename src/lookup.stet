@@ -9,7 +9,7 @@ import ./cells { Target, is_start, no_target }
 import ./evidence { Aim }
 import ./index { Batch, Index, target_for }
 import ./machine { Machine, Span }
-import ./memory { Object, aim_of }
+import ./meaning { Object, aim_of }
 
 // Words are looked up this many at a time, so that the lists between the steps stay in the cache.
 const batch_words = index.most_addresses

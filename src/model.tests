@@ -249,7 +249,7 @@ test "the findings, both traces and the extra garbage match the model" (seed: u3
     blocks = List.filled_by(cautious.size, at => at)
     expect blocks.map(at => bits.has(traces.refined, at)) == refined
     expect blocks.map(at => refined[at] or bits.has(traces.extra, at)) == cautious
-    extras = garbage.list_extra(digests[i], counts.shapes, graph, traces, blocks.size)
+    extras = garbage.list_extra(digests[i], counts.shapes.list, graph, traces, blocks.size)
     expect extras.map(extra => Int(extra.block)).sorted()
       == blocks.filter(at => cautious[at] and not refined[at])
   }

@@ -3,6 +3,7 @@
 
 import ./evidence { Aim, Witness }
 import ./lookup { margin }
+import ./meaning { Memory, has_word, was_seen }
 import ./rows { Observed }
 
 // A block has a position in its snapshot, and the words after its head begin at `first`.
@@ -11,10 +12,32 @@ pub data Kept { position: u32, type_number: u32, size: u32, head: u32, first: u3
 // These are the blocks of one segment, in order. Each word has an aim.
 pub type Whole { pub readonly blocks: List<Kept>, words: List<u32>, aims: List<Aim> }
 
+// Whether these are the type and size of the block at its position, and its words and their aims.
+pub spec fn Whole.has(self, memory: Memory, block: Kept) -> Bool {
+  memory.objects.get(block.position) is some(object)
+    and object.type_number == block.type_number
+    and object.words.size == block.size
+    and block.head <= block.size
+    and block.first + block.size - block.head <= @words.size
+    and @aims.size == @words.size
+    and every offset in Int(block.head)..Int(block.size) {
+      at = block.first + offset - block.head
+      @words[at] == object.words[offset] and @aims[at] == memory.aim_of(object.words[offset])
+    }
+}
+
+pub spec fn Whole.is_true(self, memory: Memory) -> Bool {
+  every block in @blocks { @has(memory, block) }
+}
+
 // A block's position in its segment, and the size of its head.
 pub data Chosen { at: Int, head: Size }
 
 pub fn Whole.of(observed: Observed, chosen: [Chosen]) -> Whole {
+  proved require observed.is_true()
+  spec memory = observed.memories[observed.snapshot]
+  claim result.is_true(memory)
+
   segment = observed.segment
   word_count = chosen.sum(it => segment.words_of(it.at).size - it.head)
   var whole = Whole { blocks: [], words: [], aims: [] }
@@ -22,6 +45,9 @@ pub fn Whole.of(observed: Observed, chosen: [Chosen]) -> Whole {
   whole.words.reserve_exact(word_count)
   whole.aims.reserve_exact(word_count)
   for Chosen { at, head } in chosen {
+    invariant whole.is_true(memory) and whole.aims.size == whole.words.size
+
+    spec before = whole
     block = segment.block(at)
     (from, to) = (block.first + head, Int(block.first) + block.size)
     whole.blocks.push(Kept {
@@ -34,13 +60,20 @@ pub fn Whole.of(observed: Observed, chosen: [Chosen]) -> Whole {
 
     whole.words.extend(segment.words[from..to])
     whole.aims.extend(observed.aims[margin + from..margin + to])
+    prove every it in before.blocks { whole.has(memory, it) } by { prove before.has(memory, it) }
+    prove memory.objects[observed.first_block + at].words == segment.words[block.first..to]
+    prove whole.has(memory, whole.blocks[before.blocks.size])
   }
 
   whole
 }
 
 pub fn Whole.block_at(self, position: Int) -> Kept {
-  @blocks[@blocks.partition_point(block => block.position < position)]
+  claim @blocks.has(result) and result.position == position
+
+  found = @blocks[@blocks.partition_point(block => block.position < position)]
+  if found.position != position { panic("a block that has no shape was kept") }
+  found
 }
 
 pub fn Whole.word(self, block: Kept, offset: Int) -> u32 {
@@ -50,7 +83,63 @@ pub fn Whole.word(self, block: Kept, offset: Int) -> u32 {
 // A kept block, with the words after its head and their aims.
 pub data Instance { snapshot: u32, block: u32, head: Size, words: [u32], aims: [Aim] }
 
-pub fn Whole.instance(self, snapshot: u32, block: Kept) -> Instance {
+// Whether it's a block of this type, with the right words and aims.
+pub spec fn Instance.is_of(self, memories: [Memory], type_number: u32) -> Bool {
+  opaque
+
+  memories.get(@snapshot) is some(memory)
+    and memory.objects.get(@block) is some(object)
+    and object.type_number == type_number
+    and object.words.size == @head + @words.size
+    and @aims.size == @words.size
+    and every i, word in @words {
+      word == object.words[@head + i] and @aims[i] == memory.aim_of(word)
+    }
+}
+
+pub spec fn are_grouped(memories: [Memory], groups: Map<u32, List<Instance>>) -> Bool {
+  every type_number, instances in groups { are_of(memories, type_number, instances) }
+}
+
+pub spec fn are_of(memories: [Memory], type_number: u32, instances: [Instance]) -> Bool {
+  every it in instances { it.is_of(memories, type_number) }
+}
+
+pub proof fn instance_shows(instance: Instance, memories: [Memory], type_number: u32, offset: Int) {
+  require instance.is_of(memories, type_number), 0 <= offset - instance.head < instance.words.size
+  claim instance.aims.size == instance.words.size
+  claim every value: u32 {
+    has_word(
+      memories,
+      Witness { snapshot: instance.snapshot, block: instance.block, value },
+      offset,
+      instance.words[offset - instance.head],
+    )
+  }
+
+  claim if instance.aims[offset - instance.head] is :stray | :nowhere {
+    was_seen(memories, type_number, offset, Witness {
+      snapshot: instance.snapshot,
+      block: instance.block,
+      value: instance.words[offset - instance.head],
+    })
+  }
+
+  unfold instance.is_of(memories, type_number)
+}
+
+pub fn Whole.instance(
+  self,
+  snapshot: u32,
+  block: Kept,
+  memories: ProofOnly<List<Memory>>,
+) -> Instance {
+  claim if memories.get(snapshot) is some(memory) and @has(memory, block) {
+    result.is_of(memories, block.type_number)
+  } by {
+    unfold result.is_of(memories, block.type_number)
+  }
+
   (from, to) = (Int(block.first), Int(block.first) + block.size - block.head)
   Instance {
     snapshot,

@@ -221,7 +221,7 @@ proof fn objects_are_between(objects: [Object], segments: [Segment]) {
         <= segments[segments.size - 1].end_of(segments[segments.size - 1].addresses.size - 1)
   }
 
-  memory.objects_are_few(objects, objects.size)
+  meaning.objects_are_few(objects, objects.size)
   if segments.size > 0 {
     prove is_run_of(objects, 0, segments[0]) and objects[0 + 0].address == segments[0].addresses[0]
     last = segments[segments.size - 1]
@@ -229,13 +229,13 @@ proof fn objects_are_between(objects: [Object], segments: [Segment]) {
     prove is_run_of(objects, first, last)
     prove objects[first + (last.addresses.size - 1)].end() == last.end_of(last.addresses.size - 1)
     prove every i in 1..objects.size { objects[0].end() <= objects[i].address } by {
-      memory.objects_rise(objects, 0, i)
+      meaning.objects_rise(objects, 0, i)
     }
 
     prove every i in 0..objects.size - 1 {
       objects[i].end() <= objects[objects.size - 1].address
     } by {
-      memory.objects_rise(objects, i, objects.size - 1)
+      meaning.objects_rise(objects, i, objects.size - 1)
     }
   }
 }
@@ -259,10 +259,10 @@ proof fn segments_have_extents(
   prove every i, it in objects {
     has_cells(pages, low, it.address / 4096, (it.end() - 1) / 4096)
   } by {
-    k = memory.segment_with(segments, i, segments.size)
+    k = meaning.segment_with(segments, i, segments.size)
     first = first_block_of(segments, k)
     prove is_run_of(objects, first, segments[k])
-    prove objects[first + (i - first)] == memory.object_in(segments[k], i - first)
+    prove objects[first + (i - first)] == meaning.object_in(segments[k], i - first)
     block_has_cells(segments[k], runs[k], pages, low, i - first)
   }
 
@@ -314,7 +314,7 @@ proof fn extents_are_in_order(objects: [Object], pages: [u32], low: u32) {
   prove every j in 0..extents.size {
     every i in 0..j { extents[i].end <= extents[j].start }
   } by {
-    memory.objects_rise(objects, i, j)
+    meaning.objects_rise(objects, i, j)
     prove page_at(pages, low, objects[j].address / 4 / 1024) != 0
     extent_has_word(objects[i], pages, low, objects[j].address / 4)
   }
@@ -435,7 +435,7 @@ proof fn cells_have_targets(objects: [Object], pages: [u32], table: [Cell], low:
 
   claim has_targets(pages, table, low, objects)
 
-  memory.objects_are_few(objects, objects.size)
+  meaning.objects_are_few(objects, objects.size)
   blocks = Blocks { extents, from: 0, to: extents.size }
   prove every address: u32 { has_target(pages, table, low, objects, address) } by {
     cell_has_place(pages, low, address)
@@ -445,7 +445,7 @@ proof fn cells_have_targets(objects: [Object], pages: [u32], table: [Cell], low:
     target = target_in(u32.wrap(cell), u32(cell >> 32), address)
     if target != no_target {
       extent_has_word(objects[target / 2], pages, low, address / 4)
-      memory.owner_is(objects, target / 2, address)
+      meaning.owner_is(objects, target / 2, address)
     } else if owner_of(objects, address) is some(at) {
       extent_has_word(objects[at], pages, low, address / 4)
       prove extents[at].start <= place < extents[at].end

@@ -1,9 +1,9 @@
 // What a snapshot holds, and what its words point at. This is the plain statement that the claims
 // about the fast code are made in, and none of it is built.
 
-part proofs/memory
+part proofs/meaning
 
-import ./evidence { Aim }
+import ./evidence { Aim, Evidence, Witness }
 import ./machine { Machine }
 import ./segment { Segment, are_sound }
 
@@ -63,6 +63,62 @@ pub spec fn Memory.aim_of(self, word: u32) -> Aim { aim_of(@objects, @machine, w
 // The block that the word would keep alive, if it were a link.
 pub spec fn Memory.target_of(self, word: u32) -> Int? {
   if @aim_of(word) is :start | :middle { owner_of(@objects, word) } else { none }
+}
+
+// Whether the witness's block has this word at this offset.
+pub spec fn has_word(memories: [Memory], witness: Witness, offset: Int, word: u32) -> Bool {
+  memories.get(witness.snapshot) is some(memory)
+    and memory.objects.get(witness.block) is some(object)
+    and object.words.get(offset) == word
+}
+
+// Whether the witness's block is of this type and has its value at this offset, and that value
+// can't be a valid link in its snapshot.
+pub spec fn was_seen(memories: [Memory], type_number: u32, offset: Int, witness: Witness) -> Bool {
+  has_word(memories, witness, offset, witness.value)
+    and memories[witness.snapshot].objects[witness.block].type_number == type_number
+    and memories[witness.snapshot].aim_of(witness.value) is :stray | :nowhere
+}
+
+// Whether each field's witness was seen there. The first field is at offset `first`.
+pub spec fn were_seen(
+  memories: [Memory],
+  type_number: u32,
+  first: Int,
+  fields: [Evidence],
+) -> Bool {
+  every i, field in fields {
+    if field.witness is some(witness) { was_seen(memories, type_number, first + i, witness) }
+  }
+}
+
+// Whether the witness, if there is one, was seen in this field with this tag beside it.
+pub spec fn was_seen_with(
+  memories: [Memory],
+  type_number: u32,
+  offset: Int,
+  tag_offset: Int,
+  tag: u32,
+  witness: Witness?,
+) -> Bool {
+  if witness is some(it) {
+    was_seen(memories, type_number, offset, it) and has_word(memories, it, tag_offset, tag)
+  } else {
+    true
+  }
+}
+
+// The same for the evidence under each tag.
+pub spec fn were_seen_with(
+  memories: [Memory],
+  type_number: u32,
+  offset: Int,
+  tag_offset: Int,
+  groups: Map<u32, Evidence>,
+) -> Bool {
+  every tag, group in groups {
+    was_seen_with(memories, type_number, offset, tag_offset, tag, group.witness)
+  }
 }
 
 // Whether the blocks are aligned, not empty, within memory, in order and apart.

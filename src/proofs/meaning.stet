@@ -1,4 +1,4 @@
-part of memory
+part of meaning
 
 pub proof fn objects_are_the_blocks(segments: [Segment]) {
   require are_sound(segments)
