@@ -1,7 +1,7 @@
 // What was learned about each type, and the rules for choosing a field's tag.
 
 import ./evidence { Tally, Verdict }
-import ./meaning { Memory, was_seen, was_seen_with }
+import ./meaning { Memory, Object, was_seen, was_seen_with }
 
 pub type Class = untagged(Verdict) | tagged(Split)
 pub data Field { tally: Tally, class: Class }
@@ -65,5 +65,25 @@ pub spec fn Split.is_justified(self, memories: [Memory], type_number: u32, offse
     if case.verdict is :data(witness) {
       was_seen_with(memories, type_number, offset, @tag_offset, case.tag, witness)
     }
+  }
+}
+
+pub spec fn class_of(layouts: Layouts, type_number: u32, offset: Int) -> Class? {
+  layout = try layouts.get(type_number)
+  layout.fields.get(offset)?.class
+}
+
+pub spec fn Split.calls_data(self, tag: u32) -> Bool {
+  any case in @cases { case.tag == tag and case.verdict is :data(_) }
+}
+
+// Doubtful fields aren't data. Nor is a tagged field without its tag, or anything that the layouts
+// don't mention.
+pub spec fn is_called_data(layouts: Layouts, object: Object, offset: Int) -> Bool {
+  match class_of(layouts, object.type_number, offset) {
+    some(:untagged(verdict)) => verdict is :data(_)
+    some(:tagged(split)) =>
+      object.words.get(split.tag_offset) is some(tag) and split.calls_data(tag)
+    none => false
   }
 }

@@ -1,24 +1,77 @@
 // Turns a digest's targets into the edges of a graph, and marks those that were called data.
 
+part proofs/graph
+
 import masks
 import parallel
-import ./census { Census, TagSlot }
-import ./digest { Counts, Digest, Part, span_for }
-import ./findings { Layout, Layouts }
+import ./bits { is_set, rank }
 import ./cells { block_of }
-import ./packed { Packed }
+import ./census { Census, TagSlot, tags_before }
+import ./digest { Counts, Digest, Part, span_for, span_of }
+import ./findings { Layout, Layouts, class_of, is_called_data }
+import ./index { target_for }
+import ./lookup
+import ./meaning { Memory, Object }
+import ./packed { Packed, limit_of }
 import ./roster { Entry, shape_in }
-import ./shapes { Shape, row_words }
+import ./segment { Segment }
+import ./shapes { Shape, no_column, row_words }
 import ./whole { Kept, Whole }
 
 // An edge is a target, whose block is raised by the graph's `span` if its word was called data.
-pub type Graph { pub readonly span: Size, pub readonly parts: List<Edges> }
+pub type Graph {
+  pub readonly span: Size,
+  pub readonly parts: List<Edges>,
+  pub readonly layouts: ProofOnly<Layouts>,
+}
 
 // A part's block i has the edges from `firsts[i]` up to `firsts[i + 1]`.
 pub data Edges {
   firsts: List<u32>,
   edges: Packed,
-  lowest_held: u32,  // the lowest block that a data word points at
+  lowest_held: u32,  // no data word points at a lower block
+}
+
+// Whether there's an edge for just the words that have a target, in order, and it's raised just
+// if its word was called data.
+pub spec fn Edges.are_of(self, source: Part, memory: Memory, layouts: Layouts) -> Bool {
+  opaque
+
+  (of, pointers) = (source.source.segment, source.pointers)
+  @firsts.size == of.firsts.size
+    and (every at, first in of.firsts { @firsts[at] == rank(pointers, first) })
+    and @edges.numbers.size == rank(pointers, of.words.size)
+    and every at, word in of.words {
+      is_data = is_data_word(source.first_block, of, memory, layouts, at)
+      target = target_for(memory.objects, word)
+      if is_set(pointers, at) {
+        @edges.numbers.get(rank(pointers, at))
+            == target + (if is_data { 2 * span_of(memory) } else { 0 })
+          and (not is_data or @lowest_held <= target / 2)
+      }
+    }
+}
+
+// Whether this word of a segment was called data.
+pub spec fn is_data_word(
+  first_block: Int,
+  of: Segment,
+  memory: Memory,
+  layouts: Layouts,
+  at: Int,
+) -> Bool {
+  opaque
+
+  if not (of.is_laid_out() and 0 <= at < of.words.size) { return false }
+  block = segment.block_with(of, at, of.addresses.size)
+  memory.objects.get(first_block + block) is some(object)
+    and is_called_data(layouts, object, at - of.firsts[block])
+}
+
+pub spec fn Graph.is_of(self, source: Digest) -> Bool {
+  @span == span_of(source.memory)
+    and @parts.size == source.parts.size
+    and every k, edges in @parts { edges.are_of(source.parts[k], source.memory, @layouts) }
 }
 
 // Which words of a type are data. `always` has a bit for each.
@@ -38,45 +91,104 @@ type ShapeRule {
 // The tag is this one of the block's tags, and `data_slots` has a bit for each that means data.
 type TaggedSlot { offset: Size, tag: Size, data_slots: u64 }
 
-pub type Rules { by_type: Map<u32, Rule>, by_worker: List<List<ShapeRule>> }
+pub type Rules {
+  by_type: Map<u32, Rule>,
+  by_worker: List<List<ShapeRule>>,
+  pub readonly layouts: ProofOnly<Layouts>,
+  pub readonly counts: ProofOnly<Counts>,
+}
+  claim are_rules_of(@by_type, @layouts) and @by_worker.size == @counts.censuses.size
+  claim every k, rules in @by_worker {
+    are_shape_rules(rules, @counts.shapes.list, @layouts, @counts.censuses[k])
+  }
 
 pub fn Rules.of(layouts: Layouts, counts: Counts) -> Rules {
-  var by_type = Map<u32, Rule>()
-  for number, layout in layouts { by_type[number] = rule_of(layout) }
-  by_worker = counts.censuses.map(census => {
-    counts.shapes.list.map(shape => shape_rule(shape, by_type.get(shape.type_number), census))
-  })
+  claim identical(result.layouts, layouts) and identical(result.counts, counts)
 
-  Rules { by_type, by_worker }
+  var by_type = Map<u32, Rule>()
+  for number, layout in layouts {
+    invariant every key, rule in by_type { layouts.has(key) and rule.is_for(layouts, key) }
+    invariant every key, _ in layouts { _rest.has(key) or by_type.has(key) }
+
+    by_type[number] = rule_of(layout, proof_only(layouts), number)
+  }
+
+  known: ProofOnly<Layouts> = proof_only(layouts)
+  by_worker = counts.censuses.map(census => shape_rules(counts.shapes, by_type, census, known))
+  Rules { by_type, by_worker, layouts: known, counts: proof_only(counts) }
 }
 
-fn shape_rule(shape: Shape, of_type: read Rule?, census: Census) -> ShapeRule {
+fn shape_rules(
+  all: shapes.Shapes,
+  by_type: Map<u32, Rule>,
+  counter: Census,
+  layouts: ProofOnly<Layouts>,
+) -> List<ShapeRule> {
+  proved require are_rules_of(by_type, layouts)
+  claim are_shape_rules(result, all.list, layouts, counter)
+
+  all.list.map(shape => shape_rule(shape, by_type, counter, layouts))
+}
+
+fn shape_rule(
+  shape: Shape,
+  by_type: Map<u32, Rule>,
+  counter: Census,
+  layouts: ProofOnly<Layouts>,
+) -> ShapeRule {
+  require shape.size <= row_words
+  proved require are_rules_of(by_type, layouts)
+  claim result.is_for(shape, layouts, counter) by { unfold result.is_for(shape, layouts, counter) }
+
   words = low_bits(shape.size)
   tag_count = shape.columns_before(row_words)
-  var made = ShapeRule { size: shape.size, tag_count, words }
-  rule = of_type else return made
-  made.always = rule.always[0] & words
-  for field in rule.tagged {
+  rule = by_type.get(shape.type_number) else return ShapeRule { size: shape.size, tag_count, words }
+  proof unfold rule.is_for(layouts, shape.type_number)
+  var tagged = List<TaggedSlot>()
+  for i, field in rule.tagged {
+    invariant every it in tagged { it.is_for(shape, layouts, counter) }
+    invariant every n in 0..i {
+      max(rule.tagged[n].offset, rule.tagged[n].tag_offset) >= shape.size
+        or any it in tagged { it.offset == rule.tagged[n].offset }
+    }
+
     if max(field.offset, field.tag_offset) >= shape.size { continue }
-    made.tagged.push(TaggedSlot {
+    tagged.push(TaggedSlot {
       offset: field.offset,
       tag: shape.columns_before(field.tag_offset),
-      data_slots: census.slots_with(shape.columns[field.tag_offset], field.data_tags),
+      data_slots: counter.slots_with(shape.columns[field.tag_offset], field.data_tags),
     })
   }
 
-  made.is_simple = shape.size > 0 and made.tagged.is_empty()
-  made
+  always = rule.always[0] & words
+  prove every k in 0..32 {
+    has_bit(always, k) == (has_bit(rule.always[0], k) and has_bit(words, k))
+  }
+
+  is_simple = shape.size > 0 and tagged.is_empty()
+  ShapeRule { size: shape.size, tag_count, words, always, tagged, is_simple }
 }
 
-fn rule_of(layout: Layout) -> Rule {
+fn rule_of(layout: Layout, layouts: ProofOnly<Layouts>, type_number: u32) -> Rule {
+  proved require layouts.get(type_number) == layout
+  claim result.is_for(layouts, type_number) by { unfold result.is_for(layouts, type_number) }
+
   var rule = Rule { always: List.filled(layout.fields.size.ceil_div(32), u32(0)), tagged: [] }
+  proof zero_has_no_bits()
   for offset, field in layout.fields {
+    invariant layout.fields.size <= 32 * rule.always.size
+      and rule.covers(layouts, type_number, offset)
+
+    prove class_of(layouts, type_number, offset) == field.class
     match field.class {
-      :untagged(:data(_)) => rule.always[offset / 32] |= u32(1) << (offset % 32)
+      :untagged(:data(_)) => {
+        proof set_bit_if32(rule.always[offset / 32], offset % 32, true)
+        rule.always[offset / 32] |= u32(1) << (offset % 32)
+      }
       :untagged(_) => {}
       :tagged(split) => {
         data_tags = split.cases.filter(case => case.verdict is :data(_)).map(case => case.tag)
+        prove every tag: u32 { data_tags.has(tag) == split.calls_data(tag) }
         rule.tagged.push(Tagged { offset, tag_offset: split.tag_offset, data_tags })
       }
     }
@@ -86,26 +198,100 @@ fn rule_of(layout: Layout) -> Rule {
 }
 
 // The targets move from the digest to the graph.
-pub fn Graph.of(edit digest: Digest, rules: Rules) -> Graph {
-  span = span_for(digest.block_count())
+pub fn Graph.of(edit source: Digest, rules: Rules) -> Graph {
+  spec list = rules.counts.shapes.list
+  proved require source.is_true(list) and source.can_be_traced(rules.counts.censuses)
+
+  // A word's edge is raised just if that word was called data.
+  claim result.is_of(source) and identical(result.layouts, rules.layouts)
+  claim source.is_true(list) and identical(source.memory, old source.memory)
+
+  span = span_for(source.block_count())
   var parts =
-    List.filled(digest.parts.size, Edges { firsts: [], edges: no_edges(), lowest_held: 0 })
-  edit sources = digest.parts[..]
-  parallel.each_index(parts.size, k => { parts[k] = edges_of(edit sources[k], rules, u32(span)) })
-  Graph { span, parts }
+    List.filled(source.parts.size, Edges { firsts: [], edges: no_edges(), lowest_held: 0 })
+  memory = source.memory
+  edit sources = source.parts[..]
+  spec before = sources
+  parallel.each_index(parts.size, k => {
+    invariant every j in k..parts.size { identical(sources[j], before[j]) }
+    invariant every j in 0..k {
+      sources[j].is_true(memory, list)
+        and sources[j].first_block == before[j].first_block
+        and sources[j].roster.entries == before[j].roster.entries
+        and parts[j].are_of(sources[j], memory, rules.layouts)
+    }
+
+    parts[k] = edges_of(edit sources[k], rules, u32(span), memory)
+  })
+
+  Graph { span, parts, layouts: rules.layouts }
 }
 
 fn no_edges() -> Packed { Packed.of([], 1) }
 
+fn edges_of(edit source: Part, rules: Rules, span: u32, memory: ProofOnly<Memory>) -> Edges {
+  spec list = rules.counts.shapes.list
+  spec censuses = rules.counts.censuses
+  proved require source.is_true(memory, list)
+    and source.has_targets(memory)
+    and span == span_of(memory)
+  proved require source.worker < censuses.size and source.has_tags(censuses[source.worker])
+  claim result.are_of(source, memory, rules.layouts) and source.is_true(memory, list)
+  claim source.first_block == old source.first_block
+    and source.roster.entries == old source.roster.entries
+
+  spec scene = Scene {
+    source,
+    memory,
+    layouts: rules.layouts,
+    list,
+    counter: censuses[source.worker],
+  }
+
+  spec words = source.source.segment.words
+  proof scene_is_true(scene, rules.counts.shapes)
+  (firsts, data_words) = find_data(source, rules, proof_only(scene))
+  proof lookup.target_is_at_rank(memory.objects, memory.machine, words, source.pointers, words.size)
+  proof digest.targets_fit(memory, words)
+  prove words[..words.size] == words
+  proof bits.rank_skips(source.pointers, words.size, 8 * source.pointers.size)
+  var edges = replace(edit source.targets, no_edges())
+  lowest_held = mark_edges(source.pointers, data_words, span, edit edges)
+  made = Edges { firsts, edges, lowest_held }
+  prove made.are_of(source, memory, rules.layouts) by {
+    unfold made.are_of(source, memory, rules.layouts)
+  }
+
+  prove source.is_true(memory, list) by {
+    unfold scene.source.is_true(memory, list)
+    unfold source.is_true(memory, list)
+  }
+
+  made
+}
+
 // How far a pass over a part's blocks has got.
 type Progress { block: Size = 0, word: Size = 0, tag: Size = 0 }
 
-simd fn edges_of(edit source: Part, rules: Rules, span: u32) -> Edges {
+// Returns each block's first edge, and a bit for each word that was called data.
+simd fn find_data(source: Part, rules: Rules, scene: ProofOnly<Scene>) -> (List<u32>, List<u64>) {
+  proved require scene.is_true()
+    and identical(scene.source, source)
+    and identical(scene.layouts, rules.layouts)
+  proved require source.worker < rules.by_worker.size
+    and scene.has_rules(rules.by_worker[source.worker])
+  spec of = source.source.segment
+  claim result.0.size == of.firsts.size and scene.has_firsts(result.0, of.addresses.size)
+  claim scene.has_data(result.1, of.words.size)
+
   var firsts = List.filled(source.block_count() + 1, u32(0))
   var data_words = List.filled(source.word_count / 64 + 2, u64(0))
   var at = Progress {}, whole_count = 0
   by_shape = rules.by_worker[source.worker][..]
+  proof zero_has_no_bits()
   loop {
+    invariant firsts.size == of.firsts.size and scene.has_reached(at, firsts, data_words)
+
     at = add_simple(
       source.roster.entries,
       by_shape,
@@ -113,18 +299,36 @@ simd fn edges_of(edit source: Part, rules: Rules, span: u32) -> Edges {
       at,
       edit firsts,
       edit data_words,
+      scene,
     )
     shape = shape_in(source.roster.entries.get(at.block) else break)
+    spec (before, object) = (data_words, scene.object(at.block))
+    proof block_is_known(scene, by_shape, at.block)
     var size = by_shape[shape].size
     if shape == shapes.whole {
       block = source.whole.blocks[whole_count]
-      mark_whole(rules.by_type[block.type_number], source.whole, block, at.word, edit data_words)
+      if block.position != source.first_block + at.block {
+        panic("a block that has no shape was kept")
+      }
+
+      prove source.whole.has(scene.memory, block)
+      mark_whole(
+        rules.by_type[block.type_number],
+        source.whole,
+        block,
+        at.word,
+        edit data_words,
+        scene,
+      )
       size = block.size
       whole_count += 1
     } else {
-      add_bits(edit data_words, at.word, by_shape[shape].data_in(source.tags[at.tag..]))
+      mask = by_shape[shape].data_in(source.tags[at.tag..])
+      proof mask_is_data(scene, by_shape, at.block, mask)
+      add_bits(edit data_words, at.word, mask)
     }
 
+    proof data_is_added(scene, at.block, before, data_words)
     firsts[at.block + 1] = firsts[at.block] + count_bits(source.pointers, at.word, size)
     at = Progress {
       block: at.block + 1,
@@ -133,9 +337,7 @@ simd fn edges_of(edit source: Part, rules: Rules, span: u32) -> Edges {
     }
   }
 
-  var edges = replace(edit source.targets, no_edges())
-  lowest_held = mark_edges(source.pointers, data_words, span, edit edges)
-  Edges { firsts, edges, lowest_held }
+  (firsts, data_words)
 }
 
 // Counts the edges and marks the data words of each block, up to one that isn't simple.
@@ -146,15 +348,30 @@ simd fn add_simple(
   from: Progress,
   edit firsts: [u32],
   edit data_words: [u64],
+  scene: ProofOnly<Scene>,
 ) -> Progress {
   require firsts.size > entries.size
+  proved require scene.is_true()
+    and scene.has_rules(rules)
+    and scene.has_reached(from, firsts, data_words)
+  proved require entries == scene.source.roster.entries and pointers == scene.source.pointers
+  claim scene.has_reached(result, firsts, data_words)
 
   var word: Int = from.word, tag: Int = from.tag, edge_count = firsts[from.block]
   for block in from.block..entries.size {
+    invariant scene.is_at(block, word, tag)
+      and scene.has_firsts(firsts, block)
+      and scene.has_data(data_words, word)
+    invariant edge_count == rank(pointers, word)
+
     rule = rules[shape_in(entries[block])]
     if not rule.is_simple { return Progress { block, word, tag } }
+    spec before = data_words
+    proof block_is_known(scene, rules, block)
+    proof mask_is_data(scene, rules, block, rule.always)
     add_bits(edit data_words, word, rule.always)
-    edge_count += u32((bits_at(pointers, word) & rule.words).count_ones())
+    proof data_is_added(scene, block, before, data_words)
+    edge_count += u32(count_row(pointers, word, rule.words, proof_only(rule.size)))
     firsts[block + 1] = edge_count
     word += rule.size
     tag += rule.tag_count
@@ -165,9 +382,15 @@ simd fn add_simple(
 
 // Returns a bit for each data word of the block whose tags these begin with.
 fn ShapeRule.data_in(self, tags: [TagSlot]) -> u32 {
+  claim @gives(tags, @tagged.size, result)
+
   var mask = @always
-  for field in @tagged {
-    mask |= u32((field.data_slots >> Int(tags[field.tag])) & 1) << field.offset
+  for i, field in @tagged {
+    invariant @gives(tags, i, mask)
+
+    is_data = (field.data_slots >> Int(tags[field.tag])) & 1 == 1
+    proof set_bit_if32(mask, min(field.offset, 31), is_data)
+    mask |= u32(Int(is_data)) << field.offset
   }
 
   mask
@@ -175,54 +398,173 @@ fn ShapeRule.data_in(self, tags: [TagSlot]) -> u32 {
 
 // Marks the data words of a block whose first word is `at`. A tagged field without its tag isn't
 // data.
-inline fn mark_whole(rule: Rule, kept: Whole, block: Kept, at: Int, edit data_words: [u64]) {
+inline fn mark_whole(
+  rule: Rule,
+  kept: Whole,
+  block: Kept,
+  at: Int,
+  edit data_words: [u64],
+  scene: ProofOnly<Scene>,
+) {
+  proved require rule.is_for(scene.layouts, block.type_number) and kept.has(scene.memory, block)
+  spec object = scene.memory.objects[block.position]
+  claim adds_data(old data_words, data_words, at, scene.layouts, object)
+
   size = Int(block.size)
+  proof unfold rule.is_for(scene.layouts, block.type_number)
   for done in 0..size by 32 {
-    mask = rule.always[done / 32] & low_bits(min(size - done, 32))
+    invariant every i in 0..64 * data_words.size {
+      is_marked(data_words, i)
+        == (is_marked(old data_words, i)
+          or (0 <= i - at < min(done, size)
+            and is_always_data(scene.layouts, block.type_number, i - at)))
+    }
+
+    words = low_bits(min(size - done, 32))
+    mask = rule.always[done / 32] & words
+    prove every k in 0..32 {
+      has_bit(mask, k) == (has_bit(rule.always[done / 32], k) and has_bit(words, k))
+    }
+
+    prove every k in 0..32 {
+      has_bit(mask, k)
+        == (done + k < size and is_always_data(scene.layouts, block.type_number, done + k))
+    } by {
+      prove (done + k) / 32 == done / 32 and (done + k) % 32 == k
+    }
+
     add_bits(edit data_words, at + done, mask)
   }
 
-  for field in rule.tagged {
-    if field.offset >= size { break }
-    if field.tag_offset < size and field.data_tags.has(kept.word(block, field.tag_offset)) {
-      add_bits(edit data_words, at + field.offset, 1)
+  spec untagged = data_words
+  for n, field in rule.tagged {
+    invariant every i in 0..64 * data_words.size {
+      is_marked(data_words, i)
+        == (is_marked(untagged, i)
+          or (0 <= i - at < size
+            and is_called_data(scene.layouts, object, i - at)
+            and any j in 0..n { rule.tagged[j].offset == i - at }))
     }
+
+    if field.offset >= size { break }
+    is_data = field.tag_offset < size and field.data_tags.has(kept.word(block, field.tag_offset))
+    prove is_data == is_called_data(scene.layouts, object, field.offset)
+    if is_data { add_bits(edit data_words, at + field.offset, 1) }
   }
 }
 
 // Raises the edges of the data words, and returns the lowest block that they point at.
-inline fn mark_edges(pointers: [u8], data_words: [u64], span: u32, edit edges: Packed) -> u32 {
+simd fn mark_edges(pointers: [u8], data_words: [u64], span: u32, edit edges: Packed) -> u32 {
+  spec targets = old edges.numbers
+  proved require pointers.size % 8 == 0 and edges.numbers.size == rank(pointers, 8 * pointers.size)
+  proved require 4 * span <= limit_of(edges.width)
+    and every target in edges.numbers { 0 <= target < 2 * span }
+  claim are_raised(pointers, data_words, span, targets, edges.numbers, 8 * pointers.size, result)
+
   var earlier = 0, lowest = span
+  prove are_raised(pointers, data_words, span, targets, targets, 0, lowest) by {
+    prove every at in 0..8 * pointers.size {
+      if is_set(pointers, at) { rank(pointers, at) < targets.size }
+    } by {
+      bits.rank_grows(pointers, at, 8 * pointers.size)
+    }
+  }
+
   for i in 0..pointers.size / 8 {
+    invariant earlier == rank(pointers, 64 * i) and edges.width == old edges.width
+    invariant are_raised(pointers, data_words, span, targets, edges.numbers, 64 * i, lowest)
+
     row = pointers.load_le64(8 * i)
     var marked = row & data_words[i]
+    spec var from = 64 * i
+    proof bits.word_has_bits(pointers, 8 * i)
+    prove every k in 0..64 {
+      has_bit(marked, k) == (has_bit(row, k) and has_bit(data_words[i], k))
+    }
+
     while marked != 0 {
+      invariant 64 * i <= from <= 64 * i + 64 and edges.width == old edges.width
+      invariant are_raised(pointers, data_words, span, targets, edges.numbers, from, lowest)
+      invariant every k in 0..64 {
+        has_bit(marked, k)
+          == (64 * i + k >= from
+            and is_set(pointers, 64 * i + k)
+            and is_marked(data_words, 64 * i + k))
+      }
+
+      spec word = 64 * i + masks.first_set_bit(marked)
+      prove every n in from..word {
+        not has_bit(marked, n - 64 * i) and not (is_set(pointers, n) and is_marked(data_words, n))
+      }
+
+      proof ones_up_to_first(row, marked)
+      proof bits.rank_in_word(pointers, 8 * i, masks.first_set_bit(marked) + 1)
       at = earlier + (row & (marked ^ (marked - 1))).count_ones() - 1
+      prove at == rank(pointers, word) and is_set(pointers, word) and is_marked(data_words, word)
+      prove edges.numbers.get(at) == targets[at]
+      proof one_is_raised(pointers, data_words, span, targets, edges.numbers, from, word, lowest)
       lowest = min(lowest, block_of(edges.at(at)))
       edges.add_to(at, 2 * span)
       marked = masks.clear_first_set_bit(marked)
+      spec from = word + 1
     }
 
+    prove every n in from..64 * i + 64 {
+      not has_bit(marked, n - 64 * i) and not (is_set(pointers, n) and is_marked(data_words, n))
+    }
+
+    proof bits.rank_in_word(pointers, 8 * i, 64)
     earlier += row.count_ones()
   }
 
   lowest
 }
 
-inline fn low_bits(count: Int) -> u32 { u32((u64(1) << count) - 1) }
+inline fn low_bits(count: Int) -> u32 {
+  require 0 <= count <= 32
+  claim result == (1 << count) - 1
+  claim every k in 0..32 { has_bit(result, k) == (k < count) }
 
-inline fn bits_at(bitmap: [u8], at: Int) -> u32 { u32.wrap(bitmap.load_le64(at >> 3) >> (at & 7)) }
+  u32((u64(1) << count) - 1)
+}
+
+// Counts the set bits among the `size` at this position, for which `mask` has a bit each.
+inline fn count_row(bitmap: [u8], at: Int, mask: u32, size: ProofOnly<Int>) -> Int {
+  proved require 0 < size <= 32 and mask == (1 << size) - 1
+  claim result == rank(bitmap, at + size) - rank(bitmap, at)
+
+  row = bitmap.load_le64(at >> 3) >> (at & 7)
+  proof row_is_counted(bitmap, at, size)
+  (row & u64(mask)).count_ones()
+}
 
 inline fn count_bits(bitmap: [u8], at: Int, size: Int) -> u32 {
+  proved require size >= 0
+  claim result == rank(bitmap, at + size) - rank(bitmap, at)
+
   var count = 0
   for done in 0..size by 32 {
-    count += (bits_at(bitmap, at + done) & low_bits(min(size - done, 32))).count_ones()
+    invariant count == rank(bitmap, at + min(done, size)) - rank(bitmap, at)
+
+    in_row = min(size - done, 32)
+    count += count_row(bitmap, at + done, low_bits(in_row), proof_only(in_row))
   }
 
   u32(count)
 }
 
 inline fn add_bits(edit bitmap: [u64], at: Int, mask: u32) {
+  claim every i in 0..64 * bitmap.size {
+    is_marked(bitmap, i)
+      == (is_marked(old bitmap, i) or (0 <= i - at < 32 and has_bit(mask, i - at)))
+  }
+
+  proof halves_are_added(
+    bitmap.get(at >> 6) else 0,
+    bitmap.get((at >> 6) + 1) else 0,
+    mask,
+    at & 63,
+  )
   bitmap[at >> 6] |= u64(mask) <<% (at & 63)
   bitmap[(at >> 6) + 1] |= (u64(mask) >> 1) >> (63 - (at & 63))
 }

@@ -4,6 +4,7 @@
 // word is only ruled out as a tag once it has really been seen with too many values.
 
 import parallel
+import ./census
 import ./findings { max_tag_values }
 import ./segment { Segment }
 
@@ -21,6 +22,10 @@ pub data Shape { type_number: u32, size: u32, columns: [u16; row_words] }
 
 // How many of the words before this offset have a column.
 pub fn Shape.columns_before(self, offset: Int) -> Int {
+  claim result == census.tags_before(@columns, offset) by {
+    census.tags_are_counted(@columns, offset)
+  }
+
   @columns[..offset].count(column => column != no_column)
 }
 

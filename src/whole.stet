@@ -10,7 +10,7 @@ import ./rows { Observed }
 pub data Kept { position: u32, type_number: u32, size: u32, head: u32, first: u32 }
 
 // These are the blocks of one segment, in order. Each word has an aim.
-pub type Whole { pub readonly blocks: List<Kept>, words: List<u32>, aims: List<Aim> }
+pub type Whole { pub readonly blocks: List<Kept>, pub readonly words: List<u32>, aims: List<Aim> }
 
 // Whether these are the type and size of the block at its position, and its words and their aims.
 pub spec fn Whole.has(self, memory: Memory, block: Kept) -> Bool {
@@ -77,6 +77,8 @@ pub fn Whole.block_at(self, position: Int) -> Kept {
 }
 
 pub fn Whole.word(self, block: Kept, offset: Int) -> u32 {
+  claim offset >= block.head and @words.get(block.first + offset - block.head) == result
+
   @words[block.first..][offset - block.head]
 }
 

@@ -149,3 +149,43 @@ pub proof fn none_is_between(bitmap: [u8], end: Int, found: [u16], n: Int) {
 
   if to < from { rank_grows(bitmap, to, from - 1) }
 }
+
+// The set bit that has this many before it.
+pub spec fn select(bitmap: [u8], count: Int, end: Int) -> Int {
+  require 0 <= count < rank(bitmap, end)
+  claim 0 <= result < end and is_set(bitmap, result) and rank(bitmap, result) == count
+
+  if rank(bitmap, end - 1) == count { end - 1 } else { select(bitmap, count, end - 1) }
+}
+
+// Two set bits have ranks in the same order.
+pub proof fn rank_orders(bitmap: [u8], at: Int, other: Int) {
+  require is_set(bitmap, at)
+  claim (at < other) == (rank(bitmap, at) < rank(bitmap, other))
+
+  rank_grows(bitmap, min(at, other), max(at, other))
+}
+
+pub proof fn low_ones_are_counted(word: u64, count: Int) {
+  require 0 < count <= 64
+  claim (word & (u64.max_value() >> (64 - count))).count_ones() == count_ones(word, count)
+
+  if count == 64 {
+    prove word & (u64.max_value() >> (64 - count)) == word
+      and word.count_ones() == count_ones(word, 64)
+  } else {
+    prove (word & (u64.max_value() >> (64 - count))).count_ones() == count_ones(word, count) by {
+      cases count
+    }
+  }
+}
+
+// A word with the same bits as some of a bitmap has as many set.
+pub proof fn rank_adds_word(bitmap: [u8], from: Int, word: u64, count: Int) {
+  require 0 <= from,
+    0 <= count <= 64,
+    every k in 0..count { has_bit(word, k) == is_set(bitmap, from + k) }
+  claim rank(bitmap, from + count) == rank(bitmap, from) + count_ones(word, count)
+
+  if count > 0 { rank_adds_word(bitmap, from, word, count - 1) }
+}

@@ -257,3 +257,10 @@ pub proof fn stays_true(
     )
   }
 }
+
+pub proof fn tags_are_counted(columns: [u16], end: Int) {
+  require 0 <= end <= columns.size
+  claim tags_before(columns, end) == columns[..end].count(column => column != no_column)
+
+  if end > 0 { tags_are_counted(columns, end - 1) }
+}

@@ -311,3 +311,28 @@ proof fn zeros_add_nothing(
   prove targets_in(index.objects, machine, zeros) == []
     and middles_in(index.objects, machine, zeros) == []
 }
+
+// A word's target comes after those of the pointers before it.
+pub proof fn target_is_at_rank(
+  objects: [Object],
+  machine: Machine,
+  words: [u32],
+  pointers: [u8],
+  end: Int,
+) {
+  require marks_pointers(objects, machine, words, pointers), 0 <= end <= words.size
+
+  spec targets = targets_in(objects, machine, words[..end])
+  claim targets.size == rank(pointers, end)
+  claim every at in 0..end {
+    if is_set(pointers, at) {
+      targets.get(rank(pointers, at)) == target_for(objects, words[at])
+    }
+  }
+
+  if end > 0 {
+    target_is_at_rank(objects, machine, words, pointers, end - 1)
+    prove words[..end] == words[..end - 1] + [words[end - 1]]
+    words_join(objects, machine, words[..end - 1], [words[end - 1]])
+  }
+}
