@@ -142,6 +142,10 @@ pub fn span_for(block_count: Int) -> Size { block_count.round_up(64) }
 
 // Returns the position of the part that has this block.
 pub fn Digest.part_of(self, block: Int) -> Int {
+  claim if are_consecutive(@parts, @memory.objects.size) and 0 <= block < @memory.objects.size {
+    @parts.get(result) is some(it) and 0 <= block - it.first_block < it.roster.entries.size
+  }
+
   @parts.partition_point(it => it.first_block <= block) - 1
 }
 

@@ -23,6 +23,7 @@ pub type Graph {
   pub readonly span: Size,
   pub readonly parts: List<Edges>,
   pub readonly layouts: ProofOnly<Layouts>,
+  pub readonly shapes: ProofOnly<List<Shape>>,
 }
 
 // A part's block i has the edges from `firsts[i]` up to `firsts[i + 1]`.
@@ -203,7 +204,7 @@ pub fn Graph.of(edit source: Digest, rules: Rules) -> Graph {
   proved require source.is_true(list) and source.can_be_traced(rules.counts.censuses)
 
   // A word's edge is raised just if that word was called data.
-  claim result.is_of(source) and identical(result.layouts, rules.layouts)
+  claim result.is_of(source) and identical(result.layouts, rules.layouts) and result.shapes == list
   claim source.is_true(list) and identical(source.memory, old source.memory)
 
   span = span_for(source.block_count())
@@ -224,7 +225,7 @@ pub fn Graph.of(edit source: Digest, rules: Rules) -> Graph {
     parts[k] = edges_of(edit sources[k], rules, u32(span), memory)
   })
 
-  Graph { span, parts, layouts: rules.layouts }
+  Graph { span, parts, layouts: rules.layouts, shapes: proof_only(list) }
 }
 
 fn no_edges() -> Packed { Packed.of([], 1) }

@@ -189,3 +189,24 @@ pub proof fn rank_adds_word(bitmap: [u8], from: Int, word: u64, count: Int) {
 
   if count > 0 { rank_adds_word(bitmap, from, word, count - 1) }
 }
+
+pub proof fn listed_rise(bitmap: [u8], end: Int, found: [u16]) {
+  require lists(bitmap, end, found)
+  claim every j in 0..found.size {
+    every i in 0..j { found[i] < found[j] }
+  } by {
+    rank_orders(bitmap, found[i], found[j])
+  }
+}
+
+pub proof fn none_is_set(bitmap: [u8]) {
+  claim if rank(bitmap, 8 * bitmap.size) == 0 {
+    every at in 0..8 * bitmap.size { not is_set(bitmap, at) }
+  }
+
+  prove every at in 0..8 * bitmap.size {
+    not is_set(bitmap, at) or rank(bitmap, 8 * bitmap.size) > 0
+  } by {
+    rank_grows(bitmap, at, 8 * bitmap.size)
+  }
+}

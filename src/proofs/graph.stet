@@ -468,3 +468,98 @@ proof fn slot_says_data(scene: Scene, rules: [ShapeRule], block: Int, field: Tag
       and scene.counter.has_tag(columns[at], slot, of.words[at])
   }
 }
+
+// The edge that this word of an object would have.
+pub spec fn edge_for(memory: Memory, layouts: Layouts, object: Object, offset: Int) -> Int? {
+  word = try object.words.get(offset)
+  target = try memory.target_of(word)
+  2 * target
+    + Int(memory.aim_of(word) is :middle)
+    + if is_called_data(layouts, object, offset) { 2 * span_of(memory) } else { 0 }
+}
+
+// Where a word's edge is, if it has one.
+pub proof fn word_has_edge(
+  edges: Edges,
+  source: Part,
+  memory: Memory,
+  list: [Shape],
+  layouts: Layouts,
+  block: Int,
+  offset: Int,
+) {
+  spec of = source.source.segment
+
+  require edges.are_of(source, memory, layouts),
+    source.is_true(memory, list),
+    0 <= block < source.roster.entries.size
+
+  claim of.is_laid_out()
+    and block < of.addresses.size
+    and source.first_block + block < memory.objects.size
+  spec object = memory.objects[source.first_block + block]
+  claim edges.firsts.size == source.roster.entries.size + 1
+    and object.words.size == of.firsts[block + 1] - of.firsts[block]
+  claim edges.firsts[block] == rank(source.pointers, of.firsts[block])
+    and edges.firsts[block + 1] == rank(source.pointers, of.firsts[block + 1])
+  claim edges.firsts[block] <= edges.firsts[block + 1] <= edges.edges.numbers.size
+  claim if 0 <= offset < object.words.size {
+    at = of.firsts[block] + offset
+    if edge_for(memory, layouts, object, offset) is some(edge) {
+      is_set(source.pointers, at)
+        and edges.firsts[block] <= rank(source.pointers, at) < edges.firsts[block + 1]
+        and edges.edges.numbers[rank(source.pointers, at)] == edge
+        and (edge < 2 * span_of(memory) or edges.lowest_held <= edge / 2 - span_of(memory))
+    } else {
+      not is_set(source.pointers, at)
+    }
+  }
+
+  word_is_known(source, memory, list, layouts, block, offset)
+  prove source.roster.entries.size == of.addresses.size by { unfold source.is_true(memory, list) }
+  unfold edges.are_of(source, memory, layouts)
+  bits.rank_grows(source.pointers, of.firsts[block], of.firsts[block + 1])
+  bits.rank_grows(source.pointers, of.firsts[block + 1], of.words.size)
+  if 0 <= offset < object.words.size {
+    at = of.firsts[block] + offset
+    unfold meaning.aim_of(memory.objects, memory.machine, object.words[offset])
+    bits.rank_grows(source.pointers, of.firsts[block], at)
+    bits.rank_grows(source.pointers, at, of.firsts[block + 1])
+  }
+}
+
+// Which word of the block has the edge at this position.
+pub spec fn offset_of(source: Part, block: Int, position: Int) -> Int {
+  firsts = source.source.segment.firsts
+  if not (0 <= block < firsts.size - 1
+      and 0 <= position < rank(source.pointers, firsts[block + 1])) {
+    return -1
+  }
+
+  bits.select(source.pointers, position, firsts[block + 1]) - firsts[block]
+}
+
+pub proof fn edge_has_word(
+  edges: Edges,
+  source: Part,
+  memory: Memory,
+  list: [Shape],
+  layouts: Layouts,
+  block: Int,
+  position: Int,
+) {
+  require edges.are_of(source, memory, layouts),
+    source.is_true(memory, list),
+    0 <= block < source.roster.entries.size
+  require block + 1 < edges.firsts.size, edges.firsts[block] <= position < edges.firsts[block + 1]
+
+  spec offset = offset_of(source, block, position)
+  claim memory.objects.get(source.first_block + block) is some(object)
+    and 0 <= offset < object.words.size
+    and position < edges.edges.numbers.size
+    and edge_for(memory, layouts, object, offset) == edges.edges.numbers[position]
+
+  word_has_edge(edges, source, memory, list, layouts, block, offset)
+  first = source.source.segment.firsts[block]
+  bits.rank_orders(source.pointers, first + offset, first)
+}
