@@ -1,36 +1,61 @@
 // All that follows once the snapshots have been read.
 
 import parallel
-import ./digest { Counts, Digest }
-import ./garbage
+import ./digest { Counts, Digest, are_true }
+import ./garbage { Extra, is_listing }
 import ./graph { Graph, Rules }
 import ./layouts
 import ./report
-import ./tracing
+import ./tracing { Traces }
 
-// Writes the layouts, and then what each snapshot's traces found, with at most `most_listed` blocks
-// of its extra garbage.
+// Traces one snapshot twice, and lists at most `most_listed` blocks of its extra garbage.
+fn sift(
+  edit source: Digest,
+  counts: Counts,
+  rules: Rules,
+  tracer_count: Int,
+  most_listed: Size,
+) -> (Traces, List<Extra>) {
+  proved require source.is_true(counts.shapes.list) and source.can_be_traced(counts.censuses)
+  proved require identical(rules.counts, counts)
+  spec memory = old source.memory
+  claim result.0.are_of(memory, rules.layouts)
+  claim is_listing(memory, rules.layouts, result.0, most_listed, result.1)
+
+  graph = Graph.of(edit source, rules)
+  traces = tracing.trace_twice(source, graph, tracer_count)
+  listed = garbage.list_extra(source, counts.shapes.list, graph, traces, most_listed)
+  (traces, listed)
+}
+
+// Writes the layouts, and then what each snapshot's traces found.
 pub fn write_report<E>(
   edit digests: [Digest],
   counts: Counts,
   names: [Text],
-  most_listed: Int,
+  most_listed: Size,
   add: fn([u8]) fails E,
 ) {
+  proved require are_true(digests, counts)
+
   learned = layouts.learn(digests, counts)
-  report.write_layouts(report.Sources { names, digests }, learned, add)
+  all_shapes = counts.shapes.list
+  prove identical(digests.map(it => it.memory), counts.memories)
+  report.write_layouts(
+    report.Sources { names, digests, shapes: proof_only(all_shapes) },
+    learned,
+    add,
+  )
 
   // A trace gains less from more cores than separate traces do, so it only gets the spare ones.
   tracer_count = counts.censuses.size.ceil_div(max(digests.size, 1))
   rules = Rules.of(learned, counts)
   var summaries = List<Text>.filled(digests.size, "")
   parallel.each_index(digests.size, i => {
-    edit digest = digests[i]
-    graph = Graph.of(edit digest, rules)
-    traces = tracing.trace_twice(digest, graph, tracer_count)
-    listed = garbage.list_extra(digest, counts.shapes.list, graph, traces, most_listed)
-    totals = garbage.add_up(digest, counts.shapes.list, traces)
-    summaries[i] = report.snapshot_text(names[i], digest, counts.shapes.list, totals, listed)
+    edit source = digests[i]
+    (traces, listed) = sift(edit source, counts, rules, tracer_count, most_listed)
+    totals = garbage.add_up(source, all_shapes, traces)
+    summaries[i] = report.snapshot_text(names[i], source, all_shapes, totals, listed)
   })
 
   for i, summary in summaries {

@@ -149,13 +149,35 @@ pub fn Digest.part_of(self, block: Int) -> Int {
   @parts.partition_point(it => it.first_block <= block) - 1
 }
 
-pub fn Digest.address_of(self, block: Int) -> u32 {
+pub fn Digest.address_of(self, block: Int, list: ProofOnly<List<Shape>>) -> u32 {
+  claim if @is_true(list) and 0 <= block < @memory.objects.size {
+    result == @memory.objects[block].address
+  }
+
   holder = @parts[@part_of(block)]
+  proof if @is_true(list) and 0 <= block < @memory.objects.size {
+    part_has_block(holder, @memory, list, block - holder.first_block)
+  }
+
   holder.roster.address_at(block - holder.first_block)
 }
 
 // Returns the type number and size of the block at this position in the part.
-pub fn Part.type_and_size(self, all_shapes: [Shape], at: Int) -> (u32, u32) {
+pub fn Part.type_and_size(
+  self,
+  all_shapes: [Shape],
+  at: Int,
+  memory: ProofOnly<Memory>,
+) -> (u32, u32) {
+  claim if @is_true(memory, all_shapes) {
+    0 <= at < @roster.entries.size
+      and memory.objects.get(@first_block + at) is some(object)
+      and result.0 == object.type_number
+      and result.1 == object.words.size
+  } by {
+    part_has_block(self, memory, all_shapes, at)
+  }
+
   shape = shape_in(@roster.entries[at])
   if shape != shapes.whole {
     return (all_shapes[shape].type_number, all_shapes[shape].size)
@@ -166,8 +188,10 @@ pub fn Part.type_and_size(self, all_shapes: [Shape], at: Int) -> (u32, u32) {
 }
 
 pub fn Digest.type_of(self, all_shapes: [Shape], block: Int) -> u32 {
+  claim if @is_true(all_shapes) { @memory.objects.get(block)?.type_number == result }
+
   holder = @parts[@part_of(block)]
-  holder.type_and_size(all_shapes, block - holder.first_block).0
+  holder.type_and_size(all_shapes, block - holder.first_block, @memory).0
 }
 
 // Groups the kept blocks that have at least `shortest` words by their types.

@@ -1,12 +1,19 @@
 // Adds up what each trace kept, and finds what was holding the extra garbage.
 
+part proofs/garbage
+
 import parallel
-import ./bits
-import ./digest { Digest, Part }
+import ./bits { is_set, rank }
+import ./digest { Digest, Part, span_of }
+import ./findings { Layouts }
 import ./graph { Edges, Graph }
+import ./liveness { holds_at, is_held }
+import ./lookup { middles_before }
+import ./meaning { Memory }
 import ./cells { block_of, is_start }
 import ./roster { shape_in }
 import ./shapes { Shape }
+import ./segment
 import ./tracing { Traces }
 
 pub data Amount { blocks: Int = 0, words: Int = 0 }
@@ -99,67 +106,209 @@ fn count_shapes(source: Part, bitmap: [u8], edit counts: [Int]) {
   }
 }
 
-// Lists at most `most` blocks. Those that have a holder come first, and then the rest, each in
-// order of address.
-pub fn list_extra(
-  digest: Digest,
-  all_shapes: [Shape],
-  graph: Graph,
+// Whether the list has the first `most` blocks of extra garbage, or else all of them. Those that a
+// kept block's data word points at come first, each with the first such word, and then the rest,
+// each in order of address.
+pub spec fn is_listing(
+  memory: Memory,
+  layouts: Layouts,
   traces: Traces,
   most: Int,
-) -> List<Extra> {
-  held = bits.first_positions(traces.held, most)
-  var extras = held.map(block => Extra { block, holder: none })
-  var search = Search { digest, all_shapes, held, is_wanted: copy traces.held, left: held.size }
-  for i, edges in graph.parts {
-    if search.left == 0 { break }
-    search.try_part(digest.parts[i], edges, graph.span, traces.refined, edit extras)
+  extras: [Extra],
+) -> Bool {
+  end = 8 * traces.extra.size
+  extras.size == min(most, rank(traces.extra, end)) and every i, it in extras {
+    is_set(traces.extra, it.block)
+      and if it.holder is some(holder) {
+        i == rank(traces.held, it.block)
+          and holder.is_first(memory, layouts, traces.refined, it.block)
+      } else {
+        not is_held(memory, layouts, traces.refined, it.block)
+          and i
+            == rank(traces.held, end) + rank(traces.extra, it.block) - rank(traces.held, it.block)
+      }
   }
+}
 
-  if extras.size < most {
-    rest = List.filled_by(traces.extra.size, i => traces.extra[i] & ~traces.held[i])
-    for block in bits.first_positions(rest, most - extras.size) {
-      extras.push(Extra { block, holder: none })
+// Whether it's a data word of a kept block, with its real value, that points at the target, and no
+// earlier one does.
+pub spec fn Holder.is_first(
+  self,
+  memory: Memory,
+  layouts: Layouts,
+  kept: [u8],
+  target: Int,
+) -> Bool {
+  is_set(kept, @block)
+    and holds_at(memory, layouts, @block, @offset, target)
+    and memory.objects[@block].words[@offset] == @value
+    and every block in 0..@block + 1 {
+      every offset in 0..(if block == @block {
+        Int(@offset)
+      } else {
+        memory.objects[block].words.size
+      }) {
+        not (is_set(kept, block) and holds_at(memory, layouts, block, offset, target))
+      }
     }
+}
+
+pub fn list_extra(
+  source: Digest,
+  all_shapes: [Shape],
+  whole: Graph,
+  traces: Traces,
+  most: Size,
+) -> List<Extra> {
+  proved require source.is_true(all_shapes) and whole.is_of(source)
+  proved require traces.are_of(source.memory, whole.layouts)
+  claim is_listing(source.memory, whole.layouts, traces, most, result)
+
+  var extras =
+    find_holders(source, all_shapes, whole, traces, bits.first_positions(traces.held, most))
+  spec end = 8 * traces.extra.size
+  if extras.size < most {
+    var rest = List.filled(traces.extra.size, u8(0))
+    proof zero_has_no_bits()
+    tracing.add_new(traces.extra, traces.held, edit rest)
+    proof ranks_add_up(traces.held, rest, traces.extra, end)
+    others = bits.first_positions(rest, most - extras.size)
+    prove every it in others {
+      rank(rest, it) == rank(traces.extra, it) - rank(traces.held, it)
+    } by {
+      ranks_add_up(traces.held, rest, traces.extra, it)
+    }
+
+    extras.append(others.map(block => Extra { block, holder: none }))
+  } else {
+    proof rank_is_less(traces.held, traces.extra, end)
   }
 
   extras
 }
 
-// Looks for the first holder of each block in `held`, which is in order.
-type Search {
-  digest: read Digest,
+// Finds the first holder of each block in `held`.
+fn find_holders(
+  source: Digest,
   all_shapes: [Shape],
+  whole: Graph,
+  traces: Traces,
   held: [u32],
-  is_wanted: List<u8>,
-  left: Int,
+) -> List<Extra> {
+  proved require source.is_true(all_shapes) and whole.is_of(source)
+  proved require every i, block in held {
+    is_set(traces.held, block)
+      and rank(traces.held, block) == i
+      and is_held(source.memory, whole.layouts, traces.refined, block)
+  }
+
+  claim result.size == held.size and every i, it in result {
+    it.block == held[i]
+      and it.holder is some(holder)
+      and holder.is_first(source.memory, whole.layouts, traces.refined, it.block)
+  }
+
+  spec goal = Goal {
+    memory: source.memory,
+    layouts: whole.layouts,
+    kept: traces.refined,
+    held,
+    bitmap: traces.held,
+  }
+
+  var search = Search {
+    extras: held.map(block => Extra { block, holder: none }),
+    is_wanted: copy traces.held,
+    left: held.size,
+  }
+
+  proof search_begins(goal, search)
+  for k, edges in whole.parts {
+    invariant goal.is_met_by(search)
+    invariant goal.has_none_before(
+      search,
+      if k == source.parts.size { source.memory.objects.size } else { source.parts[k].first_block },
+    )
+
+    if search.left == 0 { break }
+    cursor = Cursor {
+      digest: source,
+      all_shapes,
+      source: source.parts[k],
+      edges,
+      layouts: whole.layouts,
+    }
+
+    search.try_part(cursor, held, whole.span, traces.refined, proof_only(goal))
+  }
+
+  proof search_ends(goal, search)
+  take search.extras
 }
+
+// The blocks to list, a bit for each that still has no holder, and how many those are.
+type Search { extras: List<Extra>, is_wanted: List<u8>, left: Int }
 
 fn Search.try_part(
   edit self,
-  source: Part,
-  edges: Edges,
+  take cursor: Cursor,
+  held: [u32],
   span: Int,
-  refined: [u8],
-  edit extras: [Extra],
+  kept: [u8],
+  goal: ProofOnly<Goal>,
 ) {
-  highest = @held[@held.size - 1]
-  if edges.lowest_held > highest { return }
+  spec start = old cursor
+  proved require cursor.is_true() and cursor.is_at(-1) and goal.is_for(cursor, held, span, kept)
+  proved require goal.is_met_by(self) and goal.has_none_before(self, cursor.source.first_block)
+  claim goal.is_met_by(self)
+  claim goal.has_none_before(self, start.source.first_block + start.source.roster.entries.size)
+
+  (source, edges) = (cursor.source, cursor.edges)
+  highest = held[held.size - 1]
+  proof held_rise(goal, self)
+  if edges.lowest_held > highest {
+    proof part_holds_none(goal, self, start, highest)
+    return
+  }
 
   // These are the edges of the data words that point at any block up to the highest.
   (low, high) = (u32(2 * span), u32(2 * (span + highest) + 1))
-  var cursor = Cursor { digest: @digest, all_shapes: @all_shapes, source, edges }, from = 0
-  while edges.edges.find_between(from, edges.firsts[source.block_count()], low, high) is some(i) {
+  var from: Size = 0
+  end = edges.firsts[source.block_count()]
+  loop {
+    invariant cursor.is_like(start) and cursor.is_at(cursor.edge) and cursor.edge < from
+    invariant goal.is_met_by(self) and goal.has_none_before(self, source.first_block)
+    invariant goal.has_no_edge_before(self, start, from)
+
+    found = edges.edges.find_between(from, end, low, high)
+    proof edges_are_passed(goal, self, start, from, found else max(from, end), highest)
+    i = found else break
     from = i + 1
     target = Int(block_of(edges.edges.at(i))) - span
-    if not bits.has(@is_wanted, target) { continue }
-    holder = cursor.advance_to(i, target)
-    if not bits.has(refined, holder.block) { continue }
+    if not bits.has(@is_wanted, target) {
+      proof edge_is_passed(goal, self, start, i, -1)
+      continue
+    }
 
+    holder = cursor.advance_to(i, target)
+    if not bits.has(kept, holder.block) {
+      proof edge_is_passed(goal, self, start, i, cursor.block)
+      continue
+    }
+
+    spec before = self
+    proof target_is_listed(goal, self, target)
+    proof holder_is_first(goal, self, start, i, holder, u32(target))
+    place = held.partition_point(block => block < target)
+    prove place == rank(goal.bitmap, target)
     bits.clear(edit @is_wanted, target)
     @left -= 1
-    extras[@held.partition_point(block => block < target)].holder = holder
+    @extras[place].holder = holder
+    proof holder_is_noted(goal, before, self, start, i, place, holder)
+    proof edge_is_passed(goal, self, start, i, -1)
   }
+
+  proof part_is_passed(goal, self, start, max(from, end))
 }
 
 // Goes through a part's edges in order, and keeps track of the word that each came from.
@@ -168,6 +317,7 @@ type Cursor {
   all_shapes: [Shape],
   source: read Part,
   edges: read Edges,
+  layouts: ProofOnly<Layouts>,
   edge: Int = -1,
   word: Int = -1,
   middle_count: Int = 0,
@@ -177,22 +327,39 @@ type Cursor {
 }
 
 fn Cursor.advance_to(edit self, edge: Int, target: Int) -> Holder {
+  proved require @is_true() and @is_at(@edge) and @edge < edge < @edges.edges.numbers.size
+  proved require 0 <= target and @edges.edges.numbers[edge] / 2 == span_of(@digest.memory) + target
+  claim @is_like(old self) and @edge == edge and @is_at(edge)
+  claim result.block == @source.first_block + @block and @is_holder(edge, target, result)
+
+  spec start = self
   while @edge < edge {
-    @edge += 1
-    @word = bits.next_set(@source.pointers, @word + 1)
+    invariant @is_like(start)
+      and @edge <= edge
+      and @has_word(@edge)
+      and @has_block()
+      and @word >= start.word
+
+    next = bits.next_set(@source.pointers, @word + 1)
+    proof next_word_has_edge(self, next)
+    (@edge, @word) = (@edge + 1, next)
     @middle_count += Int(not is_start(@edges.edges.at(@edge)))
   }
 
   while @block_end <= @word {
-    @block += 1
-    @block_start = @block_end
-    @block_end += @source.type_and_size(@all_shapes, @block).1
+    invariant @is_like(start) and @edge == edge and @has_word(edge) and @has_block()
+
+    size = @source.type_and_size(@all_shapes, @block + 1, @digest.memory).1
+    proof graph.word_is_known(@source, @digest.memory, @all_shapes, @layouts, @block + 1, 0)
+    (@block, @block_start, @block_end) = (@block + 1, @block_end, @block_end + size)
   }
 
-  is_middle = not is_start(@edges.edges.at(edge))
-  Holder {
-    block: u32(@source.first_block + @block),
-    offset: u32(@word - @block_start),
-    value: if is_middle { @source.middles[@middle_count - 1] } else { @digest.address_of(target) },
+  proof cursor_has_holder(self, target)
+  value = if is_start(@edges.edges.at(edge)) {
+    @digest.address_of(target, proof_only(@all_shapes))
+  } else {
+    @source.middles[@middle_count - 1]
   }
+
+  Holder { block: u32(@source.first_block + @block), offset: u32(@word - @block_start), value }
 }

@@ -1,5 +1,6 @@
 import ./games
 import ./plain/layouts as plain
+import ./shapes { Shape }
 
 test "the layouts are the plain version's, down to each count and witness" (seed: u32) {
   game = games.random_game(seed)
@@ -28,7 +29,9 @@ test "the random games have tags among the counted shapes, and among the kept bl
 
 test "a block's address can be found from its position" (seed: u32) {
   game = games.random_game(seed)
-  digest = game.digested().finish().0[0]
-  expect List.filled_by(digest.block_count(), block => digest.address_of(block))
+  (digests, counts) = game.digested().finish()
+  digest = digests[0]
+  list: ProofOnly<List<Shape>> = proof_only(counts.shapes.list)
+  expect List.filled_by(digest.block_count(), block => digest.address_of(block, list))
     == game.heaps()[0].blocks.map(block => block.address)
 }

@@ -9,7 +9,7 @@ import ./shapes { Shape }
 import ./snapshot { hex }
 
 // The snapshots, and the name of each.
-pub data Sources { names: [Text], digests: [Digest] }
+pub data Sources { names: [Text], digests: [Digest], shapes: ProofOnly<List<Shape>> }
 
 // A long array has a line for each of its words, so the lines are written on all cores, and passed
 // on a batch at a time.
@@ -20,6 +20,9 @@ const batch_fields = 8192
 type Run { layout: read Layout, first: Int }
 
 pub fn write_layouts<E>(sources: Sources, layouts: Layouts, add: fn([u8]) fails E) {
+  // Only layouts whose data has really been seen are ever printed.
+  proved require findings.are_justified(sources.digests.map(it => it.memory), layouts)
+
   var runs = List<Run>(), field_count = 0
   for _, layout in layouts {
     for first in 0..layout.fields.size by run_fields {
@@ -116,7 +119,7 @@ fn write_witness(sources: Sources, opening: Str, witness: Witness, edit out: Lis
   out.extend("0x")
   out.extend_number(witness.value, 16)
   out.extend(" can't be a link (block 0x")
-  out.extend_number(sources.digests[witness.snapshot].address_of(witness.block), 16)
+  out.extend_number(sources.digests[witness.snapshot].address_of(witness.block, sources.shapes), 16)
   out.extend(" of ")
   out.extend(sources.names[witness.snapshot])
   out.push(')')
@@ -171,5 +174,6 @@ pub fn snapshot_text(
 }
 
 fn block_text(digest: Digest, shapes: [Shape], block: Int) -> Text {
-  "block {hex(digest.address_of(block))} (type {digest.type_of(shapes, block)})"
+  address = digest.address_of(block, proof_only(shapes))
+  "block {hex(address)} (type {digest.type_of(shapes, block)})"
 }

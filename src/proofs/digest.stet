@@ -73,3 +73,21 @@ proof fn digest_is_added(digests: [Digest], before: Counts, after: Counts, made:
     part_keeps_tags(it, before.censuses[it.worker], after.censuses[it.worker])
   }
 }
+
+pub proof fn part_has_block(holder: Part, memory: Memory, list: [Shape], at: Int) {
+  require holder.is_true(memory, list), 0 <= at < holder.roster.entries.size
+  claim holder.first_block + holder.roster.entries.size <= memory.objects.size
+    and holder.whole.is_true(memory)
+
+  spec object = memory.objects[holder.first_block + at]
+  claim holder.roster.addresses[at] == object.address
+  claim shapes.is_shape_of(
+    list,
+    shape_in(holder.roster.entries[at]),
+    object.type_number,
+    object.words.size,
+  )
+
+  unfold holder.is_true(memory, list)
+  prove object == meaning.object_in(holder.source.segment, at)
+}

@@ -336,3 +336,44 @@ pub proof fn target_is_at_rank(
     words_join(objects, machine, words[..end - 1], [words[end - 1]])
   }
 }
+
+pub spec fn middles_before(objects: [Object], machine: Machine, words: [u32], end: Int) -> Int {
+  if end <= 0 { return 0 }
+  middles_before(objects, machine, words, end - 1)
+    + Int(words.get(end - 1) is some(word) and aim_of(objects, machine, word) is :middle)
+}
+
+pub proof fn middle_is_in_turn(objects: [Object], machine: Machine, words: [u32], end: Int) {
+  require 0 <= end <= words.size
+
+  spec middles = middles_in(objects, machine, words[..end])
+  claim middles.size == middles_before(objects, machine, words, end)
+  claim every at in 0..end {
+    if aim_of(objects, machine, words[at]) is :middle {
+      middles.get(middles_before(objects, machine, words, at)) == words[at]
+    }
+  }
+
+  if end > 0 {
+    middle_is_in_turn(objects, machine, words, end - 1)
+    prove words[..end] == words[..end - 1] + [words[end - 1]]
+    words_join(objects, machine, words[..end - 1], [words[end - 1]])
+  }
+}
+
+pub proof fn middles_are_pointers(
+  objects: [Object],
+  machine: Machine,
+  words: [u32],
+  pointers: [u8],
+  from: Int,
+  to: Int,
+) {
+  require marks_pointers(objects, machine, words, pointers), 0 <= from <= to
+  require every at in from..to { not is_set(pointers, at) }
+  claim middles_before(objects, machine, words, to) == middles_before(objects, machine, words, from)
+
+  if from < to {
+    middles_are_pointers(objects, machine, words, pointers, from, to - 1)
+  }
+}
