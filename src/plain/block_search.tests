@@ -1,5 +1,3 @@
-import ../snapshot { Block }
-
 fn plain_find(blocks: [Block], address: u32) -> Hit? {
   position = try blocks.find_where(block => {
     block.address <= address < Int(block.address) + 4 * Int(block.size)
@@ -22,14 +20,12 @@ fn laid_out(from: Int, gaps_and_sizes: [(Int, Int)]) -> Snapshot {
 }
 
 fn expect_plain_answers(snapshot: Snapshot, addresses: [Int]) {
-  index = BlockIndex.of(snapshot)
   for number in addresses {
     address = u32.of(number) else continue
-    expect index.find(address) == plain_find(snapshot.blocks, address)
+    expect find(snapshot, address) == plain_find(snapshot.blocks, address)
   }
 }
 
-// These are on each side of a cell's size and of a page's.
 table Length | words: Int {
   one        | 1
   two        | 2
