@@ -40,7 +40,6 @@ pub fn write_report<E>(
 
   learned = layouts.learn(digests, counts)
   all_shapes = counts.shapes.list
-  prove identical(digests.map(it => it.memory), counts.memories)
   report.write_layouts(
     report.Sources { names, digests, shapes: proof_only(all_shapes) },
     learned,

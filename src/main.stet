@@ -42,6 +42,9 @@ fn load(file: cli.File, take spare: List<Segment>) -> Loaded {
 }
 
 fn main() -> u8 {
+  // If any snapshot is refused, nothing is learned or reported.
+  claim before analysis.write_report(_, _, _, _, _) { load never failed }
+
   options = cli.read<Options>("heapsift") catch e { return cli.report(e) }
   machine = Machine { starts_only: options.starts_only, nulls: options.null }
   var digester = Digester.new(machine, cores.count()), spare = List<Segment>()
