@@ -1,4 +1,5 @@
 import random { Rng }
+import system { FakeDisk }
 import ./snapshot { hex }
 
 // Each block's address, type and words, and then the roots. Or else the reason for a refusal.
@@ -81,4 +82,19 @@ test "a good snapshot doesn't need the plain parser, wherever it's cut" {
 test "a snapshot that's cut off anywhere is refused" {
   text = "roots 0x10\n0x10 1: 0x20 55\n0x20 1: 0 66\nend"
   expect parse(text[..each(0..text.size)], Sizes { part_bytes: 16 }) fails dump.BadDump
+}
+
+// If the parts were joined wrongly, the file would only be read again, and no answer would show it.
+test "a large file is read in parts, in whatever order they finish" {
+  lines = List.filled_by(12, i => "{4 + 8 * i} 1: {i} 7\n")
+  text = "roots 4\n{lines.join("")}roots 12\nend\n"
+  var disk = FakeDisk.new()
+  disk.files["large"] = copy text.bytes
+  with Fs, Disk, FileInfo, FileControl = take disk {
+    simulate(only: [], () => {
+      pieces = read_large_file("large", [], Sizes { part_bytes: 30, piece_bytes: 16 })
+      loaded = join(pieces else panic("a part was refused")) else panic("it was refused")
+      expect contents(as_snapshot(loaded.segments, loaded.roots)) == contents(dump.parse(text))
+    })
+  }
 }
