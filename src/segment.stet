@@ -1,5 +1,7 @@
 // A run of a snapshot's blocks, small enough to stay in a core's cache while it's worked on.
 
+part proofs/segment
+
 import ./snapshot { Block, address_count, word_bytes }
 
 // Block i has the words from `firsts[i]` up to `firsts[i + 1]`.
@@ -124,36 +126,4 @@ pub simd fn Segment.is_sound(self) -> Bool {
     and last.address % word_bytes == 0
     and last.size > 0
     and last.end() <= address_count
-}
-
-pub proof fn firsts_rise(segment: Segment, from: Int, to: Int) {
-  require segment.is_laid_out(), 0 <= from <= to <= segment.addresses.size
-  claim segment.firsts[from] <= segment.firsts[to]
-}
-
-pub proof fn blocks_rise(segment: Segment, from: Int, to: Int) {
-  require segment.has_sound_blocks(), 0 <= from <= to < segment.addresses.size
-  claim segment.addresses[from] <= segment.addresses[to]
-    and segment.end_of(from) <= segment.end_of(to)
-
-  if from < to { blocks_rise(segment, from, to - 1) }
-}
-
-pub proof fn all_firsts_rise(segment: Segment) {
-  require segment.is_laid_out()
-  claim every j in 0..segment.firsts.size {
-    every i in 0..j { segment.firsts[i] <= segment.firsts[j] }
-  } by {
-    firsts_rise(segment, i, j)
-  }
-}
-
-// Which of the first `count` blocks has this word.
-pub spec fn block_with(segment: Segment, word: Int, count: Int) -> Int {
-  require segment.is_laid_out(),
-    0 <= count <= segment.addresses.size,
-    0 <= word < segment.firsts[count]
-  claim 0 <= result < count and segment.firsts[result] <= word < segment.firsts[result + 1]
-
-  if segment.firsts[count - 1] <= word { count - 1 } else { block_with(segment, word, count - 1) }
 }
