@@ -56,8 +56,6 @@ pub fn next_set(bitmap: [u8], from: Int) -> Int {
   while bitmap[at >> 3] >> (at & 7) == 0 {
     invariant from <= at and every i in from..at { not is_set(bitmap, i) }
 
-    prove (at | 7) + 1 == at / 8 * 8 + 8
-    prove every k in at % 8..8 { not has_bit(bitmap[at / 8], k) }
     at = (at | 7) + 1
   }
 
@@ -104,18 +102,11 @@ pub simd fn positions(bitmap: [u8], edit found: [u16]) -> Size {
 
   var count: Size = 0, base = [u16(0); 8]
   for i in 0..bitmap.size {
-    invariant count <= 8 * i and lists(bitmap, 8 * i, found[..count])
     invariant every k in 0..8 { base[k] == 8 * i % 65536 }
 
     byte = bitmap[i]
     row = positions_by_byte[Int(byte)]
-    spec before = found
-    for k in 0..8 {
-      invariant found[..count] == before[..count]
-      invariant every j in 0..k { found[count + j] == row[j] +% base[j] }
-
-      found[count + k] = row[k] +% base[k]
-    }
+    for k in 0..8 { found[count + k] = row[k] +% base[k] }
 
     proof byte_is_listed(bitmap, i, count, found)
     for k in 0..8 { base[k] = base[k] +% 8 }
@@ -150,30 +141,22 @@ pub simd fn first_positions(bitmap: [u8], most: Int) -> List<u32> {
   var found = List<u32>()
   for i in 0..bitmap.size / 8 {
     invariant found.size == rank(bitmap, 64 * i) <= most
-    invariant every n, at in found { is_set(bitmap, at) and rank(bitmap, at) == n }
 
     var rest = bitmap.load_le64(8 * i)
     spec var from = 64 * i
     proof word_has_bits(bitmap, 8 * i)
     while rest != 0 {
       invariant 64 * i <= from <= 64 * i + 64 and found.size == rank(bitmap, from) <= most
-      invariant every n, at in found { is_set(bitmap, at) and rank(bitmap, at) == n }
       invariant every k in 0..64 {
         has_bit(rest, k) == (64 * i + k >= from and is_set(bitmap, 64 * i + k))
       }
 
       spec next = 64 * i + masks.first_set_bit(rest)
-      prove every at in from..next { not has_bit(rest, at - 64 * i) and not is_set(bitmap, at) }
       proof rank_skips(bitmap, from, next)
-      proof rank_grows(bitmap, next + 1, 8 * bitmap.size)
       if found.size == most { return found }
       found.push(u32(64 * i + masks.first_set_bit(rest)))
       spec from = next + 1
       rest = masks.clear_first_set_bit(rest)
-    }
-
-    prove every at in from..64 * i + 64 {
-      not has_bit(rest, at - 64 * i) and not is_set(bitmap, at)
     }
 
     proof rank_skips(bitmap, from, 64 * i + 64)

@@ -138,12 +138,11 @@ pub inline fn fill(
   // Taking a block's first bit from the bit after its last leaves just the bits that it covers.
   var earlier = first_block, borrow: i32 = 0
   last = marks.size - 1
-  proof none_is_open(blocks, 16 * first)
   for offset in 0..last {
-    invariant offset <= cells.size and every i in 0..offset { blocks.are_in(first + i, cells[i]) }
-    invariant every i in offset..cells.size { cells[i] == (old cells)[i] }
+    // The borrow is a block that runs on into this cell, and `earlier` counts those that began
+    // before it.
     invariant borrow == -Int(blocks.is_open(16 * (first + offset)))
-    invariant blocks.is_next(16 * (first + offset), earlier)
+      and blocks.is_next(16 * (first + offset), earlier)
 
     mark = marks[offset]
     proof mark_makes_cell(blocks, first + offset, mark, earlier, borrow)

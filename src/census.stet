@@ -141,7 +141,6 @@ pub fn Census.count(edit self, shapes: Shapes, observed: Observed) -> Counted {
   @columns.grow_to(observed.segment.words.size + 64, no_column)
   found =
     count_fields(shapes, observed, edit @columns[..observed.segment.words.size + 64], edit @rows)
-  prove are_columns_of(shapes.list, found, of.firsts, of.addresses.size, @columns)
   proof columns_have_homes(observed, shapes, found, @columns)
   tags = @count_cases(observed, proof_only(shapes.columns))
   Counted { shapes: found, tags }
@@ -152,8 +151,6 @@ fn add_shapes(shapes: Shapes, edit rows: List<ShapeRow>, memories: ProofOnly<Lis
   claim are_rows_true(memories, shapes.list, rows) and rows.size == shapes.list.size
 
   for number in rows.size..shapes.list.size {
-    invariant are_rows_true(memories, shapes.list, rows) and rows.size == number
-
     shape = shapes.list[number]
     rows.push(ShapeRow { row: Row.new(shape.size), columns: shape.columns })
   }
@@ -169,7 +166,6 @@ fn Census.add_columns(edit self, shapes: Shapes, memories: ProofOnly<List<Memory
 
     @is_overfull.push(false)
     @case_of_slot.grow_by(column_slots, 0)
-    proof empty_slots_match_nothing()
     @slots.append(List.filled_by(column_slots, slot => Slot { tag: u32(slot) ^ 1 }))
   }
 }
@@ -190,10 +186,8 @@ simd fn count_fields(
   firsts = observed.segment.firsts
   found = shapes.find_all(observed.segment)
   aims = observed.aims[margin..margin + columns.size]
-  proof segment.all_firsts_rise(of)
   var at: Size = 0
   loop {
-    invariant at <= found.size and are_columns_of(shapes.list, found, firsts, at, columns)
     invariant are_rows_true(observed.memories, shapes.list, rows)
 
     at = add_rows(found, firsts, at, aims, edit columns, edit rows, proof_only(shapes.list))
@@ -245,20 +239,11 @@ simd fn add_rows(
 
   simd512.enable()
   for at in from..shapes.size {
-    invariant are_columns_of(list, shapes, firsts, at, columns)
-    invariant every number, it in rows {
-      it.columns == (old rows)[number].columns and it.row.fields == (old rows)[number].row.fields
-    }
-
     if shapes[at] == whole { return at }
     first = Int(firsts[at])
-    spec before = columns
     edit counter = rows[shapes[at]]
     edit of_block = columns[first..first + row_words]
     for k in 0..row_words { of_block[k] = counter.columns[k] }
-    prove every i in 0..first { columns[i] == before[i] }
-    prove every i in first..first + row_words { columns[i] == list[shapes[at]].columns[i - first] }
-    prove are_columns_of(list, shapes, firsts, at + 1, columns)
     if counter.row.add(aims[first..first + row_words]) { return at }
   }
 
@@ -287,11 +272,7 @@ simd fn add_head(observed: Observed, at: Int, size: Size, edit rows: List<Row>) 
   claim is_head_true(observed.memories, type_number, rows)
 
   simd512.enable()
-  while rows.size < size / row_words {
-    invariant is_head_true(observed.memories, type_number, rows)
-
-    rows.push(Row.new(row_words))
-  }
+  while rows.size < size / row_words { rows.push(Row.new(row_words)) }
 
   for i in 0..size / row_words {
     invariant is_head_true(observed.memories, type_number, rows)
@@ -322,9 +303,6 @@ simd fn Census.count_cases(
   var tags = List<TagSlot>(), marks = [u8(0); batch_words / 8]
   var positions = [u16(0); batch_words], found = [TagSlot(0); batch_words]
   for from in 0..observed.segment.words.size by batch_words {
-    invariant @are_cases_true(observed.memories, homes) and @extends(old self)
-    invariant @has_tags(@columns, all, min(from, all.size), tags)
-
     size = min(observed.segment.words.size - from, batch_words)
     rows = size.ceil_div(64)
     mark_columns(@columns[from..from + 64 * rows], edit marks[..8 * rows])
@@ -359,13 +337,9 @@ inline fn mark_columns(columns: [u16], edit marks: [u8]) {
   claim every at, column in columns { bits.is_set(marks, at) == (column != no_column) }
 
   for row in 0..columns.size / 64 {
-    invariant every at in 0..64 * row { bits.is_set(marks, at) == (columns[at] != no_column) }
-
-    spec before = marks
     of_row = columns[64 * row..64 * row + 64]
     marked = masks.bitmask_x64(k => of_row[k] != no_column)
     marks.store_le64(8 * row, marked)
-    proof bits.word_is_stored(before, marks, 8 * row, marked)
   }
 }
 
@@ -399,23 +373,12 @@ inline fn Census.count_batch(
       @has_tag(@columns[from + positions[i]], found[i], all[from + positions[i]])
     }
 
-    spec (before, earlier) = (self, found)
     columns = @columns[from..from + size]
     used = use_credit(positions[done..], words, columns, aims, edit @slots, edit found[done..])
-    proof credit_changes_no_case(before, self, observed.memories, homes)
-    prove every i in 0..done + used {
-      @has_tag(@columns[from + positions[i]], found[i], all[from + positions[i]])
-    } by {
-      if i >= done {
-        prove positions[i] == positions[done..][i - done] and found[i] == found[done..][i - done]
-      }
-    }
 
     done += used
     if done == positions.size { break }
-    spec credited = self
     slot = @count_slowly(observed, from + positions[done], homes)
-    proof tags_stay(credited, self)
     found[done] = slot
     done += 1
   }
@@ -439,11 +402,6 @@ fn use_credit(
   }
 
   for i, at in positions {
-    invariant every n, slot in slots { slot.tag == (old slots)[n].tag }
-    invariant every j in 0..i {
-      is_at_home(positions[j], words, columns, old slots, found[j])
-    }
-
     tag = words[at]
     home = home_of(tag)
     edit slot = slots[column_slots * Int(columns[at]) + home]
@@ -474,7 +432,6 @@ fn Census.count_slowly(
 
   column = Int(@columns[at])
   slot = @find_slot(column, observed.segment.words[at], observed.memories, homes) else return 0
-  spec before = self
   aims = [observed.aims[margin + at - 1], observed.aims[margin + at + 1]]
   edit unused = @slots[column_slots * column + slot].unused[pair_of(aims[0], aims[1])]
   if unused > 0 {
@@ -484,13 +441,8 @@ fn Census.count_slowly(
 
   unused = credit - 1
   edit case = @cases[@case_of_slot[column_slots * column + slot]]
-  prove is_case_true(observed.memories, homes[column], observed.segment.words[at], case) by {
-    prove (column_slots * column + slot) / column_slots == column
-  }
 
   for side in 0..2 {
-    invariant is_case_true(observed.memories, homes[column], observed.segment.words[at], case)
-
     edit evidence = case[side]
     if evidence.witness is none {
       observed.offer(at + 2 * side - 1, edit evidence)
@@ -502,7 +454,6 @@ fn Census.count_slowly(
     evidence.tally.add_many(aims[side], credit)
   }
 
-  prove every n, it in @slots { it.tag == before.slots[n].tag }
   u8(slot)
 }
 
@@ -522,8 +473,6 @@ fn Census.find_slot(
 
   if @is_overfull[column] { return none }
   for step in 0..max_tag_values {
-    invariant identical(self, old self)
-
     slot = (home_of(tag) + step) % max_tag_values
     at = column_slots * column + slot
     if @case_of_slot[at] == 0 {
@@ -566,17 +515,7 @@ pub fn Census.add_heads(
   claim were_seen(memories, type_number, 0, seen)
 
   rows = @head_rows.get(type_number) else return
-  for i, row in rows {
-    invariant were_seen(memories, type_number, 0, seen)
-
-    spec before = seen
-    row.add_to(edit seen[row_words * i..])
-    prove every n, it in seen {
-      it.witness == before[n].witness
-        or (0 <= n - row_words * i < row.fields.size
-          and it.witness == row.fields[n - row_words * i].witness)
-    }
-  }
+  for i, row in rows { row.add_to(edit seen[row_words * i..]) }
 }
 
 // Adds what's known of a field to the groups of its neighbor's values. Returns false if the
@@ -604,14 +543,6 @@ pub fn Census.add_cases(
     invariant meaning.were_seen_with(memories, shape.type_number, offset, tag_offset, groups)
 
     prove at / column_slots == column
-    prove was_seen_with(
-      memories,
-      shape.type_number,
-      offset,
-      tag_offset,
-      @slots[at].tag,
-      @cases[@case_of_slot[at]][side].witness,
-    )
     edit group = groups.get_or_insert(@slots[at].tag, Evidence {})
     group.merge(@cases[@case_of_slot[at]][side])
     for before in Aim.all {
@@ -644,7 +575,6 @@ pub fn Census.slots_with(self, column: Int, tags: [u32]) -> u64 {
 
     at = column_slots * column + slot
     is_wanted = @case_of_slot[at] != 0 and tags.has(@slots[at].tag)
-    proof set_bit_if(found, slot, is_wanted)
     found |= if is_wanted { u64(1) <<% slot } else { 0 }
   }
 

@@ -174,8 +174,6 @@ pub fn Part.type_and_size(
       and memory.objects.get(@first_block + at) is some(object)
       and result.0 == object.type_number
       and result.1 == object.words.size
-  } by {
-    part_has_block(self, memory, all_shapes, at)
   }
 
   shape = shape_in(@roster.entries[at])
@@ -207,11 +205,7 @@ pub fn Digest.instances_by_type(
 
   var groups = Map<u32, List<Instance>>()
   for holder in @parts {
-    invariant if is_right { whole.are_grouped(memories, groups) }
-
     for block in holder.whole.blocks {
-      invariant if is_right { whole.are_grouped(memories, groups) }
-
       if block.size < shortest { continue }
       groups.get_or_insert(block.type_number, [])
         .push(holder.whole.instance(snapshot, block, memories))
@@ -244,7 +238,6 @@ pub fn Digester.new(machine: Machine, worker_count: Int, enough: Int = 64) -> Di
     memories: proof_only([]),
   }
 
-  proof census.new_census_is_true([], counts.shapes)
   Digester { machine, enough, lookups: List.filled_by(worker_count, _ => Lookup.new()), counts }
 }
 
@@ -354,16 +347,7 @@ fn targets_of_roots(index: Index, roots: [u32], memory: ProofOnly<Memory>) -> Li
   claim are_root_targets(memory, result)
 
   var targets = List<u32>()
-  for i, root in roots {
-    invariant every n in 0..i {
-      owner_of(memory.objects, roots[n]) is none
-        or any it in targets { owner_of(memory.objects, roots[n]) == Int(it) }
-    }
-
-    invariant every it in targets {
-      any other in roots { owner_of(memory.objects, other) == Int(it) }
-    }
-
+  for root in roots {
     target = index.find(root)
     if target != no_target { targets.push(block_of(target)) }
   }
@@ -375,11 +359,7 @@ fn block_count_of(segments: [Segment]) -> Size {
   claim result == first_block_of(segments, segments.size)
 
   var count: Size = 0
-  for k, segment in segments {
-    invariant count == first_block_of(segments, k)
-
-    count += segment.block_count()
-  }
+  for segment in segments { count += segment.block_count() }
 
   count
 }
@@ -388,9 +368,7 @@ fn have_all_blocks(parts: [Part], block_count: Int) -> Bool {
   claim if result { are_consecutive(parts, block_count) }
 
   var end = 0
-  for k, it in parts {
-    invariant are_consecutive(parts[..k], end)
-
+  for it in parts {
     if it.first_block != end { return false }
     end = it.end_block()
   }
@@ -417,18 +395,8 @@ fn do_jobs(
     it.worker < censuses.size and setting.gave(it, censuses[it.worker])
   }
 
-  spec dealt = hands
   var made = List<List<Part>>.filled(censuses.size, [])
   parallel.each_index(censuses.size, k => {
-    invariant every j in k..censuses.size {
-      identical(censuses[j], (old censuses)[j]) and identical(hands[j], dealt[j])
-    }
-
-    invariant every j in 0..k {
-      censuses[j].is_true(setting.memories, setting.shapes)
-        and censuses[j].extends((old censuses)[j])
-    }
-
     invariant every j in 0..k {
       every it in made[j] { it.worker == j and setting.gave(it, censuses[j]) }
     }
@@ -471,12 +439,6 @@ fn digest_all(
 
   var parts = List<Part>()
   for i in 0..jobs.size {
-    invariant counter.is_true(setting.memories, setting.shapes) and counter.extends(old counter)
-    invariant every it in parts { it.worker == worker and setting.gave(it, counter) }
-    invariant every j in i..jobs.size {
-      is_run_of(setting.memory().objects, jobs[j].first_block, jobs[j].segment)
-    }
-
     spec before = counter
     made = digest(setting, worker, edit lookup, edit counter, jobs[i])
     prove every it in parts { it.has_tags(counter) } by { part_keeps_tags(it, before, counter) }

@@ -169,7 +169,6 @@ pub fn list_extra(
   spec end = 8 * traces.extra.size
   if extras.size < most {
     var rest = List.filled(traces.extra.size, u8(0))
-    proof zero_has_no_bits()
     tracing.add_new(traces.extra, traces.held, edit rest)
     proof ranks_add_up(traces.held, rest, traces.extra, end)
     others = bits.first_positions(rest, most - extras.size)
@@ -222,9 +221,7 @@ fn find_holders(
     left: held.size,
   }
 
-  proof search_begins(goal, search)
   for k, edges in whole.parts {
-    invariant goal.is_met_by(search)
     invariant goal.has_none_before(
       search,
       if k == source.parts.size { source.memory.objects.size } else { source.parts[k].first_block },
@@ -278,17 +275,13 @@ fn Search.try_part(
   loop {
     invariant cursor.is_like(start) and cursor.is_at(cursor.edge) and cursor.edge < from
     invariant goal.is_met_by(self) and goal.has_none_before(self, source.first_block)
-    invariant goal.has_no_edge_before(self, start, from)
 
     found = edges.edges.find_between(from, end, low, high)
     proof edges_are_passed(goal, self, start, from, found else max(from, end), highest)
     i = found else break
     from = i + 1
     target = Int(block_of(edges.edges.at(i))) - span
-    if not bits.has(@is_wanted, target) {
-      proof edge_is_passed(goal, self, start, i, -1)
-      continue
-    }
+    if not bits.has(@is_wanted, target) { continue }
 
     holder = cursor.advance_to(i, target)
     if not bits.has(kept, holder.block) {
@@ -305,7 +298,6 @@ fn Search.try_part(
     @left -= 1
     @extras[place].holder = holder
     proof holder_is_noted(goal, before, self, start, i, place, holder)
-    proof edge_is_passed(goal, self, start, i, -1)
   }
 
   proof part_is_passed(goal, self, start, max(from, end))

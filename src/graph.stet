@@ -109,7 +109,6 @@ pub fn Rules.of(layouts: Layouts, counts: Counts) -> Rules {
   var by_type = Map<u32, Rule>()
   for number, layout in layouts {
     invariant every key, rule in by_type { layouts.has(key) and rule.is_for(layouts, key) }
-    invariant every key, _ in layouts { _rest.has(key) or by_type.has(key) }
 
     by_type[number] = rule_of(layout, proof_only(layouts), number)
   }
@@ -139,7 +138,7 @@ fn shape_rule(
 ) -> ShapeRule {
   require shape.size <= row_words
   proved require are_rules_of(by_type, layouts)
-  claim result.is_for(shape, layouts, counter) by { unfold result.is_for(shape, layouts, counter) }
+  claim result.is_for(shape, layouts, counter)
 
   words = low_bits(shape.size)
   tag_count = shape.columns_before(row_words)
@@ -162,9 +161,6 @@ fn shape_rule(
   }
 
   always = rule.always[0] & words
-  prove every k in 0..32 {
-    has_bit(always, k) == (has_bit(rule.always[0], k) and has_bit(words, k))
-  }
 
   is_simple = shape.size > 0 and tagged.is_empty()
   ShapeRule { size: shape.size, tag_count, words, always, tagged, is_simple }
@@ -172,24 +168,19 @@ fn shape_rule(
 
 fn rule_of(layout: Layout, layouts: ProofOnly<Layouts>, type_number: u32) -> Rule {
   proved require layouts.get(type_number) == layout
-  claim result.is_for(layouts, type_number) by { unfold result.is_for(layouts, type_number) }
+  claim result.is_for(layouts, type_number)
 
   var rule = Rule { always: List.filled(layout.fields.size.ceil_div(32), u32(0)), tagged: [] }
-  proof zero_has_no_bits()
   for offset, field in layout.fields {
     invariant layout.fields.size <= 32 * rule.always.size
       and rule.covers(layouts, type_number, offset)
 
     prove class_of(layouts, type_number, offset) == field.class
     match field.class {
-      :untagged(:data(_)) => {
-        proof set_bit_if32(rule.always[offset / 32], offset % 32, true)
-        rule.always[offset / 32] |= u32(1) << (offset % 32)
-      }
+      :untagged(:data(_)) => { rule.always[offset / 32] |= u32(1) << (offset % 32) }
       :untagged(_) => {}
       :tagged(split) => {
         data_tags = split.cases.filter(case => case.verdict is :data(_)).map(case => case.tag)
-        prove every tag: u32 { data_tags.has(tag) == split.calls_data(tag) }
         rule.tagged.push(Tagged { offset, tag_offset: split.tag_offset, data_tags })
       }
     }
@@ -254,19 +245,10 @@ fn edges_of(edit source: Part, rules: Rules, span: u32, memory: ProofOnly<Memory
   (firsts, data_words) = find_data(source, rules, proof_only(scene))
   proof lookup.target_is_at_rank(memory.objects, memory.machine, words, source.pointers, words.size)
   proof digest.targets_fit(memory, words)
-  prove words[..words.size] == words
   proof bits.rank_skips(source.pointers, words.size, 8 * source.pointers.size)
   var edges = replace(edit source.targets, no_edges())
   lowest_held = mark_edges(source.pointers, data_words, span, edit edges)
   made = Edges { firsts, edges, lowest_held }
-  prove made.are_of(source, memory, rules.layouts) by {
-    unfold made.are_of(source, memory, rules.layouts)
-  }
-
-  prove source.is_true(memory, list) by {
-    unfold scene.source.is_true(memory, list)
-    unfold source.is_true(memory, list)
-  }
 
   made
 }
@@ -289,8 +271,8 @@ simd fn find_data(source: Part, rules: Rules, scene: ProofOnly<Scene>) -> (List<
   var data_words = List.filled(source.word_count / 64 + 2, u64(0))
   var at = Progress {}, whole_count = 0
   by_shape = rules.by_worker[source.worker][..]
-  proof zero_has_no_bits()
   loop {
+    // The blocks so far have their first edges, and a bit for just their data words.
     invariant firsts.size == of.firsts.size and scene.has_reached(at, firsts, data_words)
 
     at = add_simple(
@@ -312,7 +294,6 @@ simd fn find_data(source: Part, rules: Rules, scene: ProofOnly<Scene>) -> (List<
         panic("a block that has no shape was kept")
       }
 
-      prove source.whole.has(scene.memory, block)
       mark_whole(
         rules.by_type[block.type_number],
         source.whole,
@@ -386,11 +367,8 @@ fn ShapeRule.data_in(self, tags: [TagSlot]) -> u32 {
   claim @gives(tags, @tagged.size, result)
 
   var mask = @always
-  for i, field in @tagged {
-    invariant @gives(tags, i, mask)
-
+  for field in @tagged {
     is_data = (field.data_slots >> Int(tags[field.tag])) & 1 == 1
-    proof set_bit_if32(mask, min(field.offset, 31), is_data)
     mask |= u32(Int(is_data)) << field.offset
   }
 
@@ -430,8 +408,6 @@ inline fn mark_whole(
     prove every k in 0..32 {
       has_bit(mask, k)
         == (done + k < size and is_always_data(scene.layouts, block.type_number, done + k))
-    } by {
-      prove (done + k) / 32 == done / 32 and (done + k) % 32 == k
     }
 
     add_bits(edit data_words, at + done, mask)
@@ -449,7 +425,6 @@ inline fn mark_whole(
 
     if field.offset >= size { break }
     is_data = field.tag_offset < size and field.data_tags.has(kept.word(block, field.tag_offset))
-    prove is_data == is_called_data(scene.layouts, object, field.offset)
     if is_data { add_bits(edit data_words, at + field.offset, 1) }
   }
 }
@@ -466,22 +441,16 @@ simd fn mark_edges(pointers: [u8], data_words: [u64], span: u32, edit edges: Pac
   prove are_raised(pointers, data_words, span, targets, targets, 0, lowest) by {
     prove every at in 0..8 * pointers.size {
       if is_set(pointers, at) { rank(pointers, at) < targets.size }
-    } by {
-      bits.rank_grows(pointers, at, 8 * pointers.size)
     }
   }
 
   for i in 0..pointers.size / 8 {
     invariant earlier == rank(pointers, 64 * i) and edges.width == old edges.width
-    invariant are_raised(pointers, data_words, span, targets, edges.numbers, 64 * i, lowest)
 
     row = pointers.load_le64(8 * i)
     var marked = row & data_words[i]
     spec var from = 64 * i
     proof bits.word_has_bits(pointers, 8 * i)
-    prove every k in 0..64 {
-      has_bit(marked, k) == (has_bit(row, k) and has_bit(data_words[i], k))
-    }
 
     while marked != 0 {
       invariant 64 * i <= from <= 64 * i + 64 and edges.width == old edges.width
@@ -494,24 +463,16 @@ simd fn mark_edges(pointers: [u8], data_words: [u64], span: u32, edit edges: Pac
       }
 
       spec word = 64 * i + masks.first_set_bit(marked)
-      prove every n in from..word {
-        not has_bit(marked, n - 64 * i) and not (is_set(pointers, n) and is_marked(data_words, n))
-      }
 
       proof ones_up_to_first(row, marked)
       proof bits.rank_in_word(pointers, 8 * i, masks.first_set_bit(marked) + 1)
       at = earlier + (row & (marked ^ (marked - 1))).count_ones() - 1
       prove at == rank(pointers, word) and is_set(pointers, word) and is_marked(data_words, word)
-      prove edges.numbers.get(at) == targets[at]
       proof one_is_raised(pointers, data_words, span, targets, edges.numbers, from, word, lowest)
       lowest = min(lowest, block_of(edges.at(at)))
       edges.add_to(at, 2 * span)
       marked = masks.clear_first_set_bit(marked)
       spec from = word + 1
-    }
-
-    prove every n in from..64 * i + 64 {
-      not has_bit(marked, n - 64 * i) and not (is_set(pointers, n) and is_marked(data_words, n))
     }
 
     proof bits.rank_in_word(pointers, 8 * i, 64)
@@ -545,8 +506,6 @@ inline fn count_bits(bitmap: [u8], at: Int, size: Int) -> u32 {
 
   var count = 0
   for done in 0..size by 32 {
-    invariant count == rank(bitmap, at + min(done, size)) - rank(bitmap, at)
-
     in_row = min(size - done, 32)
     count += count_row(bitmap, at + done, low_bits(in_row), proof_only(in_row))
   }
@@ -560,12 +519,6 @@ inline fn add_bits(edit bitmap: [u64], at: Int, mask: u32) {
       == (is_marked(old bitmap, i) or (0 <= i - at < 32 and has_bit(mask, i - at)))
   }
 
-  proof halves_are_added(
-    bitmap.get(at >> 6) else 0,
-    bitmap.get((at >> 6) + 1) else 0,
-    mask,
-    at & 63,
-  )
   bitmap[at >> 6] |= u64(mask) <<% (at & 63)
   bitmap[(at >> 6) + 1] |= (u64(mask) >> 1) >> (63 - (at & 63))
 }

@@ -65,11 +65,8 @@ fn number_pages(segments: [Segment], runs: [List<Run>], low: u32, high: u32) -> 
   first_page = Int(low) / page_bytes
   var pages = List.filled(Int(high) / page_bytes - first_page + 1, u32(0)), cell_count = page_cells
   spec var top = -first_page
-  proof no_page_is_numbered(pages, top)
   for k, of_segment in runs {
-    invariant are_numbered_to(pages, cell_count, top)
     invariant k == runs.size or top + first_page <= segments[k].addresses[0] / page_bytes
-    invariant every j in 0..k { have_cells(pages, low, runs[j]) }
 
     for i, run in of_segment {
       invariant are_numbered_to(pages, cell_count, top)
@@ -80,7 +77,6 @@ fn number_pages(segments: [Segment], runs: [List<Run>], low: u32, high: u32) -> 
         has_cells(pages, low, of_segment[j].first_page, of_segment[j].last_page)
       }
 
-      proof run_is_next(segments[k], of_segment, i)
       proof top_rises(pages, cell_count, top, run.first_page - first_page)
       number_run(
         run.first_page - first_page,
@@ -105,11 +101,8 @@ inline fn number_run(first: Int, last: Int, edit pages: [u32], edit cell_count: 
 
   for at in first..last + 1 {
     invariant are_numbered_to(pages, cell_count, max(first, at - 1))
-    invariant every i, page in pages { page != 0 or (not first <= i < at and (old pages)[i] == 0) }
 
-    proof top_rises(pages, cell_count, max(first, at - 1), at)
     if pages[at] != 0 { continue }
-    proof top_is_numbered(pages, cell_count, at)
     pages[at] = u32(cell_count)
     cell_count += page_cells
   }
@@ -161,12 +154,6 @@ fn cells_of(
     is_filled(blocks_of(segments, extents, k), table[bounds[k]..bounds[k + 1]], last_cells[k])
   }
 
-  prove every k, segment in segments {
-    blocks_of(segments, extents, k).is_valid() and segment.addresses.size > 0
-  } by {
-    segment_has_cells(segment, runs[k], pages, low, blocks_of(segments, extents, k))
-  }
-
   join_cells(last_cells, bounds, edit table, proof_only(segments), extents)
   table
 }
@@ -208,7 +195,6 @@ fn join_cells(
     prove every number in bounds[k]..table.size {
       blocks_from(segments, extents, k).are_in(number, table[number])
     } by {
-      meaning.first_blocks_rise(segments, k + 1, count)
       filled_part_joins(
         blocks_of(segments, extents, k),
         blocks_from(segments, extents, k + 1),
@@ -218,10 +204,6 @@ fn join_cells(
         before[number],
       )
     }
-  }
-
-  prove every number in 0..bounds[0] { blocks_from(segments, extents, 0).are_in(number, 0) } by {
-    cells.are_elsewhere(blocks_from(segments, extents, 0), number)
   }
 }
 
@@ -283,14 +265,8 @@ simd fn fill_cells(
   first = cell_of(pages, low, segment.addresses[0])
   last = cell_of(pages, low, segment.last_block().end() - 1) - first
   var marks = List.filled(last + 1, u32(0))
-  prove every i in 0..marks.size {
-    Blocks { ..blocks, to: blocks.from }.are_marked(first + i, 0)
-  } by {
-    cells.none_is_marked(Blocks { ..blocks, to: blocks.from }, first + i)
-  }
 
   for i, run in runs {
-    invariant marks.size == last + 1
     invariant Blocks {
       ..blocks,
       to: blocks.from + if i == 0 { 0 } else { runs[i - 1].end },
@@ -317,7 +293,6 @@ pub fn Index.find(self, address: u32) -> Target {
 
   if not @low <= address <= @high { return no_target }
   cell = @cells[cell_of(@pages, @low, address)]
-  proof target_is_found(@pages, @cells, @low, @objects, address)
   target_in(u32.wrap(cell), u32(cell >> 32), address)
 }
 
@@ -360,16 +335,11 @@ pub simd fn Index.find_all(self, words: [u32], positions: [u16], edit batch: Bat
   rows = positions.size.ceil_div(16)
   targets[positions.size..16 * rows].fill(0)
   for row in 0..rows {
-    invariant every j in 0..min(16 * row, positions.size) {
-      targets[j] == target_for(@objects, addresses[j])
-    }
-
     invariant every j in 16 * row..positions.size {
       is_cell_of(pages, low, addresses[j], targets[j])
     }
 
     at = 16 * row
-    spec places = targets
     var found = [Cell(0); 16], marks = [u32(0); 16], earlier = [u32(0); 16]
     for k in 0..16 {
       invariant every j in 0..k { table.get(targets[at + j]) == found[j] }
@@ -389,8 +359,6 @@ pub simd fn Index.find_all(self, words: [u32], positions: [u16], edit batch: Bat
       invariant every j in 0..min(at + k, positions.size) {
         targets[j] == target_for(@objects, addresses[j])
       }
-
-      invariant every j in at + k..most_addresses { targets[j] == places[j] }
 
       proof target_is_found(pages, table, low, @objects, addresses[at + k])
       targets[at + k] = target_in(marks[k], earlier[k], addresses[at + k])

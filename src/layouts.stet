@@ -75,8 +75,6 @@ fn instances_of(
 
   var instances = List<Instance>()
   for group in groups {
-    invariant are_of(memories, type_number, instances)
-
     if group.get(type_number) is some(found) { instances.extend(found) }
   }
 
@@ -96,8 +94,6 @@ fn learn_layout(
   memories = counts.memories
   var seen = tally_fields(instances, type_number, memories)
   for census in counts.censuses {
-    invariant were_seen(memories, type_number, 0, seen)
-
     census.add_heads(type_number, edit seen, memories, proof_only(counts.shapes))
   }
 
@@ -106,8 +102,6 @@ fn learn_layout(
 
     seen.grow_to(counts.shapes.list[shape].size, Evidence {})
     for census in counts.censuses {
-      invariant were_seen(memories, type_number, 0, seen)
-
       census.add_fields(shape, edit seen, memories, proof_only(counts.shapes))
     }
   }
@@ -138,13 +132,10 @@ fn tally_fields(
     if instances.get(i + 8) is some(later) { later.aims.prefetch(0) }
     seen.grow_to(instance.size(), Evidence {})
     for at, aim in instance.aims {
-      invariant were_seen(memories, type_number, 0, seen)
-
       offset = instance.head + at
       edit evidence = seen[offset]
       if evidence.tally.count(aim) == 0 and aim.is_invalid {
         evidence.offer(instance.witness(offset))
-        proof whole.instance_shows(instance, memories, type_number, offset)
       }
 
       evidence.tally.add(aim)
@@ -166,8 +157,6 @@ fn Population.classify(self, offset: Int, evidence: Evidence) -> Class {
 
   var best: Split? = none
   for side in [-1, 1] {
-    invariant if best is some(split) { split.is_justified(@counts.memories, @type_number, offset) }
-
     tag_offset = Size.of(offset + side) else continue
     split = @split_by(offset, tag_offset, evidence.tally.total()) else continue
     if not split.explains_field() { continue }
@@ -197,13 +186,9 @@ fn Population.split_by(self, offset: Int, tag_offset: Size, total: Int) -> Split
   var groups = Map<u32, Evidence>()
   memories = @counts.memories
   for number in @shapes {
-    invariant were_seen_with(memories, @type_number, offset, tag_offset, groups)
-
     shape = @counts.shapes.list[number]
     if shape.size <= last { continue }
     for census in @counts.censuses {
-      invariant were_seen_with(memories, @type_number, offset, tag_offset, groups)
-
       if not census.add_cases(
         shape,
         offset,

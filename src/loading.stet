@@ -224,12 +224,9 @@ pub fn as_snapshot(take segments: List<Segment>, take roots: List<u32>) -> Snaps
     invariant words.size == all[..k].sum(it => it.words.size)
     invariant every block in blocks { block.first + block.size <= words.size }
 
-    prove all[..k + 1].sum(it => it.words.size) <= all.sum(it => it.words.size)
     base = u32(words.size)
     words.extend(segment.words)
     for at in 0..segment.block_count() {
-      invariant every block in blocks { block.first + block.size <= words.size }
-
       proof firsts_rise(segment, at + 1, segment.addresses.size)
       block = segment.block(at)
       blocks.push(Block { ..block, first: base + block.first })

@@ -80,12 +80,8 @@ pub fn Lookup.resolve(edit self, index: Index, machine: Machine, words: [u32]) {
   whole = words.size - words.size % 64
   var at = 0
   while at < whole {
-    invariant 0 <= at <= whole and at % 64 == 0 and @pointers.size == padded / 8 + 8
-    invariant @has_resolved(index.objects, machine, words[..at])
-
     end = min(at + batch_words, whole)
     @resolve_batch(index, machine, at, words[at..end], proof_only(words[..at]))
-    prove words[..at] + words[at..end] == words[..end]
     at = end
   }
 
@@ -93,11 +89,8 @@ pub fn Lookup.resolve(edit self, index: Index, machine: Machine, words: [u32]) {
   row[..words.size - whole].copy_from(words[whole..])
   if whole < padded {
     @resolve_batch(index, machine, whole, row, proof_only(words[..whole]))
-    prove words[..whole] + row == words + row[words.size - whole..]
     proof zeros_add_nothing(self, index, machine, words, row[words.size - whole..])
-  } else {
-    prove words[..whole] == words
-  }
+  } else {}
 }
 
 // These words come after the first `at`, which are `done`.
@@ -123,10 +116,6 @@ fn Lookup.resolve_batch(
   found[count..].fill(0)
 
   spec sifted = Sifted { objects: index.objects, words, marks }
-  prove sifted.gave(in_range, @batch.addresses, @batch.targets)
-  prove every i, word in words {
-    is_set(marks, i) or target_for(index.objects, word) == no_target
-  }
 
   spec first_aims = aims
   sort_out(
@@ -217,11 +206,7 @@ inline fn sort_out(
       sifted,
       proof_only(machine),
     )
-  } else {
-    prove every word in sifted.words { aim_of(sifted.objects, machine, word) is not :middle } by {
-      aim_goes_by_target(sifted.objects, machine, word)
-    }
-  }
+  } else {}
 
   drop_invalid(
     batch,
@@ -284,24 +269,18 @@ fn take_middles(
     proof pick_is_next(old odd, batch.targets, positions.size, true, done)
     proof starts_are_no_middles(sifted, machine, positions, batch.addresses, batch.targets, next, i)
     proof one_more_word(sifted.objects, machine, batch.addresses, i)
-    proof picks_go_on(odd[..left], batch.targets, next, i, false)
-    spec picks = odd[..left]
     aims[positions[i]] = :middle
     (added[done - left], odd[left]) = (batch.addresses[i], i)
     left += Int(batch.targets[i] == no_target)
-    prove odd[..left] == if batch.targets[i] == no_target { picks + [i] } else { picks }
     spec next = i + 1
   }
 
-  proof pick_is_next(old odd, batch.targets, positions.size, true, odd.size)
   proof starts_are_no_middles(
     sifted, machine, positions, batch.addresses, batch.targets, next, positions.size,
   )
-  proof picks_go_on(odd[..left], batch.targets, next, positions.size, false)
   spec found = added[..odd.size - left]
   prove middles[..earlier] == old middles and middles[earlier..middles.size - left] == found
   middles.truncate(middles.size - left)
-  prove middles == old middles + found
   left
 }
 
@@ -365,30 +344,18 @@ simd fn sift(words: [u32], low: u32, high: u32, edit aims: [Aim], edit marks: [u
 
   simd512.enable()
   for row in 0..words.size / 64 {
-    invariant every i in 0..64 * row { aims[i] == first_aim(words[i], low, high) }
-    invariant every i in 0..64 * row { is_set(marks, i) == (low <= words[i] <= high) }
-
     at = 64 * row
 
     // The words are narrowed to bytes first, which lets the aims be chosen with vectors.
     var codes = [u8(0); 64]
     for k in 0..64 {
-      invariant every j in 0..k {
-        codes[j]
-          == if low <= words[at + j] <= high { 1 } else if words[at + j] == 0 { 0 } else { 2 }
-      }
-
       other = if words[at + k] == 0 { u32(0) } else { 2 }
       codes[k] = u8(if words[at + k] -% low <= high -% low { 1 } else { other })
     }
 
-    spec before = marks
     in_range = masks.bitmask_x64(k => codes[k] == 1)
     marks.store_le64(8 * row, in_range)
-    proof bits.word_is_stored(before, marks, 8 * row, in_range)
     for k in 0..64 {
-      invariant every i in 0..at + k { aims[i] == first_aim(words[i], low, high) }
-
       aims[at + k] = if codes[k] == 0 { :null } else if codes[k] == 1 { :start } else { :nowhere }
     }
   }
@@ -403,10 +370,8 @@ simd fn mark_odd(found: [Target], edit marks: [u8]) {
   for row in 0..found.size / 16 {
     invariant every j in 0..16 * row { is_set(marks, j) == (found[j] % 2 == 1) }
 
-    spec before = marks
     odd = masks.bitmask_x16(k => not is_start(found[16 * row + k]))
     marks.store_le16(2 * row, odd)
-    proof bits.pair_is_stored(before, marks, 2 * row, odd)
   }
 }
 

@@ -67,26 +67,14 @@ pub fn Packed.of(numbers: [u32], width: Width) -> Packed {
   var bytes = List.filled(width * numbers.size + spare_bytes, u8(0))
 
   // Each number overwrites the last one's high bytes, which are zeros.
-  for i, number in numbers {
-    invariant every j in 0..i { number_at(bytes, width, width * j) == numbers[j] }
+  for i, number in numbers { bytes.store_le32(width * i, number) }
 
-    spec before = bytes
-    bytes.store_le32(width * i, number)
-    prove number_at(bytes, width, width * i) == number by { cases width }
-    prove every j in 0..i {
-      number_at(bytes, width, width * j) == number_at(before, width, width * j)
-    } by {
-      cases width
-    }
-  }
-
-  prove holds(bytes, width, numbers) by { unfold holds(bytes, width, numbers) }
   Packed { bytes, width, numbers: proof_only(numbers) }
 }
 
 // Returns the number that starts at this byte.
 pub inline fn item(bytes: [u8], width: Width, at: Int) -> u32 {
-  claim result == number_at(bytes, width, at) by { cases width }
+  claim result == number_at(bytes, width, at)
 
   bytes.load_le32(at) & (u32.max_value() >> (32 - 8 * width))
 }
@@ -94,7 +82,6 @@ pub inline fn item(bytes: [u8], width: Width, at: Int) -> u32 {
 pub inline fn Packed.at(self, position: Int) -> u32 {
   claim if 0 <= position < @numbers.size { result == @numbers[position] }
 
-  proof unfold holds(@bytes, @width, @numbers)
   item(@bytes, @width, @width * position)
 }
 
@@ -104,25 +91,19 @@ pub fn Packed.find_between(self, from: Size, end: Size, low: u32, high: u32) -> 
   claim if result is some(at) { from <= at < end and low <= @numbers[at] <= high }
   claim every at in from..(result else end) { not low <= @numbers[at] <= high }
 
-  prove end <= @numbers.size by { cases @width }
   (bytes, width) = (@bytes[..@width * end + 4], @width)
   var at = width * from
   spec var position = Int(from)
   while at + 4 < bytes.size {
     invariant from <= position and at == width * position and (position <= end or position == from)
-    invariant every i in from..position { not low <= @numbers[i] <= high }
 
-    prove position < end and at / width == position by { cases width }
-    prove number_at(bytes, width, at) == @numbers[position] by {
-      unfold holds(@bytes, @width, @numbers)
-    }
+    prove position < end and at / width == position
 
     if item(bytes, width, at) -% low <= high - low { return at / width }
     at += width
     spec position += 1
   }
 
-  prove position >= end by { cases width }
   none
 }
 
@@ -131,8 +112,6 @@ pub inline fn Packed.add_to(edit self, position: Int, more: u32) {
   claim @width == old @width
   claim @numbers == (old @numbers).with_item_at(position, (old @numbers)[position] + more)
 
-  spec before = @bytes
   @bytes.store_le32(@width * position, @bytes.load_le32(@width * position) + more)
-  proof one_is_raised(before, @bytes, @width, @numbers, position, more)
   @numbers = proof_only(@numbers.with_item_at(position, @numbers[position] + more))
 }

@@ -60,8 +60,6 @@ pub fn Parser.parse(edit self, text: [u8], take spare: Segment = Segment {}) -> 
 
   var rest = text
   while not rest.is_empty() {
-    invariant @segment.is_laid_out()
-
     size =
       (rest.first_items(window_bytes).find_last('\n') else rest.find('\n') else rest.size - 1) + 1
     block_count = @segment.block_count()
@@ -90,8 +88,6 @@ simd fn reserve_for(text: [u8], edit segment: Segment) {
 
   var lines = 0, spaces = 0
   for i in 0..text.size / 512 {
-    invariant 0 <= lines <= 64 * i and 0 <= spaces <= 64 * i
-
     lines += masks.bitmask_x64(k => text[512 * i + k] == '\n').count_ones()
     spaces += masks.bitmask_x64(k => text[512 * i + k] == ' ').count_ones()
   }
@@ -105,8 +101,6 @@ fn Parser.add_any_lines(edit self, text: [u8]) -> Bool {
   claim if result { @segment.is_laid_out() }
 
   for whole_line in text.split('\n') {
-    invariant @segment.is_laid_out()
-
     line = whole_line.cut('#').0.trim()
     if line.is_empty() { continue }
     if @has_end { return false }
@@ -139,9 +133,6 @@ fn Parser.add_usual_lines(edit self, text: [u8]) -> Bool {
 
   var rest = text, before: u8 = '\n'
   while rest.size > window_bytes {
-    invariant @segment.is_laid_out() and @segment.addresses.size >= old @segment.addresses.size
-    invariant before == '\n' or @segment.addresses.size > 0
-
     size = (rest[..window_bytes].find_last(' ') else return false) + 1
     if not @add_window(before, rest[..size]) { return false }
     (rest, before) = (rest[size..], ' ')
@@ -229,17 +220,9 @@ simd fn mark_lines(gaps: [Gap], count: Size, edit marks: [u8]) -> Bool {
     addresses = (lines <<% 1) | (earlier >> 63)
     types = (lines <<% 2) | (earlier >> 62)
     row_faults = used & (~(spaces | colons | lines) | (addresses & ~spaces) | (types ^ colons))
-    prove every k in 0..64 { has_bit(used, k) == (64 * i + k < count) }
-    prove every k in 0..64 { has_bit(lines, k) == is_line_gap(gaps, 64 * i + k) }
-    prove every k in 0..64 { has_bit(addresses, k) == is_line_gap(gaps, 64 * i + k - 1) } by {
-      prove has_bit(addresses, k)
-        == if k == 0 { has_bit(earlier, 63) } else { has_bit(lines, k - 1) }
-    }
+    prove every k in 0..64 { has_bit(addresses, k) == is_line_gap(gaps, 64 * i + k - 1) }
 
-    prove every k in 0..64 { has_bit(types, k) == is_line_gap(gaps, 64 * i + k - 2) } by {
-      prove has_bit(types, k)
-        == if k < 2 { has_bit(earlier, 62 + k) } else { has_bit(lines, k - 2) }
-    }
+    prove every k in 0..64 { has_bit(types, k) == is_line_gap(gaps, 64 * i + k - 2) }
 
     prove every at in 64 * i..min(64 * i + 64, count) {
       if row_faults == 0 { is_after_header(gaps, at) }
@@ -251,12 +234,7 @@ simd fn mark_lines(gaps: [Gap], count: Size, edit marks: [u8]) -> Bool {
     }
 
     faults |= row_faults
-    spec before = marks
     marks.store_le64(8 * i, lines & used)
-    proof bits.word_is_stored(before, marks, 8 * i, lines & used)
-    prove every k in 0..64 {
-      has_bit(lines & used, k) == (has_bit(lines, k) and has_bit(used, k))
-    }
 
     earlier = lines
   }
@@ -290,10 +268,6 @@ simd fn add_blocks(values: [u32], starts: [u16], edit scratch: [u32], edit segme
   var word_count = 0
   for i in 0..count {
     invariant 0 <= word_count <= starts[i]
-    invariant old_words + word_count == if i == 0 { old_words } else { Int(ends[i - 1]) }
-    invariant every k in 0..i {
-      (if k == 0 { old_words } else { Int(ends[k - 1]) }) <= ends[k]
-    }
 
     start = Int(starts[i])
     size = Int(starts[i + 1]) - start - 2

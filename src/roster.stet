@@ -58,13 +58,6 @@ pub simd fn Roster.of(take block_shapes: List<u16>, addresses: [u32]) -> Roster 
   spec given = block_shapes
   var entries = block_shapes, anchors = List<Anchor>()
   for first in 0..entries.size by row_blocks {
-    invariant entries.size == given.size
-      and are_anchored(entries, anchors, addresses, min(first, entries.size))
-    invariant every i, entry in entries {
-      if i < first { shape_in(entry) == given[i] } else { entry == given[i] }
-    }
-
-    spec before = entries
     size = min(entries.size - first, row_blocks)
     var rest = add_steps(edit entries[first..first + size], addresses[first..first + size])
     prove every i in first..first + size {
@@ -73,7 +66,6 @@ pub simd fn Roster.of(take block_shapes: List<u16>, addresses: [u32]) -> Roster 
         and shape_in(entries[i]) == given[i]
     }
 
-    prove every i, entry in entries { first <= i < first + size or entry == before[i] }
     spec var from = first
     while rest != 0 {
       invariant first <= from <= first + size and are_anchored(entries, anchors, addresses, from)
@@ -82,7 +74,6 @@ pub simd fn Roster.of(take block_shapes: List<u16>, addresses: [u32]) -> Roster 
       }
 
       at = first + masks.first_set_bit(rest)
-      prove every i in from..at { not has_bit(rest, i - first) and entries[i] >= max_shapes }
       prove at == from or from > 0
       proof steps_go_on(entries, anchors, addresses, from, at)
       proof anchor_is_added(entries, anchors, addresses, at)
@@ -94,8 +85,6 @@ pub simd fn Roster.of(take block_shapes: List<u16>, addresses: [u32]) -> Roster 
     prove every i in from..first + size {
       not has_bit(rest, i - first) and entries[i] >= max_shapes
     }
-
-    proof steps_go_on(entries, anchors, addresses, from, first + size)
   }
 
   anchors.shrink_to_fit()
@@ -116,18 +105,6 @@ inline fn add_steps(edit row: [Entry], addresses: [u32]) -> u64 {
 
   var is_far = [u8(0); row_blocks]
   for k in 1..row.size {
-    invariant every j, entry in row {
-      if 1 <= j < k {
-        shape_in(entry) == (old row)[j] and has_step(entry, addresses, j)
-      } else {
-        entry == (old row)[j]
-      }
-    }
-
-    invariant every j in 0..64 {
-      (is_far[j] == 1) == (1 <= j < k and j < row.size and row[j] < max_shapes)
-    }
-
     step = (addresses[k] -% addresses[k - 1]) / word_bytes
     row[k] = row[k] +% u16((if step < step_limit { step } else { 0 }) * max_shapes)
     is_far[k] = if step < step_limit { 0 } else { 1 }
@@ -143,8 +120,6 @@ pub fn Roster.address_at(self, position: Int) -> u32 {
   anchor = @anchors[@anchors.partition_point(it => it.position <= position) - 1]
   var address = Int(anchor.address)
   for at in anchor.position + 1..position + 1 {
-    invariant @addresses.get(at - 1) == address
-
     address += word_bytes * (Int(@entries[at]) / max_shapes)
   }
 

@@ -40,8 +40,6 @@ pub proof fn word_is_the_objects(observed: Observed, block: Int, offset: Int) {
   claim objects[observed.first_block + block].type_number == of.type_numbers[block]
   claim objects[observed.first_block + block].words.size == of.firsts[block + 1] - of.firsts[block]
   claim objects[observed.first_block + block].words[offset] == of.words[of.firsts[block] + offset]
-
-  segment.firsts_rise(of, block + 1, of.addresses.size)
 }
 
 // Offers this word of the segment as a witness, if it is one.
@@ -54,7 +52,6 @@ pub fn Observed.offer(self, at: Int, edit evidence: Evidence) {
   if not @aims[margin + at].is_invalid { return }
   block = @first_block + @segment.firsts.partition_point(first => first <= at) - 1
   witness = Witness { snapshot: @snapshot, block: u32(block), value }
-  prove @shows(at, witness) by { unfold @shows(at, witness) }
   evidence.offer(witness)
 }
 
@@ -80,13 +77,10 @@ pub proof fn shown_word_was_seen(observed: Observed, block: Int, offset: Int, wi
   claim was_seen(observed.memories, of.type_numbers[block], offset, witness)
   claim witness.snapshot == observed.snapshot and witness.block == observed.first_block + block
 
-  unfold observed.shows(of.firsts[block] + offset, witness)
   other = witness.block - observed.first_block
   if other != block {
     segment.firsts_rise(of, min(other, block) + 1, max(other, block))
   }
-
-  word_is_the_objects(observed, block, offset)
 }
 
 // The latest counts take a byte each, and are moved to `fields` before they overflow. Lanes past
@@ -143,9 +137,6 @@ pub fn Row.catch_up(edit self, observed: Observed, block: Int, offset: Int) {
 
   first = observed.segment.firsts[block] + offset
   for i in 0..@fields.size {
-    invariant @fields.size == old @fields.size
-      and were_seen(observed.memories, type_number, offset, @fields)
-
     edit field = @fields[i]
     if field.witness is none {
       observed.offer(first + i, edit field)

@@ -83,7 +83,6 @@ pub fn Segment.keep_blocks(edit self, count: Size) {
   claim never panics
   claim @is_laid_out() and @addresses.size == count
 
-  proof firsts_rise(self, count, @addresses.size)
   @addresses.truncate(count)
   @type_numbers.truncate(count)
   @firsts.truncate(count + 1)

@@ -22,9 +22,7 @@ pub data Shape { type_number: u32, size: u32, columns: [u16; row_words] }
 
 // How many of the words before this offset have a column.
 pub fn Shape.columns_before(self, offset: Int) -> Int {
-  claim result == census.tags_before(@columns, offset) by {
-    census.tags_are_counted(@columns, offset)
-  }
+  claim result == census.tags_before(@columns, offset)
 
   @columns[..offset].count(column => column != no_column)
 }
@@ -121,15 +119,6 @@ pub simd fn Shapes.find_all(self, segment: Segment) -> List<u16> {
   var found = List.filled(segment.block_count(), whole)
   (type_numbers, firsts) = (segment.type_numbers[..found.size], segment.firsts[..found.size + 1])
   for at in 0..found.size {
-    invariant every i in 0..at {
-      is_shape_of(
-        @list,
-        found[i],
-        segment.type_numbers[i],
-        segment.firsts[i + 1] - segment.firsts[i],
-      )
-    }
-
     found[at] = @find(type_numbers[at], firsts[at + 1] - firsts[at])
   }
 
@@ -171,8 +160,6 @@ fn Shapes.add_common(edit self, segments: [Segment], groups: [Samples], enough: 
   })
 
   for i, (type_number, size) in keys {
-    invariant @extends(old self)
-
     if chosen[i] is some(offsets) and @list.size < max_shapes { @add(type_number, size, offsets) }
   }
 }
@@ -224,13 +211,6 @@ fn Shapes.add(edit self, type_number: u32, size: u32, tag_offsets: [Int]) {
 
   var shape = Shape { type_number, size, columns: [no_column; row_words] }
   for offset in tag_offsets {
-    invariant @columns.size == @column_count and (old @columns).is_prefix_of(@columns)
-    invariant shape.type_number == type_number and shape.size == size
-    invariant every at, column in shape.columns {
-      column == no_column
-        or (at < size and @columns.get(column) == Column { type_number, size, offset: at })
-    }
-
     shape.columns[offset] = u16(@column_count)
     @columns = proof_only(@columns + [Column { type_number, size, offset }])
     @column_count += 1

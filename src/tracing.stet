@@ -64,7 +64,6 @@ pub fn trace_twice(
   spec first = Phase { memory: source.memory, layouts: graph.layouts, follows_data: false }
   spec second = Phase { ..first, follows_data: true }
   proof graph_is_traceable(source, graph, first)
-  proof graph_is_traceable(source, graph, second)
   size = graph.span / 8
   var tracer = Tracer {
     digest: source,
@@ -75,9 +74,7 @@ pub fn trace_twice(
     scanned: List.filled(size, u8(0)),
   }
 
-  proof zero_has_no_bits()
   mark_roots(source.root_targets, edit tracer.marks[0])
-  proof roots_begin(first, source.root_targets, tracer.marks, tracer.scanned)
   tracer.finish(data_offset: 0, proof_only(first))
   refined = copy tracer.scanned
   spec first_marks = tracer.marks
@@ -86,15 +83,11 @@ pub fn trace_twice(
   held = find_held(tracer.marks, refined)
   proof held_is_right(first, first_marks, refined, held)
   add_new(held, refined, edit tracer.marks[0][..size])
-  proof bits.slice_has_bits(tracer.marks[0], 0, size)
-  proof bits.slice_has_bits(first_marks[0], 0, size)
   proof held_begin(first, first_marks, tracer.marks, refined, held)
   tracer.finish(data_offset: u32(graph.span), proof_only(second))
-  proof trace_is_done(second, tracer.marks, tracer.scanned)
 
   var extra = List.filled(size, u8(0))
   add_new(tracer.scanned, refined, edit extra)
-  proof traces_are_nested(source.memory, graph.layouts, refined, tracer.scanned)
   Traces { refined, extra, held, cautious: proof_only(tracer.scanned) }
 }
 
@@ -103,13 +96,7 @@ fn mark_roots(targets: [u32], edit marks: [u8]) {
     is_set(marks, mark) == (is_set(old marks, mark) or any it in targets { it == mark })
   }
 
-  for i, target in targets {
-    invariant every mark: Int {
-      is_set(marks, mark) == (is_set(old marks, mark) or any j in 0..i { targets[j] == mark })
-    }
-
-    bits.set(edit marks, target)
-  }
+  for target in targets { bits.set(edit marks, target) }
 }
 
 // Finds the blocks that aren't kept, but that some worker has seen a data word point at.
@@ -144,11 +131,12 @@ fn Tracer.finish(edit self, data_offset: u32, phase: ProofOnly<Phase>) {
 
   share = max(@scanned.size.ceil_div(@marks.size).round_up(8), 8)
   loop {
+    // Only needed blocks are marked, and each scanned block's targets are, so it ends closed and
+    // least.
     invariant phase.allows(@marks, @scanned) and @waiting.size == @scanned.size
 
     count = find_waiting(@marks, @scanned, share, edit @waiting)
     if count == 0 { return }
-    prove phase.wants_all(@waiting)
     if count <= @few {
       @walk(data_offset, phase)
     } else {
@@ -214,25 +202,14 @@ fn find_waiting(all_marks: [List<u8>], scanned: [u8], share: Size, edit waiting:
         not is_waiting(all_marks, scanned, block)
       }
 
-    spec before = waiting
-    spec from = k * share
-    spec to = min(from + share, waiting.size)
     counts[k] = find_new(
       all_marks,
       k * share,
       scanned.chunk_up_to(k, share),
       edit waiting.chunk_up_to(k, share),
     )
-    prove (k + 1) * share == from + share
-    proof bits.slice_has_bits(waiting, from, to)
-    proof bits.slice_has_bits(scanned, from, to)
-    prove every block in 0..8 * from { is_set(waiting, block) == is_set(before, block) }
-    prove every block in 8 * from..8 * to {
-      is_set(waiting, block) == is_waiting(all_marks, scanned, block)
-    }
   })
 
-  prove counts.size * share >= waiting.size
   counts.sum()
 }
 
@@ -249,15 +226,7 @@ fn find_new(all_marks: [List<u8>], from: Size, known: [u8], edit found: [u8]) ->
   }
 
   found.fill(0)
-  proof zero_has_no_bits()
-  for k, marks in all_marks {
-    invariant every at in 0..8 * found.size {
-      is_set(found, at) == (is_marked(all_marks, k, 8 * from + at) and not is_set(known, at))
-    }
-
-    add_new(marks[from..from + found.size], known, edit found)
-    proof bits.slice_has_bits(marks, from, from + found.size)
-  }
+  for marks in all_marks { add_new(marks[from..from + found.size], known, edit found) }
 
   proof bits.none_is_set(found)
   bits.count_set(found)
@@ -271,7 +240,6 @@ pub simd fn add_new(marks: [u8], known: [u8], edit found: [u8]) {
   }
 
   for i in 0..found.size { found[i] |= marks[i] & ~known[i] }
-  prove every i, byte in found { byte == (old found)[i] | (marks[i] & ~known[i]) }
 }
 
 // Returns the bit that an edge sets. Taking the offset from an edge that isn't data wraps around.
@@ -356,10 +324,6 @@ simd fn Range.sweep(self, waiting: [u8], edit marks: [u8], edit scanned: [u8]) {
       edit scanned[from..from + size],
       edit fresh[..size],
     )
-    proof bits.slice_has_bits(waiting, start, start + size)
-    proof bits.slice_has_bits(marks, start, start + size)
-    proof bits.slice_has_bits(scanned, from, from + size)
-    proof bits.slice_has_bits(before, from, from + size)
     prove every at in 0..8 * scanned.size {
       is_set(scanned, at) == (is_set(before, at) or is_set(fresh[..size], at - 8 * from))
     }
@@ -367,13 +331,6 @@ simd fn Range.sweep(self, waiting: [u8], edit marks: [u8], edit scanned: [u8]) {
     count = bits.positions(fresh[..size], edit blocks)
     proof bits.listed_rise(fresh[..size], 8 * size, blocks[..count])
     @scan_batch(8 * start, blocks[..count], edit scratch, edit marks)
-    prove every at in 0..8 * size {
-      if is_set(fresh[..size], at) {
-        @phase.wants(8 * start + at) and @phase.is_scanned(8 * start + at, marks)
-      }
-    } by {
-      prove blocks[..count][bits.rank(fresh[..size], at)] == at
-    }
 
     proof batch_is_swept(
       @phase,
@@ -402,10 +359,6 @@ inline fn take_fresh(waiting: [u8], marked: [u8], edit scanned: [u8], edit fresh
     fresh[i] = waiting[i] | (marked[i] & ~scanned[i])
     scanned[i] |= fresh[i]
   }
-
-  prove every i, byte in fresh {
-    byte == waiting[i] | (marked[i] & ~(old scanned)[i]) and scanned[i] == (old scanned)[i] | byte
-  }
 }
 
 // Scans these blocks, which count from `base`, a part at a time.
@@ -428,15 +381,11 @@ inline fn Range.scan_batch(
   var done = 0
   proof span_is_known(@digest, @graph, @phase)
   while done < blocks.size {
-    invariant 0 <= done <= blocks.size and @phase.wants_all(marks) and is_within(old marks, marks)
-    invariant every i in 0..done { @phase.is_scanned(base + blocks[i], marks) }
-
     at = @digest.part_of(base + blocks[done])
     holder = @digest.parts[at]
     count = blocks[done..].partition_point(block => base + block < holder.end_block())
     in_part = blocks[done..done + count]
     shift = i32(base - holder.first_block)
-    prove every it in in_part { 0 <= it + shift < holder.roster.entries.size }
     prove every it in in_part {
       has_edges(@graph.parts[at], it + shift)
         and @phase.is_given_by(base + it, edges_at(@graph.parts[at], it + shift))
@@ -447,9 +396,6 @@ inline fn Range.scan_batch(
     spec before = marks
     scan(@graph.parts[at], in_part, shift, @data_offset, edit scratch, edit marks)
     proof scan_is_wanted(@phase, @graph.parts[at], in_part, base, shift, before, marks)
-    prove every i in done..done + count { @phase.is_scanned(base + blocks[i], marks) } by {
-      prove blocks[i] == in_part[i - done]
-    }
 
     done += count
   }
@@ -552,12 +498,9 @@ simd fn mark_all(
       is_set(marks, mark) == (is_set(old marks, mark) or has_mark(numbers, done, data_offset, mark))
     }
 
-    prove done < numbers.size by { cases width }
     proof packed.holds_one(edges, width, numbers, done)
     bits.set(edit marks, mark_of(packed.item(edges, width, at), data_offset))
     at += width
     spec done += 1
   }
-
-  prove done == numbers.size by { cases width }
 }

@@ -47,7 +47,6 @@ pub fn Whole.of(observed: Observed, chosen: [Chosen]) -> Whole {
   for Chosen { at, head } in chosen {
     invariant whole.is_true(memory) and whole.aims.size == whole.words.size
 
-    spec before = whole
     block = segment.block(at)
     (from, to) = (block.first + head, Int(block.first) + block.size)
     whole.blocks.push(Kept {
@@ -60,9 +59,6 @@ pub fn Whole.of(observed: Observed, chosen: [Chosen]) -> Whole {
 
     whole.words.extend(segment.words[from..to])
     whole.aims.extend(observed.aims[margin + from..margin + to])
-    prove every it in before.blocks { whole.has(memory, it) } by { prove before.has(memory, it) }
-    prove memory.objects[observed.first_block + at].words == segment.words[block.first..to]
-    prove whole.has(memory, whole.blocks[before.blocks.size])
   }
 
   whole
@@ -126,8 +122,6 @@ pub proof fn instance_shows(instance: Instance, memories: [Memory], type_number:
       value: instance.words[offset - instance.head],
     })
   }
-
-  unfold instance.is_of(memories, type_number)
 }
 
 pub fn Whole.instance(
@@ -138,8 +132,6 @@ pub fn Whole.instance(
 ) -> Instance {
   claim if memories.get(snapshot) is some(memory) and @has(memory, block) {
     result.is_of(memories, block.type_number)
-  } by {
-    unfold result.is_of(memories, block.type_number)
   }
 
   (from, to) = (Int(block.first), Int(block.first) + block.size - block.head)

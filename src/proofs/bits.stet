@@ -49,9 +49,7 @@ proof fn rank_in_byte(bitmap: [u8], at: Int, count: Int) {
 
 proof fn one_more_below(byte: u8, bit: Int) {
   require 0 <= bit < 8
-  claim ones_below(byte, bit + 1) == ones_below(byte, bit) + Int(has_bit(byte, bit)) by {
-    cases bit
-  }
+  claim ones_below(byte, bit + 1) == ones_below(byte, bit) + Int(has_bit(byte, bit))
 
   claim ones_below(byte, 8) == byte.count_ones()
 }
@@ -75,24 +73,11 @@ proof fn byte_is_listed(bitmap: [u8], at: Int, count: Int, found: [u16]) {
   byte = bitmap[at]
   row = positions_by_byte[byte]
   row_is_right(byte)
-  one_more_below(byte, 0)
   rank_in_byte(bitmap, at, 8)
   prove every i in count..count + byte.count_ones() {
     found[i] < 8 * at + 8 and is_set(bitmap, found[i]) and rank(bitmap, found[i]) == i
   } by {
-    prove is_row_right(byte, row, i - count)
-    prove found[i] == 8 * at + row[i - count]
     rank_in_byte(bitmap, at, row[i - count])
-  }
-
-  prove every i in 8 * at..8 * at + 8 {
-    if is_set(bitmap, i) {
-      rank(bitmap, i) < count + byte.count_ones() and found[rank(bitmap, i)] == i
-    }
-  } by {
-    prove is_row_right(byte, row, i - 8 * at)
-    rank_in_byte(bitmap, at, i - 8 * at)
-    rank_grows(bitmap, i, 8 * at + 8)
   }
 }
 
@@ -162,8 +147,6 @@ pub spec fn select(bitmap: [u8], count: Int, end: Int) -> Int {
 pub proof fn rank_orders(bitmap: [u8], at: Int, other: Int) {
   require is_set(bitmap, at)
   claim (at < other) == (rank(bitmap, at) < rank(bitmap, other))
-
-  rank_grows(bitmap, min(at, other), max(at, other))
 }
 
 pub proof fn low_ones_are_counted(word: u64, count: Int) {
@@ -194,19 +177,11 @@ pub proof fn listed_rise(bitmap: [u8], end: Int, found: [u16]) {
   require lists(bitmap, end, found)
   claim every j in 0..found.size {
     every i in 0..j { found[i] < found[j] }
-  } by {
-    rank_orders(bitmap, found[i], found[j])
   }
 }
 
 pub proof fn none_is_set(bitmap: [u8]) {
   claim if rank(bitmap, 8 * bitmap.size) == 0 {
     every at in 0..8 * bitmap.size { not is_set(bitmap, at) }
-  }
-
-  prove every at in 0..8 * bitmap.size {
-    not is_set(bitmap, at) or rank(bitmap, 8 * bitmap.size) > 0
-  } by {
-    rank_grows(bitmap, at, 8 * bitmap.size)
   }
 }

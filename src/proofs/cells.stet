@@ -4,15 +4,11 @@ pub proof fn extents_rise(extents: [Extent], i: Int, j: Int) {
   require are_in_order(extents), 0 <= i <= j < extents.size
   claim 0 <= extents[i].start < extents[i].end and extents[j].start < extents[j].end
   claim i == j or extents[i].end <= extents[j].start
-
-  unfold are_in_order(extents)
 }
 
 pub proof fn none_is_marked(blocks: Blocks, number: Int) {
   require blocks.from == blocks.to
   claim blocks.are_marked(number, 0)
-
-  unfold blocks.are_marked(number, 0)
 }
 
 proof fn one_more_marked(
@@ -33,25 +29,7 @@ proof fn one_more_marked(
   claim Blocks { ..done, to: done.to + 1 }.are_marked(first + n, after)
 
   more = Blocks { ..done, to: done.to + 1 }
-  unfold done.are_marked(first + n, before)
-  prove every k in 0..16 { has_bit(after, k) == more.has_first(16 * (first + n) + k) } by {
-    prove has_bit(after, k) == (has_bit(before, k) or (start / 16 == n and start % 16 == k))
-  }
-
-  prove every k in 0..16 {
-    has_bit(after, 16 + k) == more.has_last(16 * (first + n) + k)
-  } by {
-    prove has_bit(after, 16 + k) == (has_bit(before, 16 + k) or (last / 16 == n and last % 16 == k))
-  }
-
-  unfold more.are_marked(first + n, after)
-}
-
-proof fn none_is_open(blocks: Blocks, word: Int) {
-  require blocks.is_valid(), blocks.from < blocks.to, word <= blocks.extents[blocks.from].start
-  claim not blocks.is_open(word)
-
-  unfold are_in_order(blocks.extents)
+  prove every k in 0..16 { has_bit(after, k) == more.has_first(16 * (first + n) + k) }
 }
 
 // How the blocks go on from one word to the next.
@@ -61,8 +39,6 @@ proof fn next_word(blocks: Blocks, word: Int) {
   claim not (blocks.is_open(word) and blocks.has_first(word))
   claim if blocks.has_last(word) { blocks.has_word(word) }
   claim blocks.is_open(word + 1) == (blocks.has_word(word) and not blocks.has_last(word))
-
-  unfold are_in_order(blocks.extents)
 }
 
 proof fn starts_are_counted(blocks: Blocks, word: Int, next: Int, bits: u64, count: Int) {
@@ -70,17 +46,7 @@ proof fn starts_are_counted(blocks: Blocks, word: Int, next: Int, bits: u64, cou
   require every k in 0..16 { has_bit(bits, k) == blocks.has_first(word + k) }
   claim blocks.is_next(word + count, next + count_ones(bits, count))
 
-  if count > 0 {
-    starts_are_counted(blocks, word, next, bits, count - 1)
-    one_start_is_counted(blocks, word + (count - 1), next + count_ones(bits, count - 1))
-  }
-}
-
-proof fn one_start_is_counted(blocks: Blocks, word: Int, next: Int) {
-  require blocks.is_valid(), blocks.is_next(word, next)
-  claim blocks.is_next(word + 1, next + Int(blocks.has_first(word)))
-
-  unfold are_in_order(blocks.extents)
+  if count > 0 { starts_are_counted(blocks, word, next, bits, count - 1) }
 }
 
 // What's left of the subtraction, from bit k up.
@@ -100,18 +66,14 @@ proof fn difference_step(mark: u32, k: Int, is_open: Bool) {
   claim difference_from(mark, k, is_open)
     == 2 * difference_from(mark, k + 1, is_covered and not has_bit(mark, 16 + k)) + Int(is_covered)
 
-  prove (mark >> 16) >> k == 2 * ((mark >> 16) >> (k + 1)) + Int(has_bit(mark, 16 + k)) by {
-    cases k
-  }
+  prove (mark >> 16) >> k == 2 * ((mark >> 16) >> (k + 1)) + Int(has_bit(mark, 16 + k))
 
-  prove (mark & 0xffff) >> k == 2 * ((mark & 0xffff) >> (k + 1)) + Int(has_bit(mark, k)) by {
-    cases k
-  }
+  prove (mark & 0xffff) >> k == 2 * ((mark & 0xffff) >> (k + 1)) + Int(has_bit(mark, k))
 }
 
 proof fn halving(number: i32, k: Int) {
   require 0 <= k < 16
-  claim number >> k == 2 * (number >> (k + 1)) + Int(has_bit(u32.wrap(number), k)) by { cases k }
+  claim number >> k == 2 * (number >> (k + 1)) + Int(has_bit(u32.wrap(number), k))
 }
 
 proof fn difference_covers(blocks: Blocks, number: Int, mark: u32, borrow: i32, count: Int) {
@@ -128,9 +90,7 @@ proof fn difference_covers(blocks: Blocks, number: Int, mark: u32, borrow: i32, 
     word = 16 * number + (count - 1)
     difference_covers(blocks, number, mark, borrow, count - 1)
     prove has_bit(mark, count - 1) == blocks.has_first(word)
-        and has_bit(mark, 16 + (count - 1)) == blocks.has_last(word) by {
-      unfold blocks.are_marked(number, mark)
-    }
+      and has_bit(mark, 16 + (count - 1)) == blocks.has_last(word)
 
     next_word(blocks, word)
     difference_step(mark, count - 1, blocks.is_open(word))
@@ -147,13 +107,9 @@ proof fn mark_makes_cell(blocks: Blocks, number: Int, mark: u32, earlier: u32, b
   claim covered >> 16 == -Int(blocks.is_open(16 * number + 16))
   claim blocks.is_next(16 * number + 16, earlier + (mark & 0xffff).count_ones())
 
-  cell = cell_with(earlier, covered, mark)
-  unfold blocks.are_marked(number, mark)
   difference_covers(blocks, number, mark, borrow, 16)
   starts_are_counted(blocks, 16 * number, earlier, mark, 16)
-  prove count_ones(mark, 16) == (mark & 0xffff).count_ones() by { low_bits_are_counted(mark, 15) }
   cell_has_its_parts(earlier, covered, mark)
-  unfold blocks.are_in(number, cell)
 }
 
 proof fn cell_has_its_parts(earlier: u32, covered: i32, mark: u32) {
@@ -176,9 +132,6 @@ pub proof fn are_elsewhere(blocks: Blocks, number: Int) {
     or blocks.extents[blocks.to - 1].end <= 16 * number
     or 16 * number + 16 <= blocks.extents[blocks.from].start
   claim blocks.are_in(number, 0)
-
-  unfold are_in_order(blocks.extents)
-  unfold blocks.are_in(number, 0)
 }
 
 // Two runs of blocks, one after the other, make one run.
@@ -196,28 +149,12 @@ pub proof fn runs_join(low: Blocks, high: Blocks, number: Int, earlier: Cell, la
   claim if number == last { both.are_in(number, joined(earlier, later)) }
   claim if number > last and earlier == 0 { both.are_in(number, later) }
 
-  unfold low.are_in(number, earlier)
-  unfold high.are_in(number, later)
-  extents_rise(low.extents, low.to - 1, min(low.to, high.to - 1))
-  prove every k in 0..16 {
-    both.has_first(16 * number + k)
-        == (low.has_first(16 * number + k) or high.has_first(16 * number + k))
-      and both.has_word(16 * number + k)
-        == (low.has_word(16 * number + k) or high.has_word(16 * number + k))
-  }
-
-  if number < last { unfold both.are_in(number, earlier) }
-  if number > last { unfold both.are_in(number, later) }
   if number == last {
     cell = joined(earlier, later)
     bit = (low.extents[low.to - 1].end - 1) % 16
     prove low.has_word(16 * number + bit) and has_bit(earlier, 16 + bit)
-    prove every k in 0..32 {
-      has_bit(cell, k) == (has_bit(earlier, k) or has_bit(later, k))
-    }
 
     prove cell >> 32 == earlier >> 32
-    unfold both.are_in(number, cell)
   }
 }
 
@@ -238,11 +175,6 @@ pub proof fn cell_has_target(blocks: Blocks, word: Int, cell: Cell, address: u32
   }
 
   (number, bit, marks) = (word / 16, word % 16, u32.wrap(cell))
-  unfold blocks.are_in(number, cell)
-  prove every k in 0..16 { has_bit(marks, k) == has_bit(cell, k) }
-  prove has_bit(marks, 16 + bit) == has_bit(cell, 16 + bit)
-  prove has_bit(marks, 16 + bit) == blocks.has_word(word)
-    and has_bit(marks, bit) == blocks.has_first(word)
   if blocks.has_word(word) {
     starts_are_counted(blocks, 16 * number, cell >> 32, marks, bit + 1)
     next = (cell >> 32) + count_ones(marks, bit + 1)
@@ -255,8 +187,6 @@ proof fn last_start_has_word(blocks: Blocks, word: Int, next: Int) {
   require blocks.is_valid(), blocks.has_word(word), blocks.is_next(word + 1, next)
   claim next > blocks.from and blocks.extents[next - 1].start <= word < blocks.extents[next - 1].end
   claim blocks.has_first(word) == (blocks.extents[next - 1].start == word)
-
-  unfold are_in_order(blocks.extents)
 }
 
 proof fn target_is(marks: u32, earlier: u32, address: u32, block: Int) {
@@ -270,7 +200,4 @@ proof fn target_is(marks: u32, earlier: u32, address: u32, block: Int) {
     == 2 * block + Int(not (has_bit(marks, bit) and address % 4 == 0))
 
   low_bits_are_counted(marks, bit)
-  prove (marks <<% (31 - bit) >= 1 << 31) == has_bit(marks, bit)
-  prove (earlier +% u32((marks <<% (31 - bit)).count_ones()) -% 1) <<% 1 == 2 * block
-  prove u32(2 * block) | 1 == 2 * block + 1
 }

@@ -70,10 +70,6 @@ spec fn is_at_home(at: Int, words: [u32], columns: [u16], slots: [Slot], slot: T
     and it.tag == tag
 }
 
-proof fn empty_slots_match_nothing() {
-  claim every slot in 0..66 { home_of(u32(slot) ^ 1) != slot } by { cases slot }
-}
-
 // Whether each word that has a column is the word that the column is for.
 spec fn have_homes(observed: Observed, homes: [Column], columns: [u16]) -> Bool {
   opaque
@@ -127,28 +123,6 @@ proof fn neighbor_was_seen(
 
   claim columns[at] < homes.size
     and is_side_true(observed.memories, homes[columns[at]], of.words[at], side, witness)
-
-  prove has_home(of, homes, columns, at) by { unfold have_homes(observed, homes, columns) }
-  block = segment.block_with(of, at, of.addresses.size)
-  offset = at - of.firsts[block]
-  if observed.has(block, offset + 2 * side - 1) {
-    rows.shown_word_was_seen(observed, block, offset + 2 * side - 1, witness)
-    rows.word_is_the_objects(observed, block, offset)
-  }
-}
-
-proof fn credit_changes_no_case(
-  before: Census,
-  after: Census,
-  memories: [Memory],
-  homes: [Column],
-) {
-  require before.are_cases_true(memories, homes), after.slots.size == before.slots.size
-  require after.is_overfull == before.is_overfull,
-    after.case_of_slot == before.case_of_slot,
-    after.cases == before.cases
-  require every at, slot in after.slots { slot.tag == before.slots[at].tag }
-  claim after.are_cases_true(memories, homes) and after.extends(before)
 }
 
 pub proof fn tags_stay(earlier: Census, later: Census) {
@@ -208,17 +182,13 @@ proof fn batch_has_tags(
 
   claim after.has_tags(columns, words, from + size, tags + found)
 
-  bits.rank_skips(marks, size, 8 * marks.size)
   marks_count_tags(columns, from, marks, size)
   prove every at in 0..from + size {
     columns[at] == no_column
       or ((tags + found).get(tags_before(columns, at)) is some(slot)
         and after.has_tag(columns[at], slot, words[at]))
   } by {
-    if at >= from {
-      marks_count_tags(columns, from, marks, at - from)
-      prove bits.is_set(marks, at - from) and positions[bits.rank(marks, at - from)] == at - from
-    }
+    if at >= from { marks_count_tags(columns, from, marks, at - from) }
   }
 }
 
@@ -236,26 +206,6 @@ pub proof fn stays_true(
 ) {
   require census.is_true(memories, shapes), more.extends(shapes)
   claim census.is_true(memories + [next], more)
-
-  prove are_rows_true(memories + [next], more.list, census.rows)
-  prove are_heads_true(memories + [next], census.head_rows)
-  prove every at, case in census.case_of_slot {
-    case == 0
-      or is_case_true(
-        memories + [next],
-        more.columns[at / column_slots],
-        census.slots[at].tag,
-        census.cases[case],
-      )
-  } by {
-    prove more.columns[at / column_slots] == shapes.columns[at / column_slots]
-    prove is_case_true(
-      memories,
-      shapes.columns[at / column_slots],
-      census.slots[at].tag,
-      census.cases[case],
-    )
-  }
 }
 
 pub proof fn tags_are_counted(columns: [u16], end: Int) {

@@ -24,31 +24,16 @@ pub proof fn targets_fit(memory: Memory, words: [u32]) {
   claim every target in targets_in(memory.objects, memory.machine, words) {
     0 <= target < 2 * memory.objects.size
   }
-
-  prove every word in words {
-    if lookup.has_target(memory.objects, memory.machine, word) {
-      owner_of(memory.objects, word) is not none
-    }
-  } by {
-    unfold aim_of(memory.objects, memory.machine, word)
-  }
 }
 
 proof fn part_keeps_tags(made: Part, earlier: Census, later: Census) {
   require made.has_tags(earlier), later.extends(earlier)
   claim made.has_tags(later)
-
-  unfold made.has_tags(earlier)
-  unfold made.has_tags(later)
 }
 
 proof fn part_stays_true(made: Part, memory: Memory, list: [Shape], longer: [Shape]) {
   require made.is_true(memory, list), list.is_prefix_of(longer)
   claim made.is_true(memory, longer)
-
-  unfold made.is_true(memory, list)
-  prove every number, shape in list { longer[number] == shape }
-  unfold made.is_true(memory, longer)
 }
 
 proof fn digest_is_added(digests: [Digest], before: Counts, after: Counts, made: Digest) {
@@ -87,7 +72,4 @@ pub proof fn part_has_block(holder: Part, memory: Memory, list: [Shape], at: Int
     object.type_number,
     object.words.size,
   )
-
-  unfold holder.is_true(memory, list)
-  prove object == meaning.object_in(holder.source.segment, at)
 }

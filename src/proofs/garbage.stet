@@ -166,8 +166,6 @@ proof fn next_word_has_edge(cursor: Cursor, next: Int) {
     == cursor.middle_count + cursor.edges.edges.numbers[cursor.edge + 1] % 2
   claim cursor.source.source.segment.firsts.get(0) == 0
 
-  unfold cursor.source.is_true(memory, cursor.all_shapes)
-  unfold cursor.edges.are_of(cursor.source, memory, cursor.layouts)
   bits.rank_skips(cursor.source.pointers, cursor.word + 1, next)
   lookup.middles_are_pointers(
     memory.objects,
@@ -177,8 +175,6 @@ proof fn next_word_has_edge(cursor: Cursor, next: Int) {
     cursor.word + 1,
     next,
   )
-  prove next < words.size
-  unfold meaning.aim_of(memory.objects, memory.machine, words[next])
 }
 
 proof fn cursor_has_holder(cursor: Cursor, target: Int) {
@@ -210,29 +206,7 @@ proof fn cursor_has_holder(cursor: Cursor, target: Int) {
     cursor.source, memory, cursor.all_shapes, cursor.layouts, cursor.block, offset,
   )
   words = cursor.source.source.segment.words
-  unfold meaning.aim_of(memory.objects, memory.machine, words[cursor.word])
   lookup.middle_is_in_turn(memory.objects, memory.machine, words, words.size)
-  prove words[..words.size] == words
-  prove cursor.source.middles == lookup.middles_in(memory.objects, memory.machine, words) by {
-    unfold cursor.source.is_true(memory, cursor.all_shapes)
-  }
-}
-
-proof fn search_begins(goal: Goal, search: Search) {
-  require search.is_wanted == goal.bitmap,
-    search.left == goal.held.size,
-    search.extras.size == goal.held.size
-  require every i, it in search.extras {
-    it.block == goal.held[i]
-      and it.holder is none
-      and is_set(goal.bitmap, it.block)
-      and rank(goal.bitmap, it.block) == i
-  }
-
-  claim goal.is_met_by(search) and goal.has_none_before(search, 0)
-
-  unfold goal.is_met_by(search)
-  unfold goal.has_none_before(search, 0)
 }
 
 proof fn search_ends(goal: Goal, search: Search) {
@@ -244,27 +218,11 @@ proof fn search_ends(goal: Goal, search: Search) {
       and it.holder is some(holder)
       and holder.is_first(goal.memory, goal.layouts, goal.kept, it.block)
   }
-
-  unfold goal.is_met_by(search)
-  unfold goal.has_none_before(search, goal.memory.objects.size)
 }
 
 proof fn held_rise(goal: Goal, search: Search) {
   require goal.is_met_by(search)
   claim goal.is_in_order()
-
-  prove every i, block in goal.held {
-    is_set(goal.bitmap, block) and rank(goal.bitmap, block) == i
-  } by {
-    unfold goal.is_met_by(search)
-    prove search.extras[i].block == block
-  }
-
-  prove every j in 0..goal.held.size {
-    every i in 0..j { goal.held[i] < goal.held[j] }
-  } by {
-    bits.rank_orders(goal.bitmap, goal.held[i], goal.held[j])
-  }
 }
 
 spec fn Goal.is_in_order(self) -> Bool {
@@ -279,9 +237,6 @@ proof fn target_is_listed(goal: Goal, search: Search, target: Int) {
   require is_set(search.is_wanted, target), target <= goal.held[goal.held.size - 1]
   claim goal.held.get(rank(goal.bitmap, target)) is some(it) and it == target
 
-  prove is_set(goal.bitmap, target) by { unfold goal.is_met_by(search) }
-
-  bits.rank_grows(goal.bitmap, target, goal.held[goal.held.size - 1])
   listed = goal.held[rank(goal.bitmap, target)]
   bits.rank_grows(goal.bitmap, min(target, Int(listed)), max(target, Int(listed)))
 }
@@ -314,10 +269,8 @@ proof fn edges_rise(cursor: Cursor, low: Int, high: Int) {
     and cursor.edges.firsts[low] <= cursor.edges.firsts[high]
 
   of = cursor.source.source.segment
-  unfold cursor.source.is_true(cursor.digest.memory, cursor.all_shapes)
   unfold cursor.edges.are_of(cursor.source, cursor.digest.memory, cursor.layouts)
   segment.firsts_rise(of, low, high)
-  bits.rank_grows(cursor.source.pointers, of.firsts[low], of.firsts[high])
 }
 
 proof fn part_holds_none(goal: Goal, search: Search, cursor: Cursor, highest: Int) {
@@ -337,9 +290,6 @@ proof fn part_holds_none(goal: Goal, search: Search, cursor: Cursor, highest: In
   } by {
     holder_has_edge(goal, cursor, block, offset, target)
   }
-
-  unfold goal.has_none_before(search, cursor.source.first_block)
-  unfold goal.has_none_before(search, end)
 }
 
 proof fn edges_are_passed(
@@ -361,10 +311,6 @@ proof fn edges_are_passed(
   }
 
   claim goal.has_no_edge_before(search, cursor, to)
-
-  prove every edge in from..to { goal.is_passed(search, cursor, edge) } by {
-    unfold goal.is_passed(search, cursor, edge)
-  }
 }
 
 // An edge can be passed if its target isn't wanted, or its block, which is `at`, isn't kept.
@@ -385,8 +331,6 @@ proof fn edge_is_passed(goal: Goal, search: Search, cursor: Cursor, edge: Int, a
       edges_rise(cursor, min(at, other) + 1, max(at, other))
     }
   }
-
-  prove goal.is_passed(search, cursor, edge) by { unfold goal.is_passed(search, cursor, edge) }
 }
 
 // No word whose edge has been passed holds a block that's still wanted.
@@ -412,7 +356,6 @@ proof fn passed_word_holds_none(
   claim end <= edge and cursor.has_edge(at, edge) and is_set(cursor.source.pointers, word)
 
   holder_has_edge(goal, cursor, block, offset, target)
-  unfold goal.is_passed(search, cursor, edge)
 }
 
 proof fn holder_is_first(
@@ -442,9 +385,7 @@ proof fn holder_is_first(
       not goal.holds(block, offset, target)
     }
   } by {
-    if block < first_block {
-      unfold goal.has_none_before(search, first_block)
-    } else {
+    if block < first_block {} else {
       passed_word_holds_none(goal, search, cursor, edge, block, offset, target)
       if block < holder.block {
         edges_rise(cursor, block - first_block + 1, at)
@@ -486,21 +427,6 @@ proof fn holder_is_noted(
   claim goal.is_met_by(after)
   claim goal.has_none_before(after, cursor.source.first_block)
     and goal.has_no_edge_before(after, cursor, edge)
-
-  prove goal.is_met_by(after) by {
-    unfold goal.is_met_by(before)
-    unfold goal.is_met_by(after)
-  }
-
-  prove goal.has_none_before(after, cursor.source.first_block) by {
-    unfold goal.has_none_before(before, cursor.source.first_block)
-    unfold goal.has_none_before(after, cursor.source.first_block)
-  }
-
-  prove every n in 0..edge { goal.is_passed(after, cursor, n) } by {
-    unfold goal.is_passed(before, cursor, n)
-    unfold goal.is_passed(after, cursor, n)
-  }
 }
 
 proof fn part_is_passed(goal: Goal, search: Search, cursor: Cursor, passed: Int) {
@@ -523,7 +449,4 @@ proof fn part_is_passed(goal: Goal, search: Search, cursor: Cursor, passed: Int)
     passed_word_holds_none(goal, search, cursor, passed, block, offset, target)
     edges_rise(cursor, block - cursor.source.first_block + 1, count)
   }
-
-  unfold goal.has_none_before(search, cursor.source.first_block)
-  unfold goal.has_none_before(search, end)
 }

@@ -97,23 +97,6 @@ spec fn is_marked(bitmap: [u64], at: Int) -> Bool {
   0 <= at < 64 * bitmap.size and has_bit(bitmap[at / 64], at % 64)
 }
 
-proof fn halves_are_added(low: u64, high: u64, mask: u32, shift: Int) {
-  require 0 <= shift < 64
-  claim every k in 0..64 {
-    has_bit(low | (u64(mask) <<% shift), k)
-      == (has_bit(low, k) or (0 <= k - shift < 32 and has_bit(mask, k - shift)))
-  } by {
-    cases shift
-  }
-
-  claim every k in 0..64 {
-    has_bit(high | ((u64(mask) >> 1) >> (63 - shift)), k)
-      == (has_bit(high, k) or (64 + k - shift < 32 and has_bit(mask, 64 + k - shift)))
-  } by {
-    cases shift
-  }
-}
-
 proof fn row_is_counted(bitmap: [u8], at: Int, size: Int) {
   require 0 <= at, at / 8 + 8 <= bitmap.size, 0 < size <= 32
 
@@ -121,17 +104,9 @@ proof fn row_is_counted(bitmap: [u8], at: Int, size: Int) {
   claim (row & u64((1 << size) - 1)).count_ones() == rank(bitmap, at + size) - rank(bitmap, at)
 
   bits.word_has_bits(bitmap, at / 8)
-  shifted_bits(bitmap.load_le64(at / 8), at % 8)
   bits.rank_adds_word(bitmap, at, row, size)
   bits.low_ones_are_counted(row, size)
-  prove u64.max_value() >> (64 - size) == (1 << size) - 1 by { cases size }
-}
-
-proof fn shifted_bits(word: u64, shift: Int) {
-  require 0 <= shift < 8
-  claim every k in 0..32 { has_bit(word >> shift, k) == has_bit(word, shift + k) } by {
-    cases shift
-  }
+  prove u64.max_value() >> (64 - size) == (1 << size) - 1
 }
 
 proof fn ones_up_to_first(row: u64, marked: u64) {
@@ -242,9 +217,6 @@ proof fn scene_is_true(scene: Scene, all: shapes.Shapes) {
     scene.segment().words,
     scene.source.pointers,
   )
-
-  unfold scene.source.is_true(scene.memory, scene.list)
-  unfold have_no_other_columns(scene.list)
 }
 
 spec fn Scene.has_rules(self, rules: [ShapeRule]) -> Bool {
@@ -316,15 +288,12 @@ pub proof fn word_is_known(
   }
 
   unfold source.is_true(memory, list)
-  segment.firsts_rise(of, block + 1, of.addresses.size)
   if 0 <= offset < of.firsts[block + 1] - of.firsts[block] {
     at = of.firsts[block] + offset
     other = segment.block_with(of, at, of.addresses.size)
     if other != block {
       segment.firsts_rise(of, min(other, block) + 1, max(other, block))
     }
-
-    unfold is_data_word(source.first_block, of, memory, layouts, at)
   }
 }
 
@@ -398,10 +367,7 @@ proof fn block_is_known(scene: Scene, rules: [ShapeRule], block: Int) {
     columns[at] == (scene.list[number].columns.get(at - of.firsts[block]) else no_column)
   }
 
-  unfold scene.source.is_true(scene.memory, scene.list)
-  unfold have_no_other_columns(scene.list)
   word_is_known(scene.source, scene.memory, scene.list, scene.layouts, block, 0)
-  prove number == scene.source.source.shapes[block]
   shape = scene.list[number]
   unfold rules[number].is_for(shape, scene.layouts, scene.counter)
   tags_are_the_shapes(columns, of.firsts[block], size, shape, size)
@@ -457,15 +423,10 @@ proof fn slot_says_data(scene: Scene, rules: [ShapeRule], block: Int, field: Tag
       == is_called_data(scene.layouts, scene.object(block), field.offset)
 
   shape = scene.list[number]
-  block_is_known(scene, rules, block)
   if class_of(scene.layouts, shape.type_number, field.offset) is some(:tagged(split)) {
-    at = of.firsts[block] + split.tag_offset
     word_is_known(scene.source, scene.memory, scene.list, scene.layouts, block, split.tag_offset)
     tags_are_the_shapes(columns, of.firsts[block], shape.size, shape, split.tag_offset)
-    prove columns[at] == shape.columns[split.tag_offset]
     unfold scene.source.has_tags(scene.counter)
-    prove scene.source.tags.get(tags_before(columns, at)) is some(slot)
-      and scene.counter.has_tag(columns[at], slot, of.words[at])
   }
 }
 
@@ -516,13 +477,10 @@ pub proof fn word_has_edge(
   }
 
   word_is_known(source, memory, list, layouts, block, offset)
-  prove source.roster.entries.size == of.addresses.size by { unfold source.is_true(memory, list) }
   unfold edges.are_of(source, memory, layouts)
   bits.rank_grows(source.pointers, of.firsts[block], of.firsts[block + 1])
-  bits.rank_grows(source.pointers, of.firsts[block + 1], of.words.size)
   if 0 <= offset < object.words.size {
     at = of.firsts[block] + offset
-    unfold meaning.aim_of(memory.objects, memory.machine, object.words[offset])
     bits.rank_grows(source.pointers, of.firsts[block], at)
     bits.rank_grows(source.pointers, at, of.firsts[block + 1])
   }

@@ -27,8 +27,6 @@ spec fn has_target(pages: [u32], table: [Cell], low: u32, objects: [Object], add
 proof fn target_is_found(pages: [u32], table: [Cell], low: u32, objects: [Object], address: u32) {
   require has_targets(pages, table, low, objects)
   claim has_target(pages, table, low, objects, address)
-
-  unfold has_targets(pages, table, low, objects)
 }
 
 // Whether the pages that have cells have them in order, and neighbors have them side by side.
@@ -62,32 +60,9 @@ spec fn is_top(pages: [u32], cell_count: Int, top: Int) -> Bool {
   }
 }
 
-proof fn no_page_is_numbered(pages: [u32], top: Int) {
-  require every page in pages { page == 0 }
-  claim are_numbered_to(pages, 64, top)
-}
-
 proof fn top_rises(pages: [u32], cell_count: Int, top: Int, higher: Int) {
   require is_top(pages, cell_count, top), top <= higher
   claim is_top(pages, cell_count, higher)
-
-  unfold is_top(pages, cell_count, top)
-  unfold is_top(pages, cell_count, higher)
-}
-
-proof fn top_is_numbered(pages: [u32], cell_count: Int, top: Int) {
-  require are_numbered_to(pages, cell_count, top), 0 <= top < pages.size, pages[top] == 0
-  claim cell_count > 0
-  claim if 0 <= cell_count < 1 << 32 {
-    are_numbered_to(pages.with_item_at(top, u32(cell_count)), cell_count + 64, top)
-  }
-
-  unfold is_top(pages, cell_count, top)
-  unfold are_numbered(pages)
-  if 0 <= cell_count < 1 << 32 {
-    unfold are_numbered(pages.with_item_at(top, u32(cell_count)))
-    unfold is_top(pages.with_item_at(top, u32(cell_count)), cell_count + 64, top)
-  }
 }
 
 spec fn has_cells(pages: [u32], low: u32, first_page: Int, last_page: Int) -> Bool {
@@ -112,18 +87,7 @@ proof fn pages_are_consecutive(pages: [u32], first: Int, last: Int) {
   require every at in first..last + 1 { pages[at] != 0 }
   claim pages[last] == pages[first] + 64 * (last - first)
 
-  if first < last {
-    pages_are_consecutive(pages, first, last - 1)
-    unfold are_numbered(pages)
-  }
-}
-
-proof fn places_rise(pages: [u32], low: u32, from: Int, to: Int) {
-  require are_numbered(pages), 0 <= from < to
-  require page_at(pages, low, from / 1024) != 0, page_at(pages, low, to / 1024) != 0
-  claim 1024 <= place_of(pages, low, from) < place_of(pages, low, to)
-
-  unfold are_numbered(pages)
+  if first < last { pages_are_consecutive(pages, first, last - 1) }
 }
 
 // Whether the runs have the segment's blocks up to `end`, one after another.
@@ -140,11 +104,6 @@ spec fn are_runs_to(segment: Segment, runs: [Run], end: Int) -> Bool {
 
 spec fn are_runs_of(segment: Segment, runs: [Run]) -> Bool {
   are_runs_to(segment, runs, segment.addresses.size)
-}
-
-proof fn run_is_next(of: Segment, runs: [Run], i: Int) {
-  require are_runs_of(of, runs), 0 <= i < runs.size
-  claim (if i == 0 { of.addresses[0] / 4096 } else { runs[i - 1].last_page }) <= runs[i].first_page
 }
 
 // The run that has this block.
@@ -223,20 +182,7 @@ proof fn objects_are_between(objects: [Object], segments: [Segment]) {
 
   meaning.objects_are_few(objects, objects.size)
   if segments.size > 0 {
-    prove is_run_of(objects, 0, segments[0]) and objects[0 + 0].address == segments[0].addresses[0]
-    last = segments[segments.size - 1]
-    first = first_block_of(segments, segments.size - 1)
-    prove is_run_of(objects, first, last)
-    prove objects[first + (last.addresses.size - 1)].end() == last.end_of(last.addresses.size - 1)
-    prove every i in 1..objects.size { objects[0].end() <= objects[i].address } by {
-      meaning.objects_rise(objects, 0, i)
-    }
-
-    prove every i in 0..objects.size - 1 {
-      objects[i].end() <= objects[objects.size - 1].address
-    } by {
-      meaning.objects_rise(objects, i, objects.size - 1)
-    }
+    prove every i in 1..objects.size { objects[0].end() <= objects[i].address }
   }
 }
 
@@ -261,18 +207,10 @@ proof fn segments_have_extents(
   } by {
     k = meaning.segment_with(segments, i, segments.size)
     first = first_block_of(segments, k)
-    prove is_run_of(objects, first, segments[k])
-    prove objects[first + (i - first)] == meaning.object_in(segments[k], i - first)
     block_has_cells(segments[k], runs[k], pages, low, i - first)
   }
 
   extents_are_in_order(objects, pages, low)
-  prove every k, it in segments {
-    has_extents(it, runs[k], pages, low, blocks_of(segments, extents, k))
-  } by {
-    prove is_run_of(objects, first_block_of(segments, k), it)
-    unfold has_extents(it, runs[k], pages, low, blocks_of(segments, extents, k))
-  }
 }
 
 // The places of a block's words are its extent, and no other word's place is in it.
@@ -293,12 +231,7 @@ proof fn extent_has_word(object: Object, pages: [u32], low: u32, word: Int) {
   claim if is_mapped and object.end() <= 4 * word { extent.end <= place }
 
   (first, last) = (object.address / 4, object.address / 4 + object.words.size - 1)
-  prove page_at(pages, low, first / 1024) != 0 and page_at(pages, low, last / 1024) != 0
-  prove 1024 <= extent.start by { unfold are_numbered(pages) }
   places_are_consecutive(pages, low, first, last)
-  if first <= word <= last { places_are_consecutive(pages, low, first, word) }
-  if is_mapped and word < first { places_rise(pages, low, word, first) }
-  if is_mapped and word > last { places_rise(pages, low, last, word) }
 }
 
 proof fn extents_are_in_order(objects: [Object], pages: [u32], low: u32) {
@@ -314,17 +247,8 @@ proof fn extents_are_in_order(objects: [Object], pages: [u32], low: u32) {
   prove every j in 0..extents.size {
     every i in 0..j { extents[i].end <= extents[j].start }
   } by {
-    meaning.objects_rise(objects, i, j)
-    prove page_at(pages, low, objects[j].address / 4 / 1024) != 0
     extent_has_word(objects[i], pages, low, objects[j].address / 4)
   }
-
-  unfold are_in_order(extents)
-}
-
-proof fn cell_has_place(pages: [u32], low: u32, address: Int) {
-  require 0 <= address < 1 << 32, 0 <= address / 4096 - low / 4096 < pages.size
-  claim place_of(pages, low, address / 4) == 16 * cell_of(pages, low, address) + address / 4 % 16
 }
 
 proof fn segment_has_cells(of: Segment, runs: [Run], pages: [u32], low: u32, blocks: Blocks) {
@@ -336,14 +260,9 @@ proof fn segment_has_cells(of: Segment, runs: [Run], pages: [u32], low: u32, blo
 
   unfold has_extents(of, runs, pages, low, blocks)
   last = of.addresses.size - 1
-  prove blocks.extents[blocks.from + 0] == extent_of(pages, low, of.addresses[0], of.end_of(0))
-  prove blocks.extents[blocks.from + last]
-    == extent_of(pages, low, of.addresses[last], of.end_of(last))
   block_has_cells(of, runs, pages, low, 0)
   block_has_cells(of, runs, pages, low, last)
   places_are_consecutive(pages, low, of.addresses[last] / 4, (of.end_of(last) - 1) / 4)
-  cell_has_place(pages, low, of.addresses[0])
-  cell_has_place(pages, low, of.end_of(last) - 1)
 }
 
 proof fn run_is_shifted(of: Segment, runs: [Run], pages: [u32], low: u32, blocks: Blocks, i: Int) {
@@ -367,13 +286,8 @@ proof fn run_is_shifted(of: Segment, runs: [Run], pages: [u32], low: u32, blocks
     segment.blocks_rise(of, run.first, at)
     segment.blocks_rise(of, at, run.end - 1)
     cells.extents_rise(blocks.extents, blocks.from, blocks.from + at)
-    prove has_cells(pages, low, run.first_page, run.last_page)
     places_are_consecutive(pages, low, address / 4, of.addresses[at] / 4)
-    cell_has_place(pages, low, address)
   }
-
-  unfold has_extents(of, runs, pages, low, blocks)
-  block_has_cells(of, runs, pages, low, run.first)
 }
 
 // Whether a segment's part of the table has all its cells but the last, which is given apart.
@@ -409,16 +323,10 @@ proof fn filled_part_joins(
     if at == last.0 { cells.joined(last.1, cell) } else { cell },
   )
 
-  cells.extents_rise(low.extents, low.to - 1, min(low.to, high.to - 1))
-  if at < part.size { cells.are_elsewhere(high, number) }
   if at < last.0 {
     prove low.are_in(first_cell(low) + at, part[at])
-    cells.runs_join(low, high, number, cell, 0)
   } else if at == last.0 {
     cells.runs_join(low, high, number, last.1, cell)
-  } else {
-    cells.are_elsewhere(low, number)
-    cells.runs_join(low, high, number, 0, cell)
   }
 }
 
@@ -438,7 +346,6 @@ proof fn cells_have_targets(objects: [Object], pages: [u32], table: [Cell], low:
   meaning.objects_are_few(objects, objects.size)
   blocks = Blocks { extents, from: 0, to: extents.size }
   prove every address: u32 { has_target(pages, table, low, objects, address) } by {
-    cell_has_place(pages, low, address)
     place = place_of(pages, low, address / 4)
     cell = table[cell_of(pages, low, address)]
     cells.cell_has_target(blocks, place, cell, address)
@@ -451,6 +358,4 @@ proof fn cells_have_targets(objects: [Object], pages: [u32], table: [Cell], low:
       prove extents[at].start <= place < extents[at].end
     }
   }
-
-  unfold has_targets(pages, table, low, objects)
 }

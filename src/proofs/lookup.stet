@@ -41,8 +41,6 @@ proof fn aim_goes_by_target(objects: [Object], machine: Machine, word: u32) {
   }
 
   claim if target == no_target and word == 0 { aim is :null }
-
-  unfold aim_of(objects, machine, word)
 }
 
 // A batch's words, and a bit for each that's in the range of the blocks.
@@ -99,37 +97,6 @@ spec fn is_next_pick(
 proof fn pick_is_next(picks: [u16], targets: [Target], end: Int, with_middles: Bool, n: Int) {
   require are_picked(picks, targets, end, with_middles), 0 <= n <= picks.size
   claim is_next_pick(picks, targets, end, with_middles, n)
-
-  unfold are_picked(picks, targets, end, with_middles)
-}
-
-proof fn picks_go_on(picks: [u16], targets: [Target], from: Int, to: Int, with_middles: Bool) {
-  require are_picked(picks, targets, from, with_middles),
-    0 <= from <= to <= targets.size <= batch_words
-  require every j in from..to { not is_picked(targets[j], with_middles) }
-  claim are_picked(picks, targets, to, with_middles)
-  claim if to < targets.size {
-    are_picked(
-      if is_picked(targets[to], with_middles) { picks + [u16(to)] } else { picks },
-      targets,
-      to + 1,
-      with_middles,
-    )
-  }
-
-  prove every n in 0..picks.size + 1 { is_next_pick(picks, targets, to, with_middles, n) } by {
-    pick_is_next(picks, targets, from, with_middles, n)
-  }
-
-  unfold are_picked(picks, targets, to, with_middles)
-  if to < targets.size {
-    more = if is_picked(targets[to], with_middles) { picks + [u16(to)] } else { picks }
-    prove every n in 0..more.size + 1 { is_next_pick(more, targets, to + 1, with_middles, n) } by {
-      pick_is_next(picks, targets, to, with_middles, min(n, picks.size))
-    }
-
-    unfold are_picked(more, targets, to + 1, with_middles)
-  }
 }
 
 proof fn odd_ones_are_listed(targets: [Target], count: Int, marks: [u8], odd: [u16]) {
@@ -140,8 +107,6 @@ proof fn odd_ones_are_listed(targets: [Target], count: Int, marks: [u8], odd: [u
   prove every n in 0..odd.size + 1 { is_next_pick(odd, targets, count, true, n) } by {
     bits.none_is_between(marks, 8 * marks.size, odd, n)
   }
-
-  unfold are_picked(odd, targets, count, true)
 }
 
 proof fn one_more_word(objects: [Object], machine: Machine, words: [u32], at: Int) {
@@ -154,17 +119,6 @@ proof fn one_more_word(objects: [Object], machine: Machine, words: [u32], at: In
   claim middles_in(objects, machine, words[..at + 1])
     == middles_in(objects, machine, words[..at])
       + if target % 2 == 0 or is_dropped(machine, target) { [] } else { [words[at]] }
-
-  aim_goes_by_target(objects, machine, words[at])
-  prove words[..at + 1] == words[..at] + [words[at]]
-  words_join(objects, machine, words[..at], [words[at]])
-}
-
-proof fn words_join(objects: [Object], machine: Machine, a: [u32], b: [u32]) {
-  claim targets_in(objects, machine, a + b)
-    == targets_in(objects, machine, a) + targets_in(objects, machine, b)
-  claim middles_in(objects, machine, a + b)
-    == middles_in(objects, machine, a) + middles_in(objects, machine, b)
 }
 
 proof fn starts_are_no_middles(
@@ -183,7 +137,6 @@ proof fn starts_are_no_middles(
 
   if from < to {
     starts_are_no_middles(sifted, machine, positions, addresses, targets, from, to - 1)
-    one_more_word(sifted.objects, machine, addresses, to - 1)
   }
 }
 
@@ -203,7 +156,6 @@ proof fn all_are_kept(
 
   if from < to {
     all_are_kept(sifted, machine, positions, addresses, targets, from, to - 1)
-    one_more_word(sifted.objects, machine, addresses, to - 1)
   }
 }
 
@@ -226,7 +178,6 @@ proof fn only_batch_counts(
     == middles_in(sifted.objects, machine, addresses[..positions.size])
 
   only_batch_counts_to(sifted, machine, positions, addresses, targets, sifted.words.size)
-  prove sifted.words[..sifted.words.size] == sifted.words
 }
 
 proof fn only_batch_counts_to(
@@ -287,8 +238,6 @@ proof fn batch_is_added(
 
   claim after.has_resolved(objects, machine, done + words)
 
-  words_join(objects, machine, done, words)
-  bits.slice_has_bits(after.pointers, from / 8, to / 8)
   prove every i in 0..8 * after.pointers.size {
     from <= i < to or is_set(after.pointers, i) == is_set(before.pointers, i)
   }
@@ -306,10 +255,6 @@ proof fn zeros_add_nothing(
   claim lookup.has_resolved(index.objects, machine, words)
 
   aim_goes_by_target(index.objects, machine, 0)
-  prove aim_of(index.objects, machine, 0) is :null
-  words_join(index.objects, machine, words, zeros)
-  prove targets_in(index.objects, machine, zeros) == []
-    and middles_in(index.objects, machine, zeros) == []
 }
 
 // A word's target comes after those of the pointers before it.
@@ -332,8 +277,6 @@ pub proof fn target_is_at_rank(
 
   if end > 0 {
     target_is_at_rank(objects, machine, words, pointers, end - 1)
-    prove words[..end] == words[..end - 1] + [words[end - 1]]
-    words_join(objects, machine, words[..end - 1], [words[end - 1]])
   }
 }
 
@@ -354,11 +297,7 @@ pub proof fn middle_is_in_turn(objects: [Object], machine: Machine, words: [u32]
     }
   }
 
-  if end > 0 {
-    middle_is_in_turn(objects, machine, words, end - 1)
-    prove words[..end] == words[..end - 1] + [words[end - 1]]
-    words_join(objects, machine, words[..end - 1], [words[end - 1]])
-  }
+  if end > 0 { middle_is_in_turn(objects, machine, words, end - 1) }
 }
 
 pub proof fn middles_are_pointers(

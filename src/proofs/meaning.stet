@@ -20,27 +20,14 @@ proof fn first_objects_are_the_blocks(segments: [Segment], count: Int) {
   earlier = objects_of(segments, count - 1)
   last = segments[count - 1]
   prove objects.size == earlier.size + last.addresses.size
-  prove every i in 0..earlier.size { objects[i] == earlier[i] }
   prove every at in 0..last.addresses.size {
     objects[earlier.size + at] == object_in(last, at)
       and object_in(last, at).end() == last.end_of(at)
-  } by {
-    segment.firsts_rise(last, at + 1, last.addresses.size)
-  }
-
-  prove is_run_of(objects, earlier.size, last)
-  if count > 1 {
-    before = segments[count - 2]
-    prove is_run_of(earlier, first_block_of(segments, count - 2), before)
-    prove earlier[first_block_of(segments, count - 2) + (before.addresses.size - 1)].end()
-      <= last.addresses[0]
   }
 
   prove every i in earlier.size..objects.size {
     objects[i].address == last.addresses[i - earlier.size]
       and objects[i].end() == last.end_of(i - earlier.size)
-  } by {
-    prove objects[earlier.size + (i - earlier.size)] == object_in(last, i - earlier.size)
   }
 }
 
@@ -56,10 +43,6 @@ pub proof fn owner_is(objects: [Object], at: Int, address: Int) {
   require are_apart(objects), 0 <= at < objects.size
   require objects[at].address <= address < objects[at].end()
   claim owner_of(objects, address) == at
-
-  if owner_of(objects, address) is some(other) and other != at {
-    objects_rise(objects, min(at, other), max(at, other))
-  }
 }
 
 pub proof fn first_blocks_rise(segments: [Segment], j: Int, k: Int) {

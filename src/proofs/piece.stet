@@ -24,6 +24,5 @@ proof fn lines_are_long(gaps: [Gap], count: Int, marks: [u8], starts: [u16]) {
 
   claim every i in 1..starts.size { starts[i - 1] + 3 <= starts[i] } by {
     if starts[i] <= starts[i - 1] { bits.rank_grows(marks, starts[i], starts[i - 1]) }
-    prove is_after_header(gaps, starts[i])
   }
 }

@@ -7,8 +7,6 @@ proof fn steps_go_on(entries: [Entry], anchors: [Anchor], addresses: [u32], from
   }
 
   claim are_anchored(entries, anchors, addresses, to)
-
-  if from < to { prove has_step(entries[from], addresses, from) and from > 0 }
 }
 
 proof fn anchor_is_added(entries: [Entry], anchors: [Anchor], addresses: [u32], at: Int) {

@@ -17,8 +17,6 @@ pub proof fn all_firsts_rise(segment: Segment) {
   require segment.is_laid_out()
   claim every j in 0..segment.firsts.size {
     every i in 0..j { segment.firsts[i] <= segment.firsts[j] }
-  } by {
-    firsts_rise(segment, i, j)
   }
 }
 

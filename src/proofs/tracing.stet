@@ -163,8 +163,6 @@ proof fn one_more_block(source: Edges, blocks: [u16], i: Int, shift: Int, offset
     have_mark(source, blocks, i + 1, shift, offset, mark)
       == (have_mark(source, blocks, i, shift, offset, mark)
         or has_mark(edges, edges.size, offset, mark))
-  } by {
-    unfold block_has_mark(source, blocks[i] + shift, offset, mark)
   }
 }
 
@@ -174,9 +172,6 @@ proof fn marks_join(first: [Int], second: [Int], offset: Int) {
     has_mark(both, both.size, offset, mark)
       == (has_mark(first, first.size, offset, mark) or has_mark(second, second.size, offset, mark))
   }
-
-  prove every i, edge in second { both[first.size + i] == edge }
-  prove every i, edge in first { both[i] == edge }
 }
 
 spec fn Phase.is_given_by(self, block: Int, edges: [Int]) -> Bool {
@@ -203,7 +198,6 @@ proof fn graph_is_traceable(source: Digest, graph: Graph, phase: Phase) {
   require graph.is_of(source), source.is_true(graph.shapes)
   claim is_traceable(source, graph, phase) and phase.span() <= 1 << 30
 
-  unfold is_traceable(source, graph, phase)
   meaning.objects_are_few(source.memory.objects, source.memory.objects.size)
 }
 
@@ -213,7 +207,6 @@ proof fn span_is_known(source: Digest, graph: Graph, phase: Phase) {
   claim identical(source.memory, phase.memory)
     and are_consecutive(source.parts, source.memory.objects.size)
 
-  unfold is_traceable(source, graph, phase)
   meaning.objects_are_few(source.memory.objects, source.memory.objects.size)
 }
 
@@ -236,7 +229,6 @@ proof fn block_is_traceable(source: Digest, whole: Graph, phase: Phase, k: Int, 
   claim k < whole.parts.size and has_edges(whole.parts[k], position)
   claim phase.is_given_by(block, edges_at(whole.parts[k], position))
 
-  unfold is_traceable(source, whole, phase)
   (edges, holder) = (whole.parts[k], source.parts[k])
   graph.word_has_edge(edges, holder, phase.memory, whole.shapes, phase.layouts, position, 0)
   numbers = edges_at(edges, position)
@@ -252,7 +244,6 @@ proof fn block_is_traceable(source: Digest, whole: Graph, phase: Phase, k: Int, 
       edges.firsts[position] + i,
     )
     edge_sets_mark(phase, block, offset)
-    word_gives(phase, block, offset)
   }
 
   prove every offset in 0..phase.size_of(block) {
@@ -261,17 +252,6 @@ proof fn block_is_traceable(source: Digest, whole: Graph, phase: Phase, k: Int, 
     }
   } by {
     graph.word_has_edge(edges, holder, phase.memory, whole.shapes, phase.layouts, position, offset)
-    edge_sets_mark(phase, block, offset)
-    at = bits.rank(holder.pointers, holder.source.segment.firsts[position] + offset)
-      - edges.firsts[position]
-    prove phase.mark_at(block, offset) is none
-      or phase.mark_at(block, offset) == mark_for(numbers[at], phase.offset())
-  }
-
-  prove every mark: Int {
-    has_mark(numbers, numbers.size, phase.offset(), mark) or not phase.gives(block, mark)
-  } by {
-    unfold phase.gives(block, mark)
   }
 }
 
@@ -279,30 +259,11 @@ proof fn word_gives(phase: Phase, block: Int, offset: Int) {
   claim if phase.mark_at(block, offset) is some(mark) {
     phase.gives(block, mark) and 0 <= mark < 2 * phase.span()
   }
-
-  if phase.mark_at(block, offset) is some(mark) { unfold phase.gives(block, mark) }
-}
-
-// The word that gives this mark.
-spec fn Phase.giver(self, block: Int, mark: Int) -> Int {
-  opaque
-
-  require @gives(block, mark)
-  claim 0 <= result < @size_of(block) and @mark_at(block, result) == mark by {
-    unfold @gives(block, mark)
-  }
-
-  range_list(0, @size_of(block)).find_where(offset => @mark_at(block, offset) == mark) else 0
 }
 
 proof fn given_is_wanted(phase: Phase, block: Int, mark: Int) {
   require block < phase.span(), phase.wants(block), phase.gives(block, mark)
   claim phase.wants(mark) and 0 <= mark < 2 * phase.span()
-
-  offset = phase.giver(block, mark)
-  if mark < phase.span() {
-    liveness.target_is_needed(phase.memory, phase.obeyed(), block, offset)
-  }
 }
 
 proof fn scan_is_wanted(
@@ -332,18 +293,8 @@ proof fn scan_is_wanted(
 
   prove every it in blocks {
     every mark: Int {
-      block_has_mark(source, it + shift, phase.offset(), mark) == phase.gives(base + it, mark)
-    }
-  } by {
-    unfold block_has_mark(source, it + shift, phase.offset(), mark)
-  }
-
-  prove every it in blocks {
-    every mark: Int {
       if phase.gives(base + it, mark) { phase.wants(mark) }
     }
-  } by {
-    given_is_wanted(phase, base + it, mark)
   }
 }
 
@@ -393,9 +344,6 @@ proof fn step_is_allowed(
   prove every mark in 0..2 * phase.span() {
     is_reached(marks, scanned, mark) or not is_reached(old_marks, old_scanned, mark)
   }
-
-  unfold phase.has_followed(old_marks, old_scanned)
-  unfold phase.has_followed(marks, scanned)
 }
 
 proof fn sweep_is_allowed(
@@ -422,12 +370,6 @@ proof fn sweep_is_allowed(
     scanned[from..to],
   )
   claim phase.allows(marks, scanned)
-
-  bits.slice_has_bits(scanned, from, to)
-  bits.slice_has_bits(old_scanned, from, to)
-  prove every at in 0..8 * scanned.size {
-    8 * from <= at < 8 * to or is_set(scanned, at) == is_set(old_scanned, at)
-  }
 
   step_is_allowed(phase, old_marks, marks, k, old_scanned, scanned)
 }
@@ -458,38 +400,7 @@ proof fn block_is_allowed(
 
   claim phase.allows(marks, scanned)
 
-  prove every mark: Int {
-    if phase.gives(block, mark) { phase.wants(mark) }
-  } by {
-    given_is_wanted(phase, block, mark)
-  }
-
   step_is_allowed(phase, old_marks, marks, 0, old_scanned, scanned)
-}
-
-proof fn roots_begin(phase: Phase, targets: [u32], marks: [List<u8>], scanned: [u8]) {
-  require digest.are_root_targets(phase.memory, targets),
-    marks.size > 0,
-    8 * scanned.size == phase.span(),
-    phase.span() <= 1 << 30
-  require every at in 0..8 * scanned.size { not is_set(scanned, at) }
-  require every k, it in marks {
-    it.size == 2 * scanned.size and every mark in 0..8 * it.size {
-      is_set(it, mark) == (k == 0 and any target in targets { target == mark })
-    }
-  }
-
-  claim phase.allows(marks, scanned)
-
-  prove every root in phase.memory.roots {
-    if owner_of(phase.memory.objects, root) is some(block) {
-      phase.wants(block) and is_set(marks[0], block)
-    }
-  } by {
-    liveness.root_is_needed(phase.memory, phase.obeyed(), root)
-  }
-
-  unfold phase.has_followed(marks, scanned)
 }
 
 proof fn trace_is_done(phase: Phase, marks: [List<u8>], scanned: [u8]) {
@@ -497,15 +408,12 @@ proof fn trace_is_done(phase: Phase, marks: [List<u8>], scanned: [u8]) {
   claim is_closed(phase.memory, phase.obeyed(), scanned)
     and is_least(phase.memory, phase.obeyed(), scanned)
 
-  unfold phase.has_followed(marks, scanned)
   prove every block, object in phase.memory.objects {
     every offset, word in object.words {
       if is_set(scanned, block) and phase.memory.target_of(word) is some(target) {
         is_called_data(phase.obeyed(), object, offset) or is_set(scanned, target)
       }
     }
-  } by {
-    word_gives(phase, block, offset)
   }
 }
 
@@ -531,15 +439,6 @@ proof fn held_is_right(phase: Phase, marks: [List<u8>], kept: List<u8>, held: [u
         is_held(phase.memory, phase.layouts, kept, block)
       }
     }
-  } by {
-    liveness.needed_is_kept(phase.memory, phase.layouts, kept, holder)
-    prove liveness.holds_at(
-      phase.memory,
-      phase.layouts,
-      holder,
-      phase.giver(holder, phase.span() + block),
-      block,
-    )
   }
 
   prove every holder in 0..phase.memory.objects.size {
@@ -564,24 +463,6 @@ proof fn cautious_needs(memory: Memory, layouts: Layouts, kept: [u8]) {
     if is_set(kept, block) or is_held(memory, layouts, kept, block) {
       block < memory.objects.size and is_needed(memory, Layouts(), block)
     }
-  }
-
-  prove every block in 0..8 * kept.size {
-    if is_set(kept, block) {
-      block < memory.objects.size and is_needed(memory, Layouts(), block)
-    }
-  } by {
-    liveness.needed_by_cautious(memory, layouts, block)
-  }
-
-  prove every holder, object in memory.objects {
-    every offset, word in object.words {
-      if is_set(kept, holder) and memory.target_of(word) is some(target) {
-        is_needed(memory, Layouts(), target)
-      }
-    }
-  } by {
-    liveness.target_is_needed(memory, Layouts(), holder, offset)
   }
 }
 
@@ -612,38 +493,5 @@ proof fn held_begin(
   cautious_needs(first.memory, first.layouts, kept)
   prove every it in old_marks {
     every block in 0..8 * kept.size { is_set(kept, block) or not is_set(it, block) }
-  } by {
-    prove not is_waiting(old_marks, kept, block)
-  }
-
-  prove every it in marks { second.wants_all(it) }
-  prove every block in 0..second.span() {
-    every mark in 0..2 * second.span() {
-      if is_set(kept, block) and second.gives(block, mark) { is_reached(marks, kept, mark) }
-    }
-  } by {
-    offset = second.giver(block, mark)
-    object = first.memory.objects[block]
-    prove first.memory.target_of(object.words[offset]) == mark
-    if not is_set(kept, mark) {
-      prove liveness.holds_at(first.memory, first.layouts, block, offset, mark)
-      prove is_set(marks[0], mark)
-    }
-  }
-
-  unfold second.has_followed(marks, kept)
-}
-
-proof fn traces_are_nested(memory: Memory, layouts: Layouts, refined: [u8], cautious: List<u8>) {
-  require is_least(memory, layouts, refined),
-    is_closed(memory, Layouts(), cautious),
-    cautious.size < 1 << 32
-  claim every block in 0..8 * refined.size {
-    if is_set(refined, block) or is_held(memory, layouts, refined, block) {
-      is_set(cautious, block)
-    }
-  } by {
-    cautious_needs(memory, layouts, refined)
-    liveness.needed_is_kept(memory, Layouts(), cautious, block)
   }
 }
