@@ -68,7 +68,7 @@ Snapshots are taken one at a time, each on all cores, and only a digest of each 
 | Step | Modules | How |
 |-|-|-|
 | Read | loading, piece, numbers | A file is read in pieces, and its numbers are converted sixteen at a time. Lines near a comment or odd spacing go to the plain parser, at about a third of the speed. |
-| Look up | index, lookup | One read of a table gives an address's block. |
+| Look up | index, cells, lookup | One read of a table gives an address's block. |
 | Count | shapes, census, rows, heads | The fields and possible tags of common blocks are counted at once, and their words are dropped. Rare blocks and the far ends of arrays are kept (whole). |
 | Learn | layouts | The counts and the kept blocks are added up. |
 | Trace | graph, tracing, garbage | The cautious trace carries on from the refined one, and both sweep the heap in order of address. |
@@ -81,31 +81,45 @@ there too. To time a change:
 
 ## What's proved
 
-Of the code that the command runs:
+These hold of the code that the command runs, for any snapshots and any number of cores. They're
+stated in the plain terms of src/meaning.stet, src/liveness.stet and the end of src/findings.stet.
+The lemmas are in src/proofs.
 
-- Given a field's counts and one of its invalid values, the field is only called data with that value
-  to show, and only if its invalid values outnumber those that lead to a block. Counting, and finding
-  the value, are only tested.
-- No text can crash the plain parser, and it never accepts blocks that overlap, are empty or unaligned,
-  or run past the end of memory. It says what's wrong with a malformed snapshot. But the fast reader
-  decides whether a snapshot is malformed, and that's only tested.
+| What | The claim is on |
+|-|-|
+| No file can crash the fast reader or the plain parser, short of using up memory. | `loading.load`, and all of dump.stet |
+| The blocks that they accept are aligned, not empty, within memory, in order and apart. | `Loaded`, `Snapshot` |
+| Once a snapshot has been refused, no report is begun. | `main` |
+| Each word is null, a start, a middle or invalid, and has its target, just as a plain search of the blocks says. Each root has its block in the same way. | `Lookup.resolve`, `digest.targets_of_roots` |
+| Every field that's called data, or case of a tagged field, comes with a value that can't be a valid link, and that a block of that type held in that word, beside that tag. | `layouts.learn`, `report.write_layouts` |
+| The refined trace passes over a word just when it was called data. So doubtful fields keep their targets, and so does a tagged field without its tag. | `Graph.of` |
+| Each trace keeps its roots' targets, and the target of every word of a kept block that it doesn't pass over. It keeps nothing else. | `analysis.sift`, by `Traces.are_of` |
+| The refined trace never keeps a block that the cautious trace frees. | the same |
+| The list of extra garbage has just the blocks that only the cautious trace keeps, in the order of NOTES.md, as far as its limit. A block has a holder just if a data word of a kept block points at it. That's the first such word, with its real value. | `analysis.sift`, by `garbage.is_listing` |
+| Given its counts, a field is only called data if its invalid values outnumber those that lead to a block. | `evidence.judge` |
 
-Of the simple version in src/plain, for any snapshots, once each word has been looked up as an address:
+The simple version in src/plain has its own proofs of the lookup, the value that's shown for data,
+both traces, and the list of extra garbage with its first holders.
 
-- Every field that's called data, or case of a tagged field, comes with a value that the lookup found
-  invalid, and that a block of that type held in that word, with that tag.
-- Each trace keeps its roots' targets, and the target of every word of a kept block that wasn't called
-  data, so doubtful fields keep theirs. It keeps nothing else.
-- The refined trace never keeps a block that the cautious trace frees.
+The proofs begin with the blocks that the reader returns, and end with the results that are handed to
+the report. They don't say that any field is ever called data. After the reader, they only cover runs
+that finish: nothing proves that the analysis can't crash or hang.
+
+Some of the bookkeeping that they rely on is checked on every run, and a slip there would stop the
+command. It checks that each segment was digested once, that a kept block is the one that was asked
+for, and that a tag's values were all counted.
 
 ## What's only tested
 
-- That the command gives the simple version's findings, traces and report, and so keeps those three
-  rules. They're compared on random heaps (src/games.tests).
-- That the fast reader accepts just what the plain parser does, reads the same blocks, and doesn't crash.
-- The lookup of addresses, against a plain search.
-- The choice of findings and tags, and which blocks are listed as extra garbage, in both versions,
-  against a slow model on random heaps (src/model.tests).
-- That numbers are read correctly, that a cut-off snapshot is refused, and all that's printed.
+- That the text is read as the right blocks and numbers, that a good snapshot is accepted, and that a
+  malformed or cut-off one is refused with the right reason. The fast reader is compared with the plain
+  parser.
+- Each field's counts, the choice of findings and tags, that the value shown is the first invalid one,
+  and the value that's shown for a doubtful field.
+- The totals of blocks and words, the options, and all that's printed.
+- Those are compared with the simple version on random heaps (src/games.tests), some of which fill the
+  table of shapes and have targets of three bytes. Both versions' findings and traces are also compared
+  with a slow model (src/model.tests).
 - That the true layouts and live blocks of a simulated game are recovered from five million words, and
-  that the report is the same on one core or several (test/large.py).
+  that the report is the same on one core or several (test/large.py). A heap of four million blocks has
+  targets of four bytes (test/wide.py).
