@@ -78,6 +78,19 @@ test "the options say what a valid link is" with scenarios {
   })
 }
 
+test "a few stale links that share a neighbor's value don't make it a tag" with scenarios {
+  // Each monster has a level and a weapon. Those that died have a link to one that has been freed.
+  monsters =
+    List.filled(6, "1 0x100") + List.filled(3, "1 0x900") + ["2 0x104", "2 0x904", "2 0x908"]
+  lines = List.filled_by(monsters.size, i => "{8 + 8 * i} 1: {monsters[i]}").join("\n")
+  with_tool(() => {
+    write_file("stale", "roots 8 16 24 32 40 48 80\n{lines}\n0x100 2: 0\n0x104 2: 0\nend")
+    printed = run_command("stale").stdout
+    expect printed.contains("extra garbage:  0 blocks")
+    expect printed.contains("0       7       0       5  doubtful: often valid")
+  })
+}
+
 test "one bad snapshot stops the run before anything is printed" with scenarios {
   with_tool(() => {
     expect run_command("good bad") == refusal("bad: no such file or folder")
