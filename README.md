@@ -53,7 +53,7 @@ values is counted as *null*, the *start* of a block in its own snapshot, the *mi
 
 | Finding | When | The refined trace |
 |-|-|-|
-| tagged | The word before or after splits the values into cases, one of which is data while another shows links: its values are mostly starts, nulls aside, or at least 8 point into blocks and none is invalid. A tag has at most 64 values, and no more than half as many as its instances, rounded up. | goes by the case, which is classed as below |
+| tagged | The word before or after splits the values into cases, one of which is data while another shows links: its values are mostly starts, nulls aside, or at least 8 point into blocks and none is invalid. A tag has at most 64 values, and no more than half as many as its instances, rounded up. If the field would otherwise be doubtful, the data cases must also have most of its invalid values, or one of them must have at least twice as many as its starts and middles, plus 8. | goes by the case, which is classed as below |
 | link | No value is invalid, and there are more starts than middles. | follows it |
 | doubtful | No value is invalid. Or starts and middles are at least as many as the invalid values, which may be stale links. Or there are 8 starts or more, and they outnumber the other addresses inside blocks, as in a union with no tag. | follows it |
 | data | Otherwise. One of the invalid values is shown. | ignores it |
@@ -120,6 +120,8 @@ for, and that a tag's values were all counted.
 - Those are compared with the simple version on random heaps (src/games.tests), some of which fill the
   table of shapes and have targets of three bytes. Both versions' findings and traces are also compared
   with a slow model (src/model.tests).
+- That an unrelated neighbor isn't taken for the tag of a few hundred links, of which up to 30% are
+  stale, and that a real tag still is (src/stale_links.tests).
 - That the true layouts and live blocks of a simulated game are recovered from five million words, and
   that the report is the same on one core or several (test/large.py). A heap of four million blocks has
   targets of four bytes (test/wide.py).

@@ -41,6 +41,9 @@ pub fn Tally.shows_links(self) -> Bool {
 // Whether some of the values, taken by themselves, could show links.
 pub fn Tally.could_show_links(self) -> Bool { @starts() > 0 or @plausible() >= convincing_count }
 
+// Whether too many of the values are invalid for them to be an unlucky handful of stale links.
+pub fn Tally.shows_numbers(self) -> Bool { @invalid() >= 2 * @plausible() + convincing_count }
+
 // A value that can't be a valid link, and the block that held it.
 pub data Witness { snapshot: u32, block: u32, value: u32 }
 

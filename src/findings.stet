@@ -1,6 +1,6 @@
 // What was learned about each type, and the rules for choosing a field's tag.
 
-import ./evidence { Tally, Verdict }
+import ./evidence { Evidence, Tally, Verdict }
 import ./meaning { Memory, Object, was_seen, was_seen_with }
 
 pub type Class = untagged(Verdict) | tagged(Split)
@@ -22,11 +22,21 @@ pub data Case { tag: u32, tally: Tally, verdict: Verdict }
 pub data Split { tag_offset: Size, cases: List<Case> }
 
 // A tag has to separate links from data. Its values also have to repeat, about twice each, since a
-// serial number would separate anything.
-pub fn Split.explains_field(self) -> Bool {
+// serial number would separate anything. `field` has all the field's values, whatever their tags.
+pub fn Split.explains_field(self, field: Evidence) -> Bool {
   @cases.any(case => case.tally.shows_links())
     and @cases.any(case => case.verdict is :data(_))
     and 2 * @cases.size <= @cases.sum(case => case.tally.total()) + 1
+    and (field.verdict() is :data(_) or @overcomes_doubt(field.tally))
+}
+
+// Any neighbor with some rare values is likely to have one that's mostly beside stale links. So to
+// cost a doubtful field its targets, a tag has to account for most of the invalid values, or else
+// have a case that's beyond chance.
+fn Split.overcomes_doubt(self, field: Tally) -> Bool {
+  data_cases = @cases.filter(case => case.verdict is :data(_))
+  2 * data_cases.sum(case => case.tally.invalid()) > field.invalid()
+    or data_cases.any(case => case.tally.shows_numbers())
 }
 
 // Of two tags, the better has fewer values that go against their case, or else fewer cases.

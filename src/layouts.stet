@@ -159,7 +159,7 @@ fn Population.classify(self, offset: Int, evidence: Evidence) -> Class {
   for side in [-1, 1] {
     tag_offset = Size.of(offset + side) else continue
     split = @split_by(offset, tag_offset, evidence.tally.total()) else continue
-    if not split.explains_field() { continue }
+    if not split.explains_field(evidence) { continue }
     if best is some(earlier) and earlier.cost() <= split.cost() { continue }
     best = split
   }

@@ -87,9 +87,13 @@ fn plain_finding(samples: [Sample], offset: Int) -> Finding {
         or (invalid(group).is_empty() and plausible(group) >= 8)
     })
 
-    has_data = groups.any(group => plain_verdict(group) is :data(_))
+    data_groups = groups.filter(group => plain_verdict(group) is :data(_))
+    is_convincing = plain_verdict(samples) is :data(_)
+      or data_groups.sum(group => invalid(group).size) > invalid(samples).size / 2
+      or data_groups.any(group => invalid(group).size - 8 >= 2 * plausible(group))
     if has_links
-        and has_data
+        and not data_groups.is_empty()
+        and is_convincing
         and tags.size <= min(64, groups.sum(group => group.size).ceil_div(2)) {
       misfits = groups.sum(group => if plain_verdict(group) is :data(_) {
         starts(group)

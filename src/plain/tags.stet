@@ -1,6 +1,6 @@
 // Looks for a neighboring word that says when a field is a link.
 
-import ../evidence { Tally, Witness }
+import ../evidence { Evidence, Tally, Witness }
 import ../findings { Case, Split, max_tag_values }
 import ./heap { Heap }
 import ./instance { Instance, are_of_type, has_word, was_seen }
@@ -10,11 +10,17 @@ pub fn find(heaps: [Heap], type_number: u32, instances: [Instance], offset: Size
   proved require are_of_type(heaps, instances, type_number)
   claim if result is some(split) { is_justified(heaps, type_number, offset, split) }
 
+  var field = Evidence {}
+  for instance in instances {
+    field.tally.add(instance.aim(heaps, offset))
+    if instance.witness(heaps, offset) is some(witness) { field.offer(witness) }
+  }
+
   var best: Split? = none
   for side in [-1, 1] {
     tag_offset = Size.of(offset + side) else continue
     split = split_by(heaps, type_number, instances, offset, tag_offset) else continue
-    if not split.explains_field() { continue }
+    if not split.explains_field(field) { continue }
     if best is some(earlier) and earlier.cost() <= split.cost() { continue }
     best = split
   }

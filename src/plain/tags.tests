@@ -47,6 +47,18 @@ test "it takes eight links into the middles of blocks to show a tag" {
   expect split_of(numbers + List.filled(8, [1, middle, 0]))?.tag_offset == 0
 }
 
+test "a doubtful field's tag needs most of the invalid values, or a case that's beyond chance" {
+  (stale, numbers, is_tag) = each((3, 3, false), (3, 4, true), (20, 9, false), (20, 10, true))
+  links = List.filled(40, [1, start, 0]) + List.filled(stale, [1, number, 0])
+  rows = links + List.filled(numbers, [2, number, 0]) + [[2, middle, 0]]
+  expect (split_of(rows) is not none) == is_tag
+}
+
+test "a field that would otherwise be data needs neither" {
+  links = List.filled(4, [1, start, 0]) + List.filled(3, [1, number, 0])
+  expect split_of(links + List.filled(2, [2, number, 0]))?.tag_offset == 0
+}
+
 test "a tag has at most 64 values" {
   values = each(64, 65)
   rows = List.filled_by(3 * values, i => [i / 3, if i < 3 { start } else { number }, 0])
