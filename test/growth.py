@@ -5,6 +5,7 @@ Each kind of input is run at two sizes. The time is the processor's, on one core
 depend on what else is running.
 """
 import os
+import random
 import resource
 import subprocess
 
@@ -12,6 +13,37 @@ GROWTH = 16
 # The cache makes a larger input somewhat slower, but quadratic work would take 256 times as long.
 MOST_SLOWDOWN = 4 * GROWTH
 BASE = 0x1000
+
+
+def many_snapshots(scale):
+    """Many snapshots of the same types."""
+    return [[(i % 10, [5, BASE]) for i in range(100)]] * (200 * scale)
+
+
+def many_types(scale):
+    """One snapshot, in which every block has a type of its own."""
+    return [[(i << 12, [5]) for i in range(20_000 * scale)]]
+
+
+def long_arrays(scale):
+    """A few long arrays of tags and values, among many short blocks of the same type."""
+    arrays = [(1, pair * 4000 * scale) for pair in [[1, BASE], [2, 5], [2, 6]]]
+    return [[(1, [1, BASE])] * 10_000 * scale + arrays]
+
+
+def shuffled_chain(scale):
+    """One chain, whose blocks are in no order of address."""
+    count = 20_000 * scale
+    order = [0] + random.Random(0).sample(range(1, count), count - 1)
+    following = dict(zip(order, order[1:]))
+    return [[(1, [BASE + 4 * following.get(i, 0)]) for i in range(count)]]
+
+
+def much_garbage(scale):
+    """A chain whose every block has a number that holds another block."""
+    count = 10_000 * scale
+    chain = [(1, [BASE + 8 * (i + 1), BASE + 8 * count + 4 * i + 1]) for i in range(count)]
+    return [chain + [(2, [0])] * count + [(1, [0, 5])] * (count + 1)]
 
 
 def own_types(scale):
@@ -43,7 +75,7 @@ def children_seconds():
     return usage.ru_utime + usage.ru_stime
 
 
-for make in [own_types]:
+for make in [many_snapshots, many_types, long_arrays, shuffled_chain, much_garbage, own_types]:
     small, large = seconds_for(make(1)), seconds_for(make(GROWTH))
     print(f"{make.__name__}: {small:.3f} s, and then {large:.3f} s")
     assert large <= MOST_SLOWDOWN * small, make.__doc__
