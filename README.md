@@ -125,3 +125,5 @@ for, and that a tag's values were all counted.
 - That the true layouts and live blocks of a simulated game are recovered from five million words, and
   that the report is the same on one core or several (test/large.py). A heap of four million blocks has
   targets of four bytes (test/wide.py).
+- That the time grows in proportion to the snapshots, types, arrays, chains and extra garbage
+  (test/growth.py).

@@ -48,10 +48,16 @@ pub fn learn(digests: [Digest], counts: Counts) -> Layouts {
     }
   }
 
-  var type_numbers = (groups.flat_map(group => group.keys()) + shapes_by_type.keys()).sorted()
+  // A type's instances are only looked for in the snapshots that have some.
+  var snapshots_by_type = Map<u32, List<Int>>()
+  for snapshot, group in groups {
+    for number, _ in group { snapshots_by_type.get_or_insert(number, []).push(snapshot) }
+  }
+
+  var type_numbers = (snapshots_by_type.keys() + shapes_by_type.keys()).sorted()
   type_numbers.dedup()
   learned = parallel.map(type_numbers, number => {
-    instances = instances_of(number, groups, counts.memories)
+    instances = instances_of(number, snapshots_by_type.get(number) else [], groups, counts.memories)
     learn_layout(number, counts, shapes_by_type.get(number) else [], instances)
   })
 
@@ -67,6 +73,7 @@ pub fn learn(digests: [Digest], counts: Counts) -> Layouts {
 
 fn instances_of(
   type_number: u32,
+  snapshots: [Int],
   groups: [Map<u32, List<Instance>>],
   memories: ProofOnly<List<Memory>>,
 ) -> List<Instance> {
@@ -74,9 +81,7 @@ fn instances_of(
   claim are_of(memories, type_number, result)
 
   var instances = List<Instance>()
-  for group in groups {
-    if group.get(type_number) is some(found) { instances.extend(found) }
-  }
+  for snapshot in snapshots { instances.extend(groups[snapshot][type_number]) }
 
   instances
 }
