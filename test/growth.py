@@ -12,6 +12,8 @@ import subprocess
 GROWTH = 16
 # The cache makes a larger input somewhat slower, but quadratic work would take 256 times as long.
 MOST_SLOWDOWN = 4 * GROWTH
+# Some systems count processor time in ticks, and may report none at all for a short run.
+TICK_SECONDS = 0.01
 BASE = 0x1000
 
 
@@ -78,4 +80,4 @@ def children_seconds():
 for make in [many_snapshots, many_types, long_arrays, shuffled_chain, much_garbage, own_types]:
     small, large = seconds_for(make(1)), seconds_for(make(GROWTH))
     print(f"{make.__name__}: {small:.3f} s, and then {large:.3f} s")
-    assert large <= MOST_SLOWDOWN * small, make.__doc__
+    assert large <= MOST_SLOWDOWN * max(small, TICK_SECONDS), make.__doc__
