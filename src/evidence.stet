@@ -29,6 +29,13 @@ fn Tally.strays(self) -> Int { @counts[Int(Aim.stray)] }
 // The values that would keep a block alive.
 pub fn Tally.plausible(self) -> Int { @starts() + @middles() }
 
+// Whether the invalid values outnumber those that lead to a block. This is spelled out, so that the
+// claims share no helper with the code.
+pub spec fn Tally.is_mostly_invalid(self) -> Bool {
+  @counts[Int(Aim.stray)] + @counts[Int(Aim.nowhere)]
+    > @counts[Int(Aim.start)] + @counts[Int(Aim.middle)]
+}
+
 // Real links mostly point at a block's first byte, and a number that lands in the heap by accident
 // seldom does.
 fn Tally.hits_starts(self) -> Bool { @starts() > @middles() + @strays() }
@@ -83,7 +90,7 @@ pub fn judge(tally: Tally, witness: Witness?) -> Verdict {
   claim if result is :data(shown) { witness == shown }
 
   // A field isn't dismissed while at least half of its values, nulls aside, lead to a block.
-  claim if result is :data(_) { tally.invalid() > tally.plausible() }
+  claim if result is :data(_) { tally.is_mostly_invalid() }
 
   invalid = witness else {
     if tally.plausible() == 0 { return :doubtful(:only_null) }

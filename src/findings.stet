@@ -50,7 +50,8 @@ pub fn Split.cost(self) -> (Int, Int) {
   (misfits, @cases.size)
 }
 
-// Whether all that's called data comes with a value that was seen there, and can't be a valid link.
+// Whether all that's called data comes with a value that was seen there, and can't be a valid link,
+// and with counts in which the invalid values outnumber those that lead to a block.
 pub spec fn are_justified(memories: [Memory], layouts: Layouts) -> Bool {
   every type_number, layout in layouts {
     layout.type_number == type_number and layout.is_justified(memories)
@@ -58,7 +59,10 @@ pub spec fn are_justified(memories: [Memory], layouts: Layouts) -> Bool {
 }
 
 pub spec fn Layout.is_justified(self, memories: [Memory]) -> Bool {
-  every offset, field in @fields { field.class.is_justified(memories, @type_number, offset) }
+  every offset, field in @fields {
+    field.class.is_justified(memories, @type_number, offset)
+      and if field.class is :untagged(:data(_)) { field.tally.is_mostly_invalid() }
+  }
 }
 
 pub spec fn Class.is_justified(self, memories: [Memory], type_number: u32, offset: Int) -> Bool {
@@ -74,6 +78,7 @@ pub spec fn Split.is_justified(self, memories: [Memory], type_number: u32, offse
   (@tag_offset == offset - 1 or @tag_offset == offset + 1) and every case in @cases {
     if case.verdict is :data(witness) {
       was_seen_with(memories, type_number, offset, @tag_offset, case.tag, witness)
+        and case.tally.is_mostly_invalid()
     }
   }
 }

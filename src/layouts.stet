@@ -156,6 +156,7 @@ fn Population.classify(self, offset: Int, evidence: Evidence) -> Class {
     or (evidence.witness is some(it)
       and meaning.was_seen(@counts.memories, @type_number, offset, it))
   claim result.is_justified(@counts.memories, @type_number, offset)
+  claim if result is :untagged(:data(_)) { evidence.tally.is_mostly_invalid() }
 
   untagged = Class.untagged(evidence.verdict())
   if evidence.tally.invalid() == 0 or not evidence.tally.could_show_links() { return untagged }
