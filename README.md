@@ -93,7 +93,7 @@ The lemmas are in src/proofs.
 | Each word is null, a start, a middle or invalid, and has its target, just as a plain search of the blocks says. Each root has its block in the same way. | `Lookup.resolve`, `digest.targets_of_roots` |
 | Every field that's called data, or case of a tagged field, comes with a value that can't be a valid link, and that a block of that type held in that word, beside that tag. | `layouts.learn`, `report.write_layouts` |
 | A field, or a case of a tagged one, is only called data if its counts show more invalid values than ones that lead to a block. | the same |
-| The refined trace passes over a word just when it was called data. So doubtful fields keep their targets, and so does a tagged field without its tag. | `Graph.of` |
+| The refined trace passes over a word just when it was called data, in the layouts that were handed to the report. So doubtful fields keep their targets, and so does a tagged field without its tag. | `Graph.of`, `analysis.write_report` |
 | Each trace keeps its roots' targets, and the target of every word of a kept block that it doesn't pass over. It keeps nothing else. | `analysis.sift`, by `Traces.are_of` |
 | The refined trace never keeps a block that the cautious trace frees. | the same |
 | The list of extra garbage has just the blocks that only the cautious trace keeps, in the order of NOTES.md, as far as its limit. A block has a holder just if a data word of a kept block points at it. That's the first such word, with its real value. | `analysis.sift`, by `garbage.is_listing` |

@@ -38,6 +38,9 @@ pub fn write_report<E>(
 ) {
   proved require are_true(digests, counts)
 
+  // The traces go by the layouts that were printed, and no others.
+  claim before Rules.of(traced, _) { report.write_layouts(layouts: traced) returned _ }
+
   learned = layouts.learn(digests, counts)
   all_shapes = counts.shapes.list
   report.write_layouts(

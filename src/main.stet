@@ -43,7 +43,9 @@ fn load(file: cli.File, take spare: List<Segment>) -> Loaded {
 
 fn main() -> u8 {
   // If any snapshot is refused, nothing is learned or reported.
-  claim before analysis.write_report(_, _, _, _, _) { load never failed }
+  claim before analysis.write_report(_, _, _, _, _) {
+    load never failed and loading.load never failed
+  }
 
   options = cli.read<Options>("heapsift") catch e { return cli.report(e) }
   machine = Machine { starts_only: options.starts_only, nulls: options.null }
