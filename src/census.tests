@@ -45,3 +45,11 @@ test "a column has a case for each of 64 tags, and is given up at the 65th" {
     expect census.slots_with(shape.columns[0], [u32(5 * step)]) == u64(1) << Int(counted.tags[10])
   }
 }
+
+test "a column has room for 64 tags that all have the same hash" {
+  tags = List.filled_by(8000, i => i).filter(tag => home_of(u32(tag)) == 0).first_items(64)
+  (census, shape, _) = census_of(tags.map(tag => (tag, 7)))
+  var groups = Map<u32, Evidence>()
+  expect census.add_cases(shape, 1, 0, edit groups, proof_only([]), proof_only(Shapes.new()))
+  expect groups.size == 64
+}

@@ -1,4 +1,5 @@
-import ./games
+import ./games { Game }
+import ./machine { Machine }
 import ./plain/layouts as plain
 import ./shapes { Shape }
 
@@ -25,6 +26,44 @@ test "the random games have tags among the counted shapes, and among the kept bl
   }
 
   expect counted >= 5 and kept >= 5
+}
+
+// The rows are the words of type 1's blocks, the first of which is at 0x1000. There are two such
+// snapshots, since the first decides what's kept of the second.
+fn has_tag(rows: [List<Int>], offset: Int, enough: Int) -> Bool {
+  var text = ""
+  for i, row in rows {
+    text.add("{0x1000 + 512 * i} 1: {row.map(word => "{word}").join(" ")}\n")
+  }
+
+  texts = List.filled(2, "{text}end")
+  game = Game { texts, machine: Machine {}, worker_count: 2, piece_bytes: 500, enough }
+  (digests, counts) = game.digested().finish()
+  learn(digests, counts)[1].fields[offset].class is :tagged(_)
+}
+
+const counted_or_kept = [1, 1 << 20]
+
+test "it takes eight links into middles to show a tag, whether blocks are counted or kept" {
+  count = each(3, 4)
+  rows = List<List<Int>>.filled(20, [2, 7]) + List<List<Int>>.filled(count, [1, 0x1001])
+  expect has_tag(rows, 1, each(counted_or_kept)) == (2 * count == 8)
+}
+
+test "a tag has at most 64 values, whether blocks are counted or kept" {
+  values = each(64, 65)
+  rows = List<List<Int>>.filled_by(3 * values, i => [i / 3, if i < 3 { 0x1000 } else { 7 }])
+  expect has_tag(rows, 1, each(counted_or_kept)) == (values == 64)
+}
+
+test "the arrays that end at a word don't rule it out as the tag of the next" {
+  size = each(33, 34, 64, 65)
+  short = List.filled_by(200, i => List.filled(size, 1 + i))
+  long = List.filled_by(200, i => {
+    List.filled(size - 1, 1 + i) + if i % 2 == 0 { [1, 0x1000] } else { [2, 7] }
+  })
+
+  expect has_tag(short + long, size, 64)
 }
 
 test "a block's address can be found from its position" (seed: u32) {
