@@ -114,6 +114,7 @@ for, and that a tag's values were all counted.
 - That the text is read as the right blocks and numbers, that a good snapshot is accepted, and that a
   malformed or cut-off one is refused with the right reason. The fast reader is compared with the plain
   parser.
+- That a file which is saved again while it's being read isn't mixed with the old one.
 - Each field's counts, the choice of findings and tags, that the value shown is the first invalid one,
   and the value that's shown for a doubtful field.
 - The totals of blocks and words, the options, and all that's printed.

@@ -1,4 +1,5 @@
 // These tests run the real main on a simulated machine.
+import sim
 import server/scenarios { CommandResult, run_command, write_file }
 
 fn with_tool(scene: fn()) {
@@ -102,6 +103,40 @@ test "one bad snapshot stops the run before anything is printed" with scenarios 
     write_file("bad", "8 1: 0 0\n")
     expect run_command("good bad")
       == refusal("bad: there's no `end` line, so the snapshot may have been cut off")
+  })
+}
+
+// This is large enough to be read in parts.
+fn padded_snapshot(word: Int) -> Text {
+  "8 1: {word}\n{"#{" ".repeat(999)}\n".repeat(280)}12 1: {word}\nend\n"
+}
+
+test "a snapshot that's saved again as it's read isn't mixed with the old one" with scenarios {
+  with_tool(() => {
+    (before, after) = (padded_snapshot(8), padded_snapshot(0))
+    answers = [after, before].map(text => {
+      write_file("live", text)
+      run_command("live")
+    })
+
+    operation = each(1..=40)
+    (run, save) = sim.pause_at_file_operation(
+      operation,
+      1m,
+      () => run_command("live"),
+      _ => write_file("live", after),
+    )
+
+    if operation == 40 { expect save is none }  // So no operation was left out.
+    expect answers.has(run)
+  })
+}
+
+test "a file's name can't put control characters in the report" with scenarios {
+  with_tool(() => {
+    write_file("a\u{1b}b", "8 1: 7\nend")
+    printed = run_command("a\u{1b}b").stdout
+    expect printed.count("a\u{fffd}b") == 2 and not printed.contains("\u{1b}")
   })
 }
 
