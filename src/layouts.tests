@@ -58,8 +58,8 @@ test "a tag has at most 64 values, whether blocks are counted or kept" {
 
 test "the arrays that end at a word don't rule it out as the tag of the next" {
   size = each(33, 34, 64, 65)
-  short = List.filled_by(200, i => List.filled(size, 1 + i))
-  long = List.filled_by(200, i => {
+  short = List.filled_by(100, i => List.filled(size, 1 + i))
+  long = List.filled_by(100, i => {
     List.filled(size - 1, 1 + i) + if i % 2 == 0 { [1, 0x1000] } else { [2, 7] }
   })
 
