@@ -10,9 +10,20 @@
   A stale link, or a union whose tag wasn't found, has such values too, so a field whose other
   values look like real links is doubtful.
 - **Do dead objects count as evidence?** Yes, since the spec says every instance. If a machine leaves
-  most of a field's links dangling in them, that field could be taken for data.
+  most of a field's links dangling in them, that field can be taken for data: one live link and two
+  dangling ones are enough, and the live one's target is then called extra garbage. The alternative
+  is to learn only from the blocks that the cautious trace keeps, which leaves less evidence.
+- **How sure must a tag be?** README.md has the rule, which lets a handful of instances show one. So
+  with a few dozen instances, a neighbor that happens to line up with the stale links can pass for a
+  tag, and cost a good link its target. The alternative is to ask for more instances, and miss the
+  tags of rare types.
+- **Is an object that's in several snapshots one instance, or several?** Several, since nothing says
+  which blocks are the same object. So its values seem to repeat, and a serial number or a chance
+  neighbor can pass for a tag, with the same harm. The alternative is to count a value once if it's
+  unchanged at the same address, which would mean keeping the words of earlier snapshots.
 - **What is a neighboring tag?** The whole word just before or after the field. A tag that's further
-  away, or shares its word with other things, isn't looked for.
+  away, or shares its word with other things, isn't looked for. Such a union is usually doubtful, but
+  with fewer than 8 links among more numbers it's data.
 
 ## Rules that must always hold
 1. A field is called data only if one of its values can't be a valid link, and I'm shown that value.
@@ -36,5 +47,6 @@
 - An instance that ends before its tag is in none of the tag's cases, and keeps its target alive.
 - Extra garbage that a data word held directly is listed first, with its holder of lowest address.
   Within each group, the order is by address.
+- A line ends with LF or CR LF. A CR by itself doesn't end a line, or a comment.
 - Snapshots are read one after another, in the order of the command line. That matters if they're named
   pipes with one writer.

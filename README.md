@@ -32,7 +32,7 @@ Here is part of [what that prints](examples/report.txt):
 | `--all` | List all the extra garbage, and not just ten blocks for each snapshot. |
 
 It exits with 1 for a snapshot that's unreadable or malformed, 2 for a wrong command line, and 3 if
-the report couldn't be written.
+the report couldn't be written. A closed pipe, as with `| head`, ends it quietly with 141.
 
 ## Snapshots
 
@@ -59,7 +59,9 @@ values is counted as *null*, the *start* of a block in its own snapshot, the *mi
 | data | Otherwise. One of the invalid values is shown. | ignores it |
 
 These are inferences. A word that's nearly always a number, and rarely a link, can be taken for data if
-no tag gives it away. More snapshots make that less likely.
+no tag gives it away, and more snapshots only help if its links outnumber the numbers that land in
+blocks. A link that's often stale can be taken for data too. Either way, live blocks may then be listed
+as extra garbage. NOTES.md has the known cases.
 
 ## How it's fast
 
@@ -72,6 +74,9 @@ Snapshots are taken one at a time, each on all cores, and only a digest of each 
 | Count | shapes, census, rows, heads | The fields and possible tags of common blocks are counted at once, and their words are dropped. Rare blocks and the far ends of arrays are kept (whole). |
 | Learn | layouts | The counts and the kept blocks are added up. |
 | Trace | graph, tracing, garbage | The cautious trace carries on from the refined one, and both sweep the heap in order of address. |
+
+Other heaps take more memory: about 150 bytes for each word of a type's longest instance, 400 for each
+type, and 500 for each 4 KB page that has a block.
 
 src/plain has the simple version of the analysis, which only the tests run. To change a rule, change it
 there too. To time a change:
