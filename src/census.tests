@@ -30,7 +30,7 @@ test "a field's counts go past what a byte holds, and its witness is the first" 
   census.add_fields(1, edit seen, proof_only([]), proof_only(Shapes.new()))
   expect seen[0].tally.nulls() == count
   expect seen[1].tally.starts() == 250 and seen[1].tally.invalid() == count - 250
-  expect seen[1].witness == Witness { snapshot: 0, block: 250, value: 250 }
+  expect seen[1].witness == Witness { snapshot: 0, block: 250, offset: 1, value: 250 }
 }
 
 test "a column has a case for each of 64 tags, and is given up at the 65th" {
@@ -41,7 +41,7 @@ test "a column has a case for each of 64 tags, and is given up at the 65th" {
     == (values == 64)
   if values == 64 {
     expect groups.size == 64 and groups.all((_, group) => group.tally.total() == 2)
-    expect groups[u32(5 * step)].witness == Witness { snapshot: 0, block: 5, value: 5 }
+    expect groups[u32(5 * step)].witness == Witness { snapshot: 0, block: 5, offset: 1, value: 5 }
     expect census.slots_with(shape.columns[0], [u32(5 * step)]) == u64(1) << Int(counted.tags[10])
   }
 }

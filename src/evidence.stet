@@ -51,8 +51,10 @@ pub fn Tally.could_show_links(self) -> Bool { @starts() > 0 or @plausible() >= c
 // Whether too many of the values are invalid for them to be an unlucky handful of stale links.
 pub fn Tally.shows_numbers(self) -> Bool { @invalid() >= 2 * @plausible() + convincing_count }
 
-// A value that can't be a valid link, and the block that held it.
-pub data Witness { snapshot: u32, block: u32, value: u32 }
+// A value that can't be a valid link, and the word that held it.
+pub data Witness { snapshot: u32, block: u32, offset: u32, value: u32 }
+
+fn Witness.position(self) -> (u32, u32, u32) { (@snapshot, @block, @offset) }
 
 // Some of a field's values, and the first of them that can't be a link.
 pub data Evidence { tally: Tally = Tally.new(), witness: Witness? = none }
@@ -61,10 +63,7 @@ pub data Evidence { tally: Tally = Tally.new(), witness: Witness? = none }
 pub fn Evidence.offer(edit self, witness: Witness) {
   claim @witness == witness or @witness == old @witness
 
-  if @witness is some(kept) and (kept.snapshot, kept.block) < (witness.snapshot, witness.block) {
-    return
-  }
-
+  if @witness is some(kept) and kept.position() < witness.position() { return }
   @witness = witness
 }
 

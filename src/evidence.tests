@@ -1,4 +1,4 @@
-const witness = Witness { snapshot: 0, block: 0, value: 7 }
+const witness = Witness { snapshot: 0, block: 0, offset: 0, value: 7 }
 
 fn verdict(nulls: Int = 0, starts: Int = 0, middles: Int = 0, invalid: Int = 0) -> Verdict {
   var tally = Tally.new()
@@ -33,4 +33,17 @@ test "forbidden middles still show that a field's starts are luck" {
   var tally = Tally.new()
   for aim in [Aim.start, Aim.stray, Aim.stray].repeat(8) { tally.add(aim) }
   expect judge(tally, witness) == :data(witness)
+}
+
+test "the witness that's kept is the first by snapshot, then by block, then by word" {
+  first = Witness { snapshot: 1, block: 5, offset: 5, value: 9 }
+  later = each(
+    Witness { snapshot: 2, block: 0, offset: 0, value: 7 },
+    Witness { snapshot: 1, block: 6, offset: 0, value: 7 },
+    Witness { snapshot: 1, block: 5, offset: 6, value: 7 },
+  )
+
+  var evidence = Evidence {}
+  for it in each([first, later], [later, first]) { evidence.offer(it) }
+  expect evidence.witness == first
 }

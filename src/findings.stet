@@ -1,13 +1,21 @@
 // What was learned about each type, and the rules for choosing a field's tag.
 
 import ./evidence { Evidence, Tally, Verdict }
+import ./forms { Form }
 import ./meaning { Memory, Object, was_seen, was_seen_with }
 
 pub type Class = untagged(Verdict) | tagged(Split)
 pub data Field { tally: Tally, class: Class }
 
-// There's a field for each word of the type's longest instance.
-pub data Layout { type_number: u32, instance_count: Size, fields: List<Field> }
+// It has each field that the type's longest instance reaches.
+pub data Layout {
+  type_number: u32,
+  form: Form,
+  instance_count: Size,
+  shortest: u32,
+  longest: u32,
+  fields: List<Field>,
+}
 
 // The keys are type numbers, in order.
 pub type Layouts = Map<u32, Layout>
@@ -18,7 +26,7 @@ pub const max_tag_values = 64
 // What the field held in the instances that had this tag.
 pub data Case { tag: u32, tally: Tally, verdict: Verdict }
 
-// The cases are in order of their tags.
+// The cases are in order of their tags. An element's tag is at `tag_offset` in the first element.
 pub data Split { tag_offset: Size, cases: List<Case> }
 
 // A tag has to separate links from data. Its values also have to repeat, about twice each, since a

@@ -96,6 +96,10 @@ fn learn_layout(
   proved require Population { type_number, counts, shapes: counted, instances }.is_true()
   claim result.type_number == type_number and result.is_justified(counts.memories)
 
+  lengths =
+    counted.map(shape => counts.shapes.list[shape].size) + instances.map(it => u32(it.size()))
+  (some(shortest), some(longest)) = (lengths.min(), lengths.max()) else panic("a type has blocks")
+
   memories = counts.memories
   var seen = tally_fields(instances, type_number, memories)
   for census in counts.censuses {
@@ -118,7 +122,14 @@ fn learn_layout(
     Field { tally: seen[offset].tally, class: population.classify(offset, seen[offset]) }
   })
 
-  Layout { type_number, instance_count: seen[0].tally.total(), fields }
+  Layout {
+    type_number,
+    form: :record,
+    instance_count: seen[0].tally.total(),
+    shortest,
+    longest,
+    fields,
+  }
 }
 
 // This goes a block at a time, and not a field at a time, to read memory in order.

@@ -75,7 +75,8 @@ pub spec fn has_word(memories: [Memory], witness: Witness, offset: Int, word: u3
 // Whether the witness's block is of this type and has its value at this offset, and that value
 // can't be a valid link in its snapshot.
 pub spec fn was_seen(memories: [Memory], type_number: u32, offset: Int, witness: Witness) -> Bool {
-  has_word(memories, witness, offset, witness.value)
+  witness.offset == offset
+    and has_word(memories, witness, offset, witness.value)
     and memories[witness.snapshot].objects[witness.block].type_number == type_number
     and memories[witness.snapshot].aim_of(witness.value) is :stray | :nowhere
 }

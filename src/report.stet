@@ -71,8 +71,7 @@ fn run_text(sources: Sources, run: Run) -> List<u8> {
 }
 
 fn write_heading(layout: Layout, width: Size, edit out: List<u8>) {
-  longest = layout.fields.size
-  shortest = layout.fields.count(field => field.tally.total() == layout.instance_count)
+  (shortest, longest) = (Int(layout.shortest), Int(layout.longest))
   sizes = if shortest < longest { "{shortest.with_commas()} to " } else { "" }
   instances = counted(layout.instance_count, "instance")
   out.extend("Type {layout.type_number}: {instances} of {sizes}{counted(longest, "word")}\n")

@@ -50,8 +50,9 @@ pub fn Observed.offer(self, at: Int, edit evidence: Evidence) {
 
   value = @segment.words.get(at) else return
   if not @aims[margin + at].is_invalid { return }
-  block = @first_block + @segment.firsts.partition_point(first => first <= at) - 1
-  witness = Witness { snapshot: @snapshot, block: u32(block), value }
+  block = @segment.firsts.partition_point(first => first <= at) - 1
+  offset = u32(at - @segment.firsts[block])
+  witness = Witness { snapshot: @snapshot, block: u32(@first_block + block), offset, value }
   evidence.offer(witness)
 }
 
@@ -65,6 +66,7 @@ pub spec fn Observed.shows(self, at: Int, witness: Witness) -> Bool {
     and @aims.get(margin + at) is some(:stray | :nowhere)
     and @has(block, 0)
     and @segment.firsts[block] <= at < @segment.firsts[block + 1]
+    and witness.offset == at - @segment.firsts[block]
 }
 
 pub proof fn shown_word_was_seen(observed: Observed, block: Int, offset: Int, witness: Witness) {

@@ -106,21 +106,15 @@ pub spec fn are_of(memories: [Memory], type_number: u32, instances: [Instance]) 
 pub proof fn instance_shows(instance: Instance, memories: [Memory], type_number: u32, offset: Int) {
   require instance.is_of(memories, type_number), 0 <= offset - instance.head < instance.words.size
   claim instance.aims.size == instance.words.size
-  claim every value: u32 {
-    has_word(
-      memories,
-      Witness { snapshot: instance.snapshot, block: instance.block, value },
-      offset,
-      instance.words[offset - instance.head],
-    )
-  }
-
-  claim if instance.aims[offset - instance.head] is :stray | :nowhere {
-    was_seen(memories, type_number, offset, Witness {
-      snapshot: instance.snapshot,
-      block: instance.block,
-      value: instance.words[offset - instance.head],
-    })
+  claim every witness: Witness {
+    if witness.snapshot == instance.snapshot and witness.block == instance.block {
+      word = instance.words[offset - instance.head]
+      has_word(memories, witness, offset, word)
+        and if witness.offset == offset and witness.value == word {
+          was_seen(memories, type_number, offset, witness)
+            == (instance.aims[offset - instance.head] is :stray | :nowhere)
+        }
+    }
   }
 }
 
@@ -149,7 +143,7 @@ pub fn Instance.word(self, offset: Int) -> u32 { @words[offset - @head] }
 pub fn Instance.aim(self, offset: Int) -> Aim { @aims[offset - @head] }
 
 pub fn Instance.witness(self, offset: Int) -> Witness {
-  Witness { snapshot: @snapshot, block: @block, value: @word(offset) }
+  Witness { snapshot: @snapshot, block: @block, offset: u32(offset), value: @word(offset) }
 }
 
 // Of instances that are sorted with the longest first, returns those that have this word.

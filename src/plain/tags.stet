@@ -2,13 +2,20 @@
 
 import ../evidence { Evidence, Tally, Witness }
 import ../findings { Case, Split, max_tag_values }
+import ../forms { Form }
 import ./heap { Heap }
-import ./instance { Instance, are_of_type, has_word, was_seen }
+import ./instance { Instance, are_in_step, are_of_type, has_word, was_seen }
 
-// The instances are all those of a type that have a word at this offset.
-pub fn find(heaps: [Heap], type_number: u32, instances: [Instance], offset: Size) -> Split? {
-  proved require are_of_type(heaps, instances, type_number)
-  claim if result is some(split) { is_justified(heaps, type_number, offset, split) }
+// The instances are all the blocks or elements of a type that have a word at this offset.
+pub fn find(
+  heaps: [Heap],
+  type_number: u32,
+  form: Form,
+  instances: [Instance],
+  offset: Size,
+) -> Split? {
+  proved require are_of_type(heaps, instances, type_number) and are_in_step(instances, form, offset)
+  claim if result is some(split) { is_justified(heaps, type_number, form, offset, split) }
 
   var field = Evidence {}
   for instance in instances {
@@ -18,8 +25,8 @@ pub fn find(heaps: [Heap], type_number: u32, instances: [Instance], offset: Size
 
   var best: Split? = none
   for side in [-1, 1] {
-    tag_offset = Size.of(offset + side) else continue
-    split = split_by(heaps, type_number, instances, offset, tag_offset) else continue
+    tag_offset = form.neighbor(offset, side) else continue
+    split = split_by(heaps, type_number, form, instances, offset, tag_offset) else continue
     if not split.explains_field(field) { continue }
     if best is some(earlier) and earlier.cost() <= split.cost() { continue }
     best = split
@@ -34,22 +41,24 @@ type Group { tally: Tally, witness: Witness? = none }
 fn split_by(
   heaps: [Heap],
   type_number: u32,
+  form: Form,
   instances: [Instance],
   offset: Size,
   tag_offset: Size,
 ) -> Split? {
-  proved require are_of_type(heaps, instances, type_number)
-  claim if result is some(split) { is_justified(heaps, type_number, offset, split) }
+  proved require are_of_type(heaps, instances, type_number) and are_in_step(instances, form, offset)
+  claim if result is some(split) { is_justified(heaps, type_number, form, offset, split) }
 
   var groups = Map<u32, Group>()
   for instance in instances {
     invariant every tag, group in groups {
       if group.witness is some(witness) {
-        was_seen(heaps, type_number, offset, witness) and has_word(heaps, witness, tag_offset, tag)
+        was_seen(heaps, type_number, form, offset, witness)
+          and has_word(heaps, witness, witness.offset + tag_offset - offset, tag)
       }
     }
 
-    if tag_offset >= instance.block_in(heaps).size { continue }
+    if not instance.has(heaps, tag_offset) { continue }
     edit group =
       groups.get_or_insert(instance.word(heaps, tag_offset), Group { tally: Tally.new() })
     group.tally.add(instance.aim(heaps, offset))
@@ -68,11 +77,17 @@ fn split_by(
 }
 
 // Whether each data case has a witness that was seen with its tag.
-pub spec fn is_justified(heaps: [Heap], type_number: u32, offset: Int, split: Split) -> Bool {
+pub spec fn is_justified(
+  heaps: [Heap],
+  type_number: u32,
+  form: Form,
+  offset: Int,
+  split: Split,
+) -> Bool {
   every case in split.cases {
     if case.verdict is :data(witness) {
-      was_seen(heaps, type_number, offset, witness)
-        and has_word(heaps, witness, split.tag_offset, case.tag)
+      was_seen(heaps, type_number, form, offset, witness)
+        and has_word(heaps, witness, witness.offset + split.tag_offset - offset, case.tag)
     }
   }
 }

@@ -9,7 +9,13 @@ fn split_of(rows: [[Int; 3]]) -> Split? {
   var text = ""
   for i, row in rows { text.add("{start + 12 * i} 1: {row[0]} {row[1]} {row[2]}\n") }
   heap = Heap.of(dump.parse("{text}end"))
-  find([heap], 1, List.filled_by(rows.size, i => Instance { snapshot: 0, block: u32(i) }), 1)
+  find(
+    [heap],
+    1,
+    :record,
+    List.filled_by(rows.size, i => Instance { snapshot: 0, block: u32(i) }),
+    1,
+  )
 }
 
 test "the tag may come before the field or after it" {
@@ -29,9 +35,9 @@ test "each tag is judged by itself, with a witness of its own" {
   ]) else panic("no tag")
   expect split.cases.map(case => (case.tag, case.verdict)) == [
     (0, :doubtful(:only_null)),
-    (1, :data(Witness { snapshot: 0, block: 5, value: 10 })),
+    (1, :data(Witness { snapshot: 0, block: 5, offset: 1, value: 10 })),
     (2, :link),
-    (3, :data(Witness { snapshot: 0, block: 0, value: 30 })),
+    (3, :data(Witness { snapshot: 0, block: 0, offset: 1, value: 30 })),
   ]
 }
 

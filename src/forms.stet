@@ -1,0 +1,58 @@
+// Which field each word of a block belongs to.
+//
+// A field is known by the offset of its first word. So a head's fields come first, and then those
+// of the places in an element, each at its offset in the first element.
+
+pub type ElementSize = u32 where it > 0
+
+// A block has `head` ordinary words, and then elements of `size` words each.
+pub data Array { head: u32, size: ElementSize }
+
+// A record has a field for each word, as if it were all head.
+pub type Form = record | array(Array)
+
+// The claims say it this way, and share no helper with the code.
+pub spec fn Form.field_of(self, offset: Int) -> Int {
+  if self is :array(it) and offset >= it.head {
+    it.head + (offset - it.head) % it.size
+  } else {
+    offset
+  }
+}
+
+pub fn Form.field_at(self, offset: Size) -> Size {
+  claim result == @field_of(offset)
+
+  :array(it) = self else return offset
+  if offset < it.head { offset } else { it.head + (offset - it.head) % it.size }
+}
+
+// How many fields a block of this length reaches.
+pub fn Form.field_count(self, length: Size) -> Size {
+  if self is :array(it) { min(length, Int(it.head) + it.size) } else { length }
+}
+
+// Whether the field is a place in an element, and not a word of the head.
+pub fn Form.is_place(self, field: Int) -> Bool { self is :array(it) and field >= it.head }
+
+// Returns the field before or after this one, unless that's outside its head or its element.
+pub fn Form.neighbor(self, field: Size, step: Int) -> Size? {
+  other = try Size.of(field + step)
+  if @field_at(other) == other and @is_place(other) == @is_place(field) { other } else { none }
+}
+
+// How many words a block of this length has in the field.
+pub fn Form.count_in(self, field: Size, length: Size) -> Size {
+  if field >= length { return 0 }
+  if self is :array(it) and field >= it.head { (length - field).ceil_div(it.size) } else { 1 }
+}
+
+// How far the words of this element are from those of the first, which is number 0.
+pub fn Form.shift_of(self, element: Size) -> Size {
+  if self is :array(it) { element * it.size } else { 0 }
+}
+
+// What the user has said of the types' forms.
+pub data Plan { stated: Map<u32, Form> = Map() }
+
+pub fn Plan.form_for(self, type_number: u32) -> Form { @stated.get(type_number) else :record }

@@ -1,0 +1,32 @@
+const pairs = Form.array(Array { head: 3, size: 2 })
+
+test "a head's words have their own fields, and the elements share theirs" {
+  expect List.filled_by(8, offset => pairs.field_at(offset)) == [0, 1, 2, 3, 4, 3, 4, 3]
+  expect [2, 4, 8].map(length => pairs.field_count(length)) == [2, 4, 5]
+  expect List.filled_by(5, field => pairs.count_in(field, 8)) == [1, 1, 1, 3, 2]
+}
+
+test "a neighbor is in the same head, or the same element" {
+  expect List.filled_by(5, field => pairs.neighbor(field, -1)) == [none, 0, 1, none, 3]
+  expect List.filled_by(5, field => pairs.neighbor(field, 1)) == [1, 2, none, 4, none]
+}
+
+test "going through the fields visits each word of a block once" {
+  (head, size, length) = (u32(each(0..5)), u32(each(1..5)), each(1..12))
+  form = each(Form.record, Form.array(Array { head, size }))
+  var offsets = List<Int>()
+  for field in 0..form.field_count(length) {
+    expect form.count_in(field, length) > 0
+    for n in 0..form.count_in(field, length) {
+      offsets.push(field + form.shift_of(n))
+      expect form.field_at(field + form.shift_of(n)) == field
+    }
+  }
+
+  expect offsets.sorted() == List.filled_by(length, offset => offset)
+}
+
+test "the largest head and size don't overflow" {
+  form = Form.array(Array { head: each(1, 0xffff_ffff), size: 0xffff_ffff })
+  expect form.field_count(1 << 30) == 1 << 30 and form.count_in(5, 1 << 30) == 1
+}
