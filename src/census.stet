@@ -531,8 +531,11 @@ pub fn Census.add_cases(
 ) -> Bool {
   proved require @is_true(memories, shapes) and shapes.list.has(shape)
   proved require 0 <= offset < shape.size and (offset == tag_offset - 1 or offset == tag_offset + 1)
-  proved require meaning.were_seen_with(memories, shape.type_number, offset, tag_offset, groups)
-  claim meaning.were_seen_with(memories, shape.type_number, offset, tag_offset, groups)
+  claim every tag, group in groups {
+    group.witness == (old groups).get(tag)?.witness
+      or (group.witness is not none
+        and was_seen_with(memories, shape.type_number, offset, tag_offset, tag, group.witness))
+  }
 
   column = shape.columns[tag_offset]
   if column == no_column or @is_overfull.get(column) == true { return false }
@@ -540,8 +543,6 @@ pub fn Census.add_cases(
   prove shapes.columns.get(column)
     == Column { type_number: shape.type_number, size: shape.size, offset: tag_offset }
   for at in @filled_slots(column) {
-    invariant meaning.were_seen_with(memories, shape.type_number, offset, tag_offset, groups)
-
     prove at / column_slots == column
     edit group = groups.get_or_insert(@slots[at].tag, Evidence {})
     group.merge(@cases[@case_of_slot[at]][side])

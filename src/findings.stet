@@ -2,7 +2,7 @@
 
 import ./evidence { Evidence, Tally, Verdict }
 import ./forms { Form }
-import ./meaning { Memory, Object, was_seen, was_seen_with }
+import ./meaning { Memory, Object, has_word, was_seen_in }
 
 pub type Class = untagged(Verdict) | tagged(Split)
 pub data Field { tally: Tally, class: Class }
@@ -68,24 +68,38 @@ pub spec fn are_justified(memories: [Memory], layouts: Layouts) -> Bool {
 
 pub spec fn Layout.is_justified(self, memories: [Memory]) -> Bool {
   every offset, field in @fields {
-    field.class.is_justified(memories, @type_number, offset)
+    field.class.is_justified(memories, @type_number, @form, offset)
       and if field.class is :untagged(:data(_)) { field.tally.is_mostly_invalid() }
   }
 }
 
-pub spec fn Class.is_justified(self, memories: [Memory], type_number: u32, offset: Int) -> Bool {
+pub spec fn Class.is_justified(
+  self,
+  memories: [Memory],
+  type_number: u32,
+  form: Form,
+  field: Int,
+) -> Bool {
   match self {
-    :untagged(:data(witness)) => was_seen(memories, type_number, offset, witness)
+    :untagged(:data(witness)) => was_seen_in(memories, type_number, form, field, witness)
     :untagged(_) => true
-    :tagged(split) => split.is_justified(memories, type_number, offset)
+    :tagged(split) => split.is_justified(memories, type_number, form, field)
   }
 }
 
-// A data case's value was seen with that case's tag, in the word before or the word after.
-pub spec fn Split.is_justified(self, memories: [Memory], type_number: u32, offset: Int) -> Bool {
-  (@tag_offset == offset - 1 or @tag_offset == offset + 1) and every case in @cases {
+// A data case's value was seen with that case's tag, in the word before or the word after, which is
+// in the same head or the same element.
+pub spec fn Split.is_justified(
+  self,
+  memories: [Memory],
+  type_number: u32,
+  form: Form,
+  field: Int,
+) -> Bool {
+  form.are_neighbors(field, @tag_offset) and every case in @cases {
     if case.verdict is :data(witness) {
-      was_seen_with(memories, type_number, offset, @tag_offset, case.tag, witness)
+      was_seen_in(memories, type_number, form, field, witness)
+        and has_word(memories, witness, witness.offset - field + @tag_offset, case.tag)
         and case.tally.is_mostly_invalid()
     }
   }

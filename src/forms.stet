@@ -20,6 +20,14 @@ pub spec fn Form.field_of(self, offset: Int) -> Int {
   }
 }
 
+// Whether the two fields are side by side, and both in the head or both in an element.
+pub spec fn Form.are_neighbors(self, field: Int, other: Int) -> Bool {
+  (low, high) = (min(field, other), max(field, other))
+  0 <= low
+    and high == low + 1
+    and if self is :array(it) { high != it.head and high < it.head + it.size }
+}
+
 pub fn Form.field_at(self, offset: Size) -> Size {
   claim result == @field_of(offset)
 

@@ -4,6 +4,7 @@
 import random { Rng }
 import ./digest { Digester }
 import ./dump
+import ./forms { Array, Plan }
 import ./loading
 import ./machine { Machine, Span }
 import ./plain/heap { Heap }
@@ -15,6 +16,7 @@ pub data Game {
   worker_count: Int,
   piece_bytes: loading.Share,
   enough: Int = 1,
+  plan: Plan = Plan {},  // for the tests that take some of its types for arrays
 }
 
 pub fn Game.heaps(self) -> List<Heap> { @texts.map(text => Heap.of(dump.parse(text), @machine)) }
@@ -69,7 +71,22 @@ pub fn random_game(seed: Int) -> Game {
     worker_count: 1 + rng.below(4),
     piece_bytes: 1 << (6 + rng.below(10)),
     enough: [1, 1, 4, 16, 64][rng.below(5)],
+    plan: random_plan(edit rng, kinds),
   }
+}
+
+// A kind's styles repeat, so it's really an array whose elements have a word for each.
+fn random_plan(edit rng: Rng, kinds: [Kind]) -> Plan {
+  var plan = Plan {}
+  for kind in kinds {
+    head = if rng.chance(0.1) { 30 + rng.below(5) } else { rng.below(4) }
+    size = if rng.chance(0.7) { kind.styles.size } else { 1 + rng.below(4) }
+    if rng.chance(0.8) {
+      plan.stated[kind.number] = :array(Array { head: u32(head), size: u32(size) })
+    }
+  }
+
+  plan
 }
 
 // Arrays whose first words have many values, and are followed by a tag or by a field that has one.
@@ -85,6 +102,39 @@ pub fn game_with_arrays(seed: Int) -> Game {
     worker_count: 1 + rng.below(3),
     piece_bytes: 5000,
     enough: 64,
+    plan: random_plan(edit rng, [kind]),
+  }
+}
+
+// Arrays of a few lengths, short and long, whose elements have a tag beside a field that needs it.
+pub fn game_with_elements(seed: Int) -> Game {
+  var rng = random.new(seed)
+  kinds = List.filled_by(1 + rng.below(2), i => {
+    tag = [Style.tag, :tag, :odd_tag, :wide_tag][rng.below(4)]
+    var styles = List.filled_by(rng.below(3), _ => Style.all[rng.below(Style.all.size)])
+    styles.extend(if rng.chance(0.5) { [Style.by_next, tag] } else { [tag, Style.by_previous] })
+    Kind { number: u32(i), styles, sizes: List.filled_by(4, _ => 1 + rng.below(40)) }
+  })
+
+  Game {
+    texts: List.filled_by(
+      1 + rng.below(2),
+      _ => random_snapshot(edit rng, kinds, 1 + rng.below(150)),
+    ),
+    machine: Machine { starts_only: rng.chance(0.3) },
+    worker_count: 1 + rng.below(4),
+    piece_bytes: 1 << (7 + rng.below(8)),
+    enough: [1, 1, 1, 4, 64][rng.below(5)],
+    plan: random_plan(edit rng, kinds),
+  }
+}
+
+// Any of the games whose plans are worth trying.
+pub fn planned_game(seed: Int) -> Game {
+  match seed % 4 {
+    0 => random_game(seed)
+    1 => game_with_arrays(seed)
+    else => game_with_elements(seed)
   }
 }
 

@@ -4,12 +4,19 @@ import parallel
 import ./digest { Counts, Digest, are_true }
 import ./evidence { Evidence }
 import ./findings { Case, Class, Field, Layout, Layouts, Split, are_justified, max_tag_values }
-import ./meaning { Memory, were_seen, were_seen_with }
+import ./forms { Form, Plan }
+import ./meaning { Memory, were_seen, were_seen_in, were_seen_with }
 import ./shapes
 import ./whole { Instance, are_grouped, are_of }
 
 // All that's known of a type: the shapes that were counted, and the blocks that were kept whole.
-type Population { type_number: u32, counts: read Counts, shapes: [Int], instances: [Instance] }
+type Population {
+  type_number: u32,
+  form: Form,
+  counts: read Counts,
+  shapes: [Int],
+  instances: [Instance],
+}
 
 spec fn Population.is_true(self) -> Bool {
   (every census in @counts.censuses { census.is_true(@counts.memories, @counts.shapes) })
@@ -23,7 +30,7 @@ spec fn are_shapes_of(counts: Counts, type_number: u32, numbers: [Int]) -> Bool 
   }
 }
 
-pub fn learn(digests: [Digest], counts: Counts) -> Layouts {
+pub fn learn(digests: [Digest], counts: Counts, plan: Plan = Plan {}) -> Layouts {
   proved require are_true(digests, counts)
 
   // Whatever is called data comes with a value that was seen there, and can't be a valid link.
@@ -58,7 +65,7 @@ pub fn learn(digests: [Digest], counts: Counts) -> Layouts {
   type_numbers.dedup()
   learned = parallel.map(type_numbers, number => {
     instances = instances_of(number, snapshots_by_type.get(number) else [], groups, counts.memories)
-    learn_layout(number, counts, shapes_by_type.get(number) else [], instances)
+    learn_layout(number, plan, counts, shapes_by_type.get(number) else [], instances)
   })
 
   var layouts = Layouts()
@@ -89,19 +96,69 @@ fn instances_of(
 // The instances are in order of snapshot, and then of address.
 fn learn_layout(
   type_number: u32,
+  plan: Plan,
   counts: Counts,
   counted: [Int],
   take instances: List<Instance>,
 ) -> Layout {
-  proved require Population { type_number, counts, shapes: counted, instances }.is_true()
+  proved require Population {
+    type_number,
+    form: :record,
+    counts,
+    shapes: counted,
+    instances,
+  }.is_true()
+
   claim result.type_number == type_number and result.is_justified(counts.memories)
 
   lengths =
     counted.map(shape => counts.shapes.list[shape].size) + instances.map(it => u32(it.size()))
   (some(shortest), some(longest)) = (lengths.min(), lengths.max()) else panic("a type has blocks")
+  form = plan.form_for(type_number)
 
   memories = counts.memories
-  var seen = tally_fields(instances, type_number, memories)
+  var seen = tally_fields(instances, type_number, form, memories)
+  seen.grow_to(form.field_count(longest), Evidence {})
+  by_offset = counted_words(type_number, counts, counted, instances)
+  for offset, evidence in by_offset {
+    invariant were_seen_in(memories, type_number, form, seen)
+
+    seen[form.field_at(offset)].merge(evidence)
+  }
+
+  // Every block has a first word, which was either counted or kept.
+  instance_count = (by_offset.first()?.tally.total() else 0) + instances.count(it => it.head == 0)
+
+  // With the longest first, the instances that have a given word are a prefix.
+  instances.sort_by_int(instance => -instance.size())
+  population = Population { type_number, form, counts, shapes: counted, instances }
+  fields = List.filled_by(seen.size, field => {
+    Field { tally: seen[field].tally, class: population.classify(field, seen[field]) }
+  })
+
+  Layout { type_number, form, instance_count, shortest, longest, fields }
+}
+
+// What the censuses have of each offset. They know nothing of arrays, since a type's form may only
+// be known after the last snapshot.
+fn counted_words(
+  type_number: u32,
+  counts: Counts,
+  counted: [Int],
+  instances: [Instance],
+) -> List<Evidence> {
+  proved require Population {
+    type_number,
+    form: :record,
+    counts,
+    shapes: counted,
+    instances,
+  }.is_true()
+
+  claim were_seen(counts.memories, type_number, 0, result)
+
+  memories = counts.memories
+  var seen = List.filled(instances.max_by(it => it.head)?.head else 0, Evidence {})
   for census in counts.censuses {
     census.add_heads(type_number, edit seen, memories, proof_only(counts.shapes))
   }
@@ -115,41 +172,28 @@ fn learn_layout(
     }
   }
 
-  // With the longest first, the instances that have a given word are a prefix.
-  instances.sort_by_int(instance => -instance.size())
-  population = Population { type_number, counts, shapes: counted, instances }
-  fields = List.filled_by(seen.size, offset => {
-    Field { tally: seen[offset].tally, class: population.classify(offset, seen[offset]) }
-  })
-
-  Layout {
-    type_number,
-    form: :record,
-    instance_count: seen[0].tally.total(),
-    shortest,
-    longest,
-    fields,
-  }
+  seen
 }
 
 // This goes a block at a time, and not a field at a time, to read memory in order.
 fn tally_fields(
   instances: [Instance],
   type_number: u32,
+  form: Form,
   memories: ProofOnly<List<Memory>>,
 ) -> List<Evidence> {
   proved require are_of(memories, type_number, instances)
-  claim were_seen(memories, type_number, 0, result)
+  claim were_seen_in(memories, type_number, form, result)
 
   var seen = List<Evidence>()
   for i, instance in instances {
-    invariant were_seen(memories, type_number, 0, seen)
+    invariant were_seen_in(memories, type_number, form, seen)
 
     if instances.get(i + 8) is some(later) { later.aims.prefetch(0) }
-    seen.grow_to(instance.size(), Evidence {})
+    seen.grow_to(form.field_count(instance.size()), Evidence {})
     for at, aim in instance.aims {
       offset = instance.head + at
-      edit evidence = seen[offset]
+      edit evidence = seen[form.field_at(offset)]
       if evidence.tally.count(aim) == 0 and aim.is_invalid {
         evidence.offer(instance.witness(offset))
       }
@@ -161,12 +205,12 @@ fn tally_fields(
   seen
 }
 
-fn Population.classify(self, offset: Int, evidence: Evidence) -> Class {
-  proved require @is_true() and offset >= 0
+fn Population.classify(self, field: Size, evidence: Evidence) -> Class {
+  proved require @is_true() and @form.field_of(field) == field
   proved require evidence.witness is none
     or (evidence.witness is some(it)
-      and meaning.was_seen(@counts.memories, @type_number, offset, it))
-  claim result.is_justified(@counts.memories, @type_number, offset)
+      and meaning.was_seen_in(@counts.memories, @type_number, @form, field, it))
+  claim result.is_justified(@counts.memories, @type_number, @form, field)
   claim if result is :untagged(:data(_)) { evidence.tally.is_mostly_invalid() }
 
   untagged = Class.untagged(evidence.verdict())
@@ -174,8 +218,8 @@ fn Population.classify(self, offset: Int, evidence: Evidence) -> Class {
 
   var best: Split? = none
   for side in [-1, 1] {
-    tag_offset = Size.of(offset + side) else continue
-    split = @split_by(offset, tag_offset, evidence.tally.total()) else continue
+    tag_offset = @form.neighbor(field, side) else continue
+    split = @split_by(field, tag_offset, evidence.tally.total()) else continue
     if not split.explains_field(evidence) { continue }
     if best is some(earlier) and earlier.cost() <= split.cost() { continue }
     best = split
@@ -185,16 +229,17 @@ fn Population.classify(self, offset: Int, evidence: Evidence) -> Class {
 }
 
 // Returns none if the neighbor has too many values to be the tag of a field that has `total`. An
-// instance that ends before it is left out.
-fn Population.split_by(self, offset: Int, tag_offset: Size, total: Int) -> Split? {
-  proved require @is_true()
-    and offset >= 0
-    and (tag_offset == offset - 1 or tag_offset == offset + 1)
-  claim if result is some(split) { split.is_justified(@counts.memories, @type_number, offset) }
+// instance or an element that ends before it is left out.
+fn Population.split_by(self, field: Size, tag_offset: Size, total: Int) -> Split? {
+  proved require @is_true() and @form.are_neighbors(field, tag_offset)
+  claim if result is some(split) {
+    split.is_justified(@counts.memories, @type_number, @form, field)
+  }
 
+  // If the first elements alone have too many values, then so have all the elements together.
   if tag_offset < @counts.heads.ruled_out_in(@type_number) { return none }
 
-  last = max(offset, tag_offset)
+  last = max(field, tag_offset)
   tagged = whole.having(@instances, last)
   if whole.surely_exceeds(tagged, tag_offset, min(max_tag_values, total.ceil_div(2))) {
     return none
@@ -204,17 +249,19 @@ fn Population.split_by(self, offset: Int, tag_offset: Size, total: Int) -> Split
   memories = @counts.memories
   for number in @shapes {
     shape = @counts.shapes.list[number]
-    if shape.size <= last { continue }
-    for census in @counts.censuses {
-      if not census.add_cases(
-        shape,
-        offset,
-        tag_offset,
-        edit groups,
-        memories,
-        proof_only(@counts.shapes),
-      ) {
-        return none
+    for element in 0..@form.count_in(last, shape.size) {
+      shift = @form.shift_of(element)
+      for census in @counts.censuses {
+        if not census.add_cases(
+          shape,
+          field + shift,
+          tag_offset + shift,
+          edit groups,
+          memories,
+          proof_only(@counts.shapes),
+        ) {
+          return none
+        }
       }
     }
 
@@ -222,18 +269,21 @@ fn Population.split_by(self, offset: Int, tag_offset: Size, total: Int) -> Split
   }
 
   for instance in tagged {
-    invariant were_seen_with(memories, @type_number, offset, tag_offset, groups)
+    for element in 0..@form.count_in(last, instance.size()) {
+      invariant were_seen_with(memories, @type_number, @form, field, tag_offset, groups)
 
-    edit group = groups.get_or_insert(instance.word(tag_offset), Evidence {})
-    aim = instance.aim(offset)
-    group.tally.add(aim)
-    if aim.is_invalid {
-      group.offer(instance.witness(offset))
-      proof whole.instance_shows(instance, memories, @type_number, offset)
-      proof whole.instance_shows(instance, memories, @type_number, tag_offset)
+      shift = @form.shift_of(element)
+      edit group = groups.get_or_insert(instance.word(tag_offset + shift), Evidence {})
+      aim = instance.aim(field + shift)
+      group.tally.add(aim)
+      if aim.is_invalid {
+        group.offer(instance.witness(field + shift))
+        proof whole.instance_shows(instance, memories, @type_number, field + shift)
+        proof whole.instance_shows(instance, memories, @type_number, tag_offset + shift)
+      }
+
+      if groups.size > max_tag_values { return none }
     }
-
-    if groups.size > max_tag_values { return none }
   }
 
   var cases = groups.map((tag, it) => Case { tag, tally: it.tally, verdict: it.verdict() })

@@ -11,6 +11,40 @@ test "the layouts are the plain version's, down to each count and witness" (seed
   expect learned == wanted and learned.keys() == wanted.keys()
 }
 
+test "so are those of arrays, even if their first words were dropped" (seed: u32) {
+  game = games.planned_game(seed)
+  (digests, counts) = game.digested().finish()
+  heaps = game.heaps()
+  learned = learn(digests, counts, game.plan)
+  expect learned == plain.learn(heaps, game.plan)
+
+  // Every word is counted once.
+  for number, layout in learned {
+    blocks = heaps.flat_map(heap => heap.blocks.filter(block => block.type_number == number))
+    expect layout.fields.sum(field => field.tally.total()) == blocks.sum(block => Int(block.size))
+  }
+}
+
+test "those games have tags in the later elements of counted shapes" {
+  set_time_limit(120s)
+  var found = 0
+  for seed in 0..40 {
+    game = games.planned_game(seed)
+    (digests, counts) = game.digested().finish()
+    for number, layout in learn(digests, counts, game.plan) {
+      for offset, field in layout.fields {
+        found += Int(
+          field.class is :tagged(_) and counts.shapes.list.any(shape => {
+            shape.type_number == number and layout.form.count_in(offset, shape.size) > 1
+          })
+        )
+      }
+    }
+  }
+
+  expect found >= 5
+}
+
 test "the random games have tags among the counted shapes, and among the kept blocks" {
   set_time_limit(120s)
   var counted = 0, kept = 0

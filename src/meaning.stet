@@ -4,6 +4,7 @@
 part proofs/meaning
 
 import ./evidence { Aim, Evidence, Witness }
+import ./forms { Form }
 import ./machine { Machine }
 import ./segment { Segment, are_sound }
 
@@ -81,7 +82,7 @@ pub spec fn was_seen(memories: [Memory], type_number: u32, offset: Int, witness:
     and memories[witness.snapshot].aim_of(witness.value) is :stray | :nowhere
 }
 
-// Whether each field's witness was seen there. The first field is at offset `first`.
+// Whether each word's witness was seen there. The first word is at offset `first`.
 pub spec fn were_seen(
   memories: [Memory],
   type_number: u32,
@@ -93,7 +94,30 @@ pub spec fn were_seen(
   }
 }
 
-// Whether the witness, if there is one, was seen in this field with this tag beside it.
+// Whether the witness was seen in one of this field's words.
+pub spec fn was_seen_in(
+  memories: [Memory],
+  type_number: u32,
+  form: Form,
+  field: Int,
+  witness: Witness,
+) -> Bool {
+  form.field_of(witness.offset) == field
+    and was_seen(memories, type_number, witness.offset, witness)
+}
+
+pub spec fn were_seen_in(
+  memories: [Memory],
+  type_number: u32,
+  form: Form,
+  fields: [Evidence],
+) -> Bool {
+  every field, it in fields {
+    if it.witness is some(witness) { was_seen_in(memories, type_number, form, field, witness) }
+  }
+}
+
+// Whether the witness, if there is one, was seen at this offset with this tag beside it.
 pub spec fn was_seen_with(
   memories: [Memory],
   type_number: u32,
@@ -109,16 +133,21 @@ pub spec fn was_seen_with(
   }
 }
 
-// The same for the evidence under each tag.
+// Whether each tag's witness was seen in this field, with that tag beside it. `tag_offset` is the
+// tag's field.
 pub spec fn were_seen_with(
   memories: [Memory],
   type_number: u32,
-  offset: Int,
+  form: Form,
+  field: Int,
   tag_offset: Int,
   groups: Map<u32, Evidence>,
 ) -> Bool {
   every tag, group in groups {
-    was_seen_with(memories, type_number, offset, tag_offset, tag, group.witness)
+    if group.witness is some(it) {
+      was_seen_in(memories, type_number, form, field, it)
+        and has_word(memories, it, it.offset - field + tag_offset, tag)
+    }
   }
 }
 
