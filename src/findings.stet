@@ -107,7 +107,13 @@ pub spec fn Split.is_justified(
 
 pub spec fn class_of(layouts: Layouts, type_number: u32, offset: Int) -> Class? {
   layout = try layouts.get(type_number)
-  layout.fields.get(offset)?.class
+  layout.fields.get(layout.form.field_of(offset))?.class
+}
+
+// How far this word of a block is from the first word of its field.
+pub spec fn shift_at(layouts: Layouts, type_number: u32, offset: Int) -> Int {
+  layout = layouts.get(type_number) else return 0
+  offset - layout.form.field_of(offset)
 }
 
 pub spec fn Split.calls_data(self, tag: u32) -> Bool {
@@ -119,8 +125,9 @@ pub spec fn Split.calls_data(self, tag: u32) -> Bool {
 pub spec fn is_called_data(layouts: Layouts, object: Object, offset: Int) -> Bool {
   match class_of(layouts, object.type_number, offset) {
     some(:untagged(verdict)) => verdict is :data(_)
-    some(:tagged(split)) =>
-      object.words.get(split.tag_offset) is some(tag) and split.calls_data(tag)
+    some(:tagged(split)) => object.words.get(
+      split.tag_offset + shift_at(layouts, object.type_number, offset)
+    ) is some(tag) and split.calls_data(tag)
     none => false
   }
 }

@@ -8,7 +8,7 @@ import ./bits { is_set, rank }
 import ./cells { block_of }
 import ./census { Census, TagSlot, tags_before }
 import ./digest { Counts, Digest, Part, span_for, span_of }
-import ./findings { Layout, Layouts, class_of, is_called_data }
+import ./findings { Layout, Layouts, Split, class_of, is_called_data, shift_at }
 import ./index { target_for }
 import ./lookup
 import ./meaning { Memory, Object }
@@ -75,7 +75,7 @@ pub spec fn Graph.is_of(self, source: Digest) -> Bool {
     and every k, edges in @parts { edges.are_of(source.parts[k], source.memory, @layouts) }
 }
 
-// Which words of a type are data. `always` has a bit for each.
+// Which words of a record are data. `always` has a bit for each.
 type Rule { always: List<u32>, tagged: List<Tagged> }
 type Tagged { offset: Size, tag_offset: Size, data_tags: List<u32> }
 
@@ -92,10 +92,11 @@ type ShapeRule {
 // The tag is this one of the block's tags, and `data_slots` has a bit for each that means data.
 type TaggedSlot { offset: Size, tag: Size, data_slots: u64 }
 
+// An array has no rule in `by_type`, since that would be as long as its longest block.
 pub type Rules {
   by_type: Map<u32, Rule>,
   by_worker: List<List<ShapeRule>>,
-  pub readonly layouts: ProofOnly<Layouts>,
+  pub readonly layouts: read Layouts,
   pub readonly counts: ProofOnly<Counts>,
 }
   claim are_rules_of(@by_type, @layouts) and @by_worker.size == @counts.censuses.size
@@ -110,64 +111,58 @@ pub fn Rules.of(layouts: Layouts, counts: Counts) -> Rules {
   for number, layout in layouts {
     invariant every key, rule in by_type { layouts.has(key) and rule.is_for(layouts, key) }
 
-    by_type[number] = rule_of(layout, proof_only(layouts), number)
+    if layout.form is :record {
+      by_type[number] = rule_of(layout, proof_only(layouts), number)
+    }
   }
 
-  known: ProofOnly<Layouts> = proof_only(layouts)
-  by_worker = counts.censuses.map(census => shape_rules(counts.shapes, by_type, census, known))
-  Rules { by_type, by_worker, layouts: known, counts: proof_only(counts) }
+  by_worker = counts.censuses.map(census => shape_rules(counts.shapes, layouts, census))
+  Rules { by_type, by_worker, layouts, counts: proof_only(counts) }
 }
 
-fn shape_rules(
-  all: shapes.Shapes,
-  by_type: Map<u32, Rule>,
-  counter: Census,
-  layouts: ProofOnly<Layouts>,
-) -> List<ShapeRule> {
-  proved require are_rules_of(by_type, layouts)
+fn shape_rules(all: shapes.Shapes, layouts: Layouts, counter: Census) -> List<ShapeRule> {
   claim are_shape_rules(result, all.list, layouts, counter)
 
-  all.list.map(shape => shape_rule(shape, by_type, counter, layouts))
+  all.list.map(shape => shape_rule(shape, layouts, counter))
 }
 
-fn shape_rule(
-  shape: Shape,
-  by_type: Map<u32, Rule>,
-  counter: Census,
-  layouts: ProofOnly<Layouts>,
-) -> ShapeRule {
+fn shape_rule(shape: Shape, layouts: Layouts, counter: Census) -> ShapeRule {
   require shape.size <= row_words
-  proved require are_rules_of(by_type, layouts)
   claim result.is_for(shape, layouts, counter)
 
-  words = low_bits(shape.size)
-  tag_count = shape.columns_before(row_words)
-  rule = by_type.get(shape.type_number) else return ShapeRule { size: shape.size, tag_count, words }
-  proof unfold rule.is_for(layouts, shape.type_number)
-  var tagged = List<TaggedSlot>()
-  for i, field in rule.tagged {
-    invariant every it in tagged { it.is_for(shape, layouts, counter) }
-    invariant every n in 0..i {
-      max(rule.tagged[n].offset, rule.tagged[n].tag_offset) >= shape.size
-        or any it in tagged { it.offset == rule.tagged[n].offset }
+  var always: u32 = 0, tagged = List<TaggedSlot>()
+  for offset in 0..Int(shape.size) {
+    invariant every k in 0..32 {
+      has_bit(always, k) == (k < offset and is_always_data(layouts, shape.type_number, k))
     }
 
-    if max(field.offset, field.tag_offset) >= shape.size { continue }
-    tagged.push(TaggedSlot {
-      offset: field.offset,
-      tag: shape.columns_before(field.tag_offset),
-      data_slots: counter.slots_with(shape.columns[field.tag_offset], field.data_tags),
-    })
+    invariant every it in tagged { it.is_for(shape, layouts, counter) }
+    invariant are_all_tagged(tagged, shape, layouts, offset)
+
+    layout = layouts[shape.type_number]
+    field = layout.form.field_at(offset)
+    match layout.fields[field].class {
+      :untagged(:data(_)) => { always |= u32(1) << offset }
+      :untagged(_) => {}
+      :tagged(split) => {
+        tag_offset = split.tag_offset + offset - field
+        if tag_offset >= shape.size { continue }
+        tagged.push(TaggedSlot {
+          offset,
+          tag: shape.columns_before(tag_offset),
+          data_slots: counter.slots_with(shape.columns[tag_offset], data_tags_of(split)),
+        })
+      }
+    }
   }
 
-  always = rule.always[0] & words
-
+  (tag_count, words) = (shape.columns_before(row_words), low_bits(shape.size))
   is_simple = shape.size > 0 and tagged.is_empty()
   ShapeRule { size: shape.size, tag_count, words, always, tagged, is_simple }
 }
 
 fn rule_of(layout: Layout, layouts: ProofOnly<Layouts>, type_number: u32) -> Rule {
-  proved require layouts.get(type_number) == layout
+  proved require layouts.get(type_number) == layout and layout.form is :record
   claim result.is_for(layouts, type_number)
 
   var rule = Rule { always: List.filled(layout.fields.size.ceil_div(32), u32(0)), tagged: [] }
@@ -180,13 +175,22 @@ fn rule_of(layout: Layout, layouts: ProofOnly<Layouts>, type_number: u32) -> Rul
       :untagged(:data(_)) => { rule.always[offset / 32] |= u32(1) << (offset % 32) }
       :untagged(_) => {}
       :tagged(split) => {
-        data_tags = split.cases.filter(case => case.verdict is :data(_)).map(case => case.tag)
-        rule.tagged.push(Tagged { offset, tag_offset: split.tag_offset, data_tags })
+        rule.tagged.push(Tagged {
+          offset,
+          tag_offset: split.tag_offset,
+          data_tags: data_tags_of(split),
+        })
       }
     }
   }
 
   rule
+}
+
+fn data_tags_of(split: Split) -> List<u32> {
+  claim every tag: u32 { result.has(tag) == split.calls_data(tag) }
+
+  split.cases.filter(case => case.verdict is :data(_)).map(case => case.tag)
 }
 
 // The targets move from the digest to the graph.
@@ -216,7 +220,7 @@ pub fn Graph.of(edit source: Digest, rules: Rules) -> Graph {
     parts[k] = edges_of(edit sources[k], rules, u32(span), memory)
   })
 
-  Graph { span, parts, layouts: rules.layouts, shapes: proof_only(list) }
+  Graph { span, parts, layouts: proof_only(rules.layouts), shapes: proof_only(list) }
 }
 
 fn no_edges() -> Packed { Packed.of([], 1) }
@@ -294,14 +298,19 @@ simd fn find_data(source: Part, rules: Rules, scene: ProofOnly<Scene>) -> (List<
         panic("a block that has no shape was kept")
       }
 
-      mark_whole(
-        rules.by_type[block.type_number],
-        source.whole,
-        block,
-        at.word,
-        edit data_words,
-        scene,
-      )
+      if rules.by_type.get(block.type_number) is some(rule) {
+        mark_whole(rule, source.whole, block, at.word, edit data_words, scene)
+      } else {
+        mark_array(
+          rules.layouts[block.type_number],
+          source.whole,
+          block,
+          at.word,
+          edit data_words,
+          scene,
+        )
+      }
+
       size = block.size
       whole_count += 1
     } else {
@@ -426,6 +435,52 @@ inline fn mark_whole(
     if field.offset >= size { break }
     is_data = field.tag_offset < size and field.data_tags.has(kept.word(block, field.tag_offset))
     if is_data { add_bits(edit data_words, at + field.offset, 1) }
+  }
+}
+
+// The same for an array, a word at a time.
+fn mark_array(
+  layout: Layout,
+  kept: Whole,
+  block: Kept,
+  at: Int,
+  edit data_words: [u64],
+  scene: ProofOnly<Scene>,
+) {
+  proved require scene.layouts.get(block.type_number) == layout and kept.has(scene.memory, block)
+  spec object = scene.memory.objects[block.position]
+  claim adds_data(old data_words, data_words, at, scene.layouts, object)
+
+  for offset in 0..Int(block.size) {
+    invariant every i in 0..64 * data_words.size {
+      is_marked(data_words, i)
+        == (is_marked(old data_words, i)
+          or (0 <= i - at < offset and is_called_data(scene.layouts, object, i - at)))
+    }
+
+    if is_data_in(layout, kept, block, offset, scene) { add_bits(edit data_words, at + offset, 1) }
+  }
+}
+
+inline fn is_data_in(
+  layout: Layout,
+  kept: Whole,
+  block: Kept,
+  offset: Size,
+  scene: ProofOnly<Scene>,
+) -> Bool {
+  proved require scene.layouts.get(block.type_number) == layout and kept.has(scene.memory, block)
+  claim result == is_called_data(scene.layouts, scene.memory.objects[block.position], offset)
+
+  field = layout.form.field_at(offset)
+  match layout.fields[field].class {
+    :untagged(verdict) => verdict is :data(_)
+    :tagged(split) => {
+      tag_offset = split.tag_offset + offset - field
+      if tag_offset >= block.size { return false }
+      tag = kept.word(block, tag_offset)
+      split.cases.any(case => case.tag == tag and case.verdict is :data(_))
+    }
   }
 }
 

@@ -1,14 +1,14 @@
-import ./games
+import ./forms { Plan }
+import ./games { Game }
 import ./layouts
 import ./plain/heap { no_block }
 import ./plain/layouts as plain
 
-test "each block has an edge for each target, marked if the plain version ignores it" (seed: u32) {
-  game = games.random_game(seed)
+fn expect_plain_edges(game: Game, plan: Plan, snapshot: Int) {
   var (digests, counts) = game.digested().finish()
-  learned = layouts.learn(digests, counts)
-  heap = game.heaps()[0]
-  graph = Graph.of(edit digests[0], Rules.of(learned, counts))
+  learned = layouts.learn(digests, counts, plan)
+  heap = game.heaps()[snapshot]
+  graph = Graph.of(edit digests[snapshot], Rules.of(learned, counts))
 
   found = graph.parts.flat_map(it => List.filled_by(it.firsts.size - 1, block => {
     first = Int(it.firsts[block])
@@ -22,4 +22,14 @@ test "each block has an edge for each target, marked if the plain version ignore
       if plain.is_data(learned, heap, block, offset) { target + graph.span } else { Int(target) }
     })
   })
+}
+
+test "each block has an edge for each target, marked if the plain version ignores it" (seed: u32) {
+  expect_plain_edges(games.random_game(seed), Plan {}, 0)
+}
+
+// Only a later snapshot has blocks whose first words were dropped.
+test "so has each array" (seed: u32) {
+  game = games.planned_game(seed)
+  expect_plain_edges(game, game.plan, game.texts.size - 1)
 }

@@ -4,6 +4,7 @@ import random { Rng }
 import ./bits
 import ./evidence { Verdict }
 import ./findings { Class, Layouts }
+import ./forms { Array, Plan }
 import ./games { Game }
 import ./garbage
 import ./graph { Graph, Rules }
@@ -28,6 +29,23 @@ fn World.is_plausible(self, value: Int) -> Bool {
   if @starts_only { @is_start(value) } else { @owner(value) is not none }
 }
 
+// The head and the element's size of each type that's an array.
+type Arrays = Map<Int, (Int, Int)>
+
+// A head or an element. Its first word is in the field `first`.
+type Part { first: Int, words: List<Int> }
+
+fn parts_of(object: Object, arrays: Arrays) -> List<Part> {
+  (head, size) = arrays.get(object.kind) else return [Part { first: 0, words: object.words }]
+  end = min(head, object.words.size)
+  var parts: List<Part> = [Part { first: 0, words: copy object.words[..end] }]
+  for element in object.words[end..].chunks(size) {
+    parts.push(Part { first: head, words: copy element })
+  }
+
+  parts
+}
+
 // One value of a field, and the words beside it.
 type Sample {
   value: Int,
@@ -37,18 +55,21 @@ type Sample {
   neighbors: [Int?; 2],
 }
 
-fn samples_of(worlds: [World], kind: Int, offset: Int) -> List<Sample> {
-  worlds.flat_map(world => world.objects.filter_map(object => {
-    value = try object.words.get(offset)
-    if object.kind != kind { return none }
-    Sample {
-      value,
-      is_start: world.is_start(value),
-      is_in_heap: world.owner(value) is not none,
-      is_plausible: world.is_plausible(value),
-      neighbors: [object.words.get(offset - 1), object.words.get(offset + 1)],
-    }
-  }))
+fn samples_of(worlds: [World], arrays: Arrays, kind: Int, field: Int) -> List<Sample> {
+  worlds.flat_map(world => {
+    objects = world.objects.filter(object => object.kind == kind)
+    objects.flat_map(object => parts_of(object, arrays)).filter_map(it => {
+      at = field - it.first
+      value = try it.words.get(at)
+      Sample {
+        value,
+        is_start: world.is_start(value),
+        is_in_heap: world.owner(value) is not none,
+        is_plausible: world.is_plausible(value),
+        neighbors: [it.words.get(at - 1), it.words.get(at + 1)],
+      }
+    })
+  })
 }
 
 fn starts(samples: [Sample]) -> Int { samples.count(sample => sample.is_start) }
@@ -114,11 +135,11 @@ fn plain_finding(samples: [Sample], offset: Int) -> Finding {
 // The keys are a type and an offset.
 type Findings = Map<(Int, Int), Finding>
 
-fn plain_findings(worlds: [World]) -> Findings {
+fn plain_findings(worlds: [World], arrays: Arrays = Arrays()) -> Findings {
   var findings = Findings()
   for kind in 0..kind_count {
-    for offset in 0..max_size {
-      samples = samples_of(worlds, kind, offset)
+    for offset in 0..max_array_size {
+      samples = samples_of(worlds, arrays, kind, offset)
       if not samples.is_empty() { findings[(kind, offset)] = plain_finding(samples, offset) }
     }
   }
@@ -126,21 +147,23 @@ fn plain_findings(worlds: [World]) -> Findings {
   findings
 }
 
-fn is_ignored(findings: Findings, object: Object, offset: Int) -> Bool {
-  finding = findings.get((object.kind, offset)) else return false
-  tag = if finding.tag_offset is some(at) { object.words.get(at) } else { none }
+fn is_ignored(findings: Findings, kind: Int, of: Part, at: Int) -> Bool {
+  finding = findings.get((kind, of.first + at)) else return false
+  tag = if finding.tag_offset is some(field) { of.words.get(field - of.first) } else { none }
   finding.cases.any(case => case.0 == tag and case.1 is :data(_))
 }
 
-fn plain_trace(world: World, findings: Findings) -> List<Bool> {
+fn plain_trace(world: World, findings: Findings, arrays: Arrays = Arrays()) -> List<Bool> {
   var kept = Set.of(world.roots.filter_map(root => world.owner(root))), previous_size = 0
   while kept.size > previous_size {
     previous_size = kept.size
     for position in kept.keys() {
       object = world.objects[position]
-      for offset, value in object.words {
-        if world.is_plausible(value) and not is_ignored(findings, object, offset) {
-          kept.add(world.owner(value) else panic("a plausible value has an owner"))
+      for it in parts_of(object, arrays) {
+        for at, value in it.words {
+          if world.is_plausible(value) and not is_ignored(findings, object.kind, it, at) {
+            kept.add(world.owner(value) else panic("a plausible value has an owner"))
+          }
         }
       }
     }
@@ -151,21 +174,23 @@ fn plain_trace(world: World, findings: Findings) -> List<Bool> {
 
 const kind_count = 3
 const max_size = 4
+const max_array_size = 13
 
 // How a field's values are chosen.
 type Style = link | stale_link | inner_link | number | union | tag | by_previous | by_next
 
-fn random_worlds(seed: Int) -> List<World> {
+// A type's styles repeat after `max_size` words.
+fn random_worlds(seed: Int, longest: Int = max_size) -> List<World> {
   var rng = random.new(seed)
   styles = List.filled_by(kind_count * max_size, _ => Style.all[rng.below(Style.all.size)])
   starts_only = rng.chance(0.3)
-  List.filled_by(1 + rng.below(3), _ => random_world(edit rng, styles, starts_only))
+  List.filled_by(1 + rng.below(3), _ => random_world(edit rng, styles, starts_only, longest))
 }
 
-fn random_world(edit rng: Rng, styles: [Style], starts_only: Bool) -> World {
+fn random_world(edit rng: Rng, styles: [Style], starts_only: Bool, longest: Int) -> World {
   var objects = List<Object>(), address = 4000
   for _ in 0..1 + rng.below(30) {
-    size = if rng.chance(0.8) { max_size } else { 1 + rng.below(max_size) }
+    size = if rng.chance(0.8) { longest } else { 1 + rng.below(longest) }
     objects.push(Object {
       address,
       kind: rng.below(kind_count),
@@ -180,7 +205,7 @@ fn random_world(edit rng: Rng, styles: [Style], starts_only: Bool) -> World {
     for offset in 0..object.words.size {
       link = addresses[rng.below(addresses.size)]
       number = 3000 + rng.below(2000)
-      object.words[offset] = match styles[object.kind * max_size + offset] {
+      object.words[offset] = match styles[object.kind * max_size + offset % max_size] {
         :link => if rng.chance(0.5) { link } else { 0 }
         :stale_link => if rng.chance(0.8) { link } else { number }
         :inner_link => link + rng.below(4)
@@ -195,6 +220,26 @@ fn random_world(edit rng: Rng, styles: [Style], starts_only: Bool) -> World {
 
   roots = List.filled_by(rng.below(5), _ => 4000 + rng.below(address - 4000))
   World { objects, roots, starts_only }
+}
+
+fn random_arrays(seed: Int) -> Arrays {
+  var rng = random.new(seed + 1), arrays = Arrays()
+  for kind in 0..kind_count {
+    if rng.chance(0.8) {
+      arrays[kind] = (rng.below(6), [1, 2, 3, 4, 4, 4][rng.below(6)])
+    }
+  }
+
+  arrays
+}
+
+fn plan_of(arrays: Arrays) -> Plan {
+  var plan = Plan {}
+  for kind, (head, size) in arrays {
+    plan.stated[u32(kind)] = :array(Array { head: u32(head), size: u32(size) })
+  }
+
+  plan
 }
 
 fn text_of(world: World) -> Text {
@@ -238,16 +283,15 @@ fn as_findings(learned: Layouts) -> Findings {
   findings
 }
 
-test "the findings, both traces and the extra garbage match the model" (seed: u32) {
-  worlds = random_worlds(seed)
+fn expect_fast_matches(worlds: [World], plan: Plan, arrays: Arrays) {
   var (digests, counts) = game_of(worlds).digested().finish()
-  learned = layouts.learn(digests, counts)
+  learned = layouts.learn(digests, counts, plan)
   findings = as_findings(learned)
-  expect findings == plain_findings(worlds)
+  expect findings == plain_findings(worlds, arrays)
 
   for i, world in worlds {
     cautious = plain_trace(world, Findings())
-    refined = plain_trace(world, findings)
+    refined = plain_trace(world, findings, arrays)
     graph = Graph.of(edit digests[i], Rules.of(learned, counts))
     traces = tracing.trace_twice(digests[i], graph, 2)
     blocks = List.filled_by(cautious.size, at => at)
@@ -259,21 +303,34 @@ test "the findings, both traces and the extra garbage match the model" (seed: u3
   }
 }
 
-test "so do those of the version in src/plain" (seed: u32) {
-  worlds = random_worlds(seed)
+fn expect_plain_matches(worlds: [World], plan: Plan, arrays: Arrays) {
   heaps = game_of(worlds).heaps()
-  learned = plain_layouts.learn(heaps)
+  learned = plain_layouts.learn(heaps, plan)
   findings = as_findings(learned)
-  expect findings == plain_findings(worlds)
+  expect findings == plain_findings(worlds, arrays)
 
   for i, world in worlds {
     cautious = plain_trace(world, Findings())
-    refined = plain_trace(world, findings)
+    refined = plain_trace(world, findings, arrays)
     traces = plain_tracing.trace_twice(heaps[i], learned)
     expect traces.cautious == cautious and traces.refined == refined
     expect plain_garbage.find_extra(heaps[i], traces).map(extra => Int(extra.block)).sorted()
       == List.filled_by(cautious.size, at => at).filter(at => cautious[at] and not refined[at])
   }
+}
+
+test "the findings, both traces and the extra garbage match the model" (seed: u32) {
+  expect_fast_matches(random_worlds(seed), Plan {}, Arrays())
+}
+
+test "so do those of the version in src/plain" (seed: u32) {
+  expect_plain_matches(random_worlds(seed), Plan {}, Arrays())
+}
+
+test "both versions match the model when some types are arrays" (seed: u32) {
+  (worlds, arrays) = (random_worlds(seed, max_array_size), random_arrays(seed))
+  expect_fast_matches(worlds, plan_of(arrays), arrays)
+  expect_plain_matches(worlds, plan_of(arrays), arrays)
 }
 
 test "the random heaps have tags on both sides, and extra garbage" {
@@ -289,4 +346,19 @@ test "the random heaps have tags on both sides, and extra garbage" {
   }
 
   expect before >= 5 and after >= 5 and with_garbage >= 5
+}
+
+test "the random arrays have tags on both sides in their elements" {
+  var before = 0, after = 0
+  for seed in 0..40 {
+    arrays = random_arrays(seed)
+    for (kind, field), finding in plain_findings(random_worlds(seed, max_array_size), arrays) {
+      if arrays.get(kind) is some((head, _)) and field >= head {
+        before += Int(finding.tag_offset == field - 1)
+        after += Int(finding.tag_offset == field + 1)
+      }
+    }
+  }
+
+  expect before >= 5 and after >= 5
 }

@@ -28,23 +28,25 @@ spec fn Rule.covers(self, layouts: Layouts, type_number: u32, end: Int) -> Bool 
 spec fn Rule.is_for(self, layouts: Layouts, type_number: u32) -> Bool {
   opaque
 
-  layouts.get(type_number) is some(layout) and @covers(layouts, type_number, layout.fields.size)
+  layouts.get(type_number) is some(layout)
+    and layout.form is :record
+    and @covers(layouts, type_number, layout.fields.size)
 }
 
 spec fn are_rules_of(by_type: Map<u32, Rule>, layouts: Layouts) -> Bool {
-  (every number, rule in by_type { rule.is_for(layouts, number) })
-    and every number, _ in layouts { by_type.has(number) }
+  every number, rule in by_type { rule.is_for(layouts, number) }
 }
 
 spec fn TaggedSlot.is_for(self, shape: Shape, layouts: Layouts, counter: Census) -> Bool {
+  shift = shift_at(layouts, shape.type_number, @offset)
   @offset < shape.size
     and class_of(layouts, shape.type_number, @offset) is some(:tagged(split))
-    and split.tag_offset < shape.size <= row_words
-    and shape.columns[split.tag_offset] != no_column
-    and @tag == tags_before(shape.columns, split.tag_offset)
+    and 0 <= split.tag_offset + shift < shape.size <= row_words
+    and shape.columns[split.tag_offset + shift] != no_column
+    and @tag == tags_before(shape.columns, split.tag_offset + shift)
     and every slot in 0..64 {
       every tag: u32 {
-        if counter.has_tag(shape.columns[split.tag_offset], slot, tag) {
+        if counter.has_tag(shape.columns[split.tag_offset + shift], slot, tag) {
           has_bit(@data_slots, slot) == split.calls_data(tag)
         }
       }
@@ -62,12 +64,17 @@ spec fn ShapeRule.is_for(self, shape: Shape, layouts: Layouts, counter: Census) 
       has_bit(@always, k) == (k < @size and is_always_data(layouts, shape.type_number, k))
     })
     and (every it in @tagged { it.is_for(shape, layouts, counter) })
-    and every at in 0..@size {
-      if class_of(layouts, shape.type_number, at) is some(:tagged(split))
-          and split.tag_offset < @size {
-        any it in @tagged { it.offset == at }
-      }
+    and are_all_tagged(@tagged, shape, layouts, @size)
+}
+
+// Whether the list has each word before `end` that depends on a tag, and has that tag.
+spec fn are_all_tagged(tagged: [TaggedSlot], shape: Shape, layouts: Layouts, end: Int) -> Bool {
+  every at in 0..end {
+    if class_of(layouts, shape.type_number, at) is some(:tagged(split))
+        and split.tag_offset + shift_at(layouts, shape.type_number, at) < shape.size {
+      any it in tagged { it.offset == at }
     }
+  }
 }
 
 spec fn are_shape_rules(
@@ -424,8 +431,9 @@ proof fn slot_says_data(scene: Scene, rules: [ShapeRule], block: Int, field: Tag
 
   shape = scene.list[number]
   if class_of(scene.layouts, shape.type_number, field.offset) is some(:tagged(split)) {
-    word_is_known(scene.source, scene.memory, scene.list, scene.layouts, block, split.tag_offset)
-    tags_are_the_shapes(columns, of.firsts[block], shape.size, shape, split.tag_offset)
+    tag_offset = split.tag_offset + shift_at(scene.layouts, shape.type_number, field.offset)
+    word_is_known(scene.source, scene.memory, scene.list, scene.layouts, block, tag_offset)
+    tags_are_the_shapes(columns, of.firsts[block], shape.size, shape, tag_offset)
     unfold scene.source.has_tags(scene.counter)
   }
 }
