@@ -2,6 +2,7 @@
 
 import parallel
 import ./digest { Counts, Digest, are_true }
+import ./forms { Plan }
 import ./garbage { Extra, is_listing }
 import ./graph { Graph, Rules }
 import ./layouts
@@ -32,6 +33,7 @@ fn sift(
 pub fn write_report<E>(
   edit digests: [Digest],
   counts: Counts,
+  plan: Plan,
   names: [Text],
   most_listed: Size,
   add: fn([u8]) fails E,
@@ -41,7 +43,7 @@ pub fn write_report<E>(
   // The traces go by the layouts that were printed, and no others.
   claim before Rules.of(traced, _) { report.write_layouts(layouts: traced) returned _ }
 
-  learned = layouts.learn(digests, counts)
+  learned = layouts.learn(digests, counts, plan)
   all_shapes = counts.shapes.list
   report.write_layouts(
     report.Sources { names, digests, shapes: proof_only(all_shapes) },

@@ -1,3 +1,4 @@
+import ./forms { Plan }
 import ./games { Game }
 import ./machine { Machine }
 import ./plain/layouts as plain_layouts
@@ -6,14 +7,14 @@ import ./plain/tracing as plain_tracing
 import ./roster
 import ./shapes
 
-fn expect_plain_report(game: Game, most_listed: Size) {
+fn expect_plain_report(game: Game, most_listed: Size, plan: Plan = Plan {}) {
   names = List.filled_by(game.texts.size, i => "{i}.heap")
   var written = List<u8>(), wanted = List<u8>()
   var (digests, counts) = game.digested().finish()
-  write_report(edit digests, counts, names, most_listed, piece => written.extend(piece))
+  write_report(edit digests, counts, plan, names, most_listed, piece => written.extend(piece))
 
   heaps = game.heaps()
-  learned = plain_layouts.learn(heaps)
+  learned = plain_layouts.learn(heaps, plan)
   for _, layout in learned {
     plain_report.write_layout(
       plain_report.Sources { names, heaps },
@@ -40,7 +41,12 @@ test "the report is the same when arrays' heads are dropped" (seed: u32) {
   expect_plain_report(games.game_with_arrays(seed), 1 << 30)
 }
 
-test "those games do have heads, and tags after them" {
+test "the report is the same when some types are taken for arrays" (seed: u32) {
+  game = games.planned_game(seed)
+  expect_plain_report(game, 1 << 30, game.plan)
+}
+
+test "the games with long arrays do have heads, and tags after them" {
   set_time_limit(120s)
   var with_heads = 0, with_tags = 0
   for seed in 0..6 {

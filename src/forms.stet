@@ -3,6 +3,8 @@
 // A field is known by the offset of its first word. So a head's fields come first, and then those
 // of the places in an element, each at its offset in the first element.
 
+import ./dump
+
 pub type ElementSize = u32 where it > 0
 
 // A block has `head` ordinary words, and then elements of `size` words each.
@@ -60,7 +62,38 @@ pub fn Form.shift_of(self, element: Size) -> Size {
   if self is :array(it) { element * it.size } else { 0 }
 }
 
+// What one `--array` says.
+pub data Statement { type_number: u32, form: Form }
+
+Statement is Shown {
+  fn text(self) -> Text {
+    if @form is :array(it) { "{@type_number}:{it.head}:{it.size}" } else { "{@type_number}:none" }
+  }
+}
+
+pub Statement is FromText {
+  misfit = "must be TYPE:HEAD:SIZE or TYPE:none, with 32-bit numbers and a SIZE of 1 or more"
+
+  fn read(text: Str) -> Statement? {
+    (type_text, some(rest)) = text.cut(':') else return none
+    type_number = try dump.parse_word(type_text)
+    if rest == "none" { return Statement { type_number, form: :record } }
+
+    (head_text, some(size_text)) = rest.cut(':') else return none
+    head = try dump.parse_word(head_text)
+    size = try ElementSize.of(try dump.parse_word(size_text))
+    Statement { type_number, form: :array(Array { head, size }) }
+  }
+}
+
+pub type Statements = List<Statement>
+  where Set.of(it.map(one => one.type_number)).size == it.size, "names a type twice"
+
 // What the user has said of the types' forms.
 pub data Plan { stated: Map<u32, Form> = Map() }
+
+pub fn Plan.of(statements: Statements) -> Plan {
+  Plan { stated: Map.of(statements, it => (it.type_number, it.form)) }
+}
 
 pub fn Plan.form_for(self, type_number: u32) -> Form { @stated.get(type_number) else :record }

@@ -30,3 +30,19 @@ test "the largest head and size don't overflow" {
   form = Form.array(Array { head: each(1, 0xffff_ffff), size: 0xffff_ffff })
   expect form.field_count(1 << 30) == 1 << 30 and form.count_in(5, 1 << 30) == 1
 }
+
+test "a statement has a type, and then a head and a size, or none" {
+  expect Statement.read("0x19:3:02") == Statement { type_number: 25, form: pairs }
+  expect Statement.read("0:none") == Statement { type_number: 0, form: :record }
+  text = each("4294967295:4294967295:4294967295", "1:0:1", "7:none")
+  expect Statement.read(text).map(it => "{it}") == text
+}
+
+test "nothing else is a statement" {
+  expect Statement.read(each("", "1", "1:", "1:2", "1:2:", ":2:3", "1::3", "1:2:3:", "1:2:3:4"))
+    is none
+  expect Statement.read(each("none", "none:none", "1:None", "1:none:", "1:none:2", "1:2:none"))
+    is none
+  expect Statement.read(each("1:2:0", "1:2:0x0", "-1:2:3", "1:+2:3", "1: 2:3", "0X1:2:3")) is none
+  expect Statement.read(each("0x100000000:2:3", "1:4294967296:3", "1:2:0x100000001")) is none
+}

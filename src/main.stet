@@ -8,6 +8,7 @@ import tasks
 import ./analysis
 import ./digest { Digester }
 import ./dump
+import ./forms { Plan, Statements }
 import ./loading { Loaded }
 import ./machine { Machine, Span }
 import ./segment { Segment }
@@ -19,10 +20,13 @@ data Options {
   snapshots: Files,
   starts_only: Bool,  // links only ever point at a block's first byte
   null: List<Span>,  // a link may also hold this value, or any in LOW-HIGH, such as ROM's addresses
+  array: Statements,  // blocks of TYPE have HEAD ordinary words, then elements of SIZE words each
   all: Bool,  // list every block of extra garbage, and not just the first 10 in each snapshot
 }
 
-Options is cli.Cli { snapshots as "SNAPSHOT", null as "--null VALUE" }
+Options is cli.Cli {
+  snapshots as "SNAPSHOT", null as "--null VALUE", array as "--array TYPE:HEAD:SIZE"
+}
 
 type Files = List<cli.File> where it.size > 0
 
@@ -43,7 +47,7 @@ fn load(file: cli.File, take spare: List<Segment>) -> Loaded {
 
 fn main() -> u8 {
   // If any snapshot is refused, nothing is learned or reported.
-  claim before analysis.write_report(_, _, _, _, _) {
+  claim before analysis.write_report(_, _, _, _, _, _) {
     load never failed and loading.load never failed
   }
 
@@ -60,9 +64,10 @@ fn main() -> u8 {
 
   names = options.snapshots.map(name_of)
   most_listed = if options.all { dump.max_words } else { usually_listed }
+  plan = Plan.of(options.array)
   var (digests, counts) = digester.finish()
   io.with_stdout(
-    add => analysis.write_report(edit digests, counts, names, most_listed, add)
+    add => analysis.write_report(edit digests, counts, plan, names, most_listed, add)
   ) catch e {
     return io.report(3, "heapsift: the report is incomplete: {e}")
   }

@@ -11,8 +11,8 @@ import ./snapshot { hex }
 // The snapshots, and the name of each.
 pub data Sources { names: [Text], digests: [Digest], shapes: ProofOnly<List<Shape>> }
 
-// A long array has a line for each of its words, so the lines are written on all cores, and passed
-// on a batch at a time.
+// A long block may have a line for each of its words, so the lines are written on all cores, and
+// passed on a batch at a time.
 const run_fields = 256
 const batch_fields = 8192
 
@@ -41,40 +41,57 @@ pub fn write_layouts<E>(sources: Sources, layouts: Layouts, add: fn([u8]) fails 
 
 fn run_text(sources: Sources, run: Run) -> List<u8> {
   layout = run.layout
-  longest = layout.fields.size
-  end = min(run.first + run_fields, longest)
-  width = max("invalid".size, digit_count(max(longest, layout.instance_count))) + 1
+  end = min(run.first + run_fields, layout.fields.size)
+  width = max("invalid".size, digit_count(largest_number(layout))) + 1
   var out = List<u8>()
   out.reserve(128 * (end - run.first + 2))
   if run.first == 0 { write_heading(layout, width, edit out) }
 
   for offset in run.first..end {
     field = layout.fields[offset]
-    write_cell(offset, width, edit out)
+    is_place = layout.form.is_place(offset)
+    write_cell(offset, width - Int(is_place), edit out)
+    if is_place { out.push('+') }
     write_tally(field.tally, width, edit out)
     match field.class {
-      :untagged(verdict) => write_verdict(sources, verdict, edit out)
+      :untagged(verdict) => write_verdict(sources, verdict, is_place, edit out)
       :tagged(split) => {
-        out.extend("tagged: depends on word {split.tag_offset}\n")
+        out.extend("tagged: depends on word {split.tag_offset}{if is_place { "+" } else { "" }}\n")
         for case in split.cases {
           out.grow_by(width, ' ')
           write_tally(case.tally, width, edit out)
           out.extend("  if {hex(case.tag)}, ")
-          write_verdict(sources, case.verdict, edit out)
+          write_verdict(sources, case.verdict, is_place, edit out)
         }
       }
     }
   }
 
-  if end == longest { out.push('\n') }
+  if end == layout.fields.size { out.push('\n') }
   out
+}
+
+// No label or count is larger than this. Of an element's places, the first has the most words.
+fn largest_number(layout: Layout) -> Int {
+  first_place = if layout.form is :array(it) {
+    layout.fields.get(it.head)?.tally.total()
+  } else {
+    none
+  }
+
+  max(max(Int(layout.longest), layout.instance_count), first_place else 0)
 }
 
 fn write_heading(layout: Layout, width: Size, edit out: List<u8>) {
   (shortest, longest) = (Int(layout.shortest), Int(layout.longest))
   sizes = if shortest < longest { "{shortest.with_commas()} to " } else { "" }
   instances = counted(layout.instance_count, "instance")
-  out.extend("Type {layout.type_number}: {instances} of {sizes}{counted(longest, "word")}\n")
+  out.extend("Type {layout.type_number}: {instances} of {sizes}{counted(longest, "word")}")
+  if layout.form is :array(it) {
+    out.extend(", array {layout.type_number}:{it.head}:{it.size}")
+  }
+
+  out.push('\n')
   for title in ["word", "null", "start", "middle", "invalid"] {
     out.grow_by(width - title.size, ' ')
     out.extend(title)
@@ -98,26 +115,34 @@ fn write_tally(tally: Tally, width: Size, edit out: List<u8>) {
   out.extend("  ")
 }
 
-fn write_verdict(sources: Sources, verdict: Verdict, edit out: List<u8>) {
+fn write_verdict(sources: Sources, verdict: Verdict, is_place: Bool, edit out: List<u8>) {
   match verdict {
     :link => out.extend("link")
-    :data(witness) => write_witness(sources, "data: ", witness, edit out)
+    :data(witness) => write_witness(sources, "data: ", witness, is_place, edit out)
     :doubtful(:only_null) => out.extend("doubtful: always null")
     :doubtful(:few_starts) => out.extend("doubtful: always valid, but often not a block's start")
     :doubtful(:few_invalid(witness)) =>
-      write_witness(sources, "doubtful: often valid, but ", witness, edit out)
+      write_witness(sources, "doubtful: often valid, but ", witness, is_place, edit out)
     :doubtful(:many_starts(witness)) =>
-      write_witness(sources, "doubtful: often a block's start, but ", witness, edit out)
+      write_witness(sources, "doubtful: often a block's start, but ", witness, is_place, edit out)
   }
 
   out.push('\n')
 }
 
-fn write_witness(sources: Sources, opening: Str, witness: Witness, edit out: List<u8>) {
+fn write_witness(
+  sources: Sources,
+  opening: Str,
+  witness: Witness,
+  is_place: Bool,
+  edit out: List<u8>,
+) {
   out.extend(opening)
   out.extend("0x")
   out.extend_number(witness.value, 16)
-  out.extend(" can't be a link (block 0x")
+  out.extend(" can't be a link (")
+  if is_place { out.extend("word {witness.offset} of ") }
+  out.extend("block 0x")
   out.extend_number(sources.digests[witness.snapshot].address_of(witness.block, sources.shapes), 16)
   out.extend(" of ")
   out.extend(sources.names[witness.snapshot])

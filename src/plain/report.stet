@@ -10,24 +10,35 @@ import ./tracing { Traces }
 // The snapshots, and the name of each.
 pub data Sources { names: [Text], heaps: [Heap] }
 
-// Passes on a line at a time, since a long array has a line for each of its words.
+// Passes on a line at a time, since a long block may have a line for each of its words.
 pub fn write_layout<E>(sources: Sources, layout: Layout, add: fn([u8]) fails E) {
-  longest = layout.fields.size
-  shortest = layout.fields.count(field => field.tally.total() == layout.instance_count)
+  (shortest, longest) = (Int(layout.shortest), Int(layout.longest))
   sizes = if shortest < longest { "{shortest.with_commas()} to " } else { "" }
   instances = counted(layout.instance_count, "instance")
-  add("Type {layout.type_number}: {instances} of {sizes}{counted(longest, "word")}\n")
+  form = if layout.form is :array(it) {
+    ", array {layout.type_number}:{it.head}:{it.size}"
+  } else {
+    ""
+  }
 
-  width = max("invalid".size, "{max(longest, layout.instance_count)}".size) + 1
+  add("Type {layout.type_number}: {instances} of {sizes}{counted(longest, "word")}{form}\n")
+
+  most = layout.fields.map(field => field.tally.total()).max() else 0
+  width = max("invalid".size, "{max(longest, most)}".size) + 1
   add(row(width, ["word", "null", "start", "middle", "invalid"], "finding"))
   for offset, field in layout.fields {
+    is_place = layout.form.is_place(offset)
+    plus = if is_place { "+" } else { "" }
+    label = "{offset}{plus}"
     match field.class {
       :untagged(verdict) =>
-        add(tally_row(width, "{offset}", field.tally, verdict_text(sources, verdict)))
+        add(tally_row(width, label, field.tally, verdict_text(sources, verdict, is_place)))
       :tagged(split) => {
-        add(tally_row(width, "{offset}", field.tally, "tagged: depends on word {split.tag_offset}"))
+        add(
+          tally_row(width, label, field.tally, "tagged: depends on word {split.tag_offset}{plus}")
+        )
         for case in split.cases {
-          finding = "  if {hex(case.tag)}, {verdict_text(sources, case.verdict)}"
+          finding = "  if {hex(case.tag)}, {verdict_text(sources, case.verdict, is_place)}"
           add(tally_row(width, "", case.tally, finding))
         }
       }
@@ -50,22 +61,23 @@ fn row(width: Size, cells: [Text], finding: Str) -> Text {
   line
 }
 
-fn verdict_text(sources: Sources, verdict: Verdict) -> Text {
+fn verdict_text(sources: Sources, verdict: Verdict, is_place: Bool) -> Text {
   match verdict {
     :link => "link"
-    :data(witness) => "data: {witness_text(sources, witness)}"
+    :data(witness) => "data: {witness_text(sources, witness, is_place)}"
     :doubtful(:only_null) => "doubtful: always null"
     :doubtful(:few_starts) => "doubtful: always valid, but often not a block's start"
     :doubtful(:few_invalid(witness)) =>
-      "doubtful: often valid, but {witness_text(sources, witness)}"
+      "doubtful: often valid, but {witness_text(sources, witness, is_place)}"
     :doubtful(:many_starts(witness)) =>
-      "doubtful: often a block's start, but {witness_text(sources, witness)}"
+      "doubtful: often a block's start, but {witness_text(sources, witness, is_place)}"
   }
 }
 
-fn witness_text(sources: Sources, witness: Witness) -> Text {
+fn witness_text(sources: Sources, witness: Witness, is_place: Bool) -> Text {
   address = sources.heaps[witness.snapshot].blocks[witness.block].address
-  "{hex(witness.value)} can't be a link (block {hex(address)} of {sources.names[witness.snapshot]})"
+  word = if is_place { "word {witness.offset} of " } else { "" }
+  "{hex(witness.value)} can't be a link ({word}block {hex(address)} of {sources.names[witness.snapshot]})"
 }
 
 type Amount { blocks: Int = 0, words: Int = 0 }
