@@ -216,6 +216,78 @@ test "the other options still apply, and a field that nothing reaches has no row
   })
 }
 
+test "a type with three lengths is guessed to be an array, unless it's named" with scenarios {
+  with_tool(() => {
+    write_file(
+      "a.heap",
+      """
+        roots 0x1000
+        0x1000 3: 1 0x2000 5
+        0x1100 3: 3 0x2000 6 0 7 0x2100 8
+        0x2000 4: 0
+        0x2100 4: 0 0
+        0x3000 5: 0
+        0x3100 5: 0 0
+        0x3200 5: 0 0 0
+        0x4000 6: 0
+        0x4100 6: 0 0
+        0x4200 6: 0 0 0
+        end
+
+        """,
+    )
+    write_file(
+      "b.heap",
+      """
+        roots 0x1000
+        0x1000 3: 6 0 9 0x2000 10 0 11 0 12 0x2100 13 0 0x2202
+        0x2000 4: 0
+        0x2100 4: 0
+        0x2200 4: 0
+        end
+
+        """,
+    )
+    expect report_of("--guess-arrays --array 5:none --array 6:0:1 a.heap b.heap") == """
+      Type 3: 3 instances of 3 to 13 words, guessed array 3:3:2
+          word    null   start  middle invalid  finding
+             0       0       0       0       3  data: 0x1 can't be a link (block 0x1000 of a.heap)
+             1       1       2       0       0  link
+             2       0       0       0       3  data: 0x5 can't be a link (block 0x1000 of a.heap)
+            3+       4       3       0       0  link
+            4+       0       0       1       6  data: 0x7 can't be a link (word 4 of block 0x1100 of a.heap)
+
+      Type 4: 5 instances of 1 to 2 words
+          word    null   start  middle invalid  finding
+             0       5       0       0       0  doubtful: always null
+             1       1       0       0       0  doubtful: always null
+
+      Type 5: 3 instances of 1 to 3 words
+          word    null   start  middle invalid  finding
+             0       3       0       0       0  doubtful: always null
+             1       2       0       0       0  doubtful: always null
+             2       1       0       0       0  doubtful: always null
+
+      Type 6: 3 instances of 1 to 3 words, array 6:0:1
+          word    null   start  middle invalid  finding
+            0+       6       0       0       0  doubtful: always null
+
+      Snapshot a.heap: 10 blocks (25 words), 1 root
+        cautious trace: keeps 2 blocks (4 words), frees 8 blocks (21 words)
+        refined trace:  keeps 2 blocks (4 words), frees 8 blocks (21 words)
+        extra garbage:  0 blocks (0 words)
+
+      Snapshot b.heap: 4 blocks (16 words), 1 root
+        cautious trace: keeps 4 blocks (16 words), frees 0 blocks (0 words)
+        refined trace:  keeps 3 blocks (15 words), frees 1 block (1 word)
+        extra garbage:  1 block (1 word)
+          type 4: 1 block (1 word)
+          block 0x2200 (type 4) was held by 0x2202, in word 12 of block 0x1000 (type 3)
+
+      """
+  })
+}
+
 test "a wrong --array is refused by name, before any snapshot is read" with scenarios {
   with_tool(() => {
     write_file("a.heap", "roots 0x1000\n0x1000 1: 0 0\nend\n")

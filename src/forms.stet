@@ -8,7 +8,7 @@ import ./dump
 pub type ElementSize = u32 where it > 0
 
 // A block has `head` ordinary words, and then elements of `size` words each.
-pub data Array { head: u32, size: ElementSize }
+pub data Array { head: u32, size: ElementSize, is_guessed: Bool = false }
 
 // A record has a field for each word, as if it were all head.
 pub type Form = record | array(Array)
@@ -89,11 +89,23 @@ pub Statement is FromText {
 pub type Statements = List<Statement>
   where Set.of(it.map(one => one.type_number)).size == it.size, "names a type twice"
 
-// What the user has said of the types' forms.
-pub data Plan { stated: Map<u32, Form> = Map() }
+// What the user has said of the types' forms, and whether to guess the others.
+pub data Plan { stated: Map<u32, Form> = Map(), guesses: Bool = false }
 
-pub fn Plan.of(statements: Statements) -> Plan {
-  Plan { stated: Map.of(statements, it => (it.type_number, it.form)) }
+pub fn Plan.of(statements: Statements, guesses: Bool) -> Plan {
+  Plan { stated: Map.of(statements, it => (it.type_number, it.form)), guesses }
 }
 
-pub fn Plan.form_for(self, type_number: u32) -> Form { @stated.get(type_number) else :record }
+// The lengths are those of the type's blocks in all the snapshots, in any order. They may repeat.
+pub fn Plan.form_for(self, type_number: u32, lengths: [u32]) -> Form {
+  @stated.get(type_number) else if @guesses { guess(lengths) } else { :record }
+}
+
+fn guess(lengths: [u32]) -> Form {
+  (some(head), some(longest)) = (lengths.min(), lengths.max()) else return :record
+  if not lengths.any(length => head < length < longest) { return :record }
+
+  var size = Int(longest - head)
+  for length in lengths { size = size.gcd(length - head) }
+  :array(Array { head, size: u32(size), is_guessed: true })
+}

@@ -46,3 +46,22 @@ test "nothing else is a statement" {
   expect Statement.read(each("1:2:0", "1:2:0x0", "-1:2:3", "1:+2:3", "1: 2:3", "0X1:2:3")) is none
   expect Statement.read(each("0x100000000:2:3", "1:4294967296:3", "1:2:0x100000001")) is none
 }
+
+fn guessed(head: u32, size: ElementSize) -> Form { :array(Array { head, size, is_guessed: true }) }
+
+test "a guess takes three different lengths, in any order" {
+  expect guess([4]) == :record and guess([4, 4, 4]) == :record and guess([6, 4, 6, 4]) == :record
+  expect guess([13, 3, 7, 3]) == guessed(3, 2)
+  expect guess([22, 16, 1, 31]) == guessed(1, 3)
+  expect guess([5, 7, 9, 10]) == guessed(5, 1)
+}
+
+test "a type that's named is never guessed" {
+  plan = Plan.of(
+    [Statement { type_number: 1, form: pairs }, Statement { type_number: 2, form: :record }],
+    guesses: true,
+  )
+  expect [u32(1), 2, 3].map(number => plan.form_for(number, [1, 2, 3]))
+    == [pairs, :record, guessed(1, 1)]
+  expect Plan {}.form_for(3, [1, 2, 3]) == :record
+}

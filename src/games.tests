@@ -86,6 +86,7 @@ fn random_plan(edit rng: Rng, kinds: [Kind]) -> Plan {
     }
   }
 
+  plan.guesses = rng.chance(0.5)
   plan
 }
 

@@ -114,7 +114,7 @@ fn learn_layout(
   lengths =
     counted.map(shape => counts.shapes.list[shape].size) + instances.map(it => u32(it.size()))
   (some(shortest), some(longest)) = (lengths.min(), lengths.max()) else panic("a type has blocks")
-  form = plan.form_for(type_number)
+  form = plan.form_for(type_number, lengths)
 
   memories = counts.memories
   var seen = tally_fields(instances, type_number, form, memories)

@@ -20,7 +20,10 @@ data Options {
   snapshots: Files,
   starts_only: Bool,  // links only ever point at a block's first byte
   null: List<Span>,  // a link may also hold this value, or any in LOW-HIGH, such as ROM's addresses
-  array: Statements,  // blocks of TYPE have HEAD ordinary words, then elements of SIZE words each
+  // blocks of TYPE have HEAD ordinary words, and then elements of SIZE words each, while TYPE:none
+  // says that it's no array
+  array: Statements,
+  guess_arrays: Bool,  // take any other type with three or more lengths for an array
   all: Bool,  // list every block of extra garbage, and not just the first 10 in each snapshot
 }
 
@@ -64,7 +67,7 @@ fn main() -> u8 {
 
   names = options.snapshots.map(name_of)
   most_listed = if options.all { dump.max_words } else { usually_listed }
-  plan = Plan.of(options.array)
+  plan = Plan.of(options.array, options.guess_arrays)
   var (digests, counts) = digester.finish()
   io.with_stdout(
     add => analysis.write_report(edit digests, counts, plan, names, most_listed, add)

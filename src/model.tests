@@ -35,6 +35,22 @@ type Arrays = Map<Int, (Int, Int)>
 // A head or an element. Its first word is in the field `first`.
 type Part { first: Int, words: List<Int> }
 
+fn guessed_arrays(worlds: [World]) -> Arrays {
+  var arrays = Arrays()
+  for kind in 0..kind_count {
+    objects = worlds.flat_map(world => world.objects.filter(object => object.kind == kind))
+    lengths = Set.of(objects.map(object => object.words.size)).keys().sorted()
+    if lengths.size < 3 { continue }
+    for size in 1..max_array_size {
+      if lengths.all(a => lengths.all(b => (a - b) % size == 0)) {
+        arrays[kind] = (lengths[0], size)
+      }
+    }
+  }
+
+  arrays
+}
+
 fn parts_of(object: Object, arrays: Arrays) -> List<Part> {
   (head, size) = arrays.get(object.kind) else return [Part { first: 0, words: object.words }]
   end = min(head, object.words.size)
@@ -331,6 +347,19 @@ test "both versions match the model when some types are arrays" (seed: u32) {
   (worlds, arrays) = (random_worlds(seed, max_array_size), random_arrays(seed))
   expect_fast_matches(worlds, plan_of(arrays), arrays)
   expect_plain_matches(worlds, plan_of(arrays), arrays)
+}
+
+test "they do when the arrays are guessed, too" (seed: u32, step: u8) {
+  // The objects are cut so that their lengths differ by multiples of a number from 1 to 4.
+  var worlds = random_worlds(seed, max_array_size)
+  for edit world in worlds {
+    for edit object in world.objects {
+      object.words.truncate(object.words.size - (object.words.size - 1) % (1 + step % 4))
+    }
+  }
+
+  expect_fast_matches(worlds, Plan { guesses: true }, guessed_arrays(worlds))
+  expect_plain_matches(worlds, Plan { guesses: true }, guessed_arrays(worlds))
 }
 
 test "the random heaps have tags on both sides, and extra garbage" {

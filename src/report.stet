@@ -88,7 +88,8 @@ fn write_heading(layout: Layout, width: Size, edit out: List<u8>) {
   instances = counted(layout.instance_count, "instance")
   out.extend("Type {layout.type_number}: {instances} of {sizes}{counted(longest, "word")}")
   if layout.form is :array(it) {
-    out.extend(", array {layout.type_number}:{it.head}:{it.size}")
+    out.extend(if it.is_guessed { ", guessed array " } else { ", array " })
+    out.extend("{layout.type_number}:{it.head}:{it.size}")
   }
 
   out.push('\n')

@@ -62,7 +62,7 @@ fn learn_layout(heaps: [Heap], plan: Plan, type_number: u32, instances: [Instanc
     and is_justified(heaps, type_number, result.form, result.fields)
 
   lengths = instances.map(instance => instance.block_in(heaps).size).sorted()
-  form = plan.form_for(type_number)
+  form = plan.form_for(type_number, lengths)
   var fields = List<Field>(), long_enough = copy instances
   for offset, tally in tally_fields(heaps, form, instances) {
     invariant fields.size == offset and is_justified(heaps, type_number, form, fields)

@@ -16,7 +16,7 @@ pub fn write_layout<E>(sources: Sources, layout: Layout, add: fn([u8]) fails E) 
   sizes = if shortest < longest { "{shortest.with_commas()} to " } else { "" }
   instances = counted(layout.instance_count, "instance")
   form = if layout.form is :array(it) {
-    ", array {layout.type_number}:{it.head}:{it.size}"
+    ", {if it.is_guessed { "guessed " } else { "" }}array {layout.type_number}:{it.head}:{it.size}"
   } else {
     ""
   }
