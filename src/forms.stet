@@ -51,15 +51,10 @@ pub fn Form.neighbor(self, field: Size, step: Int) -> Size? {
   if @field_at(other) == other and @is_place(other) == @is_place(field) { other } else { none }
 }
 
-// How many words a block of this length has in the field.
-pub fn Form.count_in(self, field: Size, length: Size) -> Size {
-  if field >= length { return 0 }
-  if self is :array(it) and field >= it.head { (length - field).ceil_div(it.size) } else { 1 }
-}
-
-// How far the words of this element are from those of the first, which is number 0.
-pub fn Form.shift_of(self, element: Size) -> Size {
-  if self is :array(it) { element * it.size } else { 0 }
+// How far it is from each of the field's words to the next. A head's word has no next, so its
+// stride is too long for any block.
+pub fn Form.stride_of(self, field: Size) -> Size {
+  if self is :array(it) and field >= it.head { it.size } else { 1 << 32 }
 }
 
 // What one `--array` says.

@@ -3,7 +3,7 @@ const pairs = Form.array(Array { head: 3, size: 2 })
 test "a head's words have their own fields, and the elements share theirs" {
   expect List.filled_by(8, offset => pairs.field_at(offset)) == [0, 1, 2, 3, 4, 3, 4, 3]
   expect [2, 4, 8].map(length => pairs.field_count(length)) == [2, 4, 5]
-  expect List.filled_by(5, field => pairs.count_in(field, 8)) == [1, 1, 1, 3, 2]
+  expect pairs.stride_of(each(0..3)) > dump.max_words and pairs.stride_of(each(3, 4)) == 2
 }
 
 test "a neighbor is in the same head, or the same element" {
@@ -16,10 +16,10 @@ test "going through the fields visits each word of a block once" {
   form = each(Form.record, Form.array(Array { head, size }))
   var offsets = List<Int>()
   for field in 0..form.field_count(length) {
-    expect form.count_in(field, length) > 0
-    for n in 0..form.count_in(field, length) {
-      offsets.push(field + form.shift_of(n))
-      expect form.field_at(field + form.shift_of(n)) == field
+    expect field < length
+    for offset in field..length by form.stride_of(field) {
+      offsets.push(offset)
+      expect form.field_at(offset) == field
     }
   }
 
@@ -28,7 +28,7 @@ test "going through the fields visits each word of a block once" {
 
 test "the largest head and size don't overflow" {
   form = Form.array(Array { head: each(1, 0xffff_ffff), size: 0xffff_ffff })
-  expect form.field_count(1 << 30) == 1 << 30 and form.count_in(5, 1 << 30) == 1
+  expect form.field_count(1 << 30) == 1 << 30 and form.field_at(1 << 30) == 1 << 30
 }
 
 test "a statement has a type, and then a head and a size, or none" {

@@ -245,12 +245,13 @@ fn Population.split_by(self, field: Size, tag_offset: Size, total: Int) -> Split
     return none
   }
 
+  // Each element's words are `shift` further on than the first element's.
+  stride = @form.stride_of(field)
   var groups = Map<u32, Evidence>()
   memories = @counts.memories
   for number in @shapes {
     shape = @counts.shapes.list[number]
-    for element in 0..@form.count_in(last, shape.size) {
-      shift = @form.shift_of(element)
+    for shift in 0..shape.size - last by stride {
       for census in @counts.censuses {
         if not census.add_cases(
           shape,
@@ -269,10 +270,9 @@ fn Population.split_by(self, field: Size, tag_offset: Size, total: Int) -> Split
   }
 
   for instance in tagged {
-    for element in 0..@form.count_in(last, instance.size()) {
+    for shift in 0..instance.size() - last by stride {
       invariant were_seen_with(memories, @type_number, @form, field, tag_offset, groups)
 
-      shift = @form.shift_of(element)
       edit group = groups.get_or_insert(instance.word(tag_offset + shift), Evidence {})
       aim = instance.aim(field + shift)
       group.tally.add(aim)

@@ -35,7 +35,7 @@ test "those games have tags in the later elements of counted shapes" {
       for offset, field in layout.fields {
         found += Int(
           field.class is :tagged(_) and counts.shapes.list.any(shape => {
-            shape.type_number == number and layout.form.count_in(offset, shape.size) > 1
+            shape.type_number == number and offset + layout.form.stride_of(offset) < shape.size
           })
         )
       }
