@@ -53,7 +53,13 @@ def own_types(scale):
     return [[(100 * k + i, [5]) for i in range(100)] for k in range(300 * scale)]
 
 
-def seconds_for(snapshots):
+def long_elements(scale):
+    """Arrays of long elements, whose every other word is a tag, among many that end in their head."""
+    arrays = [(1, [0, 0] + pair * 4000 * scale * n) for n in [1, 2] for pair in [[1, BASE], [2, 5]]]
+    return [[(1, [0, 0])] * 10_000 * scale + arrays]
+
+
+def seconds_for(snapshots, options):
     """A snapshot is a list of blocks, each a type and its words, which lie side by side."""
     for k, blocks in enumerate(snapshots):
         with open(f"{k}.heap", "w") as out:
@@ -66,7 +72,7 @@ def seconds_for(snapshots):
 
     before = children_seconds()
     subprocess.run(
-        [os.environ["PROGRAM"], "--all", *(f"{k}.heap" for k in range(len(snapshots)))],
+        [os.environ["PROGRAM"], "--all", *options, *(f"{k}.heap" for k in range(len(snapshots)))],
         stdout=subprocess.DEVNULL, check=True, timeout=60, env={**os.environ, "STET_CORES": "1"}
     )
     return children_seconds() - before
@@ -77,7 +83,10 @@ def children_seconds():
     return usage.ru_utime + usage.ru_stime
 
 
-for make in [many_snapshots, many_types, long_arrays, shuffled_chain, much_garbage, own_types]:
-    small, large = seconds_for(make(1)), seconds_for(make(GROWTH))
-    print(f"{make.__name__}: {small:.3f} s, and then {large:.3f} s")
+for make, *options in [
+    [many_snapshots], [many_types], [long_arrays], [shuffled_chain], [much_garbage], [own_types],
+    [long_arrays, "--array", "1:0:2"], [long_elements, "--guess-arrays"],
+]:
+    small, large = seconds_for(make(1), options), seconds_for(make(GROWTH), options)
+    print(make.__name__, *options, f"took {small:.3f} s, and then {large:.3f} s")
     assert large <= MOST_SLOWDOWN * max(small, TICK_SECONDS), make.__doc__
