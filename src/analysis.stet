@@ -40,20 +40,33 @@ pub fn write_report<E>(
 ) {
   proved require are_true(digests, counts)
 
-  // The traces go by the layouts that were printed, and no others.
-  claim before Rules.of(traced, _) { report.write_layouts(layouts: traced) returned _ }
-
   learned = layouts.learn(digests, counts, plan)
-  all_shapes = counts.shapes.list
   report.write_layouts(
-    report.Sources { names, digests, shapes: proof_only(all_shapes) },
+    report.Sources { names, digests, shapes: proof_only(counts.shapes.list) },
     learned,
     add,
   )
 
+  for i, summary in summarize(edit digests, counts, Rules.of(learned, counts), names, most_listed) {
+    if i > 0 { add("\n") }
+    add(summary)
+  }
+}
+
+// Says what each snapshot's traces found.
+fn summarize(
+  edit digests: [Digest],
+  counts: Counts,
+  rules: Rules,
+  names: [Text],
+  most_listed: Size,
+) -> List<Text> {
+  proved require are_true(digests, counts) and identical(rules.counts, counts)
+  claim result.size == digests.size
+
   // A trace gains less from more cores than separate traces do, so it only gets the spare ones.
   tracer_count = counts.censuses.size.ceil_div(max(digests.size, 1))
-  rules = Rules.of(learned, counts)
+  all_shapes = counts.shapes.list
   var summaries = List<Text>.filled(digests.size, "")
   parallel.each_index(digests.size, i => {
     edit source = digests[i]
@@ -62,8 +75,5 @@ pub fn write_report<E>(
     summaries[i] = report.snapshot_text(names[i], source, all_shapes, totals, listed)
   })
 
-  for i, summary in summaries {
-    if i > 0 { add("\n") }
-    add(summary)
-  }
+  summaries
 }

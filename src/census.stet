@@ -531,11 +531,7 @@ pub fn Census.add_cases(
 ) -> Bool {
   proved require @is_true(memories, shapes) and shapes.list.has(shape)
   proved require 0 <= offset < shape.size and (offset == tag_offset - 1 or offset == tag_offset + 1)
-  claim every tag, group in groups {
-    group.witness == (old groups).get(tag)?.witness
-      or (group.witness is not none
-        and was_seen_with(memories, shape.type_number, offset, tag_offset, tag, group.witness))
-  }
+  claim are_kept_or_seen(old groups, groups, memories, shape.type_number, offset, tag_offset)
 
   column = shape.columns[tag_offset]
   if column == no_column or @is_overfull.get(column) == true { return false }
@@ -543,6 +539,8 @@ pub fn Census.add_cases(
   prove shapes.columns.get(column)
     == Column { type_number: shape.type_number, size: shape.size, offset: tag_offset }
   for at in @filled_slots(column) {
+    invariant are_kept_or_seen(old groups, groups, memories, shape.type_number, offset, tag_offset)
+
     prove at / column_slots == column
     edit group = groups.get_or_insert(@slots[at].tag, Evidence {})
     group.merge(@cases[@case_of_slot[at]][side])

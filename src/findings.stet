@@ -1,8 +1,8 @@
 // What was learned about each type, and the rules for choosing a field's tag.
 
 import ./evidence { Evidence, Tally, Verdict }
-import ./forms { Form }
-import ./meaning { Memory, Object, has_word, was_seen_in }
+import ./forms { Array, Form }
+import ./meaning { Memory, Object, has_word, was_seen, was_seen_in }
 
 pub type Class = untagged(Verdict) | tagged(Split)
 pub data Field { tally: Tally, class: Class }
@@ -130,4 +130,76 @@ pub spec fn is_called_data(layouts: Layouts, object: Object, offset: Int) -> Boo
     ) is some(tag) and split.calls_data(tag)
     none => false
   }
+}
+
+// The words of a block's element with this number, which are fewer if the block ends in it.
+spec fn element_of(object: Object, array: Array, number: Int) -> [u32] {
+  first = array.head + number * array.size
+  if not 0 <= first < object.words.size { return [] }
+  object.words[first..min(first + array.size, object.words.size)]
+}
+
+// Where an element stands makes no difference: two that have the same words have the same ones
+// ignored.
+pub proof fn equal_elements_are_treated_alike(
+  memories: [Memory],
+  layouts: Layouts,
+  array: Array,
+  a: Object,
+  m: Int,
+  b: Object,
+  n: Int,
+  place: Int,
+) {
+  require are_justified(memories, layouts), layouts.get(a.type_number)?.form == Form.array(array)
+  require b.type_number == a.type_number, m >= 0, n >= 0
+  require element_of(a, array, m) == element_of(b, array, n),
+    0 <= place < element_of(a, array, m).size
+
+  claim is_called_data(layouts, a, array.head + m * array.size + place)
+    == is_called_data(layouts, b, array.head + n * array.size + place)
+
+  index_splits(m, place, array.size)
+  index_splits(n, place, array.size)
+}
+
+// Whether it's data, with an invalid value that's really in this place of some element.
+spec fn shows_data_at(
+  verdict: Verdict,
+  memories: [Memory],
+  type_number: u32,
+  array: Array,
+  place: Int,
+) -> Bool {
+  verdict is :data(it)
+    and it.offset >= array.head
+    and (it.offset - array.head) % array.size == place
+    and was_seen(memories, type_number, it.offset, it)
+}
+
+// An element's word is only ignored if its place's row shows that it's data, or else the case of a
+// tag in the same element does.
+pub proof fn ignored_words_are_shown_to_be_data(
+  memories: [Memory],
+  layouts: Layouts,
+  array: Array,
+  object: Object,
+  n: Int,
+  place: Int,
+) {
+  spec (type_number, element) = (object.type_number, element_of(object, array, n))
+
+  require are_justified(memories, layouts), layouts.get(type_number)?.form == Form.array(array)
+  require n >= 0, 0 <= place < element.size
+  require is_called_data(layouts, object, array.head + n * array.size + place)
+
+  claim layouts[type_number].fields.get(array.head + place) is some(row) and match row.class {
+    :untagged(verdict) => shows_data_at(verdict, memories, type_number, array, place)
+    :tagged(split) => any case in split.cases {
+      element.get(split.tag_offset - array.head) == case.tag
+        and shows_data_at(case.verdict, memories, type_number, array, place)
+    }
+  }
+
+  index_splits(n, place, array.size)
 }

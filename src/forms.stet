@@ -39,6 +39,10 @@ pub fn Form.field_at(self, offset: Size) -> Size {
 
 // How many fields a block of this length reaches.
 pub fn Form.field_count(self, length: Size) -> Size {
+  // Each of its words is in one of them, and each of them has a word.
+  claim every offset in 0..length { 0 <= @field_of(offset) < result }
+  claim result <= length and every field in 0..result { @field_of(field) == field }
+
   if self is :array(it) { min(length, Int(it.head) + it.size) } else { length }
 }
 
@@ -47,6 +51,13 @@ pub fn Form.is_place(self, field: Int) -> Bool { self is :array(it) and field >=
 
 // Returns the field before or after this one, unless that's outside its head or its element.
 pub fn Form.neighbor(self, field: Size, step: Int) -> Size? {
+  claim if @field_of(field) == field and (step == -1 or step == 1) {
+    match result {
+      some(other) => other == field + step and @are_neighbors(field, other)
+      none => not @are_neighbors(field, field + step) or field > dump.max_words
+    }
+  }
+
   other = try Size.of(field + step)
   if @field_at(other) == other and @is_place(other) == @is_place(field) { other } else { none }
 }
@@ -54,6 +65,10 @@ pub fn Form.neighbor(self, field: Size, step: Int) -> Size? {
 // How far it is from each of the field's words to the next. A head's word has no next, so its
 // stride is too long for any block.
 pub fn Form.stride_of(self, field: Size) -> Size {
+  claim result > 0 and every offset: Int {
+    if @field_of(offset) == field { result == 1 << 32 or @field_of(offset + result) == field }
+  }
+
   if self is :array(it) and field >= it.head { it.size } else { 1 << 32 }
 }
 
@@ -91,12 +106,33 @@ pub fn Plan.of(statements: Statements, guesses: Bool) -> Plan {
   Plan { stated: Map.of(statements, it => (it.type_number, it.form)), guesses }
 }
 
+// Whether it's the form that the user stated, or else a record, or else a guess that was asked for.
+pub spec fn Plan.allows(self, type_number: u32, form: Form) -> Bool {
+  if @stated.get(type_number) is some(stated) { return form == stated }
+  form is :record or (@guesses and form is :array(it) and it.is_guessed)
+}
+
 // The lengths are those of the type's blocks in all the snapshots, in any order. They may repeat.
 pub fn Plan.form_for(self, type_number: u32, lengths: [u32]) -> Form {
+  claim @allows(type_number, result)
+
   @stated.get(type_number) else if @guesses { guess(lengths) } else { :record }
 }
 
 fn guess(lengths: [u32]) -> Form {
+  claim (result is :array(_)) == any a in lengths {
+    any b in lengths {
+      any c in lengths { a < b < c }
+    }
+  }
+
+  // The head is the shortest block, and no block ends partway through an element.
+  claim if result is :array(it) {
+    it.is_guessed
+      and lengths.has(it.head)
+      and every length in lengths { length >= it.head and (length - it.head) % it.size == 0 }
+  }
+
   (some(head), some(longest)) = (lengths.min(), lengths.max()) else return :record
   if not lengths.any(length => head < length < longest) { return :record }
 

@@ -36,6 +36,9 @@ pub fn learn(digests: [Digest], counts: Counts, plan: Plan = Plan {}) -> Layouts
   // Whatever is called data comes with a value that was seen there, and can't be a valid link.
   claim are_justified(counts.memories, result)
 
+  // A type is only an array if the user said so, or asked for a guess and didn't name it.
+  claim every type_number, layout in result { plan.allows(type_number, layout.form) }
+
   prove every source in digests {
     every it in source.parts { it.whole.is_true(source.memory) }
   } by {
@@ -110,6 +113,7 @@ fn learn_layout(
   }.is_true()
 
   claim result.type_number == type_number and result.is_justified(counts.memories)
+  claim plan.allows(type_number, result.form)
 
   lengths =
     counted.map(shape => counts.shapes.list[shape].size) + instances.map(it => u32(it.size()))
@@ -117,8 +121,8 @@ fn learn_layout(
   form = plan.form_for(type_number, lengths)
 
   memories = counts.memories
-  var seen = tally_fields(instances, type_number, form, memories)
-  seen.grow_to(form.field_count(longest), Evidence {})
+  var seen = List.filled(form.field_count(longest), Evidence {})
+  tally_fields(instances, type_number, form, edit seen, memories)
   by_offset = counted_words(type_number, counts, counted, instances)
   for offset, evidence in by_offset {
     invariant were_seen_in(memories, type_number, form, seen)
@@ -180,17 +184,17 @@ fn tally_fields(
   instances: [Instance],
   type_number: u32,
   form: Form,
+  edit seen: [Evidence],
   memories: ProofOnly<List<Memory>>,
-) -> List<Evidence> {
+) {
   proved require are_of(memories, type_number, instances)
-  claim were_seen_in(memories, type_number, form, result)
+  proved require were_seen_in(memories, type_number, form, seen)
+  claim were_seen_in(memories, type_number, form, seen)
 
-  var seen = List<Evidence>()
   for i, instance in instances {
     invariant were_seen_in(memories, type_number, form, seen)
 
     if instances.get(i + 8) is some(later) { later.aims.prefetch(0) }
-    seen.grow_to(form.field_count(instance.size()), Evidence {})
     for at, aim in instance.aims {
       offset = instance.head + at
       edit evidence = seen[form.field_at(offset)]
@@ -201,8 +205,6 @@ fn tally_fields(
       evidence.tally.add(aim)
     }
   }
-
-  seen
 }
 
 fn Population.classify(self, field: Size, evidence: Evidence) -> Class {
@@ -252,7 +254,12 @@ fn Population.split_by(self, field: Size, tag_offset: Size, total: Int) -> Split
   for number in @shapes {
     shape = @counts.shapes.list[number]
     for shift in 0..shape.size - last by stride {
+      invariant were_seen_with(memories, @type_number, @form, field, tag_offset, groups)
+      invariant @form.field_of(field + shift) == field
+
       for census in @counts.censuses {
+        invariant were_seen_with(memories, @type_number, @form, field, tag_offset, groups)
+
         if not census.add_cases(
           shape,
           field + shift,
@@ -272,6 +279,7 @@ fn Population.split_by(self, field: Size, tag_offset: Size, total: Int) -> Split
   for instance in tagged {
     for shift in 0..instance.size() - last by stride {
       invariant were_seen_with(memories, @type_number, @form, field, tag_offset, groups)
+      invariant shift >= 1 << 32 or @form.field_of(field + shift) == field
 
       edit group = groups.get_or_insert(instance.word(tag_offset + shift), Evidence {})
       aim = instance.aim(field + shift)

@@ -9,8 +9,10 @@ import ./analysis
 import ./digest { Digester }
 import ./dump
 import ./forms { Plan, Statements }
+import ./graph { Rules }
 import ./loading { Loaded }
 import ./machine { Machine, Span }
+import ./report
 import ./segment { Segment }
 
 const usually_listed = 10
@@ -53,6 +55,9 @@ fn main() -> u8 {
   claim before analysis.write_report(_, _, _, _, _, _) {
     load never failed and loading.load never failed
   }
+
+  // The traces go by the layouts that were printed, and no others.
+  claim before Rules.of(traced, _) { report.write_layouts(layouts: traced) returned _ }
 
   options = cli.read<Options>("heapsift") catch e { return cli.report(e) }
   machine = Machine { starts_only: options.starts_only, nulls: options.null }

@@ -66,6 +66,12 @@ fn learn_layout(heaps: [Heap], plan: Plan, type_number: u32, instances: [Instanc
   var fields = List<Field>(), long_enough = copy instances
   for offset, tally in tally_fields(heaps, form, instances) {
     invariant fields.size == offset and is_justified(heaps, type_number, form, fields)
+    invariant are_of_type(heaps, long_enough, type_number)
+    invariant if form is :array(it) and offset > it.head {
+      are_elements(long_enough, it)
+    } else {
+      every it in long_enough { it.shift == 0 }
+    }
 
     if form is :array(it) and offset == it.head { long_enough = elements_of(heaps, it, instances) }
 
@@ -84,6 +90,11 @@ fn learn_layout(heaps: [Heap], plan: Plan, type_number: u32, instances: [Instanc
 }
 
 fn elements_of(heaps: [Heap], array: Array, blocks: [Instance]) -> List<Instance> {
+  claim are_elements(result, array)
+  claim every type_number: u32 {
+    if are_of_type(heaps, blocks, type_number) { are_of_type(heaps, result, type_number) }
+  }
+
   var elements = List<Instance>()
   for block in blocks {
     for shift in 0..Int(block.block_in(heaps).size) - array.head by Int(array.size) {
@@ -96,6 +107,8 @@ fn elements_of(heaps: [Heap], array: Array, blocks: [Instance]) -> List<Instance
 
 // This goes a block at a time, and not a field at a time, to read memory in order.
 fn tally_fields(heaps: [Heap], form: Form, instances: [Instance]) -> List<Tally> {
+  claim every field in 0..result.size { form.field_of(field) == field }
+
   var tallies = List<Tally>()
   for instance in instances {
     block = instance.block_in(heaps)
@@ -152,6 +165,10 @@ pub spec fn is_called_data(layouts: Layouts, heap: Heap, block: Block, offset: I
 
 spec fn are_blocks_of(heaps: [Heap], instances: [Instance], type_number: u32) -> Bool {
   are_of_type(heaps, instances, type_number) and every it in instances { it.shift == 0 }
+}
+
+spec fn are_elements(instances: [Instance], array: Array) -> Bool {
+  every it in instances { it.shift % array.size == 0 }
 }
 
 spec fn is_justified(heaps: [Heap], type_number: u32, form: Form, fields: [Field]) -> Bool {

@@ -55,6 +55,21 @@ spec fn Census.are_cases_true(self, memories: [Memory], homes: [Column]) -> Bool
     }
 }
 
+// Whether each tag has the witness that it had before, or else one that was seen beside it here.
+spec fn are_kept_or_seen(
+  before: Map<u32, Evidence>,
+  groups: Map<u32, Evidence>,
+  memories: [Memory],
+  type_number: u32,
+  offset: Int,
+  tag_offset: Int,
+) -> Bool {
+  every tag, group in groups {
+    (before.get(tag) is some(earlier) and earlier.witness == group.witness)
+      or was_seen_with(memories, type_number, offset, tag_offset, tag, group.witness)
+  }
+}
+
 spec fn Census.is_among(self, at: Int, tags: [u32]) -> Bool {
   @case_of_slot.get(at) is some(case)
     and case != 0
