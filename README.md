@@ -29,6 +29,8 @@ Here is part of [what that prints](examples/report.txt):
 |-|-|
 | `--starts-only` | Links only point at a block's first byte, so any other address in it is invalid. |
 | `--null VALUE` | A link may also hold this value, or any in `LOW-HIGH`, without pointing into the heap. Use it for a marker such as `0xffffffff`, or for ROM, or those links will look like data. It can be repeated. |
+| `--array TYPE:HEAD:SIZE` | Blocks of this type have HEAD ordinary words, and then elements of SIZE words each. The numbers are written as in snapshots, and SIZE can't be 0. It can be given once for each type, and a type that no snapshot has is passed over. |
+| `--guess-arrays` | Take any other type for an array if it has three or more lengths. [The guess can be wrong.](#when-the-guess-goes-wrong) `--array TYPE:none` exempts a type. |
 | `--all` | List all the extra garbage, and not just ten blocks for each snapshot. |
 
 It exits with 1 for a snapshot that's unreadable or malformed, 2 for a wrong command line, and 3 if
@@ -47,9 +49,9 @@ number of `roots` lines may come in any order. `end` is required, to show that n
 
 ## How a field is classed
 
-A field is one word of a type, at the same offset in every instance that's long enough. Each of its
-values is counted as *null*, the *start* of a block in its own snapshot, the *middle* of one, or else
-*invalid*. The first of these that fits is the finding.
+A field is one word of a type, at the same offset in every instance that's long enough, or else one
+place in an [array's](#arrays) elements. Each of its values is counted as *null*, the *start* of a block
+in its own snapshot, the *middle* of one, or else *invalid*. The first of these that fits is the finding.
 
 | Finding | When | The refined trace |
 |-|-|-|
@@ -63,6 +65,45 @@ no tag gives it away, and more snapshots only help if its links outnumber the nu
 blocks. A link that's often stale can be taken for data too. Either way, live blocks may then be listed
 as extra garbage. NOTES.md has the known cases.
 
+## Arrays
+
+Each word of a long array is otherwise judged alone, on the few instances that reach it. With
+`--array 1:1:2`, type 1 has one word of head and then pairs, and all the pairs are compared:
+
+    Type 1: 2 instances of 5 to 7 words, array 1:1:2
+        word    null   start  middle invalid  finding
+           0       0       0       0       2  data: 0x3 can't be a link (block 0x1000 of a.heap)
+          1+       0       0       0       5  data: 0x1 can't be a link (word 1 of block 0x1000 of a.heap)
+          2+       0       2       1       2  tagged: depends on word 1+
+                   0       0       1       2    if 0x1, data: 0x7 can't be a link (word 2 of block 0x1000 of a.heap)
+                   0       2       0       0    if 0x2, link
+
+Each place in an element is one field, labeled by its offset in the first element and a plus sign. It's
+classed as above, with each element as an instance. An element's word only takes its tag from the same
+element, and a head's word only from the head. A block may end partway through its head or its last
+element, and counts for the words that it has. A field that no block reaches has no row.
+
+### When the guess goes wrong
+
+`--guess-arrays` only looks at a type's lengths, in all the snapshots together. HEAD is the shortest,
+and SIZE is the greatest common divisor of their differences. The heading then says `guessed array`.
+That's wrong if:
+
+- The type isn't an array, but a record with optional fields, or with variants of three or more
+  lengths. Unrelated words then share a field.
+- A block is padded, or ends partway through an element. One such block can make SIZE too small, so
+  that tags, numbers and links share a field.
+- There are words after the elements, or the shortest block ends partway through its head or an
+  element. The elements are then cut in the wrong places, which can part a value from its tag.
+
+Links that share a field with more numbers, or that have lost their tag, can be taken for data. **Live
+blocks may then be listed as extra garbage.** So check each guessed heading, and correct it with
+`--array TYPE:HEAD:SIZE` or `--array TYPE:none`. A wrong `--array` does the same harm.
+
+The guess can also compare too little. HEAD is too long if no array is empty, SIZE is too large if the
+arrays grow by several elements at a time, and an array with only one or two lengths is missed. Those
+words are judged on fewer values, with the same risk as without the option.
+
 ## How it's fast
 
 Snapshots are taken one at a time, each on all cores, and only a digest of each is kept.
@@ -72,11 +113,12 @@ Snapshots are taken one at a time, each on all cores, and only a digest of each 
 | Read | loading, piece, numbers | A file is read in pieces, and its numbers are converted sixteen at a time. Lines near a comment or odd spacing go to the plain parser, at about a third of the speed. |
 | Look up | index, cells, lookup | One read of a table gives an address's block. |
 | Count | shapes, census, rows, heads | The fields and possible tags of common blocks are counted at once, and their words are dropped. Rare blocks and the far ends of arrays are kept (whole). |
-| Learn | layouts | The counts and the kept blocks are added up. |
+| Learn | forms, layouts | The counts and the kept blocks are added up. An array's elements are only pooled here, so a guess needs no second reading. |
 | Trace | graph, tracing, garbage | The cautious trace carries on from the refined one, and both sweep the heap in order of address. |
 
 Other heaps take more memory: about 150 bytes for each word of a type's longest instance, 400 for each
-type, and 500 for each 4 KB page that has a block.
+type, and 500 for each 4 KB page that has a block. In a stated or guessed array, only the head and the
+first element cost that much, so one of four million words takes about 60 MB and a tenth of a second.
 
 src/plain has the simple version of the analysis, which only the tests run. To change a rule, change it
 there too. To time a change:
@@ -87,8 +129,8 @@ there too. To time a change:
 ## What's proved
 
 These hold of the code that the command runs, for any snapshots and any number of cores. They're
-stated in the plain terms of src/meaning.stet, src/liveness.stet and the end of src/findings.stet.
-The lemmas are in src/proofs.
+stated in the plain terms of src/meaning.stet, src/liveness.stet, the top of src/forms.stet and the end
+of src/findings.stet. The lemmas are in src/proofs.
 
 | What | The claim is on |
 |-|-|
@@ -96,9 +138,14 @@ The lemmas are in src/proofs.
 | The blocks that they accept are aligned, not empty, within memory, in order and apart. | `Loaded`, `Snapshot` |
 | Once a snapshot has been refused, no report is begun. | `main` |
 | Each word is null, a start, a middle or invalid, and has its target, just as a plain search of the blocks says. Each root has its block in the same way. | `Lookup.resolve`, `digest.targets_of_roots` |
-| Every field that's called data, or case of a tagged field, comes with a value that can't be a valid link, and that a block of that type held in that word, beside that tag. | `layouts.learn`, `report.write_layouts` |
+| Every field that's called data, or case of a tagged field, comes with a value that can't be a valid link, and that a block of that type held in one of that field's words, beside that tag. The tag is in the same head or the same element. | `layouts.learn`, `report.write_layouts` |
 | A field, or a case of a tagged one, is only called data if its counts show more invalid values than ones that lead to a block. | the same |
-| The refined trace passes over a word just when it was called data, in the layouts that were handed to the report. So doubtful fields keep their targets, and so does a tagged field without its tag. | `Graph.of`, `analysis.write_report` |
+| The refined trace passes over a word just when it was called data, in the layouts that were handed to the report. So doubtful fields keep their targets, and so does a tagged field without its tag. | `Graph.of`, `main` |
+| Elements of one type that have the same words have the same ones passed over, wherever they stand. | `findings.equal_elements_are_treated_alike` |
+| An element's word is only passed over if its row, or its tag's case, says data, with an invalid value that's really in that place of an element. | `findings.ignored_words_are_shown_to_be_data` |
+| Each word of a block belongs to one of the fields that the block reaches, and each of those has a word. That it's counted there is only tested. | `Form.field_at`, `Form.field_count` |
+| A type has the form that was stated for it. Any other is only an array if a guess was asked for. | `layouts.learn` |
+| Given a type's lengths, it's guessed to be an array just if three differ. The head is the shortest, and each has a whole number of elements. | `forms.guess` |
 | Each trace keeps its roots' targets, and the target of every word of a kept block that it doesn't pass over. It keeps nothing else. | `analysis.sift`, by `Traces.are_of` |
 | The refined trace never keeps a block that the cautious trace frees. | the same |
 | The list of extra garbage has just the blocks that only the cautious trace keeps, in the order of NOTES.md, as far as its limit. A block has a holder just if a data word of a kept block points at it. That's the first such word, with its real value. | `analysis.sift`, by `garbage.is_listing` |
@@ -122,14 +169,18 @@ for, and that a tag's values were all counted.
 - That a file which is saved again while it's being read isn't mixed with the old one.
 - Each field's counts, the choice of findings and tags, that the value shown is the first invalid one,
   and the value that's shown for a doubtful field.
+- That every word is counted in exactly one field. That a guess is given all of a type's lengths, and
+  picks the largest SIZE that fits them.
 - The totals of blocks and words, the options, and all that's printed.
 - Those are compared with the simple version on random heaps (src/games.tests), some of which fill the
   table of shapes and have targets of three bytes. Both versions' findings and traces are also compared
-  with a slow model (src/model.tests).
+  with a slow model (src/model.tests). Both comparisons cover stated and guessed arrays.
 - That an unrelated neighbor isn't taken for the tag of a few hundred links, of which up to 30% are
   stale, and that a real tag still is (src/stale_links.tests).
 - That the true layouts and live blocks of a simulated game are recovered from five million words, and
   that the report is the same on one core or several (test/large.py). A heap of four million blocks has
   targets of four bytes (test/wide.py).
+- That millions of words of tag and value pairs give just the true extra garbage, whether the array is
+  stated or is guessed from a pipe (test/arrays.py).
 - That the time grows in proportion to the snapshots, types, arrays, chains and extra garbage
   (test/growth.py).
