@@ -536,12 +536,9 @@ pub fn Census.add_cases(
   column = shape.columns[tag_offset]
   if column == no_column or @is_overfull.get(column) == true { return false }
   side = Int(offset > tag_offset)
-  prove shapes.columns.get(column)
-    == Column { type_number: shape.type_number, size: shape.size, offset: tag_offset }
   for at in @filled_slots(column) {
     invariant are_kept_or_seen(old groups, groups, memories, shape.type_number, offset, tag_offset)
 
-    prove at / column_slots == column
     edit group = groups.get_or_insert(@slots[at].tag, Evidence {})
     group.merge(@cases[@case_of_slot[at]][side])
     for before in Aim.all {

@@ -159,6 +159,7 @@ pub proof fn equal_elements_are_treated_alike(
   claim is_called_data(layouts, a, array.head + m * array.size + place)
     == is_called_data(layouts, b, array.head + n * array.size + place)
 
+  // Both words are in the same field.
   index_splits(m, place, array.size)
   index_splits(n, place, array.size)
 }
@@ -200,6 +201,4 @@ pub proof fn ignored_words_are_shown_to_be_data(
         and shows_data_at(case.verdict, memories, type_number, array, place)
     }
   }
-
-  index_splits(n, place, array.size)
 }

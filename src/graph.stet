@@ -136,6 +136,7 @@ fn shape_rule(shape: Shape, layouts: Layouts, counter: Census) -> ShapeRule {
       has_bit(always, k) == (k < offset and is_always_data(layouts, shape.type_number, k))
     }
 
+    // The list has just the tagged words so far.
     invariant every it in tagged { it.is_for(shape, layouts, counter) }
     invariant are_all_tagged(tagged, shape, layouts, offset)
 
@@ -170,7 +171,6 @@ fn rule_of(layout: Layout, layouts: ProofOnly<Layouts>, type_number: u32) -> Rul
     invariant layout.fields.size <= 32 * rule.always.size
       and rule.covers(layouts, type_number, offset)
 
-    prove class_of(layouts, type_number, offset) == field.class
     match field.class {
       :untagged(:data(_)) => { rule.always[offset / 32] |= u32(1) << (offset % 32) }
       :untagged(_) => {}
@@ -209,7 +209,6 @@ pub fn Graph.of(edit source: Digest, rules: Rules) -> Graph {
   edit sources = source.parts[..]
   spec before = sources
   parallel.each_index(parts.size, k => {
-    invariant every j in k..parts.size { identical(sources[j], before[j]) }
     invariant every j in 0..k {
       sources[j].is_true(memory, list)
         and sources[j].first_block == before[j].first_block
@@ -399,7 +398,6 @@ inline fn mark_whole(
   claim adds_data(old data_words, data_words, at, scene.layouts, object)
 
   size = Int(block.size)
-  proof unfold rule.is_for(scene.layouts, block.type_number)
   for done in 0..size by 32 {
     invariant every i in 0..64 * data_words.size {
       is_marked(data_words, i)
@@ -410,9 +408,6 @@ inline fn mark_whole(
 
     words = low_bits(min(size - done, 32))
     mask = rule.always[done / 32] & words
-    prove every k in 0..32 {
-      has_bit(mask, k) == (has_bit(rule.always[done / 32], k) and has_bit(words, k))
-    }
 
     prove every k in 0..32 {
       has_bit(mask, k)
@@ -508,6 +503,7 @@ simd fn mark_edges(pointers: [u8], data_words: [u64], span: u32, edit edges: Pac
     proof bits.word_has_bits(pointers, 8 * i)
 
     while marked != 0 {
+      // The data words before `from` have had their edges raised, and `marked` has the rest.
       invariant 64 * i <= from <= 64 * i + 64 and edges.width == old edges.width
       invariant are_raised(pointers, data_words, span, targets, edges.numbers, from, lowest)
       invariant every k in 0..64 {

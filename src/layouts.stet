@@ -41,8 +41,6 @@ pub fn learn(digests: [Digest], counts: Counts, plan: Plan = Plan {}) -> Layouts
 
   prove every source in digests {
     every it in source.parts { it.whole.is_true(source.memory) }
-  } by {
-    unfold it.is_true(source.memory, counts.shapes.list)
   }
 
   groups =
@@ -72,11 +70,7 @@ pub fn learn(digests: [Digest], counts: Counts, plan: Plan = Plan {}) -> Layouts
   })
 
   var layouts = Layouts()
-  for layout in take learned {
-    invariant are_justified(counts.memories, layouts)
-
-    layouts[layout.type_number] = layout
-  }
+  for layout in take learned { layouts[layout.type_number] = layout }
 
   layouts
 }

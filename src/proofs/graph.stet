@@ -376,7 +376,6 @@ proof fn block_is_known(scene: Scene, rules: [ShapeRule], block: Int) {
 
   word_is_known(scene.source, scene.memory, scene.list, scene.layouts, block, 0)
   shape = scene.list[number]
-  unfold rules[number].is_for(shape, scene.layouts, scene.counter)
   tags_are_the_shapes(columns, of.firsts[block], size, shape, size)
   no_more_tags(shape.columns, shape.size, size)
   no_more_tags(shape.columns, shape.size, row_words)
@@ -489,7 +488,6 @@ pub proof fn word_has_edge(
   bits.rank_grows(source.pointers, of.firsts[block], of.firsts[block + 1])
   if 0 <= offset < object.words.size {
     at = of.firsts[block] + offset
-    bits.rank_grows(source.pointers, of.firsts[block], at)
     bits.rank_grows(source.pointers, at, of.firsts[block + 1])
   }
 }
