@@ -1,7 +1,10 @@
 # Notes
 
 ## Open questions about the spec
-None. The owner settled the earlier ones, and their answers are among the rules below.
+- Should `--data` work on a field that has no invalid value? Its ticket says that the field is taken for
+  data, but SPEC.md and rule 1 below only allow that with a value that can't be a link. The rule is
+  kept, so such a statement is left out, with its line on standard error. A coordinate that lands in a
+  block every time therefore still keeps garbage alive.
 
 ## Rules that must always hold
 1. A field is called data only if one of its values can't be a valid link, and I'm shown that value.
@@ -16,13 +19,16 @@ None. The owner settled the earlier ones, and their answers are among the rules 
 7. An element's word is ignored only if its row, or its tag's case, says data, and shows an invalid
    value that's really in that place of an element.
 8. Every word of every block is counted in exactly one field.
+9. A `--data` statement changes the finding of no field but its own, and changes no field's counts.
+10. Adding a statement never makes the refined trace keep more, and never changes the cautious trace.
 
 ## Other rules
 - A snapshot is text, in README.md's format, from a machine with 32-bit words and byte addresses.
 - A valid link is 0, or the address of any byte of a block in the same snapshot. Only `--starts-only`
   and `--null` change that.
 - One impossible value isn't enough to make a field data. A stale link, or a union whose tag wasn't
-  found, has such values too, so a field whose other values look like real links is doubtful.
+  found, has such values too, so a field whose other values look like real links is doubtful. But
+  one is enough if `--data` names the field.
 - Dead objects are evidence. So a field whose links mostly dangle in them can be taken for data: one
   live link and two dangling ones are enough, and the live one's target is then called extra garbage.
 - An object counts again in each snapshot that has it. So its values seem to repeat, and a serial
@@ -39,6 +45,13 @@ None. The owner settled the earlier ones, and their answers are among the rules 
 - A type is named twice if the numbers are equal, however they're written, and even if both say the
   same or no snapshot has that type.
 - An array's heading counts its blocks and gives their real lengths. Its rows count elements.
+- A `--data` statement has to match its row's label, plus sign and all. So `1:3` doesn't name the row
+  `3+`, and neither does that place's offset in a later element.
+- Statements are the same if their numbers and plus signs are, however they're written. One that's left
+  out gets one line, however often it's given. Those lines come before the report, in the order of the
+  command line, and not at all if a snapshot is refused.
+- A stated field shows the first invalid value of the whole field, even if it was tagged and that value
+  was in no data case.
 - Roots are untyped, so both traces follow any root that's inside a block, even with `--starts-only`.
   The other roots are ignored.
 - An address just past a block's end isn't a link to it.
