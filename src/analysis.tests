@@ -53,7 +53,7 @@ test "the games with long arrays do have heads, and tags after them" {
     (digests, counts) = games.game_with_arrays(seed).digested().finish()
     with_heads += Int(digests[1].parts[0].whole.blocks.any(block => block.head > 0))
     fields = layouts.learn(digests, counts)[7].fields
-    with_tags += Int(fields.any(field => field.class is :tagged(_)))
+    with_tags += Int(fields.any(field => field.class is :tagged(_, _)))
   }
 
   expect with_heads >= 2 and with_tags >= 2

@@ -1,10 +1,13 @@
 // What was learned about each type, and the rules for choosing a field's tag.
 
-import ./evidence { Evidence, Tally, Verdict }
+import ./evidence { Evidence, Tally, Verdict, Witness }
 import ./forms { Array, Form }
 import ./meaning { Memory, Object, has_word, was_seen, was_seen_in }
 
-pub type Class = untagged(Verdict) | tagged(Split)
+// A tagged field has its own first invalid value, which may be in none of its cases. The box keeps
+// the other fields small, since there can be millions.
+pub type Class = untagged(Verdict) | tagged(Box<Split>, Witness)
+
 pub data Field { tally: Tally, class: Class }
 
 // It has each field that the type's longest instance reaches.
@@ -83,7 +86,7 @@ pub spec fn Class.is_justified(
   match self {
     :untagged(:data(witness)) => was_seen_in(memories, type_number, form, field, witness)
     :untagged(_) => true
-    :tagged(split) => split.is_justified(memories, type_number, form, field)
+    :tagged(split, _) => split.is_justified(memories, type_number, form, field)
   }
 }
 
@@ -125,7 +128,7 @@ pub spec fn Split.calls_data(self, tag: u32) -> Bool {
 pub spec fn is_called_data(layouts: Layouts, object: Object, offset: Int) -> Bool {
   match class_of(layouts, object.type_number, offset) {
     some(:untagged(verdict)) => verdict is :data(_)
-    some(:tagged(split)) => object.words.get(
+    some(:tagged(split, _)) => object.words.get(
       split.tag_offset + shift_at(layouts, object.type_number, offset)
     ) is some(tag) and split.calls_data(tag)
     none => false
@@ -196,7 +199,7 @@ pub proof fn ignored_words_are_shown_to_be_data(
 
   claim layouts[type_number].fields.get(array.head + place) is some(row) and match row.class {
     :untagged(verdict) => shows_data_at(verdict, memories, type_number, array, place)
-    :tagged(split) => any case in split.cases {
+    :tagged(split, _) => any case in split.cases {
       element.get(split.tag_offset - array.head) == case.tag
         and shows_data_at(case.verdict, memories, type_number, array, place)
     }

@@ -145,7 +145,7 @@ fn shape_rule(shape: Shape, layouts: Layouts, counter: Census) -> ShapeRule {
     match layout.fields[field].class {
       :untagged(:data(_)) => { always |= u32(1) << offset }
       :untagged(_) => {}
-      :tagged(split) => {
+      :tagged(split, _) => {
         tag_offset = split.tag_offset + offset - field
         if tag_offset >= shape.size { continue }
         tagged.push(TaggedSlot {
@@ -174,7 +174,7 @@ fn rule_of(layout: Layout, layouts: ProofOnly<Layouts>, type_number: u32) -> Rul
     match field.class {
       :untagged(:data(_)) => { rule.always[offset / 32] |= u32(1) << (offset % 32) }
       :untagged(_) => {}
-      :tagged(split) => {
+      :tagged(split, _) => {
         rule.tagged.push(Tagged {
           offset,
           tag_offset: split.tag_offset,
@@ -470,7 +470,7 @@ inline fn is_data_in(
   field = layout.form.field_at(offset)
   match layout.fields[field].class {
     :untagged(verdict) => verdict is :data(_)
-    :tagged(split) => {
+    :tagged(split, _) => {
       tag_offset = split.tag_offset + offset - field
       if tag_offset >= block.size { return false }
       tag = kept.word(block, tag_offset)

@@ -221,7 +221,8 @@ fn Population.classify(self, field: Size, evidence: Evidence) -> Class {
     best = split
   }
 
-  if best is some(split) { :tagged(split) } else { untagged }
+  chosen = best else return untagged
+  :tagged(Box.of(chosen), evidence.witness else panic("a tagged field has an invalid value"))
 }
 
 // Returns none if the neighbor has too many values to be the tag of a field that has `total`. An

@@ -34,7 +34,7 @@ test "those games have tags in the later elements of counted shapes" {
     for number, layout in learn(digests, counts, game.plan) {
       for offset, field in layout.fields {
         found += Int(
-          field.class is :tagged(_) and counts.shapes.list.any(shape => {
+          field.class is :tagged(_, _) and counts.shapes.list.any(shape => {
             shape.type_number == number and offset + layout.form.stride_of(offset) < shape.size
           })
         )
@@ -51,7 +51,7 @@ test "the random games have tags among the counted shapes, and among the kept bl
   for seed in 0..30 {
     (digests, counts) = games.random_game(seed).digested().finish()
     for number, layout in learn(digests, counts) {
-      if not layout.fields.any(field => field.class is :tagged(_)) { continue }
+      if not layout.fields.any(field => field.class is :tagged(_, _)) { continue }
       counted += Int(
         counts.shapes.list[1..].any(shape => shape.type_number == number and shape.size > 1)
       )
@@ -73,7 +73,7 @@ fn has_tag(rows: [List<Int>], offset: Int, enough: Int) -> Bool {
   texts = List.filled(2, "{text}end")
   game = Game { texts, machine: Machine {}, worker_count: 2, piece_bytes: 500, enough }
   (digests, counts) = game.digested().finish()
-  learn(digests, counts)[1].fields[offset].class is :tagged(_)
+  learn(digests, counts)[1].fields[offset].class is :tagged(_, _)
 }
 
 const counted_or_kept = [1, 1 << 20]
@@ -98,6 +98,14 @@ test "the arrays that end at a word don't rule it out as the tag of the next" {
   })
 
   expect has_tag(short + long, size, 64)
+}
+
+test "a tagged field has its first invalid value, even from a block that ends before the tag" {
+  text = "8 1: 5\n16 1: 6 2\n24 1: 7 2\n32 1: 8 1\nend"
+  enough = each(counted_or_kept)
+  game = Game { texts: [text], machine: Machine {}, worker_count: 2, piece_bytes: 500, enough }
+  (digests, counts) = game.digested().finish()
+  expect learn(digests, counts)[1].fields[0].class is :tagged(_, first) and first.value == 5
 }
 
 test "a block's address can be found from its position" (seed: u32) {

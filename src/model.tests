@@ -283,7 +283,7 @@ fn as_plain(verdict: Verdict) -> Plain {
 fn as_finding(class: Class) -> Finding {
   match class {
     :untagged(verdict) => Finding { tag_offset: none, cases: [(none, as_plain(verdict))] }
-    :tagged(split) => Finding {
+    :tagged(split, _) => Finding {
       tag_offset: split.tag_offset,
       cases: split.cases.map(case => (some(Int(case.tag)), as_plain(case.verdict))),
     }

@@ -55,7 +55,7 @@ fn run_text(sources: Sources, run: Run) -> List<u8> {
     write_tally(field.tally, width, edit out)
     match field.class {
       :untagged(verdict) => write_verdict(sources, verdict, is_place, edit out)
-      :tagged(split) => {
+      :tagged(split, _) => {
         out.extend("tagged: depends on word {split.tag_offset}{if is_place { "+" } else { "" }}\n")
         for case in split.cases {
           out.grow_by(width, ' ')

@@ -41,7 +41,8 @@ test "a neighbor that has nothing to do with a link never costs it its targets" 
 }
 
 test "a real tag is still found, even if there are more stale links than numbers" {
-  :tagged(split) = item_class(each(0..20), each(0.0, 0.05, 0.3), 3) else panic("no tag was found")
+  :tagged(split, _) =
+    item_class(each(0..20), each(0.0, 0.05, 0.3), 3) else panic("no tag was found")
   expect split.tag_offset == 0
   expect split.cases.any(case => case.tag == 3 and case.verdict is :data(_))
 }

@@ -33,7 +33,7 @@ pub fn is_data(layouts: Layouts, heap: Heap, block: Block, offset: Size) -> Bool
   field = layout.fields.get(first) else return false
   match field.class {
     :untagged(verdict) => verdict is :data(_)
-    :tagged(split) => {
+    :tagged(split, _) => {
       tag_offset = offset - first + split.tag_offset
       if tag_offset >= block.size { return false }
       tag = heap.words[block.position_of(tag_offset)]
@@ -132,12 +132,13 @@ fn classify(
   claim is_class_justified(heaps, type_number, form, offset, result)
 
   if tally.invalid() == 0 { return :untagged(evidence.judge(tally, none)) }
+  witness = find_witness(heaps, instances, offset) else panic("an invalid value was counted")
   if tally.plausible() > 0
       and tags.find(heaps, type_number, form, instances, offset) is some(split) {
-    return :tagged(split)
+    return :tagged(Box.of(split), witness)
   }
 
-  :untagged(evidence.judge(tally, find_witness(heaps, instances, offset)))
+  :untagged(evidence.judge(tally, witness))
 }
 
 fn find_witness(heaps: [Heap], instances: [Instance], offset: Size) -> Witness? {
@@ -155,7 +156,7 @@ pub spec fn is_called_data(layouts: Layouts, heap: Heap, block: Block, offset: I
   first = layout.form.field_of(offset)
   field = layout.fields.get(first) else return false
   field.class is :untagged(:data(_))
-    or (field.class is :tagged(split)
+    or (field.class is :tagged(split, _)
       and offset - first + split.tag_offset < block.size
       and any case in split.cases {
         case.verdict is :data(_)
@@ -187,6 +188,6 @@ spec fn is_class_justified(
   match class {
     :untagged(:data(witness)) => was_seen(heaps, type_number, form, offset, witness)
     :untagged(_) => true
-    :tagged(split) => tags.is_justified(heaps, type_number, form, offset, split)
+    :tagged(split, _) => tags.is_justified(heaps, type_number, form, offset, split)
   }
 }

@@ -11,12 +11,12 @@ spec fn Rule.covers(self, layouts: Layouts, type_number: u32, end: Int) -> Bool 
   })
     and (every it in @tagged {
       it.offset < end
-        and class_of(layouts, type_number, it.offset) is some(:tagged(split))
+        and class_of(layouts, type_number, it.offset) is some(:tagged(split, _))
         and split.tag_offset == it.tag_offset
         and every tag: u32 { it.data_tags.has(tag) == split.calls_data(tag) }
     })
     and (every at in 0..end {
-      if class_of(layouts, type_number, at) is some(:tagged(_)) {
+      if class_of(layouts, type_number, at) is some(:tagged(_, _)) {
         any it in @tagged { it.offset == at }
       }
     })
@@ -40,7 +40,7 @@ spec fn are_rules_of(by_type: Map<u32, Rule>, layouts: Layouts) -> Bool {
 spec fn TaggedSlot.is_for(self, shape: Shape, layouts: Layouts, counter: Census) -> Bool {
   shift = shift_at(layouts, shape.type_number, @offset)
   @offset < shape.size
-    and class_of(layouts, shape.type_number, @offset) is some(:tagged(split))
+    and class_of(layouts, shape.type_number, @offset) is some(:tagged(split, _))
     and 0 <= split.tag_offset + shift < shape.size <= row_words
     and shape.columns[split.tag_offset + shift] != no_column
     and @tag == tags_before(shape.columns, split.tag_offset + shift)
@@ -70,7 +70,7 @@ spec fn ShapeRule.is_for(self, shape: Shape, layouts: Layouts, counter: Census) 
 // Whether the list has each word before `end` that depends on a tag, and has that tag.
 spec fn are_all_tagged(tagged: [TaggedSlot], shape: Shape, layouts: Layouts, end: Int) -> Bool {
   every at in 0..end {
-    if class_of(layouts, shape.type_number, at) is some(:tagged(split))
+    if class_of(layouts, shape.type_number, at) is some(:tagged(split, _))
         and split.tag_offset + shift_at(layouts, shape.type_number, at) < shape.size {
       any it in tagged { it.offset == at }
     }
@@ -429,7 +429,7 @@ proof fn slot_says_data(scene: Scene, rules: [ShapeRule], block: Int, field: Tag
       == is_called_data(scene.layouts, scene.object(block), field.offset)
 
   shape = scene.list[number]
-  if class_of(scene.layouts, shape.type_number, field.offset) is some(:tagged(split)) {
+  if class_of(scene.layouts, shape.type_number, field.offset) is some(:tagged(split, _)) {
     tag_offset = split.tag_offset + shift_at(scene.layouts, shape.type_number, field.offset)
     word_is_known(scene.source, scene.memory, scene.list, scene.layouts, block, tag_offset)
     tags_are_the_shapes(columns, of.firsts[block], shape.size, shape, tag_offset)
