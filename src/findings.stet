@@ -6,7 +6,18 @@ import ./meaning { Memory, Object, has_word, was_seen, was_seen_in }
 
 // A tagged field has its own first invalid value, which may be in none of its cases. The box keeps
 // the other fields small, since there can be millions.
-pub type Class = untagged(Verdict) | tagged(Box<Split>, Witness)
+pub type Class =
+  | untagged(Verdict)
+  | tagged(Box<Split>, Witness)
+  | stated(Witness)  // It's data, because the user said so.
+
+pub fn Class.first_invalid(self) -> Witness? {
+  match self {
+    :untagged(:link | :doubtful(:only_null | :few_starts)) => none
+    :untagged(:data(it) | :doubtful(:few_invalid(it) | :many_starts(it))) => it
+    :tagged(_, it) | :stated(it) => it
+  }
+}
 
 pub data Field { tally: Tally, class: Class }
 
@@ -62,7 +73,8 @@ pub fn Split.cost(self) -> (Int, Int) {
 }
 
 // Whether all that's called data comes with a value that was seen there, and can't be a valid link,
-// and with counts in which the invalid values outnumber those that lead to a block.
+// and, unless it was stated, with counts in which the invalid values outnumber those that lead to a
+// block.
 pub spec fn are_justified(memories: [Memory], layouts: Layouts) -> Bool {
   every type_number, layout in layouts {
     layout.type_number == type_number and layout.is_justified(memories)
@@ -84,7 +96,8 @@ pub spec fn Class.is_justified(
   field: Int,
 ) -> Bool {
   match self {
-    :untagged(:data(witness)) => was_seen_in(memories, type_number, form, field, witness)
+    :untagged(:data(witness)) | :stated(witness) =>
+      was_seen_in(memories, type_number, form, field, witness)
     :untagged(_) => true
     :tagged(split, _) => split.is_justified(memories, type_number, form, field)
   }
@@ -131,6 +144,7 @@ pub spec fn is_called_data(layouts: Layouts, object: Object, offset: Int) -> Boo
     some(:tagged(split, _)) => object.words.get(
       split.tag_offset + shift_at(layouts, object.type_number, offset)
     ) is some(tag) and split.calls_data(tag)
+    some(:stated(_)) => true
     none => false
   }
 }
@@ -199,6 +213,7 @@ pub proof fn ignored_words_are_shown_to_be_data(
 
   claim layouts[type_number].fields.get(array.head + place) is some(row) and match row.class {
     :untagged(verdict) => shows_data_at(verdict, memories, type_number, array, place)
+    :stated(witness) => shows_data_at(:data(witness), memories, type_number, array, place)
     :tagged(split, _) => any case in split.cases {
       element.get(split.tag_offset - array.head) == case.tag
         and shows_data_at(case.verdict, memories, type_number, array, place)

@@ -143,7 +143,7 @@ fn shape_rule(shape: Shape, layouts: Layouts, counter: Census) -> ShapeRule {
     layout = layouts[shape.type_number]
     field = layout.form.field_at(offset)
     match layout.fields[field].class {
-      :untagged(:data(_)) => { always |= u32(1) << offset }
+      :untagged(:data(_)) | :stated(_) => { always |= u32(1) << offset }
       :untagged(_) => {}
       :tagged(split, _) => {
         tag_offset = split.tag_offset + offset - field
@@ -172,7 +172,7 @@ fn rule_of(layout: Layout, layouts: ProofOnly<Layouts>, type_number: u32) -> Rul
       and rule.covers(layouts, type_number, offset)
 
     match field.class {
-      :untagged(:data(_)) => { rule.always[offset / 32] |= u32(1) << (offset % 32) }
+      :untagged(:data(_)) | :stated(_) => { rule.always[offset / 32] |= u32(1) << (offset % 32) }
       :untagged(_) => {}
       :tagged(split, _) => {
         rule.tagged.push(Tagged {
@@ -470,6 +470,7 @@ inline fn is_data_in(
   field = layout.form.field_at(offset)
   match layout.fields[field].class {
     :untagged(verdict) => verdict is :data(_)
+    :stated(_) => true
     :tagged(split, _) => {
       tag_offset = split.tag_offset + offset - field
       if tag_offset >= block.size { return false }

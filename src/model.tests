@@ -13,6 +13,7 @@ import ./machine { Machine }
 import ./plain/garbage as plain_garbage
 import ./plain/layouts as plain_layouts
 import ./plain/tracing as plain_tracing
+import ./stated { FieldName }
 import ./tracing
 
 type Object { address: Int, kind: Int, words: List<Int> }
@@ -98,7 +99,7 @@ fn invalid(samples: [Sample]) -> List<Int> {
 }
 
 // Data has its first invalid value.
-type Plain = link | doubtful | data(Int)
+type Plain = link | doubtful | data(Int) | stated(Int)
 
 fn plain_verdict(samples: [Sample]) -> Plain {
   mostly_starts = 2 * starts(samples) > samples.count(sample => sample.is_in_heap)
@@ -148,15 +149,34 @@ fn plain_finding(samples: [Sample], offset: Int) -> Finding {
   best.1
 }
 
+fn stated_finding(value: Int) -> Finding {
+  Finding { tag_offset: none, cases: [(none, :stated(value))] }
+}
+
+fn name_of(arrays: Arrays, kind: Int, offset: Int) -> FieldName {
+  is_place = arrays.get(kind) is some((head, _)) and offset >= head
+  FieldName { type_number: u32(kind), offset: u32(offset), is_place }
+}
+
 // The keys are a type and an offset.
 type Findings = Map<(Int, Int), Finding>
 
-fn plain_findings(worlds: [World], arrays: Arrays = Arrays()) -> Findings {
+fn plain_findings(
+  worlds: [World],
+  arrays: Arrays = Arrays(),
+  numbers: [FieldName] = [],
+) -> Findings {
   var findings = Findings()
   for kind in 0..kind_count {
     for offset in 0..max_array_size {
       samples = samples_of(worlds, arrays, kind, offset)
-      if not samples.is_empty() { findings[(kind, offset)] = plain_finding(samples, offset) }
+      if samples.is_empty() { continue }
+      is_stated = numbers.has(name_of(arrays, kind, offset))
+      findings[(kind, offset)] = if is_stated and invalid(samples).first() is some(value) {
+        stated_finding(value)
+      } else {
+        plain_finding(samples, offset)
+      }
     }
   }
 
@@ -166,7 +186,7 @@ fn plain_findings(worlds: [World], arrays: Arrays = Arrays()) -> Findings {
 fn is_ignored(findings: Findings, kind: Int, of: Part, at: Int) -> Bool {
   finding = findings.get((kind, of.first + at)) else return false
   tag = if finding.tag_offset is some(field) { of.words.get(field - of.first) } else { none }
-  finding.cases.any(case => case.0 == tag and case.1 is :data(_))
+  finding.cases.any(case => case.0 == tag and case.1 is :data(_) | :stated(_))
 }
 
 fn plain_trace(world: World, findings: Findings, arrays: Arrays = Arrays()) -> List<Bool> {
@@ -249,6 +269,16 @@ fn random_arrays(seed: Int) -> Arrays {
   arrays
 }
 
+// Some are repeated, and some name no row.
+fn random_names(seed: Int, arrays: Arrays = Arrays()) -> List<FieldName> {
+  var rng = random.new(seed + 2)
+  List.filled_by(rng.below(40), _ => {
+    offset = rng.below(if rng.chance(0.7) { max_size } else { max_array_size + 2 })
+    name = name_of(arrays, rng.below(kind_count + 1), offset)
+    if rng.chance(0.2) { FieldName { ..name, is_place: not name.is_place } } else { name }
+  })
+}
+
 fn plan_of(arrays: Arrays) -> Plan {
   var plan = Plan {}
   for kind, (head, size) in arrays {
@@ -283,6 +313,7 @@ fn as_plain(verdict: Verdict) -> Plain {
 fn as_finding(class: Class) -> Finding {
   match class {
     :untagged(verdict) => Finding { tag_offset: none, cases: [(none, as_plain(verdict))] }
+    :stated(witness) => stated_finding(witness.value)
     :tagged(split, _) => Finding {
       tag_offset: split.tag_offset,
       cases: split.cases.map(case => (some(Int(case.tag)), as_plain(case.verdict))),
@@ -299,11 +330,33 @@ fn as_findings(learned: Layouts) -> Findings {
   findings
 }
 
-fn expect_fast_matches(worlds: [World], plan: Plan, arrays: Arrays) {
+// The statements that are left out have to be just those that have no stated row.
+fn expect_stating_gives(
+  findings: Findings,
+  edit learned: Layouts,
+  arrays: Arrays,
+  numbers: [FieldName],
+) {
+  left_out = stated.apply(edit learned, numbers)
+  expect as_findings(learned) == findings
+
+  var unused = List<FieldName>()
+  for name in numbers {
+    is_used = findings.any((key, finding) => {
+      name_of(arrays, key.0, key.1) == name and finding.cases[0].1 is :stated(_)
+    })
+
+    if not is_used { unused.push_unique(name) }
+  }
+
+  expect left_out.map(it => it.name) == unused
+}
+
+fn expect_fast_matches(worlds: [World], plan: Plan, arrays: Arrays, numbers: [FieldName] = []) {
   var (digests, counts) = game_of(worlds).digested().finish()
-  learned = layouts.learn(digests, counts, plan)
-  findings = as_findings(learned)
-  expect findings == plain_findings(worlds, arrays)
+  var learned = layouts.learn(digests, counts, plan)
+  findings = plain_findings(worlds, arrays, numbers)
+  expect_stating_gives(findings, edit learned, arrays, numbers)
 
   for i, world in worlds {
     cautious = plain_trace(world, Findings())
@@ -319,11 +372,11 @@ fn expect_fast_matches(worlds: [World], plan: Plan, arrays: Arrays) {
   }
 }
 
-fn expect_plain_matches(worlds: [World], plan: Plan, arrays: Arrays) {
+fn expect_plain_matches(worlds: [World], plan: Plan, arrays: Arrays, numbers: [FieldName] = []) {
   heaps = game_of(worlds).heaps()
-  learned = plain_layouts.learn(heaps, plan)
-  findings = as_findings(learned)
-  expect findings == plain_findings(worlds, arrays)
+  var learned = plain_layouts.learn(heaps, plan)
+  findings = plain_findings(worlds, arrays, numbers)
+  expect_stating_gives(findings, edit learned, arrays, numbers)
 
   for i, world in worlds {
     cautious = plain_trace(world, Findings())
@@ -360,6 +413,29 @@ test "they do when the arrays are guessed, too" (seed: u32, step: u8) {
 
   expect_fast_matches(worlds, Plan { guesses: true }, guessed_arrays(worlds))
   expect_plain_matches(worlds, Plan { guesses: true }, guessed_arrays(worlds))
+}
+
+test "they do when some fields are stated to be data" (seed: u32, has_arrays: Bool) {
+  worlds = random_worlds(seed, if has_arrays { max_array_size } else { max_size })
+  arrays = if has_arrays { random_arrays(seed) } else { Arrays() }
+  expect_fast_matches(worlds, plan_of(arrays), arrays, random_names(seed, arrays))
+  expect_plain_matches(worlds, plan_of(arrays), arrays, random_names(seed, arrays))
+}
+
+test "the random statements name tagged fields and tags, and free more blocks" {
+  var tagged = 0, tags = 0, with_garbage = 0
+  for seed in 0..100 {
+    worlds = random_worlds(seed)
+    (before, after) = (plain_findings(worlds), plain_findings(worlds, Arrays(), random_names(seed)))
+    tagged += before.count((key, it) => it.tag_offset != after[key].tag_offset)
+    tags += after.count((key, it) => {
+      it.tag_offset is some(at) and after[(key.0, at)].cases[0].1 is :stated(_)
+    })
+
+    with_garbage += worlds.count(world => plain_trace(world, before) != plain_trace(world, after))
+  }
+
+  expect tagged >= 5 and tags >= 5 and with_garbage >= 5
 }
 
 test "the random heaps have tags on both sides, and extra garbage" {

@@ -55,6 +55,10 @@ fn run_text(sources: Sources, run: Run) -> List<u8> {
     write_tally(field.tally, width, edit out)
     match field.class {
       :untagged(verdict) => write_verdict(sources, verdict, is_place, edit out)
+      :stated(witness) => {
+        write_witness(sources, "data, as stated: ", witness, is_place, edit out)
+        out.push('\n')
+      }
       :tagged(split, _) => {
         out.extend("tagged: depends on word {split.tag_offset}{if is_place { "+" } else { "" }}\n")
         for case in split.cases {

@@ -33,6 +33,7 @@ pub fn is_data(layouts: Layouts, heap: Heap, block: Block, offset: Size) -> Bool
   field = layout.fields.get(first) else return false
   match field.class {
     :untagged(verdict) => verdict is :data(_)
+    :stated(_) => true
     :tagged(split, _) => {
       tag_offset = offset - first + split.tag_offset
       if tag_offset >= block.size { return false }
@@ -155,7 +156,7 @@ pub spec fn is_called_data(layouts: Layouts, heap: Heap, block: Block, offset: I
   layout = layouts.get(block.type_number) else return false
   first = layout.form.field_of(offset)
   field = layout.fields.get(first) else return false
-  field.class is :untagged(:data(_))
+  field.class is :untagged(:data(_)) | :stated(_)
     or (field.class is :tagged(split, _)
       and offset - first + split.tag_offset < block.size
       and any case in split.cases {
@@ -186,7 +187,8 @@ spec fn is_class_justified(
   class: Class,
 ) -> Bool {
   match class {
-    :untagged(:data(witness)) => was_seen(heaps, type_number, form, offset, witness)
+    :untagged(:data(witness)) | :stated(witness) =>
+      was_seen(heaps, type_number, form, offset, witness)
     :untagged(_) => true
     :tagged(split, _) => tags.is_justified(heaps, type_number, form, offset, split)
   }

@@ -33,6 +33,10 @@ pub fn write_layout<E>(sources: Sources, layout: Layout, add: fn([u8]) fails E) 
     match field.class {
       :untagged(verdict) =>
         add(tally_row(width, label, field.tally, verdict_text(sources, verdict, is_place)))
+      :stated(witness) => {
+        finding = "data, as stated: {witness_text(sources, witness, is_place)}"
+        add(tally_row(width, label, field.tally, finding))
+      }
       :tagged(split, _) => {
         add(
           tally_row(width, label, field.tally, "tagged: depends on word {split.tag_offset}{plus}")

@@ -1,7 +1,7 @@
 part of graph
 
 spec fn is_always_data(layouts: Layouts, type_number: u32, offset: Int) -> Bool {
-  class_of(layouts, type_number, offset) is some(:untagged(:data(_)))
+  class_of(layouts, type_number, offset) is some(:untagged(:data(_)) | :stated(_))
 }
 
 // Whether the rule says just what the layouts do of the type's fields before `end`.
