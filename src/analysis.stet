@@ -7,6 +7,7 @@ import ./garbage { Extra, is_listing }
 import ./graph { Graph, Rules }
 import ./layouts
 import ./report
+import ./stated { FieldName, LeftOut }
 import ./tracing { Traces }
 
 // Traces one snapshot twice, and lists at most `most_listed` blocks of its extra garbage.
@@ -29,18 +30,23 @@ fn sift(
   (traces, listed)
 }
 
-// Writes the layouts, and then what each snapshot's traces found.
+// Warns of the `data_fields` that it can't use. Then it writes the layouts, and what each
+// snapshot's traces found.
 pub fn write_report<E>(
   edit digests: [Digest],
   counts: Counts,
   plan: Plan,
+  data_fields: [FieldName],
   names: [Text],
   most_listed: Size,
+  warn: fn(LeftOut),
   add: fn([u8]) fails E,
 ) {
   proved require are_true(digests, counts)
 
-  learned = layouts.learn(digests, counts, plan)
+  var learned = layouts.learn(digests, counts, plan)
+  for left_out in stated.apply(edit learned, data_fields) { warn(left_out) }
+
   report.write_layouts(
     report.Sources { names, digests, shapes: proof_only(counts.shapes.list) },
     learned,

@@ -1,3 +1,4 @@
+import random
 import ./forms { Plan }
 import ./games { Game }
 import ./machine { Machine }
@@ -7,14 +8,31 @@ import ./plain/tracing as plain_tracing
 import ./roster
 import ./shapes
 
-fn expect_plain_report(game: Game, most_listed: Size, plan: Plan = Plan {}) {
+fn expect_plain_report(
+  game: Game,
+  most_listed: Size,
+  plan: Plan = Plan {},
+  data_fields: [FieldName] = [],
+) {
   names = List.filled_by(game.texts.size, i => "{i}.heap")
-  var written = List<u8>(), wanted = List<u8>()
+  var written = List<u8>(), wanted = List<u8>(), left_out = List<LeftOut>()
   var (digests, counts) = game.digested().finish()
-  write_report(edit digests, counts, plan, names, most_listed, piece => written.extend(piece))
+  write_report(
+    edit digests,
+    counts,
+    plan,
+    data_fields,
+    names,
+    most_listed,
+    it => left_out.push(it),
+    piece => written.extend(piece),
+  )
 
   heaps = game.heaps()
-  learned = plain_layouts.learn(heaps, plan)
+  var learned = plain_layouts.learn(heaps, plan)
+  wanted_left_out = stated.apply(edit learned, data_fields)
+  expect left_out == wanted_left_out
+
   for _, layout in learned {
     plain_report.write_layout(
       plain_report.Sources { names, heaps },
@@ -44,6 +62,21 @@ test "the report is the same when arrays' heads are dropped" (seed: u32) {
 test "the report is the same when some types are taken for arrays" (seed: u32) {
   game = games.planned_game(seed)
   expect_plain_report(game, 1 << 30, game.plan)
+}
+
+test "the report is the same when some fields are stated to be data" (seed: u32) {
+  game = games.planned_game(seed)
+  var rng = random.new(seed), data_fields = List<FieldName>()
+  for type_number, layout in plain_layouts.learn(game.heaps(), game.plan) {
+    for offset in 0..=layout.fields.size {
+      is_place = layout.form.is_place(offset)
+      if rng.chance(0.3) {
+        data_fields.push(FieldName { type_number, offset: u32(offset), is_place })
+      }
+    }
+  }
+
+  expect_plain_report(game, 1 << 30, game.plan, data_fields)
 }
 
 test "the games with long arrays do have heads, and tags after them" {

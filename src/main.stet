@@ -14,6 +14,7 @@ import ./loading { Loaded }
 import ./machine { Machine, Span }
 import ./report
 import ./segment { Segment }
+import ./stated { FieldName, LeftOut }
 
 const usually_listed = 10
 
@@ -26,11 +27,15 @@ data Options {
   // says that it's no array
   array: Statements,
   guess_arrays: Bool,  // take any other type with three or more lengths for an array
+  data: List<FieldName>,  // this field is a plain number (WORD is its row's label, such as 3 or 2+)
   all: Bool,  // list every block of extra garbage, and not just the first 10 in each snapshot
 }
 
 Options is cli.Cli {
-  snapshots as "SNAPSHOT", null as "--null VALUE", array as "--array TYPE:HEAD:SIZE"
+  snapshots as "SNAPSHOT",
+  null as "--null VALUE",
+  array as "--array TYPE:HEAD:SIZE",
+  data as "--data TYPE:WORD"
 }
 
 type Files = List<cli.File> where it.size > 0
@@ -50,9 +55,13 @@ fn load(file: cli.File, take spare: List<Segment>) -> Loaded {
   }
 }
 
+fn warn(left_out: LeftOut) {
+  io.print_error("heapsift: --data {left_out.name} is left out: {left_out.obstacle.reason}")
+}
+
 fn main() -> u8 {
   // If any snapshot is refused, nothing is learned or reported.
-  claim before analysis.write_report(_, _, _, _, _, _) {
+  claim before analysis.write_report(_, _, _, _, _, _, _, _) {
     load never failed and loading.load never failed
   }
 
@@ -75,7 +84,16 @@ fn main() -> u8 {
   plan = Plan.of(options.array, options.guess_arrays)
   var (digests, counts) = digester.finish()
   io.with_stdout(
-    add => analysis.write_report(edit digests, counts, plan, names, most_listed, add)
+    add => analysis.write_report(
+      edit digests,
+      counts,
+      plan,
+      options.data,
+      names,
+      most_listed,
+      warn,
+      add,
+    )
   ) catch e {
     return io.report(3, "heapsift: the report is incomplete: {e}")
   }

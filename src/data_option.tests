@@ -1,0 +1,289 @@
+// These tests run the real main with `--data`.
+import server/scenarios { CommandResult, run_command, write_file }
+import ./main
+
+// The snapshot is a.heap.
+fn with_snapshot(text: Str, scene: fn()) {
+  scenarios.run(main.main, autostart: false, () => {
+    write_file("a.heap", text)
+    scene()
+  })
+}
+
+fn report_of(arguments: Str) -> Text {
+  run = run_command(arguments)
+  expect run.exit_code == 0 and run.stderr == ""
+  run.stdout
+}
+
+const coordinates = """
+  roots 0x1000
+  0x1000 1: 0x1010 0x2002
+  0x1010 1: 0x1020 0x2011
+  0x1020 1: 0 0x9000
+  0x2000 2: 0x2020
+  0x2010 2: 0
+  0x2020 2: 0
+  end
+
+  """
+
+const coordinates_report = """
+  Type 1: 3 instances of 2 words
+      word    null   start  middle invalid  finding
+         0       1       2       0       0  link
+         1       0       0       2       1  data, as stated: 0x9000 can't be a link (block 0x1020 of a.heap)
+
+  Type 2: 3 instances of 1 word
+      word    null   start  middle invalid  finding
+         0       2       1       0       0  link
+
+  Snapshot a.heap: 6 blocks (9 words), 1 root
+    cautious trace: keeps 6 blocks (9 words), frees 0 blocks (0 words)
+    refined trace:  keeps 3 blocks (6 words), frees 3 blocks (3 words)
+    extra garbage:  3 blocks (3 words)
+      type 2: 3 blocks (3 words)
+      block 0x2000 (type 2) was held by 0x2002, in word 1 of block 0x1000 (type 1)
+      block 0x2010 (type 2) was held by 0x2011, in word 1 of block 0x1010 (type 1)
+      block 0x2020 (type 2) was held by other extra garbage
+
+  """
+
+const unions = """
+  roots 0x1000 0x1010 0x1020 0x1030
+  0x1000 1: 1 7
+  0x1010 1: 2 0x2000
+  0x1020 1: 1 9
+  0x1030 1: 2 0x2010
+  0x2000 2: 0
+  0x2010 2: 0
+  end
+
+  """
+
+const pairs = """
+  roots 0x1000
+  0x1000 1: 0x1100 0x2001 0x2010 0x2022 0 0x9000 0
+  0x1100 1: 0x1200 0x2031 0 0x2002 0x2010
+  0x1200 1: 0 0x2033 0
+  0x2000 2: 0
+  0x2010 2: 0
+  0x2020 2: 0
+  0x2030 2: 0
+  end
+
+  """
+
+test "a doubtful field that's stated no longer keeps garbage alive" with scenarios {
+  with_snapshot(coordinates, () => { expect report_of("--data 1:1 a.heap") == coordinates_report })
+}
+
+test "a tagged field that's stated has no cases" with scenarios {
+  with_snapshot(unions, () => {
+    expect report_of("--data 1:1 a.heap") == """
+      Type 1: 4 instances of 2 words
+          word    null   start  middle invalid  finding
+             0       0       0       0       4  data: 0x1 can't be a link (block 0x1000 of a.heap)
+             1       0       2       0       2  data, as stated: 0x7 can't be a link (block 0x1000 of a.heap)
+
+      Type 2: 2 instances of 1 word
+          word    null   start  middle invalid  finding
+             0       2       0       0       0  doubtful: always null
+
+      Snapshot a.heap: 6 blocks (10 words), 4 roots
+        cautious trace: keeps 6 blocks (10 words), frees 0 blocks (0 words)
+        refined trace:  keeps 4 blocks (8 words), frees 2 blocks (2 words)
+        extra garbage:  2 blocks (2 words)
+          type 2: 2 blocks (2 words)
+          block 0x2000 (type 2) was held by 0x2000, in word 1 of block 0x1010 (type 1)
+          block 0x2010 (type 2) was held by 0x2010, in word 1 of block 0x1030 (type 1)
+
+      """
+  })
+}
+
+test "a field that was data already is shown as stated, and is still a tag" with scenarios {
+  with_snapshot(unions, () => {
+    expect report_of("--data 1:0 a.heap") == """
+      Type 1: 4 instances of 2 words
+          word    null   start  middle invalid  finding
+             0       0       0       0       4  data, as stated: 0x1 can't be a link (block 0x1000 of a.heap)
+             1       0       2       0       2  tagged: depends on word 0
+                     0       0       0       2    if 0x1, data: 0x7 can't be a link (block 0x1000 of a.heap)
+                     0       2       0       0    if 0x2, link
+
+      Type 2: 2 instances of 1 word
+          word    null   start  middle invalid  finding
+             0       2       0       0       0  doubtful: always null
+
+      Snapshot a.heap: 6 blocks (10 words), 4 roots
+        cautious trace: keeps 6 blocks (10 words), frees 0 blocks (0 words)
+        refined trace:  keeps 6 blocks (10 words), frees 0 blocks (0 words)
+        extra garbage:  0 blocks (0 words)
+
+      """
+  })
+}
+
+test "a place in a guessed array's elements can be stated" with scenarios {
+  with_snapshot(pairs, () => {
+    expect report_of("--guess-arrays --data 1:3+ a.heap") == """
+      Type 1: 3 instances of 3 to 7 words, guessed array 1:3:2
+          word    null   start  middle invalid  finding
+             0       1       2       0       0  link
+             1       0       0       3       0  doubtful: always valid, but often not a block's start
+             2       2       1       0       0  link
+            3+       0       0       2       1  data, as stated: 0x9000 can't be a link (word 5 of block 0x1000 of a.heap)
+            4+       2       1       0       0  link
+
+      Type 2: 4 instances of 1 word
+          word    null   start  middle invalid  finding
+             0       4       0       0       0  doubtful: always null
+
+      Snapshot a.heap: 7 blocks (19 words), 1 root
+        cautious trace: keeps 7 blocks (19 words), frees 0 blocks (0 words)
+        refined trace:  keeps 6 blocks (18 words), frees 1 block (1 word)
+        extra garbage:  1 block (1 word)
+          type 2: 1 block (1 word)
+          block 0x2020 (type 2) was held by 0x2022, in word 3 of block 0x1000 (type 1)
+
+      """
+  })
+}
+
+test "saying it twice is harmless, and the other options still say what's invalid" with scenarios {
+  first = """
+    roots 0x1000
+    0x1000 10: 0x2000
+    0x1010 10: 0x2010
+    0x2000 2: 0
+    0x2010 2: 0
+    end
+
+    """
+  with_snapshot(first, () => {
+    write_file(
+      "b.heap",
+      """
+        roots 0x1000 0x1010 0x1020
+        0x1020 10: 0x2000
+        0x1010 10: 0x2001
+        0x1000 10: 0xffffffff
+        0x2000 2: 0
+        end
+
+        """,
+    )
+    expect report_of("--starts-only --null 0xffffffff --data 0xa:0x0 --data 10:0 a.heap b.heap")
+      == """
+        Type 2: 3 instances of 1 word
+            word    null   start  middle invalid  finding
+               0       3       0       0       0  doubtful: always null
+
+        Type 10: 5 instances of 1 word
+            word    null   start  middle invalid  finding
+               0       1       3       0       1  data, as stated: 0x2001 can't be a link (block 0x1010 of b.heap)
+
+        Snapshot a.heap: 4 blocks (4 words), 1 root
+          cautious trace: keeps 2 blocks (2 words), frees 2 blocks (2 words)
+          refined trace:  keeps 1 block (1 word), frees 3 blocks (3 words)
+          extra garbage:  1 block (1 word)
+            type 2: 1 block (1 word)
+            block 0x2000 (type 2) was held by 0x2000, in word 0 of block 0x1000 (type 10)
+
+        Snapshot b.heap: 4 blocks (4 words), 3 roots
+          cautious trace: keeps 4 blocks (4 words), frees 0 blocks (0 words)
+          refined trace:  keeps 3 blocks (3 words), frees 1 block (1 word)
+          extra garbage:  1 block (1 word)
+            type 2: 1 block (1 word)
+            block 0x2000 (type 2) was held by 0x2000, in word 0 of block 0x1020 (type 10)
+
+        """
+  })
+}
+
+test "a statement with no row is left out, and the others are used" with scenarios {
+  with_snapshot(coordinates, () => {
+    run = run_command("--data 0x63:0 --data 1:2 --data 1:1 a.heap")
+    expect run.exit_code == 0 and run.stdout == coordinates_report
+    expect run.stderr == """
+      heapsift: --data 99:0 is left out: no snapshot has that type
+      heapsift: --data 1:2 is left out: that type has no row with that label
+
+      """
+  })
+}
+
+test "a place is only named by its label" with scenarios {
+  with_snapshot(pairs, () => {
+    run = run_command("--array 1:1:2 --data 1:1 --data 1:3+ a.heap")
+    expect run.exit_code == 0
+    expect run.stderr == """
+      heapsift: --data 1:1 is left out: that type has no row with that label
+      heapsift: --data 1:3+ is left out: that type has no row with that label
+
+      """
+    expect run.stdout == """
+      Type 1: 3 instances of 3 to 7 words, array 1:1:2
+          word    null   start  middle invalid  finding
+             0       1       2       0       0  link
+            1+       0       0       5       1  doubtful: often valid, but 0x9000 can't be a link (word 5 of block 0x1000 of a.heap)
+            2+       4       2       0       0  link
+
+      Type 2: 4 instances of 1 word
+          word    null   start  middle invalid  finding
+             0       4       0       0       0  doubtful: always null
+
+      Snapshot a.heap: 7 blocks (19 words), 1 root
+        cautious trace: keeps 7 blocks (19 words), frees 0 blocks (0 words)
+        refined trace:  keeps 7 blocks (19 words), frees 0 blocks (0 words)
+        extra garbage:  0 blocks (0 words)
+
+      """
+  })
+}
+
+test "a statement that's left out gets one line, however often it's given" with scenarios {
+  with_snapshot(coordinates, () => {
+    expect run_command("--data 1:1+ --data 0x1:01+ --data 1:1 --data 1:1+ a.heap")
+      == CommandResult {
+        stdout: coordinates_report,
+        stderr: "heapsift: --data 1:1+ is left out: that type has no row with that label\n",
+      }
+  })
+}
+
+test "a field with no invalid value is never called data" with scenarios {
+  with_snapshot(pairs, () => {
+    name = each("1:0", "1:1", "1:4+", "2:0")
+    reason = "none of its values is invalid, and data has to show one that can't be a link"
+    expect run_command("--guess-arrays --data {name} a.heap") == CommandResult {
+      stdout: report_of("--guess-arrays a.heap"),
+      stderr: "heapsift: --data {name} is left out: {reason}\n",
+    }
+  })
+}
+
+test "a tagged field that's stated shows its first invalid value, even if no case did"
+    with scenarios {
+  with_snapshot("8 1: 5\n16 1: 6 2\n24 1: 7 2\n32 1: 8 1\nend", () => {
+    expect report_of("a.heap").contains("if 0x2, data: 0x6 can't")
+    expect report_of("--data 1:0 a.heap")
+      .contains("data, as stated: 0x5 can't be a link (block 0x8 of a.heap)")
+  })
+}
+
+test "nothing is said of the statements if a snapshot is refused" with scenarios {
+  with_snapshot(coordinates, () => {
+    expect run_command("--data 9:9 a.heap missing")
+      == CommandResult { exit_code: 1, stderr: "heapsift: missing: no such file or folder\n" }
+  })
+}
+
+test "a wrong --data is refused by name, before any snapshot is read" with scenarios {
+  with_snapshot(coordinates, () => {
+    wrong = each("1:+", "1", "-1:0", "1:1:2", "1:4294967296")
+    run = run_command(each("--data {wrong} a.heap", "--data {wrong} missing", "a.heap --data"))
+    expect run.exit_code == 2 and run.stdout == "" and run.stderr.contains("--data")
+  })
+}
