@@ -45,7 +45,9 @@ pub fn write_report<E>(
   proved require are_true(digests, counts)
 
   var learned = layouts.learn(digests, counts, plan)
+  spec inferred = learned
   for left_out in stated.apply(edit learned, data_fields) { warn(left_out) }
+  proof stated.statements_are_justified(counts.memories, inferred, data_fields, learned)
 
   report.write_layouts(
     report.Sources { names, digests, shapes: proof_only(counts.shapes.list) },

@@ -95,12 +95,10 @@ pub spec fn Class.is_justified(
   form: Form,
   field: Int,
 ) -> Bool {
-  match self {
-    :untagged(:data(witness)) | :stated(witness) =>
-      was_seen_in(memories, type_number, form, field, witness)
-    :untagged(_) => true
-    :tagged(split, _) => split.is_justified(memories, type_number, form, field)
-  }
+  // Whatever the class, a statement could make data of it with this value.
+  (if @first_invalid() is some(witness) {
+    was_seen_in(memories, type_number, form, field, witness)
+  }) and if self is :tagged(split, _) { split.is_justified(memories, type_number, form, field) }
 }
 
 // A data case's value was seen with that case's tag, in the word before or the word after, which is

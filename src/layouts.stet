@@ -36,6 +36,11 @@ pub fn learn(digests: [Digest], counts: Counts, plan: Plan = Plan {}) -> Layouts
   // Whatever is called data comes with a value that was seen there, and can't be a valid link.
   claim are_justified(counts.memories, result)
 
+  // Only `--data` makes a field stated, and so excuses it from being mostly invalid.
+  claim every _, layout in result {
+    every field in layout.fields { field.class is not :stated(_) }
+  }
+
   // A type is only an array if the user said so, or asked for a guess and didn't name it.
   claim every type_number, layout in result { plan.allows(type_number, layout.form) }
 
@@ -108,6 +113,7 @@ fn learn_layout(
 
   claim result.type_number == type_number and result.is_justified(counts.memories)
   claim plan.allows(type_number, result.form)
+  claim every field in result.fields { field.class is not :stated(_) }
 
   lengths =
     counted.map(shape => counts.shapes.list[shape].size) + instances.map(it => u32(it.size()))
@@ -208,6 +214,7 @@ fn Population.classify(self, field: Size, evidence: Evidence) -> Class {
       and meaning.was_seen_in(@counts.memories, @type_number, @form, field, it))
   claim result.is_justified(@counts.memories, @type_number, @form, field)
   claim if result is :untagged(:data(_)) { evidence.tally.is_mostly_invalid() }
+  claim result is not :stated(_)
 
   untagged = Class.untagged(evidence.verdict())
   if evidence.tally.invalid() == 0 or not evidence.tally.could_show_links() { return untagged }

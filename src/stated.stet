@@ -3,8 +3,12 @@
 // This comes after the layouts have been learned, so a statement can't sway any count, or any
 // choice of a tag.
 
+import ./bits { is_set }
 import ./dump
-import ./findings { Layouts }
+import ./findings { Layout, Layouts, are_justified, is_called_data }
+import ./liveness
+import ./meaning { Memory }
+import ./tracing { Traces }
 
 // What one `--data` names: a type, and the label of one of its rows.
 pub data FieldName { type_number: u32, offset: u32, is_place: Bool = false }
@@ -36,15 +40,24 @@ pub data LeftOut { name: FieldName, obstacle: Obstacle }
 
 // Returns the statements that couldn't be used, once each.
 pub fn apply(edit layouts: Layouts, names: [FieldName]) -> List<LeftOut> {
-  var left_out = List<LeftOut>()
-  for name in Set.of(names) {
-    take_for_data(edit layouts, name) catch obstacle { left_out.push(LeftOut { name, obstacle }) }
+  claim are_restated(old layouts, names, layouts)
+
+  var left_out = Set<LeftOut>()
+  for i, name in names {
+    invariant are_restated(old layouts, names[..i], layouts)
+
+    spec so_far = layouts
+    take_for_data(edit layouts, name) catch obstacle { left_out.add(LeftOut { name, obstacle }) }
+    proof statements_add_up(old layouts, names[..i], so_far, [name], layouts)
+    prove names[..i + 1] == names[..i] + [name]
   }
 
-  left_out
+  left_out.keys()
 }
 
 fn take_for_data(edit layouts: Layouts, name: FieldName) {
+  claim are_restated(old layouts, [name], layouts)
+
   edit layout = layouts.get(name.type_number) else fail Obstacle.no_type
   if layout.form.is_place(name.offset) != name.is_place { fail Obstacle.no_row }
   edit field = layout.fields.get(name.offset) else fail Obstacle.no_row
@@ -52,4 +65,101 @@ fn take_for_data(edit layouts: Layouts, name: FieldName) {
   // Even the user's word doesn't make a field data without a value to show for it.
   witness = field.class.first_invalid() else fail Obstacle.no_invalid_value
   field.class = :stated(witness)
+}
+
+// Whether each named field that has an invalid value is now stated, and nothing else has changed:
+// no other field's finding, and no field's counts.
+pub spec fn are_restated(before: Layouts, names: [FieldName], after: Layouts) -> Bool {
+  every number: u32 {
+    after.has(number) == before.has(number)
+      and if before.has(number) { is_restated(before[number], names, number, after[number]) }
+  }
+}
+
+spec fn is_restated(before: Layout, names: [FieldName], type_number: u32, after: Layout) -> Bool {
+  after == Layout { ..before, fields: after.fields }
+    and after.fields.size == before.fields.size
+    and every offset, was in before.fields {
+      now = after.fields[offset]
+      is_place = before.form is :array(it) and offset >= it.head
+      is_named = any name in names {
+        name.type_number == type_number and name.offset == offset and name.is_place == is_place
+      }
+
+      now.tally == was.tally
+        and if is_named and was.class.first_invalid() is some(witness) {
+          now.class == :stated(witness)
+        } else {
+          now.class == was.class
+        }
+    }
+}
+
+proof fn statements_add_up(
+  before: Layouts,
+  earlier: [FieldName],
+  between: Layouts,
+  later: [FieldName],
+  after: Layouts,
+) {
+  require are_restated(before, earlier, between), are_restated(between, later, after)
+  claim are_restated(before, earlier + later, after)
+}
+
+// A stated field, too, comes with a value that was seen there, and can't be a valid link.
+pub proof fn statements_are_justified(
+  memories: [Memory],
+  before: Layouts,
+  names: [FieldName],
+  after: Layouts,
+) {
+  require are_justified(memories, before), are_restated(before, names, after)
+  claim are_justified(memories, after)
+}
+
+// What came of one list of statements, in one snapshot.
+pub spec data Outcome { names: List<FieldName>, layouts: Layouts, traces: Traces }
+
+spec fn Outcome.is_of(self, memory: Memory, learned: Layouts) -> Bool {
+  are_restated(learned, @names, @layouts) and @traces.are_of(memory, @layouts)
+}
+
+// Adding statements never makes the refined trace keep more, and never changes the cautious trace.
+pub proof fn more_statements_keep_no_more(
+  memory: Memory,
+  learned: Layouts,
+  fewer: Outcome,
+  more: Outcome,
+  block: Int,
+) {
+  require fewer.is_of(memory, learned), more.is_of(memory, learned)
+  require memory.objects.size <= dump.max_words
+  require every name in fewer.names { more.names.has(name) }
+
+  claim if is_set(more.traces.refined, block) { is_set(fewer.traces.refined, block) }
+  claim is_set(more.traces.cautious, block) == is_set(fewer.traces.cautious, block)
+
+  // What was called data still is. So the blocks that were kept are still enough, and a trace keeps
+  // no more than it needs.
+  prove every object in memory.objects {
+    every offset in 0..object.words.size {
+      if is_called_data(fewer.layouts, object, offset) {
+        is_called_data(more.layouts, object, offset)
+      }
+    }
+  }
+
+  prove liveness.is_closed(memory, more.layouts, fewer.traces.refined)
+
+  if is_set(more.traces.refined, block) {
+    liveness.needed_is_kept(memory, more.layouts, fewer.traces.refined, block)
+  }
+
+  if is_set(more.traces.cautious, block) {
+    liveness.needed_is_kept(memory, Layouts(), fewer.traces.cautious, block)
+  }
+
+  if is_set(fewer.traces.cautious, block) {
+    liveness.needed_is_kept(memory, Layouts(), more.traces.cautious, block)
+  }
 }
