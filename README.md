@@ -31,6 +31,7 @@ Here is part of [what that prints](examples/report.txt):
 | `--null VALUE` | A link may also hold this value, or any in `LOW-HIGH`, without pointing into the heap. Use it for a marker such as `0xffffffff`, or for ROM, or those links will look like data. It can be repeated. |
 | `--array TYPE:HEAD:SIZE` | Blocks of this type have HEAD ordinary words, and then elements of SIZE words each. The numbers are written as in snapshots, and SIZE can't be 0. It can be given once for each type, and a type that no snapshot has is passed over. |
 | `--guess-arrays` | Take any other type for an array if it has three or more lengths. [The guess can be wrong.](#when-the-guess-goes-wrong) `--array TYPE:none` exempts a type. |
+| `--data TYPE:WORD` | This field is a plain number. WORD is its row's label, such as `3` or `2+`, and the numbers are written as in snapshots. It can be repeated. [A mistake can list live blocks as garbage.](#saying-that-a-field-is-a-number) |
 | `--all` | List all the extra garbage, and not just ten blocks for each snapshot. |
 
 It exits with 1 for a snapshot that's unreadable or malformed, 2 for a wrong command line, and 3 if
@@ -104,6 +105,28 @@ The guess can also compare too little. HEAD is too long if no array is empty, SI
 arrays grow by several elements at a time, and an array with only one or two lengths is missed. Those
 words are judged on fewer values, with the same risk as without the option.
 
+## Saying that a field is a number
+
+Coordinates and tile numbers often land in the heap, so they're doubtful, and keep garbage alive. With
+`--data 1:1`, word 1 of type 1 is taken for data, and the refined trace passes over it:
+
+           1       0       0       2       1  data, as stated: 0x9000 can't be a link (block 0x1020 of a.heap)
+
+The row keeps its counts, and no other field's row changes. If the field was tagged, it no longer has
+cases. It can still be its neighbor's tag.
+
+**A mistaken statement can list live blocks as extra garbage.** One invalid value is all that it needs,
+and a real link may well have a stale one. Stating a tagged field gives up its link cases too.
+
+One list of statements can serve for all of a game's snapshots. A statement is left out if the report
+has no row with that type and label, or if the field has no invalid value, since nothing is called data
+without one to show. The report goes ahead, with exit 0, and standard error gets a line:
+
+    heapsift: --data 99:0 is left out: no snapshot has that type
+
+A guessed array's labels depend on the snapshots, so the same label may name other words in another
+set. Keep an `--array` in the list for each array that it names.
+
 ## How it's fast
 
 Snapshots are taken one at a time, each on all cores, and only a digest of each is kept.
@@ -113,7 +136,7 @@ Snapshots are taken one at a time, each on all cores, and only a digest of each 
 | Read | loading, piece, numbers | A file is read in pieces, and its numbers are converted sixteen at a time. Lines near a comment or odd spacing go to the plain parser, at about a third of the speed. |
 | Look up | index, cells, lookup | One read of a table gives an address's block. |
 | Count | shapes, census, rows, heads | The fields and possible tags of common blocks are counted at once, and their words are dropped. Rare blocks and the far ends of arrays are kept (whole). |
-| Learn | forms, layouts | The counts and the kept blocks are added up. An array's elements are only pooled here, so a guess needs no second reading. |
+| Learn | forms, layouts, stated | The counts and the kept blocks are added up. An array's elements are only pooled here, so a guess needs no second reading. Each `--data` then changes one row. |
 | Trace | graph, tracing, garbage | The cautious trace carries on from the refined one, and both sweep the heap in order of address. |
 
 Other heaps take more memory: about 150 bytes for each word of a type's longest instance, 400 for each
@@ -129,8 +152,8 @@ there too. To time a change:
 ## What's proved
 
 These hold of the code that the command runs, for any snapshots and any number of cores. They're
-stated in the plain terms of src/meaning.stet, src/liveness.stet, the top of src/forms.stet and the end
-of src/findings.stet. The lemmas are in src/proofs.
+stated in the plain terms of src/meaning.stet, src/liveness.stet, the top of src/forms.stet and the ends
+of src/findings.stet and src/stated.stet. The lemmas are in src/proofs.
 
 | What | The claim is on |
 |-|-|
@@ -138,8 +161,10 @@ of src/findings.stet. The lemmas are in src/proofs.
 | The blocks that they accept are aligned, not empty, within memory, in order and apart. | `Loaded`, `Snapshot` |
 | Once a snapshot has been refused, no report is begun. | `main` |
 | Each word is null, a start, a middle or invalid, and has its target, just as a plain search of the blocks says. Each root has its block in the same way. | `Lookup.resolve`, `digest.targets_of_roots` |
-| Every field that's called data, or case of a tagged field, comes with a value that can't be a valid link, and that a block of that type held in one of that field's words, beside that tag. The tag is in the same head or the same element. | `layouts.learn`, `report.write_layouts` |
-| A field, or a case of a tagged one, is only called data if its counts show more invalid values than ones that lead to a block. | the same |
+| Every field that's called data, even by `--data`, or case of a tagged field, comes with a value that can't be a valid link, and that a block of that type held in one of that field's words, beside that tag. The tag is in the same head or the same element. | `layouts.learn`, `report.write_layouts` |
+| A field, or a case of a tagged one, is only called data if its counts show more invalid values than ones that lead to a block, or if `--data` names it. | the same, and `stated.apply` |
+| A statement changes the finding of no field but its own, and changes no field's counts. | `stated.apply` |
+| Adding statements never makes the refined trace keep more, and never changes the cautious trace. | `stated.more_statements_keep_no_more` |
 | The refined trace passes over a word just when it was called data, in the layouts that were handed to the report. So doubtful fields keep their targets, and so does a tagged field without its tag. | `Graph.of`, `main` |
 | Elements of one type that have the same words have the same ones passed over, wherever they stand. | `findings.equal_elements_are_treated_alike` |
 | An element's word is only passed over if its row, or its tag's case, says data, with an invalid value that's really in that place of an element. | `findings.ignored_words_are_shown_to_be_data` |
@@ -159,7 +184,7 @@ that finish: nothing proves that the analysis can't crash or hang.
 
 Some of the bookkeeping that they rely on is checked on every run, and a slip there would stop the
 command. It checks that each segment was digested once, that a kept block is the one that was asked
-for, and that a tag's values were all counted.
+for, that a tag's values were all counted, and that a tagged field has an invalid value.
 
 ## What's only tested
 
@@ -167,14 +192,17 @@ for, and that a tag's values were all counted.
   malformed or cut-off one is refused with the right reason. The fast reader is compared with the plain
   parser.
 - That a file which is saved again while it's being read isn't mixed with the old one.
-- Each field's counts, the choice of findings and tags, that the value shown is the first invalid one,
-  and the value that's shown for a doubtful field.
+- Each field's counts, the choice of findings and tags, and that the value shown is the first invalid
+  one.
+- That a statement is used whenever its row has an invalid value, and that each other one gets a line
+  on standard error.
 - That every word is counted in exactly one field. That a guess is given all of a type's lengths, and
   picks the largest SIZE that fits them.
 - The totals of blocks and words, the options, and all that's printed.
 - Those are compared with the simple version on random heaps (src/games.tests), some of which fill the
   table of shapes and have targets of three bytes. Both versions' findings and traces are also compared
-  with a slow model (src/model.tests). Both comparisons cover stated and guessed arrays.
+  with a slow model (src/model.tests). Both comparisons cover stated and guessed arrays, and `--data`.
+  The two versions share src/stated.stet, so only the model checks that.
 - That an unrelated neighbor isn't taken for the tag of a few hundred links, of which up to 30% are
   stale, and that a real tag still is (src/stale_links.tests).
 - That the true layouts and live blocks of a simulated game are recovered from five million words, and
@@ -182,5 +210,6 @@ for, and that a tag's values were all counted.
   targets of four bytes (test/wide.py).
 - That millions of words of tag and value pairs give just the true extra garbage, whether the array is
   stated or is guessed from a pipe (test/arrays.py).
+- That hundreds of statements about a million words give just the true extra garbage (test/stated.py).
 - That the time grows in proportion to the snapshots, types, arrays, chains and extra garbage
   (test/growth.py).
