@@ -46,10 +46,7 @@ pub fn apply(edit layouts: Layouts, names: [FieldName]) -> List<LeftOut> {
   for i, name in names {
     invariant are_restated(old layouts, names[..i], layouts)
 
-    spec so_far = layouts
     take_for_data(edit layouts, name) catch obstacle { left_out.add(LeftOut { name, obstacle }) }
-    proof statements_add_up(old layouts, names[..i], so_far, [name], layouts)
-    prove names[..i + 1] == names[..i] + [name]
   }
 
   left_out.keys()
@@ -95,17 +92,6 @@ spec fn is_restated(before: Layout, names: [FieldName], type_number: u32, after:
     }
 }
 
-proof fn statements_add_up(
-  before: Layouts,
-  earlier: [FieldName],
-  between: Layouts,
-  later: [FieldName],
-  after: Layouts,
-) {
-  require are_restated(before, earlier, between), are_restated(between, later, after)
-  claim are_restated(before, earlier + later, after)
-}
-
 // A stated field, too, comes with a value that was seen there, and can't be a valid link.
 pub proof fn statements_are_justified(
   memories: [Memory],
@@ -133,7 +119,6 @@ pub proof fn more_statements_keep_no_more(
   block: Int,
 ) {
   require fewer.is_of(memory, learned), more.is_of(memory, learned)
-  require memory.objects.size <= dump.max_words
   require every name in fewer.names { more.names.has(name) }
 
   claim if is_set(more.traces.refined, block) { is_set(fewer.traces.refined, block) }
@@ -150,16 +135,4 @@ pub proof fn more_statements_keep_no_more(
   }
 
   prove liveness.is_closed(memory, more.layouts, fewer.traces.refined)
-
-  if is_set(more.traces.refined, block) {
-    liveness.needed_is_kept(memory, more.layouts, fewer.traces.refined, block)
-  }
-
-  if is_set(more.traces.cautious, block) {
-    liveness.needed_is_kept(memory, Layouts(), fewer.traces.cautious, block)
-  }
-
-  if is_set(fewer.traces.cautious, block) {
-    liveness.needed_is_kept(memory, Layouts(), more.traces.cautious, block)
-  }
 }
