@@ -95,10 +95,15 @@ pub spec fn Class.is_justified(
   form: Form,
   field: Int,
 ) -> Bool {
-  // Whatever the class, a statement could make data of it with this value.
-  (if @first_invalid() is some(witness) {
-    was_seen_in(memories, type_number, form, field, witness)
-  }) and if self is :tagged(split, _) { split.is_justified(memories, type_number, form, field) }
+  // A statement could make data of any class that has a value. This doesn't ask `first_invalid`,
+  // since a slip there would then excuse the class from the claims.
+  match self {
+    :untagged(:link | :doubtful(:only_null | :few_starts)) => true
+    :untagged(:data(it) | :doubtful(:few_invalid(it) | :many_starts(it))) | :stated(it) =>
+      was_seen_in(memories, type_number, form, field, it)
+    :tagged(split, it) => was_seen_in(memories, type_number, form, field, it)
+      and split.is_justified(memories, type_number, form, field)
+  }
 }
 
 // A data case's value was seen with that case's tag, in the word before or the word after, which is
