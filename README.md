@@ -151,53 +151,57 @@ there too. To time a change:
 
 ## What's proved
 
-These hold of the code that the command runs, for any snapshots and any number of cores. They're
-stated in the plain terms of src/meaning.stet, src/liveness.stet, the top of src/forms.stet and the ends
-of src/findings.stet and src/stated.stet. The lemmas are in src/proofs.
+These hold of the code that the command runs, for any snapshots and any number of cores. **They don't
+say that a finding is right**, so a block that's listed as extra garbage may still be live. Nor do they
+say that any field is ever found to be data.
 
 | What | The claim is on |
 |-|-|
 | No file can crash the fast reader or the plain parser, short of using up memory. | `loading.load`, and all of dump.stet |
-| The blocks that they accept are aligned, not empty, within memory, in order and apart. | `Loaded`, `Snapshot` |
+| The blocks of an accepted snapshot are aligned, not empty, within memory, in order and apart. | `Loaded`, `Snapshot` |
 | Once a snapshot has been refused, no report is begun. | `main` |
-| Each word is null, a start, a middle or invalid, and has its target, just as a plain search of the blocks says. Each root has its block in the same way. | `Lookup.resolve`, `digest.targets_of_roots` |
-| Every field that's called data, even by `--data`, or case of a tagged field, comes with a value that can't be a valid link, and that a block of that type held in one of that field's words, beside that tag. The tag is in the same head or the same element. | `layouts.learn`, `report.write_layouts` |
+| Looking up a word gives what a plain search of the blocks would: whether it's null, a start, a middle or invalid, and which block it points at. Each root's block is right too. | `Lookup.resolve`, `digest.targets_of_roots` |
+| Whatever is called data, even by `--data`, comes with a value that can't be a valid link, and that a block of that type really held in that field. For a tag's case, the value was beside that tag, in the same head or the same element. | `layouts.learn`, `report.write_layouts` |
 | A field, or a case of a tagged one, is only called data if its counts show more invalid values than ones that lead to a block, or if `--data` names it. | the same, and `stated.apply` |
-| A statement changes the finding of no field but its own, and changes no field's counts. | `stated.apply` |
+| A `--data` statement changes the finding of no field but its own, and changes no field's counts. | `stated.apply` |
 | Adding statements never makes the refined trace keep more, and never changes the cautious trace. | `stated.more_statements_keep_no_more` |
-| The refined trace passes over a word just when it was called data, in the layouts that were handed to the report. So doubtful fields keep their targets, and so does a tagged field without its tag. | `Graph.of`, `main` |
-| Elements of one type that have the same words have the same ones passed over, wherever they stand. | `findings.equal_elements_are_treated_alike` |
+| The refined trace passes over a word just when the findings that were handed to the report call it data. So doubtful fields keep their targets, and so does a tagged field without its tag. | `Graph.of`, `main` |
+| If two elements of one type have the same words, the refined trace passes over the same ones in each, wherever they stand. | `findings.equal_elements_are_treated_alike` |
 | An element's word is only passed over if its row, or its tag's case, says data, with an invalid value that's really in that place of an element. | `findings.ignored_words_are_shown_to_be_data` |
-| Each word of a block belongs to one of the fields that the block reaches, and each of those has a word. That it's counted there is only tested. | `Form.field_at`, `Form.field_count` |
-| A type has the form that was stated for it. Any other is only an array if a guess was asked for. | `layouts.learn` |
-| Given a type's lengths, it's guessed to be an array just if three differ. The head is the shortest, and each has a whole number of elements. | `forms.guess` |
-| Each trace keeps its roots' targets, and the target of every word of a kept block that it doesn't pass over. It keeps nothing else. | `analysis.sift`, by `Traces.are_of` |
+| Each word of a block belongs to just one field. That it's counted in that field's row is only tested. | `Form.field_at`, `Form.field_count` |
+| A type that `--array` names is split as it says. Any other is only an array with `--guess-arrays`. | `layouts.learn` |
+| The guess finds an array just if it's given three or more different lengths. HEAD is then the shortest, and each length leaves a whole number of elements. That `--guess-arrays` gives it all of a type's lengths, and uses its answer, is only tested. | `forms.guess` |
+| Each trace keeps just the blocks that the roots lead to, through the words that it doesn't pass over. | `analysis.sift`, by `Traces.are_of` |
 | The refined trace never keeps a block that the cautious trace frees. | the same |
-| The list of extra garbage has just the blocks that only the cautious trace keeps, in the order of NOTES.md, as far as its limit. A block has a holder just if a data word of a kept block points at it. That's the first such word, with its real value. | `analysis.sift`, by `garbage.is_listing` |
+| The list of extra garbage has just the blocks that only the cautious trace keeps, in the order of NOTES.md, as far as its limit. If data words in blocks that both traces keep point at one, its holder is the first of those words, with its real value. Otherwise it has none. | `analysis.sift`, by `garbage.is_listing` |
 
-The simple version in src/plain has its own proofs of the lookup, the value that's shown for data,
-both traces, and the list of extra garbage with its first holders.
-
-The proofs begin with the blocks that the reader returns, and end with the results that are handed to
-the report. They don't say that any field is ever called data. After the reader, they only cover runs
-that finish: nothing proves that the analysis can't crash or hang.
+The proofs about findings and traces begin with the blocks that the reader returns, and end with the
+results that are handed to the report. Reading the right numbers, passing on each snapshot and option,
+counting and printing are only tested. Those proofs also only cover runs that finish: nothing proves
+that the analysis can't crash or hang.
 
 Some of the bookkeeping that they rely on is checked on every run, and a slip there would stop the
 command. It checks that each segment was digested once, that a kept block is the one that was asked
 for, that a tag's values were all counted, and that a tagged field has an invalid value.
+
+The claims use the terms of src/meaning.stet, src/liveness.stet, the top of src/forms.stet and the ends
+of src/findings.stet and src/stated.stet. The lemmas are in src/proofs. The simple version in src/plain
+has its own proofs of the lookup, the value that's shown for data, both traces, and the list of extra
+garbage with its first holders.
 
 ## What's only tested
 
 - That the text is read as the right blocks and numbers, that a good snapshot is accepted, and that a
   malformed or cut-off one is refused with the right reason. The fast reader is compared with the plain
   parser.
-- That a file which is saved again while it's being read isn't mixed with the old one.
+- That a file which is saved again while it's being read isn't mixed with the old one. One that's saved
+  over and over still can be, very rarely (REVIEWS.md).
 - Each field's counts, the choice of findings and tags, and that the value shown is the first invalid
   one.
 - That a statement is used whenever its row has an invalid value, and that each other one gets a line
   on standard error.
-- That every word is counted in exactly one field. That a guess is given all of a type's lengths, and
-  picks the largest SIZE that fits them.
+- That every word is counted in exactly one field. That a guess is given all of a type's lengths,
+  picks the largest SIZE that fits them, and is used.
 - The totals of blocks and words, the options, and all that's printed.
 - Those are compared with the simple version on random heaps (src/games.tests), some of which fill the
   table of shapes and have targets of three bytes. Both versions' findings and traces are also compared
