@@ -59,3 +59,60 @@ And two others:
    This is NOTES.md's open question.
 7. **A lone CR doesn't end a comment.** If the first line is `# dumped`, a CR, and `roots 0x1000`, the
    snapshot has 0 roots, and so both traces free everything.
+
+## 2027-01-09, second review, of the same code (441b9af)
+
+No new kind of bug. The rare one above turns out to need only one save.
+
+### What was tried
+- About 2,000 random sets of snapshots against a new model of README.md's and NOTES.md's rules, with
+  the whole report compared. They aimed at the shortcuts: long blocks whose first words are dropped
+  after one snapshot, tags and array heads beside words 32 and 64, over 1,024 shapes, and tags whose
+  values change partway through a heap or between snapshots. They ran on 1 to 256 cores, and about 400
+  also ran without AVX-512, under valgrind. Every report matched.
+- A snapshot of 4.5 GB and 392 million words, as a file (2 s), through a pipe (10 s), and cut off
+  (refused in 11 s).
+- 30,000 `--array`s, 2,000 `--null`s, five million roots, 4,000 lengths of one type, a million pages,
+  and thousands of snapshots with backward chains or with blocks at both ends of memory. None took over
+  1.4 s.
+- Pipes, in and out, that stall for over five minutes. A terminal as input, and an output that doesn't
+  block. A deleted file or working folder, `..` after a link, odd names, and few file descriptors. All
+  worked. `-`, and a socket as `/dev/stdin`, are refused with a reason.
+- One save during a read, to a longer, shorter or equally long snapshot, also with the reader slowed
+  down or stopped.
+
+### Bugs
+1. **A single save can also give a report on half of the old file and half of the new.**
+   - Input: the snapshots of the first review's bug, but with 8,000 lines of type 1 (232,021 bytes) and
+     8,001 of type 2 (232,050 bytes). `x` holds the first. Start `heapsift x`, and within 0.15 ms of its
+     opening the file, save the second to `x` once (truncate, write, close).
+   - Right answer: a report on just one of them, or else a refusal. README.md says that the two aren't
+     mixed, and only excepts a file that's saved over and over.
+   - It did: exit 0, with `Type 1: 4,519 instances` and `Type 2: 3,482 instances`. That was once in
+     about 540,000 runs. Slowing or stopping the reader didn't bring it out, in 40,000 more.
+
+### Gaps, for the owner to decide
+The first review's seven still stand. These are new, and all exit with 0. As above, `/` parts a
+snapshot's lines, and `end` is left out.
+
+These list a live block as extra garbage, with no warning:
+1. **A snapshot that has lost its first lines is accepted.** `68 2: 0 / 72 2: 0 / roots 8 12 16 /
+   8 1: 64 / 12 1: 68 / 16 1: 72 / 64 2: 0` has no extra garbage. Without its first two lines, as from
+   `tail` or a terminal's scrollback, block 64 is listed. If the `roots` line is lost, both traces free
+   everything. README.md says that `end` shows that nothing was cut off, but it only guards the end.
+   Should a snapshot with no `roots` line be refused?
+2. **A run of zero bytes that starts in a comment hides the blocks that it replaced.** A crash or an
+   unfinished download can leave one. In `roots 8 12 16 / 8 1: 64 / 12 1: 68 / 16 1: 72 / 64 2: 0 # x /
+   68 2: 0 / 72 2: 0`, zero the bytes from after `x` through the last `0`, and block 64 is listed. In a
+   21 KB snapshot with a comment on each line, three of four zeroed 4 KB pages were accepted, and each
+   lost over 100 of its 600 blocks. Should a zero byte in a comment be refused?
+3. **Links just past a block's end cost their field its good links.** NOTES.md says that such an address
+   isn't a link, but not what follows. `roots 8 12 16 / 8 1: 68 / 12 1: 84 / 16 1: 96 / 64 2: 0 /
+   80 2: 0 / 96 2: 0` could be three cursors, of which two have reached their buffer's end. Block 96 is
+   listed.
+
+And one other:
+
+4. **README.md's figures for memory leave out the cores.** A 23 MB snapshot has 1,000 types, with 300
+   blocks each, of 32 words that are 0 or 1 at random. It takes 137 MB on one core, 396 MB on four, and
+   1.4 GB with `STET_CORES=16`. README.md's figures come to 140 MB at most.
