@@ -106,6 +106,17 @@ test "one bad snapshot stops the run before anything is printed" with scenarios 
   })
 }
 
+test "a zero byte in a comment is refused, even after the end" with scenarios {
+  reason = "a comment has a zero byte, so the snapshot may be damaged"
+  with_tool(() => {
+    zeros = "\u{0}".repeat(16)
+    write_file("bad", "roots 8 12 16\n8 1: 64\n12 1: 68\n16 1: 72\n64 2: 0 # x{zeros}\nend\n")
+    expect run_command("bad") == refusal("bad: line 5: {reason}")
+    write_file("bad", "roots 8\n8 1: 0\nend\n# saved\u{0}\n")
+    expect run_command("good bad") == refusal("bad: line 4: {reason}")
+  })
+}
+
 // This is large enough to be read in parts.
 fn padded_snapshot(word: Int) -> Text {
   "8 1: {word}\n{"#{" ".repeat(999)}\n".repeat(280)}12 1: {word}\nend\n"
