@@ -98,3 +98,38 @@ test "a large file is read in parts, in whatever order they finish" {
     })
   }
 }
+
+// The lines of a good snapshot, with `roots` first. Some have comments, even after the end.
+fn good_lines(edit rng: Rng) -> List<Text> {
+  blocks = List.filled_by(rng.below(12), i => "{8 + 8 * i} 1: {rng.below(99)} 7")
+  var lines = List<Text>()
+  for line in ["roots 8 16"] + blocks + ["end"] {
+    lines.push(line + ["", "", "\r", " # note", "#", " # note\r"][rng.below(6)])
+    if rng.chance(0.2) { lines.push(["", "# note", "# roots 8"][rng.below(3)]) }
+  }
+
+  lines
+}
+
+// What the command makes of a file with this text, which is read whole or in parts of any size.
+fn loaded_contents(text: [u8], edit rng: Rng) -> Text {
+  sizes = Sizes { part_bytes: 8 + rng.below(200), piece_bytes: 1 + rng.below(2 * text.size + 1) }
+  var disk = FakeDisk.new()
+  disk.files["a.heap"] = copy text
+  with Fs, Disk, FileInfo, FileControl = take disk {
+    loaded = load("a.heap", [], sizes)
+    contents(as_snapshot(loaded.segments, loaded.roots))
+  }
+}
+
+test "wherever a run of bytes is zeroed, the snapshot is refused at that line" (seed: u32) {
+  var rng = random.new(seed)
+  good = good_lines(edit rng).join("\n").into_bytes()
+  for from in 0..good.size {
+    var text = copy good
+    text[from..rng.between(from + 1, min(from + 30, good.size))].fill(0)
+    line = 1 + good[..from].count(byte => byte == '\n')
+    outcome = loaded_contents(text, edit rng) catch e { "{e}" }
+    expect outcome.starts_with("line {line}: ")
+  }
+}
