@@ -18,6 +18,7 @@ pub table Mistake | message: Str {
   bad_number      | "expected a 32-bit number, in decimal or after 0x"
   too_many_words  | "there are more words than 32-bit addresses can reach"
   after_end       | "there's more after `end`"
+  zero_in_comment | "a comment has a zero byte, so the snapshot may be damaged"
 }
 
 pub type BadDump = line(Size, Mistake) | no_end
@@ -34,7 +35,7 @@ BadDump is Shown {
 pub fn parse(text: [u8]) -> Snapshot {
   var blocks = List<Block>(), words = List<u32>(), roots = List<u32>(), has_ended = false
   for index, whole_line in (text.strip_prefix(byte_order_mark) else text).lines() {
-    line = whole_line.cut('#').0.trim()
+    line = without_comment(whole_line) catch mistake { fail BadDump.line(index + 1, mistake) }
     if line.is_empty() { continue }
     if has_ended { fail BadDump.line(index + 1, :after_end) }
 
@@ -55,6 +56,13 @@ pub fn parse(text: [u8]) -> Snapshot {
   // If blocks were missing, the links to them would look like data.
   if not has_ended { fail BadDump.no_end }
   Snapshot.of(blocks, words, roots)
+}
+
+// Returns what the line says, trimmed. It fails if the comment could be hiding other lines.
+pub fn without_comment(line: [u8]) -> [u8] {
+  (said, some(comment)) = line.cut('#') else return line.trim()
+  if comment.has(0) { fail Mistake.zero_in_comment }
+  said.trim()
 }
 
 pub fn parse_block(line: [u8], edit words: List<u32>) -> Block {

@@ -101,7 +101,7 @@ fn Parser.add_any_lines(edit self, text: [u8]) -> Bool {
   claim if result { @segment.is_laid_out() }
 
   for whole_line in text.split('\n') {
-    line = whole_line.cut('#').0.trim()
+    line = dump.without_comment(whole_line) catch _ { return false }
     if line.is_empty() { continue }
     if @has_end { return false }
 
