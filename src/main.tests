@@ -117,6 +117,39 @@ test "a zero byte in a comment is refused, even after the end" with scenarios {
   })
 }
 
+test "text behind a CR in a comment is refused" with scenarios {
+  with_tool(() => {
+    write_file("bad", "roots 0x1000\n0x1000 1: 0x1010\n# note\r0x1010 2: 0\nend\n")
+    expect run_command("bad")
+      == refusal("bad: line 3: a comment has text after a CR, which doesn't end a line by itself")
+  })
+}
+
+test "any other CR is white space" with scenarios {
+  with_tool(() => {
+    write_file(
+      "a.heap",
+      "# café\tat dawn\r\n8 1: 64\r5 # two words\r\r\n64 2: 0 # last\r \nroots # none\r\nend # done\r",
+    )
+    expect run_command("a.heap").stdout == """
+      Type 1: 1 instance of 2 words
+          word    null   start  middle invalid  finding
+             0       0       1       0       0  link
+             1       0       0       0       1  data: 0x5 can't be a link (block 0x8 of a.heap)
+
+      Type 2: 1 instance of 1 word
+          word    null   start  middle invalid  finding
+             0       1       0       0       0  doubtful: always null
+
+      Snapshot a.heap: 2 blocks (3 words), 0 roots
+        cautious trace: keeps 0 blocks (0 words), frees 2 blocks (3 words)
+        refined trace:  keeps 0 blocks (0 words), frees 2 blocks (3 words)
+        extra garbage:  0 blocks (0 words)
+
+      """
+  })
+}
+
 // This is large enough to be read in parts.
 fn padded_snapshot(word: Int) -> Text {
   "8 1: {word}\n{"#{" ".repeat(999)}\n".repeat(280)}12 1: {word}\nend\n"
