@@ -133,3 +133,26 @@ test "wherever a run of bytes is zeroed, the snapshot is refused at that line" (
     expect outcome.starts_with("line {line}: ")
   }
 }
+
+test "if a line ends with a lone CR, nothing is lost or else that line is refused" (seed: u32) {
+  var rng = random.new(seed)
+  lines = good_lines(edit rng)
+  whole = contents(dump.parse(lines.join("\n")))
+  for count in 1..=lines.size {
+    text = "{lines[..count].join("\n")}\r{lines[count..].join("\n")}"
+    outcome = loaded_contents(text, edit rng) catch e { "{e}" }
+    expect outcome == whole or outcome.starts_with("line {count}: ")
+  }
+}
+
+test "a comment may hold any other bytes, and end with any white space" (seed: u32) {
+  var rng = random.new(seed), text = List<u8>()
+  lines = good_lines(edit rng).map(line => "{line.cut('#').0}")
+  for line in lines {
+    note = rng.bytes(rng.below(40)).filter(byte => byte is not 0 | '\n' | '\r')
+    ending = List.filled_by(rng.below(5), _ => "\r\r \t\u{c}".bytes[rng.below(5)])
+    text.extend(concat([line, "#", note, ending, "\n"]))
+  }
+
+  expect loaded_contents(text, edit rng) == contents(dump.parse(lines.join("\n")))
+}
