@@ -14,7 +14,7 @@
 4. Each trace keeps just what its roots lead to, so what I'm told is extra garbage was held only
    through words that were called data.
 5. A malformed or cut-off snapshot is refused with a reason, and nothing is learned from it. Whatever
-   its size, that includes one with a zero byte.
+   its size, that includes one with a zero byte, or with text behind a CR in a comment.
 6. Where an element stands in its array makes no difference: in one snapshot, elements of one type
    that have the same words have the same ones followed.
 7. An element's word is ignored only if its row, or its tag's case, says data, and shows an invalid
@@ -66,6 +66,7 @@
   target alive.
 - Extra garbage that a data word held directly is listed first, with its holder of lowest address.
   Within each group, the order is by address.
-- A line ends with LF or CR LF. A CR by itself doesn't end a line, or a comment.
+- A line ends with LF or CR LF. A CR by itself doesn't end a line, or a comment. The white space that
+  may follow one in a comment is spaces, tabs, form feeds and CRs.
 - Snapshots are read one after another, in the order of the command line. That matters if they're named
   pipes with one writer.

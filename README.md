@@ -48,8 +48,8 @@ Words have 32 bits, and addresses count bytes. Numbers are decimal, or hexadecim
 has at least one word, starts at a multiple of 4 other than 0, and overlaps no other. Blocks and any
 number of `roots` lines may come in any order. `end` is required, to show that nothing was cut off.
 
-A comment runs from `#` to the end of its line. It's refused, even after `end`, if it has a zero byte,
-as a crash can leave in place of other lines.
+A comment runs from `#` to the end of its line. It's refused, even after `end`, if it could be hiding
+other lines: if it has a zero byte, as a crash can leave, or a CR with anything but white space after it.
 
 ## How a field is classed
 

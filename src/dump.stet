@@ -19,6 +19,7 @@ pub table Mistake | message: Str {
   too_many_words  | "there are more words than 32-bit addresses can reach"
   after_end       | "there's more after `end`"
   zero_in_comment | "a comment has a zero byte, so the snapshot may be damaged"
+  text_after_cr   | "a comment has text after a CR, which doesn't end a line by itself"
 }
 
 pub type BadDump = line(Size, Mistake) | no_end
@@ -62,6 +63,7 @@ pub fn parse(text: [u8]) -> Snapshot {
 pub fn without_comment(line: [u8]) -> [u8] {
   (said, some(comment)) = line.cut('#') else return line.trim()
   if comment.has(0) { fail Mistake.zero_in_comment }
+  if comment.trim_end().has('\r') { fail Mistake.text_after_cr }
   said.trim()
 }
 
