@@ -150,6 +150,19 @@ test "any other CR is white space" with scenarios {
   })
 }
 
+test "a snapshot with no roots line is refused, if nothing else is wrong with it" with scenarios {
+  with_tool(() => {
+    write_file("bad", "{each("", "# roots 8\n")}8 1: 64\n64 2: 0\nend\n")
+    expect run_command("good bad")
+      == refusal("bad: there's no `roots` line, so the snapshot may have lost its start")
+    write_file("bad", "8 1: 64\n64 2: 0\n")
+    expect run_command("bad")
+      == refusal("bad: there's no `end` line, so the snapshot may have been cut off")
+    write_file("bad", "8 1: 64\n66 2: 0\nend\n")
+    expect run_command("bad") == refusal("bad: the block at 0x42 isn't at a multiple of 4")
+  })
+}
+
 // This is large enough to be read in parts.
 fn padded_snapshot(word: Int) -> Text {
   "8 1: {word}\n{"#{" ".repeat(999)}\n".repeat(280)}12 1: {word}\nend\n"
