@@ -156,3 +156,23 @@ test "a comment may hold any other bytes, and end with any white space" (seed: u
 
   expect loaded_contents(text, edit rng) == contents(dump.parse(lines.join("\n")))
 }
+
+test "a snapshot that begins with its roots is refused if it loses any of its start" (seed: u32) {
+  var rng = random.new(seed)
+  text = good_lines(edit rng).join("\n").into_bytes()
+  for from in 1..=text.size {
+    // A cut just after the # of `# roots 8` makes a real roots line.
+    if text[from..].trim_start().starts_with("roots") { continue }
+    expect loaded_contents(text[from..], edit rng) fails _
+  }
+}
+
+test "one roots line is enough, bare or not, wherever it is before the end" (seed: u32) {
+  var rng = random.new(seed)
+  others = good_lines(edit rng)[1..].list()
+  for at in 0..=(others.find_where(line => line.starts_with("end")) else panic("it has an end")) {
+    roots = ["roots", "roots#", " roots\r", "roots\t8"][rng.below(4)]
+    text = (others[..at] + [roots] + others[at..]).join("\n")
+    expect loaded_contents(text, edit rng) == contents(dump.parse(text))
+  }
+}
