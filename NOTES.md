@@ -14,7 +14,7 @@
 4. Each trace keeps just what its roots lead to, so what I'm told is extra garbage was held only
    through words that were called data.
 5. A malformed or cut-off snapshot is refused with a reason, and nothing is learned from it. Whatever
-   its size, that includes one with a zero byte, or with text behind a CR in a comment.
+   its size, that includes one with no `roots` line, a zero byte, or text behind a CR in a comment.
 6. Where an element stands in its array makes no difference: in one snapshot, elements of one type
    that have the same words have the same ones followed.
 7. An element's word is ignored only if its row, or its tag's case, says data, and shows an invalid

@@ -45,8 +45,12 @@ the report couldn't be written. A closed pipe, as with `| head`, ends it quietly
     end
 
 Words have 32 bits, and addresses count bytes. Numbers are decimal, or hexadecimal after `0x`. A block
-has at least one word, starts at a multiple of 4 other than 0, and overlaps no other. Blocks and any
-number of `roots` lines may come in any order. `end` is required, to show that nothing was cut off.
+has at least one word, starts at a multiple of 4 other than 0, and overlaps no other. Blocks and
+`roots` lines may come in any order. At least one `roots` line is required, and a bare `roots` says that
+there are none. `end` is required too, to show that the end wasn't cut off.
+
+**Write just one `roots` line, and write it first.** A snapshot that has lost its start is then refused.
+Lost lines can't otherwise be noticed, and the links to their blocks look like data.
 
 A comment runs from `#` to the end of its line. It's refused, even after `end`, if it could be hiding
 other lines: if it has a zero byte, as a crash can leave, or a CR with anything but white space after it.

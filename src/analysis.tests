@@ -93,7 +93,7 @@ test "the games with long arrays do have heads, and tags after them" {
 }
 
 test "the report is the same for an empty heap, and for an array with many lines" {
-  text = each("roots 0 8\nend", "4 1: 0\n8 2:{" 5 9 0".repeat(3000)}\n0x10000 3: 1\nend")
+  text = each("roots 0 8\nend", "roots\n4 1: 0\n8 2:{" 5 9 0".repeat(3000)}\n0x10000 3: 1\nend")
   expect_plain_report(
     Game { texts: [text], machine: Machine {}, worker_count: 2, piece_bytes: 99 },
     10,

@@ -7,9 +7,9 @@ import ./machine { Machine }
 // Each block is a tag and a word, and they start at 0x1000. The survey only sees the first.
 fn census_of(rows: [(Int, Int)]) -> (Census, Shape, Counted) {
   lines = List.filled_by(rows.size, i => "{0x1000 + 8 * i} 1: {rows[i].0} {rows[i].1}\n")
-  segments = loading.parse("{lines.join("")}end").segments
+  segments = loading.parse("roots\n{lines.join("")}end").segments
   var shapes = Shapes.new(), lookup = Lookup.new(), census = Census.new()
-  shapes.survey(loading.parse("{lines[0]}end").segments, 1)
+  shapes.survey(loading.parse("roots\n{lines[0]}end").segments, 1)
   lookup.resolve(Index.of(segments), Machine {}, segments[0].words)
   observed = Observed {
     snapshot: 0,

@@ -266,7 +266,7 @@ test "a field with no invalid value is never called data" with scenarios {
 
 test "a tagged field that's stated shows its first invalid value, even if no case did"
     with scenarios {
-  with_snapshot("8 1: 5\n16 1: 6 2\n24 1: 7 2\n32 1: 8 1\nend", () => {
+  with_snapshot("roots\n8 1: 5\n16 1: 6 2\n24 1: 7 2\n32 1: 8 1\nend", () => {
     expect report_of("a.heap").contains("if 0x2, data: 0x6 can't")
     expect report_of("--data 1:0 a.heap")
       .contains("data, as stated: 0x5 can't be a link (block 0x8 of a.heap)")

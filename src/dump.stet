@@ -22,19 +22,21 @@ pub table Mistake | message: Str {
   text_after_cr   | "a comment has text after a CR, which doesn't end a line by itself"
 }
 
-pub type BadDump = line(Size, Mistake) | no_end
+pub type BadDump = line(Size, Mistake) | no_end | no_roots
 
 BadDump is Shown {
   fn text(self) -> Text {
     match self {
       :line(number, mistake) => "line {number}: {mistake.message}"
       :no_end => "there's no `end` line, so the snapshot may have been cut off"
+      :no_roots => "there's no `roots` line, so the snapshot may have lost its start"
     }
   }
 }
 
 pub fn parse(text: [u8]) -> Snapshot {
-  var blocks = List<Block>(), words = List<u32>(), roots = List<u32>(), has_ended = false
+  var blocks = List<Block>(), words = List<u32>(), roots = List<u32>()
+  var has_roots = false, has_ended = false
   for index, whole_line in (text.strip_prefix(byte_order_mark) else text).lines() {
     line = without_comment(whole_line) catch mistake { fail BadDump.line(index + 1, mistake) }
     if line.is_empty() { continue }
@@ -45,6 +47,7 @@ pub fn parse(text: [u8]) -> Snapshot {
       if line == "end" {
         has_ended = true
       } else if keyword == "roots" {
+        has_roots = true
         append_words(rest, edit roots)
       } else {
         blocks.push(parse_block(line, edit words))
@@ -56,7 +59,11 @@ pub fn parse(text: [u8]) -> Snapshot {
 
   // If blocks were missing, the links to them would look like data.
   if not has_ended { fail BadDump.no_end }
-  Snapshot.of(blocks, words, roots)
+  parsed = Snapshot.of(blocks, words, roots)
+
+  // This comes last, since any other reason is given in its place.
+  if not has_roots { fail BadDump.no_roots }
+  parsed
 }
 
 // Returns what the line says, trimmed. It fails if the comment could be hiding other lines.

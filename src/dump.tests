@@ -48,5 +48,5 @@ test "blocks have to fit in memory, side by side" {
   expect parse("0xfffffffc 1: 5 5\nend") fails BadBlock.past_memory(0xffff_fffc)
   expect parse("12 1: 5\n8 1: 5 5\nend") fails BadBlock.overlap(8, 12)
   expect parse("8 1: 5\n8 1: 5\nend") fails BadBlock.overlap(8, 8)
-  expect parse("0xfffffffc 1: 5\n0xfffffff8 1: 5\nend").blocks.size == 2
+  expect parse("roots\n0xfffffffc 1: 5\n0xfffffff8 1: 5\nend").blocks.size == 2
 }

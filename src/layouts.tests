@@ -70,7 +70,7 @@ fn has_tag(rows: [List<Int>], offset: Int, enough: Int) -> Bool {
     text.add("{0x1000 + 512 * i} 1: {row.map(word => "{word}").join(" ")}\n")
   }
 
-  texts = List.filled(2, "{text}end")
+  texts = List.filled(2, "roots\n{text}end")
   game = Game { texts, machine: Machine {}, worker_count: 2, piece_bytes: 500, enough }
   (digests, counts) = game.digested().finish()
   learn(digests, counts)[1].fields[offset].class is :tagged(_, _)
@@ -101,7 +101,7 @@ test "the arrays that end at a word don't rule it out as the tag of the next" {
 }
 
 test "a tagged field has its first invalid value, even from a block that ends before the tag" {
-  text = "8 1: 5\n16 1: 6 2\n24 1: 7 2\n32 1: 8 1\nend"
+  text = "roots\n8 1: 5\n16 1: 6 2\n24 1: 7 2\n32 1: 8 1\nend"
   enough = each(counted_or_kept)
   game = Game { texts: [text], machine: Machine {}, worker_count: 2, piece_bytes: 500, enough }
   (digests, counts) = game.digested().finish()

@@ -187,6 +187,8 @@ fn flattened(take parts: List<List<Piece>?>) -> List<Piece>? {
 fn join(take pieces: List<Piece>) -> Loaded? {
   claim never panics
 
+  if not pieces.any(piece => piece.has_roots) { return none }
+
   var segments = List<Segment>(), roots = List<u32>(), has_ended = false, is_sound = true
   var word_count = 0
   for piece in take pieces {

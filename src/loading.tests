@@ -47,6 +47,7 @@ fn random_text(edit rng: Rng) -> Text {
     "{hex(u32(4 + 160 * i))} {rng.below(3)}: {words.map(word => "{word}").join(" ")}"
   })
 
+  if rng.chance(0.9) { lines.insert(0, "roots") }
   if rng.chance(0.2) { rng.shuffle(edit lines) }
   if rng.chance(0.9) { lines.push("end") }
   for _ in 0..rng.below(3) {

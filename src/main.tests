@@ -70,7 +70,7 @@ test "ten blocks of extra garbage are listed, or all of them" with scenarios {
 
 test "the options say what a valid link is" with scenarios {
   with_tool(() => {
-    write_file("odd", "8 1: 9\n12 2: 0xffffffff\n16 3: 0x8000\nend")
+    write_file("odd", "roots\n8 1: 9\n12 2: 0xffffffff\n16 3: 0x8000\nend")
     expect data_count("odd") == 2
     expect data_count("--starts-only odd") == 3
     expect data_count("--null 0xffffffff odd") == 1
@@ -165,7 +165,7 @@ test "a snapshot with no roots line is refused, if nothing else is wrong with it
 
 // This is large enough to be read in parts.
 fn padded_snapshot(word: Int) -> Text {
-  "8 1: {word}\n{"#{" ".repeat(999)}\n".repeat(280)}12 1: {word}\nend\n"
+  "roots\n8 1: {word}\n{"#{" ".repeat(999)}\n".repeat(280)}12 1: {word}\nend\n"
 }
 
 test "a snapshot that's saved again as it's read isn't mixed with the old one" with scenarios {
@@ -191,7 +191,7 @@ test "a snapshot that's saved again as it's read isn't mixed with the old one" w
 
 test "a file's name can't put control characters in the report" with scenarios {
   with_tool(() => {
-    write_file("a\u{1b}b", "8 1: 7\nend")
+    write_file("a\u{1b}b", "roots\n8 1: 7\nend")
     printed = run_command("a\u{1b}b").stdout
     expect printed.count("a\u{fffd}b") == 2 and not printed.contains("\u{1b}")
   })

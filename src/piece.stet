@@ -15,6 +15,7 @@ import ./segment { Segment }
 pub type Piece {
   pub readonly segment: Segment,
   pub readonly roots: List<u32>,
+  pub readonly has_roots: Bool,  // whether it has a `roots` line, even a bare one
   pub readonly has_end: Bool,
   pub readonly is_blank: Bool,  // whether it has only comments and empty lines
   pub readonly is_sound: Bool,  // what the segment said while it was in the cache
@@ -28,6 +29,7 @@ pub fn Piece.into_segment(take self) -> Segment { take @segment }
 pub type Parser {
   segment: Segment = Segment {},
   roots: List<u32> = [],
+  has_roots: Bool = false,
   has_end: Bool = false,
   is_blank: Bool = true,
   numbers: Numbers,
@@ -55,7 +57,7 @@ pub fn Parser.parse(edit self, text: [u8], take spare: Segment = Segment {}) -> 
   @segment = spare
   @segment.clear()
   reserve_for(text, edit @segment)
-  (@has_end, @is_blank) = (false, true)
+  (@has_roots, @has_end, @is_blank) = (false, false, true)
   @roots.clear()
 
   var rest = text
@@ -75,6 +77,7 @@ pub fn Parser.parse(edit self, text: [u8], take spare: Segment = Segment {}) -> 
   Piece {
     segment: replace(edit @segment, Segment {}),
     roots: @roots,
+    has_roots: @has_roots,
     has_end: @has_end,
     is_blank: @is_blank,
     is_sound,
@@ -110,6 +113,7 @@ fn Parser.add_any_lines(edit self, text: [u8]) -> Bool {
     if line == "end" {
       @has_end = true
     } else if keyword == "roots" {
+      @has_roots = true
       dump.append_words(rest, edit @roots) catch _ { return false }
     } else {
       block = dump.parse_block(line, edit @segment.words) catch _ { return false }

@@ -46,7 +46,7 @@ fn random_text(edit rng: Rng) -> List<u8> {
     if at < text.size { text[at] = " \n\r\t:#0x9fg".bytes[rng.below(11)] }
   }
 
-  concat([text, "\nend\n"])
+  concat([text, "\nroots\nend\n"])
 }
 
 test "a piece has what the plain parser finds, or both refuse it" (seed: u32) {
@@ -87,7 +87,7 @@ test "whatever bytes are between its numbers, a usual line means what the plain 
       text = concat([before, gap, after, "\n"])
       parser.segment.clear()
       if not parser.add_usual_lines(text) { continue }
-      plain = dump.parse(concat([text, "end"]))
+      plain = dump.parse(concat([text, "roots\nend"]))
       expect parser.segment.words == plain.words
       expect List.filled_by(parser.segment.block_count(), at => parser.segment.block(at))
         == plain.blocks

@@ -24,7 +24,13 @@ fn item_class(seed: Int, stale_chance: F64, number_level: Int?) -> Class {
     text.add("{0x1000 + 12 * i} 1: {before} {item} {after}\n")
   }
 
-  game = Game { texts: ["{text}end"], machine: Machine {}, worker_count: 1, piece_bytes: 5000 }
+  game = Game {
+    texts: ["roots\n{text}end"],
+    machine: Machine {},
+    worker_count: 1,
+    piece_bytes: 5000,
+  }
+
   (digests, counts) = game.digested().finish()
   layouts.learn(digests, counts)[1].fields[1].class
 }

@@ -32,7 +32,7 @@ expect_exit 3 sh -c '"$PROGRAM" in > /dev/full'
 expect_text err 'the report is incomplete'
 
 # This report is too long for a pipe to hold.
-{ printf '8 1:'; seq -f ' %g' 20000 | tr -d '\n'; printf '\nend\n'; } > long
+{ printf 'roots\n8 1:'; seq -f ' %g' 20000 | tr -d '\n'; printf '\nend\n'; } > long
 { "$PROGRAM" long 2> err || echo $? > code; } | head -n 1 > out
 expect_text code 141
 

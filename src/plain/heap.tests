@@ -16,6 +16,6 @@ test "if links only point at starts, a root can still point into the middle" {
 
 test "a span of nulls doesn't hide a block" {
   span = Span.read("1-100") else panic("it's a span")
-  heap = Heap.of(dump.parse("16 1: 16 17 100 101\nend"), Machine { nulls: [span] })
+  heap = Heap.of(dump.parse("roots\n16 1: 16 17 100 101\nend"), Machine { nulls: [span] })
   expect heap.aims == [:start, :middle, :null, :nowhere]
 }

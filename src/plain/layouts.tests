@@ -2,7 +2,7 @@ import ../dump
 import ../evidence { Verdict }
 
 fn learn_from(texts: [Str]) -> Layouts {
-  learn(texts.map(text => Heap.of(dump.parse("{text}\nend"))))
+  learn(texts.map(text => Heap.of(dump.parse("roots\n{text}\nend"))))
 }
 
 fn verdicts(layout: Layout) -> List<Verdict> {
@@ -43,7 +43,7 @@ test "a field is judged by the instances that are long enough to have it" {
 }
 
 test "a place in an element is judged by all the elements, of which the last may be cut short" {
-  heap = Heap.of(dump.parse("0x100 1: 9 0x100 0 0 7 0x100\n0x200 1: 8\n0x300 1: 7 0 6\nend"))
+  heap = Heap.of(dump.parse("roots\n0x100 1: 9 0x100 0 0 7 0x100\n0x200 1: 8\n0x300 1: 7 0 6\nend"))
   plan = Plan { stated: Map.of_pairs([(1, :array(Array { head: 1, size: 2 }))]) }
   layout = learn([heap], plan)[1]
   expect (layout.instance_count, layout.shortest, layout.longest) == (3, 1, 6)

@@ -3,7 +3,7 @@ import ./layouts
 
 // Each snapshot is named by a letter.
 fn layout_text(texts: [Str], type_number: u32) -> Text {
-  heaps = texts.map(text => Heap.of(dump.parse("{text}\nend")))
+  heaps = texts.map(text => Heap.of(dump.parse("roots\n{text}\nend")))
   names: List<Text> = ["a", "b"]
   var output = List<u8>()
   write_layout(

@@ -8,7 +8,7 @@ const number = 7
 fn split_of(rows: [[Int; 3]]) -> Split? {
   var text = ""
   for i, row in rows { text.add("{start + 12 * i} 1: {row[0]} {row[1]} {row[2]}\n") }
-  heap = Heap.of(dump.parse("{text}end"))
+  heap = Heap.of(dump.parse("roots\n{text}end"))
   find(
     [heap],
     1,
