@@ -22,6 +22,7 @@
 8. Every word of every block is counted in exactly one field.
 9. A `--data` statement changes the finding of no field but its own, and changes no field's counts.
 10. Adding a statement never makes the refined trace keep more, and never changes the cautious trace.
+11. A report never mixes two saves of a file, except in the ways that README.md lists.
 
 ## Other rules
 - A snapshot is text, in README.md's format, from a machine with 32-bit words and byte addresses.
@@ -68,5 +69,7 @@
   Within each group, the order is by address.
 - A line ends with LF or CR LF. A CR by itself doesn't end a line, or a comment. The white space that
   may follow one in a comment is spaces, tabs, form feeds and CRs.
+- A file that changes each time that it's read whole is refused after three tries, even if it's only
+  being added to. One that's caught partway through a save is refused as cut off, without waiting.
 - Snapshots are read one after another, in the order of the command line. That matters if they're named
   pipes with one writer.

@@ -55,6 +55,22 @@ Lost lines can't otherwise be noticed, and the links to their blocks look like d
 A comment runs from `#` to the end of its line. It's refused, even after `end`, if it could be hiding
 other lines: if it has a zero byte, as a crash can leave, or a CR with anything but white space after it.
 
+### Saving one while it's read
+
+The report is on one whole save of each file, or else the snapshot is refused. A save is noticed by the
+file's size and times, and the file is then read again. **These can't be noticed, and can mix two saves:**
+
+- A save that writes over the old text without emptying the file first, as `dd conv=notrunc`,
+  `rsync --inplace` or a memory mapping does, or two programs that save at once. The file itself then
+  holds parts of both.
+- A save of the same size that leaves the file's times as they were. That can happen within a tick of the
+  disk's clock after the last save (a few milliseconds on many systems, and 2 s on FAT), or on a
+  network disk that's late to report them.
+- A save of a file that another program is passing on through a pipe, as with `cat`.
+
+Saving under another name and then renaming is always safe. A file that's named twice is read twice, as
+two snapshots.
+
 ## How a field is classed
 
 A field is one word of a type, at the same offset in every instance that's long enough, or else one
@@ -201,8 +217,8 @@ garbage with its first holders.
 - That the text is read as the right blocks and numbers, that a good snapshot is accepted, and that a
   malformed or cut-off one is refused with the right reason. The fast reader is compared with the plain
   parser.
-- That a file which is saved again while it's being read isn't mixed with the old one. One that's saved
-  over and over still can be, very rarely (REVIEWS.md).
+- That a file which is saved again while it's being read isn't mixed with the old one, on a simulated
+  disk (src/saving.tests) and on the real one (test/saves.py).
 - Each field's counts, the choice of findings and tags, and that the value shown is the first invalid
   one.
 - That a statement is used whenever its row has an invalid value, and that each other one gets a line

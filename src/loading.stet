@@ -4,8 +4,10 @@
 // what's wrong and where.
 
 import cores
+import file_details
 import io
 import parallel
+import system { FileTime }
 import ./dump
 import ./piece { Parser, Piece }
 import ./segment { Segment, are_sound, firsts_rise }
@@ -34,14 +36,40 @@ const huge_file_bytes = 32 << 20
 
 const blocks_per_segment = 2048
 
+// A file that changes each time that it's read whole is refused after this many tries.
+const most_readings = 3
+
 // The spare segments are an earlier snapshot's. Using their memory is quicker than asking for more.
 pub fn load(path: Path, take spare: List<Segment>, sizes: Sizes = Sizes {}) -> Loaded {
   claim never panics
 
+  // Something like a pipe can only be read once.
+  file = io.open(path)
+  if file.stat().kind is not :file { return parse(file.read_all(), sizes) }
+
   // If reading it in parts fails, reading it whole either works or reports why not.
-  pieces = read_large_file(path, spare, sizes) catch io.Error(_) { none }
+  pieces = read_large_file(file, spare, sizes) catch io.Error(_) { none }
   if pieces is some(found) and join(found) is some(loaded) { return loaded }
-  parse(io.read(path), sizes)
+  parse(read_whole(file), sizes)
+}
+
+// What's read from a file only counts if this is the same before and after, or it could be part of
+// one save and part of another. A save can put the `modified` time back, but not `changed`.
+type Version { size: Int, modified: FileTime, changed: FileTime }
+
+fn version_of(file: io.File) -> Version {
+  details = file_details.metadata_of(file)
+  Version { size: details.size, modified: details.modified, changed: details.changed }
+}
+
+fn read_whole(file: io.File) -> List<u8> {
+  for _ in 0..most_readings {
+    before = version_of(file)
+    text = file.read_all()
+    if version_of(file) == before { return text }
+  }
+
+  fail file.error(:changed)
 }
 
 pub fn parse(text: [u8], most: Sizes = Sizes {}) -> Loaded {
@@ -63,15 +91,13 @@ pub fn parse(text: [u8], most: Sizes = Sizes {}) -> Loaded {
   in_segments(dump.parse(text))
 }
 
-// Returns none if the file is small or malformed, or is something like a pipe.
-fn read_large_file(path: Path, take spare: List<Segment>, most: Sizes) -> List<Piece>? {
-  stat = try io.stat(path)
-  if stat.kind is not :file or stat.size <= most.piece_bytes { return none }
-
-  if stat.size > huge_file_bytes { cores.use_huge_pages() }
-  file = io.open(path)
-  before = file.stat()
+// Returns none if the file is small or malformed.
+fn read_large_file(file: io.File, take spare: List<Segment>, most: Sizes) -> List<Piece>? {
+  before = version_of(file)
   size = try Size.of(before.size)
+  if size <= most.piece_bytes { return none }
+
+  if size > huge_file_bytes { cores.use_huge_pages() }
   sizes = most.for_text(size)
   var (parts, _) = cores.fold_stream(
     Supply { size, spare, sizes },
@@ -89,7 +115,7 @@ fn read_large_file(path: Path, take spare: List<Segment>, most: Sizes) -> List<P
     (edit found, take done) => found.push(done),
   )
 
-  if file.stat() != before { fail file.error(:changed) }
+  if version_of(file) != before { fail file.error(:changed) }
   parts.sort_by_int(part => part.0)
   var in_order = List<List<Piece>?>()
   for (_, pieces) in take parts { in_order.push(pieces) }
