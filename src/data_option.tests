@@ -287,3 +287,64 @@ test "a wrong --data is refused by name, before any snapshot is read" with scena
     expect run.exit_code == 2 and run.stdout == "" and run.stderr.contains("--data")
   })
 }
+
+const guessed_pairs = "roots 8 16 32\n8 1: 0\n16 1: 1 7 96\n32 1: 2 9 96 11 96\n96 2: 0\n"
+
+fn guess_warning(name: Str, guess: Str) -> Text {
+  "heapsift: --data {name} relies on a guess: if it's right, add --array {guess}\n"
+}
+
+test "a statement about a guessed array's elements gets one warning" with scenarios {
+  with_snapshot("{guessed_pairs}end\n", () => {
+    run = run_command("--guess-arrays --data 0x1:1+ --data 1:1+ a.heap")
+    expect run.exit_code == 0 and run.stderr == guess_warning("1:1+", "1:1:2")
+    expect run.stdout == """
+      Type 1: 3 instances of 1 to 5 words, guessed array 1:1:2
+          word    null   start  middle invalid  finding
+             0       1       0       0       2  data: 0x1 can't be a link (block 0x10 of a.heap)
+            1+       0       0       2       1  data, as stated: 0x7 can't be a link (word 1 of block 0x10 of a.heap)
+            2+       0       3       0       0  link
+
+      Type 2: 1 instance of 1 word
+          word    null   start  middle invalid  finding
+             0       1       0       0       0  doubtful: always null
+
+      Snapshot a.heap: 4 blocks (10 words), 3 roots
+        cautious trace: keeps 4 blocks (10 words), frees 0 blocks (0 words)
+        refined trace:  keeps 4 blocks (10 words), frees 0 blocks (0 words)
+        extra garbage:  0 blocks (0 words)
+
+      """
+  })
+}
+
+test "the warning has that run's guess, and stands among the lines for those left out"
+    with scenarios {
+  with_snapshot("{guessed_pairs}56 1: 1 5 96 96\nend\n", () => {
+    run = run_command("--guess-arrays --data 1:0 --data 1:2+ --data 1:1+ a.heap")
+    expect run.exit_code == 0
+    expect run.stderr == """
+      heapsift: --data 1:2+ is left out: that type has no row with that label
+      heapsift: --data 1:1+ relies on a guess: if it's right, add --array 1:1:1
+
+      """
+    expect run.stdout == """
+      Type 1: 4 instances of 1 to 5 words, guessed array 1:1:1
+          word    null   start  middle invalid  finding
+             0       1       0       0       3  data, as stated: 0x1 can't be a link (block 0x10 of a.heap)
+            1+       0       5       2       2  data, as stated: 0x7 can't be a link (word 1 of block 0x10 of a.heap)
+
+      Type 2: 1 instance of 1 word
+          word    null   start  middle invalid  finding
+             0       1       0       0       0  doubtful: always null
+
+      Snapshot a.heap: 5 blocks (14 words), 3 roots
+        cautious trace: keeps 4 blocks (10 words), frees 1 block (4 words)
+        refined trace:  keeps 3 blocks (9 words), frees 2 blocks (5 words)
+        extra garbage:  1 block (1 word)
+          type 2: 1 block (1 word)
+          block 0x60 (type 2) was held by 0x60, in word 2 of block 0x10 (type 1)
+
+      """
+  })
+}
