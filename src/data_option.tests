@@ -1,4 +1,5 @@
 // These tests run the real main with `--data`.
+import random { Rng }
 import server/scenarios { CommandResult, run_command, write_file }
 import ./main
 
@@ -346,5 +347,47 @@ test "the warning has that run's guess, and stands among the lines for those lef
           block 0x60 (type 2) was held by 0x60, in word 2 of block 0x10 (type 1)
 
       """
+  })
+}
+
+// Blocks of types 1 and 2, of any length. Each word is a link, or a number that can't be one.
+fn random_blocks(edit rng: Rng, count: Int) -> Text {
+  lines = List.filled_by(count, i => {
+    words = List.filled_by(1 + rng.below(6), _ => "{if rng.chance(0.7) { 0x100 } else { 7 }}")
+    "{0x100 + 32 * i} {1 + rng.below(2)}: {words.join(" ")}\n"
+  })
+
+  lines.join("")
+}
+
+// Each type's form, if `--data` was used on its elements.
+fn stated_arrays(report: Str) -> List<Text> {
+  report.split_text("\n\n").filter_map(section => {
+    lines = section.lines()
+    is_stated = lines.any(line => line.contains("+ ") and line.contains("as stated"))
+    if is_stated { "{try lines[0].cut_text("array ").1}" } else { none }
+  })
+}
+
+test "once the warnings are heeded, no other snapshot can move a statement" (seed: u32)
+    with scenarios {
+  var rng = random.new(seed)
+  names =
+    List.filled_by(8, _ => "--data {1 + rng.below(2)}:{rng.below(4)}{["", "+"][rng.below(2)]}")
+  options = "--guess-arrays {names.join(" ")}"
+  other = "roots\n{random_blocks(edit rng, 6)}end\n"
+  with_snapshot("roots 0x100\n{random_blocks(edit rng, 10)}end\n", () => {
+    write_file("b.heap", other)
+    first = run_command("{options} a.heap")
+    advice = Set.of(first.stderr.lines().filter_map(line => "{try line.cut_text("add ").1}")).keys()
+    heeded = ([options] + advice).join(" ")
+
+    // The advice changes no finding, and only the lines for what's left out remain.
+    second = run_command("{heeded} a.heap")
+    expect second.stdout.replace("guessed ", "") == first.stdout.replace("guessed ", "")
+    expect second.stderr.lines() == first.stderr.lines().filter(line => line.contains("left out"))
+
+    with_other = stated_arrays(run_command("{heeded} a.heap b.heap").stdout)
+    expect stated_arrays(first.stdout).all(array => with_other.has(array))
   })
 }
