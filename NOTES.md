@@ -1,10 +1,7 @@
 # Notes
 
 ## Open questions about the spec
-- Should `--data` work on a field that has no invalid value? Its ticket says that the field is taken for
-  data, but SPEC.md and rule 1 below only allow that with a value that can't be a link. The rule is
-  kept, so such a statement is left out, with its line on standard error. A coordinate that lands in a
-  block every time therefore still keeps garbage alive.
+None.
 
 ## Rules that must always hold
 1. A field is called data only if one of its values can't be a valid link, and I'm shown that value.
@@ -50,8 +47,10 @@
 - A `--data` statement has to match its row's label, plus sign and all. So `1:3` doesn't name the row
   `3+`, and neither does that place's offset in a later element.
 - Statements are the same if their numbers and plus signs are, however they're written. One that's left
-  out gets one line, however often it's given. Those lines come before the report, in the order of the
-  command line, and not at all if a snapshot is refused.
+  out, or else relies on a guess, gets one line, however often it's given. Both kinds of line come
+  before the report, together in the order of the command line, and not at all if a snapshot is refused.
+- A statement with no plus sign gets no warning of a guess, though another guess may put its word in an
+  element. It's then left out, with that line.
 - A stated field shows the first invalid value of the whole field, even if it was tagged and that value
   was in no data case.
 - Roots are untyped, so both traces follow any root that's inside a block, even with `--starts-only`.

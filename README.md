@@ -148,7 +148,10 @@ without one to show. The report goes ahead, with exit 0, and standard error gets
     heapsift: --data 99:0 is left out: no snapshot has that type
 
 A guessed array's labels depend on the snapshots, so the same label may name other words in another
-set. Keep an `--array` in the list for each array that it names.
+set. Keep an `--array` in the list for each array that it names. Until then, each statement with a plus
+sign that's used on a guessed array gets a line too, with that run's guess:
+
+    heapsift: --data 1:1+ relies on a guess: if it's right, add --array 1:1:2
 
 ## How it's fast
 
@@ -222,7 +225,7 @@ garbage with its first holders.
 - Each field's counts, the choice of findings and tags, and that the value shown is the first invalid
   one.
 - That a statement is used whenever its row has an invalid value, and that each other one gets a line
-  on standard error.
+  on standard error. So does one that relies on a guess.
 - That every word is counted in exactly one field. That a guess is given all of a type's lengths,
   picks the largest SIZE that fits them, and is used.
 - The totals of blocks and words, the options, and all that's printed.

@@ -7,7 +7,7 @@ import ./garbage { Extra, is_listing }
 import ./graph { Graph, Rules }
 import ./layouts
 import ./report
-import ./stated { FieldName, LeftOut }
+import ./stated { FieldName, Warning }
 import ./tracing { Traces }
 
 // Traces one snapshot twice, and lists at most `most_listed` blocks of its extra garbage.
@@ -30,8 +30,8 @@ fn sift(
   (traces, listed)
 }
 
-// Warns of the `data_fields` that it can't use. Then it writes the layouts, and what each
-// snapshot's traces found.
+// Warns of the `data_fields` that it can't use, or that rely on a guess. Then it writes the
+// layouts, and what each snapshot's traces found.
 pub fn write_report<E>(
   edit digests: [Digest],
   counts: Counts,
@@ -39,14 +39,14 @@ pub fn write_report<E>(
   data_fields: [FieldName],
   names: [Text],
   most_listed: Size,
-  warn: fn(LeftOut),
+  warn: fn(Warning),
   add: fn([u8]) fails E,
 ) {
   proved require are_true(digests, counts)
 
   var learned = layouts.learn(digests, counts, plan)
   spec inferred = learned
-  for left_out in stated.apply(edit learned, data_fields) { warn(left_out) }
+  for warning in stated.apply(edit learned, data_fields) { warn(warning) }
   proof stated.statements_are_justified(counts.memories, inferred, data_fields, learned)
 
   report.write_layouts(

@@ -15,7 +15,7 @@ fn expect_plain_report(
   data_fields: [FieldName] = [],
 ) {
   names = List.filled_by(game.texts.size, i => "{i}.heap")
-  var written = List<u8>(), wanted = List<u8>(), left_out = List<LeftOut>()
+  var written = List<u8>(), wanted = List<u8>(), warnings = List<Warning>()
   var (digests, counts) = game.digested().finish()
   write_report(
     edit digests,
@@ -24,14 +24,14 @@ fn expect_plain_report(
     data_fields,
     names,
     most_listed,
-    it => left_out.push(it),
+    it => warnings.push(it),
     piece => written.extend(piece),
   )
 
   heaps = game.heaps()
   var learned = plain_layouts.learn(heaps, plan)
-  wanted_left_out = stated.apply(edit learned, data_fields)
-  expect left_out == wanted_left_out
+  wanted_warnings = stated.apply(edit learned, data_fields)
+  expect warnings == wanted_warnings
 
   for _, layout in learned {
     plain_report.write_layout(

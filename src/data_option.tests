@@ -128,7 +128,9 @@ test "a field that was data already is shown as stated, and is still a tag" with
 
 test "a place in a guessed array's elements can be stated" with scenarios {
   with_snapshot(pairs, () => {
-    expect report_of("--guess-arrays --data 1:3+ a.heap") == """
+    run = run_command("--guess-arrays --data 1:3+ a.heap")
+    expect run.exit_code == 0 and run.stderr == guess_warning("1:3+", "1:3:2")
+    expect run.stdout == """
       Type 1: 3 instances of 3 to 7 words, guessed array 1:3:2
           word    null   start  middle invalid  finding
              0       1       2       0       0  link

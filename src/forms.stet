@@ -75,7 +75,7 @@ pub fn Form.stride_of(self, field: Size) -> Size {
 // What one `--array` says.
 pub data Statement { type_number: u32, form: Form }
 
-Statement is Shown {
+pub Statement is Shown {
   fn text(self) -> Text {
     if @form is :array(it) { "{@type_number}:{it.head}:{it.size}" } else { "{@type_number}:none" }
   }

@@ -14,7 +14,7 @@ import ./loading { Loaded }
 import ./machine { Machine, Span }
 import ./report
 import ./segment { Segment }
-import ./stated { FieldName, LeftOut }
+import ./stated { FieldName, Warning }
 
 const usually_listed = 10
 
@@ -55,8 +55,12 @@ fn load(file: cli.File, take spare: List<Segment>) -> Loaded {
   }
 }
 
-fn warn(left_out: LeftOut) {
-  io.print_error("heapsift: --data {left_out.name} is left out: {left_out.obstacle.reason}")
+fn warn(warning: Warning) {
+  io.print_error(match warning {
+    :left_out(name, obstacle) => "heapsift: --data {name} is left out: {obstacle.reason}"
+    :relies_on_guess(name, guess) =>
+      "heapsift: --data {name} relies on a guess: if it's right, add --array {guess}"
+  })
 }
 
 fn main() -> u8 {

@@ -330,33 +330,43 @@ fn as_findings(learned: Layouts) -> Findings {
   findings
 }
 
-// The statements that are left out have to be just those that have no stated row.
+// The statements that are left out have to be just those that have no stated row. Any other with a
+// plus sign relies on a guess, unless the plan names its type.
 fn expect_stating_gives(
   findings: Findings,
   edit learned: Layouts,
+  plan: Plan,
   arrays: Arrays,
   numbers: [FieldName],
 ) {
-  left_out = stated.apply(edit learned, numbers)
+  warnings = stated.apply(edit learned, numbers)
   expect as_findings(learned) == findings
 
-  var unused = List<FieldName>()
+  var wanted = List<(FieldName, Text)>()
   for name in numbers {
     is_used = findings.any((key, finding) => {
       name_of(arrays, key.0, key.1) == name and finding.cases[0].1 is :stated(_)
     })
 
-    if not is_used { unused.push_unique(name) }
+    if not is_used {
+      wanted.push_unique((name, "left out"))
+    } else if name.is_place and not plan.stated.has(name.type_number) {
+      (head, size) = arrays[name.type_number]
+      wanted.push_unique((name, "{name.type_number}:{head}:{size}"))
+    }
   }
 
-  expect left_out.map(it => it.name) == unused
+  expect wanted == warnings.map(warning => match warning {
+    :left_out(name, _) => (name, "left out")
+    :relies_on_guess(name, guess) => (name, "{guess}")
+  })
 }
 
 fn expect_fast_matches(worlds: [World], plan: Plan, arrays: Arrays, numbers: [FieldName] = []) {
   var (digests, counts) = game_of(worlds).digested().finish()
   var learned = layouts.learn(digests, counts, plan)
   findings = plain_findings(worlds, arrays, numbers)
-  expect_stating_gives(findings, edit learned, arrays, numbers)
+  expect_stating_gives(findings, edit learned, plan, arrays, numbers)
 
   for i, world in worlds {
     cautious = plain_trace(world, Findings())
@@ -376,7 +386,7 @@ fn expect_plain_matches(worlds: [World], plan: Plan, arrays: Arrays, numbers: [F
   heaps = game_of(worlds).heaps()
   var learned = plain_layouts.learn(heaps, plan)
   findings = plain_findings(worlds, arrays, numbers)
-  expect_stating_gives(findings, edit learned, arrays, numbers)
+  expect_stating_gives(findings, edit learned, plan, arrays, numbers)
 
   for i, world in worlds {
     cautious = plain_trace(world, Findings())
@@ -420,6 +430,16 @@ test "they do when some fields are stated to be data" (seed: u32, has_arrays: Bo
   arrays = if has_arrays { random_arrays(seed) } else { Arrays() }
   expect_fast_matches(worlds, plan_of(arrays), arrays, random_names(seed, arrays))
   expect_plain_matches(worlds, plan_of(arrays), arrays, random_names(seed, arrays))
+}
+
+test "they do when the statements are about stated and guessed arrays together" (seed: u32) {
+  worlds = random_worlds(seed, max_array_size)
+  var given = random_arrays(seed), arrays = guessed_arrays(worlds)
+  given.retain((kind, _) => kind == 0)
+  for kind, array in given { arrays[kind] = array }
+  plan = Plan { ..plan_of(given), guesses: true }
+  expect_fast_matches(worlds, plan, arrays, random_names(seed, arrays))
+  expect_plain_matches(worlds, plan, arrays, random_names(seed, arrays))
 }
 
 test "the random statements name tagged fields and tags, and free more blocks" {

@@ -6,6 +6,7 @@
 import ./bits { is_set }
 import ./dump
 import ./findings { Layout, Layouts, are_justified, is_called_data }
+import ./forms { Statement }
 import ./liveness
 import ./meaning { Memory }
 import ./tracing { Traces }
@@ -36,20 +37,30 @@ pub table Obstacle | reason: Str {
   no_invalid_value | "none of its values is invalid, and data has to show one that can't be a link"
 }
 
-pub data LeftOut { name: FieldName, obstacle: Obstacle }
+// With other snapshots, a guessed array may be split another way, and a place's label then names
+// other words. So that case has the `--array` that would keep it as it is.
+pub type Warning = left_out(FieldName, Obstacle) | relies_on_guess(FieldName, Statement)
 
-// Returns the statements that couldn't be used, once each.
-pub fn apply(edit layouts: Layouts, names: [FieldName]) -> List<LeftOut> {
+// Returns the warnings in the order of the statements, once each.
+pub fn apply(edit layouts: Layouts, names: [FieldName]) -> List<Warning> {
   claim are_restated(old layouts, names, layouts)
 
-  var left_out = Set<LeftOut>()
+  var warnings = Set<Warning>()
   for i, name in names {
     invariant are_restated(old layouts, names[..i], layouts)
 
-    take_for_data(edit layouts, name) catch obstacle { left_out.add(LeftOut { name, obstacle }) }
+    take_for_data(edit layouts, name) catch obstacle {
+      warnings.add(:left_out(name, obstacle))
+      continue
+    }
+
+    form = layouts[name.type_number].form
+    if name.is_place and form is :array(it) and it.is_guessed {
+      warnings.add(:relies_on_guess(name, Statement { type_number: name.type_number, form }))
+    }
   }
 
-  left_out.keys()
+  warnings.keys()
 }
 
 fn take_for_data(edit layouts: Layouts, name: FieldName) {
