@@ -219,7 +219,8 @@ garbage with its first holders.
 
 - That the text is read as the right blocks and numbers, that a good snapshot is accepted, and that a
   malformed or cut-off one is refused with the right reason. The fast reader is compared with the plain
-  parser.
+  parser. Random snapshots are also given zero bytes and lone CRs, and lose their starts
+  (src/loading.tests), and so does a large one (test/large.py).
 - That a file which is saved again while it's being read isn't mixed with the old one, on a simulated
   disk (src/saving.tests) and on the real one (test/saves.py).
 - Each field's counts, the choice of findings and tags, and that the value shown is the first invalid

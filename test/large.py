@@ -119,23 +119,34 @@ def check_same_report():
 
 
 def check_refusals():
-    """A mistake far into a large file is still found, and named."""
+    """A mistake far into a large file or pipe is still found, and named."""
     with open("b.heap") as file:
         lines = file.read().splitlines()
     half = len(lines) // 2
     address = lines[half].split()[0]
-    for middle, ending, reason in [
-        (["4 1: 0xg"], ["end"], f"line {half + 1}: expected a 32-bit number"),
-        (["end"], ["end"], f"line {half + 2}: there's more after `end`"),
-        ([lines[half]], ["end"], f"the blocks at {address} and {address} overlap"),
-        ([], [], "there's no `end` line"),
+    roots, early, late = lines[0], lines[1:half], lines[half:-1]
+    for bad_lines, reason in [
+        ([roots, *early, "4 1: 0xg", *late, "end"], f"line {half + 1}: expected a 32-bit number"),
+        ([roots, *early, "end", *late, "end"], f"line {half + 2}: there's more after `end`"),
+        ([roots, *early, lines[half], *late, "end"], f"the blocks at {address} and {address} overlap"),
+        ([roots, *early, *late], "there's no `end` line"),
+        ([*early, *late, "end"], "there's no `roots` line"),
+        ([*early, lines[half], *late, "end"], f"the blocks at {address} and {address} overlap"),
+        ([roots, *early, "\0" * 4096, *late, "end"], f"line {half + 1}: expected `ADDRESS"),
+        ([roots, *early, "#\0", *late, "end"], f"line {half + 1}: a comment has a zero byte"),
+        ([*lines, "#" * (3 << 20) + "\0"], f"line {len(lines) + 1}: a comment has a zero byte"),
+        ([roots, *early, "#\r4 1: 0", *late, "end"], f"line {half + 1}: a comment has text after a CR"),
     ]:
-        with open("bad.heap", "w") as out:
-            print(*lines[:half], *middle, *lines[half:-1], *ending, sep="\n", file=out)
-        refused = subprocess.run(
-            [os.environ["PROGRAM"], "a.heap", "bad.heap"], capture_output=True, text=True, timeout=60
-        )
-        assert (refused.returncode, refused.stdout) == (1, "") and reason in refused.stderr, refused
+        text = "\n".join(bad_lines) + "\n"
+        with open("bad.heap", "w", newline="") as out:
+            out.write(text)
+        for name, piped in [("bad.heap", ""), ("/dev/stdin", text)]:
+            refused = subprocess.run(
+                [os.environ["PROGRAM"], "a.heap", name],
+                input=piped, capture_output=True, text=True, timeout=60
+            )
+            assert (refused.returncode, refused.stdout) == (1, ""), refused
+            assert f"{name}: {reason}" in refused.stderr, refused
 
 
 def check_lopsided():
