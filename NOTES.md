@@ -69,6 +69,6 @@ None.
 - A line ends with LF or CR LF. A CR by itself doesn't end a line, or a comment. The white space that
   may follow one in a comment is spaces, tabs, form feeds and CRs.
 - A file that changes each time that it's read whole is refused after three tries, even if it's only
-  being added to. One that's caught partway through a save is refused as cut off, without waiting.
+  being added to. One that's caught partway through a save is refused, without waiting for the rest.
 - Snapshots are read one after another, in the order of the command line. That matters if they're named
   pipes with one writer.

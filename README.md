@@ -52,8 +52,9 @@ there are none. `end` is required too, to show that the end wasn't cut off.
 **Write just one `roots` line, and write it first.** A snapshot that has lost its start is then refused.
 Lost lines can't otherwise be noticed, and the links to their blocks look like data.
 
-A comment runs from `#` to the end of its line. It's refused, even after `end`, if it could be hiding
-other lines: if it has a zero byte, as a crash can leave, or a CR with anything but white space after it.
+A comment runs from `#` to the end of its line. A snapshot is refused if a comment, even one after `end`,
+could be hiding other lines: if it has a zero byte, as a crash can leave, or a CR with anything but white
+space after it.
 
 ### Saving one while it's read
 
@@ -219,14 +220,14 @@ garbage with its first holders.
 
 - That the text is read as the right blocks and numbers, that a good snapshot is accepted, and that a
   malformed or cut-off one is refused with the right reason. The fast reader is compared with the plain
-  parser. Random snapshots are also given zero bytes and lone CRs, and lose their starts
-  (src/loading.tests), and so does a large one (test/large.py).
+  parser. Zero bytes, lone CRs and lost starts are tried all over random snapshots (src/loading.tests),
+  and in a large one (test/large.py).
 - That a file which is saved again while it's being read isn't mixed with the old one, on a simulated
   disk (src/saving.tests) and on the real one (test/saves.py).
 - Each field's counts, the choice of findings and tags, and that the value shown is the first invalid
   one.
-- That a statement is used whenever its row has an invalid value, and that each other one gets a line
-  on standard error. So does one that relies on a guess.
+- That a statement is used whenever its row has an invalid value, and that each one that's left out, or
+  relies on a guess, gets its line on standard error.
 - That every word is counted in exactly one field. That a guess is given all of a type's lengths,
   picks the largest SIZE that fits them, and is used.
 - The totals of blocks and words, the options, and all that's printed.
