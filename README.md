@@ -76,7 +76,9 @@ two snapshots.
 
 A field is one word of a type, at the same offset in every instance that's long enough, or else one
 place in an [array's](#arrays) elements. Each of its values is counted as *null*, the *start* of a block
-in its own snapshot, the *middle* of one, or else *invalid*. The first of these that fits is the finding.
+in its own snapshot, the *middle* of one, or else *invalid*. So a valid link is 0 or the address of any
+byte of a block, unless `--starts-only` or `--null` says otherwise. The first of these that fits is the
+finding.
 
 | Finding | When | The refined trace |
 |-|-|-|
@@ -85,10 +87,32 @@ in its own snapshot, the *middle* of one, or else *invalid*. The first of these 
 | doubtful | No value is invalid. Or starts and middles are at least as many as the invalid values, which may be stale links. Or there are 8 starts or more, and they outnumber the other addresses inside blocks, as in a union with no tag. | follows it |
 | data | Otherwise. One of the invalid values is shown. | ignores it |
 
-These are inferences. A word that's nearly always a number, and rarely a link, can be taken for data if
-no tag gives it away, and more snapshots only help if its links outnumber the numbers that land in
-blocks. A link that's often stale can be taken for data too. Either way, live blocks may then be listed
-as extra garbage. NOTES.md has the known cases.
+So one invalid value isn't always enough to make a field data. A stale link has such a value too, and so
+does a union whose tag wasn't found.
+
+### When a finding is wrong
+
+The findings are inferences, and a field of links can be taken for data. **Live blocks are then listed
+as extra garbage, with no warning.** These are the known ways:
+
+- **Most of the links are stale.** Dead blocks count as evidence, even those that both traces free. One
+  live link and two that dangle in dead blocks are enough to make a field data.
+- **Links point just past a block's end,** as a cursor does once it has reached the end of its buffer.
+  That address is invalid, unless another block starts there. Two such links and one good one make
+  their field data, and the good one's target is then listed.
+- **A link holds a marker that `--null` didn't name,** such as `0xffffffff`. That's invalid too.
+- **A union's tag isn't the whole word just before or after it.** A tag that's further away, or shares
+  its word with other things, isn't looked for. Such a union is usually doubtful, but with fewer than
+  8 links among more numbers it's data. More snapshots only help if its links outnumber the numbers
+  that land in blocks.
+- **A neighbor passes for a tag by chance.** A handful of instances can show a tag. So with only a few
+  dozen, a neighbor that happens to line up with the stale links can cost a good link its target.
+- **The snapshots repeat each other,** because a file is named twice or the game has hardly moved on. A
+  block counts again in each snapshot that has it. Its values then seem to repeat, and a serial number
+  or a chance neighbor can pass for a tag.
+
+A [wrong array](#when-the-guess-goes-wrong), a [mistaken `--data`](#saying-that-a-field-is-a-number) and
+[lines lost from a snapshot](#snapshots) can do the same.
 
 ## Arrays
 
@@ -147,6 +171,8 @@ has no row with that type and label, or if the field has no invalid value, since
 without one to show. The report goes ahead, with exit 0, and standard error gets a line:
 
     heapsift: --data 99:0 is left out: no snapshot has that type
+
+So `--data` can't free what a number holds if that number always lands in a block.
 
 A guessed array's labels depend on the snapshots, so the same label may name other words in another
 set. Keep an `--array` in the list for each array that it names. Until then, each statement with a plus
