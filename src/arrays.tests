@@ -1,14 +1,6 @@
 // These tests run the real main on snapshots that have arrays.
 import server/scenarios { run_command, write_file }
-import ./main
-
-fn with_tool(scene: fn()) { scenarios.run(main.main, autostart: false, scene) }
-
-fn report_of(arguments: Str) -> Text {
-  run = run_command(arguments)
-  expect run.exit_code == 0 and run.stderr == ""
-  run.stdout
-}
+import ./command { report_of, with_snapshot }
 
 const pairs = """
   roots 0x1000 0x1100
@@ -22,8 +14,7 @@ const pairs = """
   """
 
 test "an array's elements are judged together" with scenarios {
-  with_tool(() => {
-    write_file("a.heap", pairs)
+  with_snapshot(pairs, () => {
     expect report_of("--array 1:1:2 a.heap") == """
       Type 1: 2 instances of 5 to 7 words, array 1:1:2
           word    null   start  middle invalid  finding
@@ -49,8 +40,7 @@ test "an array's elements are judged together" with scenarios {
 }
 
 test "without the options, each word is judged alone" with scenarios {
-  with_tool(() => {
-    write_file("a.heap", pairs)
+  with_snapshot(pairs, () => {
     expect report_of("a.heap") == """
       Type 1: 2 instances of 5 to 7 words
           word    null   start  middle invalid  finding
@@ -76,19 +66,16 @@ test "without the options, each word is judged alone" with scenarios {
 }
 
 test "an element that ends before its tag keeps its target" with scenarios {
-  with_tool(() => {
-    write_file(
-      "a.heap",
-      """
-        roots 0x1000
-        0x1000 1: 0x2000 2 5 1 0x2012 1 0x2000 2 6 1 0x2022
-        0x2000 2: 0
-        0x2010 2: 0
-        0x2020 2: 0
-        end
+  snapshot = """
+    roots 0x1000
+    0x1000 1: 0x2000 2 5 1 0x2012 1 0x2000 2 6 1 0x2022
+    0x2000 2: 0
+    0x2010 2: 0
+    0x2020 2: 0
+    end
 
-        """,
-    )
+    """
+  with_snapshot(snapshot, () => {
     expect report_of("--array 1:0:2 a.heap") == """
       Type 1: 1 instance of 11 words, array 1:0:2
           word    null   start  middle invalid  finding
@@ -113,23 +100,20 @@ test "an element that ends before its tag keeps its target" with scenarios {
 }
 
 test "a tag is never in another element, or across the end of the head" with scenarios {
-  with_tool(() => {
-    write_file(
-      "a.heap",
-      """
-        roots 0x1000
-        0x1000 1: 2 0x2000 1 7 2 0x2010 1 7 2 0x2020
-        0x2000 2: 0
-        0x2010 2: 0
-        0x2020 2: 0
-        0x3000 3: 0x2000 2
-        0x3100 3: 0x2010 2
-        0x3200 3: 8 1
-        0x3300 3: 9 1
-        end
+  snapshot = """
+    roots 0x1000
+    0x1000 1: 2 0x2000 1 7 2 0x2010 1 7 2 0x2020
+    0x2000 2: 0
+    0x2010 2: 0
+    0x2020 2: 0
+    0x3000 3: 0x2000 2
+    0x3100 3: 0x2010 2
+    0x3200 3: 8 1
+    0x3300 3: 9 1
+    end
 
-        """,
-    )
+    """
+  with_snapshot(snapshot, () => {
     expect report_of("--array 1:0:1 --array 3:1:1 a.heap") == """
       Type 1: 1 instance of 10 words, array 1:0:1
           word    null   start  middle invalid  finding
@@ -158,17 +142,14 @@ test "a tag is never in another element, or across the end of the head" with sce
 }
 
 test "the other options still apply, and a field that nothing reaches has no row" with scenarios {
-  with_tool(() => {
-    write_file(
-      "a.heap",
-      """
-        roots 0x1000
-        0x1000 16: 3 4 0x2000 5
-        0x2000 2: 0 0 0
-        end
+  snapshot = """
+    roots 0x1000
+    0x1000 16: 3 4 0x2000 5
+    0x2000 2: 0 0 0
+    end
 
-        """,
-    )
+    """
+  with_snapshot(snapshot, () => {
     write_file(
       "b.heap",
       """
@@ -217,25 +198,22 @@ test "the other options still apply, and a field that nothing reaches has no row
 }
 
 test "a type with three lengths is guessed to be an array, unless it's named" with scenarios {
-  with_tool(() => {
-    write_file(
-      "a.heap",
-      """
-        roots 0x1000
-        0x1000 3: 1 0x2000 5
-        0x1100 3: 3 0x2000 6 0 7 0x2100 8
-        0x2000 4: 0
-        0x2100 4: 0 0
-        0x3000 5: 0
-        0x3100 5: 0 0
-        0x3200 5: 0 0 0
-        0x4000 6: 0
-        0x4100 6: 0 0
-        0x4200 6: 0 0 0
-        end
+  snapshot = """
+    roots 0x1000
+    0x1000 3: 1 0x2000 5
+    0x1100 3: 3 0x2000 6 0 7 0x2100 8
+    0x2000 4: 0
+    0x2100 4: 0 0
+    0x3000 5: 0
+    0x3100 5: 0 0
+    0x3200 5: 0 0 0
+    0x4000 6: 0
+    0x4100 6: 0 0
+    0x4200 6: 0 0 0
+    end
 
-        """,
-    )
+    """
+  with_snapshot(snapshot, () => {
     write_file(
       "b.heap",
       """
@@ -289,8 +267,7 @@ test "a type with three lengths is guessed to be an array, unless it's named" wi
 }
 
 test "a wrong --array is refused by name, before any snapshot is read" with scenarios {
-  with_tool(() => {
-    write_file("a.heap", "roots 0x1000\n0x1000 1: 0 0\nend\n")
+  with_snapshot("roots 0x1000\n0x1000 1: 0 0\nend\n", () => {
     wrong = each(
       "1:1:0",
       "1:1",

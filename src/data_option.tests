@@ -1,21 +1,7 @@
 // These tests run the real main with `--data`.
 import random { Rng }
 import server/scenarios { CommandResult, run_command, write_file }
-import ./main
-
-// The snapshot is a.heap.
-fn with_snapshot(text: Str, scene: fn()) {
-  scenarios.run(main.main, autostart: false, () => {
-    write_file("a.heap", text)
-    scene()
-  })
-}
-
-fn report_of(arguments: Str) -> Text {
-  run = run_command(arguments)
-  expect run.exit_code == 0 and run.stderr == ""
-  run.stdout
-}
+import ./command { refusal, report_of, with_snapshot }
 
 const coordinates = """
   roots 0x1000
@@ -278,8 +264,7 @@ test "a tagged field that's stated shows its first invalid value, even if no cas
 
 test "nothing is said of the statements if a snapshot is refused" with scenarios {
   with_snapshot(coordinates, () => {
-    expect run_command("--data 9:9 a.heap missing")
-      == CommandResult { exit_code: 1, stderr: "heapsift: missing: no such file or folder\n" }
+    expect run_command("--data 9:9 a.heap missing") == refusal("missing: no such file or folder")
   })
 }
 

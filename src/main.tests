@@ -1,24 +1,13 @@
 // These tests run the real main on a simulated machine.
 import sim
 import server/scenarios { CommandResult, run_command, write_file }
+import ./command { refusal, report_of, with_tool }
 
-fn with_tool(scene: fn()) {
-  scenarios.run(main, autostart: false, files: [("good", "roots 8\n8 1: 0\nend\n")], scene)
-}
-
-fn data_count(arguments: Str) -> Int {
-  run = run_command(arguments)
-  expect run.exit_code == 0
-  run.stdout.count("data: ")
-}
-
-fn refusal(message: Str) -> CommandResult {
-  CommandResult { exit_code: 1, stderr: "heapsift: {message}\n" }
-}
+fn data_count(arguments: Str) -> Int { report_of(arguments).count("data: ") }
 
 test "each type's layout is printed, and each snapshot is traced" with scenarios {
   with_tool(() => {
-    expect run_command("good").stdout == """
+    expect report_of("good") == """
       Type 1: 1 instance of 1 word
           word    null   start  middle invalid  finding
              0       1       0       0       0  doubtful: always null
@@ -49,7 +38,7 @@ test "ten blocks of extra garbage are listed, or all of them" with scenarios {
   chain = List.filled_by(11, i => "{0x100 + 4 * i} 2: {0x100 + 4 * min(i + 1, 10)}").join("\n")
   with_tool(() => {
     write_file("long", "roots 8\n8 1: 0x102\n12 1: 1\n16 1: 2\n{chain}\nend")
-    usual = run_command("long").stdout
+    usual = report_of("long")
     expect usual.contains("""
         extra garbage:  11 blocks (11 words)
           type 2: 11 blocks (11 words)
@@ -61,7 +50,7 @@ test "ten blocks of extra garbage are listed, or all of them" with scenarios {
           and 1 more, which --all lists
 
       """)
-    expect run_command("--all long").stdout == usual.replace(
+    expect report_of("--all long") == usual.replace(
       "and 1 more, which --all lists",
       "block 0x128 (type 2) was held by other extra garbage",
     )
@@ -86,7 +75,7 @@ test "a few stale links that share a neighbor's value don't make it a tag" with 
   lines = List.filled_by(monsters.size, i => "{8 + 8 * i} 1: {monsters[i]}").join("\n")
   with_tool(() => {
     write_file("stale", "roots 8 16 24 32 40 48 80\n{lines}\n0x100 2: 0\n0x104 2: 0\nend")
-    printed = run_command("stale").stdout
+    printed = report_of("stale")
     expect printed.contains("extra garbage:  0 blocks")
     expect printed.contains("0       7       0       5  doubtful: often valid")
   })
@@ -131,7 +120,7 @@ test "any other CR is white space" with scenarios {
       "a.heap",
       "# café\tat dawn\r\n8 1: 64\r5 # two words\r\r\n64 2: 0 # last\r \nroots # none\r\nend # done\r",
     )
-    expect run_command("a.heap").stdout == """
+    expect report_of("a.heap") == """
       Type 1: 1 instance of 2 words
           word    null   start  middle invalid  finding
              0       0       1       0       0  link
@@ -192,7 +181,7 @@ test "a snapshot that's saved again as it's read isn't mixed with the old one" w
 test "a file's name can't put control characters in the report" with scenarios {
   with_tool(() => {
     write_file("a\u{1b}b", "roots\n8 1: 7\nend")
-    printed = run_command("a\u{1b}b").stdout
+    printed = report_of("a\u{1b}b")
     expect printed.count("a\u{fffd}b") == 2 and not printed.contains("\u{1b}")
   })
 }
