@@ -16,7 +16,7 @@ fn expect_plain_report(
 ) {
   names = List.filled_by(game.texts.size, i => "{i}.heap")
   var written = List<u8>(), wanted = List<u8>(), warnings = List<Warning>()
-  var (digests, counts) = game.digested().finish()
+  var (digests, counts) = game.digested()
   write_report(
     edit digests,
     counts,
@@ -83,9 +83,9 @@ test "the games with long arrays do have heads, and tags after them" {
   set_time_limit(120s)
   var with_heads = 0, with_tags = 0
   for seed in 0..6 {
-    (digests, counts) = games.game_with_arrays(seed).digested().finish()
-    with_heads += Int(digests[1].parts[0].whole.blocks.any(block => block.head > 0))
-    fields = layouts.learn(digests, counts)[7].fields
+    learned = games.game_with_arrays(seed).learned()
+    with_heads += Int(learned.digests[1].parts[0].whole.blocks.any(block => block.head > 0))
+    fields = learned.layouts[7].fields
     with_tags += Int(fields.any(field => field.class is :tagged(_, _)))
   }
 
@@ -103,7 +103,7 @@ test "the report is the same for an empty heap, and for an array with many lines
 test "the report is the same with a full table of shapes, and targets of three bytes" {
   set_time_limit(120s)
   game = games.crowded_game(each(0..3))
-  var (digests, counts) = game.digested().finish()
+  var (digests, counts) = game.digested()
   expect counts.shapes.list.size == shapes.max_shapes and digests[0].parts[0].targets.width == 3
 
   // The last shape to fit is in use, and so are some that didn't fit.

@@ -1,10 +1,13 @@
 // Random snapshots that are large enough to take every path of the fast code, for comparing it with
-// the plain version.
+// the plain version, and helpers that take any snapshots through the fast code's steps.
 
 import random { Rng }
-import ./digest { Digester }
+import ./digest { Counts, Digest, Digester }
 import ./dump
+import ./findings { Layouts }
 import ./forms { Array, Plan }
+import ./graph { Graph, Rules }
+import ./layouts
 import ./loading
 import ./machine { Machine, Span }
 import ./plain/heap { Heap }
@@ -21,7 +24,7 @@ pub data Game {
 
 pub fn Game.heaps(self) -> List<Heap> { @texts.map(text => Heap.of(dump.parse(text), @machine)) }
 
-pub fn Game.digested(self) -> Digester {
+pub fn Game.digested(self) -> (List<Digest>, Counts) {
   var digester = Digester.new(@machine, @worker_count, @enough)
   for text in @texts {
     _ = digester.add(
@@ -30,7 +33,21 @@ pub fn Game.digested(self) -> Digester {
     )
   }
 
-  digester
+  digester.finish()
+}
+
+// What the fast code has made of a game, as far as its layouts.
+pub data Learned { digests: List<Digest>, counts: Counts, layouts: Layouts }
+
+pub fn Game.learned(self, plan: Plan = Plan {}) -> Learned {
+  (digests, counts) = @digested()
+  found = layouts.learn(digests, counts, plan)
+  Learned { digests, counts, layouts: found }
+}
+
+// This takes the snapshot's targets, so it only works once for each.
+pub fn Learned.take_graph(edit self, snapshot: Int) -> Graph {
+  Graph.of(edit @digests[snapshot], Rules.of(@layouts, @counts))
 }
 
 // How a field's values are chosen. A `wide_tag` has about as many values as a tag may.

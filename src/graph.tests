@@ -1,14 +1,12 @@
 import ./forms { Plan }
 import ./games { Game }
-import ./layouts
 import ./plain/heap { no_block }
 import ./plain/layouts as plain
 
 fn expect_plain_edges(game: Game, plan: Plan, snapshot: Int) {
-  var (digests, counts) = game.digested().finish()
-  learned = layouts.learn(digests, counts, plan)
+  var learned = game.learned(plan)
   heap = game.heaps()[snapshot]
-  graph = Graph.of(edit digests[snapshot], Rules.of(learned, counts))
+  graph = learned.take_graph(snapshot)
 
   found = graph.parts.flat_map(it => List.filled_by(it.firsts.size - 1, block => {
     first = Int(it.firsts[block])
@@ -19,7 +17,8 @@ fn expect_plain_edges(game: Game, plan: Plan, snapshot: Int) {
     List.filled_by(block.size, offset => offset).filter_map(offset => {
       target = heap.targets[block.position_of(offset)]
       if target == no_block { return none }
-      if plain.is_data(learned, heap, block, offset) { target + graph.span } else { Int(target) }
+      is_data = plain.is_data(learned.layouts, heap, block, offset)
+      if is_data { target + graph.span } else { Int(target) }
     })
   })
 }

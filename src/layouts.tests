@@ -5,7 +5,7 @@ import ./shapes { Shape }
 
 test "the layouts are the plain version's, down to each count and witness" (seed: u32) {
   game = games.random_game(seed)
-  (digests, counts) = game.digested().finish()
+  (digests, counts) = game.digested()
   learned = learn(digests, counts)
   wanted = plain.learn(game.heaps())
   expect learned == wanted and learned.keys() == wanted.keys()
@@ -13,7 +13,7 @@ test "the layouts are the plain version's, down to each count and witness" (seed
 
 test "so are those of arrays, even if their first words were dropped" (seed: u32) {
   game = games.planned_game(seed)
-  (digests, counts) = game.digested().finish()
+  (digests, counts) = game.digested()
   heaps = game.heaps()
   learned = learn(digests, counts, game.plan)
   expect learned == plain.learn(heaps, game.plan)
@@ -30,7 +30,7 @@ test "those games have tags in the later elements of counted shapes" {
   var found = 0
   for seed in 0..40 {
     game = games.planned_game(seed)
-    (digests, counts) = game.digested().finish()
+    (digests, counts) = game.digested()
     for number, layout in learn(digests, counts, game.plan) {
       for offset, field in layout.fields {
         found += Int(
@@ -49,7 +49,7 @@ test "the random games have tags among the counted shapes, and among the kept bl
   set_time_limit(120s)
   var counted = 0, kept = 0
   for seed in 0..30 {
-    (digests, counts) = games.random_game(seed).digested().finish()
+    (digests, counts) = games.random_game(seed).digested()
     for number, layout in learn(digests, counts) {
       if not layout.fields.any(field => field.class is :tagged(_, _)) { continue }
       counted += Int(
@@ -72,8 +72,7 @@ fn has_tag(rows: [List<Int>], offset: Int, enough: Int) -> Bool {
 
   texts = List.filled(2, "roots\n{text}end")
   game = Game { texts, machine: Machine {}, worker_count: 2, piece_bytes: 500, enough }
-  (digests, counts) = game.digested().finish()
-  learn(digests, counts)[1].fields[offset].class is :tagged(_, _)
+  game.learned().layouts[1].fields[offset].class is :tagged(_, _)
 }
 
 const counted_or_kept = [1, 1 << 20]
@@ -104,13 +103,12 @@ test "a tagged field has its first invalid value, even from a block that ends be
   text = "roots\n8 1: 5\n16 1: 6 2\n24 1: 7 2\n32 1: 8 1\nend"
   enough = each(counted_or_kept)
   game = Game { texts: [text], machine: Machine {}, worker_count: 2, piece_bytes: 500, enough }
-  (digests, counts) = game.digested().finish()
-  expect learn(digests, counts)[1].fields[0].class is :tagged(_, first) and first.value == 5
+  expect game.learned().layouts[1].fields[0].class is :tagged(_, first) and first.value == 5
 }
 
 test "a block's address can be found from its position" (seed: u32) {
   game = games.random_game(seed)
-  (digests, counts) = game.digested().finish()
+  (digests, counts) = game.digested()
   digest = digests[0]
   list: ProofOnly<List<Shape>> = proof_only(counts.shapes.list)
   expect List.filled_by(digest.block_count(), block => digest.address_of(block, list))

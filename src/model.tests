@@ -7,8 +7,6 @@ import ./findings { Class, Layouts }
 import ./forms { Array, Plan }
 import ./games { Game }
 import ./garbage
-import ./graph { Graph, Rules }
-import ./layouts
 import ./machine { Machine }
 import ./plain/garbage as plain_garbage
 import ./plain/layouts as plain_layouts
@@ -363,20 +361,20 @@ fn expect_stating_gives(
 }
 
 fn expect_fast_matches(worlds: [World], plan: Plan, arrays: Arrays, numbers: [FieldName] = []) {
-  var (digests, counts) = game_of(worlds).digested().finish()
-  var learned = layouts.learn(digests, counts, plan)
+  var learned = game_of(worlds).learned(plan)
   findings = plain_findings(worlds, arrays, numbers)
-  expect_stating_gives(findings, edit learned, plan, arrays, numbers)
+  expect_stating_gives(findings, edit learned.layouts, plan, arrays, numbers)
 
   for i, world in worlds {
     cautious = plain_trace(world, Findings())
     refined = plain_trace(world, findings, arrays)
-    graph = Graph.of(edit digests[i], Rules.of(learned, counts))
-    traces = tracing.trace_twice(digests[i], graph, 2)
+    graph = learned.take_graph(i)
+    source = learned.digests[i]
+    traces = tracing.trace_twice(source, graph, 2)
     blocks = List.filled_by(cautious.size, at => at)
     expect blocks.map(at => bits.has(traces.refined, at)) == refined
     expect blocks.map(at => refined[at] or bits.has(traces.extra, at)) == cautious
-    extras = garbage.list_extra(digests[i], counts.shapes.list, graph, traces, blocks.size)
+    extras = garbage.list_extra(source, learned.counts.shapes.list, graph, traces, blocks.size)
     expect extras.map(extra => Int(extra.block)).sorted()
       == blocks.filter(at => cautious[at] and not refined[at])
   }

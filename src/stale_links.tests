@@ -4,7 +4,6 @@
 import random { Rng }
 import ./findings { Class }
 import ./games { Game }
-import ./layouts
 import ./machine { Machine }
 
 const weapon = 0x10_0000
@@ -31,8 +30,7 @@ fn item_class(seed: Int, stale_chance: F64, number_level: Int?) -> Class {
     piece_bytes: 5000,
   }
 
-  (digests, counts) = game.digested().finish()
-  layouts.learn(digests, counts)[1].fields[1].class
+  game.learned().layouts[1].fields[1].class
 }
 
 // The high levels are rare, so each has only a few monsters.

@@ -1,16 +1,13 @@
 import ./games { Game }
-import ./graph { Rules }
-import ./layouts
 import ./machine { Machine }
 import ./plain/tracing as plain
 
 fn expect_plain_traces(game: Game, ratio: Int) {
-  var (digests, counts) = game.digested().finish()
-  learned = layouts.learn(digests, counts)
+  var learned = game.learned()
   for i, heap in game.heaps() {
-    graph = Graph.of(edit digests[i], Rules.of(learned, counts))
-    traces = trace_twice(digests[i], graph, game.worker_count, ratio)
-    wanted = plain.trace_twice(heap, learned)
+    graph = learned.take_graph(i)
+    traces = trace_twice(learned.digests[i], graph, game.worker_count, ratio)
+    wanted = plain.trace_twice(heap, learned.layouts)
     for block, is_refined in wanted.refined {
       expect bits.has(traces.refined, block) == is_refined
       expect bits.has(traces.extra, block) == (wanted.cautious[block] and not is_refined)
