@@ -4,10 +4,10 @@
 An array has a count, and then pairs of a tag and a value. It has to be learned as such, and the
 extra garbage has to be just what the numbers hold.
 """
-import os
 import random
 import re
-import subprocess
+
+from heapsift import report_of
 
 ITEMS, ITEM_COUNT = 0x1000000, 200_000
 ARRAYS = ITEMS + 4 * ITEM_COUNT
@@ -38,13 +38,6 @@ def write_snapshot(name, pair_counts):
     return {item: holder for item, holder in holders.items() if item not in linked}
 
 
-def run(*arguments, **options):
-    return subprocess.run(
-        [os.environ["PROGRAM"], "--all", *arguments],
-        stdout=subprocess.PIPE, check=True, text=True, timeout=60, **options
-    ).stdout
-
-
 def check(report, all_pair_counts, truths):
     layout, _, *summaries = report.split("\n\n")
     rows = re.findall(r"^ +(\d+\+?) +(\d+) +(\d+) +(\d+) +(\d+)  (\w+)", layout, re.M)
@@ -61,21 +54,21 @@ def check(report, all_pair_counts, truths):
 
 def check_one_long_array():
     truth = write_snapshot("long.heap", [2_000_000])
-    check(run("--array", "1:1:2", "long.heap"), [2_000_000], [truth])
+    check(report_of("--all", "--array", "1:1:2", "long.heap"), [2_000_000], [truth])
 
 
 def check_guess():
     """It takes the last snapshot, which is a pipe, to show a third length."""
     first, last = [0, 6] * 50_000, [1, 2, 7, 40, 1000] * 500
     truths = [write_snapshot("first.heap", first), write_snapshot("last.heap", last)]
-    assert "array" not in run("--guess-arrays", "first.heap")
+    assert "array" not in report_of("--all", "--guess-arrays", "first.heap")
 
     with open("last.heap") as file:
-        report = run("--guess-arrays", "first.heap", "/dev/stdin", input=file.read())
+        report = report_of("--all", "--guess-arrays", "first.heap", "/dev/stdin", piped=file.read())
     check(report, first + last, truths)
-    for cores in ["1", "3"]:
-        stated = run("--array", "1:1:2", "first.heap", "last.heap", env={**os.environ, "STET_CORES": cores})
-        assert stated == report.replace("guessed array", "array").replace("/dev/stdin", "last.heap")
+    for cores in [1, 3]:
+        declared = report_of("--all", "--array", "1:1:2", "first.heap", "last.heap", cores=cores)
+        assert declared == report.replace("guessed array", "array").replace("/dev/stdin", "last.heap")
 
 
 check_one_long_array()

@@ -4,10 +4,11 @@
 Each kind of input is run at two sizes. The time is the processor's, on one core, so that it doesn't
 depend on what else is running.
 """
-import os
 import random
 import resource
 import subprocess
+
+from heapsift import report_of
 
 GROWTH = 16
 # The cache makes a larger input somewhat slower, but quadratic work would take 256 times as long.
@@ -70,11 +71,9 @@ def seconds_for(snapshots, options):
                 address += 4 * len(words)
             out.write("end\n")
 
+    names = [f"{k}.heap" for k in range(len(snapshots))]
     before = children_seconds()
-    subprocess.run(
-        [os.environ["PROGRAM"], "--all", *options, *(f"{k}.heap" for k in range(len(snapshots)))],
-        stdout=subprocess.DEVNULL, check=True, timeout=60, env={**os.environ, "STET_CORES": "1"}
-    )
+    report_of("--all", *options, *names, cores=1, stdout=subprocess.DEVNULL)
     return children_seconds() - before
 
 

@@ -4,12 +4,11 @@
 It has to recover those layouts, and call garbage just what the game can't reach. An argument sets
 the number of blocks in each snapshot.
 """
-import os
 import random
 import re
-import subprocess
 import sys
-import time
+
+from heapsift import expect_refusal, report_of, run
 
 BLOCKS = int(sys.argv[1]) if len(sys.argv) > 1 else 250_000
 BASE = 0x100000
@@ -70,20 +69,10 @@ def reachable(roots, edges):
     return seen
 
 
-def run(*arguments, **options):
-    start = time.monotonic()
-    report = subprocess.run(
-        [os.environ["PROGRAM"], *arguments],
-        stdout=subprocess.PIPE, check=True, text=True, timeout=60, **options
-    ).stdout
-    print(*arguments, f"took {time.monotonic() - start:.2f} s")
-    return report
-
-
 def check_game():
     names = ["a.heap", "b.heap", "c.heap", "d.heap"]
     truths = [write_snapshot(name, seed) for seed, name in enumerate(names)]
-    sections = run("--all", *names).split("\n\n")
+    sections = report_of("--all", *names).split("\n\n")
     assert len(sections) == len(TYPES) + len(names)
 
     classes = {"link": "link", "number": "data", "tag": "data", "value": "tagged"}
@@ -99,13 +88,13 @@ def check_game():
 
 def check_same_report():
     """The report doesn't depend on the number of cores, or on how a snapshot is written or read."""
-    wanted = run("--all", "a.heap", "b.heap")
-    for cores in ["1", "3"]:
-        assert run("--all", "a.heap", "b.heap", env={**os.environ, "STET_CORES": cores}) == wanted
+    wanted = report_of("--all", "a.heap", "b.heap")
+    for cores in [1, 3]:
+        assert report_of("--all", "a.heap", "b.heap", cores=cores) == wanted
 
     with open("b.heap") as file:
         text = file.read()
-    assert run("--all", "a.heap", "/dev/stdin", input=text) == wanted.replace("b.heap", "/dev/stdin")
+    assert report_of("--all", "a.heap", "/dev/stdin", piped=text) == wanted.replace("b.heap", "/dev/stdin")
 
     lines = text.splitlines()[:-1]
     for odd_text in [
@@ -115,7 +104,7 @@ def check_same_report():
     ]:
         with open("odd.heap", "w", newline="") as out:
             out.write(odd_text + "\nend")
-        assert run("--all", "a.heap", "odd.heap") == wanted.replace("b.heap", "odd.heap")
+        assert report_of("--all", "a.heap", "odd.heap") == wanted.replace("b.heap", "odd.heap")
 
 
 def check_refusals():
@@ -141,12 +130,7 @@ def check_refusals():
         with open("bad.heap", "w", newline="") as out:
             out.write(text)
         for name, piped in [("bad.heap", ""), ("/dev/stdin", text)]:
-            refused = subprocess.run(
-                [os.environ["PROGRAM"], "a.heap", name],
-                input=piped, capture_output=True, text=True, timeout=60
-            )
-            assert (refused.returncode, refused.stdout) == (1, ""), refused
-            assert f"{name}: {reason}" in refused.stderr, refused
+            expect_refusal(run("a.heap", name, piped=piped), f"{name}: {reason}")
 
 
 def check_lopsided():
@@ -158,7 +142,7 @@ def check_lopsided():
             print(f"{address} 1: {address + 4}", file=out)
         print(f"{array} 1: 0", *range(1, BLOCKS), file=out)
         print("end", file=out)
-    assert f"refined trace:  keeps {BLOCKS + 1:,} blocks" in run("lopsided.heap")
+    assert f"refined trace:  keeps {BLOCKS + 1:,} blocks" in report_of("lopsided.heap")
 
 
 check_game()

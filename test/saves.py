@@ -3,11 +3,11 @@
 
 Each run has to give the report on one of them, or a refusal.
 """
-import os
 import random
-import subprocess
 import time
 from concurrent.futures import ThreadPoolExecutor
+
+from heapsift import expect_refusal, report_of, run
 
 BASE, READERS, SECONDS = 0x10000000, 6, 4
 
@@ -23,26 +23,18 @@ def save(text):
         out.write(text)
 
 
-def run():
-    return subprocess.run(
-        [os.environ["PROGRAM"], "live.heap"], capture_output=True, text=True, timeout=60
-    )
-
-
 def report_on(text):
     save(text)
-    done = run()
-    assert done.returncode == 0, done
-    return done.stdout
+    return report_of("live.heap")
 
 
 def read_until(deadline, reports):
     while time.monotonic() < deadline:
-        done = run()
+        done = run("live.heap")
         if done.returncode == 0:
             assert done.stdout in reports, done.stdout
         else:
-            assert (done.returncode, done.stdout) == (1, "") and "live.heap" in done.stderr, done
+            expect_refusal(done, "live.heap")
 
 
 # The last pair is large enough to be read in parts.

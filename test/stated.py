@@ -3,10 +3,10 @@
 
 Every block has a link and two coordinates, which mostly land in the heap and so are doubtful.
 """
-import os
 import random
 import re
-import subprocess
+
+from heapsift import report_of
 
 BASE, BLOCKS, TYPES = 0x1000, 400_000, 300
 COORDINATES = [(type_number, word) for type_number in range(TYPES) for word in [1, 2]]
@@ -37,27 +37,23 @@ def reachable(ignored):
     return seen
 
 
-def run(stated):
+def outcome_of(stated):
     """Returns each field's counts and finding, the cautious trace's line, and the extra garbage."""
     options = [part for field in stated for part in ["--data", "%d:%d" % field]]
-    done = subprocess.run(
-        [os.environ["PROGRAM"], "--all", *options, "game.heap"],
-        capture_output=True, check=True, text=True, timeout=60
-    )
-    assert done.stderr == "", done.stderr
-    rows = re.findall(r"^((?: +\d+){5})  ([^:\n]+)", done.stdout, re.M)
+    report = report_of("--all", *options, "game.heap")
+    rows = re.findall(r"^((?: +\d+){5})  ([^:\n]+)", report, re.M)
     return (
         {divmod(i, 3): row for i, row in enumerate(rows)},
-        re.search("cautious trace: .*", done.stdout)[0],
-        {int(address, 16) for address in re.findall(r"^    block (\w+)", done.stdout, re.M)},
+        re.search("cautious trace: .*", report)[0],
+        {int(address, 16) for address in re.findall(r"^    block (\w+)", report, re.M)},
     )
 
 
-usual_rows, usual_cautious, _ = run([])
+usual_rows, usual_cautious, _ = outcome_of([])
 assert all(usual_rows[field][1] == "doubtful" for field in COORDINATES)
 kept = reachable(set())
 for stated in [set(rng.sample(COORDINATES, 422)), set(COORDINATES)]:
-    rows, cautious, extra = run(stated)
+    rows, cautious, extra = outcome_of(stated)
     assert rows == usual_rows | {field: (usual_rows[field][0], "data, as stated") for field in stated}
     assert cautious == usual_cautious
     assert extra and extra == kept - reachable(stated)

@@ -3,8 +3,7 @@
 
 Every block is in one of two chains. A root holds the first, and only a number holds the second.
 """
-import os
-import subprocess
+from heapsift import report_of
 
 BLOCKS = (1 << 22) + 5000
 BASE = 0x1000
@@ -16,9 +15,7 @@ with open("wide.heap", "w") as out:
     out.writelines(f"{at} 1: {at - 8 if at >= BASE + 8 else 0}\n" for at in range(BASE, HOLDER, 4))
     print(f"{HOLDER} 2: {LAST + 1}\n{HOLDER + 4} 2: 5\n{HOLDER + 8} 2: 6\nend", file=out)
 
-report = subprocess.run(
-    [os.environ["PROGRAM"], "wide.heap"], stdout=subprocess.PIPE, check=True, text=True, timeout=60
-).stdout
+report = report_of("wide.heap")
 half = BLOCKS // 2
 for line in [
     f"cautious trace: keeps {BLOCKS + 1:,} blocks",
