@@ -55,16 +55,16 @@ test "the report is the plain version's" (seed: u32, lists_all: Bool) {
   expect_plain_report(games.random_game(seed), if lists_all { 1 << 30 } else { 10 })
 }
 
-test "the report is the same when arrays' heads are dropped" (seed: u32) {
+test "the report is the plain version's when long blocks' first words are dropped" (seed: u32) {
   expect_plain_report(games.game_with_arrays(seed), 1 << 30)
 }
 
-test "the report is the same when some types are taken for arrays" (seed: u32) {
+test "the report is the plain version's when some types are taken for arrays" (seed: u32) {
   game = games.planned_game(seed)
   expect_plain_report(game, 1 << 30, game.plan)
 }
 
-test "the report is the same when some fields are stated to be data" (seed: u32) {
+test "the report is the plain version's when some fields are stated to be data" (seed: u32) {
   game = games.planned_game(seed)
   var rng = random.new(seed), data_fields = List<FieldName>()
   for type_number, layout in plain_layouts.learn(game.heaps(), game.plan) {
@@ -92,7 +92,7 @@ test "the games with long arrays do have heads, and tags after them" {
   expect with_heads >= 2 and with_tags >= 2
 }
 
-test "the report is the same for an empty heap, and for an array with many lines" {
+test "the report is the plain version's for an empty heap, and for a block with many rows" {
   text = each("roots 0 8\nend", "roots\n4 1: 0\n8 2:{" 5 9 0".repeat(3000)}\n0x10000 3: 1\nend")
   expect_plain_report(
     Game { texts: [text], machine: Machine {}, worker_count: 2, piece_bytes: 99 },
@@ -100,7 +100,7 @@ test "the report is the same for an empty heap, and for an array with many lines
   )
 }
 
-test "the report is the same with a full table of shapes, and targets of three bytes" {
+test "the report is the plain version's with a full table of shapes, and three-byte targets" {
   set_time_limit(120s)
   game = games.crowded_game(each(0..3))
   var (digests, counts) = game.digested()

@@ -39,7 +39,7 @@ test "an array's elements are judged together" with scenarios {
   })
 }
 
-test "without the options, each word is judged alone" with scenarios {
+test "without --array or --guess-arrays, each word is judged alone" with scenarios {
   with_snapshot(pairs, () => {
     expect report_of("a.heap") == """
       Type 1: 2 instances of 5 to 7 words
@@ -141,7 +141,8 @@ test "a tag is never in another element, or across the end of the head" with sce
   })
 }
 
-test "the other options still apply, and a field that nothing reaches has no row" with scenarios {
+test "--array works with the other options, and a field that nothing reaches has no row"
+    with scenarios {
   snapshot = """
     roots 0x1000
     0x1000 16: 3 4 0x2000 5

@@ -140,7 +140,8 @@ test "a place in a guessed array's elements can be stated" with scenarios {
   })
 }
 
-test "saying it twice is harmless, and the other options still say what's invalid" with scenarios {
+test "a repeated --data is harmless, and --starts-only and --null still say what's invalid"
+    with scenarios {
   first = """
     roots 0x1000
     0x1000 10: 0x2000
@@ -306,7 +307,7 @@ test "a statement about a guessed array's elements gets one warning" with scenar
   })
 }
 
-test "the warning has that run's guess, and stands among the lines for those left out"
+test "a guess's warning has that run's guess, in order with the statements that are left out"
     with scenarios {
   with_snapshot("{guessed_pairs}56 1: 1 5 96 96\nend\n", () => {
     run = run_command("--guess-arrays --data 1:0 --data 1:2+ --data 1:1+ a.heap")
@@ -356,7 +357,7 @@ fn stated_arrays(report: Str) -> List<Text> {
   })
 }
 
-test "once the warnings are heeded, no other snapshot can move a statement" (seed: u32)
+test "once each advised --array is added, no other snapshot can move a statement" (seed: u32)
     with scenarios {
   var rng = random.new(seed)
   names =

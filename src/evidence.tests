@@ -29,7 +29,7 @@ test "rare links among many numbers give themselves away by pointing at starts" 
   expect verdict(starts: 8, middles: 8, invalid: 1000) == :data(witness)
 }
 
-test "forbidden middles still show that a field's starts are luck" {
+test "middles that --starts-only forbids still show that a field's starts are luck" {
   var tally = Tally.new()
   for aim in [Aim.start, Aim.stray, Aim.stray].repeat(8) { tally.add(aim) }
   expect judge(tally, witness) == :data(witness)

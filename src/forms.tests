@@ -31,14 +31,14 @@ test "the largest head and size don't overflow" {
   expect form.field_count(1 << 30) == 1 << 30 and form.field_at(1 << 30) == 1 << 30
 }
 
-test "a statement has a type, and then a head and a size, or none" {
+test "an --array has a type, and then a head and a size, or none" {
   expect Statement.read("0x19:3:02") == Statement { type_number: 25, form: pairs }
   expect Statement.read("0:none") == Statement { type_number: 0, form: :record }
   text = each("4294967295:4294967295:4294967295", "1:0:1", "7:none")
   expect Statement.read(text).map(it => "{it}") == text
 }
 
-test "nothing else is a statement" {
+test "an --array is refused if it isn't TYPE:HEAD:SIZE or TYPE:none, with numbers in range" {
   expect Statement.read(each("", "1", "1:", "1:2", "1:2:", ":2:3", "1::3", "1:2:3:", "1:2:3:4"))
     is none
   expect Statement.read(each("none", "none:none", "1:None", "1:none:", "1:none:2", "1:2:none"))

@@ -28,7 +28,7 @@ test "each block has an edge for each target, marked if the plain version ignore
 }
 
 // Only a later snapshot has blocks whose first words were dropped.
-test "so has each array" (seed: u32) {
+test "each array has an edge for each target, marked if the plain version ignores it" (seed: u32) {
   game = games.planned_game(seed)
   expect_plain_edges(game, game.plan, game.texts.size - 1)
 }

@@ -11,7 +11,7 @@ test "the layouts are the plain version's, down to each count and witness" (seed
   expect learned == wanted and learned.keys() == wanted.keys()
 }
 
-test "so are those of arrays, even if their first words were dropped" (seed: u32) {
+test "arrays' layouts are the plain version's, even if their first words were dropped" (seed: u32) {
   game = games.planned_game(seed)
   (digests, counts) = game.digested()
   heaps = game.heaps()
@@ -25,7 +25,7 @@ test "so are those of arrays, even if their first words were dropped" (seed: u32
   }
 }
 
-test "those games have tags in the later elements of counted shapes" {
+test "the planned games have tags in the later elements of counted shapes" {
   set_time_limit(120s)
   var found = 0
   for seed in 0..40 {

@@ -146,7 +146,7 @@ test "if a line ends with a lone CR, nothing is lost or else that line is refuse
   }
 }
 
-test "a comment may hold any other bytes, and end with any white space" (seed: u32) {
+test "a comment may hold any byte but zero or CR, and end with any white space" (seed: u32) {
   var rng = random.new(seed), text = List<u8>()
   lines = good_lines(edit rng).map(line => "{line.cut('#').0}")
   for line in lines {

@@ -57,7 +57,7 @@ test "ten blocks of extra garbage are listed, or all of them" with scenarios {
   })
 }
 
-test "the options say what a valid link is" with scenarios {
+test "--starts-only and --null say what a valid link is" with scenarios {
   with_tool(() => {
     write_file("odd", "roots\n8 1: 9\n12 2: 0xffffffff\n16 3: 0x8000\nend")
     expect data_count("odd") == 2
@@ -114,7 +114,7 @@ test "text behind a CR in a comment is refused" with scenarios {
   })
 }
 
-test "any other CR is white space" with scenarios {
+test "a CR that hides no text in a comment is white space" with scenarios {
   with_tool(() => {
     write_file(
       "a.heap",

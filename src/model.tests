@@ -396,21 +396,21 @@ fn expect_plain_matches(worlds: [World], plan: Plan, arrays: Arrays, numbers: [F
   }
 }
 
-test "the findings, both traces and the extra garbage match the model" (seed: u32) {
+test "the fast code's findings, traces and extra garbage match the model" (seed: u32) {
   expect_fast_matches(random_worlds(seed), Plan {}, Arrays())
 }
 
-test "so do those of the version in src/plain" (seed: u32) {
+test "src/plain's findings, traces and extra garbage match the model" (seed: u32) {
   expect_plain_matches(random_worlds(seed), Plan {}, Arrays())
 }
 
-test "both versions match the model when some types are arrays" (seed: u32) {
+test "the fast code and src/plain match the model with --array" (seed: u32) {
   (worlds, arrays) = (random_worlds(seed, max_array_size), random_arrays(seed))
   expect_fast_matches(worlds, plan_of(arrays), arrays)
   expect_plain_matches(worlds, plan_of(arrays), arrays)
 }
 
-test "they do when the arrays are guessed, too" (seed: u32, step: u8) {
+test "the fast code and src/plain match the model with --guess-arrays" (seed: u32, step: u8) {
   // The objects are cut so that their lengths differ by multiples of a number from 1 to 4.
   var worlds = random_worlds(seed, max_array_size)
   for edit world in worlds {
@@ -423,14 +423,14 @@ test "they do when the arrays are guessed, too" (seed: u32, step: u8) {
   expect_plain_matches(worlds, Plan { guesses: true }, guessed_arrays(worlds))
 }
 
-test "they do when some fields are stated to be data" (seed: u32, has_arrays: Bool) {
+test "the fast code and src/plain match the model with --data" (seed: u32, has_arrays: Bool) {
   worlds = random_worlds(seed, if has_arrays { max_array_size } else { max_size })
   arrays = if has_arrays { random_arrays(seed) } else { Arrays() }
   expect_fast_matches(worlds, plan_of(arrays), arrays, random_names(seed, arrays))
   expect_plain_matches(worlds, plan_of(arrays), arrays, random_names(seed, arrays))
 }
 
-test "they do when the statements are about stated and guessed arrays together" (seed: u32) {
+test "the fast code and src/plain match the model with --data on both kinds of array" (seed: u32) {
   worlds = random_worlds(seed, max_array_size)
   var given = random_arrays(seed), arrays = guessed_arrays(worlds)
   given.retain((kind, _) => kind == 0)

@@ -11,7 +11,7 @@ test "the usual spellings are read with vectors" {
   expect is_usual("4 1:{" 0x12345678".repeat(2000)}\n")
 }
 
-test "any other line is left to the plain parser" {
+test "a line that isn't a block in a usual spelling is left to the plain parser" {
   line = each("", "4", "4 1", "4 1:", "4: 1 5", "4 1 2: 5", "4 1: 5: 6", "4 1:5", "4\r1: 5", "end")
   expect not is_usual("{"8 1: 0\n".repeat(each(0, 1, 21, 42))}{line}\n{each("", "8 1: 0\n")}")
 }

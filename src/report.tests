@@ -24,7 +24,7 @@ test "the columns widen to keep the largest counts apart" {
     """
 }
 
-test "they also widen for an array that has far more elements than blocks" {
+test "the columns widen for an array that has far more elements than blocks" {
   var (head, place) = (Tally.new(), Tally.new())
   head.add_many(:start, 1000)
   place.add_many(:null, 12_345_678)

@@ -134,7 +134,7 @@ test "however saves fall among the reads, a file is taken for one whole save, or
   expect accepted > 500
 }
 
-test "a file is read in a way that lets those saves in"
+test "a file isn't read in one step, which would keep the simulated saves out"
     with Fs, Disk, FileInfo, FileControl = FakeDisk.new() {
   io.save("live", "roots\nend\n")
   _ = loading.load("live", [])

@@ -44,7 +44,7 @@ test "a neighbor that has nothing to do with a link never costs it its targets" 
   expect item_class(each(0..40), each(0.05, 0.15, 0.3), none) is :untagged(:doubtful(_))
 }
 
-test "a real tag is still found, even if there are more stale links than numbers" {
+test "a real tag is found, even if there are more stale links than numbers" {
   :tagged(split, _) =
     item_class(each(0..20), each(0.0, 0.05, 0.3), 3) else panic("no tag was found")
   expect split.tag_offset == 0

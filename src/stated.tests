@@ -5,7 +5,7 @@ test "a field's name has a type and an offset, and a plus sign for a place in an
   expect FieldName.read(text).map(it => "{it}") == text
 }
 
-test "nothing else is a field's name" {
+test "a field's name is refused if it isn't TYPE:WORD or TYPE:WORD+, with 32-bit numbers" {
   expect FieldName.read(each("", "1", "1+", "1:", ":2", "1::2", "1:2:", "1:2:3", "1:2,1:3")) is none
   expect FieldName.read(each("1:+", "1:2++", "1:+2", "+1:2", "1+:2", "1:2+3", "1:0x+")) is none
   expect FieldName.read(each("-1:2", "1:-2", "1: 2", "1:2 +", "1:2+ ", "0X1:2", "1:none")) is none

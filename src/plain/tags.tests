@@ -60,7 +60,7 @@ test "a doubtful field's tag needs most of the invalid values, or a case that's 
   expect (split_of(rows) is not none) == is_tag
 }
 
-test "a field that would otherwise be data needs neither" {
+test "a data field's tag needs neither most invalid values, nor a case that's beyond chance" {
   links = List.filled(4, [1, start, 0]) + List.filled(3, [1, number, 0])
   expect split_of(links + List.filled(2, [2, number, 0]))?.tag_offset == 0
 }
