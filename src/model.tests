@@ -1,4 +1,5 @@
-// Compares the program with a slow, plain version of the rules in README.md, on random heaps.
+// Compares the fast code, and the plain version in src/plain, with a slow model of the rules in
+// README.md and NOTES.md, on random heaps. The model works out its answers with no code of theirs.
 
 import random { Rng }
 import ./bits
@@ -97,9 +98,9 @@ fn invalid(samples: [Sample]) -> List<Int> {
 }
 
 // Data has its first invalid value.
-type Plain = link | doubtful | data(Int) | stated(Int)
+type ModelVerdict = link | doubtful | data(Int) | stated(Int)
 
-fn plain_verdict(samples: [Sample]) -> Plain {
+fn model_verdict(samples: [Sample]) -> ModelVerdict {
   mostly_starts = 2 * starts(samples) > samples.count(sample => sample.is_in_heap)
   bad = invalid(samples)
   if bad.is_empty() {
@@ -111,9 +112,9 @@ fn plain_verdict(samples: [Sample]) -> Plain {
 }
 
 // An untagged field has one case, with no tag.
-type Finding { tag_offset: Int?, cases: List<(Int?, Plain)> }
+type Finding { tag_offset: Int?, cases: List<(Int?, ModelVerdict)> }
 
-fn plain_finding(samples: [Sample], offset: Int) -> Finding {
+fn model_finding(samples: [Sample], offset: Int) -> Finding {
   var candidates = List<((Int, Int), Finding)>()
   for side in 0..2 {
     tags = Set.of(samples.filter_map(sample => sample.neighbors[side])).keys().sorted()
@@ -123,27 +124,27 @@ fn plain_finding(samples: [Sample], offset: Int) -> Finding {
         or (invalid(group).is_empty() and plausible(group) >= 8)
     })
 
-    data_groups = groups.filter(group => plain_verdict(group) is :data(_))
-    is_convincing = plain_verdict(samples) is :data(_)
+    data_groups = groups.filter(group => model_verdict(group) is :data(_))
+    is_convincing = model_verdict(samples) is :data(_)
       or data_groups.sum(group => invalid(group).size) > invalid(samples).size / 2
       or data_groups.any(group => invalid(group).size - 8 >= 2 * plausible(group))
     if has_links
         and not data_groups.is_empty()
         and is_convincing
         and tags.size <= min(64, groups.sum(group => group.size).ceil_div(2)) {
-      misfits = groups.sum(group => if plain_verdict(group) is :data(_) {
+      misfits = groups.sum(group => if model_verdict(group) is :data(_) {
         starts(group)
       } else {
         invalid(group).size
       })
 
-      cases = List.filled_by(tags.size, i => (some(tags[i]), plain_verdict(groups[i])))
+      cases = List.filled_by(tags.size, i => (some(tags[i]), model_verdict(groups[i])))
       candidates.push(((misfits, tags.size), Finding { tag_offset: offset + 2 * side - 1, cases }))
     }
   }
 
   best = candidates.min_by(candidate => candidate.0)
-    else return Finding { tag_offset: none, cases: [(none, plain_verdict(samples))] }
+    else return Finding { tag_offset: none, cases: [(none, model_verdict(samples))] }
   best.1
 }
 
@@ -159,7 +160,7 @@ fn name_of(arrays: Arrays, kind: Int, offset: Int) -> FieldName {
 // The keys are a type and an offset.
 type Findings = Map<(Int, Int), Finding>
 
-fn plain_findings(
+fn model_findings(
   worlds: [World],
   arrays: Arrays = Arrays(),
   numbers: [FieldName] = [],
@@ -173,7 +174,7 @@ fn plain_findings(
       findings[(kind, offset)] = if is_stated and invalid(samples).first() is some(value) {
         stated_finding(value)
       } else {
-        plain_finding(samples, offset)
+        model_finding(samples, offset)
       }
     }
   }
@@ -187,7 +188,7 @@ fn is_ignored(findings: Findings, kind: Int, of: Part, at: Int) -> Bool {
   finding.cases.any(case => case.0 == tag and case.1 is :data(_) | :stated(_))
 }
 
-fn plain_trace(world: World, findings: Findings, arrays: Arrays = Arrays()) -> List<Bool> {
+fn model_trace(world: World, findings: Findings, arrays: Arrays = Arrays()) -> List<Bool> {
   var kept = Set.of(world.roots.filter_map(root => world.owner(root))), previous_size = 0
   while kept.size > previous_size {
     previous_size = kept.size
@@ -300,7 +301,7 @@ fn game_of(worlds: [World]) -> Game {
   Game { texts: worlds.map(text_of), machine, worker_count: 2, piece_bytes: 100 }
 }
 
-fn as_plain(verdict: Verdict) -> Plain {
+fn as_model_verdict(verdict: Verdict) -> ModelVerdict {
   match verdict {
     :link => :link
     :doubtful(_) => :doubtful
@@ -310,11 +311,11 @@ fn as_plain(verdict: Verdict) -> Plain {
 
 fn as_finding(class: Class) -> Finding {
   match class {
-    :untagged(verdict) => Finding { tag_offset: none, cases: [(none, as_plain(verdict))] }
+    :untagged(verdict) => Finding { tag_offset: none, cases: [(none, as_model_verdict(verdict))] }
     :stated(witness) => stated_finding(witness.value)
     :tagged(split, _) => Finding {
       tag_offset: split.tag_offset,
-      cases: split.cases.map(case => (some(Int(case.tag)), as_plain(case.verdict))),
+      cases: split.cases.map(case => (some(Int(case.tag)), as_model_verdict(case.verdict))),
     }
   }
 }
@@ -362,12 +363,12 @@ fn expect_stating_gives(
 
 fn expect_fast_matches(worlds: [World], plan: Plan, arrays: Arrays, numbers: [FieldName] = []) {
   var learned = game_of(worlds).learned(plan)
-  findings = plain_findings(worlds, arrays, numbers)
+  findings = model_findings(worlds, arrays, numbers)
   expect_stating_gives(findings, edit learned.layouts, plan, arrays, numbers)
 
   for i, world in worlds {
-    cautious = plain_trace(world, Findings())
-    refined = plain_trace(world, findings, arrays)
+    cautious = model_trace(world, Findings())
+    refined = model_trace(world, findings, arrays)
     graph = learned.take_graph(i)
     source = learned.digests[i]
     traces = tracing.trace_twice(source, graph, 2)
@@ -383,12 +384,12 @@ fn expect_fast_matches(worlds: [World], plan: Plan, arrays: Arrays, numbers: [Fi
 fn expect_plain_matches(worlds: [World], plan: Plan, arrays: Arrays, numbers: [FieldName] = []) {
   heaps = game_of(worlds).heaps()
   var learned = plain_layouts.learn(heaps, plan)
-  findings = plain_findings(worlds, arrays, numbers)
+  findings = model_findings(worlds, arrays, numbers)
   expect_stating_gives(findings, edit learned, plan, arrays, numbers)
 
   for i, world in worlds {
-    cautious = plain_trace(world, Findings())
-    refined = plain_trace(world, findings, arrays)
+    cautious = model_trace(world, Findings())
+    refined = model_trace(world, findings, arrays)
     traces = plain_tracing.trace_twice(heaps[i], learned)
     expect traces.cautious == cautious and traces.refined == refined
     expect plain_garbage.find_extra(heaps[i], traces).map(extra => Int(extra.block)).sorted()
@@ -444,13 +445,13 @@ test "the random statements name tagged fields and tags, and free more blocks" {
   var tagged = 0, tags = 0, with_garbage = 0
   for seed in 0..100 {
     worlds = random_worlds(seed)
-    (before, after) = (plain_findings(worlds), plain_findings(worlds, Arrays(), random_names(seed)))
+    (before, after) = (model_findings(worlds), model_findings(worlds, Arrays(), random_names(seed)))
     tagged += before.count((key, it) => it.tag_offset != after[key].tag_offset)
     tags += after.count((key, it) => {
       it.tag_offset is some(at) and after[(key.0, at)].cases[0].1 is :stated(_)
     })
 
-    with_garbage += worlds.count(world => plain_trace(world, before) != plain_trace(world, after))
+    with_garbage += worlds.count(world => model_trace(world, before) != model_trace(world, after))
   }
 
   expect tagged >= 5 and tags >= 5 and with_garbage >= 5
@@ -460,11 +461,11 @@ test "the random heaps have tags on both sides, and extra garbage" {
   var before = 0, after = 0, with_garbage = 0
   for seed in 0..40 {
     worlds = random_worlds(seed)
-    findings = plain_findings(worlds)
+    findings = model_findings(worlds)
     before += findings.count((key, finding) => finding.tag_offset == key.1 - 1)
     after += findings.count((key, finding) => finding.tag_offset == key.1 + 1)
     with_garbage += worlds.count(
-      world => plain_trace(world, findings) != plain_trace(world, Findings())
+      world => model_trace(world, findings) != model_trace(world, Findings())
     )
   }
 
@@ -475,7 +476,7 @@ test "the random arrays have tags on both sides in their elements" {
   var before = 0, after = 0
   for seed in 0..40 {
     arrays = random_arrays(seed)
-    for (kind, field), finding in plain_findings(random_worlds(seed, max_array_size), arrays) {
+    for (kind, field), finding in model_findings(random_worlds(seed, max_array_size), arrays) {
       if arrays.get(kind) is some((head, _)) and field >= head {
         before += Int(finding.tag_offset == field - 1)
         after += Int(finding.tag_offset == field + 1)
