@@ -188,7 +188,7 @@ Snapshots are taken one at a time, each on all cores, and only a digest of each 
 |-|-|-|
 | Read | loading, piece, numbers | A file is read in pieces, and its numbers are converted sixteen at a time. Lines near a comment or odd spacing go to the plain parser, at about a third of the speed. |
 | Look up | index, cells, lookup | One read of a table gives an address's block. |
-| Count | shapes, census, rows, heads | The fields and possible tags of common blocks are counted at once, and their words are dropped. Rare blocks and the far ends of arrays are kept (whole). |
+| Count | shapes, census, rows, prefixes | The fields and possible tags of common blocks are counted at once, and their words are dropped. Rare blocks and the far ends of arrays are kept (whole). |
 | Learn | forms, layouts, stated | The counts and the kept blocks are added up. An array's elements are only pooled here, so a guess needs no second reading. Each `--data` then changes one row. |
 | Trace | graph, tracing, garbage | The cautious trace carries on from the refined one, and both sweep the heap in order of address. |
 

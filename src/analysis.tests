@@ -79,17 +79,17 @@ test "the report is the plain version's when some fields are stated to be data" 
   expect_plain_report(game, 1 << 30, game.plan, data_fields)
 }
 
-test "the games with long arrays do have heads, and tags after them" {
+test "the games with long arrays do have prefixes, and tags after them" {
   set_time_limit(120s)
-  var with_heads = 0, with_tags = 0
+  var with_prefixes = 0, with_tags = 0
   for seed in 0..6 {
     learned = games.game_with_arrays(seed).learned()
-    with_heads += Int(learned.digests[1].parts[0].whole.blocks.any(block => block.head > 0))
+    with_prefixes += Int(learned.digests[1].parts[0].whole.blocks.any(block => block.prefix > 0))
     fields = learned.layouts[7].fields
     with_tags += Int(fields.any(field => field.class is :tagged(_, _)))
   }
 
-  expect with_heads >= 2 and with_tags >= 2
+  expect with_prefixes >= 2 and with_tags >= 2
 }
 
 test "the report is the plain version's for an empty heap, and for a block with many rows" {

@@ -22,7 +22,7 @@ pub type TagSlot = u8
 
 pub type Census {
   rows: List<ShapeRow> = [],
-  head_rows: Map<u32, List<Row>> = Map(),  // for each type
+  prefix_rows: Map<u32, List<Row>> = Map(),  // for each type
   slots: List<Slot> = [],  // for each column, a hash table of max_tag_values slots
   is_overfull: List<Bool> = [],  // for each column, whether it has too many values after all
   case_of_slot: List<u32> = [],  // 0 for an empty slot
@@ -55,7 +55,7 @@ pub data Counted { shapes: List<u16>, tags: List<TagSlot> }
 // Whether each witness was really seen where the census says that it was.
 pub spec fn Census.is_true(self, memories: [Memory], shapes: Shapes) -> Bool {
   are_rows_true(memories, shapes.list, @rows)
-    and are_heads_true(memories, @head_rows)
+    and are_prefixes_true(memories, @prefix_rows)
     and @are_cases_true(memories, shapes.columns)
 }
 
@@ -251,7 +251,7 @@ simd fn add_rows(
 }
 
 // Counts the first `size` words of the segment's block at this position.
-pub fn Census.count_head(
+pub fn Census.count_prefix(
   edit self,
   observed: Observed,
   at: Int,
@@ -261,21 +261,26 @@ pub fn Census.count_head(
   proved require observed.is_true() and @is_true(observed.memories, shapes)
   claim @is_true(observed.memories, shapes) and @extends(old self)
 
-  add_head(observed, at, size, edit @head_rows.get_or_insert(observed.segment.type_numbers[at], []))
+  add_prefix(
+    observed,
+    at,
+    size,
+    edit @prefix_rows.get_or_insert(observed.segment.type_numbers[at], []),
+  )
 }
 
-simd fn add_head(observed: Observed, at: Int, size: Size, edit rows: List<Row>) {
+simd fn add_prefix(observed: Observed, at: Int, size: Size, edit rows: List<Row>) {
   require 0 <= at < observed.segment.block_count(), size <= observed.segment.block(at).size
   proved require observed.is_true()
   spec type_number = observed.segment.type_numbers[at]
-  proved require is_head_true(observed.memories, type_number, rows)
-  claim is_head_true(observed.memories, type_number, rows)
+  proved require is_prefix_true(observed.memories, type_number, rows)
+  claim is_prefix_true(observed.memories, type_number, rows)
 
   simd512.enable()
   while rows.size < size / row_words { rows.push(Row.new(row_words)) }
 
   for i in 0..size / row_words {
-    invariant is_head_true(observed.memories, type_number, rows)
+    invariant is_prefix_true(observed.memories, type_number, rows)
 
     edit row = rows[i]
     first = observed.segment.firsts[at] + row_words * i
@@ -503,8 +508,8 @@ pub fn Census.add_fields(
   if @rows.get(shape) is some(counter) { counter.row.add_to(edit seen) }
 }
 
-// The same for the heads of a type's long blocks.
-pub fn Census.add_heads(
+// The same for the prefixes of a type's long blocks.
+pub fn Census.add_prefixes(
   self,
   type_number: u32,
   edit seen: [Evidence],
@@ -514,7 +519,7 @@ pub fn Census.add_heads(
   proved require @is_true(memories, shapes) and were_seen(memories, type_number, 0, seen)
   claim were_seen(memories, type_number, 0, seen)
 
-  rows = @head_rows.get(type_number) else return
+  rows = @prefix_rows.get(type_number) else return
   for i, row in rows { row.add_to(edit seen[row_words * i..]) }
 }
 

@@ -5,7 +5,6 @@ part proofs/digest
 import parallel
 import ./cells { block_of, no_target }
 import ./census { Census, TagSlot, are_columns_of }
-import ./heads { Heads }
 import ./index { Index }
 import ./loading { Loaded }
 import ./lookup { Lookup, marks_pointers, middles_in, targets_in }
@@ -14,6 +13,7 @@ import ./meaning {
   Memory, aim_of, are_apart, are_split_into, first_block_of, is_run_of, objects_of, owner_of,
 }
 import ./packed { Packed, Width, limit_of }
+import ./prefixes { Prefixes }
 import ./roster { Roster, shape_in }
 import ./rows { Observed }
 import ./segment { Segment }
@@ -32,7 +32,7 @@ pub data Digest {
 // worker.
 pub data Counts {
   shapes: Shapes,
-  heads: Heads,
+  prefixes: Prefixes,
   censuses: List<Census>,
   memories: ProofOnly<List<Memory>>,
 }
@@ -233,7 +233,7 @@ pub fn Digester.new(machine: Machine, worker_count: Int, enough: Int = 64) -> Di
 
   counts = Counts {
     shapes: Shapes.new(),
-    heads: Heads.new(),
+    prefixes: Prefixes.new(),
     censuses: List.filled(worker_count, Census.new()),
     memories: proof_only([]),
   }
@@ -254,7 +254,7 @@ type Setting {
   width: Width,
   machine: read Machine,
   shapes: read Shapes,
-  heads: read Heads,
+  prefixes: read Prefixes,
   memories: ProofOnly<List<Memory>>,
 }
 
@@ -322,7 +322,7 @@ pub fn Digester.add(edit self, take loaded: Loaded, is_last: Bool) -> List<Segme
     width,
     machine: @machine,
     shapes: @counts.shapes,
-    heads: @counts.heads,
+    prefixes: @counts.prefixes,
     memories: @counts.memories,
   }
 
@@ -333,7 +333,7 @@ pub fn Digester.add(edit self, take loaded: Loaded, is_last: Bool) -> List<Segme
 
   made = Digest { parts, root_count: roots.size, root_targets, memory: proof_only(next) }
   if not is_last {
-    @counts.heads.extend(made.instances_by_type(snapshot, row_words + 1, @counts.memories))
+    @counts.prefixes.extend(made.instances_by_type(snapshot, row_words + 1, @counts.memories))
   }
 
   proof digest_is_added(@digests, old @counts, @counts, made)
@@ -477,14 +477,14 @@ fn digest(
     (Source { segment, shapes: counted.shapes, columns: counter.columns }, counter)
   chosen = uncounted(counted.shapes).map(at => {
     block = segment.block(at)
-    Chosen { at, head: setting.heads.size_in(block.type_number, block.size) }
+    Chosen { at, prefix: setting.prefixes.size_in(block.type_number, block.size) }
   })
 
   for it in chosen {
     invariant counter.is_true(setting.memories, setting.shapes) and counter.extends(tagged)
 
-    if it.head > 0 {
-      counter.count_head(observed, it.at, it.head, proof_only(setting.shapes))
+    if it.prefix > 0 {
+      counter.count_prefix(observed, it.at, it.prefix, proof_only(setting.shapes))
     }
   }
 

@@ -131,9 +131,9 @@ fn learn_layout(
   }
 
   // Every block has a first word, which was either counted or kept.
-  instance_count = (by_offset.first()?.tally.total() else 0) + instances.count(it => it.head == 0)
+  instance_count = (by_offset.first()?.tally.total() else 0) + instances.count(it => it.prefix == 0)
 
-  // With the longest first, the instances that have a given word are a prefix.
+  // With the longest first, the instances that have a given word come before the rest.
   instances.sort_by_int(instance => -instance.size())
   population = Population { type_number, form, counts, shapes: counted, instances }
   fields = List.filled_by(seen.size, field => {
@@ -162,9 +162,9 @@ fn counted_words(
   claim were_seen(counts.memories, type_number, 0, result)
 
   memories = counts.memories
-  var seen = List.filled(instances.max_by(it => it.head)?.head else 0, Evidence {})
+  var seen = List.filled(instances.max_by(it => it.prefix)?.prefix else 0, Evidence {})
   for census in counts.censuses {
-    census.add_heads(type_number, edit seen, memories, proof_only(counts.shapes))
+    census.add_prefixes(type_number, edit seen, memories, proof_only(counts.shapes))
   }
 
   for shape in counted {
@@ -196,7 +196,7 @@ fn tally_fields(
 
     if instances.get(i + 8) is some(later) { later.aims.prefetch(0) }
     for at, aim in instance.aims {
-      offset = instance.head + at
+      offset = instance.prefix + at
       edit evidence = seen[form.field_at(offset)]
       if evidence.tally.count(aim) == 0 and aim.is_invalid {
         evidence.offer(instance.witness(offset))
@@ -241,7 +241,7 @@ fn Population.split_by(self, field: Size, tag_offset: Size, total: Int) -> Split
   }
 
   // If the first elements alone have too many values, then so have all the elements together.
-  if tag_offset < @counts.heads.ruled_out_in(@type_number) { return none }
+  if tag_offset < @counts.prefixes.ruled_out_in(@type_number) { return none }
 
   last = max(field, tag_offset)
   tagged = whole.having(@instances, last)

@@ -134,17 +134,17 @@ simd fn convert(
   var faults = [u8(0); 64], misfits = [u32(0); 16]
   for row in 0..count.ceil_div(16) {
     at = 16 * row
-    var head = [u32(0); 16], top = [u32(0); 16], high = [u32(0); 16], low = [u32(0); 16]
-    for k in 0..16 { head[k] = from_end.load_le32(Int(ends[at + k])) }
+    var opening = [u32(0); 16], top = [u32(0); 16], high = [u32(0); 16], low = [u32(0); 16]
+    for k in 0..16 { opening[k] = from_end.load_le32(Int(ends[at + k])) }
     for k in 0..16 { high[k] = from_8_back.load_le32(Int(ends[at + k + 1])) }
     for k in 0..16 { low[k] = from_4_back.load_le32(Int(ends[at + k + 1])) }
 
     var gap = [u32(0); 16], limits = [u32(0); 16], scale = [u32(0); 16]
     var digit_weights = [u32(0); 16], pair_weights = [u32(0); 16]
     for k in 0..16 {
-      is_wide = head[k] & 0xffff < 0x2100
-      gap[k] = if is_wide { head[k] } else { head[k] | 0xff00 }
-      lead = ((if is_wide { head[k] >> 16 } else { head[k] >> 8 }) ^ 0x3030) & 0xffff
+      is_wide = opening[k] & 0xffff < 0x2100
+      gap[k] = if is_wide { opening[k] } else { opening[k] | 0xff00 }
+      lead = ((if is_wide { opening[k] >> 16 } else { opening[k] >> 8 }) ^ 0x3030) & 0xffff
       is_hex = lead == 0x7830 ^ 0x3030
       length = u32(ends[at + k + 1]) -% u32(ends[at + k]) -% (if is_wide { u32(2) } else { 1 })
       digit_bits = (if is_hex { length -% 2 } else { length }) <<% 3

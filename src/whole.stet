@@ -1,13 +1,14 @@
 // The blocks whose words are kept until the end, since they're too rare or too long to be counted.
-// A long one may have a head, though, whose words were counted and are left out.
+// A long one may have a prefix, though, whose words were counted and are left out.
 
 import ./evidence { Aim, Witness }
 import ./lookup { margin }
 import ./meaning { Memory, has_word, was_seen }
 import ./rows { Observed }
 
-// A block has a position in its snapshot, and the words after its head begin at `first`.
-pub data Kept { position: u32, type_number: u32, size: u32, head: u32, first: u32 }
+// A block has a position in its snapshot. Its first `prefix` words are left out, and the rest begin
+// at `first`.
+pub data Kept { position: u32, type_number: u32, size: u32, prefix: u32, first: u32 }
 
 // These are the blocks of one segment, in order. Each word has an aim.
 pub type Whole { pub readonly blocks: List<Kept>, pub readonly words: List<u32>, aims: List<Aim> }
@@ -17,11 +18,11 @@ pub spec fn Whole.has(self, memory: Memory, block: Kept) -> Bool {
   memory.objects.get(block.position) is some(object)
     and object.type_number == block.type_number
     and object.words.size == block.size
-    and block.head <= block.size
-    and block.first + block.size - block.head <= @words.size
+    and block.prefix <= block.size
+    and block.first + block.size - block.prefix <= @words.size
     and @aims.size == @words.size
-    and every offset in Int(block.head)..Int(block.size) {
-      at = block.first + offset - block.head
+    and every offset in Int(block.prefix)..Int(block.size) {
+      at = block.first + offset - block.prefix
       @words[at] == object.words[offset] and @aims[at] == memory.aim_of(object.words[offset])
     }
 }
@@ -30,8 +31,8 @@ pub spec fn Whole.is_true(self, memory: Memory) -> Bool {
   every block in @blocks { @has(memory, block) }
 }
 
-// A block's position in its segment, and the size of its head.
-pub data Chosen { at: Int, head: Size }
+// A block's position in its segment, and the size of its prefix.
+pub data Chosen { at: Int, prefix: Size }
 
 pub fn Whole.of(observed: Observed, chosen: [Chosen]) -> Whole {
   proved require observed.is_true()
@@ -39,21 +40,21 @@ pub fn Whole.of(observed: Observed, chosen: [Chosen]) -> Whole {
   claim result.is_true(memory)
 
   segment = observed.segment
-  word_count = chosen.sum(it => segment.words_of(it.at).size - it.head)
+  word_count = chosen.sum(it => segment.words_of(it.at).size - it.prefix)
   var whole = Whole { blocks: [], words: [], aims: [] }
   whole.blocks.reserve_exact(chosen.size)
   whole.words.reserve_exact(word_count)
   whole.aims.reserve_exact(word_count)
-  for Chosen { at, head } in chosen {
+  for Chosen { at, prefix } in chosen {
     invariant whole.is_true(memory) and whole.aims.size == whole.words.size
 
     block = segment.block(at)
-    (from, to) = (block.first + head, Int(block.first) + block.size)
+    (from, to) = (block.first + prefix, Int(block.first) + block.size)
     whole.blocks.push(Kept {
       position: u32(observed.first_block + at),
       type_number: block.type_number,
       size: block.size,
-      head: u32(head),
+      prefix: u32(prefix),
       first: u32(whole.words.size),
     })
 
@@ -73,13 +74,13 @@ pub fn Whole.block_at(self, position: Int) -> Kept {
 }
 
 pub fn Whole.word(self, block: Kept, offset: Int) -> u32 {
-  claim offset >= block.head and @words.get(block.first + offset - block.head) == result
+  claim offset >= block.prefix and @words.get(block.first + offset - block.prefix) == result
 
-  @words[block.first..][offset - block.head]
+  @words[block.first..][offset - block.prefix]
 }
 
-// A kept block, with the words after its head and their aims.
-pub data Instance { snapshot: u32, block: u32, head: Size, words: [u32], aims: [Aim] }
+// A kept block, with the words after its prefix and their aims.
+pub data Instance { snapshot: u32, block: u32, prefix: Size, words: [u32], aims: [Aim] }
 
 // Whether it's a block of this type, with the right words and aims.
 pub spec fn Instance.is_of(self, memories: [Memory], type_number: u32) -> Bool {
@@ -88,10 +89,10 @@ pub spec fn Instance.is_of(self, memories: [Memory], type_number: u32) -> Bool {
   memories.get(@snapshot) is some(memory)
     and memory.objects.get(@block) is some(object)
     and object.type_number == type_number
-    and object.words.size == @head + @words.size
+    and object.words.size == @prefix + @words.size
     and @aims.size == @words.size
     and every i, word in @words {
-      word == object.words[@head + i] and @aims[i] == memory.aim_of(word)
+      word == object.words[@prefix + i] and @aims[i] == memory.aim_of(word)
     }
 }
 
@@ -104,15 +105,15 @@ pub spec fn are_of(memories: [Memory], type_number: u32, instances: [Instance]) 
 }
 
 pub proof fn instance_shows(instance: Instance, memories: [Memory], type_number: u32, offset: Int) {
-  require instance.is_of(memories, type_number), 0 <= offset - instance.head < instance.words.size
+  require instance.is_of(memories, type_number), 0 <= offset - instance.prefix < instance.words.size
   claim instance.aims.size == instance.words.size
   claim every witness: Witness {
     if witness.snapshot == instance.snapshot and witness.block == instance.block {
-      word = instance.words[offset - instance.head]
+      word = instance.words[offset - instance.prefix]
       has_word(memories, witness, offset, word)
         and if witness.offset == offset and witness.value == word {
           was_seen(memories, type_number, offset, witness)
-            == (instance.aims[offset - instance.head] is :stray | :nowhere)
+            == (instance.aims[offset - instance.prefix] is :stray | :nowhere)
         }
     }
   }
@@ -128,19 +129,19 @@ pub fn Whole.instance(
     result.is_of(memories, block.type_number)
   }
 
-  (from, to) = (Int(block.first), Int(block.first) + block.size - block.head)
+  (from, to) = (Int(block.first), Int(block.first) + block.size - block.prefix)
   Instance {
     snapshot,
     block: block.position,
-    head: block.head,
+    prefix: block.prefix,
     words: @words[from..to],
     aims: @aims[from..to],
   }
 }
 
-pub fn Instance.size(self) -> Size { @head + @words.size }
-pub fn Instance.word(self, offset: Int) -> u32 { @words[offset - @head] }
-pub fn Instance.aim(self, offset: Int) -> Aim { @aims[offset - @head] }
+pub fn Instance.size(self) -> Size { @prefix + @words.size }
+pub fn Instance.word(self, offset: Int) -> u32 { @words[offset - @prefix] }
+pub fn Instance.aim(self, offset: Int) -> Aim { @aims[offset - @prefix] }
 
 pub fn Instance.witness(self, offset: Int) -> Witness {
   Witness { snapshot: @snapshot, block: @block, offset: u32(offset), value: @word(offset) }

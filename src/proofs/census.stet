@@ -8,14 +8,14 @@ spec fn are_rows_true(memories: [Memory], list: [Shape], rows: [ShapeRow]) -> Bo
   }
 }
 
-spec fn is_head_true(memories: [Memory], type_number: u32, rows: [Row]) -> Bool {
+spec fn is_prefix_true(memories: [Memory], type_number: u32, rows: [Row]) -> Bool {
   every i, row in rows {
     row.fields.size == row_words and were_seen(memories, type_number, row_words * i, row.fields)
   }
 }
 
-spec fn are_heads_true(memories: [Memory], heads: Map<u32, List<Row>>) -> Bool {
-  every type_number, rows in heads { is_head_true(memories, type_number, rows) }
+spec fn are_prefixes_true(memories: [Memory], prefixes: Map<u32, List<Row>>) -> Bool {
+  every type_number, rows in prefixes { is_prefix_true(memories, type_number, rows) }
 }
 
 // A side that's outside the block may have any witness.

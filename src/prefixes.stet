@@ -1,4 +1,5 @@
-// Finds how many of a long block's first words can be counted and then dropped.
+// Finds a long block's prefix: those of its first words that can be counted and then dropped. It
+// only saves memory, and has nothing to do with an array's head.
 //
 // A word only has to be kept if it could be a tag, or is next to one that could. In most arrays and
 // strings, one snapshot shows that all but the far end have too many values for that.
@@ -9,21 +10,21 @@ import ./shapes { row_words }
 import ./whole { Instance }
 
 // For each type, how many of its first words can't be tags.
-pub type Heads { ruled_out: Map<u32, Size> }
+pub type Prefixes { ruled_out: Map<u32, Size> }
 
-pub fn Heads.new() -> Heads { Heads { ruled_out: Map() } }
+pub fn Prefixes.new() -> Prefixes { Prefixes { ruled_out: Map() } }
 
-pub fn Heads.ruled_out_in(self, type_number: u32) -> Size { @ruled_out.get(type_number) else 0 }
+pub fn Prefixes.ruled_out_in(self, type_number: u32) -> Size { @ruled_out.get(type_number) else 0 }
 
-// A head is a whole number of rows. It leaves out the last word that was ruled out, whose neighbor
-// could be a tag.
-pub fn Heads.size_in(self, type_number: u32, block_size: Int) -> Size {
+// A prefix is a multiple of a row's size. It leaves out the last word that was ruled out, whose
+// neighbor could be a tag.
+pub fn Prefixes.size_in(self, type_number: u32, block_size: Int) -> Size {
   if block_size < row_words { return 0 }
   min(block_size, max(@ruled_out_in(type_number) - 1, 0)) / row_words * row_words
 }
 
 // Rules out more words, going by some kept blocks of each type.
-pub fn Heads.extend(edit self, groups: Map<u32, List<Instance>>) {
+pub fn Prefixes.extend(edit self, groups: Map<u32, List<Instance>>) {
   type_numbers = groups.keys()
   counts = parallel.map(type_numbers, number => {
     instances = groups[number].sorted_by(instance => -instance.size())
