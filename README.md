@@ -193,7 +193,7 @@ Snapshots are taken one at a time, each on all cores, and only a digest of each 
 | Trace | graph, tracing, garbage | The cautious trace carries on from the refined one, and both sweep the heap in order of address. |
 
 Other heaps take more memory: about 150 bytes for each word of a type's longest instance, 400 for each
-type, and 500 for each 4 KB page that has a block. In a stated or guessed array, only the head and the
+type, and 500 for each 4 KB page that has a block. In a declared or guessed array, only the head and the
 first element cost that much, so one of four million words takes about 60 MB and a tenth of a second.
 
 src/plain has the simple version of the analysis, which only the tests run. To change a rule, change it
@@ -259,7 +259,7 @@ garbage with its first holders.
 - The totals of blocks and words, the options, and all that's printed.
 - Those are compared with the simple version on random heaps (src/games.tests), some of which fill the
   table of shapes and have targets of three bytes. Both versions' findings and traces are also compared
-  with a slow model (src/model.tests). Both comparisons cover stated and guessed arrays, and `--data`.
+  with a slow model (src/model.tests). Both comparisons cover declared and guessed arrays, and `--data`.
   The two versions share src/stated.stet, so only the model checks that.
 - That an unrelated neighbor isn't taken for the tag of a few hundred links, of which up to 30% are
   stale, and that a real tag still is (src/stale_links.tests).
@@ -267,7 +267,7 @@ garbage with its first holders.
   that the report is the same on one core or several (test/large.py). A heap of four million blocks has
   targets of four bytes (test/wide.py).
 - That millions of words of tag and value pairs give just the true extra garbage, whether the array is
-  stated or is guessed from a pipe (test/arrays.py).
+  declared or is guessed from a pipe (test/arrays.py).
 - That hundreds of statements about a million words give just the true extra garbage (test/stated.py).
 - That the time grows in proportion to the snapshots, types, arrays, chains and extra garbage
   (test/growth.py).

@@ -72,43 +72,44 @@ pub fn Form.stride_of(self, field: Size) -> Size {
   if self is :array(it) and field >= it.head { it.size } else { 1 << 32 }
 }
 
-// What one `--array` says.
-pub data Statement { type_number: u32, form: Form }
+// What one `--array` says. A form is declared, while a field that `--data` names is stated.
+pub data Declaration { type_number: u32, form: Form }
 
-pub Statement is Shown {
+pub Declaration is Shown {
   fn text(self) -> Text {
     if @form is :array(it) { "{@type_number}:{it.head}:{it.size}" } else { "{@type_number}:none" }
   }
 }
 
-pub Statement is FromText {
+pub Declaration is FromText {
   misfit = "must be TYPE:HEAD:SIZE or TYPE:none, with 32-bit numbers and a SIZE of 1 or more"
 
-  fn read(text: Str) -> Statement? {
+  fn read(text: Str) -> Declaration? {
     (type_text, some(rest)) = text.cut(':') else return none
     type_number = try dump.parse_word(type_text)
-    if rest == "none" { return Statement { type_number, form: :record } }
+    if rest == "none" { return Declaration { type_number, form: :record } }
 
     (head_text, some(size_text)) = rest.cut(':') else return none
     head = try dump.parse_word(head_text)
     size = try ElementSize.of(try dump.parse_word(size_text))
-    Statement { type_number, form: :array(Array { head, size }) }
+    Declaration { type_number, form: :array(Array { head, size }) }
   }
 }
 
-pub type Statements = List<Statement>
+pub type Declarations = List<Declaration>
   where Set.of(it.map(one => one.type_number)).size == it.size, "names a type twice"
 
 // What the user has said of the types' forms, and whether to guess the others.
-pub data Plan { stated: Map<u32, Form> = Map(), guesses: Bool = false }
+pub data Plan { declared: Map<u32, Form> = Map(), guesses: Bool = false }
 
-pub fn Plan.of(statements: Statements, guesses: Bool) -> Plan {
-  Plan { stated: Map.of(statements, it => (it.type_number, it.form)), guesses }
+pub fn Plan.of(declarations: Declarations, guesses: Bool) -> Plan {
+  Plan { declared: Map.of(declarations, it => (it.type_number, it.form)), guesses }
 }
 
-// Whether it's the form that the user stated, or else a record, or else a guess that was asked for.
+// Whether it's the form that the user declared, or else a record, or else a guess that was asked
+// for.
 pub spec fn Plan.allows(self, type_number: u32, form: Form) -> Bool {
-  if @stated.get(type_number) is some(stated) { return form == stated }
+  if @declared.get(type_number) is some(declared) { return form == declared }
   form is :record or (@guesses and form is :array(it) and it.is_guessed)
 }
 
@@ -116,7 +117,7 @@ pub spec fn Plan.allows(self, type_number: u32, form: Form) -> Bool {
 pub fn Plan.form_for(self, type_number: u32, lengths: [u32]) -> Form {
   claim @allows(type_number, result)
 
-  @stated.get(type_number) else if @guesses { guess(lengths) } else { :record }
+  @declared.get(type_number) else if @guesses { guess(lengths) } else { :record }
 }
 
 fn guess(lengths: [u32]) -> Form {

@@ -32,19 +32,19 @@ test "the largest head and size don't overflow" {
 }
 
 test "an --array has a type, and then a head and a size, or none" {
-  expect Statement.read("0x19:3:02") == Statement { type_number: 25, form: pairs }
-  expect Statement.read("0:none") == Statement { type_number: 0, form: :record }
+  expect Declaration.read("0x19:3:02") == Declaration { type_number: 25, form: pairs }
+  expect Declaration.read("0:none") == Declaration { type_number: 0, form: :record }
   text = each("4294967295:4294967295:4294967295", "1:0:1", "7:none")
-  expect Statement.read(text).map(it => "{it}") == text
+  expect Declaration.read(text).map(it => "{it}") == text
 }
 
 test "an --array is refused if it isn't TYPE:HEAD:SIZE or TYPE:none, with numbers in range" {
-  expect Statement.read(each("", "1", "1:", "1:2", "1:2:", ":2:3", "1::3", "1:2:3:", "1:2:3:4"))
+  expect Declaration.read(each("", "1", "1:", "1:2", "1:2:", ":2:3", "1::3", "1:2:3:", "1:2:3:4"))
     is none
-  expect Statement.read(each("none", "none:none", "1:None", "1:none:", "1:none:2", "1:2:none"))
+  expect Declaration.read(each("none", "none:none", "1:None", "1:none:", "1:none:2", "1:2:none"))
     is none
-  expect Statement.read(each("1:2:0", "1:2:0x0", "-1:2:3", "1:+2:3", "1: 2:3", "0X1:2:3")) is none
-  expect Statement.read(each("0x100000000:2:3", "1:4294967296:3", "1:2:0x100000001")) is none
+  expect Declaration.read(each("1:2:0", "1:2:0x0", "-1:2:3", "1:+2:3", "1: 2:3", "0X1:2:3")) is none
+  expect Declaration.read(each("0x100000000:2:3", "1:4294967296:3", "1:2:0x100000001")) is none
 }
 
 fn guessed(head: u32, size: ElementSize) -> Form { :array(Array { head, size, is_guessed: true }) }
@@ -58,7 +58,7 @@ test "a guess takes three different lengths, in any order" {
 
 test "a type that's named is never guessed" {
   plan = Plan.of(
-    [Statement { type_number: 1, form: pairs }, Statement { type_number: 2, form: :record }],
+    [Declaration { type_number: 1, form: pairs }, Declaration { type_number: 2, form: :record }],
     guesses: true,
   )
   expect [u32(1), 2, 3].map(number => plan.form_for(number, [1, 2, 3]))

@@ -99,7 +99,7 @@ fn random_plan(edit rng: Rng, kinds: [Kind]) -> Plan {
     head = if rng.chance(0.1) { 30 + rng.below(5) } else { rng.below(4) }
     size = if rng.chance(0.7) { kind.styles.size } else { 1 + rng.below(4) }
     if rng.chance(0.8) {
-      plan.stated[kind.number] = :array(Array { head: u32(head), size: u32(size) })
+      plan.declared[kind.number] = :array(Array { head: u32(head), size: u32(size) })
     }
   }
 

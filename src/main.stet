@@ -8,7 +8,7 @@ import tasks
 import ./analysis
 import ./digest { Digester }
 import ./dump
-import ./forms { Plan, Statements }
+import ./forms { Declarations, Plan }
 import ./graph { Rules }
 import ./loading { Loaded }
 import ./machine { Machine, Span }
@@ -25,7 +25,7 @@ data Options {
   null: List<Span>,  // a link may also hold this value, or any in LOW-HIGH, such as ROM's addresses
   // blocks of TYPE have HEAD ordinary words, and then elements of SIZE words each, while TYPE:none
   // says that it's no array
-  array: Statements,
+  array: Declarations,
   guess_arrays: Bool,  // take any other type with three or more lengths for an array
   data: List<FieldName>,  // this field is a plain number (WORD is its row's label, such as 3 or 2+)
   all: Bool,  // list every block of extra garbage, and not just the first 10 in each snapshot

@@ -281,7 +281,7 @@ fn random_names(seed: Int, arrays: Arrays = Arrays()) -> List<FieldName> {
 fn plan_of(arrays: Arrays) -> Plan {
   var plan = Plan {}
   for kind, (head, size) in arrays {
-    plan.stated[u32(kind)] = :array(Array { head: u32(head), size: u32(size) })
+    plan.declared[u32(kind)] = :array(Array { head: u32(head), size: u32(size) })
   }
 
   plan
@@ -349,7 +349,7 @@ fn expect_stating_gives(
 
     if not is_used {
       wanted.push_unique((name, "left out"))
-    } else if name.is_place and not plan.stated.has(name.type_number) {
+    } else if name.is_place and not plan.declared.has(name.type_number) {
       (head, size) = arrays[name.type_number]
       wanted.push_unique((name, "{name.type_number}:{head}:{size}"))
     }

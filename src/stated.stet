@@ -6,7 +6,7 @@
 import ./bits { is_set }
 import ./dump
 import ./findings { Layout, Layouts, are_justified, is_called_data }
-import ./forms { Statement }
+import ./forms { Declaration }
 import ./liveness
 import ./meaning { Memory }
 import ./tracing { Traces }
@@ -39,7 +39,7 @@ pub table Obstacle | reason: Str {
 
 // With other snapshots, a guessed array may be split another way, and a place's label then names
 // other words. So that case has the `--array` that would keep it as it is.
-pub type Warning = left_out(FieldName, Obstacle) | relies_on_guess(FieldName, Statement)
+pub type Warning = left_out(FieldName, Obstacle) | relies_on_guess(FieldName, Declaration)
 
 // Returns the warnings in the order of the statements, once each.
 pub fn apply(edit layouts: Layouts, names: [FieldName]) -> List<Warning> {
@@ -56,7 +56,7 @@ pub fn apply(edit layouts: Layouts, names: [FieldName]) -> List<Warning> {
 
     form = layouts[name.type_number].form
     if name.is_place and form is :array(it) and it.is_guessed {
-      warnings.add(:relies_on_guess(name, Statement { type_number: name.type_number, form }))
+      warnings.add(:relies_on_guess(name, Declaration { type_number: name.type_number, form }))
     }
   }
 

@@ -44,7 +44,7 @@ test "a field is judged by the instances that are long enough to have it" {
 
 test "a place in an element is judged by all the elements, of which the last may be cut short" {
   heap = Heap.of(dump.parse("roots\n0x100 1: 9 0x100 0 0 7 0x100\n0x200 1: 8\n0x300 1: 7 0 6\nend"))
-  plan = Plan { stated: Map.of_pairs([(1, :array(Array { head: 1, size: 2 }))]) }
+  plan = Plan { declared: Map.of_pairs([(1, :array(Array { head: 1, size: 2 }))]) }
   layout = learn([heap], plan)[1]
   expect (layout.instance_count, layout.shortest, layout.longest) == (3, 1, 6)
   expect layout.fields.map(field => field.tally.total()) == [3, 4, 3]
