@@ -188,8 +188,8 @@ Snapshots are taken one at a time, each on all cores, and only a digest of each 
 |-|-|-|
 | Read | loading, piece, numbers | A file is read in pieces, and its numbers are converted sixteen at a time. Lines near a comment or odd spacing go to the plain parser, at about a third of the speed. |
 | Look up | index, cells, lookup | One read of a table gives an address's block. |
-| Count | shapes, census, rows, prefixes | The fields and possible tags of common blocks are counted at once, and their words are dropped. Rare blocks and the far ends of arrays are kept (whole). |
-| Learn | forms, layouts, stated | The counts and the kept blocks are added up. An array's elements are only pooled here, so a guess needs no second reading. Each `--data` then changes one row. |
+| Count | shapes, census, rows, prefixes | The fields and possible tags of common blocks are counted at once, and their words are dropped. Rare blocks and the far ends of arrays are stored (stored). |
+| Learn | forms, layouts, stated | The counts and the stored blocks are added up. An array's elements are only pooled here, so a guess needs no second reading. Each `--data` then changes one row. |
 | Trace | graph, tracing, garbage | The cautious trace carries on from the refined one, and both sweep the heap in order of address. |
 
 Other heaps take more memory: about 150 bytes for each word of a type's longest instance, 400 for each
@@ -234,7 +234,7 @@ counting and printing are only tested. Those proofs also only cover runs that fi
 that the analysis can't crash or hang.
 
 Some of the bookkeeping that they rely on is checked on every run, and a slip there would stop the
-command. It checks that each segment was digested once, that a kept block is the one that was asked
+command. It checks that each segment was digested once, that a stored block is the one that was asked
 for, that a tag's values were all counted, and that a tagged field has an invalid value.
 
 The claims use the terms of src/meaning.stet, src/liveness.stet, the top of src/forms.stet and the ends

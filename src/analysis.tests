@@ -84,7 +84,7 @@ test "the games with long arrays do have prefixes, and tags after them" {
   var with_prefixes = 0, with_tags = 0
   for seed in 0..6 {
     learned = games.game_with_arrays(seed).learned()
-    with_prefixes += Int(learned.digests[1].parts[0].whole.blocks.any(block => block.prefix > 0))
+    with_prefixes += Int(learned.digests[1].parts[0].stored.blocks.any(block => block.prefix > 0))
     fields = learned.layouts[7].fields
     with_tags += Int(fields.any(field => field.class is :tagged(_, _)))
   }
@@ -111,6 +111,6 @@ test "the report is the plain version's with a full table of shapes, and three-b
     it.roster.entries.any(entry => roster.shape_in(entry) == shapes.max_shapes - 1)
   })
 
-  expect digests[0].parts.any(it => it.whole.blocks.any(block => block.size == 3))
+  expect digests[0].parts.any(it => it.stored.blocks.any(block => block.size == 3))
   expect_plain_report(game, 1 << 30)
 }

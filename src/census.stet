@@ -1,4 +1,4 @@
-// Counts what the blocks of each common shape hold, so that their words needn't be kept.
+// Counts what the blocks of each common shape hold, so that their words needn't be stored.
 //
 // Each word's aim is counted for its field. If the word could be a tag, the aims on each side of it
 // are also counted under its value. Each worker has a census of its own, and they're added up
@@ -15,7 +15,7 @@ import ./lookup { margin }
 import ./meaning { Memory, was_seen_with, were_seen }
 import ./rows { Observed, Row }
 import ./segment { Segment }
-import ./shapes { Column, Shape, Shapes, are_shapes_of, no_column, row_words, whole }
+import ./shapes { Column, Shape, Shapes, are_shapes_of, no_column, no_shape, row_words }
 
 // A tag is kept as the slot that it has in its column.
 pub type TagSlot = u8
@@ -192,7 +192,7 @@ simd fn count_fields(
 
     at = add_rows(found, firsts, at, aims, edit columns, edit rows, proof_only(shapes.list))
     if at == found.size { break }
-    if found[at] == whole {
+    if found[at] == no_shape {
       columns[firsts[at]..firsts[at + 1]].fill(no_column)
     } else {
       rows[found[at]].row.catch_up(observed, at, 0)
@@ -225,11 +225,11 @@ simd fn add_rows(
   }
 
   proved require every at, shape in shapes {
-    shape == whole or firsts[at + 1] - firsts[at] <= row_words
+    shape == no_shape or firsts[at + 1] - firsts[at] <= row_words
   }
 
   claim from <= result <= shapes.size and are_columns_of(list, shapes, firsts, result, columns)
-  claim if result < shapes.size and shapes[result] != whole {
+  claim if result < shapes.size and shapes[result] != no_shape {
     are_columns_of(list, shapes, firsts, result + 1, columns)
   }
 
@@ -239,7 +239,7 @@ simd fn add_rows(
 
   simd512.enable()
   for at in from..shapes.size {
-    if shapes[at] == whole { return at }
+    if shapes[at] == no_shape { return at }
     first = Int(firsts[at])
     edit counter = rows[shapes[at]]
     edit of_block = columns[first..first + row_words]

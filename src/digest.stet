@@ -17,8 +17,8 @@ import ./prefixes { Prefixes }
 import ./roster { Roster, shape_in }
 import ./rows { Observed }
 import ./segment { Segment }
-import ./shapes { Shape, Shapes, are_shapes_of, row_words }
-import ./whole { Chosen, Instance, Whole }
+import ./shapes { Shape, Shapes, are_shapes_of, no_shape, row_words }
+import ./stored { Chosen, Instance, StoredBlocks }
 
 // A root that isn't in a block has no target.
 pub data Digest {
@@ -28,7 +28,7 @@ pub data Digest {
   memory: ProofOnly<Memory>,
 }
 
-// What the digests leave out of the blocks that aren't kept whole. There's a census for each
+// What the digests leave out of the blocks that aren't stored. There's a census for each
 // worker.
 pub data Counts {
   shapes: Shapes,
@@ -58,7 +58,7 @@ pub data Part {
   pointers: List<u8>,
   targets: Packed,
   middles: List<u32>,
-  whole: Whole,
+  stored: StoredBlocks,
   source: ProofOnly<Source>,
 }
 
@@ -79,7 +79,7 @@ pub spec fn Part.is_true(self, memory: Memory, list: [Shape]) -> Bool {
     and marks_pointers(memory.objects, memory.machine, of.words, @pointers)
     and @pointers.size % 8 == 0
     and @middles == middles_in(memory.objects, memory.machine, of.words)
-    and @whole.is_true(memory)
+    and @stored.is_true(memory)
 }
 
 pub spec fn Part.has_targets(self, memory: Memory) -> Bool {
@@ -177,11 +177,11 @@ pub fn Part.type_and_size(
   }
 
   shape = shape_in(@roster.entries[at])
-  if shape != shapes.whole {
+  if shape != no_shape {
     return (all_shapes[shape].type_number, all_shapes[shape].size)
   }
 
-  block = @whole.block_at(@first_block + at)
+  block = @stored.block_at(@first_block + at)
   (block.type_number, block.size)
 }
 
@@ -192,7 +192,7 @@ pub fn Digest.type_of(self, all_shapes: [Shape], block: Int) -> u32 {
   holder.type_and_size(all_shapes, block - holder.first_block, @memory).0
 }
 
-// Groups the kept blocks that have at least `shortest` words by their types.
+// Groups the stored blocks that have at least `shortest` words by their types.
 pub fn Digest.instances_by_type(
   self,
   snapshot: u32,
@@ -200,15 +200,15 @@ pub fn Digest.instances_by_type(
   memories: ProofOnly<List<Memory>>,
 ) -> Map<u32, List<Instance>> {
   spec is_right = memories.get(snapshot) is some(memory)
-    and every it in @parts { it.whole.is_true(memory) }
-  claim if is_right { whole.are_grouped(memories, result) }
+    and every it in @parts { it.stored.is_true(memory) }
+  claim if is_right { stored.are_grouped(memories, result) }
 
   var groups = Map<u32, List<Instance>>()
   for holder in @parts {
-    for block in holder.whole.blocks {
+    for block in holder.stored.blocks {
       if block.size < shortest { continue }
       groups.get_or_insert(block.type_number, [])
-        .push(holder.whole.instance(snapshot, block, memories))
+        .push(holder.stored.instance(snapshot, block, memories))
     }
   }
 
@@ -498,7 +498,7 @@ fn digest(
     pointers: lookup.pointers,
     targets: Packed.of(lookup.targets, setting.width),
     middles: lookup.middles,
-    whole: Whole.of(observed, chosen),
+    stored: StoredBlocks.of(observed, chosen),
     source: proof_only(source),
   }
 
@@ -513,7 +513,7 @@ fn digest(
 
 fn uncounted(block_shapes: [u16]) -> List<Int> {
   var found = List<Int>(), from = 0
-  while block_shapes[from..].find_unit(shapes.whole) is some(step) {
+  while block_shapes[from..].find_unit(no_shape) is some(step) {
     found.push(from + step)
     from += step + 1
   }

@@ -12,7 +12,7 @@ import ./lookup { middles_before }
 import ./meaning { Memory }
 import ./cells { block_of, is_start }
 import ./roster { shape_in }
-import ./shapes { Shape }
+import ./shapes { Shape, no_shape }
 import ./segment
 import ./tracing { Traces }
 
@@ -69,7 +69,7 @@ fn totals_of(parts: [Part], all_shapes: [Shape], traces: Traces) -> Totals {
     totals.all = totals.all.plus(Amount { blocks: source.block_count(), words: source.word_count })
     count_shapes(source, traces.refined, edit refined)
     count_shapes(source, traces.extra, edit extra)
-    for block in source.whole.blocks {
+    for block in source.stored.blocks {
       amount = Amount { blocks: 1, words: block.size }
       if bits.has(traces.refined, block.position) { totals.refined = totals.refined.plus(amount) }
       if bits.has(traces.extra, block.position) { totals.add_extra(block.type_number, amount) }
@@ -77,7 +77,7 @@ fn totals_of(parts: [Part], all_shapes: [Shape], traces: Traces) -> Totals {
   }
 
   for i, shape in all_shapes {
-    if i == shapes.whole { continue }
+    if i == no_shape { continue }
     totals.refined = totals.refined.plus(amount_of(shape, refined[i]))
     if extra[i] > 0 {
       totals.add_extra(shape.type_number, amount_of(shape, extra[i]))
@@ -156,16 +156,16 @@ pub spec fn Holder.is_first(
 pub fn list_extra(
   source: Digest,
   all_shapes: [Shape],
-  whole: Graph,
+  graph: Graph,
   traces: Traces,
   most: Size,
 ) -> List<Extra> {
-  proved require source.is_true(all_shapes) and whole.is_of(source)
-  proved require traces.are_of(source.memory, whole.layouts)
-  claim is_listing(source.memory, whole.layouts, traces, most, result)
+  proved require source.is_true(all_shapes) and graph.is_of(source)
+  proved require traces.are_of(source.memory, graph.layouts)
+  claim is_listing(source.memory, graph.layouts, traces, most, result)
 
   var extras =
-    find_holders(source, all_shapes, whole, traces, bits.first_positions(traces.held, most))
+    find_holders(source, all_shapes, graph, traces, bits.first_positions(traces.held, most))
   spec end = 8 * traces.extra.size
   if extras.size < most {
     var rest = List.filled(traces.extra.size, u8(0))
@@ -190,26 +190,26 @@ pub fn list_extra(
 fn find_holders(
   source: Digest,
   all_shapes: [Shape],
-  whole: Graph,
+  graph: Graph,
   traces: Traces,
   held: [u32],
 ) -> List<Extra> {
-  proved require source.is_true(all_shapes) and whole.is_of(source)
+  proved require source.is_true(all_shapes) and graph.is_of(source)
   proved require every i, block in held {
     is_set(traces.held, block)
       and rank(traces.held, block) == i
-      and is_held(source.memory, whole.layouts, traces.refined, block)
+      and is_held(source.memory, graph.layouts, traces.refined, block)
   }
 
   claim result.size == held.size and every i, it in result {
     it.block == held[i]
       and it.holder is some(holder)
-      and holder.is_first(source.memory, whole.layouts, traces.refined, it.block)
+      and holder.is_first(source.memory, graph.layouts, traces.refined, it.block)
   }
 
   spec goal = Goal {
     memory: source.memory,
-    layouts: whole.layouts,
+    layouts: graph.layouts,
     kept: traces.refined,
     held,
     bitmap: traces.held,
@@ -221,7 +221,7 @@ fn find_holders(
     left: held.size,
   }
 
-  for k, edges in whole.parts {
+  for k, edges in graph.parts {
     invariant goal.has_none_before(
       search,
       if k == source.parts.size { source.memory.objects.size } else { source.parts[k].first_block },
@@ -233,10 +233,10 @@ fn find_holders(
       all_shapes,
       source: source.parts[k],
       edges,
-      layouts: whole.layouts,
+      layouts: graph.layouts,
     }
 
-    search.try_part(cursor, held, whole.span, traces.refined, proof_only(goal))
+    search.try_part(cursor, held, graph.span, traces.refined, proof_only(goal))
   }
 
   proof search_ends(goal, search)

@@ -15,8 +15,8 @@ import ./meaning { Memory, Object }
 import ./packed { Packed, limit_of }
 import ./roster { Entry, shape_in }
 import ./segment { Segment }
-import ./shapes { Shape, no_column, row_words }
-import ./whole { Kept, Whole }
+import ./shapes { Shape, no_column, no_shape, row_words }
+import ./stored { StoredBlock, StoredBlocks }
 
 // An edge is a target, whose block is raised by the graph's `span` if its word was called data.
 pub type Graph {
@@ -272,7 +272,7 @@ simd fn find_data(source: Part, rules: Rules, scene: ProofOnly<Scene>) -> (List<
 
   var firsts = List.filled(source.block_count() + 1, u32(0))
   var data_words = List.filled(source.word_count / 64 + 2, u64(0))
-  var at = Progress {}, whole_count = 0
+  var at = Progress {}, stored_count = 0
   by_shape = rules.by_worker[source.worker][..]
   loop {
     // The blocks so far have their first edges, and a bit for just their data words.
@@ -291,18 +291,18 @@ simd fn find_data(source: Part, rules: Rules, scene: ProofOnly<Scene>) -> (List<
     spec (before, object) = (data_words, scene.object(at.block))
     proof block_is_known(scene, by_shape, at.block)
     var size = by_shape[shape].size
-    if shape == shapes.whole {
-      block = source.whole.blocks[whole_count]
+    if shape == no_shape {
+      block = source.stored.blocks[stored_count]
       if block.position != source.first_block + at.block {
-        panic("a block that has no shape was kept")
+        panic("a block that has no shape was stored")
       }
 
       if rules.by_type.get(block.type_number) is some(rule) {
-        mark_whole(rule, source.whole, block, at.word, edit data_words, scene)
+        mark_whole(rule, source.stored, block, at.word, edit data_words, scene)
       } else {
         mark_array(
           rules.layouts[block.type_number],
-          source.whole,
+          source.stored,
           block,
           at.word,
           edit data_words,
@@ -311,7 +311,7 @@ simd fn find_data(source: Part, rules: Rules, scene: ProofOnly<Scene>) -> (List<
       }
 
       size = block.size
-      whole_count += 1
+      stored_count += 1
     } else {
       mask = by_shape[shape].data_in(source.tags[at.tag..])
       proof mask_is_data(scene, by_shape, at.block, mask)
@@ -387,13 +387,13 @@ fn ShapeRule.data_in(self, tags: [TagSlot]) -> u32 {
 // data.
 inline fn mark_whole(
   rule: Rule,
-  kept: Whole,
-  block: Kept,
+  stored: StoredBlocks,
+  block: StoredBlock,
   at: Int,
   edit data_words: [u64],
   scene: ProofOnly<Scene>,
 ) {
-  proved require rule.is_for(scene.layouts, block.type_number) and kept.has(scene.memory, block)
+  proved require rule.is_for(scene.layouts, block.type_number) and stored.has(scene.memory, block)
   spec object = scene.memory.objects[block.position]
   claim adds_data(old data_words, data_words, at, scene.layouts, object)
 
@@ -428,7 +428,7 @@ inline fn mark_whole(
     }
 
     if field.offset >= size { break }
-    is_data = field.tag_offset < size and field.data_tags.has(kept.word(block, field.tag_offset))
+    is_data = field.tag_offset < size and field.data_tags.has(stored.word(block, field.tag_offset))
     if is_data { add_bits(edit data_words, at + field.offset, 1) }
   }
 }
@@ -436,13 +436,13 @@ inline fn mark_whole(
 // The same for an array, a word at a time.
 fn mark_array(
   layout: Layout,
-  kept: Whole,
-  block: Kept,
+  stored: StoredBlocks,
+  block: StoredBlock,
   at: Int,
   edit data_words: [u64],
   scene: ProofOnly<Scene>,
 ) {
-  proved require scene.layouts.get(block.type_number) == layout and kept.has(scene.memory, block)
+  proved require scene.layouts.get(block.type_number) == layout and stored.has(scene.memory, block)
   spec object = scene.memory.objects[block.position]
   claim adds_data(old data_words, data_words, at, scene.layouts, object)
 
@@ -453,18 +453,20 @@ fn mark_array(
           or (0 <= i - at < offset and is_called_data(scene.layouts, object, i - at)))
     }
 
-    if is_data_in(layout, kept, block, offset, scene) { add_bits(edit data_words, at + offset, 1) }
+    if is_data_in(layout, stored, block, offset, scene) {
+      add_bits(edit data_words, at + offset, 1)
+    }
   }
 }
 
 inline fn is_data_in(
   layout: Layout,
-  kept: Whole,
-  block: Kept,
+  stored: StoredBlocks,
+  block: StoredBlock,
   offset: Size,
   scene: ProofOnly<Scene>,
 ) -> Bool {
-  proved require scene.layouts.get(block.type_number) == layout and kept.has(scene.memory, block)
+  proved require scene.layouts.get(block.type_number) == layout and stored.has(scene.memory, block)
   claim result == is_called_data(scene.layouts, scene.memory.objects[block.position], offset)
 
   field = layout.form.field_at(offset)
@@ -474,7 +476,7 @@ inline fn is_data_in(
     :tagged(split, _) => {
       tag_offset = split.tag_offset + offset - field
       if tag_offset >= block.size { return false }
-      tag = kept.word(block, tag_offset)
+      tag = stored.word(block, tag_offset)
       split.cases.any(case => case.tag == tag and case.verdict is :data(_))
     }
   }

@@ -6,10 +6,10 @@ import ./evidence { Evidence }
 import ./findings { Case, Class, Field, Layout, Layouts, Split, are_justified, max_tag_values }
 import ./forms { Form, Plan }
 import ./meaning { Memory, were_seen, were_seen_in, were_seen_with }
-import ./shapes
-import ./whole { Instance, are_grouped, are_of }
+import ./shapes { no_shape }
+import ./stored { Instance, are_grouped, are_of }
 
-// All that's known of a type: the shapes that were counted, and the blocks that were kept whole.
+// All that's known of a type: the shapes that were counted, and the blocks that were stored.
 type Population {
   type_number: u32,
   form: Form,
@@ -45,7 +45,7 @@ pub fn learn(digests: [Digest], counts: Counts, plan: Plan = Plan {}) -> Layouts
   claim every type_number, layout in result { plan.allows(type_number, layout.form) }
 
   prove every source in digests {
-    every it in source.parts { it.whole.is_true(source.memory) }
+    every it in source.parts { it.stored.is_true(source.memory) }
   }
 
   groups =
@@ -56,7 +56,7 @@ pub fn learn(digests: [Digest], counts: Counts, plan: Plan = Plan {}) -> Layouts
       are_shapes_of(counts, type_number, numbers)
     }
 
-    if number != shapes.whole {
+    if number != no_shape {
       shapes_by_type.get_or_insert(shape.type_number, []).push(number)
     }
   }
@@ -130,7 +130,7 @@ fn learn_layout(
     seen[form.field_at(offset)].merge(evidence)
   }
 
-  // Every block has a first word, which was either counted or kept.
+  // Every block has a first word, which was either counted or stored.
   instance_count = (by_offset.first()?.tally.total() else 0) + instances.count(it => it.prefix == 0)
 
   // With the longest first, the instances that have a given word come before the rest.
@@ -244,8 +244,8 @@ fn Population.split_by(self, field: Size, tag_offset: Size, total: Int) -> Split
   if tag_offset < @counts.prefixes.ruled_out_in(@type_number) { return none }
 
   last = max(field, tag_offset)
-  tagged = whole.having(@instances, last)
-  if whole.surely_exceeds(tagged, tag_offset, min(max_tag_values, total.ceil_div(2))) {
+  tagged = stored.having(@instances, last)
+  if stored.surely_exceeds(tagged, tag_offset, min(max_tag_values, total.ceil_div(2))) {
     return none
   }
 
@@ -288,8 +288,8 @@ fn Population.split_by(self, field: Size, tag_offset: Size, total: Int) -> Split
       group.tally.add(aim)
       if aim.is_invalid {
         group.offer(instance.witness(field + shift))
-        proof whole.instance_shows(instance, memories, @type_number, field + shift)
-        proof whole.instance_shows(instance, memories, @type_number, tag_offset + shift)
+        proof stored.instance_shows(instance, memories, @type_number, field + shift)
+        proof stored.instance_shows(instance, memories, @type_number, tag_offset + shift)
       }
 
       if groups.size > max_tag_values { return none }

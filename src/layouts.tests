@@ -45,9 +45,9 @@ test "the planned games have tags in the later elements of counted shapes" {
   expect found >= 5
 }
 
-test "the random games have tags among the counted shapes, and among the kept blocks" {
+test "the random games have tags among the counted shapes, and among the stored blocks" {
   set_time_limit(120s)
-  var counted = 0, kept = 0
+  var counted = 0, stored = 0
   for seed in 0..30 {
     (digests, counts) = games.random_game(seed).digested()
     for number, layout in learn(digests, counts) {
@@ -55,15 +55,15 @@ test "the random games have tags among the counted shapes, and among the kept bl
       counted += Int(
         counts.shapes.list[1..].any(shape => shape.type_number == number and shape.size > 1)
       )
-      kept += Int(digests[0].instances_by_type(0, 2, counts.memories).has(number))
+      stored += Int(digests[0].instances_by_type(0, 2, counts.memories).has(number))
     }
   }
 
-  expect counted >= 5 and kept >= 5
+  expect counted >= 5 and stored >= 5
 }
 
 // The rows are the words of type 1's blocks, the first of which is at 0x1000. There are two such
-// snapshots, since the first decides what's kept of the second.
+// snapshots, since the first decides what's stored of the second.
 fn has_tag(rows: [List<Int>], offset: Int, enough: Int) -> Bool {
   var text = ""
   for i, row in rows {
@@ -75,18 +75,18 @@ fn has_tag(rows: [List<Int>], offset: Int, enough: Int) -> Bool {
   game.learned().layouts[1].fields[offset].class is :tagged(_, _)
 }
 
-const counted_or_kept = [1, 1 << 20]
+const counted_or_stored = [1, 1 << 20]
 
-test "it takes eight links into middles to show a tag, whether blocks are counted or kept" {
+test "it takes eight links into middles to show a tag, whether blocks are counted or stored" {
   count = each(3, 4)
   rows = List<List<Int>>.filled(20, [2, 7]) + List<List<Int>>.filled(count, [1, 0x1001])
-  expect has_tag(rows, 1, each(counted_or_kept)) == (2 * count == 8)
+  expect has_tag(rows, 1, each(counted_or_stored)) == (2 * count == 8)
 }
 
-test "a tag has at most 64 values, whether blocks are counted or kept" {
+test "a tag has at most 64 values, whether blocks are counted or stored" {
   values = each(64, 65)
   rows = List<List<Int>>.filled_by(3 * values, i => [i / 3, if i < 3 { 0x1000 } else { 7 }])
-  expect has_tag(rows, 1, each(counted_or_kept)) == (values == 64)
+  expect has_tag(rows, 1, each(counted_or_stored)) == (values == 64)
 }
 
 test "the arrays that end at a word don't rule it out as the tag of the next" {
@@ -101,7 +101,7 @@ test "the arrays that end at a word don't rule it out as the tag of the next" {
 
 test "a tagged field has its first invalid value, even from a block that ends before the tag" {
   text = "roots\n8 1: 5\n16 1: 6 2\n24 1: 7 2\n32 1: 8 1\nend"
-  enough = each(counted_or_kept)
+  enough = each(counted_or_stored)
   game = Game { texts: [text], machine: Machine {}, worker_count: 2, piece_bytes: 500, enough }
   expect game.learned().layouts[1].fields[0].class is :tagged(_, first) and first.value == 5
 }

@@ -77,19 +77,19 @@ pub fn Lookup.resolve(edit self, index: Index, machine: Machine, words: [u32]) {
   @middles.clear()
 
   // The last few words are padded with zeros, to fill a row.
-  whole = words.size - words.size % 64
+  in_rows = words.size - words.size % 64
   var at = 0
-  while at < whole {
-    end = min(at + batch_words, whole)
+  while at < in_rows {
+    end = min(at + batch_words, in_rows)
     @resolve_batch(index, machine, at, words[at..end], proof_only(words[..at]))
     at = end
   }
 
   var row = [u32(0); 64]
-  row[..words.size - whole].copy_from(words[whole..])
-  if whole < padded {
-    @resolve_batch(index, machine, whole, row, proof_only(words[..whole]))
-    proof zeros_add_nothing(self, index, machine, words, row[words.size - whole..])
+  row[..words.size - in_rows].copy_from(words[in_rows..])
+  if in_rows < padded {
+    @resolve_batch(index, machine, in_rows, row, proof_only(words[..in_rows]))
+    proof zeros_add_nothing(self, index, machine, words, row[words.size - in_rows..])
   } else {}
 }
 

@@ -1,13 +1,13 @@
 // Finds a long block's prefix: those of its first words that can be counted and then dropped. It
 // only saves memory, and has nothing to do with an array's head.
 //
-// A word only has to be kept if it could be a tag, or is next to one that could. In most arrays and
-// strings, one snapshot shows that all but the far end have too many values for that.
+// A word only has to be stored if it could be a tag, or is next to one that could. In most arrays
+// and strings, one snapshot shows that all but the far end have too many values for that.
 
 import parallel
 import ./findings { max_tag_values }
 import ./shapes { row_words }
-import ./whole { Instance }
+import ./stored { Instance }
 
 // For each type, how many of its first words can't be tags.
 pub type Prefixes { ruled_out: Map<u32, Size> }
@@ -23,7 +23,7 @@ pub fn Prefixes.size_in(self, type_number: u32, block_size: Int) -> Size {
   min(block_size, max(@ruled_out_in(type_number) - 1, 0)) / row_words * row_words
 }
 
-// Rules out more words, going by some kept blocks of each type.
+// Rules out more words, going by some stored blocks of each type.
 pub fn Prefixes.extend(edit self, groups: Map<u32, List<Instance>>) {
   type_numbers = groups.keys()
   counts = parallel.map(type_numbers, number => {
@@ -31,7 +31,7 @@ pub fn Prefixes.extend(edit self, groups: Map<u32, List<Instance>>) {
     var offset = @ruled_out_in(number)
 
     // The values have to be too many for the word after it as well as for the word before.
-    while whole.surely_exceeds(whole.having(instances, offset + 1), offset, max_tag_values) {
+    while stored.surely_exceeds(stored.having(instances, offset + 1), offset, max_tag_values) {
       offset += 1
     }
 

@@ -1,4 +1,4 @@
-// The shapes of block that are common enough to be counted as they're read, and not kept whole.
+// The shapes of block that are common enough to be counted as they're read, and not stored.
 //
 // They're chosen from a sample. A poor choice costs time or memory, but can't change a finding: a
 // word is only ruled out as a tag once it has really been seen with too many values.
@@ -8,11 +8,11 @@ import ./census
 import ./findings { max_tag_values }
 import ./segment { Segment }
 
-// A block's words fit in one row of this many lanes, or else it's kept whole.
+// A block's words fit in one row of this many lanes, or else it's stored.
 pub const row_words = 32
 
-// Shape 0 stands for all the blocks that are kept whole.
-pub const whole: u16 = 0
+// Shape 0 stands for all the blocks that are stored, and not counted.
+pub const no_shape: u16 = 0
 pub const max_shapes = 1024
 
 // A word that could be a tag has a column, numbered from 1, in which its values are counted.
@@ -61,7 +61,7 @@ spec fn is_slot_of(list: [Shape], slot: Slot) -> Bool {
 // Whether a block of this type and size may be given this shape.
 pub spec fn is_shape_of(list: [Shape], number: Int, type_number: u32, size: Int) -> Bool {
   list.get(number) is some(shape)
-    and (number == whole or (shape.type_number == type_number and shape.size == size))
+    and (number == no_shape or (shape.type_number == type_number and shape.size == size))
 }
 
 pub spec fn are_shapes_of(list: [Shape], numbers: [u16], segment: Segment) -> Bool {
@@ -116,7 +116,7 @@ pub simd fn Shapes.find_all(self, segment: Segment) -> List<u16> {
   proved require segment.is_laid_out()
   claim are_shapes_of(@list, result, segment)
 
-  var found = List.filled(segment.block_count(), whole)
+  var found = List.filled(segment.block_count(), no_shape)
   (type_numbers, firsts) = (segment.type_numbers[..found.size], segment.firsts[..found.size + 1])
   for at in 0..found.size {
     found[at] = @find(type_numbers[at], firsts[at + 1] - firsts[at])
@@ -172,7 +172,7 @@ fn Shapes.sample(self, segments: [Segment], one_in: Int) -> List<Samples> {
     for i, segment in segments.chunk_up_to(k, share) {
       for at in 0..segment.block_count().ceil_div(one_in) {
         block = segment.block(at)
-        if block.size > row_words or @find(block.type_number, block.size) != whole { continue }
+        if block.size > row_words or @find(block.type_number, block.size) != no_shape { continue }
         edit found = samples.get_or_insert((block.type_number, block.size), [])
         if found.size == most_samples { continue }
         found.push(Place { segment: u32(k * share + i), first_word: block.first })

@@ -11,7 +11,7 @@ import ./bits { is_set }
 import ./cells { Target, block_of }
 import ./digest { Digest, Part, are_consecutive, span_of }
 import ./findings { Layouts, is_called_data }
-import ./graph { Edges, Graph }
+import ./graph { Edges, Graph, edge_has_word, offset_of, word_has_edge }
 import ./liveness { is_closed, is_held, is_least, is_needed }
 import ./meaning { Memory, owner_of }
 import ./packed { Width, holds, spare_bytes }

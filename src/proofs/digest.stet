@@ -62,7 +62,7 @@ proof fn digest_is_added(digests: [Digest], before: Counts, after: Counts, made:
 pub proof fn part_has_block(holder: Part, memory: Memory, list: [Shape], at: Int) {
   require holder.is_true(memory, list), 0 <= at < holder.roster.entries.size
   claim holder.first_block + holder.roster.entries.size <= memory.objects.size
-    and holder.whole.is_true(memory)
+    and holder.stored.is_true(memory)
 
   spec object = memory.objects[holder.first_block + at]
   claim holder.roster.addresses[at] == object.address

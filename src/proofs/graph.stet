@@ -202,7 +202,7 @@ spec fn Scene.is_true(self) -> Bool {
     and @segment().is_laid_out()
     and @source.roster.entries.size == @segment().addresses.size
     and @source.word_count == @segment().words.size
-    and @source.whole.is_true(@memory)
+    and @source.stored.is_true(@memory)
 }
 
 spec fn have_no_other_columns(list: [Shape]) -> Bool {
@@ -357,7 +357,7 @@ proof fn block_is_known(scene: Scene, rules: [ShapeRule], block: Int) {
   spec size = of.firsts[block + 1] - of.firsts[block]
   claim number < rules.size and scene.source.first_block + block < scene.memory.objects.size
   claim scene.object(block).words.size == size and of.firsts[block + 1] <= columns.size
-  claim if number == shapes.whole {
+  claim if number == no_shape {
     not rules[number].is_simple
   } else {
     rules[number].size == size
@@ -389,7 +389,7 @@ proof fn mask_is_data(scene: Scene, rules: [ShapeRule], block: Int, mask: u32) {
   spec number = shape_in(scene.source.roster.entries[block])
   spec first = tags_before(columns, of.firsts[block])
 
-  require number != shapes.whole, number < rules.size
+  require number != no_shape, number < rules.size
   require if rules[number].tagged.size == 0 and mask == rules[number].always {
     true
   } else {
@@ -420,7 +420,7 @@ proof fn slot_says_data(scene: Scene, rules: [ShapeRule], block: Int, field: Tag
 
   spec number = shape_in(scene.source.roster.entries[block])
 
-  require number != shapes.whole,
+  require number != no_shape,
     number < rules.size,
     field.is_for(scene.list[number], scene.layouts, scene.counter)
 

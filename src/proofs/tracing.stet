@@ -220,25 +220,25 @@ proof fn edge_sets_mark(phase: Phase, block: Int, offset: Int) {
   }
 }
 
-proof fn block_is_traceable(source: Digest, whole: Graph, phase: Phase, k: Int, position: Int) {
-  require is_traceable(source, whole, phase),
+proof fn block_is_traceable(source: Digest, graph: Graph, phase: Phase, k: Int, position: Int) {
+  require is_traceable(source, graph, phase),
     0 <= k < source.parts.size,
     0 <= position < source.parts[k].roster.entries.size
 
   spec block = source.parts[k].first_block + position
-  claim k < whole.parts.size and has_edges(whole.parts[k], position)
-  claim phase.is_given_by(block, edges_at(whole.parts[k], position))
+  claim k < graph.parts.size and has_edges(graph.parts[k], position)
+  claim phase.is_given_by(block, edges_at(graph.parts[k], position))
 
-  (edges, holder) = (whole.parts[k], source.parts[k])
-  graph.word_has_edge(edges, holder, phase.memory, whole.shapes, phase.layouts, position, 0)
+  (edges, holder) = (graph.parts[k], source.parts[k])
+  word_has_edge(edges, holder, phase.memory, graph.shapes, phase.layouts, position, 0)
   numbers = edges_at(edges, position)
   prove every i, edge in numbers { phase.gives(block, mark_for(edge, phase.offset())) } by {
-    offset = graph.offset_of(holder, position, edges.firsts[position] + i)
-    graph.edge_has_word(
+    offset = offset_of(holder, position, edges.firsts[position] + i)
+    edge_has_word(
       edges,
       holder,
       phase.memory,
-      whole.shapes,
+      graph.shapes,
       phase.layouts,
       position,
       edges.firsts[position] + i,
@@ -251,7 +251,7 @@ proof fn block_is_traceable(source: Digest, whole: Graph, phase: Phase, k: Int, 
       has_mark(numbers, numbers.size, phase.offset(), mark)
     }
   } by {
-    graph.word_has_edge(edges, holder, phase.memory, whole.shapes, phase.layouts, position, offset)
+    word_has_edge(edges, holder, phase.memory, graph.shapes, phase.layouts, position, offset)
   }
 }
 

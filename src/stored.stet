@@ -1,5 +1,5 @@
-// The blocks whose words are kept until the end, since they're too rare or too long to be counted.
-// A long one may have a prefix, though, whose words were counted and are left out.
+// The blocks whose words are stored until the end, since they're too rare or too long to be counted
+// as they're read. A long one may have a prefix, though, whose words were counted and are left out.
 
 import ./evidence { Aim, Witness }
 import ./lookup { margin }
@@ -8,13 +8,17 @@ import ./rows { Observed }
 
 // A block has a position in its snapshot. Its first `prefix` words are left out, and the rest begin
 // at `first`.
-pub data Kept { position: u32, type_number: u32, size: u32, prefix: u32, first: u32 }
+pub data StoredBlock { position: u32, type_number: u32, size: u32, prefix: u32, first: u32 }
 
 // These are the blocks of one segment, in order. Each word has an aim.
-pub type Whole { pub readonly blocks: List<Kept>, pub readonly words: List<u32>, aims: List<Aim> }
+pub type StoredBlocks {
+  pub readonly blocks: List<StoredBlock>,
+  pub readonly words: List<u32>,
+  aims: List<Aim>,
+}
 
 // Whether these are the type and size of the block at its position, and its words and their aims.
-pub spec fn Whole.has(self, memory: Memory, block: Kept) -> Bool {
+pub spec fn StoredBlocks.has(self, memory: Memory, block: StoredBlock) -> Bool {
   memory.objects.get(block.position) is some(object)
     and object.type_number == block.type_number
     and object.words.size == block.size
@@ -27,59 +31,59 @@ pub spec fn Whole.has(self, memory: Memory, block: Kept) -> Bool {
     }
 }
 
-pub spec fn Whole.is_true(self, memory: Memory) -> Bool {
+pub spec fn StoredBlocks.is_true(self, memory: Memory) -> Bool {
   every block in @blocks { @has(memory, block) }
 }
 
 // A block's position in its segment, and the size of its prefix.
 pub data Chosen { at: Int, prefix: Size }
 
-pub fn Whole.of(observed: Observed, chosen: [Chosen]) -> Whole {
+pub fn StoredBlocks.of(observed: Observed, chosen: [Chosen]) -> StoredBlocks {
   proved require observed.is_true()
   spec memory = observed.memories[observed.snapshot]
   claim result.is_true(memory)
 
   segment = observed.segment
   word_count = chosen.sum(it => segment.words_of(it.at).size - it.prefix)
-  var whole = Whole { blocks: [], words: [], aims: [] }
-  whole.blocks.reserve_exact(chosen.size)
-  whole.words.reserve_exact(word_count)
-  whole.aims.reserve_exact(word_count)
+  var stored = StoredBlocks { blocks: [], words: [], aims: [] }
+  stored.blocks.reserve_exact(chosen.size)
+  stored.words.reserve_exact(word_count)
+  stored.aims.reserve_exact(word_count)
   for Chosen { at, prefix } in chosen {
-    invariant whole.is_true(memory) and whole.aims.size == whole.words.size
+    invariant stored.is_true(memory) and stored.aims.size == stored.words.size
 
     block = segment.block(at)
     (from, to) = (block.first + prefix, Int(block.first) + block.size)
-    whole.blocks.push(Kept {
+    stored.blocks.push(StoredBlock {
       position: u32(observed.first_block + at),
       type_number: block.type_number,
       size: block.size,
       prefix: u32(prefix),
-      first: u32(whole.words.size),
+      first: u32(stored.words.size),
     })
 
-    whole.words.extend(segment.words[from..to])
-    whole.aims.extend(observed.aims[margin + from..margin + to])
+    stored.words.extend(segment.words[from..to])
+    stored.aims.extend(observed.aims[margin + from..margin + to])
   }
 
-  whole
+  stored
 }
 
-pub fn Whole.block_at(self, position: Int) -> Kept {
+pub fn StoredBlocks.block_at(self, position: Int) -> StoredBlock {
   claim @blocks.has(result) and result.position == position
 
   found = @blocks[@blocks.partition_point(block => block.position < position)]
-  if found.position != position { panic("a block that has no shape was kept") }
+  if found.position != position { panic("a block that has no shape was stored") }
   found
 }
 
-pub fn Whole.word(self, block: Kept, offset: Int) -> u32 {
+pub fn StoredBlocks.word(self, block: StoredBlock, offset: Int) -> u32 {
   claim offset >= block.prefix and @words.get(block.first + offset - block.prefix) == result
 
   @words[block.first..][offset - block.prefix]
 }
 
-// A kept block, with the words after its prefix and their aims.
+// A stored block, with the words after its prefix and their aims.
 pub data Instance { snapshot: u32, block: u32, prefix: Size, words: [u32], aims: [Aim] }
 
 // Whether it's a block of this type, with the right words and aims.
@@ -119,10 +123,10 @@ pub proof fn instance_shows(instance: Instance, memories: [Memory], type_number:
   }
 }
 
-pub fn Whole.instance(
+pub fn StoredBlocks.instance(
   self,
   snapshot: u32,
-  block: Kept,
+  block: StoredBlock,
   memories: ProofOnly<List<Memory>>,
 ) -> Instance {
   claim if memories.get(snapshot) is some(memory) and @has(memory, block) {
