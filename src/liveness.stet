@@ -2,8 +2,6 @@
 // in, and none of it is built. A set of blocks is a bitmap. The cautious trace has empty layouts,
 // and so calls no word data.
 
-part proofs/liveness
-
 import ./bits { is_set }
 import ./findings { Layouts, is_called_data }
 import ./meaning { Memory, owner_of }

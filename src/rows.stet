@@ -31,17 +31,6 @@ pub spec fn Observed.has(self, block: Int, offset: Int) -> Bool {
     and 0 <= offset < @segment.firsts[block + 1] - @segment.firsts[block]
 }
 
-pub proof fn word_is_the_objects(observed: Observed, block: Int, offset: Int) {
-  require observed.is_true(), observed.has(block, offset)
-
-  spec of = observed.segment
-  spec objects = observed.memories[observed.snapshot].objects
-  claim of.firsts[block + 1] <= of.words.size
-  claim objects[observed.first_block + block].type_number == of.type_numbers[block]
-  claim objects[observed.first_block + block].words.size == of.firsts[block + 1] - of.firsts[block]
-  claim objects[observed.first_block + block].words[offset] == of.words[of.firsts[block] + offset]
-}
-
 // Offers this word of the segment as a witness, if it is one.
 pub fn Observed.offer(self, at: Int, edit evidence: Evidence) {
   proved require @is_true()

@@ -81,45 +81,6 @@ proof fn byte_is_listed(bitmap: [u8], at: Int, count: Int, found: [u16]) {
   }
 }
 
-pub proof fn word_is_stored(before: [u8], after: [u8], byte: Int, word: u64) {
-  require 0 <= byte,
-    byte + 8 <= after.size,
-    before.size == after.size,
-    after.load_le64(byte) == word
-  require every i in 0..after.size { byte <= i < byte + 8 or after[i] == before[i] }
-  claim every at in 0..8 * after.size {
-    is_set(after, at)
-      == if 0 <= at - 8 * byte < 64 { has_bit(word, at - 8 * byte) } else { is_set(before, at) }
-  }
-
-  word_has_bits(after, byte)
-}
-
-pub proof fn pair_is_stored(before: [u8], after: [u8], byte: Int, pair: u16) {
-  require 0 <= byte,
-    byte + 2 <= after.size,
-    before.size == after.size,
-    after.load_le16(byte) == pair
-  require every i in 0..after.size { byte <= i < byte + 2 or after[i] == before[i] }
-  claim every at in 0..8 * after.size {
-    is_set(after, at)
-      == if 0 <= at - 8 * byte < 16 { has_bit(pair, at - 8 * byte) } else { is_set(before, at) }
-  }
-
-  prove every k in 0..16 { has_bit(pair, k) == is_set(after, 8 * byte + k) }
-}
-
-pub proof fn slice_has_bits(bitmap: [u8], from: Int, to: Int) {
-  require 0 <= from <= to <= bitmap.size
-  claim every at in 8 * from..8 * to {
-    is_set(bitmap, at) == is_set(bitmap[from..to], at - 8 * from)
-  }
-
-  claim every at in 0..8 * (to - from) {
-    is_set(bitmap[from..to], at) == is_set(bitmap, 8 * from + at)
-  }
-}
-
 // Nothing is set between two bits that are listed one after the other.
 pub proof fn none_is_between(bitmap: [u8], end: Int, found: [u16], n: Int) {
   require lists(bitmap, end, found), 0 <= n <= found.size, end >= 0

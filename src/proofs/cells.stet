@@ -6,11 +6,6 @@ pub proof fn extents_rise(extents: [Extent], i: Int, j: Int) {
   claim i == j or extents[i].end <= extents[j].start
 }
 
-pub proof fn none_is_marked(blocks: Blocks, number: Int) {
-  require blocks.from == blocks.to
-  claim blocks.are_marked(number, 0)
-}
-
 proof fn one_more_marked(
   done: Blocks,
   first: Int,
@@ -123,15 +118,6 @@ proof fn low_bits_are_counted(bits: u32, last: Int) {
   require 0 <= last < 16
   claim count_ones(bits, last + 1) == (bits <<% (31 - last)).count_ones() by { cases last }
   claim (bits <<% 16).count_ones() == (bits & 0xffff).count_ones()
-}
-
-// Blocks that are all before a cell, or all after it, aren't in it.
-pub proof fn are_elsewhere(blocks: Blocks, number: Int) {
-  require blocks.is_valid()
-  require blocks.from == blocks.to
-    or blocks.extents[blocks.to - 1].end <= 16 * number
-    or 16 * number + 16 <= blocks.extents[blocks.from].start
-  claim blocks.are_in(number, 0)
 }
 
 // Two runs of blocks, one after the other, make one run.

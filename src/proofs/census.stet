@@ -140,22 +140,6 @@ proof fn neighbor_was_seen(
     and is_side_true(observed.memories, homes[columns[at]], of.words[at], side, witness)
 }
 
-pub proof fn tags_stay(earlier: Census, later: Census) {
-  require later.extends(earlier)
-  claim every column: u16 {
-    every slot: u8 {
-      every tag: u32 {
-        if earlier.has_tag(column, slot, tag) { later.has_tag(column, slot, tag) }
-      }
-    }
-  }
-}
-
-pub proof fn tags_before_grows(columns: [u16], from: Int, to: Int) {
-  require from <= to
-  claim tags_before(columns, from) <= tags_before(columns, to)
-}
-
 proof fn marks_count_tags(columns: [u16], from: Int, marks: [u8], count: Int) {
   require 0 <= from, 0 <= count <= 8 * marks.size, from + 8 * marks.size <= columns.size
   require every at in 0..8 * marks.size {
@@ -207,10 +191,6 @@ proof fn batch_has_tags(
   }
 }
 
-pub proof fn new_census_is_true(memories: [Memory], shapes: Shapes) {
-  claim Census.new().is_true(memories, shapes)
-}
-
 // What was true of some snapshots and shapes stays so when there are more.
 pub proof fn stays_true(
   census: Census,
@@ -221,11 +201,4 @@ pub proof fn stays_true(
 ) {
   require census.is_true(memories, shapes), more.extends(shapes)
   claim census.is_true(memories + [next], more)
-}
-
-pub proof fn tags_are_counted(columns: [u16], end: Int) {
-  require 0 <= end <= columns.size
-  claim tags_before(columns, end) == columns[..end].count(column => column != no_column)
-
-  if end > 0 { tags_are_counted(columns, end - 1) }
 }

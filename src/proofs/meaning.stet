@@ -45,11 +45,6 @@ pub proof fn owner_is(objects: [Object], at: Int, address: Int) {
   claim owner_of(objects, address) == at
 }
 
-pub proof fn first_blocks_rise(segments: [Segment], j: Int, k: Int) {
-  require 0 <= j <= k <= segments.size
-  claim first_block_of(segments, j) <= first_block_of(segments, k)
-}
-
 // Each block takes four bytes or more.
 pub proof fn objects_are_few(objects: [Object], count: Int) {
   require are_apart(objects), 0 <= count <= objects.size

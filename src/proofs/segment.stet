@@ -13,13 +13,6 @@ pub proof fn blocks_rise(segment: Segment, from: Int, to: Int) {
   if from < to { blocks_rise(segment, from, to - 1) }
 }
 
-pub proof fn all_firsts_rise(segment: Segment) {
-  require segment.is_laid_out()
-  claim every j in 0..segment.firsts.size {
-    every i in 0..j { segment.firsts[i] <= segment.firsts[j] }
-  }
-}
-
 // Which of the first `count` blocks has this word.
 pub spec fn block_with(segment: Segment, word: Int, count: Int) -> Int {
   require segment.is_laid_out(),
