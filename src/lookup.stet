@@ -90,7 +90,7 @@ pub fn Lookup.resolve(edit self, index: Index, machine: Machine, words: [u32]) {
   if in_rows < padded {
     @resolve_batch(index, machine, in_rows, row, proof_only(words[..in_rows]))
     proof zeros_add_nothing(self, index, machine, words, row[words.size - in_rows..])
-  } else {}
+  }
 }
 
 // These words come after the first `at`, which are `done`.
@@ -206,7 +206,7 @@ inline fn sort_out(
       sifted,
       proof_only(machine),
     )
-  } else {}
+  }
 
   drop_invalid(
     batch,

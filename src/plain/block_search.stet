@@ -1,4 +1,7 @@
 // Finds the block that has an address, by a binary search.
+//
+// This is the reference for src/index.stet. Only the tests run it, so keep it simple, and don't
+// merge it with the code that it checks.
 
 import ../meaning { Object, are_apart, owner_of }
 import ../snapshot { Block, Snapshot }

@@ -1,4 +1,7 @@
 // Lists the extra garbage, which only the refined trace frees, and finds what was holding it.
+//
+// This is the reference for src/garbage.stet. Only the tests run it, so keep it simple, and don't
+// merge it with the code that it checks.
 
 import ./heap { Heap }
 import ./tracing { Traces }

@@ -1,4 +1,7 @@
 // A snapshot in which every word has been tried as an address.
+//
+// This is the reference for src/lookup.stet. Only the tests run it, so keep it simple, and don't
+// merge it with the code that it checks.
 
 import ./block_search { objects_in }
 import ../evidence { Aim }

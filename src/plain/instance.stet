@@ -1,4 +1,7 @@
 // A block in one of several snapshots, or one of its elements.
+//
+// This is part of the reference for src/layouts.stet. Only the tests run it, so keep it simple, and
+// don't merge it with the code that it checks.
 
 import ../evidence { Aim, Witness }
 import ../forms { Form }

@@ -1,4 +1,7 @@
 // Learns each type's layout, by comparing the same word in all of its instances.
+//
+// This is the reference for src/layouts.stet. Only the tests run it, so keep it simple, and don't
+// merge it with the code that it checks.
 
 import parallel
 import ../evidence { Tally, Witness }
@@ -106,7 +109,6 @@ fn elements_of(heaps: [Heap], array: Array, blocks: [Instance]) -> List<Instance
   elements
 }
 
-// This goes a block at a time, and not a field at a time, to read memory in order.
 fn tally_fields(heaps: [Heap], form: Form, instances: [Instance]) -> List<Tally> {
   claim every field in 0..result.size { form.field_of(field) == field }
 

@@ -1,4 +1,7 @@
 // Words the findings for a person to read.
+//
+// This is the reference for src/report.stet. Only the tests run it, so keep it simple, and don't
+// merge it with the code that it checks.
 
 import ../evidence { Tally, Verdict, Witness }
 import ./garbage { Extra }

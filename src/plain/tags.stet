@@ -1,4 +1,7 @@
 // Looks for a neighboring word that says when a field is a link.
+//
+// This is part of the reference for src/layouts.stet. Only the tests run it, so keep it simple, and
+// don't merge it with the code that it checks.
 
 import ../evidence { Evidence, Tally, Witness }
 import ../findings { Case, Split, max_tag_values }

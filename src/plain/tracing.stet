@@ -1,12 +1,12 @@
 // Marks the blocks that the roots lead to.
+//
+// This is the reference for src/tracing.stet. Only the tests run it, so keep it simple, and don't
+// merge it with the code that it checks.
 
 import ./heap { Heap }
 import ../findings { Layouts }
 import ./layouts { is_called_data }
 import ../snapshot { Block }
-
-// How many places ahead in the queue a block's words are fetched into the cache.
-const lookahead = 8
 
 // Whether each block is kept, by each trace.
 pub type Traces { pub readonly cautious: List<Bool>, pub readonly refined: List<Bool> }
@@ -35,13 +35,10 @@ fn mark(heap: Heap, learned: Layouts) -> List<Bool> {
     if is_new(target, kept) { keep(target, edit kept, edit queue) }
   }
 
-  // With a queue, unlike a stack, the next few blocks are known early enough to prefetch them.
   var next = 0
   while next < queue.size {
     invariant every i in 0..next { is_scanned(heap, learned, heap.blocks[queue[i]], kept) }
 
-    if queue.get(next + 2 * lookahead) is some(later) { heap.blocks.prefetch(later) }
-    if queue.get(next + lookahead) is some(soon) { heap.targets.prefetch(heap.blocks[soon].first) }
     scan(heap, learned, heap.blocks[queue[next]], edit kept, edit queue)
     next += 1
   }
@@ -49,13 +46,7 @@ fn mark(heap: Heap, learned: Layouts) -> List<Bool> {
   kept
 }
 
-inline fn scan(
-  heap: Heap,
-  learned: Layouts,
-  block: Block,
-  edit kept: [Bool],
-  edit queue: List<u32>,
-) {
+fn scan(heap: Heap, learned: Layouts, block: Block, edit kept: [Bool], edit queue: List<u32>) {
   proved require are_queued(kept, queue)
   claim are_queued(kept, queue) and is_within(old kept, kept) and queue.starts_with(old queue)
   claim is_scanned(heap, learned, block, kept)
