@@ -75,6 +75,19 @@ pub spec fn Graph.is_of(self, source: Digest) -> Bool {
     and every k, edges in @parts { edges.are_of(source.parts[k], source.memory, @layouts) }
 }
 
+// What a word's class means for the refined trace. A tag's offset is in the word's own block, which
+// may end before it. The word is then followed.
+type Treatment = follow | ignore | by_tag(tag_offset: Int, split: read Split)
+
+inline fn treatment_of(layout: Layout, offset: Size) -> Treatment {
+  field = layout.form.field_at(offset)
+  match layout.fields[field].class {
+    :untagged(:data(_)) | :stated(_) => :ignore
+    :untagged(_) => :follow
+    :tagged(split, _) => :by_tag(split.tag_offset + offset - field, split)
+  }
+}
+
 // Which words of a record are data. `always` has a bit for each.
 type Rule { always: List<u32>, tagged: List<Tagged> }
 type Tagged { offset: Size, tag_offset: Size, data_tags: List<u32> }
@@ -140,13 +153,10 @@ fn shape_rule(shape: Shape, layouts: Layouts, counter: Census) -> ShapeRule {
     invariant every it in tagged { it.is_for(shape, layouts, counter) }
     invariant are_all_tagged(tagged, shape, layouts, offset)
 
-    layout = layouts[shape.type_number]
-    field = layout.form.field_at(offset)
-    match layout.fields[field].class {
-      :untagged(:data(_)) | :stated(_) => { always |= u32(1) << offset }
-      :untagged(_) => {}
-      :tagged(split, _) => {
-        tag_offset = split.tag_offset + offset - field
+    match treatment_of(layouts[shape.type_number], offset) {
+      :follow => {}
+      :ignore => { always |= u32(1) << offset }
+      :by_tag(tag_offset, split) => {
         if tag_offset >= shape.size { continue }
         tagged.push(TaggedSlot {
           offset,
@@ -167,20 +177,15 @@ fn rule_of(layout: Layout, layouts: ProofOnly<Layouts>, type_number: u32) -> Rul
   claim result.is_for(layouts, type_number)
 
   var rule = Rule { always: List.filled(layout.fields.size.ceil_div(32), u32(0)), tagged: [] }
-  for offset, field in layout.fields {
+  for offset in 0..layout.fields.size {
     invariant layout.fields.size <= 32 * rule.always.size
       and rule.covers(layouts, type_number, offset)
 
-    match field.class {
-      :untagged(:data(_)) | :stated(_) => { rule.always[offset / 32] |= u32(1) << (offset % 32) }
-      :untagged(_) => {}
-      :tagged(split, _) => {
-        rule.tagged.push(Tagged {
-          offset,
-          tag_offset: split.tag_offset,
-          data_tags: data_tags_of(split),
-        })
-      }
+    match treatment_of(layout, offset) {
+      :follow => {}
+      :ignore => { rule.always[offset / 32] |= u32(1) << (offset % 32) }
+      :by_tag(tag_offset, split) =>
+        rule.tagged.push(Tagged { offset, tag_offset, data_tags: data_tags_of(split) })
     }
   }
 
@@ -469,12 +474,10 @@ inline fn is_data_in(
   proved require scene.layouts.get(block.type_number) == layout and stored.has(scene.memory, block)
   claim result == is_called_data(scene.layouts, scene.memory.objects[block.position], offset)
 
-  field = layout.form.field_at(offset)
-  match layout.fields[field].class {
-    :untagged(verdict) => verdict is :data(_)
-    :stated(_) => true
-    :tagged(split, _) => {
-      tag_offset = split.tag_offset + offset - field
+  match treatment_of(layout, offset) {
+    :follow => false
+    :ignore => true
+    :by_tag(tag_offset, split) => {
       if tag_offset >= block.size { return false }
       tag = stored.word(block, tag_offset)
       split.cases.any(case => case.tag == tag and case.verdict is :data(_))
