@@ -88,8 +88,12 @@ inline fn treatment_of(layout: Layout, offset: Size) -> Treatment {
   }
 }
 
+// How to find the data words of a type's stored blocks. An array goes by its layout, since a bit
+// for each word would take as many as its longest block has.
+type TypeRule = record(RecordRule) | array(read Layout)
+
 // Which words of a record are data. `always` has a bit for each.
-type Rule { always: List<u32>, tagged: List<Tagged> }
+type RecordRule { always: List<u32>, tagged: List<Tagged> }
 type Tagged { offset: Size, tag_offset: Size, data_tags: List<u32> }
 
 // The same for a shape, as one worker counted it. Only a field that has its tag is in `tagged`.
@@ -105,9 +109,9 @@ type ShapeRule {
 // The tag is this one of the block's tags, and `data_slots` has a bit for each that means data.
 type TaggedSlot { offset: Size, tag: Size, data_slots: u64 }
 
-// An array has no rule in `by_type`, since that would be as long as its longest block.
+// A stored block goes by its type's rule, and a counted one by its shape's.
 pub type Rules {
-  by_type: Map<u32, Rule>,
+  by_type: Map<u32, TypeRule>,
   by_worker: List<List<ShapeRule>>,
   pub readonly layouts: read Layouts,
   pub readonly counts: ProofOnly<Counts>,
@@ -120,12 +124,13 @@ pub type Rules {
 pub fn Rules.of(layouts: Layouts, counts: Counts) -> Rules {
   claim identical(result.layouts, layouts) and identical(result.counts, counts)
 
-  var by_type = Map<u32, Rule>()
+  var by_type = Map<u32, TypeRule>()
   for number, layout in layouts {
     invariant every key, rule in by_type { layouts.has(key) and rule.is_for(layouts, key) }
 
-    if layout.form is :record {
-      by_type[number] = rule_of(layout, proof_only(layouts), number)
+    by_type[number] = match layout.form {
+      :record => :record(record_rule(layout, proof_only(layouts), number))
+      :array(_) => :array(layout)
     }
   }
 
@@ -172,11 +177,11 @@ fn shape_rule(shape: Shape, layouts: Layouts, counter: Census) -> ShapeRule {
   ShapeRule { size: shape.size, tag_count, words, always, tagged, is_simple }
 }
 
-fn rule_of(layout: Layout, layouts: ProofOnly<Layouts>, type_number: u32) -> Rule {
+fn record_rule(layout: Layout, layouts: ProofOnly<Layouts>, type_number: u32) -> RecordRule {
   proved require layouts.get(type_number) == layout and layout.form is :record
   claim result.is_for(layouts, type_number)
 
-  var rule = Rule { always: List.filled(layout.fields.size.ceil_div(32), u32(0)), tagged: [] }
+  var rule = RecordRule { always: List.filled(layout.fields.size.ceil_div(32), u32(0)), tagged: [] }
   for offset in 0..layout.fields.size {
     invariant layout.fields.size <= 32 * rule.always.size
       and rule.covers(layouts, type_number, offset)
@@ -302,19 +307,7 @@ simd fn find_data(source: Part, rules: Rules, scene: ProofOnly<Scene>) -> (List<
         panic("a block that has no shape was stored")
       }
 
-      if rules.by_type.get(block.type_number) is some(rule) {
-        mark_whole(rule, source.stored, block, at.word, edit data_words, scene)
-      } else {
-        mark_array(
-          rules.layouts[block.type_number],
-          source.stored,
-          block,
-          at.word,
-          edit data_words,
-          scene,
-        )
-      }
-
+      rules.mark_stored(source.stored, block, at.word, edit data_words, scene)
       size = block.size
       stored_count += 1
     } else {
@@ -388,10 +381,28 @@ fn ShapeRule.data_in(self, tags: [TagSlot]) -> u32 {
   mask
 }
 
-// Marks the data words of a block whose first word is `at`. A tagged field without its tag isn't
-// data.
-inline fn mark_whole(
-  rule: Rule,
+// Marks the data words of a stored block whose first word is `at`.
+inline fn Rules.mark_stored(
+  self,
+  stored: StoredBlocks,
+  block: StoredBlock,
+  at: Int,
+  edit data_words: [u64],
+  scene: ProofOnly<Scene>,
+) {
+  proved require identical(scene.layouts, @layouts) and stored.has(scene.memory, block)
+  spec object = scene.memory.objects[block.position]
+  claim adds_data(old data_words, data_words, at, scene.layouts, object)
+
+  match @by_type[block.type_number] {
+    :record(rule) => mark_record(rule, stored, block, at, edit data_words, scene)
+    :array(layout) => mark_array(layout, stored, block, at, edit data_words, scene)
+  }
+}
+
+// This marks 32 words at a time, and then looks at each tagged field.
+inline fn mark_record(
+  rule: RecordRule,
   stored: StoredBlocks,
   block: StoredBlock,
   at: Int,
@@ -438,7 +449,7 @@ inline fn mark_whole(
   }
 }
 
-// The same for an array, a word at a time.
+// This goes a word at a time.
 fn mark_array(
   layout: Layout,
   stored: StoredBlocks,

@@ -5,7 +5,7 @@ spec fn is_always_data(layouts: Layouts, type_number: u32, offset: Int) -> Bool 
 }
 
 // Whether the rule says just what the layouts do of the type's fields before `end`.
-spec fn Rule.covers(self, layouts: Layouts, type_number: u32, end: Int) -> Bool {
+spec fn RecordRule.covers(self, layouts: Layouts, type_number: u32, end: Int) -> Bool {
   (every at in 0..32 * @always.size {
     has_bit(@always[at / 32], at % 32) == (at < end and is_always_data(layouts, type_number, at))
   })
@@ -25,7 +25,7 @@ spec fn Rule.covers(self, layouts: Layouts, type_number: u32, end: Int) -> Bool 
     }
 }
 
-spec fn Rule.is_for(self, layouts: Layouts, type_number: u32) -> Bool {
+spec fn RecordRule.is_for(self, layouts: Layouts, type_number: u32) -> Bool {
   opaque
 
   layouts.get(type_number) is some(layout)
@@ -33,7 +33,14 @@ spec fn Rule.is_for(self, layouts: Layouts, type_number: u32) -> Bool {
     and @covers(layouts, type_number, layout.fields.size)
 }
 
-spec fn are_rules_of(by_type: Map<u32, Rule>, layouts: Layouts) -> Bool {
+spec fn TypeRule.is_for(self, layouts: Layouts, type_number: u32) -> Bool {
+  match self {
+    :record(rule) => rule.is_for(layouts, type_number)
+    :array(layout) => layouts.get(type_number) == layout
+  }
+}
+
+spec fn are_rules_of(by_type: Map<u32, TypeRule>, layouts: Layouts) -> Bool {
   every number, rule in by_type { rule.is_for(layouts, number) }
 }
 
