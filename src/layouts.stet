@@ -9,14 +9,9 @@ import ./meaning { Memory, were_seen, were_seen_in, were_seen_with }
 import ./shapes { no_shape }
 import ./stored { Instance, are_grouped, are_of }
 
-// All that's known of a type: the shapes that were counted, and the blocks that were stored.
-type Population {
-  type_number: u32,
-  form: Form,
-  counts: read Counts,
-  shapes: [Int],
-  instances: [Instance],
-}
+// All that was seen of a type: the shapes that were counted, and the blocks that were stored. It's
+// the same whatever the type's form turns out to be.
+type Population { type_number: u32, counts: read Counts, shapes: [Int], instances: List<Instance> }
 
 spec fn Population.is_true(self) -> Bool {
   (every census in @counts.censuses { census.is_true(@counts.memories, @counts.shapes) })
@@ -70,8 +65,19 @@ pub fn learn(digests: [Digest], counts: Counts, plan: Plan = Plan {}) -> Layouts
   var type_numbers = (snapshots_by_type.keys() + shapes_by_type.keys()).sorted()
   type_numbers.dedup()
   learned = parallel.map(type_numbers, number => {
-    instances = instances_of(number, snapshots_by_type.get(number) else [], groups, counts.memories)
-    learn_layout(number, plan, counts, shapes_by_type.get(number) else [], instances)
+    population = Population {
+      type_number: number,
+      counts,
+      shapes: shapes_by_type.get(number) else [],
+      instances: instances_of(
+        number,
+        snapshots_by_type.get(number) else [],
+        groups,
+        counts.memories,
+      ),
+    }
+
+    learn_layout(population, plan)
   })
 
   var layouts = Layouts()
@@ -96,105 +102,79 @@ fn instances_of(
 }
 
 // The instances are in order of snapshot, and then of address.
-fn learn_layout(
-  type_number: u32,
-  plan: Plan,
-  counts: Counts,
-  counted: [Int],
-  take instances: List<Instance>,
-) -> Layout {
-  proved require Population {
-    type_number,
-    form: :record,
-    counts,
-    shapes: counted,
-    instances,
-  }.is_true()
-
-  claim result.type_number == type_number and result.is_justified(counts.memories)
-  claim plan.allows(type_number, result.form)
+fn learn_layout(take population: Population, plan: Plan) -> Layout {
+  proved require population.is_true()
+  claim result.type_number == old population.type_number
+    and result.is_justified(old population.counts.memories)
+  claim plan.allows(result.type_number, result.form)
   claim every field in result.fields { field.class is not :stated(_) }
 
-  lengths =
-    counted.map(shape => counts.shapes.list[shape].size) + instances.map(it => u32(it.size()))
+  type_number = population.type_number
+  lengths = population.lengths()
   (some(shortest), some(longest)) = (lengths.min(), lengths.max()) else panic("a type has blocks")
   form = plan.form_for(type_number, lengths)
 
-  memories = counts.memories
   var seen = List.filled(form.field_count(longest), Evidence {})
-  tally_fields(instances, type_number, form, edit seen, memories)
-  by_offset = counted_words(type_number, counts, counted, instances)
+  population.tally_stored(form, edit seen)
+  by_offset = population.counted_words()
   for offset, evidence in by_offset {
-    invariant were_seen_in(memories, type_number, form, seen)
+    invariant were_seen_in(population.counts.memories, type_number, form, seen)
 
     seen[form.field_at(offset)].merge(evidence)
   }
 
   // Every block has a first word, which was either counted or stored.
-  instance_count = (by_offset.first()?.tally.total() else 0) + instances.count(it => it.prefix == 0)
+  instance_count =
+    (by_offset.first()?.tally.total() else 0) + population.instances.count(it => it.prefix == 0)
 
   // With the longest first, the instances that have a given word come before the rest.
-  instances.sort_by_int(instance => -instance.size())
-  population = Population { type_number, form, counts, shapes: counted, instances }
+  population.instances.sort_by_int(instance => -instance.size())
   fields = List.filled_by(seen.size, field => {
-    Field { tally: seen[field].tally, class: population.classify(field, seen[field]) }
+    Field { tally: seen[field].tally, class: population.classify(form, field, seen[field]) }
   })
 
   Layout { type_number, form, instance_count, shortest, longest, fields }
 }
 
+// The length of each shape and each stored block.
+fn Population.lengths(self) -> List<u32> {
+  @shapes.map(shape => @counts.shapes.list[shape].size) + @instances.map(it => u32(it.size()))
+}
+
 // What the censuses have of each offset. They know nothing of arrays, since a type's form may only
 // be known after the last snapshot.
-fn counted_words(
-  type_number: u32,
-  counts: Counts,
-  counted: [Int],
-  instances: [Instance],
-) -> List<Evidence> {
-  proved require Population {
-    type_number,
-    form: :record,
-    counts,
-    shapes: counted,
-    instances,
-  }.is_true()
+fn Population.counted_words(self) -> List<Evidence> {
+  proved require @is_true()
+  claim were_seen(@counts.memories, @type_number, 0, result)
 
-  claim were_seen(counts.memories, type_number, 0, result)
-
-  memories = counts.memories
-  var seen = List.filled(instances.max_by(it => it.prefix)?.prefix else 0, Evidence {})
-  for census in counts.censuses {
-    census.add_prefixes(type_number, edit seen, memories, proof_only(counts.shapes))
+  memories = @counts.memories
+  var seen = List.filled(@instances.max_by(it => it.prefix)?.prefix else 0, Evidence {})
+  for census in @counts.censuses {
+    census.add_prefixes(@type_number, edit seen, memories, proof_only(@counts.shapes))
   }
 
-  for shape in counted {
-    invariant were_seen(memories, type_number, 0, seen)
+  for shape in @shapes {
+    invariant were_seen(memories, @type_number, 0, seen)
 
-    seen.grow_to(counts.shapes.list[shape].size, Evidence {})
-    for census in counts.censuses {
-      census.add_fields(shape, edit seen, memories, proof_only(counts.shapes))
+    seen.grow_to(@counts.shapes.list[shape].size, Evidence {})
+    for census in @counts.censuses {
+      census.add_fields(shape, edit seen, memories, proof_only(@counts.shapes))
     }
   }
 
   seen
 }
 
-// This goes a block at a time, and not a field at a time, to read memory in order.
-fn tally_fields(
-  instances: [Instance],
-  type_number: u32,
-  form: Form,
-  edit seen: [Evidence],
-  memories: ProofOnly<List<Memory>>,
-) {
-  proved require are_of(memories, type_number, instances)
-  proved require were_seen_in(memories, type_number, form, seen)
-  claim were_seen_in(memories, type_number, form, seen)
+// Adds each stored word to its field. This goes a block at a time, and not a field at a time, to
+// read memory in order.
+fn Population.tally_stored(self, form: Form, edit seen: [Evidence]) {
+  proved require @is_true() and were_seen_in(@counts.memories, @type_number, form, seen)
+  claim were_seen_in(@counts.memories, @type_number, form, seen)
 
-  for i, instance in instances {
-    invariant were_seen_in(memories, type_number, form, seen)
+  for i, instance in @instances {
+    invariant were_seen_in(@counts.memories, @type_number, form, seen)
 
-    if instances.get(i + 8) is some(later) { later.aims.prefetch(0) }
+    if @instances.get(i + 8) is some(later) { later.aims.prefetch(0) }
     for at, aim in instance.aims {
       offset = instance.prefix + at
       edit evidence = seen[form.field_at(offset)]
@@ -207,12 +187,12 @@ fn tally_fields(
   }
 }
 
-fn Population.classify(self, field: Size, evidence: Evidence) -> Class {
-  proved require @is_true() and @form.field_of(field) == field
+fn Population.classify(self, form: Form, field: Size, evidence: Evidence) -> Class {
+  proved require @is_true() and form.field_of(field) == field
   proved require evidence.witness is none
     or (evidence.witness is some(it)
-      and meaning.was_seen_in(@counts.memories, @type_number, @form, field, it))
-  claim result.is_justified(@counts.memories, @type_number, @form, field)
+      and meaning.was_seen_in(@counts.memories, @type_number, form, field, it))
+  claim result.is_justified(@counts.memories, @type_number, form, field)
   claim if result is :untagged(:data(_)) { evidence.tally.is_mostly_invalid() }
   claim result is not :stated(_)
 
@@ -221,8 +201,8 @@ fn Population.classify(self, field: Size, evidence: Evidence) -> Class {
 
   var best: Split? = none
   for side in [-1, 1] {
-    tag_offset = @form.neighbor(field, side) else continue
-    split = @split_by(field, tag_offset, evidence.tally.total()) else continue
+    tag_offset = form.neighbor(field, side) else continue
+    split = @split_by(form, field, tag_offset, evidence.tally.total()) else continue
     if not split.explains_field(evidence) { continue }
     if best is some(earlier) and earlier.cost() <= split.cost() { continue }
     best = split
@@ -234,10 +214,10 @@ fn Population.classify(self, field: Size, evidence: Evidence) -> Class {
 
 // Returns none if the neighbor has too many values to be the tag of a field that has `total`. An
 // instance or an element that ends before it is left out.
-fn Population.split_by(self, field: Size, tag_offset: Size, total: Int) -> Split? {
-  proved require @is_true() and @form.are_neighbors(field, tag_offset)
+fn Population.split_by(self, form: Form, field: Size, tag_offset: Size, total: Int) -> Split? {
+  proved require @is_true() and form.are_neighbors(field, tag_offset)
   claim if result is some(split) {
-    split.is_justified(@counts.memories, @type_number, @form, field)
+    split.is_justified(@counts.memories, @type_number, form, field)
   }
 
   // If the first elements alone have too many values, then so have all the elements together.
@@ -250,17 +230,17 @@ fn Population.split_by(self, field: Size, tag_offset: Size, total: Int) -> Split
   }
 
   // Each element's words are `shift` further on than the first element's.
-  stride = @form.stride_of(field)
+  stride = form.stride_of(field)
   var groups = Map<u32, Evidence>()
   memories = @counts.memories
   for number in @shapes {
     shape = @counts.shapes.list[number]
     for shift in 0..shape.size - last by stride {
-      invariant were_seen_with(memories, @type_number, @form, field, tag_offset, groups)
-      invariant @form.field_of(field + shift) == field
+      invariant were_seen_with(memories, @type_number, form, field, tag_offset, groups)
+      invariant form.field_of(field + shift) == field
 
       for census in @counts.censuses {
-        invariant were_seen_with(memories, @type_number, @form, field, tag_offset, groups)
+        invariant were_seen_with(memories, @type_number, form, field, tag_offset, groups)
 
         if not census.add_cases(
           shape,
@@ -280,8 +260,8 @@ fn Population.split_by(self, field: Size, tag_offset: Size, total: Int) -> Split
 
   for instance in tagged {
     for shift in 0..instance.size() - last by stride {
-      invariant were_seen_with(memories, @type_number, @form, field, tag_offset, groups)
-      invariant shift >= 1 << 32 or @form.field_of(field + shift) == field
+      invariant were_seen_with(memories, @type_number, form, field, tag_offset, groups)
+      invariant shift >= 1 << 32 or form.field_of(field + shift) == field
 
       edit group = groups.get_or_insert(instance.word(tag_offset + shift), Evidence {})
       aim = instance.aim(field + shift)
