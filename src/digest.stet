@@ -6,7 +6,7 @@ import parallel
 import ./cells { block_of, no_target }
 import ./census { Census, TagSlot, are_columns_of }
 import ./index { Index }
-import ./loading { Loaded }
+import ./loaded { Loaded }
 import ./lookup { Lookup, marks_pointers, middles_in, targets_in }
 import ./machine { Machine }
 import ./meaning {

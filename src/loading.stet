@@ -9,15 +9,10 @@ import io
 import parallel
 import system { FileTime }
 import ./dump
+import ./joining { join }
+import ./loaded { Loaded, in_segments }
 import ./piece { Parser, Piece }
-import ./segment { Segment, are_sound, firsts_rise }
-import ./snapshot { Block, Snapshot }
-
-pub type Loaded { pub readonly segments: List<Segment>, pub readonly roots: List<u32> }
-  // The blocks are aligned, not empty, within memory, in order of address and apart.
-  claim are_sound(@segments)
-
-pub fn Loaded.into_parts(take self) -> (List<Segment>, List<u32>) { (take @segments, take @roots) }
+import ./segment { Segment }
 
 // A core takes a part of the text at a time, and reads it in pieces that fit in its cache.
 pub data Sizes { part_bytes: Share = 1 << 20, piece_bytes: Share = 1 << 18 }
@@ -33,8 +28,6 @@ const slack = 1024
 
 // For a smaller file, huge pages would only cost memory.
 const huge_file_bytes = 32 << 20
-
-const blocks_per_segment = 2048
 
 // A file that changes each time that it's read whole is refused after this many tries.
 const most_readings = 3
@@ -207,102 +200,4 @@ fn flattened(take parts: List<List<Piece>?>) -> List<Piece>? {
   var pieces = List<Piece>()
   for part in take parts { pieces.append(try part) }
   pieces
-}
-
-// Returns none if the pieces don't add up to a snapshot.
-fn join(take pieces: List<Piece>) -> Loaded? {
-  claim never panics
-
-  if not pieces.any(piece => piece.has_roots) { return none }
-
-  var segments = List<Segment>(), roots = List<u32>(), has_ended = false, is_sound = true
-  var word_count = 0
-  for piece in take pieces {
-    invariant every segment in segments { segment.is_laid_out() and segment.addresses.size > 0 }
-    invariant word_count == segments.sum(it => it.words.size) and 0 <= word_count <= dump.max_words
-    invariant if is_sound { are_sound(segments) }
-
-    if has_ended and not piece.is_blank { return none }
-    has_ended = has_ended or piece.has_end
-    roots.extend(piece.roots)
-    if piece.segment.block_count() == 0 { continue }
-
-    word_count += piece.segment.words.size
-    if word_count > dump.max_words { return none }
-    earlier_end = segments.last()?.last_block().end() else 0
-    is_sound = is_sound and piece.is_sound and earlier_end <= piece.segment.addresses[0]
-    segments.push(piece.into_segment())
-  }
-
-  if not has_ended { return none }
-  if is_sound { Loaded { segments, roots } } else { in_segments(as_snapshot(segments, roots)) }
-}
-
-// This sorts the blocks, and fails if they can't all be in one heap.
-pub fn as_snapshot(take segments: List<Segment>, take roots: List<u32>) -> Snapshot {
-  proved require every segment in segments { segment.is_laid_out() }
-  proved require segments.sum(it => it.words.size) <= dump.max_words
-  claim never panics
-
-  var blocks = List<Block>(), words = List<u32>()
-  blocks.reserve(room_for(segments, segment => segment.block_count()))
-  words.reserve(room_for(segments, segment => segment.words.size))
-  spec all = segments
-  for k, segment in take segments {
-    invariant words.size == all[..k].sum(it => it.words.size)
-    invariant every block in blocks { block.first + block.size <= words.size }
-
-    base = u32(words.size)
-    words.extend(segment.words)
-    for at in 0..segment.block_count() {
-      proof firsts_rise(segment, at + 1, segment.addresses.size)
-      block = segment.block(at)
-      blocks.push(Block { ..block, first: base + block.first })
-    }
-  }
-
-  Snapshot.of(blocks, words, roots)
-}
-
-// Adds up a size, as far as the most blocks or words that a heap could have.
-inline fn room_for(segments: [Segment], size_of: fn(Segment) -> Size) -> Size {
-  var total: Size = 0
-  for segment in segments { total = min(total + size_of(segment), dump.max_words) }
-  total
-}
-
-fn in_segments(snapshot: Snapshot) -> Loaded {
-  claim never panics
-
-  count = snapshot.blocks.size
-  segments = parallel.filled_by(count.ceil_div(blocks_per_segment), k => {
-    segment_of(snapshot, k * blocks_per_segment, min((k + 1) * blocks_per_segment, count))
-  })
-
-  Loaded { segments, roots: snapshot.roots }
-}
-
-fn segment_of(snapshot: Snapshot, from: Size, to: Size) -> Segment {
-  require from < to <= snapshot.blocks.size, to - from <= blocks_per_segment
-  claim never panics
-  claim result.has_sound_blocks() and result.addresses[0] == snapshot.blocks[from].address
-  claim result.end_of(result.addresses.size - 1) == snapshot.blocks[to - 1].end()
-
-  var segment = Segment {}
-  segment.reserve(to - from, snapshot.blocks[from..to].sum(block => Int(block.size)))
-  for at in from..to {
-    invariant segment.is_laid_out() and segment.addresses.size == at - from
-    invariant every i in 0..at - from {
-      segment.addresses[i] == snapshot.blocks[from + i].address
-        and segment.end_of(i) == snapshot.blocks[from + i].end()
-    }
-
-    invariant 4 * segment.words.size <= if at == from { 0 } else { snapshot.blocks[at - 1].end() }
-
-    block = snapshot.blocks[at]
-    words = snapshot.words[block.first..Int(block.first) + block.size]
-    segment.add(block.address, block.type_number, words)
-  }
-
-  segment
 }

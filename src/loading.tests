@@ -1,6 +1,7 @@
 import random { Rng }
 import system { FakeDisk }
-import ./snapshot { hex }
+import ./loaded { as_snapshot }
+import ./snapshot { Snapshot, hex }
 
 // Each block's address, type and words, and then the roots. Or else the reason for a refusal.
 fn contents(snapshot: Snapshot) -> Text {

@@ -10,7 +10,8 @@ import ./digest { Digester }
 import ./dump
 import ./forms { Declarations, Plan }
 import ./graph { Rules }
-import ./loading { Loaded }
+import ./loaded { Loaded }
+import ./loading
 import ./machine { Machine, Span }
 import ./report
 import ./segment { Segment }
