@@ -12,12 +12,13 @@ import ./loading
 import ./machine { Machine, Span }
 import ./plain/heap { Heap }
 import ./snapshot { hex }
+import ./splitting { Share, Sizes }
 
 pub data Game {
   texts: List<Text>,
   machine: Machine,
   worker_count: Int,
-  piece_bytes: loading.Share,
+  piece_bytes: Share,
   enough: Int = 1,
   plan: Plan = Plan {},  // for the tests that take some of its types for arrays
 }
@@ -27,10 +28,7 @@ pub fn Game.heaps(self) -> List<Heap> { @texts.map(text => Heap.of(dump.parse(te
 pub fn Game.digested(self) -> (List<Digest>, Counts) {
   var digester = Digester.new(@machine, @worker_count, @enough)
   for text in @texts {
-    _ = digester.add(
-      loading.parse(text, loading.Sizes { piece_bytes: @piece_bytes }),
-      is_last: false,
-    )
+    _ = digester.add(loading.parse(text, Sizes { piece_bytes: @piece_bytes }), is_last: false)
   }
 
   digester.finish()

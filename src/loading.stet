@@ -6,25 +6,13 @@
 import cores
 import file_details
 import io
-import parallel
 import system { FileTime }
 import ./dump
 import ./joining { join }
 import ./loaded { Loaded, in_segments }
-import ./piece { Parser, Piece }
+import ./piece { Piece }
 import ./segment { Segment }
-
-// A core takes a part of the text at a time, and reads it in pieces that fit in its cache.
-pub data Sizes { part_bytes: Share = 1 << 20, piece_bytes: Share = 1 << 18 }
-pub type Share = Int where 1 <= it <= 1 << 20
-
-// A text of middling size has smaller parts, so that every core gets some.
-fn Sizes.for_text(self, size: Size) -> Sizes {
-  Sizes { ..self, part_bytes: min(@part_bytes, max(size / 8, 1 << 16)) }
-}
-
-// How far past the end of a part its last line is expected to run.
-const slack = 1024
+import ./splitting { Sizes, flattened, read_part }
 
 // For a smaller file, huge pages would only cost memory.
 const huge_file_bytes = 32 << 20
@@ -65,22 +53,14 @@ fn read_whole(file: io.File) -> List<u8> {
   fail file.error(:changed)
 }
 
-pub fn parse(text: [u8], most: Sizes = Sizes {}) -> Loaded {
+pub fn parse(text: [u8], sizes: Sizes = Sizes {}) -> Loaded {
   claim never panics
   claim terminates
 
-  sizes = most.for_text(text.size)
-  parts = parallel.filled_by(text.size.ceil_div(sizes.part_bytes), part => {
-    read_part(
-      part * sizes.part_bytes,
-      text.size,
-      sizes,
-      [],
-      (at, edit into) => into.copy_from(text[at..at + into.size]),
-    )
-  })
+  if splitting.read_text(text, sizes) is some(pieces) and join(pieces) is some(loaded) {
+    return loaded
+  }
 
-  if flattened(parts) is some(pieces) and join(pieces) is some(loaded) { return loaded }
   in_segments(dump.parse(text))
 }
 
@@ -125,79 +105,4 @@ fn Supply.next(edit self) -> Job? {
   @given = min(from + @sizes.part_bytes, @size)
   wanted = @sizes.part_bytes.ceil_div(@sizes.piece_bytes)
   Job { from, spare: @spare.split_off(max(@spare.size - wanted, 0)) }
-}
-
-// Parses the lines that start in the part at `from` of a text of `size` bytes. `read` fills its
-// buffer.
-inline fn read_part<E>(
-  from: Size,
-  size: Size,
-  sizes: Sizes,
-  take spare: List<Segment>,
-  read: fn(Size, edit [u8]) fails E,
-) -> List<Piece>? {
-  end = min(from + sizes.part_bytes, size)
-  var at = if from == 0 { 0 } else { line_start(from, end, read) }
-  var parser = Parser.new(), pieces = List<Piece>(), buffer = List<u8>(), is_long_line = false
-  var wanted: Int = 0
-  while at < end {
-    invariant 0 <= wanted <= size and at <= size and (not is_long_line or 0 < wanted < size - at)
-    decreases (size - at, if is_long_line { size - wanted } else { size + 1 })
-
-    wanted = if is_long_line { 2 * wanted } else { piece_size(end - at, sizes) }
-    wanted = min(wanted, size - at)
-    buffer.grow_to(wanted, 0)
-    read(at, edit buffer[..wanted])
-
-    lines = whole_lines(buffer[..wanted], end - at, is_last: at + wanted == size)
-    is_long_line = lines.is_empty()
-    if is_long_line { continue }
-    text = if at == 0 { lines.strip_prefix(dump.byte_order_mark) else lines } else { lines }
-    pieces.push(try parser.parse(text, spare.pop() else Segment {}))
-    at += lines.size
-  }
-
-  pieces
-}
-
-// Shares out what's left of a part evenly, so that one snapshot's segments suit the next.
-fn piece_size(left: Size, sizes: Sizes) -> Int {
-  require left > 0
-  claim 0 < result <= left + (1 << 20)
-
-  count = left.ceil_div(sizes.piece_bytes)
-  if count == 1 { left + slack } else { left.ceil_div(count) + sizes.piece_bytes / 64 }
-}
-
-// Returns where the first line starts in this range, or else `end`.
-inline fn line_start<E>(from: Size, end: Size, read: fn(Size, edit [u8]) fails E) -> Size {
-  require from > 0
-  claim if succeeds { result <= end }
-
-  var buffer = [u8(0); slack]
-  for at in from - 1..end by slack {
-    edit bytes = buffer[..min(slack, end - at)]
-    read(at, edit bytes)
-    if bytes.find('\n') is some(found) { return at + found + 1 }
-  }
-
-  end
-}
-
-// Returns the lines that start within `limit` bytes, apart from one that's cut off.
-fn whole_lines(text: [u8], limit: Int, is_last: Bool) -> [u8] {
-  require limit > 0
-  claim result.size <= text.size and (result.size > 0 or text.size == 0 or not is_last)
-
-  if limit <= text.size and text[limit - 1..].find('\n') is some(found) {
-    return text[..limit + found]
-  }
-
-  if is_last { text } else { text[..(text.find_last('\n') else -1) + 1] }
-}
-
-fn flattened(take parts: List<List<Piece>?>) -> List<Piece>? {
-  var pieces = List<Piece>()
-  for part in take parts { pieces.append(try part) }
-  pieces
 }

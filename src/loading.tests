@@ -67,17 +67,8 @@ test "wherever the text is cut, the answer is the plain parser's" (seed: u32) {
 test "a good snapshot doesn't need the plain parser, wherever it's cut" {
   text = "\u{feff}roots 4\n4 1: 0\n8 1:{" 77".repeat(900)}\n\n0x9000 2: 1\nend\n# saved".bytes
   sizes = Sizes { part_bytes: each(12, 17, 18, 19, 1500, 9000), piece_bytes: each(1, 16, 9000) }
-  parts = List.filled_by(text.size.ceil_div(sizes.part_bytes), part => {
-    read_part(
-      part * sizes.part_bytes,
-      text.size,
-      sizes,
-      [],
-      (at, edit into) => into.copy_from(text[at..at + into.size]),
-    )
-  })
-
-  loaded = join(flattened(parts) else panic("a piece was refused")) else panic("it was refused")
+  pieces = splitting.read_text(text, sizes) else panic("a piece was refused")
+  loaded = join(pieces) else panic("it was refused")
   expect contents(as_snapshot(loaded.segments, loaded.roots)) == contents(dump.parse(text))
 }
 

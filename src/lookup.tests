@@ -2,6 +2,7 @@ import random
 import ./plain/heap { Heap, no_block }
 import ./loaded { as_snapshot }
 import ./loading
+import ./splitting { Sizes }
 
 test "each word has the aim and the target that the plain version gives it" (
   seed: u32,
@@ -18,7 +19,7 @@ test "each word has the aim and the target that the plain version gives it" (
 
   span = Span.read("380-520") else panic("it's a span")
   machine = Machine { starts_only, nulls: if has_nulls { [span] } else { [] } }
-  loaded = loading.parse("roots\n{text}end", loading.Sizes { piece_bytes: 100 })
+  loaded = loading.parse("roots\n{text}end", Sizes { piece_bytes: 100 })
   plain = Heap.of(as_snapshot(loaded.segments, loaded.roots), machine)
   index = Index.of(loaded.segments)
 

@@ -4,7 +4,8 @@ import io
 import random { Rng }
 import sim
 import system { FakeDisk, FileTime, OpenFile }
-import ./loading { Sizes }
+import ./loading
+import ./splitting { Sizes }
 
 // The other program.
 port Saving {
