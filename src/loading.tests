@@ -85,8 +85,8 @@ test "a large file is read in parts, in whatever order they finish" {
   disk.files["large"] = copy text.bytes
   with Fs, Disk, FileInfo, FileControl = take disk {
     simulate(only: [], () => {
-      pieces = read_large_file(io.open("large"), [], Sizes { part_bytes: 30, piece_bytes: 16 })
-      loaded = join(pieces else panic("a part was refused")) else panic("it was refused")
+      attempt = try_in_parts(io.open("large"), [], Sizes { part_bytes: 30, piece_bytes: 16 })
+      :loaded(loaded) = attempt else panic("it was refused")
       expect contents(as_snapshot(loaded.segments, loaded.roots)) == contents(dump.parse(text))
     })
   }

@@ -1,5 +1,7 @@
 // Splits a snapshot's text at the ends of its lines, so that all the cores can parse it at once.
 
+import cores
+import io
 import parallel
 import ./dump
 import ./piece { Parser, Piece }
@@ -10,7 +12,7 @@ pub data Sizes { part_bytes: Share = 1 << 20, piece_bytes: Share = 1 << 18 }
 pub type Share = Int where 1 <= it <= 1 << 20
 
 // A text of middling size has smaller parts, so that every core gets some.
-pub fn Sizes.for_text(self, size: Size) -> Sizes {
+fn Sizes.for_text(self, size: Size) -> Sizes {
   Sizes { ..self, part_bytes: min(@part_bytes, max(size / 8, 1 << 16)) }
 }
 
@@ -33,9 +35,52 @@ pub fn read_text(text: [u8], most: Sizes) -> List<Piece>? {
   flattened(parts)
 }
 
+// The same for a file of this size, which is read a piece at a time. The pieces take over the
+// memory of the spare segments. It fails if the file has shrunk.
+pub fn read_file(
+  file: io.File,
+  size: Size,
+  take spare: List<Segment>,
+  most: Sizes,
+) -> List<Piece>? {
+  sizes = most.for_text(size)
+  var (parts, _) = cores.fold_stream(
+    Supply { size, spare, sizes },
+    Supply.next,
+    :any_order,
+    List<(Size, List<Piece>?)>(),
+    (take job) => {
+      (
+        job.from,
+        read_part(job.from, size, sizes, take job.spare, (at, edit into) => {
+          if file.read_at(at, edit into) < into.size { fail file.error(:changed) }
+        }),
+      )
+    },
+    (edit found, take done) => found.push(done),
+  )
+
+  parts.sort_by_int(part => part.0)
+  var in_order = List<List<Piece>?>()
+  for (_, pieces) in take parts { in_order.push(pieces) }
+  flattened(in_order)
+}
+
+// Hands out the parts of a file, each with some of the spare segments.
+type Supply { size: Size, spare: List<Segment>, sizes: Sizes, given: Size = 0 }
+type Job { from: Size, spare: List<Segment> }
+
+fn Supply.next(edit self) -> Job? {
+  from = @given
+  if from >= @size { return none }
+  @given = min(from + @sizes.part_bytes, @size)
+  wanted = @sizes.part_bytes.ceil_div(@sizes.piece_bytes)
+  Job { from, spare: @spare.split_off(max(@spare.size - wanted, 0)) }
+}
+
 // Parses the lines that start in the part at `from` of a text of `size` bytes. `read` fills its
 // buffer. Returns none if one of them is malformed.
-pub inline fn read_part<E>(
+inline fn read_part<E>(
   from: Size,
   size: Size,
   sizes: Sizes,
@@ -103,7 +148,7 @@ fn whole_lines(text: [u8], limit: Int, is_last: Bool) -> [u8] {
 }
 
 // Returns none if any part was malformed.
-pub fn flattened(take parts: List<List<Piece>?>) -> List<Piece>? {
+fn flattened(take parts: List<List<Piece>?>) -> List<Piece>? {
   var pieces = List<Piece>()
   for part in take parts { pieces.append(try part) }
   pieces
