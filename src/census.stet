@@ -40,7 +40,11 @@ type ShapeRow { row: Row, columns: [u16; row_words] }
 // A case's tallies are raised by `credit` at a time, in advance. For each pair of aims beside the
 // tag, its slot counts down how much of that is unused, so that most words touch one cache line. An
 // empty slot has a tag that belongs elsewhere.
-type Slot { tag: u32, unused: [u8; 28] = [0; 28] }
+type Slot { tag: u32, unused: [u8; pair_room] = [0; pair_room] }
+
+// It has to be at least 25, for the pairs of aims. The rest pads a slot to 32 bytes, half a cache
+// line, which only affects speed.
+const pair_room = 28
 
 const credit = 256
 
@@ -126,6 +130,11 @@ pub spec fn Census.has_tags(self, columns: [u16], words: [u32], end: Int, tags: 
     }
 }
 
+// A segment's columns are followed by this many empty ones, since `mark_columns` reads 64 at a
+// time, and `add_rows` writes a full row for the last block. It can't be raised without the
+// lookup's `margin`, since as many spare aims are taken.
+const spare_columns = 64
+
 pub fn Census.new() -> Census { Census {} }
 
 pub fn Census.count(edit self, shapes: Shapes, observed: Observed) -> Counted {
@@ -138,9 +147,13 @@ pub fn Census.count(edit self, shapes: Shapes, observed: Observed) -> Counted {
 
   add_shapes(shapes, edit @rows, observed.memories)
   @add_columns(shapes, observed.memories)
-  @columns.grow_to(observed.segment.words.size + 64, no_column)
-  found =
-    count_fields(shapes, observed, edit @columns[..observed.segment.words.size + 64], edit @rows)
+  @columns.grow_to(observed.segment.words.size + spare_columns, no_column)
+  found = count_fields(
+    shapes,
+    observed,
+    edit @columns[..observed.segment.words.size + spare_columns],
+    edit @rows,
+  )
   proof columns_have_homes(observed, shapes, found, @columns)
   tags = @count_cases(observed, proof_only(shapes.columns))
   Counted { shapes: found, tags }
@@ -299,8 +312,8 @@ simd fn Census.count_cases(
   spec all = observed.segment.words
   proved require observed.is_true() and @are_cases_true(observed.memories, homes)
   proved require have_homes(observed, homes, @columns)
-  proved require all.size + 64 <= @columns.size
-    and every at in all.size..all.size + 64 { @columns[at] == no_column }
+  proved require all.size + spare_columns <= @columns.size
+    and every at in all.size..all.size + spare_columns { @columns[at] == no_column }
   claim @are_cases_true(observed.memories, homes) and @extends(old self)
   claim @has_tags(@columns, all, all.size, result)
 

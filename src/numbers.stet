@@ -26,6 +26,11 @@ const margin = 64
 // This follows the window, so that a vector's spare lanes hold valid numbers.
 const filler: List<u8> = "0 ".repeat(64).into_bytes()
 
+// How much of the filler is searched for ends, at least. `convert` may read the ends of sixteen
+// numbers past the window's last, which takes 32 bytes, and this has one number to spare. Over 64
+// wouldn't fit in `end_marks`.
+const marked_filler = 34
+
 // The first `count` values are the window's numbers. There's a gap before each, and after the last.
 pub type Numbers {
   text: List<u8>,
@@ -67,7 +72,7 @@ pub fn Numbers.read(edit self, before: u8, window: [u8]) -> Bool {
 
   // Positions count from 8 bytes before the window, so that `before` has the first mark, as if an
   // earlier number ended there.
-  edit marks = @end_marks[..1 + 8 * (size + 34).ceil_div(64)]
+  edit marks = @end_marks[..1 + 8 * (size + marked_filler).ceil_div(64)]
   marks[0] = 0x80
   copy_and_mark(window, edit @text[margin..], edit marks[1..])
   end_count = bits.positions(marks, edit @ends)
@@ -113,6 +118,10 @@ inline fn gap_starts(row: [u8; 64], edit carry: u64) -> u64 {
 
 // A lane holds a number, or four bytes of its text with the first of them lowest.
 type Row = [u32; 16]
+
+// A lane's top is its decimal digits before the last eight. This is fixed by the largest 32-bit
+// number, 4,294,967,295. With this top, a larger number wraps, which shows in its sum.
+const largest_top = 42
 
 // Number i lies between ends i and i + 1. A lane with bad text computes nonsense, which may wrap,
 // and leaves a trace in `faults`.
@@ -174,7 +183,7 @@ simd fn convert(
     for k in 0..16 {
       rest = highs[k] *% scale[k] +% lows[k]
       value[k] = tops[k] *% 100_000_000 +% rest
-      misfits[k] = if (tops[k] > 42) | (value[k] < rest) { 1 } else { misfits[k] }
+      misfits[k] = if (tops[k] > largest_top) | (value[k] < rest) { 1 } else { misfits[k] }
     }
 
     for k in 0..16 { values[at + k] = value[k] }

@@ -95,7 +95,11 @@ simd fn reserve_for(text: [u8], edit segment: Segment) {
     spaces += masks.bitmask_x64(k => text[512 * i + k] == ' ').count_ones()
   }
 
-  segment.reserve(9 * lines, 17 * max(spaces - lines, 0) / 2)
+  // Each word follows a space, and so does each line's type. Eight times the sample would often
+  // fall just short, so this adds an eighth for the blocks, and a sixteenth for the words, which
+  // take more memory. Those margins only affect time and memory.
+  words = max(spaces - lines, 0)
+  segment.reserve(8 * lines + lines, 8 * words + words / 2)
 }
 
 fn Parser.add_any_lines(edit self, text: [u8]) -> Bool {

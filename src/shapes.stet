@@ -129,7 +129,13 @@ pub simd fn Shapes.find_all(self, segment: Segment) -> List<u16> {
 type Samples = Map<(u32, u32), List<Place>>
 type Place { segment: u32, first_word: u32 }
 
-const most_samples = 8 * max_tag_values
+// A word that shows many values in few samples may well have more to come. So `enough` samples only
+// vouch for this many values, and a word with more needs more samples, in proportion. Any number
+// gives the same findings. A lower one stores more blocks, and a higher one wastes more columns.
+const vouched_values = 8
+
+// With the usual `enough` of 64, this many samples vouch for as many values as a tag can have.
+const most_samples = 64 * max_tag_values / vouched_values
 
 // Adds the shapes that are seen `enough` times. A quick look finds the commonest, and a closer one
 // is only worthwhile if that found any that are new.
@@ -198,7 +204,7 @@ fn possible_tags(words: [u32], size: Int, enough: Int) -> List<Int>? {
     }
 
     if values.size > max_tag_values { continue }
-    if enough * values.size > 8 * count { return none }
+    if enough * values.size > vouched_values * count { return none }
     offsets.push(offset)
   }
 
