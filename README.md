@@ -1,15 +1,34 @@
 # heapsift
 
-Learns which words of an untyped heap are links, by comparing every instance of each type across
-several snapshots. It then traces each snapshot twice: cautiously, following every plausible address,
-and again without the words that it found to be data. It reports the evidence, and the extra garbage
-that ordinary numbers were keeping alive. On four cores, eight snapshots of fifteen million words each
-take about half a second and 360 MB, and one of them takes a tenth of a second and 130 MB.
+heapsift is a command for people who are restoring an old game, and have snapshots of its heap but no
+description of what's in it. They know where each block starts and ends, and its type number. They don't
+know which of its words are links to other blocks, and which are just numbers.
+
+A garbage collector for such a heap has to be cautious, and follow every word that looks like an
+address. So an amount of gold can keep a dead block alive. heapsift compares all the blocks of each type,
+and works out which words are links, which are data, and which depend on a tag beside them. It shows its
+evidence, and then lists the extra garbage that ordinary numbers were keeping alive.
+
+Its findings are inferences, and [they can be wrong](#when-a-finding-is-wrong). The last two sections say
+[what's proved](#whats-proved) and [what's only tested](#whats-only-tested). If you want to change the
+program, read [DESIGN.md](DESIGN.md) too.
+
+## Running it
+
+You need the Stet toolchain to build it. From this folder, these commands build heapsift and run it on
+two small snapshots:
 
     stet build -o tmp/heapsift
     tmp/heapsift examples/dawn.heap examples/dusk.heap
 
-Here is part of [what that prints](examples/report.txt):
+The second command prints this report:
+
+    Type 1: 4 instances of 4 words
+        word    null   start  middle invalid  finding
+           0       2       2       0       0  link
+           1       0       1       0       3  data: 0xfa can't be a link (block 0x1010 of examples/dawn.heap)
+           2       0       4       0       0  link
+           3       4       0       0       0  doubtful: always null
 
     Type 2: 5 instances of 2 words
         word    null   start  middle invalid  finding
@@ -18,12 +37,35 @@ Here is part of [what that prints](examples/report.txt):
                    0       0       1       2    if 0x1, data: 0xc can't be a link (block 0x1020 of examples/dawn.heap)
                    0       2       0       0    if 0x2, link
 
+    Type 3: 4 instances of 1 word
+        word    null   start  middle invalid  finding
+           0       0       0       0       4  data: 0x65706f72 can't be a link (block 0x1030 of examples/dawn.heap)
+
+    Snapshot examples/dawn.heap: 7 blocks (16 words), 1 root
+      cautious trace: keeps 7 blocks (16 words), frees 0 blocks (0 words)
+      refined trace:  keeps 5 blocks (13 words), frees 2 blocks (3 words)
+      extra garbage:  2 blocks (3 words)
+        type 2: 1 block (2 words)
+        type 3: 1 block (1 word)
+        block 0x1038 (type 2) was held by 0x1038, in word 1 of block 0x1000 (type 1)
+        block 0x1040 (type 3) was held by other extra garbage
+
     Snapshot examples/dusk.heap: 6 blocks (14 words), 1 root
       cautious trace: keeps 5 blocks (13 words), frees 1 block (1 word)
       refined trace:  keeps 4 blocks (12 words), frees 2 blocks (2 words)
       extra garbage:  1 block (1 word)
         type 3: 1 block (1 word)
         block 0x2030 (type 3) was held by 0x2032, in word 1 of block 0x2020 (type 2)
+
+The report begins with a table for each type. A row counts what one word held in all the snapshots, and
+says [what that word was found to be](#how-a-field-is-classed).
+
+Each snapshot is then traced twice from its roots. The *cautious trace* follows every word that points
+into a block, and the *refined trace* passes over the words that were found to be data. The *extra
+garbage* is what only the refined trace frees. In dawn.heap, a monster has 4152 gold, or 0x1038, which
+happens to be the address of a dead block.
+
+You can name any number of snapshots, and give any of these options:
 
 | Option | Meaning |
 |-|-|
@@ -34,10 +76,13 @@ Here is part of [what that prints](examples/report.txt):
 | `--data TYPE:WORD` | This field is a plain number. WORD is its row's label, such as `3` or `2+`, and the numbers are written as in snapshots. It can be repeated. [A mistake can list live blocks as garbage.](#saying-that-a-field-is-a-number) |
 | `--all` | List all the extra garbage, and not just ten blocks for each snapshot. |
 
-It exits with 1 for a snapshot that's unreadable or malformed, 2 for a wrong command line, and 3 if
-the report couldn't be written. A closed pipe, as with `| head`, ends it quietly with 141.
+The command exits with 0 once it has written the report. It exits with 1 for a snapshot that's unreadable
+or malformed, 2 for a wrong command line, and 3 if the report couldn't be written. A closed pipe, as with
+`| head`, ends it quietly with 141. [NOTES.md](NOTES.md) has the finer rules, such as how ties are broken.
 
 ## Snapshots
+
+A snapshot is a text file like this one:
 
     roots 0x1000 7       # what the registers, the stack and the globals held
     0x1000 1: 0x1010 250 # a block: its address, its type number, and then its words
@@ -117,7 +162,8 @@ A [wrong array](#when-the-guess-goes-wrong), a [mistaken `--data`](#saying-that-
 ## Arrays
 
 Each word of a long array is otherwise judged alone, on the few instances that reach it. With
-`--array 1:1:2`, type 1 has one word of head and then pairs, and all the pairs are compared:
+`--array 1:1:2`, type 1 is declared to have one word of head and then pairs, and all the pairs are
+compared:
 
     Type 1: 2 instances of 5 to 7 words, array 1:1:2
         word    null   start  middle invalid  finding
@@ -180,37 +226,40 @@ sign that's used on a guessed array gets a line too, with that run's guess:
 
     heapsift: --data 1:1+ relies on a guess: if it's right, add --array 1:1:2
 
-## How it's fast
+## Time and memory
 
-Snapshots are taken one at a time, each on all cores, and only a digest of each is kept.
+heapsift uses all the machine's cores, unless you set `STET_CORES` to another number. On four cores, a
+snapshot of fifteen million words from a typical game takes about a tenth of a second, and eight of them
+take under half a second.
 
-| Step | Modules | How |
-|-|-|-|
-| Read | loading, piece, numbers | A file is read in pieces, and its numbers are converted sixteen at a time. Lines near a comment or odd spacing go to the plain parser, at about a third of the speed. |
-| Look up | index, cells, lookup | One read of a table gives an address's block. |
-| Count | shapes, census, rows, prefixes | The fields and possible tags of common blocks are counted at once, and their words are dropped. Rare blocks and the far ends of arrays are stored (stored). |
-| Learn | forms, layouts, stated | The counts and the stored blocks are added up. An array's elements are only pooled here, so a guess needs no second reading. Each `--data` then changes one row. |
-| Trace | graph, tracing, garbage | The cautious trace carries on from the refined one, and both sweep the heap in order of address. |
+Each core keeps its own counts, so **more cores take more memory**. These are the peaks that were measured:
 
-Other heaps take more memory: about 150 bytes for each word of a type's longest instance, 400 for each
-type, and 500 for each 4 KB page that has a block. In a declared or guessed array, only the head and the
-first element cost that much, so one of four million words takes about 60 MB and a tenth of a second.
+| Snapshots | 1 core | 4 cores | 16 cores |
+|-|-|-|-|
+| One of a typical game, with 15 million words (140 MB of text) | 125 MB | 140 MB | 165 MB |
+| Eight of those | 360 MB | 375 MB | 440 MB |
+| One with 1,000 types, each with 300 blocks of 32 words that are 0 or 1 at random (23 MB) | 137 MB | 389 MB | 1.4 GB |
+| The same with 3,000 blocks of each type, and 64 values for each word (317 MB) | 930 MB | 2.0 GB | 5.6 GB |
 
-src/plain has the simple version of the analysis, which only the tests run. To change a rule, change it
-there too. To time a change:
+The last two have many words that could be tags, since they have few values. Each such word of a common
+type costs every core 2.5 to 10 KB, up to about 350 MB a core in all. If memory is short, lower
+`STET_CORES`. The report is the same.
 
-    mkdir tmp/load && bench/game.py tmp/load 8 2000000
-    time tmp/heapsift tmp/load/*.heap > /dev/null
+On any number of cores, it also takes about 150 bytes for each word of a type's longest instance, 400 for
+each type, and 500 for each 4 KB page that has a block. In a declared or guessed array, only the head and
+the first element cost that much, so one of four million words takes about 70 MB. A snapshot's whole text
+is held too if it comes through a pipe, is malformed, or is saved again while it's being read.
 
 ## What's proved
 
-These hold of the code that the command runs, for any snapshots and any number of cores. **They don't
-say that a finding is right**, so a block that's listed as extra garbage may still be live. Nor do they
-say that any field is ever found to be data.
+Stet's compiler proves the rules below of the code that the command runs, for any snapshots and any number
+of cores. **They don't say that a finding is right**, so a block that's listed as extra garbage may still
+be live. Nor do they say that any field is ever found to be data. The second column is for a programmer
+who wants to read the claim.
 
 | What | The claim is on |
 |-|-|
-| No file can crash the fast reader or the plain parser, short of using up memory. | `loading.load`, and all of dump.stet |
+| No file can crash the reading of a snapshot, short of using up memory. | `loading.load`, and all of dump.stet |
 | The blocks of an accepted snapshot are aligned, not empty, within memory, in order and apart. | `Loaded`, `Snapshot` |
 | Once a snapshot has been refused, no report is begun. | `main` |
 | Looking up a word gives what a plain search of the blocks would: whether it's null, a start, a middle or invalid, and which block it points at. Each root's block is right too. | `Lookup.resolve`, `digest.targets_of_roots` |
@@ -222,7 +271,7 @@ say that any field is ever found to be data.
 | If two elements of one type have the same words, the refined trace passes over the same ones in each, wherever they stand. | `findings.equal_elements_are_treated_alike` |
 | An element's word is only passed over if its row, or its tag's case, says data, with an invalid value that's really in that place of an element. | `findings.ignored_words_are_shown_to_be_data` |
 | Each word of a block belongs to just one field. That it's counted in that field's row is only tested. | `Form.field_at`, `Form.field_count` |
-| A type that `--array` names is split as it says. Any other is only an array with `--guess-arrays`. | `layouts.learn` |
+| A type that `--array` names is split as it declares. Any other is only an array with `--guess-arrays`. | `layouts.learn` |
 | The guess finds an array just if it's given three or more different lengths. HEAD is then the shortest, and each length leaves a whole number of elements. That `--guess-arrays` gives it all of a type's lengths, and uses its answer, is only tested. | `forms.guess` |
 | Each trace keeps just the blocks that the roots lead to, through the words that it doesn't pass over. | `analysis.sift`, by `Traces.are_of` |
 | The refined trace never keeps a block that the cautious trace frees. | the same |
@@ -234,40 +283,38 @@ counting and printing are only tested. Those proofs also only cover runs that fi
 that the analysis can't crash or hang.
 
 Some of the bookkeeping that they rely on is checked on every run, and a slip there would stop the
-command. It checks that each segment was digested once, that a stored block is the one that was asked
-for, that a tag's values were all counted, and that a tagged field has an invalid value.
-
-The claims use the terms of src/meaning.stet, src/liveness.stet, the top of src/forms.stet and the ends
-of src/findings.stet and src/stated.stet. The lemmas are in src/proofs. The simple version in src/plain
-has its own proofs of the lookup, the value that's shown for data, both traces, and the list of extra
-garbage with its first holders.
+command. DESIGN.md lists those checks.
 
 ## What's only tested
 
-- That the text is read as the right blocks and numbers, that a good snapshot is accepted, and that a
-  malformed or cut-off one is refused with the right reason. The fast reader is compared with the plain
-  parser. Zero bytes, lone CRs and lost starts are tried all over random snapshots (src/loading.tests),
-  and in a large one (test/large.py).
-- That a file which is saved again while it's being read isn't mixed with the old one, on a simulated
-  disk (src/saving.tests) and on the real one (test/saves.py).
-- Each field's counts, the choice of findings and tags, and that the value shown is the first invalid
-  one.
-- That a statement is used whenever its row has an invalid value, and that each one that's left out, or
-  relies on a guess, gets its line on standard error.
-- That every word is counted in exactly one field. That a guess is given all of a type's lengths,
-  picks the largest SIZE that fits them, and is used.
-- The totals of blocks and words, the options, and all that's printed.
-- Those are compared with the simple version on random heaps (src/games.tests), some of which fill the
-  table of shapes and have targets of three bytes. Both versions' findings and traces are also compared
-  with a slow model (src/model.tests). Both comparisons cover declared and guessed arrays, and `--data`.
-  The two versions share src/stated.stet, so only the model checks that.
-- That an unrelated neighbor isn't taken for the tag of a few hundred links, of which up to 30% are
-  stale, and that a real tag still is (src/stale_links.tests).
-- That the true layouts and live blocks of a simulated game are recovered from five million words, and
-  that the report is the same on one core or several (test/large.py). A heap of four million blocks has
-  targets of four bytes (test/wide.py).
-- That millions of words of tag and value pairs give just the true extra garbage, whether the array is
-  declared or is guessed from a pipe (test/arrays.py).
-- That hundreds of statements about a million words give just the true extra garbage (test/stated.py).
-- That the time grows in proportion to the snapshots, types, arrays, chains and extra garbage
-  (test/growth.py).
+**Reading.** Tests check that the text is read as the right blocks and numbers, that a good snapshot is
+accepted, and that a malformed or cut-off one is refused with the right reason. They compare the fast
+reader with a plain parser, and try zero bytes, lone CRs and lost starts all over random snapshots and in
+a large one. They also save a file again while it's being read, on a simulated disk and on the real one,
+and check that the two saves aren't mixed.
+
+**The findings and the report.** These things are tested, and not proved:
+
+- Each field's counts are right, and every word is counted in exactly one field.
+- The findings and tags are the ones that the rules above give, and the value that's shown is the first
+  invalid one.
+- A guess is given all of a type's lengths, picks the largest SIZE that fits them, and is used.
+- A statement is used whenever its row has an invalid value. Each one that's left out, or relies on a
+  guess, gets its line on standard error.
+- The options have their effect, and the totals of blocks and words are right, as is all that's printed.
+
+On random heaps, the whole report is compared with that of a plain version of the program. The findings
+and traces of both are also compared with a slow model of the rules. Both comparisons cover declared and
+guessed arrays, and `--data`.
+
+**Simulated games, whose truth is known.** Tests check these results:
+
+- The true layouts and live blocks are recovered from five million words, and the report is the same on
+  one core or several. A heap of four million blocks is traced correctly too.
+- Millions of words of tag and value pairs give just the true extra garbage, whether the array is
+  declared or guessed. So do hundreds of statements about a million words.
+- An unrelated neighbor isn't taken for the tag of a few hundred links, of which up to 30% are stale, and
+  a real tag still is.
+
+**Speed.** A test checks that the time grows in proportion to the snapshots, types, arrays, chains and
+extra garbage. The figures for time and memory were measured by hand.
