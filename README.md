@@ -236,7 +236,7 @@ Each core keeps its own counts, so **more cores take more memory**. These are th
 
 | Snapshots | 1 core | 4 cores | 16 cores |
 |-|-|-|-|
-| One of a typical game, with 15 million words (140 MB of text) | 125 MB | 140 MB | 165 MB |
+| One of a typical game, with 15 million words (146 MB of text) | 125 MB | 140 MB | 165 MB |
 | Eight of those | 360 MB | 375 MB | 440 MB |
 | One with 1,000 types, each with 300 blocks of 32 words that are 0 or 1 at random (23 MB) | 137 MB | 389 MB | 1.4 GB |
 | The same with 3,000 blocks of each type, and 64 values for each word (317 MB) | 930 MB | 2.0 GB | 5.6 GB |
